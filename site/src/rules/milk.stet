@@ -1,0 +1,177 @@
+// A body of well-stirred milk, which knows where each of its liters came from.
+
+// Milk comes from a tanker, or was in a tank when the day began.
+pub type Source = stock(tank: Int) | delivery(job: Int)
+
+// Times are minutes since the day began, so yesterday's are negative.
+pub data Origin { source: Source, milked_at: Int }
+
+// A portion stays when its last liter has gone. It's then a trace, which still counts toward the
+// milk's age and its list of deliveries.
+pub data Portion { origin: Origin, liters: Int }
+
+pub type Milk {
+  pub readonly portions: List<Portion> = [],
+  pub readonly liters: Int = 0,
+  pub readonly has_raw: Bool = false,
+  // When the first of it was pasteurized.
+  pub readonly pasteurized_at: Int? = none,
+  // The greatest age, in minutes, at which any of it went through a pasteurizer.
+  pub readonly age_when_pasteurized: Int = 0,
+}
+  claim every portion in @portions { portion.liters >= 0 }
+  claim @liters == total(@portions) and @liters >= 0
+
+spec fn total(portions: [Portion]) -> Int { portions.sum(portion => portion.liters) }
+
+spec fn share(portions: [Portion], source: Source) -> Int {
+  portions.sum(portion => if portion.origin.source == source { portion.liters } else { 0 })
+}
+
+spec fn lists(portions: [Portion], origin: Origin) -> Bool {
+  any portion in portions { portion.origin == origin }
+}
+
+pub spec fn Milk.has(self, origin: Origin) -> Bool { lists(@portions, origin) }
+
+pub spec fn Milk.share(self, source: Source) -> Int { share(@portions, source) }
+
+pub fn Milk.empty() -> Milk { Milk {} }
+
+pub fn Milk.raw(origin: Origin, liters: Int) -> Milk {
+  require liters >= 0
+
+  Milk { portions: [Portion { origin, liters }], liters, has_raw: true }
+}
+
+pub fn Milk.liters_from(self, source: Source) -> Int {
+  claim result == @share(source)
+
+  @portions.sum(portion => if portion.origin.source == source { portion.liters } else { 0 })
+}
+
+pub fn Milk.oldest(self) -> Origin? {
+  claim (result is none) == @portions.is_empty()
+  claim if result is some(oldest) {
+    @has(oldest) and every portion in @portions { oldest.milked_at <= portion.origin.milked_at }
+  }
+
+  @portions.min_by(portion => portion.origin.milked_at)?.origin
+}
+
+pub fn Milk.mix(edit self, other: Milk) {
+  claim @liters == old @liters + other.liters
+  claim @has_raw == (old @has_raw or other.has_raw)
+  claim every source: Source { @share(source) == old @share(source) + other.share(source) }
+  claim every origin: Origin { @has(origin) == (old @has(origin) or other.has(origin)) }
+
+  add_all(edit @portions, other.portions)
+  @liters += other.liters
+  @has_raw = @has_raw or other.has_raw
+  @age_when_pasteurized = max(@age_when_pasteurized, other.age_when_pasteurized)
+  if other.pasteurized_at is some(minute) {
+    @pasteurized_at = min(minute, @pasteurized_at else minute)
+  }
+}
+
+fn add_all(edit portions: List<Portion>, added: [Portion]) {
+  proved require every portion in portions { portion.liters >= 0 }
+  proved require every portion in added { portion.liters >= 0 }
+
+  for done, next in added {
+    invariant every portion in portions { portion.liters >= 0 }
+    invariant total(portions) == total(old portions) + total(added[..done])
+    invariant every source: Source {
+      share(portions, source) == share(old portions, source) + share(added[..done], source)
+    }
+
+    invariant every origin: Origin {
+      lists(portions, origin) == (lists(old portions, origin) or lists(added[..done], origin))
+    }
+
+    match portions.find_where(portion => portion.origin == next.origin) {
+      some(at) => portions[at].liters += next.liters
+      none => portions.push(next)
+    }
+  }
+}
+
+// Takes from every portion in proportion, in whole liters.
+pub fn Milk.draw(edit self, liters: Int, minute: Int) -> Milk {
+  require 0 <= liters <= @liters
+  claim result.liters == liters and @liters == old @liters - liters
+  claim @has_raw == old @has_raw and result.has_raw == (liters > 0 and @has_raw)
+  claim every source: Source { @share(source) + result.share(source) == old @share(source) }
+  claim every origin: Origin { @has(origin) == old @has(origin) }
+  claim every origin: Origin { result.has(origin) == (liters > 0 and old @has(origin)) }
+
+  if liters == 0 { return Milk {} }
+  (drawn, left) = split(@portions, liters, @liters, rounding_offset(@liters, minute))
+  @portions = left
+  @liters -= liters
+  Milk { ..self, portions: drawn, liters }
+}
+
+// Returns `part` liters out of `whole`, and what's left. Each portion's fraction of a liter is
+// carried to the next, so that none goes missing.
+fn split(
+  portions: [Portion],
+  part: Int,
+  whole: Int,
+  offset: Int,
+) -> (List<Portion>, List<Portion>) {
+  proved require every portion in portions { portion.liters >= 0 }
+  proved require whole == total(portions) and 0 <= part <= whole and 0 <= offset < whole
+  claim total(result.0) == part and total(result.1) == whole - part
+  claim is_split(portions, result.0, result.1)
+  claim every source: Source {
+    share(result.0, source) + share(result.1, source) == share(portions, source)
+  }
+
+  var drawn = List<Portion>(), left = List<Portion>(), carry = offset
+  for done, portion in portions {
+    invariant 0 <= carry < whole
+    invariant total(drawn) * whole + carry == part * total(portions[..done]) + offset
+    invariant total(drawn) + total(left) == total(portions[..done])
+    invariant is_split(portions[..done], drawn, left)
+    invariant every source: Source {
+      share(drawn, source) + share(left, source) == share(portions[..done], source)
+    }
+
+    due = part * portion.liters + carry
+    drawn.push(Portion { ..portion, liters: due / whole })
+    left.push(Portion { ..portion, liters: portion.liters - due / whole })
+    carry = due % whole
+  }
+
+  (drawn, left)
+}
+
+spec fn is_split(portions: [Portion], drawn: [Portion], left: [Portion]) -> Bool {
+  drawn.size == portions.size and left.size == portions.size and every i in 0..portions.size {
+    drawn[i].origin == portions[i].origin
+      and drawn[i].liters >= 0
+      and left[i].origin == portions[i].origin
+      and left[i].liters >= 0
+  }
+}
+
+// Rounding the same way every minute would favor one delivery by up to a liter a minute. Stepping
+// the offset by the golden ratio spreads it evenly, so that the errors cancel.
+fn rounding_offset(whole: Int, minute: Int) -> Int {
+  require whole > 0
+  claim 0 <= result < whole
+
+  whole * (minute * 610).floor_mod(987) / 987
+}
+
+pub fn Milk.pasteurize(edit self, minute: Int) {
+  claim not @has_raw and identical(@portions, old @portions) and @liters == old @liters
+
+  if @oldest() is some(oldest) {
+    @age_when_pasteurized = minute - oldest.milked_at
+    @pasteurized_at = minute
+  }
+
+  @has_raw = false
+}
