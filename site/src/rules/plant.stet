@@ -1,0 +1,59 @@
+// The plant's equipment, and its limits on the age of milk.
+import json { Json }
+
+pub const max_liters = 1_000_000
+
+pub type Name = Text where not it.is_blank() and it.size <= 120, "Give it a short name."
+pub type Liters = Int where 0 <= it <= max_liters, "Enter from 0 to 1,000,000 liters."
+pub type Hours = Int where 0 <= it <= 240, "Enter from 0 to 240 hours."
+
+// The day is worked out a minute at a time, so a tank has to hold a minute's flow.
+pub type Capacity = Int where 1000 <= it <= max_liters, "Enter from 1,000 to 1,000,000 liters."
+pub type Rate = Int where 60 <= it <= 60_000, "Enter from 60 to 60,000 liters an hour."
+
+pub table Grade | noun: Str {
+  raw           | "Silo"
+  pasteurized   | "Tank"
+}
+
+// Each kind of job has its own kind of machine.
+pub table Kind | label: Str         | machine: Str {
+  delivery     | "Delivery"         | "Bay"
+  pasteurizing | "Pasteurizing run" | "Pasteurizer"
+  bottling     | "Bottling run"     | "Filler"
+  wash         | "Wash"             | "Wash line"
+}
+
+// What a tank holds as the day begins. Raw milk's age runs from milking, and pasteurized milk's
+// from pasteurizing. With no liters, it's the film in a tank that hasn't been washed.
+pub data Stock { liters: Liters, age: Hours }
+
+// A tank with no stock begins the day clean.
+pub data Tank { key id: Int, name: Name, grade: Grade, capacity: Capacity, stock: Stock? = none }
+
+// The first `flush` liters of each run push the water out of a machine, and go down the drain.
+pub data Machine { key id: Int, name: Name, kind: Kind, rate: Rate = 12_000, flush: Liters = 0 }
+
+pub data Plant {
+  tanks: List<Tank>,
+  machines: List<Machine>,
+  raw_limit: Hours,
+  pasteurized_limit: Hours,
+}
+
+pub Plant is Json
+
+pub fn Tank.opening_liters(self) -> Liters { @stock?.liters else 0 }
+
+pub fn Plant.tank(self, id: Int) -> read Tank? { @tanks.first_where(tank => tank.id == id) }
+
+pub fn Plant.machine(self, id: Int) -> read Machine? {
+  @machines.first_where(machine => machine.id == id)
+}
+
+pub fn Plant.age_limit(self, grade: Grade) -> Hours {
+  match grade {
+    :raw => @raw_limit
+    :pasteurized => @pasteurized_limit
+  }
+}

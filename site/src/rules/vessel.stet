@@ -1,0 +1,100 @@
+// A tank at one moment. Only the functions here can change what it holds.
+import ./milk { Milk, Origin, Source }
+import ./plant { Grade, Tank }
+
+pub type Vessel {
+  pub readonly id: Int,
+  pub readonly grade: Grade,
+  pub readonly capacity: Int,
+  pub readonly milk: Milk,
+  pub readonly wash_minutes_left: Int = 0,
+}
+  claim @milk.liters <= @capacity
+  // Raw milk never enters a pasteurized tank, even as a trace.
+  claim not (@grade == :pasteurized and @milk.has_raw)
+  // A tank is empty from the start of a wash to its end.
+  claim if @wash_minutes_left > 0 { @milk.liters == 0 and @milk.portions.is_empty() }
+
+// Returns the tank as the day begins.
+pub fn Vessel.new(tank: Tank) -> Vessel {
+  require tank.opening_liters() <= tank.capacity
+  claim result.milk.liters == tank.opening_liters()
+  claim result.id == tank.id and result.grade == tank.grade and result.capacity == tank.capacity
+
+  var held = Milk.empty()
+  if tank.stock is some(stock) {
+    since = -60 * stock.age
+    held = Milk.raw(Origin { source: :stock(tank.id), milked_at: since }, stock.liters)
+    if tank.grade == :pasteurized { held.pasteurize(since) }
+  }
+
+  Vessel { id: tank.id, grade: tank.grade, capacity: tank.capacity, milk: held }
+}
+
+pub fn Vessel.is_washing(self) -> Bool { @wash_minutes_left > 0 }
+
+pub fn Vessel.room(self, is_raw: Bool) -> Int {
+  is_shut = @is_washing() or (is_raw and @grade == :pasteurized)
+  if is_shut { 0 } else { @capacity - @milk.liters }
+}
+
+// In a silo, age runs from the earliest milking, and in a pasteurized tank from the earliest
+// pasteurizing.
+fn Vessel.aging_since(self) -> Int? {
+  match @grade {
+    :raw => @milk.oldest()?.milked_at
+    :pasteurized => @milk.pasteurized_at
+  }
+}
+
+// Returns the age of the oldest milk in minutes, or none if the tank is clean.
+pub fn Vessel.age(self, minute: Int) -> Int? { minute - (try @aging_since()) }
+
+pub fn Vessel.fill(edit self, added: Milk) {
+  proved require added.liters <= @room(added.has_raw)
+  claim @milk.liters == old @milk.liters + added.liters
+  claim every source: Source {
+    @milk.share(source) == old @milk.share(source) + added.share(source)
+  }
+
+  // Topping up never makes the oldest milk count as younger, whether that was here or is added.
+  claim if old @aging_since() is some(before) { @aging_since() is some(now) and now <= before }
+
+  claim if added.liters > 0 and added.oldest() is some(poured) {
+    @milk.oldest() is some(oldest) and oldest.milked_at <= poured.milked_at
+  }
+
+  if added.liters > 0 { @milk.mix(added) }
+}
+
+pub fn Vessel.draw(edit self, liters: Int, minute: Int) -> Milk {
+  proved require 0 <= liters <= @milk.liters
+  claim result.liters == liters and @milk.liters == old @milk.liters - liters
+  claim every source: Source {
+    @milk.share(source) + result.share(source) == old @milk.share(source)
+  }
+
+  // Even emptying a tank leaves a film of its oldest milk.
+  claim @aging_since() == old @aging_since()
+
+  @milk.draw(liters, minute)
+}
+
+// Returns false if there's milk in the tank.
+pub fn Vessel.start_wash(edit self, minutes: Int) -> Bool {
+  claim result == (old @milk.liters == 0)
+  claim if result { @milk.portions.is_empty() } else { identical(self, old self) }
+  claim @milk.liters == old @milk.liters
+  claim every source: Source { @milk.share(source) == old @milk.share(source) }
+
+  if @milk.liters > 0 { return false }
+  @milk = Milk.empty()
+  @wash_minutes_left = max(@wash_minutes_left, minutes)
+  true
+}
+
+pub fn Vessel.pass_minute(edit self) {
+  claim identical(@milk, old @milk)
+
+  if @is_washing() { @wash_minutes_left -= 1 }
+}
