@@ -1,0 +1,64 @@
+// A small plant with round numbers, so that a test's answers can be worked out by hand.
+import ./job { Job, Minute, Volume }
+import ./plan { Plan }
+import ./plant { Hours, Machine, Plant, Stock, Tank }
+
+pub const north = 1
+pub const south = 2
+pub const buffer = 3
+
+pub const bay = 1
+pub const pasteurizer = 2
+pub const filler = 3
+pub const wash_line = 4
+pub const side_bay = 5
+
+// The bays move 200 liters a minute, the pasteurizer 100 and the filler 50.
+pub const small_plant = Plant {
+  tanks: [
+    Tank {
+      id: north,
+      name: "North",
+      grade: :raw,
+      capacity: 10_000,
+      stock: Stock { liters: 6000, age: 20 },
+    },
+    Tank { id: south, name: "South", grade: :raw, capacity: 20_000 },
+    Tank { id: buffer, name: "Buffer", grade: :pasteurized, capacity: 5000 },
+  ],
+  machines: [
+    Machine { id: bay, name: "Bay", kind: :delivery, rate: 12_000 },
+    Machine { id: pasteurizer, name: "Pasteurizer", kind: :pasteurizing, rate: 6000 },
+    Machine { id: filler, name: "Filler", kind: :bottling, rate: 3000, flush: 100 },
+    Machine { id: wash_line, name: "Wash line", kind: :wash },
+    Machine { id: side_bay, name: "Side bay", kind: :delivery, rate: 12_000 },
+  ],
+  raw_limit: 48,
+  pasteurized_limit: 24,
+}
+
+pub fn plan_of(jobs: [Job], plant: Plant = small_plant) -> Plan {
+  Plan(plant, List.filled_by(jobs.size, i => Job { ..jobs[i], id: i + 1 }))
+}
+
+pub fn delivery(start: Minute, liters: Volume, silo: Int = north, age: Hours = 5) -> Job {
+  Job { id: 0, name: "Hill Farm", machine: bay, start, work: :delivery(liters, silo, age) }
+}
+
+pub fn pasteurizing(start: Minute, liters: Volume, silo: Int = north) -> Job {
+  Job {
+    id: 0,
+    name: "Batch",
+    machine: pasteurizer,
+    start,
+    work: :pasteurizing(liters, silo, buffer),
+  }
+}
+
+pub fn bottling(start: Minute, liters: Volume, tank: Int = buffer) -> Job {
+  Job { id: 0, name: "Pints", machine: filler, start, work: :bottling(liters, tank) }
+}
+
+pub fn wash(start: Minute, tank: Int, drains: Bool = false) -> Job {
+  Job { id: 0, name: "Wash", machine: wash_line, start, work: :wash(60, tank, drains) }
+}

@@ -1,0 +1,80 @@
+// The things that a scheduler places along the day.
+import json { Json }
+import ./plant { Grade, Hours, Kind, Machine, Name, Tank, max_liters }
+
+pub const day_minutes = 1440
+
+pub type Minute = Int where 0 <= it <= day_minutes
+pub type Volume = Int where 1 <= it <= max_liters, "Enter from 1 to 1,000,000 liters."
+pub type WashMinutes = Int where 1 <= it <= day_minutes, "Enter from 1 to 1,440 minutes."
+
+// A delivery's age is the time from milking to its arrival. A wash that `drains` first sends
+// whatever is left in the tank down the drain.
+pub type Work =
+  | delivery(liters: Volume, silo: Int, age: Hours)
+  | pasteurizing(liters: Volume, silo: Int, tank: Int)
+  | bottling(liters: Volume, tank: Int)
+  | wash(minutes: WashMinutes, tank: Int, drains: Bool)
+
+pub data Job { key id: Int, name: Name, machine: Int, start: Minute, work: Work }
+
+pub Job is Json
+
+pub fn Job.kind(self) -> Kind {
+  match @work {
+    :delivery(_, _, _) => :delivery
+    :pasteurizing(_, _, _) => :pasteurizing
+    :bottling(_, _) => :bottling
+    :wash(_, _, _) => :wash
+  }
+}
+
+pub fn Job.liters(self) -> plant.Liters {
+  match @work {
+    :delivery(liters, _, _) | :pasteurizing(liters, _, _) | :bottling(liters, _) => liters
+    :wash(_, _, _) => 0
+  }
+}
+
+// Returns the ids of the tanks that it uses, in the order that milk passes through them.
+pub fn Job.tanks(self) -> List<Int> {
+  match @work {
+    :pasteurizing(_, silo, tank) => [silo, tank]
+    :delivery(_, tank, _) | :bottling(_, tank) | :wash(_, tank, _) => [tank]
+  }
+}
+
+// A pasteurizing run swaps whichever of its two tanks has the same grade. This doesn't ask whether
+// the tank suits the job, which is for the plan to decide.
+pub fn Job.with_tank(self, chosen: Tank) -> Job {
+  work: Work = match @work {
+    :delivery(liters, _, age) => :delivery(liters, chosen.id, age)
+    :pasteurizing(liters, _, tank) if chosen.grade == :raw => :pasteurizing(liters, chosen.id, tank)
+    :pasteurizing(liters, silo, _) => :pasteurizing(liters, silo, chosen.id)
+    :bottling(liters, _) => :bottling(liters, chosen.id)
+    :wash(minutes, _, drains) => :wash(minutes, chosen.id, drains)
+  }
+
+  Job { ..self, work }
+}
+
+// A job with its machine, whose rate sets how long it takes.
+pub data Booking { job: Job, machine: Machine }
+
+pub fn Job.minutes_on(self, machine: Machine) -> Int {
+  if @work is :wash(minutes, _, _) { minutes } else { (@liters() * 60).ceil_div(machine.rate) }
+}
+
+pub fn Booking.minutes(self) -> Int { @job.minutes_on(@machine) }
+
+pub fn Booking.end(self) -> Int { @job.start + @minutes() }
+
+pub fn Booking.is_running(self, minute: Int) -> Bool { @job.start <= minute < @end() }
+
+// Returns the liters that it should have moved before this minute begins.
+pub fn Booking.due_by(self, minute: Minute) -> Int {
+  claim if minute <= @job.start { result == 0 }
+  claim if minute >= @end() { result == @job.liters() }
+
+  min(max(minute - @job.start, 0) * @machine.rate / 60, @job.liters())
+}

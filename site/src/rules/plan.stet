@@ -1,0 +1,96 @@
+// A plant and its jobs for one day. A plan may overflow a silo, since that's what the scheduler is
+// here to see, but it can't ask for something that the pipes don't allow.
+import json { Json }
+import ./job { Booking, Job, day_minutes }
+import ./plant { Grade, Plant }
+
+pub table Refusal      | message: Str {
+  raw_into_pasteurized | "Raw milk never enters a pasteurized tank."
+  bottling_raw         | "A filler can't take raw milk. Choose a pasteurized tank."
+  not_a_silo           | "A pasteurizer draws from a silo, and fills a pasteurized tank."
+  no_such_tank         | "A job still uses that tank."
+  no_such_machine      | "A job still uses that machine."
+  wrong_machine        | "That machine can't do this kind of job."
+  past_midnight        | "That would run a job past midnight."
+  overfull             | "A tank can't begin the day with more than it holds."
+  repeated_id          | "Two things in this plan have the same id."
+}
+
+pub type Plan { pub readonly plant: Plant, pub readonly jobs: List<Job> }
+  claim plant_refusal(@plant) is none and are_distinct(@jobs.map(job => job.id))
+  claim every job in @jobs { job_refusal(@plant, job) is none }
+
+pub Plan is Json
+
+fn are_distinct(ids: [Int]) -> Bool { Set.of(ids).size == ids.size }
+
+fn plant_refusal(plant: Plant) -> Refusal? {
+  if plant.tanks.any(tank => tank.opening_liters() > tank.capacity) { return :overfull }
+  if not are_distinct(plant.tanks.map(tank => tank.id)) { return :repeated_id }
+  if not are_distinct(plant.machines.map(machine => machine.id)) { return :repeated_id }
+  none
+}
+
+fn grade_of(plant: Plant, tank: Int) -> Grade? { plant.tank(tank)?.grade }
+
+fn job_refusal(plant: Plant, job: Job) -> Refusal? {
+  machine = plant.machine(job.machine) else return :no_such_machine
+  if machine.kind != job.kind() { return :wrong_machine }
+  if job.start + job.minutes_on(machine) > day_minutes { return :past_midnight }
+  if job.tanks().any(tank => grade_of(plant, tank) is none) { return :no_such_tank }
+  match job.work {
+    :delivery(_, silo, _) if grade_of(plant, silo) != :raw => :raw_into_pasteurized
+    :pasteurizing(_, silo, _) if grade_of(plant, silo) != :raw => :not_a_silo
+    :pasteurizing(_, _, tank) if grade_of(plant, tank) != :pasteurized => :not_a_silo
+    :bottling(_, tank) if grade_of(plant, tank) != :pasteurized => :bottling_raw
+    else => none
+  }
+}
+
+// Every change to a plan comes through here.
+pub fn Plan.new(plant: Plant, jobs: [Job]) -> Plan {
+  if plant_refusal(plant) is some(refusal) { fail refusal }
+  if not are_distinct(jobs.map(job => job.id)) { fail Refusal.repeated_id }
+  for job in jobs {
+    if job_refusal(plant, job) is some(refusal) { fail refusal }
+  }
+
+  Plan { plant, jobs }
+}
+
+// No plan sends a tanker to a pasteurized tank, or a filler to a silo.
+pub proof fn grades_stay_apart(plan: Plan) {
+  claim every job in plan.jobs {
+    match job.work {
+      :delivery(_, silo, _) => plan.plant.tank(silo)?.grade == :raw
+      :bottling(_, tank) => plan.plant.tank(tank)?.grade == :pasteurized
+      else => true
+    }
+  }
+}
+
+// Adds the job, or replaces the one that has its id.
+pub fn Plan.with_job(self, job: Job) -> Plan {
+  var jobs = @jobs
+  match jobs.find_where(other => other.id == job.id) {
+    some(at) => jobs[at] = job
+    none => jobs.push(job)
+  }
+
+  Plan(@plant, jobs)
+}
+
+pub fn Plan.without_job(self, id: Int) -> Plan { Plan(@plant, @jobs.filter(job => job.id != id)) }
+
+pub fn Plan.job(self, id: Int) -> read Job? { @jobs.first_where(job => job.id == id) }
+
+pub fn Plan.booking(self, job: Job) -> Booking {
+  Booking { job, machine: @plant.machine(job.machine) else panic("a job has no machine") }
+}
+
+// Returns the jobs in the order that they start.
+pub fn Plan.bookings(self) -> List<Booking> {
+  claim every booking in result { booking.end() <= day_minutes }
+
+  @jobs.map(job => @booking(job)).sorted_by(booking => booking.job.start)
+}
