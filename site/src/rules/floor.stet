@@ -1,0 +1,133 @@
+// The whole plant at one moment: what it has received, what's in its tanks, and what has left.
+import ./milk { Milk, Origin, Source }
+import ./plant { Tank }
+import ./vessel { Vessel }
+
+pub table Loss | label: Str {
+  overflow     | "Silo overflowed"
+  shut         | "Silo was being washed"
+  flush        | "Start-up flush"
+  drained      | "Drained before a wash"
+}
+
+pub type Fate = bottled | lost(Loss)
+
+// A way for milk to leave the plant.
+pub data Outlet { job: Int, fate: Fate }
+
+// All the milk that has left by one outlet. `longest_hold` is the most minutes that any of it had
+// waited since it was pasteurized.
+pub data Exit { outlet: Outlet, milk: Milk, first_minute: Int, longest_hold: Int }
+
+pub type Floor {
+  pub readonly received: Milk,
+  pub readonly vessels: List<Vessel>,
+  pub readonly exits: List<Exit>,
+}
+  // Every liter received is in a tank, bottled or recorded as lost.
+  claim @received.liters == liters_in(@vessels) + liters_out(@exits)
+  // That also holds for each delivery by itself.
+  claim every source: Source {
+    @received.share(source) == share_in(@vessels, source) + share_out(@exits, source)
+  }
+
+pub spec fn liters_in(vessels: [Vessel]) -> Int { vessels.sum(vessel => vessel.milk.liters) }
+
+pub spec fn liters_out(exits: [Exit]) -> Int { exits.sum(exit => exit.milk.liters) }
+
+spec fn share_in(vessels: [Vessel], source: Source) -> Int {
+  vessels.sum(vessel => vessel.milk.share(source))
+}
+
+spec fn share_out(exits: [Exit], source: Source) -> Int {
+  exits.sum(exit => exit.milk.share(source))
+}
+
+// The methods below name a tank by its position in `tanks`.
+pub fn Floor.new(tanks: [Tank]) -> Floor {
+  claim result.received.liters == tanks.sum(tank => tank.opening_liters())
+
+  var floor = Floor { received: Milk.empty(), vessels: [], exits: [] }
+  for tank in tanks { floor.install(Vessel(tank)) }
+  floor
+}
+
+fn Floor.install(edit self, vessel: Vessel) {
+  claim @received.liters == old @received.liters + vessel.milk.liters
+
+  @received.mix(vessel.milk)
+  @vessels.push(vessel)
+}
+
+fn record(edit exits: List<Exit>, outlet: Outlet, milk: Milk, minute: Int) {
+  claim liters_out(exits) == liters_out(old exits) + milk.liters
+  claim every source: Source {
+    share_out(exits, source) == share_out(old exits, source) + milk.share(source)
+  }
+
+  if milk.liters == 0 { return }
+  hold = minute - (milk.pasteurized_at else minute)
+  match exits.find_where(exit => exit.outlet == outlet) {
+    some(at) => {
+      exits[at].milk.mix(milk)
+      exits[at].longest_hold = max(exits[at].longest_hold, hold)
+    }
+    none => exits.push(Exit { outlet, milk, first_minute: minute, longest_hold: hold })
+  }
+}
+
+// A tanker unloads whether or not there's room. Returns the liters that fit, and records the rest
+// as lost.
+pub fn Floor.unload(
+  edit self,
+  job: Int,
+  milked_at: Int,
+  silo: Size,
+  liters: Size,
+  minute: Int,
+) -> Int {
+  claim @received.liters == old @received.liters + liters
+  claim result == min(liters, old @vessels[silo].room(true))
+
+  var load = Milk.raw(Origin { source: :delivery(job), milked_at }, liters)
+  @received.mix(load)
+  fits = min(liters, @vessels[silo].room(true))
+  loss = if @vessels[silo].is_washing() { Loss.shut } else { Loss.overflow }
+  @vessels[silo].fill(load.draw(fits, minute))
+  record(edit @exits, Outlet { job, fate: :lost(loss) }, load, minute)
+  fits
+}
+
+// Moves as much of `wanted` as the silo has and the tank has room for, and returns that.
+pub fn Floor.pasteurize(edit self, silo: Size, tank: Size, wanted: Size, minute: Int) -> Int {
+  claim identical(@received, old @received)
+
+  liters = min(wanted, min(@vessels[silo].milk.liters, @vessels[tank].room(false)))
+  var batch = @vessels[silo].draw(liters, minute)
+  batch.pasteurize(minute)
+  @vessels[tank].fill(batch)
+  liters
+}
+
+// Sends as much of `wanted` as the tank has out of the plant, and returns that.
+pub fn Floor.send_out(edit self, tank: Size, outlet: Outlet, wanted: Size, minute: Int) -> Int {
+  claim identical(@received, old @received)
+
+  liters = min(wanted, @vessels[tank].milk.liters)
+  drawn = @vessels[tank].draw(liters, minute)
+  record(edit @exits, outlet, drawn, minute)
+  liters
+}
+
+// Returns false if there's milk in the tank.
+pub fn Floor.start_wash(edit self, tank: Size, minutes: Int) -> Bool {
+  claim identical(@received, old @received)
+
+  @vessels[tank].start_wash(minutes)
+}
+
+pub fn Floor.pass_minute(edit self) {
+  claim identical(@received, old @received)
+
+  for edit vessel in @vessels { vessel.pass_minute() }
+}
