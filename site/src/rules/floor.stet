@@ -131,3 +131,13 @@ pub fn Floor.pass_minute(edit self) {
 
   for edit vessel in @vessels { vessel.pass_minute() }
 }
+
+pub fn Floor.position(self, id: Int) -> Size {
+  @vessels.find_where(vessel => vessel.id == id) else panic("no tank has this id")
+}
+
+pub fn Floor.exit(self, outlet: Outlet) -> read Exit? {
+  @exits.first_where(exit => exit.outlet == outlet)
+}
+
+pub fn Floor.liters_through(self, outlet: Outlet) -> Int { @exit(outlet)?.milk.liters else 0 }

@@ -1,6 +1,6 @@
 // The things that a scheduler places along the day.
 import json { Json }
-import ./plant { Grade, Hours, Kind, Machine, Name, Tank, max_liters }
+import ./plant { Hours, Kind, Liters, Machine, Name, Tank, max_liters }
 
 pub const day_minutes = 1440
 
@@ -29,11 +29,15 @@ pub fn Job.kind(self) -> Kind {
   }
 }
 
-pub fn Job.liters(self) -> plant.Liters {
+pub fn Job.liters(self) -> Liters {
   match @work {
     :delivery(liters, _, _) | :pasteurizing(liters, _, _) | :bottling(liters, _) => liters
     :wash(_, _, _) => 0
   }
+}
+
+pub fn Job.liters_brought(self) -> Int {
+  if @kind() == :delivery { @liters() } else { 0 }
 }
 
 // Returns the ids of the tanks that it uses, in the order that milk passes through them.
@@ -78,3 +82,5 @@ pub fn Booking.due_by(self, minute: Minute) -> Int {
 
   min(max(minute - @job.start, 0) * @machine.rate / 60, @job.liters())
 }
+
+pub fn Booking.due_in(self, minute: Minute) -> Int { @due_by(minute + 1) - @due_by(minute) }

@@ -91,6 +91,8 @@ pub fn Plan.booking(self, job: Job) -> Booking {
 // Returns the jobs in the order that they start.
 pub fn Plan.bookings(self) -> List<Booking> {
   claim every booking in result { booking.end() <= day_minutes }
+  claim result.sum(booking => booking.job.liters_brought())
+    == @jobs.sum(job => job.liters_brought())
 
   @jobs.map(job => @booking(job)).sorted_by(booking => booking.job.start)
 }

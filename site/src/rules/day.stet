@@ -1,0 +1,63 @@
+// A plan, played out from midnight to midnight.
+import ./floor { Exit, Floor, Outlet, liters_out }
+import ./job { day_minutes }
+import ./minute { Shortfall, delivered_by, play }
+import ./plan { Plan }
+import ./vessel { Vessel }
+
+pub data Day {
+  plan: Plan,
+  // The tanks as each minute begins, and then at the closing midnight, in the plant's order.
+  tanks_at: List<List<Vessel>>,
+  closing: Floor,
+  shortfalls: List<Shortfall>,
+}
+
+pub data Balance { opening: Int, delivered: Int, in_tanks: Int, bottled: Int, lost: Int }
+
+pub fn Day.new(plan: Plan) -> Day {
+  // Every liter that the plan starts with or brings in is in a tank, bottled or recorded as lost.
+  spec books = result.balance()
+  claim books.opening + books.delivered == books.in_tanks + books.bottled + books.lost
+  claim identical(result.plan, plan)
+
+  bookings = plan.bookings()
+  var floor = Floor(plan.plant.tanks), shortfalls = List<Shortfall>()
+  var tanks_at: List<List<Vessel>> = [floor.vessels]
+  for now in 0..day_minutes {
+    invariant floor.received.liters == opening_liters(plan) + delivered_by(bookings, now)
+
+    shortfalls += play(edit floor, bookings, now)
+    tanks_at.push(floor.vessels)
+  }
+
+  prove delivered_by(bookings, day_minutes) == bookings.sum(booking => booking.job.liters_brought())
+  prove liters_out(floor.exits) == liters_bottled(floor.exits) + liters_lost(floor.exits)
+  Day { plan, tanks_at, closing: floor, shortfalls }
+}
+
+fn opening_liters(plan: Plan) -> Int { plan.plant.tanks.sum(tank => tank.opening_liters()) }
+
+fn liters_bottled(exits: [Exit]) -> Int {
+  exits.sum(exit => if exit.outlet.fate == :bottled { exit.milk.liters } else { 0 })
+}
+
+fn liters_lost(exits: [Exit]) -> Int {
+  exits.sum(exit => if exit.outlet.fate is :lost(_) { exit.milk.liters } else { 0 })
+}
+
+// The first two figures come from the plan, and the rest from playing it out.
+pub fn Day.balance(self) -> Balance {
+  Balance {
+    opening: opening_liters(@plan),
+    delivered: @plan.jobs.sum(job => job.liters_brought()),
+    in_tanks: @closing.vessels.sum(vessel => vessel.milk.liters),
+    bottled: liters_bottled(@closing.exits),
+    lost: liters_lost(@closing.exits),
+  }
+}
+
+// Returns none if the run bottled nothing.
+pub fn Day.bottled_by(self, job: Int) -> read Exit? {
+  @closing.exit(Outlet { job, fate: :bottled })
+}

@@ -1,0 +1,130 @@
+// What happens on the floor in one minute.
+import ./floor { Floor, Outlet }
+import ./job { Booking, Minute, day_minutes }
+import ./plant { Kind }
+
+pub type Hitch = overflow | shut_out | dry | held_back | wash_refused
+
+// A minute in which a job couldn't do all that was planned, because of the tank with this id. For
+// a wash, `liters` is what was in the way.
+pub data Shortfall { job: Int, hitch: Hitch, tank: Int, minute: Int, liters: Int }
+
+// The liters that tankers have brought before this minute begins.
+pub spec fn delivered_by(bookings: [Booking], minute: Minute) -> Int {
+  bookings.sum(booking => if booking.job.kind() == :delivery { booking.due_by(minute) } else { 0 })
+}
+
+// All the flows really happen at once. So machines get a turn before the tankers, which makes room
+// in a full tank, and another after them, which passes milk through an empty one. Among jobs of a
+// kind, the one that's earlier in `bookings` goes first.
+pub fn play(edit floor: Floor, bookings: [Booking], minute: Minute) -> List<Shortfall> {
+  require minute < day_minutes
+  claim floor.received.liters - old floor.received.liters
+    == delivered_by(bookings, minute + 1) - delivered_by(bookings, minute)
+
+  var turns = turns_in(bookings, minute)
+  var shortfalls = start_washes(edit floor, turns, minute)
+  run_machines(edit floor, edit turns, [:bottling, :pasteurizing], minute)
+  shortfalls += unload_tankers(edit floor, bookings, minute)
+  run_machines(edit floor, edit turns, [:pasteurizing, :bottling], minute)
+  shortfalls += turns.filter_map(turn => turn.shortfall(floor, minute))
+  floor.pass_minute()
+  shortfalls
+}
+
+// A job that's running, and the liters that it has yet to move this minute.
+type Turn { booking: read Booking, owed: Size }
+
+fn turns_in(bookings: [Booking], minute: Minute) -> List<Turn> {
+  var turns = List<Turn>()
+  for booking in bookings {
+    if booking.is_running(minute) { turns.push(Turn { booking, owed: booking.due_in(minute) }) }
+  }
+
+  turns
+}
+
+fn start_washes(edit floor: Floor, turns: [Turn], minute: Minute) -> List<Shortfall> {
+  claim identical(floor.received, old floor.received)
+
+  var refused = List<Shortfall>()
+  for turn in turns {
+    job = turn.booking.job
+    :wash(minutes, tank, drains) = job.work else continue
+    if job.start != minute { continue }
+    at = floor.position(tank)
+    liters = floor.vessels[at].milk.liters
+    if drains {
+      _ = floor.send_out(at, Outlet { job: job.id, fate: :lost(:drained) }, liters, minute)
+    }
+
+    if not floor.start_wash(at, minutes) {
+      refused.push(Shortfall { job: job.id, hitch: :wash_refused, tank, minute, liters })
+    }
+  }
+
+  refused
+}
+
+fn unload_tankers(edit floor: Floor, bookings: [Booking], minute: Minute) -> List<Shortfall> {
+  require minute < day_minutes
+  claim floor.received.liters - old floor.received.liters
+    == delivered_by(bookings, minute + 1) - delivered_by(bookings, minute)
+
+  var spills = List<Shortfall>()
+  for done, booking in bookings {
+    invariant floor.received.liters - old floor.received.liters
+      == delivered_by(bookings[..done], minute + 1) - delivered_by(bookings[..done], minute)
+
+    job = booking.job
+    :delivery(_, tank, age) = job.work else continue
+    due = booking.due_in(minute)
+    if due == 0 { continue }
+    at = floor.position(tank)
+    liters = due - floor.unload(job.id, job.start - 60 * age, at, due, minute)
+    hitch: Hitch = if floor.vessels[at].is_washing() { :shut_out } else { :overflow }
+    if liters > 0 {
+      spills.push(Shortfall { job: job.id, hitch, tank, minute, liters })
+    }
+  }
+
+  spills
+}
+
+fn run_machines(edit floor: Floor, edit turns: List<Turn>, order: [Kind], minute: Minute) {
+  claim identical(floor.received, old floor.received)
+
+  for kind in order {
+    for edit turn in turns {
+      if turn.booking.job.kind() == kind and turn.owed > 0 { turn.run(edit floor, minute) }
+    }
+  }
+}
+
+fn Turn.run(edit self, edit floor: Floor, minute: Minute) {
+  claim identical(floor.received, old floor.received)
+
+  id = @booking.job.id
+  source = floor.position(@booking.job.tanks()[0])
+  drain = Outlet { job: id, fate: :lost(:flush) }
+  unflushed = @booking.machine.flush - floor.liters_through(drain)
+  @owed -= floor.send_out(source, drain, min(@owed, unflushed), minute)
+  @owed -= if @booking.job.work is :pasteurizing(_, _, tank) {
+    floor.pasteurize(source, floor.position(tank), @owed, minute)
+  } else {
+    floor.send_out(source, Outlet { job: id, fate: :bottled }, @owed, minute)
+  }
+}
+
+fn Turn.shortfall(self, floor: Floor, minute: Minute) -> Shortfall? {
+  if @owed == 0 { return none }
+  (hitch, tank) = match @booking.job.work {
+    :pasteurizing(_, silo, _) if floor.vessels[floor.position(silo)].milk.liters == 0 =>
+      (Hitch.dry, silo)
+    :pasteurizing(_, _, target) => (Hitch.held_back, target)
+    :bottling(_, source) => (Hitch.dry, source)
+    else => return none
+  }
+
+  Shortfall { job: @booking.job.id, hitch, tank, minute, liters: @owed }
+}
