@@ -61,3 +61,19 @@ pub fn Day.balance(self) -> Balance {
 pub fn Day.bottled_by(self, job: Int) -> read Exit? {
   @closing.exit(Outlet { job, fate: :bottled })
 }
+
+// Whether any milk is in a tank during a minute, even if it only passes through.
+pub fn Day.has_milk(self, position: Size, now: Int) -> Bool {
+  before = @tanks_at[now][position]
+  after = @tanks_at[now + 1][position]
+  (before.milk.liters > 0 and not after.is_clean())
+    or after.liters_taken_in > before.liters_taken_in
+}
+
+// The film in an empty tank is only a problem once fresh milk touches it.
+pub fn Day.is_too_old(self, position: Size, now: Int) -> Bool {
+  vessel = @tanks_at[now + 1][position]
+  @has_milk(position, now)
+    and vessel.age(now) is some(age)
+    and @plan.plant.is_too_old(vessel.grade, age)
+}

@@ -1,6 +1,7 @@
 // The things that a scheduler places along the day.
 import json { Json }
 import ./plant { Hours, Kind, Liters, Machine, Name, Tank, max_liters }
+import ./spans { Span }
 
 pub const day_minutes = 1440
 
@@ -72,6 +73,8 @@ pub fn Job.minutes_on(self, machine: Machine) -> Int {
 pub fn Booking.minutes(self) -> Int { @job.minutes_on(@machine) }
 
 pub fn Booking.end(self) -> Int { @job.start + @minutes() }
+
+pub fn Booking.span(self) -> Span { Span { from: @job.start, to: @end() } }
 
 pub fn Booking.is_running(self, minute: Int) -> Bool { @job.start <= minute < @end() }
 

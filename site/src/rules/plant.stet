@@ -57,3 +57,8 @@ pub fn Plant.age_limit(self, grade: Grade) -> Hours {
     :pasteurized => @pasteurized_limit
   }
 }
+
+// Milk is too old from the minute that it reaches the limit.
+pub fn Plant.is_too_old(self, grade: Grade, minutes: Int) -> Bool {
+  minutes >= 60 * @age_limit(grade)
+}

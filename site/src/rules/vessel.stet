@@ -8,6 +8,7 @@ pub type Vessel {
   pub readonly capacity: Int,
   pub readonly milk: Milk,
   pub readonly wash_minutes_left: Int = 0,
+  pub readonly liters_taken_in: Int = 0,
 }
   claim @milk.liters <= @capacity
   // Raw milk never enters a pasteurized tank, even as a trace.
@@ -32,6 +33,8 @@ pub fn Vessel.new(tank: Tank) -> Vessel {
 }
 
 pub fn Vessel.is_washing(self) -> Bool { @wash_minutes_left > 0 }
+
+pub fn Vessel.is_clean(self) -> Bool { @milk.portions.is_empty() }
 
 pub fn Vessel.room(self, is_raw: Bool) -> Int {
   is_shut = @is_washing() or (is_raw and @grade == :pasteurized)
@@ -65,6 +68,7 @@ pub fn Vessel.fill(edit self, added: Milk) {
   }
 
   if added.liters > 0 { @milk.mix(added) }
+  @liters_taken_in += added.liters
 }
 
 pub fn Vessel.draw(edit self, liters: Int, minute: Int) -> Milk {
@@ -83,7 +87,7 @@ pub fn Vessel.draw(edit self, liters: Int, minute: Int) -> Milk {
 // Returns false if there's milk in the tank.
 pub fn Vessel.start_wash(edit self, minutes: Int) -> Bool {
   claim result == (old @milk.liters == 0)
-  claim if result { @milk.portions.is_empty() } else { identical(self, old self) }
+  claim if result { @is_clean() } else { identical(self, old self) }
   claim @milk.liters == old @milk.liters
   claim every source: Source { @milk.share(source) == old @milk.share(source) }
 

@@ -1,0 +1,83 @@
+// What goes wrong in a day.
+import ./day { Day }
+import ./job { Booking, day_minutes }
+import ./minute { Hitch, Shortfall }
+import ./spans { Span, spans_of }
+
+pub type Trouble =
+  | hitch(Hitch, job: Int, tank: Int, liters: Int)
+  | too_old(tank: Int)
+  | bottled_too_old(job: Int)
+  | clash(first: Int, second: Int)
+
+pub data Problem { trouble: Trouble, spans: List<Span> } where not spans.is_empty()
+
+pub fn Problem.minute(self) -> Int { @spans[0].from }
+
+pub fn Problem.tank(self) -> Int? {
+  match @trouble {
+    :hitch(_, _, tank, _) | :too_old(tank) => tank
+    :bottled_too_old(_) | :clash(_, _) => none
+  }
+}
+
+pub fn Problem.jobs(self) -> List<Int> {
+  match @trouble {
+    :hitch(_, job, _, _) | :bottled_too_old(job) => [job]
+    :clash(first, second) => [second, first]
+    :too_old(_) => []
+  }
+}
+
+// Returns them in the order that they begin.
+pub fn problems_in(day: Day) -> List<Problem> {
+  found = hitches(day) + old_tanks(day) + old_bottles(day) + clashes(day.plan.bookings())
+  found.sorted_by(problem => problem.minute())
+}
+
+fn hitches(day: Day) -> List<Problem> {
+  var groups = Map<(Hitch, Int, Int), List<Shortfall>>()
+  for short in day.shortfalls {
+    groups.get_or_insert((short.hitch, short.job, short.tank), []).push(short)
+  }
+
+  groups.map(((hitch, job, tank), group) => Problem {
+    trouble: :hitch(hitch, job, tank, group.sum(short => short.liters)),
+    spans: spans_of(group.map(short => short.minute)),
+  })
+}
+
+fn old_tanks(day: Day) -> List<Problem> {
+  var found = List<Problem>()
+  for position, tank in day.plan.plant.tanks {
+    minutes = List.filled_by(day_minutes, minute => Int(minute))
+    spans = spans_of(minutes.filter(minute => day.is_too_old(position, minute)))
+    if not spans.is_empty() { found.push(Problem { trouble: :too_old(tank.id), spans }) }
+  }
+
+  found
+}
+
+fn old_bottles(day: Day) -> List<Problem> {
+  plant = day.plan.plant
+  day.plan.bookings().filter_map(booking => {
+    run = try day.bottled_by(booking.job.id)
+    was_old = plant.is_too_old(:raw, run.milk.age_when_pasteurized)
+    if not was_old and not plant.is_too_old(:pasteurized, run.longest_hold) { return none }
+    some(Problem { trouble: :bottled_too_old(booking.job.id), spans: [booking.span()] })
+  })
+}
+
+fn clashes(bookings: [Booking]) -> List<Problem> {
+  var found = List<Problem>()
+  for at, second in bookings {
+    for first in bookings[..at] {
+      if first.machine.id == second.machine.id
+          and first.span().overlap(second.span()) is some(span) {
+        found.push(Problem { trouble: :clash(first.job.id, second.job.id), spans: [span] })
+      }
+    }
+  }
+
+  found
+}

@@ -1,0 +1,53 @@
+import ./fixtures {
+  bottling, buffer, delivery, north, pasteurizing, plan_of, side_bay, small_plant, south, wash,
+}
+import ./job { Job }
+import ./plant { Plant }
+
+// North's opening stock reaches this plant's limit at 04:00.
+const strict = Plant { ..small_plant, raw_limit: 24, pasteurized_limit: 6 }
+
+// These two jobs leave every tank empty by 02:00.
+const clearing: List<Job> = [pasteurizing(0, 6000), bottling(0, 6000)]
+
+fn found(jobs: [Job]) -> List<(Int, Trouble)> {
+  problems_in(Day(plan_of(jobs, plant: strict))).map(problem => (problem.minute(), problem.trouble))
+}
+
+test "topping up doesn't put off the limit" {
+  expect found([delivery(60, 4000, age: 0)]) == [(240, :too_old(north))]
+}
+
+test "an emptied silo is no problem, until it's refilled without a wash" {
+  expect found(clearing).is_empty()
+  expect found(clearing + [delivery(600, 1000)]) == [(600, :too_old(north))]
+  expect found(clearing + [wash(540, north), delivery(600, 1000)]).is_empty()
+}
+
+test "milk that only passes over an old film is too old as well" {
+  var slow = strict
+  slow.machines[0].rate = 3000
+  day = Day(plan_of(clearing + [delivery(300, 500), pasteurizing(300, 1000)], plant: slow))
+  expect day.tanks_at[305][0].milk.liters == 0
+  expect problems_in(day)
+    .has(Problem { trouble: :too_old(north), spans: [Span { from: 300, to: 310 }] })
+}
+
+test "a run is flagged if its milk was too old, raw or pasteurized" {
+  late = found([pasteurizing(200, 6000), bottling(200, 6000)])
+  expect late == [(200, :bottled_too_old(2)), (240, :too_old(north))]
+  held = found([pasteurizing(30, 1000), bottling(400, 1000), wash(60, north, drains: true)])
+  expect held == [(390, :too_old(buffer)), (400, :bottled_too_old(2))]
+}
+
+test "jobs clash only while they share a machine" {
+  first = delivery(600, 2000, silo: south)
+  expect found(clearing + [first, Job { ..first, start: 609 }]) == [(609, :clash(3, 4))]
+  expect found(clearing + [first, Job { ..first, start: 610 }]).is_empty()
+  expect found(clearing + [first, Job { ..first, machine: side_bay }]).is_empty()
+}
+
+test "an overflow is one problem, with all of its liters" {
+  expect found(clearing + [delivery(600, 23_000, silo: south)])
+    == [(700, :hitch(:overflow, 3, south, 3000))]
+}
