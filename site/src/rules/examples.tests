@@ -1,0 +1,11 @@
+import ./day { Day }
+import ./problems { problems_in }
+
+test "the example goes wrong only where it's meant to" {
+  expect problems_in(Day(example_plan())).map(problem => (problem.minute(), problem.trouble)) == [
+    (at(12, 10), :hitch(:overflow, 5, silo_1, 12_000)),
+    (at(13, 6), :hitch(:dry, 16, tank_b, 8250)),
+    (at(15, 0), :hitch(:wash_refused, 22, silo_2, 400)),
+    (at(21, 0), :too_old(silo_2)),
+  ]
+}
