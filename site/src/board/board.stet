@@ -1,0 +1,105 @@
+// The day as a board, with a row for each machine and tank.
+import ../kind_icon { KindIcon }
+import ../planner
+import ../rules/job { Minute, day_minutes }
+import ../rules/plant { Machine }
+import ../words
+import ./cursor
+import ./curves { Condition }
+import ./layout { percent, rows_of }
+import ./tank_row { TankGauge, TankTrack }
+
+pub live rows = rows_of(planner.plan.plant)
+
+pub view Board() {
+  <section class="board panel" aria-label="The day">
+    <div class="board-scroller">
+      <div class="board-grid">
+        <div class="corner">"Tanks at " <strong>{words.clock(cursor.minute)}</strong></div>
+        <Axis/>
+        <RowLabels/>
+        <Tracks/>
+      </div>
+    </div>
+    <Legend/>
+  </section>
+}
+
+view Axis() {
+  <div class="axis">
+    for hour in 2..24 by 2 {
+      <span style.left="{percent(60 * hour)}%">{words.clock(60 * hour)}</span>
+    }
+    <b style.left="clamp(1.4rem, {percent(cursor.minute)}%, 100% - 1.4rem)">
+      {words.clock(cursor.minute)}
+    </b>
+    <input
+      type="range"
+      aria-label="Time of day"
+      aria-valuetext={words.clock(cursor.pinned)}
+      min="0"
+      max={day_minutes}
+      value={cursor.pinned}
+      on.input={cursor.pin(value)}
+    />
+  </div>
+}
+
+view RowLabels() {
+  <div class="row-labels">
+    for i, row in @rows key i {
+      <div
+        class="lane"
+        class.machine-lane={row.equipment is :machine(_)}
+        style.height="{row.height}px"
+      >
+        match row.equipment {
+          :machine(machine) => <MachineLabel machine={machine}/>
+          :tank(tank, position) => <TankGauge tank={tank} position={position}/>
+        }
+      </div>
+    }
+  </div>
+}
+
+view MachineLabel(machine: Machine) {
+  <div class="machine-label">
+    <KindIcon kind={machine.kind}/>
+    <strong>{machine.name}</strong>
+  </div>
+}
+
+fn minute_under(pointer: PointerEvent) -> Minute {
+  (pointer.x * F64(day_minutes) / pointer.width).round().to_int_clamped(0, day_minutes)
+}
+
+view Tracks() {
+  <div
+    id="tracks"
+    on.pointermove={cursor.hover(minute_under(event))}
+    on.pointerleave={cursor.hover(none)}
+  >
+    for i, row in @rows key i {
+      <div
+        class="lane"
+        class.machine-lane={row.equipment is :machine(_)}
+        style.height="{row.height}px"
+        on.click={cursor.pin(minute_under(event))}
+      >
+        if row.equipment is :tank(tank, position) { <TankTrack tank={tank} position={position}/> }
+      </div>
+    }
+    <div id="cursor" style.left="{percent(cursor.minute)}%"></div>
+  </div>
+}
+
+view Legend() {
+  plant = planner.plan.plant
+
+  <footer class="legend">
+    <span>"Age limits: raw {plant.raw_limit} h, pasteurized {plant.pasteurized_limit} h"</span>
+    for condition in Condition.all {
+      <span><i class="is-{condition.name}"></i>{condition.label}</span>
+    }
+  </footer>
+}

@@ -1,0 +1,84 @@
+// What's drawn on a tank's row. In its pictures, x is the minute and y is the liters of headroom.
+import ../rules/day { Day }
+import ../rules/job { day_minutes }
+import ../rules/milk { Source }
+import ../rules/spans { Span }
+import ../rules/vessel { Vessel }
+
+pub data Band { key source: Source, points: Text }
+
+// `outline` follows the level, and the bands under it show whose milk that is.
+pub data Curve { outline: Text, bands: List<Band> }
+
+pub fn curve_of(day: Day, position: Size) -> Curve {
+  samples = corners(day, position).map(minute => (minute, day.tanks_at[minute][position]))
+  var edge = samples.map(((minute, vessel)) => (minute, vessel.capacity))
+  var bands = List<Band>()
+  for source in sources_in(samples) {
+    below = edge.reversed()
+    for i, (_, vessel) in samples { edge[i].1 -= vessel.milk.liters_from(source) }
+    bands.push(Band { source, points: points_text(edge + below) })
+  }
+
+  Curve { outline: points_text(edge), bands }
+}
+
+// A mix can shift while the level holds steady, so the bands are also sampled this often.
+const sample_minutes = 20
+
+// Returns the minutes that are worth a point, which include all where the level changes course.
+fn corners(day: Day, position: Size) -> List<Int> {
+  levels = day.tanks_at.map(vessels => vessels[position].milk.liters)
+  var minutes = List<Int>()
+  for minute in 0..=day_minutes {
+    if minute % sample_minutes == 0
+        or levels[minute - 1] + levels[minute + 1] != 2 * levels[minute] {
+      minutes.push(minute)
+    }
+  }
+
+  minutes
+}
+
+fn sources_in(samples: [(Int, Vessel)]) -> Set<Source> {
+  Set.of(
+    samples.flat_map(((_, vessel)) => vessel.milk.portions.map(portion => portion.origin.source))
+  )
+}
+
+fn points_text(points: [(Int, Int)]) -> Text { points.map(((x, y)) => "{x},{y}").join(" ") }
+
+pub table Condition | label: Str {
+  fresh             | "Within the limit"
+  aging             | "Last quarter of the limit"
+  too_old           | "Too old"
+  unwashed          | "Empty, unwashed"
+  washing           | "Washing"
+  clean             | "Clean"
+}
+
+pub fn condition_at(day: Day, position: Size, minute: Int) -> Condition {
+  before = day.tanks_at[minute][position]
+  after = day.tanks_at[minute + 1][position]
+  if before.is_washing() or after.is_washing() { return :washing }
+  age = after.age(minute) else return :clean
+  if not day.has_milk(position, minute) { return :unwashed }
+  if day.is_too_old(position, minute) { return :too_old }
+  if 4 * age >= 3 * 60 * day.plan.plant.age_limit(after.grade) { :aging } else { :fresh }
+}
+
+// `last_age` is the age of the oldest milk as the stretch ends, if the tank has milk during it.
+pub data Stretch { span: Span, condition: Condition, last_age: Int? }
+
+pub fn stretches_of(day: Day, position: Size) -> List<Stretch> {
+  conditions = List.filled_by(day_minutes, minute => condition_at(day, position, minute))
+  var stretches = List<Stretch>(), from = 0
+  for to in 1..=day_minutes {
+    if conditions.get(to) == conditions[from] { continue }
+    last_age = if day.has_milk(position, from) { day.tanks_at[to][position].age(to) } else { none }
+    stretches.push(Stretch { span: Span { from, to }, condition: conditions[from], last_age })
+    from = to
+  }
+
+  stretches
+}

@@ -1,0 +1,16 @@
+// Each delivery keeps one color wherever its milk goes. The colors are in style.css.
+import ./rules/milk { Source }
+import ./rules/plan { Plan }
+
+const delivery_colors = 12
+const stock_colors = 3
+
+pub fn color_class(plan: Plan, source: Source) -> HtmlName {
+  match source {
+    :stock(tank) => "stock-{tank.floor_mod(stock_colors)}"
+    :delivery(id) => {
+      earlier = plan.jobs.count(job => job.kind() == :delivery and job.id < id)
+      "milk-{earlier % delivery_colors}"
+    }
+  }
+}

@@ -1,0 +1,29 @@
+// How times, amounts and names are written on the page.
+import ./rules/milk { Source }
+import ./rules/plan { Plan }
+import ./rules/spans { Span }
+
+pub fn clock(minute: Int) -> Text { "{(minute / 60).zero_pad(2)}:{(minute % 60).zero_pad(2)}" }
+
+pub fn times(span: Span) -> Text { "{clock(span.from)}–{clock(span.to)}" }
+
+pub fn liters(amount: Int) -> Text { "{amount.with_commas()} L" }
+
+pub fn age(minutes: Int) -> Text {
+  if minutes < 60 { return "{minutes} min" }
+  if minutes % 60 == 0 { "{minutes / 60} h" } else { "{minutes / 60} h {minutes % 60} min" }
+}
+
+pub fn tank_name(plan: Plan, id: Int) -> Text { plan.plant.tank(id)?.name else "" }
+
+pub fn job_name(plan: Plan, id: Int) -> Text { plan.job(id)?.name else "" }
+
+pub fn source_name(plan: Plan, source: Source) -> Text {
+  match source {
+    :stock(tank) => "{tank_name(plan, tank)} stock"
+    :delivery(job) => job_name(plan, job)
+  }
+}
+
+expect clock(65) == "01:05" and clock(1440) == "24:00"
+expect age(59) == "59 min" and age(120) == "2 h" and age(2161) == "36 h 1 min"
