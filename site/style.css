@@ -1,6 +1,8 @@
 @import "stet/look";
 @import "./styles/frame.css";
 @import "./styles/board.css";
+@import "./styles/jobs.css";
+@import "./styles/side.css";
 
 @palette { color: #1d5c96; gray: warm }
 

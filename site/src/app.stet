@@ -1,7 +1,9 @@
 // A dairy's day planner.
 import icons { Icon }
+import widgets/tooltips
 import ./board/board { Board }
 import ./planner
+import ./problem_list { ProblemList }
 import ./words
 
 view Page() {
@@ -12,7 +14,9 @@ view Page() {
     <main>
       <Balance/>
       <Board/>
+      <aside><ProblemList/></aside>
     </main>
+    <tooltips.Tooltips/>
   </div>
 }
 

@@ -1,5 +1,5 @@
 // Each delivery keeps one color wherever its milk goes. The colors are in style.css.
-import ./rules/milk { Source }
+import ./rules/milk { Milk, Source }
 import ./rules/plan { Plan }
 
 const delivery_colors = 12
@@ -13,4 +13,16 @@ pub fn color_class(plan: Plan, source: Source) -> HtmlName {
       "milk-{earlier % delivery_colors}"
     }
   }
+}
+
+// A bar that's divided as this milk is.
+pub view MixBar(plan: Plan, milk: Milk) {
+  <span class="mix-bar">
+    for portion in milk.portions key portion.origin.source {
+      <span
+        class={color_class(plan, portion.origin.source)}
+        style.flex-grow={portion.liters}
+      ></span>
+    }
+  </span>
 }

@@ -1,4 +1,5 @@
 // How times, amounts and names are written on the page.
+import ./rules/job { Booking, Job }
 import ./rules/milk { Source }
 import ./rules/plan { Plan }
 import ./rules/spans { Span }
@@ -23,6 +24,16 @@ pub fn source_name(plan: Plan, source: Source) -> Text {
     :stock(tank) => "{tank_name(plan, tank)} stock"
     :delivery(job) => job_name(plan, job)
   }
+}
+
+pub fn route(plan: Plan, job: Job) -> Text {
+  job.tanks().map(id => tank_name(plan, id)).join(" → ")
+}
+
+pub fn summary(plan: Plan, booking: Booking) -> Text {
+  job = booking.job
+  title = if job.kind() == :wash { "{job.name}" } else { "{job.name}, {liters(job.liters())}" }
+  "{title}, {route(plan, job)}, {booking.machine.name}, {times(booking.span())}"
 }
 
 expect clock(65) == "01:05" and clock(1440) == "24:00"

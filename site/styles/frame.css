@@ -1,4 +1,4 @@
-body { background: var(--paper); color: var(--ink); font-variant-numeric: tabular-nums }
+html, body { background: var(--paper); color: var(--ink); font-variant-numeric: tabular-nums }
 
 .app { max-width: 120rem; margin-inline: auto; padding: 0 1rem 3rem; outline: none }
 

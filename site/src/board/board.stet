@@ -4,9 +4,10 @@ import ../planner
 import ../rules/job { Minute, day_minutes }
 import ../rules/plant { Machine }
 import ../words
+import ./blocks { JobBlock, Route }
 import ./cursor
 import ./curves { Condition }
-import ./layout { percent, rows_of }
+import ./layout { blocks_of, percent, rows_of }
 import ./tank_row { TankGauge, TankTrack }
 
 pub live rows = rows_of(planner.plan.plant)
@@ -89,6 +90,8 @@ view Tracks() {
         if row.equipment is :tank(tank, position) { <TankTrack tank={tank} position={position}/> }
       </div>
     }
+    if planner.selected is some(booking) { <Route booking={booking} rows={@rows}/> }
+    for block in blocks_of(planner.plan.bookings(), @rows) { <JobBlock block={block}/> }
     <div id="cursor" style.left="{percent(cursor.minute)}%"></div>
   </div>
 }

@@ -1,4 +1,5 @@
 import test_tabs { css, open_tab }
+import ../pages { summary }
 
 with test_tabs
 
@@ -36,4 +37,21 @@ test "the strip under a curve follows the oldest milk" {
   expect tab.texts(css("#tank-2 .is-aging")) == ["36 h"]
   expect tab.texts(css("#tank-2 .is-too_old")) == ["39 h"]
   expect tab.attribute(css("#tank-2 .is-too_old"), "style") == "left: 87.5%; width: 12.5%;"
+}
+
+test "a job is drawn on its machine's row, for as long as its liters take" {
+  tab = open_tab("/")
+  expect summary(tab, 9) == "Dawn batch, 30,000 L, Silo 2 → Tank A, Pasteurizer, 06:00–08:30"
+  expect summary(tab, 19) == "Wash, Silo 1, Wash line, 05:30–06:30"
+  (tracks, block) = (tab.bounding_box(css("#tracks")), tab.bounding_box(css("#job-9")))
+  expect ((block.x - tracks.x) / tracks.width * 1440.0).round() == 360.0
+  expect (block.width / tracks.width * 1440.0).round() == 150.0
+  expect tab.bounding_box(css("#tank-3")).y < block.y < tab.bounding_box(css("#tank-4")).y
+}
+
+test "selecting a delivery picks out its milk in every tank" {
+  tab = open_tab("/")
+  tab.click(css("#job-1"))
+  expect tab.count(css("polygon:not(.faded)")) == 3
+    and tab.count(css("polygon.milk-0:not(.faded)")) == 3
 }

@@ -1,5 +1,5 @@
 // Where things go on the board. Milk runs down it, from the bays to the fillers.
-import ../rules/job { day_minutes }
+import ../rules/job { Booking, day_minutes }
 import ../rules/plant { Grade, Kind, Machine, Plant, Tank }
 
 // A tank comes with its position in the plant's list.
@@ -43,3 +43,51 @@ fn tanks(plant: Plant, grade: Grade) -> List<Equipment> {
 
 // Returns how much of the board's width these minutes take.
 pub fn percent(minutes: Int) -> F64 { F64(minutes) * 100.0 / F64(day_minutes) }
+
+pub fn Row.is_machine(self, id: Int) -> Bool {
+  @equipment is :machine(machine) and machine.id == id
+}
+
+pub fn Row.is_tank(self, id: Int) -> Bool { @equipment is :tank(tank, _) and tank.id == id }
+
+// A job's box. `gap` is the free minutes after it, where a short job's name can go.
+pub data Block { key id: Int, booking: Booking, top: Int, height: Int, gap: Int, is_piled: Bool }
+
+const block_margin = 4
+
+// Returns them in the order of their ids, so that a drag never moves an element in the page.
+pub fn blocks_of(bookings: [Booking], rows: [Row]) -> List<Block> {
+  var blocks = List<Block>()
+  for row in rows {
+    lane = bookings.filter(booking => row.is_machine(booking.machine.id))
+    for pile in piles_of(lane) {
+      height = max((row.height - 2 * block_margin) / pile.size, 1)
+      for level, booking in pile {
+        next = lane.first_where(other => other.end() > booking.end())?.job.start else day_minutes
+        top = row.top + block_margin + level * height
+        blocks.push(Block {
+          id: booking.job.id,
+          booking,
+          top,
+          height,
+          is_piled: pile.size > 1,
+          gap: max(next - booking.end(), 0),
+        })
+      }
+    }
+  }
+
+  blocks.sorted_by(block => block.id)
+}
+
+// Groups the jobs that overlap, which share their row's height so that none hides another.
+fn piles_of(lane: [Booking]) -> List<List<Booking>> {
+  var piles = List<List<Booking>>(), busy_until = 0
+  for booking in lane {
+    if booking.job.start >= busy_until { piles.push([]) }
+    piles[piles.size - 1].push(booking)
+    busy_until = max(busy_until, booking.end())
+  }
+
+  piles
+}

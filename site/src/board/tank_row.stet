@@ -1,8 +1,10 @@
 // A tank's gauge, and its level and age through the day.
 import ../colors { color_class }
+import ../explain { flag_word }
 import ../planner
 import ../rules/job { day_minutes }
 import ../rules/plant { Tank }
+import ../rules/problems { Problem }
 import ../rules/spans { Span }
 import ../words
 import ./cursor
@@ -50,11 +52,18 @@ pub view TankTrack(tank: Tank, position: Size) {
       aria-label="The level of {tank.name} through the day"
     >
       for band in curve.bands {
-        <polygon class={color_class(planner.plan, band.source)} points={band.points}/>
+        <polygon
+          class={color_class(planner.plan, band.source)}
+          class.faded={planner.traced is some(source) and source != band.source}
+          points={band.points}
+        />
       }
       <polyline points={curve.outline}/>
     </svg>
     for i, stretch in stretches_of(planner.day, position) key i { <AgeStretch stretch={stretch}/> }
+    for i, problem in planner.problems.filter(it => it.tank() == tank.id) key i {
+      <Flag problem={problem} index={i}/>
+    }
   </div>
 }
 
@@ -79,5 +88,21 @@ pub view During(span: Span, children: view(), ...div) {
     ...
   >
     children()
+  </div>
+}
+
+// Flags take turns at three heights, so that neighbors don't cover each other.
+view Flag(problem: Problem, index: Size) {
+  word = if problem.trouble is :hitch(hitch, _, _, _) { flag_word(hitch) } else { "Too old" }
+
+  if problem.trouble is :hitch(_, _, _, _) {
+    for span in problem.spans key span.from { <During span={span} class="alarm"/> }
+  }
+  <div
+    class="flag"
+    class.flipped={problem.minute() > 20 * 60}
+    style.left="{percent(problem.minute())}%"
+  >
+    <span style.top="{3 + 18 * (index % 3)}px">"{word} {words.clock(problem.minute())}"</span>
   </div>
 }

@@ -1,0 +1,79 @@
+// The jobs on the board.
+import ../colors { MixBar, color_class }
+import ../kind_icon { KindIcon }
+import ../planner
+import ../rules/job { Booking, Job }
+import ../rules/spans { Span }
+import ../words
+import ./layout { Block, Row, percent }
+import ./tank_row { During }
+
+// A shorter job has its name beside it.
+const minutes_to_hold_a_name = 115
+
+pub view JobBlock(block: Block) {
+  live job = block.booking.job
+  live span = block.booking.span()
+  live holds_name = @span.minutes() >= minutes_to_hold_a_name
+  live color: HtmlName = if @job.kind() == :delivery {
+    color_class(planner.plan, :delivery(@job.id))
+  } else {
+    "kind-{@job.kind().name}"
+  }
+
+  live summary = words.summary(planner.plan, block.booking)
+
+  <button
+    id="job-{block.id}"
+    class="plain block {@color}"
+    class.piled={block.is_piled}
+    class.troubled={planner.problems.any(problem => problem.jobs().has(block.id))}
+    aria-label={@summary}
+    aria-pressed={planner.selected?.job.id == block.id}
+    data-tip={@summary}
+    style.left="{percent(@span.from)}%"
+    style.width="{percent(@span.minutes())}%"
+    style.top="{block.top}px"
+    style.height="{block.height}px"
+    on.click={planner.select(block.id)}
+  >
+    if @holds_name { <Caption job={@job}/> } else { <KindIcon kind={@job.kind()}/> }
+    if planner.day.bottled_by(block.id) is some(run) {
+      <MixBar plan={planner.plan} milk={run.milk}/>
+    }
+  </button>
+  if not @holds_name {
+    <During
+      span={Span { from: @span.to, to: @span.to + block.gap }}
+      class="beside"
+      class.piled={block.is_piled}
+      aria-hidden="true"
+      style.top="{block.top}px"
+      style.height="{block.height}px"
+    >
+      <Caption job={@job}/>
+    </During>
+  }
+}
+
+view Caption(job: Job) {
+  <span class="caption"><b>{job.name}</b><small>{words.route(planner.plan, job)}</small></span>
+}
+
+// Marks the tanks that a job uses for as long as it runs, and joins them to it by a pipe.
+pub view Route(booking: Booking, rows: [Row]) {
+  lane = rows.first_where(row => row.is_machine(booking.machine.id)) else return
+
+  for tank in booking.job.tanks() {
+    row = rows.first_where(row => row.is_tank(tank)) else continue
+    top = min(row.top + row.height, lane.top + lane.height / 2)
+    bottom = max(row.top, lane.top + lane.height / 2)
+    <During span={booking.span()} class="pipe" style.top="{top}px" style.height="{bottom - top}px"/>
+    <During
+      span={booking.span()}
+      class="in-use"
+      style.top="{row.top}px"
+      style.height="{row.height}px"
+    />
+  }
+}

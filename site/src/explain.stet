@@ -1,0 +1,71 @@
+// Problems, in the scheduler's words.
+import ./rules/day { Day }
+import ./rules/minute { Hitch }
+import ./rules/problems { Problem }
+import ./words { job_name, tank_name }
+
+pub data Explanation { headline: Text, detail: Text }
+
+pub fn explain(day: Day, problem: Problem) -> Explanation {
+  plan = day.plan
+  (headline, detail) = match problem.trouble {
+    :hitch(hitch, job, tank, liters) =>
+      of_hitch(hitch, job_name(plan, job), tank_name(plan, tank), words.liters(liters))
+    :too_old(tank) => of_old_tank(day, tank, problem.minute())
+    :bottled_too_old(job) => of_old_bottles(day, job)
+    :clash(first, second) => of_clash(day, first, second)
+  }
+
+  Explanation { headline, detail }
+}
+
+fn of_hitch(hitch: Hitch, job: Str, tank: Str, liters: Str) -> (Text, Text) {
+  match hitch {
+    :overflow => ("{tank} overflows", "{liters} from {job} is lost.")
+    :shut_out => ("{tank} is shut for a wash", "{liters} from {job} is lost.")
+    :dry => ("{job} runs dry", "{tank} is empty, which leaves the run {liters} short.")
+    :held_back =>
+      ("{job} is held back", "{tank} is full or being washed, so {liters} stays in the silo.")
+    :wash_refused => ("{tank} can't be washed", "It still holds {liters}.")
+  }
+}
+
+fn of_old_tank(day: Day, tank: Int, minute: Int) -> (Text, Text) {
+  vessel = day.tanks_at[minute + 1][day.closing.position(tank)]
+  limit = day.plan.plant.age_limit(vessel.grade)
+  headline = "{tank_name(day.plan, tank)} passes its {limit} h limit"
+  if vessel.grade == :pasteurized {
+    return (headline, "That counts from the first batch since it was last washed.")
+  }
+
+  source = vessel.milk.oldest()?.source else panic("a clean silo can't be too old")
+  left = vessel.milk.liters_from(source)
+  amount = if left == 0 { "an unwashed trace" } else { words.liters(left) }
+  (headline, "Its oldest milk is {amount} from {words.source_name(day.plan, source)}.")
+}
+
+fn of_old_bottles(day: Day, job: Int) -> (Text, Text) {
+  run = day.bottled_by(job) else panic("an empty run can't be too old")
+  detail = if day.plan.plant.is_too_old(:raw, run.milk.age_when_pasteurized) {
+    "Some of it was {words.age(run.milk.age_when_pasteurized)} old when it was pasteurized."
+  } else {
+    "Some of it waited {words.age(run.longest_hold)} after pasteurizing."
+  }
+
+  ("{job_name(day.plan, job)} gets milk that's too old", detail)
+}
+
+fn of_clash(day: Day, first: Int, second: Int) -> (Text, Text) {
+  job = day.plan.job(second) else panic("a clash is between jobs of the plan")
+  machine = day.plan.booking(job).machine.name
+  ("{machine} is double-booked", "{job.name} starts before {job_name(day.plan, first)} ends.")
+}
+
+// The word on a problem's flag.
+pub table flag_word(hitch: Hitch) -> Str {
+  :overflow     => "Overflow"
+  :shut_out     => "Shut"
+  :dry          => "Dry"
+  :held_back    => "No room"
+  :wash_refused => "Not empty"
+}

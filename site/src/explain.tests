@@ -1,0 +1,31 @@
+import ./rules/fixtures {
+  bottling, delivery, north, pasteurizing, plan_of, small_plant, south, wash,
+}
+import ./rules/job { Job }
+import ./rules/plant { Plant }
+import ./rules/problems { problems_in }
+
+fn told(jobs: [Job], plant: Plant = small_plant) -> List<Text> {
+  day = Day(plan_of(jobs, plant: plant))
+  problems_in(day).map(problem => explain(day, problem)).map(it => "{it.headline}. {it.detail}")
+}
+
+expect told([wash(0, south), delivery(55, 2000, silo: south), delivery(60, 10)]) == [
+  "South is shut for a wash. 1,000 L from Hill Farm is lost.",
+  "Bay is double-booked. Hill Farm starts before Hill Farm ends.",
+]
+
+expect told([pasteurizing(0, 6000), bottling(120, 5000)], plant: Plant {
+  ..small_plant,
+  pasteurized_limit: 1,
+})
+  == [
+    "Batch is held back. Buffer is full or being washed, so 1,000 L stays in the silo.",
+    "Buffer passes its 1 h limit. That counts from the first batch since it was last washed.",
+    "Pints gets milk that's too old. Some of it waited 3 h 39 min after pasteurizing.",
+  ]
+
+expect told([pasteurizing(0, 6000), bottling(0, 6000), delivery(600, 10)], plant: Plant {
+  ..small_plant,
+  raw_limit: 24,
+}) == ["North passes its 24 h limit. Its oldest milk is an unwashed trace from North stock."]

@@ -1,0 +1,76 @@
+.kind-pasteurizing { --milk: #ffe2c2 }
+.kind-bottling { --milk: #fdfdfb }
+.kind-wash { --milk: #bfe7f5 }
+
+.block, .beside { display: flex; align-items: center; overflow: hidden }
+
+.block {
+  position: absolute;
+  justify-content: center;
+  min-width: 8px;
+  min-height: 0;
+  padding: 0;
+  border: 1px solid color-mix(in srgb, var(--milk) 60%, black);
+  border-radius: 6px;
+  background: var(--milk);
+  box-shadow: 0 1px 2px rgb(0 0 0 / 15%);
+  color: #1b2630;
+
+  > svg { flex: none; width: 0.95rem }
+  &.troubled { border-color: var(--alarm); box-shadow: 0 0 0 1.5px var(--alarm) }
+  &[aria-pressed=true], &:focus-visible { z-index: 2; outline: 2px solid var(--primary-text); outline-offset: 1px }
+  .caption { width: 100% }
+  .mix-bar { position: absolute; inset: auto 0 0; height: 4px }
+  &.kind-bottling .caption { padding-bottom: 3px }
+}
+
+.beside { pointer-events: none }
+
+.caption {
+  display: grid;
+  min-width: 0;
+  padding-left: 4px;
+  font-size: 11px;
+  line-height: 12px;
+  text-align: left;
+
+  > * { overflow: hidden; text-overflow: ellipsis; white-space: nowrap }
+  small { color: inherit; font-size: 9.5px; letter-spacing: -0.02em; opacity: 0.8 }
+}
+
+.piled small, .piled .mix-bar { display: none }
+
+.mix-bar { display: flex }
+.mix-bar span { background: var(--milk) }
+
+.faded { opacity: 0.2 }
+
+.pipe, .in-use, .alarm, .flag { pointer-events: none }
+.pipe { background: linear-gradient(var(--primary-text) 60%, transparent 0) center / 2px 6px repeat-y }
+.in-use { border: 1.5px solid var(--primary-text); border-radius: 4px; background: color-mix(in srgb, var(--primary) 8%, transparent) }
+
+.alarm {
+  inset-block: 3px 14px;
+  background: repeating-linear-gradient(135deg, color-mix(in srgb, var(--alarm) 55%, transparent) 0 2px, transparent 2px 5px);
+}
+
+.flag {
+  position: absolute;
+  z-index: 1;
+  inset-block: 3px 0;
+  border-left: 2px solid var(--alarm);
+
+  span {
+    position: absolute;
+    padding: 0 5px;
+    border-radius: 0 4px 4px 0;
+    background: var(--alarm);
+    color: var(--sheet);
+    font-size: 11px;
+    font-weight: 650;
+    line-height: 17px;
+    white-space: nowrap;
+  }
+
+  &.flipped span { right: 0; border-radius: 4px 0 0 4px }
+}
