@@ -1,22 +1,31 @@
 // A dairy's day planner.
-import icons { Icon }
+import widgets/shortcuts
+import widgets/toasts
 import widgets/tooltips
 import ./board/board { Board }
+import ./commands { commands, run }
 import ./planner
 import ./problem_list { ProblemList }
+import ./top_bar { TopBar }
 import ./words
 
 view Page() {
-  <div class="app">
-    <header class="top-bar">
-      <h1><Icon name={icons.milk}/>"Milk Silos and Runs"</h1>
-    </header>
+  var keys = shortcuts.Listener()
+
+  <div class="app" on.keydown={if @keys.press(event, commands) is some(chosen) { run(chosen) }}>
+    <TopBar/>
+    if planner.is_unreadable {
+      <p class="alert warning" role="alert">
+        "The plan that this browser had saved couldn't be read, so this is the example day."
+      </p>
+    }
     <main>
       <Balance/>
       <Board/>
       <aside><ProblemList/></aside>
     </main>
     <tooltips.Tooltips/>
+    <toasts.ToastList/>
   </div>
 }
 

@@ -10,3 +10,19 @@ test "the balance adds up" {
   expect tab.texts(css(".balance dd"))
     == ["61,000 L", "157,000 L", "63,650 L", "140,850 L", "13,500 L"]
 }
+
+test "a second tab follows the first, whose Undo can't erase its work" {
+  (first, second) = (open_tab("/"), open_tab("/"))
+  first.press_in(css("#job-1"), "delete")
+  second.press_in(css("#job-2"), "delete")
+  expect first.count(css(".block")) == 20 and first.is_disabled("Undo")
+}
+
+test "a saved plan that can't be read is reported" {
+  tab = open_tab("/")
+  tab.store(:local, "plan", "\{")
+  tab.reload()
+  expect tab.is_visible(
+    "The plan that this browser had saved couldn't be read, so this is the example day."
+  )
+}

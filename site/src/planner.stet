@@ -1,15 +1,25 @@
 // The plan that's being worked on, and all that follows from it.
+import storage
+import extra/undo
 import ./rules/day { Day }
 import ./rules/examples { example_plan }
 import ./rules/milk { Source }
+import ./rules/plan { Plan }
 import ./rules/problems { problems_in }
 
-pub live plan = example_plan()
-pub live day = Day(@plan)
-pub live problems = problems_in(@day)
-
+var history = undo.History<Plan>.new(max_steps: 200)
+var previewed: Plan? = none
 var selected_id: Int? = none
 
+// Undo mustn't erase what another tab has saved.
+live slot = storage.slot("plan", example_plan(), on.outside_change: @history.clear())
+
+pub live saved = @slot.value
+
+// During a drag, the page shows the plan that a drop would give.
+pub live plan = @previewed else @saved
+pub live day = Day(@plan)
+pub live problems = problems_in(@day)
 pub live selected = @plan.bookings().first_where(booking => booking.job.id == @selected_id)
 
 // The delivery whose milk is picked out on the board.
@@ -19,4 +29,29 @@ pub live traced: Source? = if @selected is some(booking) and booking.job.kind() 
   none
 }
 
+pub live is_unreadable = @slot.is_unreadable
+pub live can_undo = @history.can_undo()
+pub live can_redo = @history.can_redo()
+
 pub fn select(id: Int?) { @selected_id = id }
+
+pub fn preview(next: Plan?) { @previewed = next }
+
+pub fn commit(next: Plan) {
+  if next != @saved {
+    @history.record(@saved)
+    @slot.set(next)
+  }
+
+  @previewed = none
+}
+
+pub fn undo_change() {
+  var restored = copy @saved
+  if @history.undo(edit restored) { @slot.set(restored) }
+}
+
+pub fn redo_change() {
+  var restored = copy @saved
+  if @history.redo(edit restored) { @slot.set(restored) }
+}

@@ -8,6 +8,8 @@ html, body { background: var(--paper); color: var(--ink); font-variant-numeric: 
   gap: 0.75rem;
 }
 
+.app > .alert { margin-bottom: 0.75rem }
+
 .panel { background: var(--sheet); border: 1px solid var(--rule); border-radius: 12px }
 
 .top-bar { display: flex; align-items: center; gap: 0.25rem; min-height: 3.5rem }

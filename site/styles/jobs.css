@@ -15,6 +15,8 @@
   background: var(--milk);
   box-shadow: 0 1px 2px rgb(0 0 0 / 15%);
   color: #1b2630;
+  cursor: grab;
+  touch-action: none;
 
   > svg { flex: none; width: 0.95rem }
   &.troubled { border-color: var(--alarm); box-shadow: 0 0 0 1.5px var(--alarm) }
@@ -73,4 +75,25 @@
   }
 
   &.flipped span { right: 0; border-radius: 4px 0 0 4px }
+}
+
+.grip { position: absolute; inset: 0 0 0 auto; width: min(8px, 25%); cursor: ew-resize }
+.block:hover .grip { background: rgb(0 0 0 / 14%) }
+
+#tracks.dragging .block { cursor: grabbing }
+#tracks.refused .block { cursor: not-allowed }
+
+.drag-hint {
+  position: absolute;
+  z-index: 4;
+  padding: 0.25rem 0.5rem;
+  border-radius: 6px;
+  background: var(--ink);
+  color: var(--sheet);
+  font-size: 0.75rem;
+  white-space: nowrap;
+  translate: -50% 0;
+  pointer-events: none;
+
+  .refused & { background: var(--alarm) }
 }

@@ -1,10 +1,13 @@
 // The jobs on the board.
+import widgets/shortcuts
 import ../colors { MixBar, color_class }
+import ../commands { job_commands, run_on_job }
 import ../kind_icon { KindIcon }
 import ../planner
 import ../rules/job { Booking, Job }
 import ../rules/spans { Span }
 import ../words
+import ./drag
 import ./layout { Block, Row, percent }
 import ./tank_row { During }
 
@@ -12,6 +15,7 @@ import ./tank_row { During }
 const minutes_to_hold_a_name = 115
 
 pub view JobBlock(block: Block) {
+  var keys = shortcuts.Listener()
   live job = block.booking.job
   live span = block.booking.span()
   live holds_name = @span.minutes() >= minutes_to_hold_a_name
@@ -36,11 +40,17 @@ pub view JobBlock(block: Block) {
     style.top="{block.top}px"
     style.height="{block.height}px"
     on.click={planner.select(block.id)}
+    on.keydown={
+      if @keys.press(event, job_commands) is some(chosen) { run_on_job(block.id, chosen) }
+    }
+    on.pointerdown={drag.grab(block.id, :body, event)}
+    on.pointermove={}
   >
     if @holds_name { <Caption job={@job}/> } else { <KindIcon kind={@job.kind()}/> }
     if planner.day.bottled_by(block.id) is some(run) {
       <MixBar plan={planner.plan} milk={run.milk}/>
     }
+    <span class="grip" on.pointerdown={drag.grab(block.id, :end, event)}></span>
   </button>
   if not @holds_name {
     <During

@@ -7,6 +7,7 @@ import ../words
 import ./blocks { JobBlock, Route }
 import ./cursor
 import ./curves { Condition }
+import ./drag
 import ./layout { blocks_of, percent, rows_of }
 import ./tank_row { TankGauge, TankTrack }
 
@@ -77,7 +78,14 @@ fn minute_under(pointer: PointerEvent) -> Minute {
 view Tracks() {
   <div
     id="tracks"
-    on.pointermove={cursor.hover(minute_under(event))}
+    class.dragging={drag.position is not none}
+    class.refused={drag.refusal is not none}
+    on.pointermove={
+      cursor.hover(minute_under(event))
+      drag.move(event)
+    }
+    on.pointerup={drag.drop(event)}
+    on.pointercancel={drag.cancel()}
     on.pointerleave={cursor.hover(none)}
   >
     for i, row in @rows key i {
@@ -93,6 +101,22 @@ view Tracks() {
     if planner.selected is some(booking) { <Route booking={booking} rows={@rows}/> }
     for block in blocks_of(planner.plan.bookings(), @rows) { <JobBlock block={block}/> }
     <div id="cursor" style.left="{percent(cursor.minute)}%"></div>
+    <DragHint/>
+  </div>
+}
+
+view DragHint() {
+  at = drag.position else return
+  booking = planner.selected else return
+  top = if at.y < 120.0 { at.y + 24.0 } else { at.y - 48.0 }
+
+  <div class="drag-hint" style.left="clamp(10rem, {at.x}px, 100% - 10rem)" style.top="{top}px">
+    if drag.refusal is some(refusal) {
+      {refusal.message}
+    } else {
+      "{words.times(booking.span())} · {words.route(planner.plan, booking.job)}"
+      if booking.job.kind() != :wash { " · {words.liters(booking.job.liters())}" }
+    }
   </div>
 }
 

@@ -40,7 +40,7 @@ const example_plant = Plant {
       capacity: 30_000,
       stock: Stock { liters: 15_000, age: 4 },
     },
-    Tank { id: tank_b, name: "Tank B", grade: :pasteurized, capacity: 20_000 },
+    Tank { id: tank_b, name: "Tank B", grade: :pasteurized, capacity: 25_000 },
   ],
   machines: [
     Machine { id: bay_1, name: "Bay 1", kind: :delivery, rate: 18_000 },

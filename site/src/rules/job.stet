@@ -63,6 +63,18 @@ pub fn Job.with_tank(self, chosen: Tank) -> Job {
   Job { ..self, work }
 }
 
+// A wash's size is its minutes, and any other job's is its liters.
+pub fn Job.with_size(self, size: Volume) -> Job {
+  work: Work = match @work {
+    :delivery(_, silo, age) => :delivery(size, silo, age)
+    :pasteurizing(_, silo, tank) => :pasteurizing(size, silo, tank)
+    :bottling(_, tank) => :bottling(size, tank)
+    :wash(_, tank, drains) => :wash(size, tank, drains)
+  }
+
+  Job { ..self, work }
+}
+
 // A job with its machine, whose rate sets how long it takes.
 pub data Booking { job: Job, machine: Machine }
 

@@ -80,6 +80,12 @@ pub fn Plan.with_job(self, job: Job) -> Plan {
   Plan(@plant, jobs)
 }
 
+// Puts the job as near to `start` as the day allows.
+pub fn Plan.with_job_at(self, job: Job, start: Int) -> Plan {
+  latest = max(day_minutes - @booking(job).minutes(), 0)
+  @with_job(Job { ..job, start: start.clamp(0, latest) })
+}
+
 pub fn Plan.without_job(self, id: Int) -> Plan { Plan(@plant, @jobs.filter(job => job.id != id)) }
 
 pub fn Plan.job(self, id: Int) -> read Job? { @jobs.first_where(job => job.id == id) }

@@ -62,3 +62,18 @@ pub fn Plant.age_limit(self, grade: Grade) -> Hours {
 pub fn Plant.is_too_old(self, grade: Grade, minutes: Int) -> Bool {
   minutes >= 60 * @age_limit(grade)
 }
+
+pub fn Plant.tanks_of(self, grade: Grade) -> List<Tank> {
+  @tanks.filter(tank => tank.grade == grade)
+}
+
+// Returns the choices for each tank that this kind of job uses, in the order that milk flows.
+pub fn Plant.tanks_for(self, kind: Kind) -> List<List<Tank>> {
+  (silos, pasteurized) = (@tanks_of(:raw), @tanks_of(:pasteurized))
+  match kind {
+    :delivery => [silos]
+    :pasteurizing => [silos, pasteurized]
+    :bottling => [pasteurized]
+    :wash => [silos + pasteurized]
+  }
+}

@@ -1,0 +1,93 @@
+// A drag that's under way. Nothing is saved until the drop.
+import page
+import widgets/toasts
+import ../planner
+import ../rules/job { Booking, day_minutes }
+import ../rules/plan { Plan, Refusal }
+import ./layout { rows_of }
+import ./moves
+
+pub type Grip = body | end
+
+// Pixels from the top left corner of the tracks.
+pub data Point { x: F64, y: F64 }
+
+data Hold { plan: Plan, booking: Booking, grip: Grip, pointer: Int, from: Point }
+
+// A press that moves less than this is a click.
+const click_pixels = 4.0
+
+var hold: Hold? = none
+
+// Where the pointer is, once a press has become a drag.
+pub var position: Point? = none
+pub var refusal: Refusal? = none
+
+pub fn grab(id: Int, grip: Grip, pointer: PointerEvent) {
+  if pointer.button != 0 or @hold is not none { return }
+  tracks = page.rect("#tracks") else return
+  from = Point { x: pointer.client_x - tracks.x, y: pointer.client_y - tracks.y }
+
+  // This press may just have ended an edit in a field, so the job is read afresh.
+  job = planner.saved.job(id) else return
+  @hold = Hold {
+    plan: planner.saved,
+    booking: planner.saved.booking(job),
+    grip,
+    pointer: pointer.id,
+    from,
+  }
+}
+
+// The event has to be the tracks' own.
+pub fn move(pointer: PointerEvent) {
+  held = @hold else return
+  if pointer.id != held.pointer { return }
+  distance = max((pointer.x - held.from.x).abs(), (pointer.y - held.from.y).abs())
+  if @position is none and distance < click_pixels { return }
+
+  (@position, @refusal) = (Point { x: pointer.x, y: pointer.y }, none)
+  planner.select(held.booking.job.id)
+  planner.preview(held.proposal(pointer)) catch reason { @refusal = reason }
+}
+
+fn Hold.proposal(self, pointer: PointerEvent) -> Plan {
+  days = (pointer.x - @from.x) / pointer.width
+  minutes = (days * F64(day_minutes)).round().to_int_clamped(-day_minutes, day_minutes)
+  row = rows_of(@plan.plant)
+    .first_where(row => F64(row.top) <= pointer.y < F64(row.top + row.height))
+  match @grip {
+    :body => moves.dropped(@plan, @booking.job, minutes, row?.equipment)
+    :end => moves.stretched(@plan, @booking, minutes)
+  }
+}
+
+pub fn drop(pointer: PointerEvent) {
+  if @hold?.pointer != pointer.id { return }
+  match @refusal {
+    some(reason) => toasts.show(reason.message, kind: :warning)
+    none => planner.commit(planner.plan)
+  }
+
+  cancel()
+}
+
+pub fn cancel() {
+  (@hold, @position, @refusal) = (none, none, none)
+  planner.preview(none)
+}
+
+// A key or another tab can change the plan under a drag, and the drop would then undo that.
+task cancel_when_outdated {
+  run while @hold is some(held) and held.plan != planner.saved
+
+  cancel()
+}
+
+// A button that's let go in another window is never reported.
+task cancel_on_leaving {
+  loop {
+    await Window.wait_for(["blur"])
+    cancel()
+  }
+}

@@ -1,0 +1,104 @@
+import test_tabs { BrowserTab, css, open_tab }
+import ../pages { headlines, summary }
+
+with test_tabs
+
+const elm_as_planned = "Elm Co-op, 24,000 L, Silo 1, Bay 1, 11:30–12:50"
+
+// The middles of some rows, in pixels.
+const bay_1 = 19.0
+const bay_2 = 57.0
+const silo_3 = 271.0
+const tank_a = 387.0
+const filler_1 = 523.0
+
+fn point(tab: BrowserTab, minute: Int, y: F64) {
+  tab.point_at(css("#tracks"), tab.bounding_box(css("#tracks")).width * F64(minute) / 1440.0, y)
+}
+
+fn holding(minute: Int, y: F64) -> BrowserTab {
+  tab = open_tab("/")
+  tab.resize(1440, 900)
+  point(tab, minute, y)
+  tab.pointer_down()
+  tab
+}
+
+test "a drag shows its result at once, and is one step to undo" {
+  tab = holding(700, filler_1)
+  point(tab, 730, filler_1)
+  expect tab.texts(css("#tank-5 .flag")) == ["Dry 13:36"]
+  point(tab, 760, filler_1)
+  tab.pointer_up()
+  expect summary(tab, 16).ends_with("11:30–16:45") and tab.is_visible("3 problems")
+  tab.click("Undo")
+  expect summary(tab, 16).ends_with("10:30–15:45") and tab.is_disabled("Undo")
+  tab.click("Redo")
+  tab.reload()
+  expect summary(tab, 16).ends_with("11:30–16:45")
+}
+
+test "dropping a delivery on a silo sends it there, and on a bay moves it" {
+  tab = holding(720, bay_1)
+  point(tab, 720, silo_3)
+  tab.pointer_up()
+  expect not headlines(tab).has("Silo 1 overflows")
+  point(tab, 720, bay_1)
+  tab.pointer_down()
+  point(tab, 720, bay_2)
+  tab.pointer_up()
+  expect summary(tab, 5) == "Elm Co-op, 24,000 L, Silo 3, Bay 2, 11:30–12:50"
+}
+
+test "a delivery can't be dropped on a pasteurized tank" {
+  tab = holding(720, bay_1)
+  point(tab, 800, silo_3)
+  point(tab, 800, tank_a)
+  expect tab.texts(css(".drag-hint")) == ["Raw milk never enters a pasteurized tank."]
+  tab.pointer_up()
+  expect tab.has_text(css(".toast"), "Raw milk never enters")
+  expect summary(tab, 5) == elm_as_planned and tab.is_disabled("Undo")
+}
+
+test "Escape cancels a drag for good" {
+  tab = holding(720, bay_1)
+  point(tab, 900, bay_1)
+  expect tab.texts(css(".drag-hint")) == ["14:30–15:50 · Silo 1 · 24,000 L"]
+  tab.press("escape")
+  point(tab, 950, bay_1)
+  tab.pointer_up()
+  expect summary(tab, 5) == elm_as_planned and tab.is_disabled("Undo")
+}
+
+test "a job that's deleted in mid-drag stays deleted" {
+  tab = holding(720, bay_1)
+  point(tab, 900, bay_1)
+  tab.press("delete")
+  point(tab, 950, bay_1)
+  tab.pointer_up()
+  expect tab.count(css("#job-5")) == 0
+}
+
+test "a job stops at the start of the day" {
+  tab = holding(720, bay_1)
+  point(tab, -100, bay_1)
+  tab.pointer_up()
+  expect summary(tab, 5).ends_with("00:00–01:20")
+}
+
+test "dragging a job's end changes its liters" {
+  tab = holding(765, bay_1)
+  point(tab, 725, bay_1)
+  tab.pointer_up()
+  expect summary(tab, 5) == "Elm Co-op, 12,000 L, Silo 1, Bay 1, 11:30–12:10"
+  expect tab.is_visible("3 problems")
+}
+
+test "the keys move a job, and skip the tanks that it can't use" {
+  tab = open_tab("/")
+  tab.focus(css("#job-5"))
+  for name in ["shift+right", "left", "up"] { tab.press(name) }
+  expect summary(tab, 5) == "Elm Co-op, 24,000 L, Silo 3, Bay 1, 12:25–13:45"
+  for _ in 0..3 { tab.press("ctrl+z") }
+  expect summary(tab, 5) == elm_as_planned
+}

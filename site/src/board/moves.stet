@@ -1,0 +1,49 @@
+// What a drag or an arrow key does to a plan. Each of these fails with a Refusal if the plan can't
+// take it.
+import ../rules/job { Booking, Job, day_minutes }
+import ../rules/plan { Plan }
+import ../rules/plant { max_liters }
+import ./layout { Equipment }
+
+pub const snap_minutes = 5
+const snap_liters = 100
+
+pub fn snap(value: Int, step: Int) -> Int { (value + step / 2).floor_div(step) * step }
+
+// Dropping a job on a machine moves it there, and dropping it on a tank has it use that tank.
+pub fn dropped(plan: Plan, job: Job, minutes: Int, onto: Equipment?) -> Plan {
+  rerouted = match onto {
+    some(:machine(machine)) => Job { ..job, machine: machine.id }
+    some(:tank(tank, _)) => job.with_tank(tank)
+    none => job
+  }
+
+  start = if minutes.abs() < snap_minutes {
+    Int(job.start)
+  } else {
+    snap(job.start + minutes, snap_minutes)
+  }
+
+  plan.with_job_at(rerouted, start)
+}
+
+// Moves a job's end. A machine keeps its rate, so a longer job has more liters.
+pub fn stretched(plan: Plan, booking: Booking, minutes: Int) -> Plan {
+  job = booking.job
+  change = snap(minutes, snap_minutes)
+  if change == 0 { return plan }
+  room = day_minutes - job.start
+  wanted = max(booking.minutes() + change, snap_minutes)
+  if job.kind() == :wash { return plan.with_job(job.with_size(min(wanted, room))) }
+  rate = booking.machine.rate
+  liters = min(snap(wanted * rate / 60, snap_liters), room * rate / 60)
+  plan.with_job(job.with_size(liters.clamp(1, max_liters)))
+}
+
+// Returns the plan with a job on the next tank that it can use, going by `step` and wrapping round.
+// For a pasteurizing run, that's the next silo.
+pub fn on_next_tank(plan: Plan, job: Job, step: Int) -> Plan {
+  tanks = plan.plant.tanks_for(job.kind()).first() else return plan
+  at = tanks.find_where(tank => job.tanks().has(tank.id)) else return plan
+  plan.with_job(job.with_tank(tanks[(at + step).floor_mod(tanks.size)]))
+}
