@@ -4,6 +4,7 @@ import widgets/toasts
 import widgets/tooltips
 import ./board/board { Board }
 import ./commands { commands, run }
+import ./job_editor { JobEditor, Tips }
 import ./planner
 import ./problem_list { ProblemList }
 import ./top_bar { TopBar }
@@ -22,7 +23,14 @@ view Page() {
     <main>
       <Balance/>
       <Board/>
-      <aside><ProblemList/></aside>
+      <aside>
+        if planner.selected is some(booking) {
+          <JobEditor key={booking.job.id} booking={booking}/>
+        } else {
+          <Tips/>
+        }
+        <ProblemList/>
+      </aside>
     </main>
     <tooltips.Tooltips/>
     <toasts.ToastList/>

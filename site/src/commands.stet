@@ -35,10 +35,10 @@ pub fn run(chosen: Action) {
 pub fn run_on_job(id: Int, chosen: JobAction) {
   plan = planner.saved
   job = plan.job(id) else return
-  planner.select(if chosen == :delete { none } else { id })
-  planner.commit(match chosen {
-    :shift(minutes) => plan.with_job_at(job, job.start + minutes)
-    :next_tank(step) => on_next_tank(plan, job, step)
-    :delete => plan.without_job(id)
-  })
+  planner.select(id)
+  match chosen {
+    :shift(minutes) => planner.commit(plan.with_job_at(job, job.start + minutes))
+    :next_tank(step) => planner.commit(on_next_tank(plan, job, step))
+    :delete => planner.delete_job(id)
+  }
 }

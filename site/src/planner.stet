@@ -1,10 +1,14 @@
 // The plan that's being worked on, and all that follows from it.
 import storage
 import extra/undo
+import widgets/toasts
 import ./rules/day { Day }
 import ./rules/examples { example_plan }
+import ./rules/job { Minute }
 import ./rules/milk { Source }
+import ./rules/new_jobs { free_start, new_job }
 import ./rules/plan { Plan }
+import ./rules/plant { Machine }
 import ./rules/problems { problems_in }
 
 var history = undo.History<Plan>.new(max_steps: 200)
@@ -54,4 +58,27 @@ pub fn undo_change() {
 pub fn redo_change() {
   var restored = copy @saved
   if @history.redo(edit restored) { @slot.set(restored) }
+}
+
+pub fn add_job(machine: Machine, start: Minute) {
+  job = new_job(@day, machine, start) else {
+    toasts.show("The plant has no tank that this job could use.", kind: :warning)
+    return
+  }
+
+  commit(@saved.with_job_at(job, start))
+  select(job.id)
+  Window.focus("job-{job.id}")
+}
+
+// Looks for a free time from `from` on, and then from the start of the day.
+pub fn add_job_when_free(machine: Machine, from: Minute) {
+  minutes = new_job(@day, machine, from)?.minutes_on(machine) else 0
+  later = free_start(@saved, machine.id, minutes, from)
+  add_job(machine, later else free_start(@saved, machine.id, minutes, 0) else from)
+}
+
+pub fn delete_job(id: Int) {
+  commit(@saved.without_job(id))
+  select(none)
 }

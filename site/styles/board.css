@@ -35,6 +35,7 @@
   strong { overflow: hidden; font-size: 0.82rem; font-weight: 650; text-overflow: ellipsis; white-space: nowrap }
 }
 
+.machine-label button { flex: none; margin-left: auto; color: var(--primary-text) }
 .machine-label > svg { flex: none; width: 1.75rem; color: var(--muted-foreground) }
 
 .vessel {

@@ -1,4 +1,5 @@
 // The day as a board, with a row for each machine and tank.
+import icons { Icon }
 import ../kind_icon { KindIcon }
 import ../planner
 import ../rules/job { Minute, day_minutes }
@@ -9,6 +10,7 @@ import ./cursor
 import ./curves { Condition }
 import ./drag
 import ./layout { blocks_of, percent, rows_of }
+import ./moves { snap, snap_minutes }
 import ./tank_row { TankGauge, TankTrack }
 
 pub live rows = rows_of(planner.plan.plant)
@@ -68,6 +70,14 @@ view MachineLabel(machine: Machine) {
   <div class="machine-label">
     <KindIcon kind={machine.kind}/>
     <strong>{machine.name}</strong>
+    <button
+      class="ghost icon small"
+      aria-label="Add a job on {machine.name}"
+      data-tip="Add a {machine.kind.label.lower_ascii()}"
+      on.click={planner.add_job_when_free(machine, cursor.pinned)}
+    >
+      <Icon name={icons.plus}/>
+    </button>
   </div>
 }
 
@@ -94,6 +104,11 @@ view Tracks() {
         class.machine-lane={row.equipment is :machine(_)}
         style.height="{row.height}px"
         on.click={cursor.pin(minute_under(event))}
+        on.dblclick={
+          if row.equipment is :machine(machine) {
+            planner.add_job(machine, snap(minute_under(event), snap_minutes))
+          }
+        }
       >
         if row.equipment is :tank(tank, position) { <TankTrack tank={tank} position={position}/> }
       </div>

@@ -1,0 +1,147 @@
+// The selected job's fields. Each one changes the plan as soon as it's entered.
+import icons { Icon }
+import ./clock_entry { ClockEntry }
+import ./kind_icon { KindIcon }
+import ./planner
+import ./rules/job { Booking, Job, Volume, WashMinutes, Work }
+import ./rules/plan { Refusal }
+import ./rules/plant { Kind, Tank }
+import ./words
+
+pub view JobEditor(booking: Booking) {
+  var refusal: Refusal? = none
+  live job = booking.job
+
+  fn save(changed: Job) {
+    @refusal = none
+    planner.commit(planner.saved.with_job(changed)) catch reason { @refusal = reason }
+  }
+
+  <section class="editor panel" aria-label="Selected job">
+    <header>
+      <h2><KindIcon kind={@job.kind()}/>{@job.kind().label}</h2>
+      <button
+        class="ghost icon small"
+        aria-label="Delete job"
+        data-tip="Delete"
+        on.click={planner.delete_job(@job.id)}
+      >
+        <Icon name={icons.trash_2}/>
+      </button>
+      <button class="ghost icon small" aria-label="Close job" on.click={planner.select(none)}>
+        <Icon name={icons.x}/>
+      </button>
+    </header>
+    <div class="fields">
+      <CommonFields booking={booking} on.save={save(value)}/>
+      for i, choices in planner.plan.plant.tanks_for(@job.kind()) key i {
+        <TankField job={@job} index={i} choices={choices} on.save={save(value)}/>
+      }
+      <WorkFields work={@job.work} on.save={save(Job { ..@job, work: value })}/>
+    </div>
+    if @refusal is some(reason) { <p class="alert danger" role="alert">{reason.message}</p> }
+  </section>
+}
+
+view CommonFields(booking: Booking, on.save: Job) {
+  live job = booking.job
+
+  <label>
+    "Name"
+    <input value={@job.name} maxlength="30" on.change={on.save(Job { ..@job, name: value })}/>
+  </label>
+  <label>
+    {@job.kind().machine}
+    <select value={@job.machine} on.change={on.save(Job { ..@job, machine: value })}>
+      for machine in planner.plan.plant.machines if machine.kind == @job.kind() {
+        <option value={machine.id}>{machine.name}</option>
+      }
+    </select>
+  </label>
+  <label>
+    "Starts"
+    <input
+      value={ClockEntry { minute: @job.start }}
+      on.change={on.save(Job { ..@job, start: value.minute })}
+    />
+  </label>
+  <label>"Ends" <output>{words.clock(booking.end())}</output></label>
+}
+
+table tank_label(kind: Kind, index: Int) -> Str {
+  :delivery     | _ => "Into silo"
+  :pasteurizing | 0 => "From silo"
+  :pasteurizing | _ => "Into tank"
+  :bottling     | _ => "From tank"
+  :wash         | _ => "Tank to wash"
+}
+
+view TankField(job: Job, index: Size, choices: [Tank], on.save: Job) {
+  fn choose(id: Int) {
+    if planner.plan.plant.tank(id) is some(tank) { on.save(job.with_tank(tank)) }
+  }
+
+  current = job.tanks().get(index) else return
+
+  <label>
+    {tank_label(job.kind(), index)}
+    <select value={current} on.change={choose(value)}>
+      for tank in choices { <option value={tank.id}>{tank.name}</option> }
+    </select>
+  </label>
+}
+
+view WorkFields(work: Work, on.save: Work) {
+  match work {
+    :delivery(liters, silo, age) => {
+      <LitersField liters={liters} on.save={on.save(:delivery(value, silo, age))}/>
+      <label>
+        "Hours since milking"
+        <input inputmode="numeric" value={age} on.change={on.save(:delivery(liters, silo, value))}/>
+      </label>
+    }
+    :pasteurizing(liters, silo, tank) => <LitersField
+      liters={liters}
+      on.save={on.save(:pasteurizing(value, silo, tank))}
+    />
+    :bottling(liters, tank) => <LitersField
+      liters={liters}
+      on.save={on.save(:bottling(value, tank))}
+    />
+    :wash(minutes, tank, drains) => {
+      <label>
+        "Minutes"
+        <input inputmode="numeric" value={minutes} on.change={on.save(:wash(value, tank, drains))}/>
+      </label>
+      <label class="whole-line">
+        <input type="checkbox" checked={drains} on.change={on.save(:wash(minutes, tank, checked))}/>
+        "Drain what's left first, as a loss"
+      </label>
+    }
+  }
+}
+
+view LitersField(liters: Volume, on.save: Volume) {
+  <label>"Liters" <input inputmode="numeric" value={liters} on.change={on.save(value)}/></label>
+}
+
+pub view Tips() {
+  <section class="tips panel">
+    <h2>"Planning the day"</h2>
+    <ul>
+      <li>
+        <Icon name={icons.move_horizontal}/>
+        "Drag a job along the day, or its right edge to make it longer."
+      </li>
+      <li><Icon name={icons.cylinder}/>"Drop it on a silo or a tank to use that one."</li>
+      <li>
+        <Icon name={icons.mouse_pointer_click}/>"Click it to edit it, and to follow its milk."
+      </li>
+      <li><Icon name={icons.plus}/>"Add one with + or a double click on a machine's row."</li>
+      <li>
+        <Icon name={icons.droplets}/>
+        "Only a wash resets a tank's age, and only an empty tank can be washed."
+      </li>
+    </ul>
+  </section>
+}

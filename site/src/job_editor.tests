@@ -1,0 +1,75 @@
+import test_tabs { BrowserTab, css, open_tab }
+import ./pages { headlines, summary }
+
+with test_tabs
+
+fn editing(job: Int) -> BrowserTab {
+  tab = open_tab("/")
+  tab.press_in(css("#job-{job}"), "enter")
+  tab
+}
+
+fn enter(tab: BrowserTab, field: Str, text: Str) {
+  tab.type(field, text)
+  tab.press("enter")
+}
+
+test "each field changes just its own part of a delivery" {
+  tab = editing(7)
+  enter(tab, "Name", "Glen Two")
+  enter(tab, "Starts", "20:07")
+  enter(tab, "Liters", "9000")
+  enter(tab, "Hours since milking", "35")
+  tab.type("Bay", "Bay 2")
+  expect summary(tab, 7) == "Glen Two, 9,000 L, Silo 3, Bay 2, 20:07–20:37"
+  expect tab.texts(css("#tank-3 .flag")) == ["Too old 21:07"]
+}
+
+test "a pasteurizing run chooses a silo and a pasteurized tank" {
+  tab = editing(12)
+  expect tab.count(css(".editor option")) == 1 + 3 + 2
+  tab.type("From silo", "Silo 2")
+  tab.type("Into tank", "Tank B")
+  expect summary(tab, 12) == "Late batch, 24,000 L, Silo 2 → Tank B, Pasteurizer, 18:00–20:00"
+}
+
+test "draining a silo lets it be washed, and the drained milk is lost" {
+  tab = editing(22)
+  tab.click("Drain what's left first, as a loss")
+  expect headlines(tab) == ["Silo 1 overflows", "4 L jugs runs dry"]
+  expect tab.texts(css(".balance dd")).last() == "13,900 L"
+}
+
+test "an entry that can't be used changes nothing" {
+  tab = editing(7)
+  enter(tab, "Liters", "0")
+  enter(tab, "Liters", "plenty")
+  enter(tab, "Name", " ")
+  enter(tab, "Starts", "23:30")
+  expect tab.is_visible("That would run a job past midnight.") and tab.is_disabled("Undo")
+  expect tab.value("Liters") == "21000" and tab.value("Name") == "Glen Farm"
+}
+
+test "a half-finished entry goes to its own job when another is clicked" {
+  tab = editing(7)
+  tab.resize(1440, 900)
+  tab.type("Liters", "3000")
+  tab.click(css("#job-1"))
+  expect summary(tab, 7).contains(" 3,000 L") and tab.value("Liters") == "24000"
+}
+
+test "a new job takes the next free time and the silo with the most room" {
+  tab = open_tab("/")
+  for _ in 0..2 { tab.click("Add a job on Bay 1") }
+  expect summary(tab, 23) == "Delivery 1, 24,000 L, Silo 2, Bay 1, 12:50–14:10"
+  expect summary(tab, 24) == "Delivery 2, 24,000 L, Silo 3, Bay 1, 14:10–15:30"
+  tab.click("Delete job")
+  expect tab.count(css(".block")) == 23 and tab.is_visible("Planning the day")
+}
+
+test "a double click on a machine's row adds a job there" {
+  tab = open_tab("/")
+  tab.resize(1440, 900)
+  tab.double_click(css("#tracks .lane:nth-child(2)"))
+  expect summary(tab, 23) == "Delivery 1, 24,000 L, Silo 2, Bay 2, 12:00–13:20"
+}

@@ -1,0 +1,65 @@
+// A sensible first guess at a job that the scheduler adds.
+import ./day { Day }
+import ./job { Job, Minute, Work, day_minutes }
+import ./plan { Plan }
+import ./plant { Machine }
+import ./spans { Span }
+import ./vessel { Vessel }
+
+const tanker_liters = 24_000
+const wash_minutes = 45
+
+// Picks the tanks that suit the job best at `start`. Returns none if the plant has none that it
+// could use.
+pub fn new_job(day: Day, machine: Machine, start: Minute) -> Job? {
+  work = try usual_work(day.tanks_at[start], machine)
+  name = if machine.kind == :wash {
+    "Wash"
+  } else {
+    unused_name(machine.kind.label, day.plan.jobs.map(job => job.name))
+  }
+
+  Job { id: unused_id(day.plan.jobs.map(job => job.id)), name, machine: machine.id, start, work }
+}
+
+fn usual_work(vessels: [Vessel], machine: Machine) -> Work? {
+  silos = vessels.filter(vessel => vessel.grade == :raw)
+  tanks = vessels.filter(vessel => vessel.grade == :pasteurized)
+  two_hours = 2 * machine.rate
+  match machine.kind {
+    :delivery => :delivery(min(tanker_liters, two_hours), try roomiest(silos), 4)
+    :pasteurizing => :pasteurizing(two_hours, try fullest(silos), try roomiest(tanks))
+    :bottling => :bottling(two_hours, try fullest(tanks))
+    :wash => {
+      emptiest = try vessels.min_by(vessel => (vessel.milk.liters, vessel.is_clean()))
+      :wash(wash_minutes, emptiest.id, false)
+    }
+  }
+}
+
+fn roomiest(vessels: [Vessel]) -> Int? { vessels.max_by(vessel => vessel.room(false))?.id }
+
+fn fullest(vessels: [Vessel]) -> Int? { vessels.max_by(vessel => vessel.milk.liters)?.id }
+
+// Returns the first time from `from` on when a machine is free for this long.
+pub fn free_start(plan: Plan, machine: Int, minutes: Int, from: Int) -> Minute? {
+  var start = from
+  for booking in plan.bookings() {
+    wanted = Span { from: start, to: start + minutes }
+    if booking.machine.id == machine and booking.span().overlap(wanted) is not none {
+      start = booking.end()
+    }
+  }
+
+  if start + minutes <= day_minutes { start } else { none }
+}
+
+pub fn unused_id(ids: [Int]) -> Int { (ids.max() else 0) + 1 }
+
+pub fn unused_name(noun: Str, names: [Text]) -> Text {
+  var number = 1
+  while names.has("{noun} {number}") { number += 1 }
+  "{noun} {number}"
+}
+
+expect unused_name("Silo", ["Silo 1", "Silo 3"]) == "Silo 2"
