@@ -3,6 +3,7 @@
 @import "./styles/board.css";
 @import "./styles/jobs.css";
 @import "./styles/side.css";
+@import "./styles/reports.css";
 
 @palette { color: #1d5c96; gray: warm }
 

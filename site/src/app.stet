@@ -7,6 +7,7 @@ import ./commands { commands, run }
 import ./job_editor { JobEditor, Tips }
 import ./planner
 import ./problem_list { ProblemList }
+import ./reports/reports { Reports }
 import ./top_bar { TopBar }
 import ./words
 
@@ -31,6 +32,7 @@ view Page() {
         }
         <ProblemList/>
       </aside>
+      <Reports/>
     </main>
     <tooltips.Tooltips/>
     <toasts.ToastList/>

@@ -1,0 +1,152 @@
+// The tables under the board.
+import extra/data_table { column }
+import widgets/tabs
+import ../colors { MixBar, color_class }
+import ../planner
+import ../rules/milk { Source }
+import ../rules/plant { Grade }
+import ../words
+import ./rows { loss_rows, run_rows, runs_with, source_at, source_rows }
+
+table Report | label: Str {
+  runs       | "Bottling runs"
+  sources    | "Deliveries"
+  losses     | "Losses"
+}
+
+pub view Reports() {
+  var shown = Report.runs
+
+  <section class="reports panel" aria-label="Where the milk went">
+    <tabs.Tabs
+      id="reports"
+      aria-label="Reports"
+      items={Report.all}
+      selected={@shown}
+      on.select={@shown = value}
+    >
+      view label(report) { {report.label} }
+    </tabs.Tabs>
+    <tabs.Panel id="reports">
+      match @shown {
+        :runs => <Runs/>
+        :sources => <Sources/>
+        :losses => <Losses/>
+      }
+    </tabs.Panel>
+  </section>
+}
+
+view Runs() {
+  live columns = [
+    column("name", "Run"),
+    column("time", "Time"),
+    column("bottled", "Bottled"),
+    column("raw_age", "Oldest raw", searchable: false),
+    column("hold", "Longest hold", searchable: false),
+    column("sources", "Made from", sortable: false, cell_class: "wrap parts"),
+  ]
+  live table = data_table.table(run_rows(planner.day), row => "{row.id}", @columns, is_paged: false)
+
+  <div class="report-search"><data_table.Search table={@table}/></div>
+  <data_table.Table table={@table} label="What's in each run" empty="Nothing is being bottled yet.">
+    view cell(row, field) {
+      match field {
+        "bottled" => "{words.liters(row.bottled)}"
+        "raw_age" => <Age minutes={row.raw_age} grade={:raw}/>
+        "hold" => <Age minutes={row.hold} grade={:pasteurized}/>
+        "sources" => <Ingredients job={row.id}/>
+        else => "{@table.cell_text(row, field)}"
+      }
+    }
+  </data_table.Table>
+}
+
+view Age(minutes: Int?, grade: Grade) {
+  match minutes {
+    some(age) => <span class.too-old={planner.plan.plant.is_too_old(grade, age)}>
+      {words.age(age)}
+    </span>
+    none => "—"
+  }
+}
+
+view Ingredients(job: Int) {
+  run = planner.day.bottled_by(job) else return
+
+  <MixBar plan={planner.plan} milk={run.milk}/>
+  <ul id="run-{job}">
+    for portion in run.milk.portions key portion.origin.source {
+      <li><SourceName source={portion.origin.source}/>" "<Amount liters={portion.liters}/></li>
+    }
+  </ul>
+}
+
+view SourceName(source: Source) {
+  <i class="swatch {color_class(planner.plan, source)}"></i>
+  {words.source_name(planner.plan, source)}
+}
+
+view Amount(liters: Int) {
+  <b>
+    if liters == 0 { "trace" } else { {words.liters(liters)} }
+  </b>
+}
+
+view Sources() {
+  live columns = [
+    column("name", "Milk from"),
+    column("received", "Received"),
+    column("in_tanks", "In tanks at 24:00"),
+    column("lost", "Lost"),
+    column("bottled", "Bottled"),
+    column("runs", "Bottled in", sortable: false, cell_class: "wrap parts"),
+  ]
+  live table =
+    data_table.table(source_rows(planner.day), row => "{row.id}", @columns, is_paged: false)
+
+  <div class="report-search"><data_table.Search table={@table}/></div>
+  <data_table.Table
+    table={@table}
+    label="Where each delivery went"
+    empty="No milk has come in yet."
+  >
+    view cell(row, field) {
+      source = source_at(planner.day, row.id) else return
+      match field {
+        "name" => <SourceName source={source}/>
+        "received" => "{words.liters(row.received)}"
+        "in_tanks" => "{words.liters(row.in_tanks)}"
+        "lost" => "{words.liters(row.lost)}"
+        "bottled" => "{words.liters(row.bottled)}"
+        else => <RunsWith source={source}/>
+      }
+    }
+  </data_table.Table>
+}
+
+view RunsWith(source: Source) {
+  <ul>
+    for i, run in runs_with(planner.day, source) key i {
+      <li>"{run.name} "<Amount liters={run.liters}/></li>
+    }
+  </ul>
+}
+
+view Losses() {
+  live columns = [
+    column("reason", "Cause"),
+    column("time", "From"),
+    column("job", "Job"),
+    column("tank", "Tank"),
+    column("liters", "Lost"),
+  ]
+  live table =
+    data_table.table(loss_rows(planner.day), row => "{row.id}", @columns, is_paged: false)
+
+  <data_table.Table table={@table} label="Each loss" empty="Not a liter is lost.">
+    view cell(row, field) {
+      if field == "liters" { {words.liters(row.liters)} } else { {@table.cell_text(row, field)} }
+    }
+  </data_table.Table>
+}
