@@ -4,6 +4,7 @@
 @import "./styles/jobs.css";
 @import "./styles/side.css";
 @import "./styles/reports.css";
+@import "./styles/plant.css";
 
 @palette { color: #1d5c96; gray: warm }
 

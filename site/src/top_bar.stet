@@ -1,7 +1,10 @@
 import icons { Icon }
 import ./planner
+import ./plant_dialog { PlantDialog }
 
 pub view TopBar() {
+  var is_editing_plant = false
+
   <header class="top-bar">
     <h1><Icon name={icons.milk}/>"Milk Silos and Runs"</h1>
     <button
@@ -22,5 +25,7 @@ pub view TopBar() {
     >
       <Icon name={icons.redo_2}/>
     </button>
+    <button on.click={@is_editing_plant = true}><Icon name={icons.factory}/>"Plant"</button>
   </header>
+  if @is_editing_plant { <PlantDialog on.close={@is_editing_plant = false}/> }
 }

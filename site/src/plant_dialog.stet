@@ -1,0 +1,149 @@
+// A form for the plant's limits and equipment. It edits a draft, and changes nothing until Save.
+import icons { Icon }
+import widgets/dialog
+import ./planner
+import ./rules/new_jobs { unused_id, unused_name }
+import ./rules/plan { Plan, Refusal }
+import ./rules/plant { Grade, Kind, Machine, Stock, Tank }
+
+pub view PlantDialog(on.close) {
+  var draft = planner.saved.plant
+  var refusal: Refusal? = none
+
+  fn save() {
+    planner.commit(Plan(@draft, planner.saved.jobs)) catch reason {
+      @refusal = reason
+      return
+    }
+
+    on.close()
+  }
+
+  <dialog.AlertDialog class="plant" aria-label="The plant" on.close={on.close()}>
+    <form on.submit={save()}>
+      <h2>"The plant"</h2>
+      <div class="equipment">
+        <label>
+          "Raw limit, hours from milking" <input inputmode="numeric" value={edit @draft.raw_limit}/>
+        </label>
+        <label>
+          "Pasteurized limit, hours held"
+          <input inputmode="numeric" value={edit @draft.pasteurized_limit}/>
+        </label>
+      </div>
+      <Tanks tanks={edit @draft.tanks}/>
+      <Machines machines={edit @draft.machines}/>
+      <footer>
+        if @refusal is some(reason) { <p class="danger" role="alert">{reason.message}</p> }
+        <button type="button" on.click={on.close()}>"Cancel"</button>
+        <button class="primary">"Save"</button>
+      </footer>
+    </form>
+  </dialog.AlertDialog>
+}
+
+view Tanks(edit tanks: List<Tank>) {
+  fn add(grade: Grade) {
+    name = unused_name(grade.noun, @tanks.map(tank => tank.name))
+    @tanks.push(Tank { id: unused_id(@tanks.map(tank => tank.id)), name, grade, capacity: 30_000 })
+  }
+
+  <h3>"Silos and tanks"</h3>
+  <p class="muted">"One that opens with no liters but an age is empty and unwashed."</p>
+  for i, tank in @tanks {
+    <div class="equipment" id="edit-tank-{tank.id}" role="group" aria-label={tank.name}>
+      <TankFields tank={edit @tanks[i]}/>
+      <RemoveButton
+        name={tank.name}
+        is_used={planner.saved.jobs.any(job => job.tanks().has(tank.id))}
+        on.remove={@tanks.retain(other => other.id != tank.id)}
+      />
+    </div>
+  }
+  <div class="row">
+    for grade in Grade.all { <AddButton noun={grade.noun} on.add={add(grade)}/> }
+  </div>
+}
+
+const no_stock = Stock { liters: 0, age: 0 }
+
+view TankFields(edit tank: Tank) {
+  var stock = @tank.stock else no_stock
+
+  fn keep_stock() {
+    @tank.stock = if @stock == no_stock { none } else { @stock }
+  }
+
+  <label>
+    if @tank.grade == :raw { "Raw silo" } else { "Pasteurized tank" }
+    <input maxlength="30" value={edit @tank.name}/>
+  </label>
+  <label>
+    "Capacity, L" <input name="capacity" inputmode="numeric" value={edit @tank.capacity}/>
+  </label>
+  <label>
+    "Opens with, L"
+    <input name="liters" inputmode="numeric" value={edit @stock.liters} on.input={keep_stock()}/>
+  </label>
+  <label>
+    "Its age, hours"
+    <input name="age" inputmode="numeric" value={edit @stock.age} on.input={keep_stock()}/>
+  </label>
+}
+
+view Machines(edit machines: List<Machine>) {
+  fn add(kind: Kind) {
+    name = unused_name(kind.machine, @machines.map(machine => machine.name))
+    @machines.push(Machine { id: unused_id(@machines.map(machine => machine.id)), name, kind })
+  }
+
+  <h3>"Machines"</h3>
+  <p class="muted">"The flush is the milk that's lost as each run starts up."</p>
+  for i, machine in @machines {
+    <div class="equipment" id="edit-machine-{machine.id}" role="group" aria-label={machine.name}>
+      <MachineFields machine={edit @machines[i]}/>
+      <RemoveButton
+        name={machine.name}
+        is_used={planner.saved.jobs.any(job => job.machine == machine.id)}
+        on.remove={@machines.retain(other => other.id != machine.id)}
+      />
+    </div>
+  }
+  <div class="row">
+    for kind in Kind.all { <AddButton noun={kind.machine} on.add={add(kind)}/> }
+  </div>
+}
+
+view MachineFields(edit machine: Machine) {
+  <label>{@machine.kind.machine} <input maxlength="30" value={edit @machine.name}/></label>
+  if @machine.kind != :wash {
+    <label>
+      "Liters an hour" <input name="rate" inputmode="numeric" value={edit @machine.rate}/>
+    </label>
+  }
+  if @machine.kind is :pasteurizing | :bottling {
+    <label>"Flush, L" <input name="flush" inputmode="numeric" value={edit @machine.flush}/></label>
+  }
+}
+
+view AddButton(noun: Str, on.add) {
+  <button type="button" class="small" on.click={on.add()}>
+    <Icon name={icons.plus}/>
+    "Add a {noun.lower_ascii()}"
+  </button>
+}
+
+view RemoveButton(name: Str, is_used: Bool, on.remove) {
+  if is_used {
+    <small class="remove muted">"In use"</small>
+  } else {
+    <button
+      type="button"
+      class="remove ghost icon"
+      aria-label="Remove {name}"
+      on.click={on.remove()}
+    >
+      <Icon name={icons.trash_2}/>
+    </button>
+  }
+}

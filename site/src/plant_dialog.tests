@@ -1,0 +1,64 @@
+import test_tabs { BrowserTab, css, open_tab }
+import ./pages { headlines, open_with, summary }
+import ./rules/fixtures { plan_of }
+
+with test_tabs
+
+fn in_dialog() -> BrowserTab {
+  tab = open_tab("/")
+  tab.click("Plant")
+  tab
+}
+
+test "the day follows the plant's capacities, rates and limits" {
+  tab = in_dialog()
+  tab.type(css("#edit-tank-1 [name=capacity]"), "72000")
+  tab.type(css("#edit-machine-1 [name=rate]"), "36000")
+  tab.type("Raw limit, hours from milking", "39")
+  tab.click("Save")
+  expect headlines(tab) == ["4 L jugs runs dry", "Silo 2 can't be washed"]
+  expect summary(tab, 1).ends_with("02:00–02:40")
+  expect tab.is_visible("Age limits: raw 39 h, pasteurized 18 h")
+}
+
+test "a plant that doesn't suit the day is refused, and Cancel drops the draft" {
+  tab = in_dialog()
+  tab.type(css("#edit-tank-1 [name=capacity]"), "30000")
+  tab.click("Save")
+  expect tab.is_visible("A tank can't begin the day with more than it holds.")
+  tab.type(css("#edit-tank-1 [name=liters]"), "30000")
+  tab.type(css("#edit-machine-5 [name=rate]"), "1000")
+  tab.click("Save")
+  expect tab.is_visible("That would run a job past midnight.")
+  tab.click("Cancel")
+  expect tab.is_disabled("Undo")
+  tab.click("Plant")
+  expect tab.value(css("#edit-tank-1 [name=capacity]")) == "60000"
+}
+
+test "a silo that opens unwashed passes its age on" {
+  tab = in_dialog()
+  tab.type(css("#edit-tank-3 [name=age]"), "30")
+  tab.click("Save")
+  expect tab.texts(css("#tank-3 .flag")) == ["Too old 19:00"]
+}
+
+test "equipment can be added, and removed unless it's in use" {
+  tab = in_dialog()
+  expect tab.count(css("button.remove")) == 0
+  for button in ["Add a silo", "Add a silo", "Add a filler", "Remove Silo 4", "Save"] {
+    tab.click(button)
+  }
+
+  expect tab.texts(css(".gauge strong"))
+    == ["Silo 1", "Silo 2", "Silo 3", "Silo 5", "Tank A", "Tank B"]
+  expect tab.is_visible("Add a job on Filler 3")
+  tab.click("Undo")
+  expect tab.count(css(".tank-track")) == 5
+}
+
+test "a job isn't added if no tank suits it" {
+  tab = open_with(plan_of([]))
+  for button in ["Plant", "Remove Buffer", "Save", "Add a job on Filler"] { tab.click(button) }
+  expect tab.is_visible("The plant has no tank that this job could use.")
+}
