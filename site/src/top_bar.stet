@@ -1,4 +1,5 @@
 import icons { Icon }
+import ./plan_menu { PlanMenu }
 import ./planner
 import ./plant_dialog { PlantDialog }
 
@@ -26,6 +27,7 @@ pub view TopBar() {
       <Icon name={icons.redo_2}/>
     </button>
     <button on.click={@is_editing_plant = true}><Icon name={icons.factory}/>"Plant"</button>
+    <PlanMenu/>
   </header>
   if @is_editing_plant { <PlantDialog on.close={@is_editing_plant = false}/> }
 }

@@ -103,6 +103,7 @@ view Tracks() {
         class="lane"
         class.machine-lane={row.equipment is :machine(_)}
         style.height="{row.height}px"
+        role="presentation"
         on.click={cursor.pin(minute_under(event))}
         on.dblclick={
           if row.equipment is :machine(machine) {

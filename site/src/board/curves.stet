@@ -17,7 +17,7 @@ pub fn curve_of(day: Day, position: Size) -> Curve {
   for source in sources_in(samples) {
     below = edge.reversed()
     for i, (_, vessel) in samples { edge[i].1 -= vessel.milk.liters_from(source) }
-    bands.push(Band { source, points: points_text(edge + below) })
+    bands.push(Band { source, points: "{points_text(edge)} {points_text(below)}" })
   }
 
   Curve { outline: points_text(edge), bands }
