@@ -1,5 +1,7 @@
 // Problems, in the scheduler's words.
 import ./rules/day { Day }
+import ./rules/fixes { Fix }
+import ./rules/floor { Outlet }
 import ./rules/minute { Hitch }
 import ./rules/problems { Problem }
 import ./words { job_name, tank_name }
@@ -68,4 +70,20 @@ pub table flag_word(hitch: Hitch) -> Str {
   :dry          => "Dry"
   :held_back    => "No room"
   :wash_refused => "Not empty"
+}
+
+// `day` is the day with the fix made.
+pub fn describe_fix(day: Day, fix: Fix) -> Text {
+  job = fix.job
+  route = words.route(day.plan, job)
+  match fix.change {
+    :rerouted => "{job.name} now uses {route}, on {day.plan.booking(job).machine.name}."
+    :moved => "{job.name} now starts at {words.clock(job.start)}."
+    :added => "{route} is now washed at {words.clock(job.start)}."
+    :shortened => "{job.name} is cut to {words.liters(job.liters())}."
+    :drained => {
+      liters = day.closing.liters_through(Outlet { job: job.id, fate: :lost(:drained) })
+      "The wash of {route} now drains {words.liters(liters)} first."
+    }
+  }
 }

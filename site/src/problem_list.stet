@@ -1,7 +1,9 @@
 import icons { Icon }
+import widgets/toasts
 import ./board/cursor
-import ./explain { explain }
+import ./explain { describe_fix, explain }
 import ./planner
+import ./rules/fixes { find_fix }
 import ./rules/problems { Problem }
 import ./words
 
@@ -33,11 +35,33 @@ view ProblemItem(problem: Problem) {
     planner.select(problem.jobs().first())
   }
 
+  fn mend() {
+    fix = find_fix(planner.day, problem) else {
+      toasts.show("No simple change that was tried ends this without causing more trouble.")
+      return
+    }
+
+    planner.commit(planner.saved.with_job(fix.job))
+    planner.select(fix.job.id)
+    toasts.show(describe_fix(planner.day, fix), kind: :success)
+  }
+
   explanation = explain(planner.day, problem)
 
   <button class="plain problem" on.click={show()}>
     <time>{words.clock(problem.minute())}</time>
     <strong>{explanation.headline}</strong>
     <span>{explanation.detail}</span>
+  </button>
+  <button
+    class="small"
+    aria-label="Fix: {explanation.headline}"
+    data-tip="Try one small change"
+    on.click={
+      // A double click's second half would land on the next problem, which has moved up to here.
+      if event.click_count < 2 { mend() }
+    }
+  >
+    "Fix"
   </button>
 }

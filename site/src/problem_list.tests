@@ -1,4 +1,6 @@
 import test_tabs { css, open_tab }
+import ./pages { open_with }
+import ./rules/fixtures { delivery, plan_of }
 
 with test_tabs
 
@@ -29,4 +31,22 @@ test "clicking a problem goes to its minute and its job" {
   tab.click(css("li:first-child > .problem"))
   expect tab.has_text(css("#gauge-1"), "60,000 / 60,000 L")
   expect tab.attribute(css(".block[aria-pressed=true]"), "id") == "job-5"
+}
+
+test "three fixes clear the example day, and each says what it did" {
+  tab = open_tab("/")
+  tab.click("Fix: Silo 1 overflows")
+  tab.click("Fix: 4 L jugs runs dry")
+  tab.click(each("Fix: Silo 2 can't be washed", "Fix: Silo 2 passes its 36 h limit"))
+  expect tab.is_visible("Elm Co-op now uses Silo 3, on Bay 1.")
+  expect tab.is_visible("4 L jugs now starts at 11:30.")
+  expect tab.is_visible("The wash of Silo 2 now drains 400 L first.")
+  expect tab.is_visible("No problems") and tab.count(css(".flag, .troubled")) == 0
+  expect tab.texts(css(".balance dd"))[2..] == ["67,000 L", "149,100 L", "1,900 L"]
+}
+
+test "a problem that no single change ends is left alone" {
+  tab = open_with(plan_of([delivery(60, 21_000)]))
+  tab.click("Fix: North overflows")
+  expect tab.has_text(css(".toast"), "No simple change") and tab.is_disabled("Undo")
 }

@@ -24,7 +24,8 @@
   &.all-clear h2 { color: var(--good) }
   > p { margin: 0.35rem 0 0 }
   ol { margin: 0; padding: 0; list-style: none; outline: none }
-  li { margin-top: 0.6rem; padding-top: 0.6rem; border-top: 1px solid var(--rule) }
+  li > .small { flex: none }
+  li { display: flex; align-items: start; gap: 0.4rem; margin-top: 0.6rem; padding-top: 0.6rem; border-top: 1px solid var(--rule) }
 }
 
 .problem {

@@ -7,7 +7,7 @@ import ./spans { Span }
 import ./vessel { Vessel }
 
 const tanker_liters = 24_000
-const wash_minutes = 45
+pub const wash_minutes = 45
 
 // Picks the tanks that suit the job best at `start`. Returns none if the plant has none that it
 // could use.

@@ -29,6 +29,20 @@ pub fn Problem.jobs(self) -> List<Int> {
   }
 }
 
+// Whether these are one problem in two versions of a plan, though its size may differ.
+pub fn Problem.is_same_as(self, other: Problem) -> Bool {
+  match (@trouble, other.trouble) {
+    (:hitch(hitch, job, _, _), :hitch(other_hitch, other_job, _, _)) =>
+      hitch == other_hitch and job == other_job
+    else => @trouble == other.trouble
+  }
+}
+
+// Returns its liters, or its minutes if it has none.
+pub fn Problem.extent(self) -> Int {
+  if @trouble is :hitch(_, _, _, liters) { liters } else { @spans.sum(span => span.minutes()) }
+}
+
 // Returns them in the order that they begin.
 pub fn problems_in(day: Day) -> List<Problem> {
   found = hitches(day) + old_tanks(day) + old_bottles(day) + clashes(day.plan.bookings())

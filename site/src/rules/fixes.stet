@@ -1,0 +1,129 @@
+// Looks for one small change that ends a problem, by playing out the day with each in turn.
+import ./day { Day }
+import ./job { Job, Volume, day_minutes }
+import ./new_jobs { free_start, unused_id, wash_minutes }
+import ./plan { Plan }
+import ./problems { Problem, problems_in }
+import ./spans { spans_of }
+
+pub type Change = rerouted | moved | drained | added | shortened
+
+// `job` is the job as it would be after the change.
+pub data Fix { change: Change, job: Job }
+
+const shifts = [15, -15, 30, -30, 45, -45, 60, -60, 90, -90, 120, -120, 180, -180]
+
+// Each try plays a whole day, so only the jobs nearest to the problem are tried.
+const most_suspects = 6
+
+// A fix never throws away more than this share of a tank.
+const most_drained_percent = 2
+
+pub fn find_fix(day: Day, problem: Problem) -> Fix? {
+  before = problems_in(day)
+  for fix in candidates(day, problem, before) {
+    plan = day.plan.with_job(fix.job) catch _ { continue }
+    after = Day(plan)
+    if is_cured(problem, before, problems_in(after)) and wastes_nothing(fix, day, after) {
+      return fix
+    }
+  }
+
+  none
+}
+
+// The problem has to be gone, and no other may be new or worse.
+fn is_cured(problem: Problem, before: [Problem], after: [Problem]) -> Bool {
+  after.all(left => {
+    not left.is_same_as(problem)
+      and before.any(known => known.is_same_as(left) and left.extent() <= known.extent())
+  })
+}
+
+// Moving a job could otherwise leave a whole tanker's milk in front of a wash that drains.
+fn wastes_nothing(fix: Fix, before: Day, after: Day) -> Bool {
+  after.closing.exits.all(exit => {
+    is_intended = fix.change == :drained and exit.outlet.job == fix.job.id
+    exit.outlet.fate != :lost(:drained)
+      or is_intended
+      or exit.milk.liters <= before.closing.liters_through(exit.outlet)
+  })
+}
+
+// The gentlest changes come first.
+fn candidates(day: Day, problem: Problem, all: [Problem]) -> List<Fix> {
+  jobs = suspects(day.plan, problem)
+  all.filter(other => other.tank() == problem.tank()).flat_map(other => draining(day.plan, other))
+    + washes(day, problem)
+    + jobs.flat_map(job => moves(job) + reroutes(day.plan, job))
+    + shortening(day.plan, problem)
+}
+
+fn suspects(plan: Plan, problem: Problem) -> List<Job> {
+  own = problem.jobs().filter_map(id => plan.job(id).map(job => copy job))
+  tanks: List<Int> = if problem.tank() is some(tank) {
+    [tank]
+  } else {
+    own.flat_map(job => job.tanks())
+  }
+
+  var near = plan.jobs.filter(job => not own.has(job) and job.tanks().any(tank => tanks.has(tank)))
+  near.sort_by(job => (job.start - problem.minute()).abs())
+  near.truncate(most_suspects)
+  own + near
+}
+
+// A tanker comes when it comes, so no fix moves one.
+fn moves(job: Job) -> List<Fix> {
+  if job.kind() == :delivery { return [] }
+  starts = shifts.map(shift => job.start + shift).filter(start => 0 <= start < day_minutes)
+  starts.map(start => Fix { change: :moved, job: Job { ..job, start } })
+}
+
+fn reroutes(plan: Plan, job: Job) -> List<Fix> {
+  on_tanks = plan.plant.tanks.map(tank => job.with_tank(tank))
+  on_machines = plan.plant.machines.map(machine => Job { ..job, machine: machine.id })
+
+  // Washing some other tank wouldn't do what the scheduler asked for.
+  choices = if job.kind() == :wash { on_machines } else { on_tanks + on_machines }
+  choices.filter(other => other != job).map(other => Fix { change: :rerouted, job: other })
+}
+
+fn draining(plan: Plan, problem: Problem) -> List<Fix> {
+  :hitch(:wash_refused, id, _, liters) = problem.trouble else return []
+  job = plan.job(id) else return []
+  :wash(minutes, tank, _) = job.work else return []
+  capacity = plan.plant.tank(tank)?.capacity else return []
+  if 100 * liters > most_drained_percent * capacity { return [] }
+  [Fix { change: :drained, job: Job { ..job, work: :wash(minutes, tank, true) } }]
+}
+
+// Tries a wash at each time that the tank stands empty.
+fn washes(day: Day, problem: Problem) -> List<Fix> {
+  :too_old(tank) = problem.trouble else return []
+  line = day.plan.plant.machines.first_where(machine => machine.kind == :wash) else return []
+  position = day.closing.position(tank)
+  earlier = List.filled_by(problem.minute(), minute => Int(minute))
+  id = unused_id(day.plan.jobs.map(job => job.id))
+  spans_of(earlier.filter(minute => not day.has_milk(position, minute)))
+    .reversed()
+    .filter_map(span => {
+      start = try free_start(day.plan, line.id, wash_minutes, span.from)
+      job = Job {
+        id,
+        name: "Wash",
+        machine: line.id,
+        start,
+        work: :wash(wash_minutes, tank, false),
+      }
+
+      some(Fix { change: :added, job })
+    })
+}
+
+fn shortening(plan: Plan, problem: Problem) -> List<Fix> {
+  :hitch(:dry | :held_back, id, _, liters) = problem.trouble else return []
+  job = plan.job(id) else return []
+  possible = Volume.of(job.liters() - liters) else return []
+  [Fix { change: :shortened, job: job.with_size(possible) }]
+}
