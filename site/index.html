@@ -5,6 +5,7 @@
   <meta name="viewport" content="width=device-width, initial-scale=1">
   <title>Milk Silos and Runs</title>
   <meta name="description" content="Plan a dairy's day, and follow every liter from tanker to bottle.">
+  <link rel="icon" href="/icon.svg">
   %SCRIPTS%
   %STYLES%
 </head>

@@ -26,3 +26,10 @@ test "a saved plan that can't be read is reported" {
     "The plan that this browser had saved couldn't be read, so this is the example day."
   )
 }
+
+test "nothing sticks out sideways, on a phone or a laptop" {
+  tab = open_tab("/")
+  tab.resize(each(360, 1280), 800)
+  expect not tab.overflows_horizontally(css("html"))
+    and not tab.overflows_horizontally(css("aside"))
+}

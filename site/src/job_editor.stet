@@ -135,7 +135,8 @@ pub view Tips() {
       </li>
       <li><Icon name={icons.cylinder}/>"Drop it on a silo or a tank to use that one."</li>
       <li>
-        <Icon name={icons.mouse_pointer_click}/>"Click it to edit it, and to follow its milk."
+        <Icon name={icons.mouse_pointer_click}/>
+        "Click a job to edit it. A delivery's milk lights up in every tank that it reaches."
       </li>
       <li><Icon name={icons.plus}/>"Add one with + or a double click on a machine's row."</li>
       <li>

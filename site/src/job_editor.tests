@@ -30,7 +30,7 @@ test "a pasteurizing run chooses a silo and a pasteurized tank" {
   expect tab.count(css(".editor option")) == 1 + 3 + 2
   tab.type("From silo", "Silo 2")
   tab.type("Into tank", "Tank B")
-  expect summary(tab, 12) == "Late batch, 24,000 L, Silo 2 → Tank B, Pasteurizer, 18:00–20:00"
+  expect summary(tab, 12) == "Batch 5, 24,000 L, Silo 2 → Tank B, Pasteurizer, 18:00–20:00"
 }
 
 test "draining a silo lets it be washed, and the drained milk is lost" {

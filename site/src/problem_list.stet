@@ -33,6 +33,7 @@ view ProblemItem(problem: Problem) {
   fn show() {
     cursor.pin(problem.minute())
     planner.select(problem.jobs().first())
+    Window.scroll_into_view("cursor")
   }
 
   fn mend() {

@@ -1,4 +1,5 @@
 .reports {
+  --background: var(--sheet);
   grid-area: reports;
   position: relative;
   align-self: start;
@@ -13,13 +14,12 @@
 
 @media (min-width: 44rem) {
   .report-search { position: absolute; inset: 0.4rem 0.85rem auto auto }
-  td.parts { width: 50% }
 }
 
 .parts {
   .mix-bar { width: 100%; height: 8px; margin: 0.3rem 0; overflow: hidden; border-radius: 4px }
   ul { display: flex; flex-wrap: wrap; gap: 0 0.9rem; margin: 0; padding: 0; font-size: 0.78rem; list-style: none }
-  b { font-weight: 650 }
+  b { font-weight: 650; white-space: nowrap }
 }
 
 .swatch { display: inline-block; width: 0.6rem; height: 0.6rem; margin-right: 0.35rem; border-radius: 50%; background: var(--milk) }

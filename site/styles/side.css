@@ -32,8 +32,9 @@
   display: grid;
   grid-template-columns: 2.9rem 1fr;
   align-items: baseline;
+  flex: 1;
   gap: 0;
-  width: 100%;
+  min-width: 0;
   font-size: 0.82rem;
   text-align: left;
 
@@ -61,7 +62,7 @@
 
 .tips {
   ul { margin: 0; padding: 0; color: var(--muted-foreground); font-size: 0.82rem }
-  li { display: flex; gap: 0.6rem; margin-top: 0.5rem }
+  li { display: flex; gap: 0.6rem; margin-top: 0.75rem }
   svg { flex: none; margin-top: 0.15rem; color: var(--primary-text) }
 }
 

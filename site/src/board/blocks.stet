@@ -67,7 +67,10 @@ pub view JobBlock(block: Block) {
 }
 
 view Caption(job: Job) {
-  <span class="caption"><b>{job.name}</b><small>{words.route(planner.plan, job)}</small></span>
+  // "Silo 1 → B" fits in a run that "Silo 1 → Tank B" wouldn't.
+  route = words.route(planner.plan, job).replace("→ Tank ", "→ ")
+
+  <span class="caption"><b>{job.name}</b><small>{route}</small></span>
 }
 
 // Marks the tanks that a job uses for as long as it runs, and joins them to it by a pipe.

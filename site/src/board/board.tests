@@ -41,7 +41,7 @@ test "the strip under a curve follows the oldest milk" {
 
 test "a job is drawn on its machine's row, for as long as its liters take" {
   tab = open_tab("/")
-  expect summary(tab, 9) == "Dawn batch, 30,000 L, Silo 2 → Tank A, Pasteurizer, 06:00–08:30"
+  expect summary(tab, 9) == "Batch 2, 30,000 L, Silo 2 → Tank A, Pasteurizer, 06:00–08:30"
   expect summary(tab, 19) == "Wash, Silo 1, Wash line, 05:30–06:30"
   (tracks, block) = (tab.bounding_box(css("#tracks")), tab.bounding_box(css("#job-9")))
   expect ((block.x - tracks.x) / tracks.width * 1440.0).round() == 360.0

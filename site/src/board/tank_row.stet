@@ -28,7 +28,8 @@ pub view TankGauge(tank: Tank, position: Size) {
       <strong>{tank.name}</strong>
       <span>
         "{vessel.milk.liters.with_commas()} "
-        <span class="muted">"/ {words.liters(tank.capacity)}"</span>
+        <span class="muted">"/ {tank.capacity.with_commas()} "</span>
+        "L"
       </span>
       if vessel.milk.liters > 0 and vessel.age(cursor.minute) is some(age) {
         <small>"Oldest {words.age(age)}"</small>

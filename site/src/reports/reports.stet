@@ -39,11 +39,11 @@ pub view Reports() {
 
 view Runs() {
   live columns = [
-    column("name", "Run"),
-    column("time", "Time"),
-    column("bottled", "Bottled"),
-    column("raw_age", "Oldest raw", searchable: false),
-    column("hold", "Longest hold", searchable: false),
+    column("name", "Run", width: 120, cell_class: "wrap"),
+    column("time", "Time", width: 115),
+    column("bottled", "Bottled", width: 95),
+    column("raw_age", "Oldest raw", width: 120, searchable: false),
+    column("hold", "Longest hold", width: 130, searchable: false),
     column("sources", "Made from", sortable: false, cell_class: "wrap parts"),
   ]
   live table = data_table.table(run_rows(planner.day), row => "{row.id}", @columns, is_paged: false)
@@ -95,11 +95,11 @@ view Amount(liters: Int) {
 
 view Sources() {
   live columns = [
-    column("name", "Milk from"),
-    column("received", "Received"),
-    column("in_tanks", "In tanks at 24:00"),
-    column("lost", "Lost"),
-    column("bottled", "Bottled"),
+    column("name", "Milk from", width: 160),
+    column("received", "Received", width: 110),
+    column("in_tanks", "In tanks at 24:00", width: 155),
+    column("lost", "Lost", width: 100),
+    column("bottled", "Bottled", width: 110),
     column("runs", "Bottled in", sortable: false, cell_class: "wrap parts"),
   ]
   live table =

@@ -64,11 +64,11 @@ const schedule: List<(Name, Int, Minute, Work)> = [
   ("Elm Co-op", bay_1, at(11, 30), :delivery(24_000, silo_1, 6)),
   ("Foxglove", bay_2, at(16, 30), :delivery(22_000, silo_2, 2)),
   ("Glen Farm", bay_1, at(19, 0), :delivery(21_000, silo_3, 3)),
-  ("Early batch", pasteurizer, at(1, 0), :pasteurizing(34_000, silo_1, tank_b)),
-  ("Dawn batch", pasteurizer, at(6, 0), :pasteurizing(30_000, silo_2, tank_a)),
-  ("Mid batch", pasteurizer, at(9, 30), :pasteurizing(23_600, silo_2, tank_b)),
-  ("Day batch", pasteurizer, at(14, 0), :pasteurizing(24_000, silo_1, tank_b)),
-  ("Late batch", pasteurizer, at(18, 0), :pasteurizing(24_000, silo_1, tank_a)),
+  ("Batch 1", pasteurizer, at(1, 0), :pasteurizing(34_000, silo_1, tank_b)),
+  ("Batch 2", pasteurizer, at(6, 0), :pasteurizing(30_000, silo_2, tank_a)),
+  ("Batch 3", pasteurizer, at(9, 30), :pasteurizing(23_600, silo_2, tank_b)),
+  ("Batch 4", pasteurizer, at(14, 0), :pasteurizing(24_000, silo_1, tank_b)),
+  ("Batch 5", pasteurizer, at(18, 0), :pasteurizing(24_000, silo_1, tank_a)),
   ("School milk", filler_2, at(0, 30), :bottling(15_000, tank_a)),
   ("2 L jugs", filler_1, at(2, 0), :bottling(33_800, tank_b)),
   ("1 L cartons", filler_2, at(7, 0), :bottling(29_800, tank_a)),
