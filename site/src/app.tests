@@ -33,3 +33,8 @@ test "nothing sticks out sideways, on a phone or a laptop" {
   expect not tab.overflows_horizontally(css("html"))
     and not tab.overflows_horizontally(css("aside"))
 }
+
+test "clicking and typing at random breaks nothing" {
+  set_time_limit(120s)
+  open_tab("/").run_random_steps(60)
+}

@@ -27,7 +27,7 @@ fn of_hitch(hitch: Hitch, job: Str, tank: Str, liters: Str) -> (Text, Text) {
     :shut_out => ("{tank} is shut for a wash", "{liters} from {job} is lost.")
     :dry => ("{job} runs dry", "{tank} is empty, which leaves the run {liters} short.")
     :held_back =>
-      ("{job} is held back", "{tank} is full or being washed, so {liters} stays in the silo.")
+      ("{job} is held back", "{tank} is full or being washed, which leaves the run {liters} short.")
     :wash_refused => ("{tank} can't be washed", "It still holds {liters}.")
   }
 }

@@ -20,7 +20,7 @@ expect told([pasteurizing(0, 6000), bottling(120, 5000)], plant: Plant {
   pasteurized_limit: 1,
 })
   == [
-    "Batch is held back. Buffer is full or being washed, so 1,000 L stays in the silo.",
+    "Batch is held back. Buffer is full or being washed, which leaves the run 1,000 L short.",
     "Buffer passes its 1 h limit. That counts from the first batch since it was last washed.",
     "Pints gets milk that's too old. Some of it waited 3 h 39 min after pasteurizing.",
   ]

@@ -12,6 +12,12 @@ pub view JobEditor(booking: Booking) {
   var refusal: Refusal? = none
   live job = booking.job
 
+  task forget_refusal {
+    restart on @job
+
+    @refusal = none
+  }
+
   fn save(changed: Job) {
     @refusal = none
     planner.commit(planner.saved.with_job(changed)) catch reason { @refusal = reason }

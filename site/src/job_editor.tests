@@ -48,6 +48,8 @@ test "an entry that can't be used changes nothing" {
   enter(tab, "Starts", "23:30")
   expect tab.is_visible("That would run a job past midnight.") and tab.is_disabled("Undo")
   expect tab.value("Liters") == "21000" and tab.value("Name") == "Glen Farm"
+  tab.press_in(css("#job-7"), "left")
+  expect not tab.is_visible("That would run a job past midnight.")
 }
 
 test "a half-finished entry goes to its own job when another is clicked" {

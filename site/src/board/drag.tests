@@ -1,4 +1,4 @@
-import test_tabs { BrowserTab, css, open_tab }
+import test_tabs { BrowserTab, css, open_blank_tab, open_tab }
 import ../pages { headlines, summary }
 
 with test_tabs
@@ -40,7 +40,7 @@ test "a drag shows its result at once, and is one step to undo" {
 
 test "dropping a delivery on a silo sends it there, and on a bay moves it" {
   tab = holding(720, bay_1)
-  point(tab, 720, silo_3)
+  point(tab, 732, silo_3)
   tab.pointer_up()
   expect not headlines(tab).has("Silo 1 overflows")
   point(tab, 720, bay_1)
@@ -101,4 +101,16 @@ test "the keys move a job, and skip the tanks that it can't use" {
   expect summary(tab, 5) == "Elm Co-op, 24,000 L, Silo 3, Bay 1, 12:25–13:45"
   for _ in 0..3 { tab.press("ctrl+z") }
   expect summary(tab, 5) == elm_as_planned
+}
+
+test "a finger can drag a job on a phone" {
+  tab = open_blank_tab()
+  tab.add_touch_screen()
+  tab.resize(390, 800)
+  tab.visit("/")
+  hour = tab.bounding_box(css("#tracks")).width / 24.0
+  tab.finger_down(css("#tracks"), 2.5 * hour, bay_1)
+  tab.finger_move(css("#tracks"), 3.5 * hour, bay_1)
+  tab.finger_up()
+  expect summary(tab, 1).ends_with("03:00–04:20")
 }

@@ -8,6 +8,9 @@ import ./layout { Equipment }
 pub const snap_minutes = 5
 const snap_liters = 100
 
+// A hand wanders on its way down to a tank, and this much of that leaves the time alone.
+const wander_minutes = 20
+
 pub fn snap(value: Int, step: Int) -> Int { (value + step / 2).floor_div(step) * step }
 
 // Dropping a job on a machine moves it there, and dropping it on a tank has it use that tank.
@@ -18,7 +21,8 @@ pub fn dropped(plan: Plan, job: Job, minutes: Int, onto: Equipment?) -> Plan {
     none => job
   }
 
-  start = if minutes.abs() < snap_minutes {
+  slack = if onto is some(:tank(_, _)) { wander_minutes } else { snap_minutes }
+  start = if minutes.abs() < slack {
     Int(job.start)
   } else {
     snap(job.start + minutes, snap_minutes)
