@@ -6,12 +6,13 @@
 @import "./styles/reports.css";
 @import "./styles/plant.css";
 
-@palette { color: #1d5c96; gray: warm }
+@palette { color: #1d5c96; gray: neutral }
 
 :root {
   --font-size: 14px;
   --paper: light-dark(#f6f2e9, #151617);
-  --sheet: light-dark(#fffefb, #1e2022);
+  --background: light-dark(#fffefb, #1e2022);
+  --sheet: var(--background);
   --lane: light-dark(#f8f5ee, #25282b);
   --rule: light-dark(#e6e0d2, #35393d);
   --ink: light-dark(#23303c, #e8e6df);

@@ -1,9 +1,9 @@
-.board { --labels: 12.25rem; grid-area: board; overflow: hidden; isolation: isolate; print-color-adjust: exact }
-.board-scroller { overflow-x: auto; scroll-padding-inline: calc(var(--labels) + 3rem) 3rem }
+.board { --labels: 12.25rem; --least-width: 36rem; grid-area: board; overflow: hidden; isolation: isolate; print-color-adjust: exact }
+.board-scroller { overflow-x: auto; scroll-padding-inline: calc(var(--labels) + 1rem) 8rem }
 
 .board-grid {
   display: grid;
-  grid-template-columns: var(--labels) minmax(44rem, 1fr);
+  grid-template-columns: var(--labels) minmax(var(--least-width), 1fr);
   min-width: min-content;
   user-select: none;
 }
@@ -69,7 +69,7 @@
   background: linear-gradient(to left, color-mix(in srgb, var(--rule) 60%, transparent) 1px, transparent 1px) 0 0 / calc(100% / 12) 100%;
 }
 
-#cursor { position: absolute; inset-block: 0; border-left: 1px solid var(--ink); opacity: 0.55; pointer-events: none }
+#cursor { position: absolute; inset-block: 0; border-left: 1px solid var(--ink); opacity: 0.55; scroll-margin-top: 2.5rem; pointer-events: none }
 
 .during { position: absolute }
 
@@ -110,7 +110,7 @@
 }
 
 @media (max-width: 40rem) {
-  .board { --labels: 7.75rem }
+  .board { --labels: 7.75rem; --least-width: 44rem }
   .machine-label, .gauge { gap: 0; padding-inline: 0.4rem 0 }
   .machine-label > svg, .vessel, .readings .muted { display: none }
   .readings { font-size: 0.7rem }

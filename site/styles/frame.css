@@ -38,7 +38,7 @@ html, body { background: var(--paper); color: var(--ink); font-variant-numeric: 
   .equals::before { content: "=" }
 }
 
-@media (max-width: 68rem) {
+@media (max-width: 72rem) {
   .app > main { grid-template: "balance" "board" "side" "reports" / minmax(0, 1fr) }
 }
 

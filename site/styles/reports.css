@@ -1,5 +1,4 @@
 .reports {
-  --background: var(--sheet);
   grid-area: reports;
   position: relative;
   align-self: start;

@@ -11,7 +11,7 @@
   h2 { display: flex; align-items: center; gap: 0.5rem; margin: 0; font-size: 0.95rem }
 }
 
-@media screen and (min-width: 68.01rem) {
+@media screen and (min-width: 72.01rem) {
   .app aside { position: sticky; top: 0.75rem; max-height: calc(100dvh - 1.5rem); overflow-y: auto }
 
   /* These two are as tall as each other, so that selecting a job doesn't move the problems. */
@@ -67,7 +67,7 @@
 }
 
 /* With no room beside the board, the editor rises from the bottom of the window. */
-@media screen and (max-width: 68rem) {
+@media screen and (max-width: 72rem) {
   .tips { order: 1 }
   .app:has(.editor) { padding-bottom: 42dvh }
 
