@@ -88,6 +88,8 @@ pub fn Floor.unload(
 ) -> Int {
   claim @received.liters == old @received.liters + liters
   claim result == min(liters, old @vessels[silo].room(true))
+  claim @vessels[silo].milk.liters == old @vessels[silo].milk.liters + result
+  claim if old @vessels[silo].grade == :pasteurized { result == 0 }
 
   var load = Milk.raw(Origin { source: :delivery(job), milked_at }, liters)
   @received.mix(load)
@@ -100,7 +102,8 @@ pub fn Floor.unload(
 
 // Moves as much of `wanted` as the silo has and the tank has room for, and returns that.
 pub fn Floor.pasteurize(edit self, silo: Size, tank: Size, wanted: Size, minute: Int) -> Int {
-  claim identical(@received, old @received)
+  claim identical(@received, old @received) and identical(@exits, old @exits)
+  claim result == min(wanted, min(old @vessels[silo].milk.liters, old @vessels[tank].room(false)))
 
   liters = min(wanted, min(@vessels[silo].milk.liters, @vessels[tank].room(false)))
   var batch = @vessels[silo].draw(liters, minute)
@@ -112,6 +115,7 @@ pub fn Floor.pasteurize(edit self, silo: Size, tank: Size, wanted: Size, minute:
 // Sends as much of `wanted` as the tank has out of the plant, and returns that.
 pub fn Floor.send_out(edit self, tank: Size, outlet: Outlet, wanted: Size, minute: Int) -> Int {
   claim identical(@received, old @received)
+  claim result == min(wanted, old @vessels[tank].milk.liters)
 
   liters = min(wanted, @vessels[tank].milk.liters)
   drawn = @vessels[tank].draw(liters, minute)
@@ -122,6 +126,7 @@ pub fn Floor.send_out(edit self, tank: Size, outlet: Outlet, wanted: Size, minut
 // Returns false if there's milk in the tank.
 pub fn Floor.start_wash(edit self, tank: Size, minutes: Int) -> Bool {
   claim identical(@received, old @received)
+  claim result == (old @vessels[tank].milk.liters == 0)
 
   @vessels[tank].start_wash(minutes)
 }

@@ -40,6 +40,7 @@ pub fn Milk.empty() -> Milk { Milk {} }
 
 pub fn Milk.raw(origin: Origin, liters: Int) -> Milk {
   require liters >= 0
+  claim result.has_raw and result.liters == liters and result.oldest() == origin
 
   Milk { portions: [Portion { origin, liters }], liters, has_raw: true }
 }

@@ -99,6 +99,7 @@ pub fn Vessel.start_wash(edit self, minutes: Int) -> Bool {
 
 pub fn Vessel.pass_minute(edit self) {
   claim identical(@milk, old @milk)
+  claim if old @is_washing() { @wash_minutes_left == old @wash_minutes_left - 1 }
 
   if @is_washing() { @wash_minutes_left -= 1 }
 }
