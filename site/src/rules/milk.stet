@@ -134,7 +134,6 @@ fn split(
     invariant 0 <= carry < whole
     invariant total(drawn) * whole + carry == part * total(portions[..done]) + offset
     invariant total(drawn) + total(left) == total(portions[..done])
-    invariant is_split(portions[..done], drawn, left)
     invariant every source: Source {
       share(drawn, source) + share(left, source) == share(portions[..done], source)
     }

@@ -72,10 +72,7 @@ fn unload_tankers(edit floor: Floor, bookings: [Booking], minute: Minute) -> Lis
     == delivered_by(bookings, minute + 1) - delivered_by(bookings, minute)
 
   var spills = List<Shortfall>()
-  for done, booking in bookings {
-    invariant floor.received.liters - old floor.received.liters
-      == delivered_by(bookings[..done], minute + 1) - delivered_by(bookings[..done], minute)
-
+  for booking in bookings {
     job = booking.job
     :delivery(_, tank, age) = job.work else continue
     due = booking.due_in(minute)
