@@ -58,12 +58,12 @@
 
 .flag {
   position: absolute;
-  z-index: 1;
   inset-block: 3px 0;
   border-left: 2px solid var(--alarm);
 
   span {
     position: absolute;
+    z-index: 1;
     padding: 0 5px;
     border-radius: 0 4px 4px 0;
     background: var(--alarm);

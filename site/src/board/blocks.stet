@@ -14,6 +14,9 @@ import ./tank_row { During }
 // A shorter job has its name beside it.
 const minutes_to_hold_a_name = 115
 
+// Nothing can be read in a space that's narrower than this.
+const legible_minutes = 30
+
 pub view JobBlock(block: Block) {
   var keys = shortcuts.Listener()
   live job = block.booking.job
@@ -46,13 +49,17 @@ pub view JobBlock(block: Block) {
     on.pointerdown={drag.grab(block.id, :body, event)}
     on.pointermove={}
   >
-    if @holds_name { <Caption job={@job}/> } else { <KindIcon kind={@job.kind()}/> }
+    if @holds_name {
+      <Caption job={@job}/>
+    } else if @span.minutes() >= legible_minutes {
+      <KindIcon kind={@job.kind()}/>
+    }
     if planner.day.bottled_by(block.id) is some(run) {
       <MixBar plan={planner.plan} milk={run.milk}/>
     }
     <span class="grip" on.pointerdown={drag.grab(block.id, :end, event)}></span>
   </button>
-  if not @holds_name {
+  if not @holds_name and block.gap > legible_minutes {
     <During
       span={Span { from: @span.to, to: @span.to + block.gap }}
       class="beside"

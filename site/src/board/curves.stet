@@ -26,13 +26,16 @@ pub fn curve_of(day: Day, position: Size) -> Curve {
 // A mix can shift while the level holds steady, so the bands are also sampled this often.
 const sample_minutes = 20
 
+// Whole liters make steady flows vary by this much from minute to minute.
+const wobble = 2
+
 // Returns the minutes that are worth a point, which include all where the level changes course.
 fn corners(day: Day, position: Size) -> List<Int> {
   levels = day.tanks_at.map(vessels => vessels[position].milk.liters)
   var minutes = List<Int>()
   for minute in 0..=day_minutes {
-    if minute % sample_minutes == 0
-        or levels[minute - 1] + levels[minute + 1] != 2 * levels[minute] {
+    is_sampled = minute % sample_minutes == 0
+    if is_sampled or (levels[minute - 1] - 2 * levels[minute] + levels[minute + 1]).abs() > wobble {
       minutes.push(minute)
     }
   }
