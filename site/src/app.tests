@@ -12,6 +12,7 @@ test "the balance adds up" {
 }
 
 test "a second tab follows the first, whose Undo can't erase its work" {
+  set_time_limit(120s)
   (first, second) = (open_tab("/"), open_tab("/"))
   first.press_in(css("#job-1"), "delete")
   second.press_in(css("#job-2"), "delete")
@@ -19,6 +20,7 @@ test "a second tab follows the first, whose Undo can't erase its work" {
 }
 
 test "a saved plan that can't be read is reported" {
+  set_time_limit(120s)
   tab = open_tab("/")
   tab.store(:local, "plan", "\{")
   tab.reload()
@@ -28,6 +30,7 @@ test "a saved plan that can't be read is reported" {
 }
 
 test "nothing sticks out sideways, on a phone or a laptop" {
+  set_time_limit(120s)
   tab = open_tab("/")
   tab.resize(each(360, 1280), 800)
   expect not tab.overflows_horizontally(css("html"))

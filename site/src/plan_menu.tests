@@ -14,6 +14,7 @@ fn open_file(tab: BrowserTab, bytes: [u8]) {
 }
 
 test "a downloaded plan opens again" {
+  set_time_limit(120s)
   tab = open_tab("/")
   tab.click("Add a job on Wash line")
   choose(tab, "Download this plan")

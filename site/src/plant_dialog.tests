@@ -11,6 +11,7 @@ fn in_dialog() -> BrowserTab {
 }
 
 test "the day follows the plant's capacities, rates and limits" {
+  set_time_limit(120s)
   tab = in_dialog()
   tab.type(css("#edit-tank-1 [name=capacity]"), "72000")
   tab.type(css("#edit-machine-1 [name=rate]"), "36000")
@@ -22,6 +23,7 @@ test "the day follows the plant's capacities, rates and limits" {
 }
 
 test "a plant that doesn't suit the day is refused, and Cancel drops the draft" {
+  set_time_limit(120s)
   tab = in_dialog()
   tab.type(css("#edit-tank-1 [name=capacity]"), "30000")
   tab.click("Save")

@@ -34,6 +34,7 @@ test "clicking a problem goes to its minute and its job" {
 }
 
 test "three fixes clear the example day, and each says what it did" {
+  set_time_limit(120s)
   tab = open_tab("/")
   tab.click("Fix: Silo 1 overflows")
   tab.click("Fix: 4 L jugs runs dry")

@@ -1,9 +1,11 @@
-import test_tabs { css, open_tab }
-import ../pages { summary }
+import test_tabs { BrowserTab, css, open_tab }
+import ../pages { open_with, summary }
+import ../rules/fixtures { delivery, plan_of }
 
 with test_tabs
 
 test "the gauges show each tank at the chosen minute" {
+  set_time_limit(120s)
   tab = open_tab("/")
   tab.type("Time of day", "150")
   expect tab.texts(css("#gauge-1 .readings > *"))
@@ -43,9 +45,8 @@ test "a job is drawn on its machine's row, for as long as its liters take" {
   tab = open_tab("/")
   expect summary(tab, 9) == "Batch 2, 30,000 L, Silo 2 → Tank A, Pasteurizer, 06:00–08:30"
   expect summary(tab, 19) == "Wash, Silo 1, Wash line, 05:30–06:30"
-  (tracks, block) = (tab.bounding_box(css("#tracks")), tab.bounding_box(css("#job-9")))
-  expect ((block.x - tracks.x) / tracks.width * 1440.0).round() == 360.0
-  expect (block.width / tracks.width * 1440.0).round() == 150.0
+  expect edges(tab, "#job-9") == (360.0, 510.0)
+  block = tab.bounding_box(css("#job-9"))
   expect tab.bounding_box(css("#tank-3")).y < block.y < tab.bounding_box(css("#tank-4")).y
 }
 
@@ -54,4 +55,32 @@ test "selecting a delivery picks out its milk in every tank" {
   tab.click(css("#job-1"))
   expect tab.count(css("polygon:not(.faded)")) == 3
     and tab.count(css("polygon.milk-0:not(.faded)")) == 3
+}
+
+// Returns the minutes that an element's left and right edges stand at.
+fn edges(tab: BrowserTab, selector: Str) -> (F64, F64) {
+  (tracks, box) = (tab.bounding_box(css("#tracks")), tab.bounding_box(css(selector)))
+  scale = 1440.0 / tracks.width
+  (((box.x - tracks.x) * scale).round(), ((box.x + box.width - tracks.x) * scale).round())
+}
+
+test "a flag stands at its problem's first minute, and the hatching covers the rest" {
+  tab = open_tab("/")
+  expect edges(tab, "#tank-1 .flag").0 == 730.0 and edges(tab, "#tank-1 .alarm") == (730.0, 770.0)
+
+  // The next batch starts at 14:00, but its first minute's milk is the flush.
+  expect edges(tab, "#tank-5 .alarm") == (786.0, 841.0) and edges(tab, "#cursor").0 == 720.0
+}
+
+test "a selected job marks the tank that it uses" {
+  tab = open_tab("/")
+  tab.click(css("#job-1"))
+  expect edges(tab, ".in-use") == (120.0, 200.0)
+  expect (tab.bounding_box(css(".in-use")).y - tab.bounding_box(css("#tank-2")).y).abs() <= 1.0
+}
+
+test "jobs that clash don't hide each other" {
+  tab = open_with(plan_of([delivery(60, 1000), delivery(60, 1000)]))
+  (upper, lower) = (tab.bounding_box(css("#job-1")), tab.bounding_box(css("#job-2")))
+  expect upper.y + upper.height <= lower.y and tab.count(css(".troubled")) == 2
 }

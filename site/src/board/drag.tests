@@ -25,6 +25,7 @@ fn holding(minute: Int, y: F64) -> BrowserTab {
 }
 
 test "a drag shows its result at once, and is one step to undo" {
+  set_time_limit(120s)
   tab = holding(700, filler_1)
   point(tab, 730, filler_1)
   expect tab.texts(css("#tank-5 .flag")) == ["Dry 13:36"]

@@ -1,7 +1,10 @@
 import test_tabs { BrowserTab, css, open_tab }
 import ../pages { open_with }
-import ../rules/fixtures { bottling, buffer, delivery, north, pasteurizing, plan_of, south, wash }
+import ../rules/fixtures {
+  bottling, buffer, delivery, north, pasteurizing, plan_of, small_plant, south, wash,
+}
 import ../rules/job { Job }
+import ../rules/plant { Plant }
 
 with test_tabs
 
@@ -66,4 +69,11 @@ test "a day with no jobs says so" {
   expect tab.is_visible("Nothing is being bottled yet.") and tab.is_visible("No problems")
   tab.click("Losses")
   expect tab.is_visible("Not a liter is lost.")
+}
+
+test "each age is marked against its own limit" {
+  tab = open_with(plan_of(jobs, plant: Plant { ..small_plant, pasteurized_limit: 3 }))
+
+  // Quarts ends at 07:19, with a trace of milk that was pasteurized at 01:00.
+  expect tab.texts(css(".reports .too-old")) == ["6 h 19 min"]
 }
