@@ -1,8 +1,88 @@
-// Crowded, careless days, checked against a plain model that knows only levels and ages.
+// Random days, checked against the plain model from midnight to midnight.
 import ./day { Day }
 import ./fixtures { bottling, buffer, delivery, north, pasteurizing, plan_of, south, wash }
 import ./job { Job }
+import ./milk { Milk }
+import ./model { Blend, Model }
+import ./plan { Plan }
 import ./plant { Kind }
+import ./random_plans { random_plan }
+
+const float_error = 0.000001
+
+fn expect_same_milk(milk: Milk, exact: Blend) {
+  expect milk.liters == exact.liters and milk.portions.size == exact.shares.size
+  for source, share in exact.shares {
+    expect milk.portions.first_where(it => it.origin.source == source) is some(portion)
+      and (F64(portion.liters) - share).abs() <= exact.rounding + float_error
+  }
+}
+
+fn expect_same_exits(day: Day, model: Model) {
+  expect day.closing.exits.map(exit => exit.outlet) == model.exits.keys()
+  var bottled = 0, lost = 0
+  for outlet, expected in model.exits {
+    exit = day.closing.exit(outlet) else panic("an exit is missing")
+    expect_same_milk(exit.milk, expected.milk)
+    expect exit.first_minute == expected.first_minute
+    expect exit.longest_hold == expected.longest_hold
+    expect exit.milk.age_when_pasteurized == (expected.milk.raw_age else 0)
+    if outlet.fate == :bottled {
+      bottled += expected.milk.liters
+    } else {
+      lost += expected.milk.liters
+    }
+  }
+
+  expect day.balance().bottled == bottled and day.balance().lost == lost
+}
+
+fn expect_same_as_model(plan: Plan) {
+  day = Day(plan)
+  var model = Model(plan)
+  for now in 0..1440 {
+    model.play(now)
+    for position, expected in model.tanks {
+      vessel = day.tanks_at[now + 1][position]
+      expect_same_milk(vessel.milk, expected.milk)
+      expect vessel.age(now) == expected.age(now)
+      expect vessel.is_washing() == (now + 1 < expected.shut_until)
+    }
+  }
+
+  expect_same_exits(day, model)
+}
+
+test "a day in any plant matches the model" (seed: u32) {
+  set_time_limit(120s)
+  expect_same_as_model(random_plan(seed))
+}
+
+// Returns how far the worst share in any run or loss is from its exact proportion, in liters.
+fn drift(seed: Int) -> F64 {
+  plan = random_plan(seed)
+  var model = Model(plan), worst = 0.0
+  for now in 0..1440 { model.play(now) }
+  for exit in Day(plan).closing.exits {
+    exact = model.exits.get(exit.outlet) else panic("an exit is missing")
+    for source, share in exact.milk.shares {
+      worst = max(worst, (F64(exit.milk.liters_from(source)) - share).abs())
+    }
+  }
+
+  worst
+}
+
+test "on nine days in ten, rounding leaves every share within five liters" {
+  set_time_limit(120s)
+  expect List.filled_by(200, seed => drift(seed)).count(liters => liters <= 5.0) >= 180
+}
+
+// Its pasteurizers move 97 liters an hour, which keeps step with the rounding's golden ratio.
+test "the worst of 3,000 days drifts as far as README.md says" {
+  expect drift(2612).floor() == 131.0
+  expect_same_as_model(random_plan(2612))
+}
 
 // Jobs start within three hours of each other, so that most of them overlap.
 type Step = Int where 0 <= it <= 18
@@ -19,86 +99,7 @@ fn Sketch.job(self) -> Job {
   }
 }
 
-// The arrays are indexed by a tank's id.
-data Model {
-  levels: [Int; 4] = [0, 6000, 0, 0],
-  aging_since: [Int?; 4] = [none, -1200, none, none],
-  shut_until: [Int; 4] = [0, 0, 0, 0],
-  lost: Int = 0,
-}
-
-fn Model.pour(edit self, tank: Int, liters: Int, since: Int, now: Int) -> Int {
-  if now < @shut_until[tank] { return 0 }
-  poured = min(liters, [0, 10_000, 20_000, 5000][tank] - @levels[tank])
-  @levels[tank] += poured
-  if poured > 0 {
-    @aging_since[tank] = min(since, @aging_since[tank] else since)
-  }
-
-  poured
-}
-
-// Returns how much of `owed` the job has done.
-fn Model.work(edit self, job: Job, owed: Int, now: Int) -> Int {
-  match job.work {
-    :delivery(_, silo, age) => {
-      poured = @pour(silo, owed, job.start - 60 * age, now)
-      @lost += owed - poured
-      owed
-    }
-    :pasteurizing(_, silo, tank) => {
-      moved = @pour(tank, min(owed, @levels[silo]), now, now)
-      @levels[silo] -= moved
-      moved
-    }
-    :bottling(_, tank) => {
-      moved = min(owed, @levels[tank])
-      @levels[tank] -= moved
-      moved
-    }
-    :wash(minutes, tank, drains) => {
-      if now == job.start and (drains or @levels[tank] == 0) {
-        @lost += replace(edit @levels[tank], 0)
-        (@aging_since[tank], @shut_until[tank]) = (none, now + minutes)
-      }
-
-      0
-    }
-  }
-}
-
-fn owed_in(job: Job, now: Int) -> Int {
-  rate = [200, 100, 50, 0][Int(job.kind())]
-  if now < job.start { 0 } else { (job.liters() - rate * (now - job.start)).clamp(0, rate) }
-}
-
-test "levels, ages and totals match the model at every minute" (sketches: [Sketch; 10]) {
+test "a crowded, careless morning matches the model" (sketches: [Sketch; 10]) {
   set_time_limit(120s)
-  jobs = sketches.map(sketch => sketch.job()).sorted_by(job => job.start)
-  day = Day(plan_of(jobs))
-  var model = Model {}, done = List.filled(jobs.size, 0)
-  for now in 0..360 {
-    var owed = jobs.map(job => owed_in(job, now))
-    for kind in [Kind.wash, :bottling, :pasteurizing, :delivery, :pasteurizing, :bottling] {
-      for i, job in jobs {
-        moved = if job.kind() == kind { model.work(job, owed[i], now) } else { 0 }
-        owed[i] -= moved
-        done[i] += moved
-      }
-    }
-
-    for vessel in day.tanks_at[now + 1] {
-      expect vessel.milk.liters == model.levels[vessel.id]
-      expect vessel.age(now) == model.aging_since[vessel.id].map(since => now - since)
-    }
-  }
-
-  var bottled = 0, flushed = 0
-  for i, job in jobs {
-    if job.kind() != :bottling { continue }
-    bottled += max(done[i] - 100, 0)
-    flushed += min(done[i], 100)
-  }
-
-  expect day.balance().bottled == bottled and day.balance().lost == model.lost + flushed
+  expect_same_as_model(plan_of(sketches.map(sketch => sketch.job())))
 }
