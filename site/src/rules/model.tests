@@ -3,8 +3,10 @@
 import ./floor { Fate, Outlet }
 import ./job { Job }
 import ./milk { Source }
+import ./minute { Hitch }
 import ./plan { Plan }
-import ./plant { Kind, Machine, Tank }
+import ./plant { Kind, Machine, Plant, Tank }
+import ./problems { Trouble }
 
 // Milk, with each source's exact share of it. A share of nothing is a trace. `raw_age` is the
 // greatest age at which any of it was pasteurized today.
@@ -18,9 +20,13 @@ pub data Blend {
   rounding: F64 = 0.0,
 }
 
-fn least(a: Int?, b: Int?) -> Int? { if a is some(x) { min(x, b else x) } else { b } }
+fn least(a: Int?, b: Int?) -> Int? {
+  if a is some(x) { min(x, b else x) } else { b }
+}
 
-fn greatest(a: Int?, b: Int?) -> Int? { if a is some(x) { max(x, b else x) } else { b } }
+fn greatest(a: Int?, b: Int?) -> Int? {
+  if a is some(x) { max(x, b else x) } else { b }
+}
 
 fn Blend.add(edit self, other: Blend) {
   if other.liters == 0 { return }
@@ -51,7 +57,8 @@ fn milk_from(source: Source, liters: Int) -> Blend {
   Blend { liters, shares: Map.of([source], only => (only, F64(liters))) }
 }
 
-pub data ModelTank { tank: Tank, milk: Blend = Blend {}, shut_until: Int = 0 }
+// A tank is wet if it has held any milk during this minute.
+pub data ModelTank { tank: Tank, milk: Blend = Blend {}, shut_until: Int = 0, is_wet: Bool = false }
 
 fn opening(tank: Tank) -> ModelTank {
   stock = tank.stock else return ModelTank { tank }
@@ -68,6 +75,11 @@ fn ModelTank.room(self, now: Int) -> Int {
   if now < @shut_until { 0 } else { @tank.capacity - @milk.liters }
 }
 
+fn ModelTank.pour(edit self, milk: Blend) {
+  @milk.add(milk)
+  if @milk.liters > 0 { @is_wet = true }
+}
+
 pub fn ModelTank.age(self, now: Int) -> Int? {
   since = if @tank.grade == :raw { @milk.milked_at } else { @milk.pasteurized_at }
   since.map(minute => now - minute)
@@ -76,12 +88,26 @@ pub fn ModelTank.age(self, now: Int) -> Int? {
 pub data ModelExit { first_minute: Int, milk: Blend = Blend {}, longest_hold: Int = 0 }
 
 // `owed` is what's left of this minute's liters.
-data Task { job: Job, machine: Machine, asked: Int = 0, owed: Int = 0, flushed: Int = 0 }
+data Task {
+  job: Job,
+  machine: Machine,
+  asked: Int = 0,
+  owed: Int = 0,
+  flushed: Int = 0,
+  minutes: List<Int> = [],
+}
+
+data Tally { liters: Int = 0, minutes: List<Int> = [] }
 
 pub data Model {
+  plant: Plant,
   tanks: List<ModelTank>,
   tasks: List<Task>,
   exits: Map<Outlet, ModelExit> = Map(),
+  // By job and tank.
+  hitches: Map<(Hitch, Int, Int), Tally> = Map(),
+  // By tank.
+  minutes_too_old: Map<Int, List<Int>> = Map(),
 }
 
 pub fn Model.new(plan: Plan) -> Model {
@@ -92,7 +118,7 @@ pub fn Model.new(plan: Plan) -> Model {
     }
   }
 
-  Model { tanks: plan.plant.tanks.map(opening), tasks }
+  Model { plant: plan.plant, tanks: plan.plant.tanks.map(opening), tasks }
 }
 
 fn Model.at(self, tank: Int) -> Size {
@@ -100,6 +126,7 @@ fn Model.at(self, tank: Int) -> Size {
 }
 
 pub fn Model.play(edit self, now: Int) {
+  for edit held in @tanks { held.is_wet = held.milk.liters > 0 }
   var tasks = replace(edit @tasks, [])
   for edit task in tasks {
     if now >= task.job.start { task.ask(now) }
@@ -107,20 +134,28 @@ pub fn Model.play(edit self, now: Int) {
 
   for kind in [Kind.wash, :bottling, :pasteurizing, :delivery, :pasteurizing, :bottling] {
     for edit task in tasks {
-      if task.machine.kind == kind and (task.owed > 0 or now == task.job.start) { @work(edit task, now) }
+      if task.machine.kind == kind and (task.owed > 0 or now == task.job.start) {
+        @work(edit task, now)
+      }
     }
   }
 
+  for task in tasks { @note_short_run(task, now) }
   @tasks = tasks
+  @note_old_tanks(now)
 }
 
 // A job asks for the whole liters that its machine could have moved by the end of this minute.
 fn Task.ask(edit self, now: Int) {
   liters = match @job.work {
     :delivery(all, _, _) | :pasteurizing(all, _, _) | :bottling(all, _) => all
-    :wash(_, _, _) => return
+    :wash(minutes, _, _) => {
+      if @minutes.size < minutes { @minutes.push(now) }
+      return
+    }
   }
 
+  if @asked < liters { @minutes.push(now) }
   @owed = min((now + 1 - @job.start) * @machine.rate / 60, liters) - @asked
   @asked += @owed
 }
@@ -132,19 +167,26 @@ fn Model.work(edit self, edit task: Task, now: Int) {
       var load = milk_from(:delivery(id), replace(edit task.owed, 0))
       load.milked_at = task.job.start - 60 * age
       into = @at(silo)
-      @tanks[into].milk.add(load.remove(min(load.liters, @tanks[into].room(now))))
-      @leave(id, :lost(if now < @tanks[into].shut_until { :shut } else { :overflow }), load, now)
+      @tanks[into].pour(load.remove(min(load.liters, @tanks[into].room(now))))
+      is_shut = now < @tanks[into].shut_until
+      @note(if is_shut { :shut_out } else { :overflow }, id, silo, load.liters, now)
+      @leave(id, :lost(if is_shut { :shut } else { :overflow }), load, now)
     }
     :pasteurizing(_, silo, tank) => {
       into = @at(tank)
       var batch = @pump(edit task, @at(silo), @tanks[into].room(now), now)
       (batch.pasteurized_at, batch.raw_age) = (now, batch.milked_at.map(minute => now - minute))
-      @tanks[into].milk.add(batch)
+      @tanks[into].pour(batch)
     }
     :bottling(liters, tank) => @leave(id, :bottled, @pump(edit task, @at(tank), liters, now), now)
     :wash(minutes, tank, drains) => {
       at = @at(tank)
-      if @tanks[at].milk.liters > 0 and not drains { return }
+      if @tanks[at].milk.liters > 0 and not drains {
+        @note(:wash_refused, id, tank, @tanks[at].milk.liters, now)
+        return
+      }
+
+      @tanks[at].is_wet = false
       @leave(id, :lost(:drained), replace(edit @tanks[at].milk, Blend {}), now)
       @tanks[at].shut_until = max(@tanks[at].shut_until, now + minutes)
     }
@@ -165,5 +207,64 @@ fn Model.leave(edit self, job: Int, fate: Fate, milk: Blend, now: Int) {
   if milk.liters == 0 { return }
   edit exit = @exits.get_or_insert(Outlet { job, fate }, ModelExit { first_minute: now })
   exit.milk.add(milk)
-  if milk.pasteurized_at is some(minute) { exit.longest_hold = max(exit.longest_hold, now - minute) }
+  if milk.pasteurized_at is some(minute) {
+    exit.longest_hold = max(exit.longest_hold, now - minute)
+  }
+}
+
+fn Model.note(edit self, hitch: Hitch, job: Int, tank: Int, liters: Int, now: Int) {
+  if liters == 0 { return }
+  edit tally = @hitches.get_or_insert((hitch, job, tank), Tally {})
+  tally.liters += liters
+  tally.minutes.push(now)
+}
+
+fn Model.note_short_run(edit self, task: Task, now: Int) {
+  match task.job.work {
+    :pasteurizing(_, silo, tank) if @tanks[@at(silo)].milk.liters > 0 =>
+      @note(:held_back, task.job.id, tank, task.owed, now)
+    :pasteurizing(_, from, _) | :bottling(_, from) => @note(:dry, task.job.id, from, task.owed, now)
+    else => {}
+  }
+}
+
+fn Model.note_old_tanks(edit self, now: Int) {
+  for held in @tanks {
+    hours = if held.tank.grade == :raw { @plant.raw_limit } else { @plant.pasteurized_limit }
+    if held.is_wet and (held.age(now) else panic("milk has an age")) / 60 >= hours {
+      @minutes_too_old.get_or_insert(held.tank.id, []).push(now)
+    }
+  }
+}
+
+pub fn played(plan: Plan) -> Model {
+  var model = Model(plan)
+  for now in 0..1440 { model.play(now) }
+  model
+}
+
+// Returns each problem of a day that has been played, with all of its minutes.
+pub fn Model.problems(self) -> Map<Trouble, List<Int>> {
+  var found = Map<Trouble, List<Int>>()
+  for (hitch, job, tank), tally in @hitches {
+    found[:hitch(hitch, job, tank, tally.liters)] = tally.minutes
+  }
+
+  for tank, minutes in @minutes_too_old { found[:too_old(tank)] = minutes }
+  for at, task in @tasks {
+    if @exits.get(Outlet { job: task.job.id, fate: :bottled }) is some(run) {
+      was_old = (run.milk.raw_age else 0) / 60 >= @plant.raw_limit
+      if was_old or run.longest_hold / 60 >= @plant.pasteurized_limit {
+        found[:bottled_too_old(task.job.id)] = task.minutes
+      }
+    }
+
+    for earlier in @tasks[..at] {
+      if earlier.job.machine != task.job.machine { continue }
+      shared = earlier.minutes.filter(minute => task.minutes.has(minute))
+      if not shared.is_empty() { found[:clash(earlier.job.id, task.job.id)] = shared }
+    }
+  }
+
+  found
 }

@@ -3,10 +3,11 @@ import ./day { Day }
 import ./fixtures { bottling, buffer, delivery, north, pasteurizing, plan_of, south, wash }
 import ./job { Job }
 import ./milk { Milk }
-import ./model { Blend, Model }
+import ./model { Blend, Model, played }
 import ./plan { Plan }
 import ./plant { Kind }
-import ./random_plans { random_plan }
+import ./problems { Problem, problems_in }
+import ./random_plans { quiet_plan, random_plan }
 
 const float_error = 0.000001
 
@@ -37,6 +38,17 @@ fn expect_same_exits(day: Day, model: Model) {
   expect day.balance().bottled == bottled and day.balance().lost == lost
 }
 
+fn minutes_of(problem: Problem) -> List<Int> {
+  problem.spans.flat_map(span => List.filled_by(span.to - span.from, i => span.from + i))
+}
+
+fn expect_same_problems(problems: [Problem], model: Model) {
+  expected = model.problems()
+  expect Map.of(problems, problem => (problem.trouble, minutes_of(problem))) == expected
+  expect problems.map(problem => problem.minute())
+    == expected.map((_, minutes) => minutes[0]).sorted()
+}
+
 fn expect_same_as_model(plan: Plan) {
   day = Day(plan)
   var model = Model(plan)
@@ -51,18 +63,43 @@ fn expect_same_as_model(plan: Plan) {
   }
 
   expect_same_exits(day, model)
+  expect_same_problems(problems_in(day), model)
 }
 
 test "a day in any plant matches the model" (seed: u32) {
   set_time_limit(120s)
   expect_same_as_model(random_plan(seed))
+  expect_same_as_model(quiet_plan(seed))
+}
+
+test "the random days have every kind of problem, and some busy ones have none" {
+  set_time_limit(120s)
+  var seen = Map<Text, Int>()
+  for seed in 0..300 {
+    plan = if seed % 3 == 0 { quiet_plan(seed) } else { random_plan(seed) }
+    expect_same_as_model(plan)
+    troubles = played(plan).problems().keys()
+    if troubles.is_empty() and plan.jobs.size >= 3 { seen.get_or_insert("none", 0) += 1 }
+    for trouble in troubles {
+      kind = match trouble {
+        :hitch(hitch, _, _, _) => hitch.name
+        :too_old(_) => "too_old"
+        :bottled_too_old(_) => "bottled_too_old"
+        :clash(_, _) => "clash"
+      }
+
+      seen.get_or_insert(kind, 0) += 1
+    }
+  }
+
+  expect seen.size == 9 and seen.all((_, count) => count >= 10)
 }
 
 // Returns how far the worst share in any run or loss is from its exact proportion, in liters.
 fn drift(seed: Int) -> F64 {
   plan = random_plan(seed)
-  var model = Model(plan), worst = 0.0
-  for now in 0..1440 { model.play(now) }
+  model = played(plan)
+  var worst = 0.0
   for exit in Day(plan).closing.exits {
     exact = model.exits.get(exit.outlet) else panic("an exit is missing")
     for source, share in exact.milk.shares {

@@ -16,6 +16,16 @@ pub fn random_plan(seed: Int) -> Plan {
   Plan(plant, draft.jobs)
 }
 
+// A day with few problems or none, in a plant that opens clean and has usual limits.
+pub fn quiet_plan(seed: Int) -> Plan {
+  var rng = random.new(seed)
+  var plant = Plant { ..random_plant(edit rng), raw_limit: 24, pasteurized_limit: 12 }
+  for edit tank in plant.tanks { tank.stock = none }
+  var draft = Draft { rng, plant }
+  for _ in 0..=draft.rng.below(3) { draft.add_round() }
+  Plan(plant, draft.jobs)
+}
+
 fn one_of(edit rng: Rng, choices: [Int]) -> Int { choices[rng.below(choices.size)] }
 
 // Half are round numbers, so that a tank is often exactly full or exactly empty.
@@ -30,13 +40,20 @@ fn random_plant(edit rng: Rng) -> Plant {
   }
 
   for kind in Kind.all {
-    for _ in 0..=rng.below(2) { machines.push(random_machine(edit rng, machines.size + 1, kind)) }
+    for _ in 0..=rng.below(2) {
+      machines.push(random_machine(edit rng, machines.size + 1, kind))
+    }
   }
 
   rng.shuffle(edit tanks)
   rng.shuffle(edit machines)
   raw_limit = one_of(edit rng, [0, 12, 24, 30, 36, 48, 72, 240])
-  Plant { tanks, machines, raw_limit, pasteurized_limit: one_of(edit rng, [0, 2, 6, 12, 24, 48, 72, 240]) }
+  Plant {
+    tanks,
+    machines,
+    raw_limit,
+    pasteurized_limit: one_of(edit rng, [0, 2, 6, 12, 24, 48, 72, 240]),
+  }
 }
 
 fn random_tank(edit rng: Rng, id: Int, grade: Grade) -> Tank {
@@ -50,7 +67,13 @@ fn random_tank(edit rng: Rng, id: Int, grade: Grade) -> Tank {
 
 fn random_machine(edit rng: Rng, id: Int, kind: Kind) -> Machine {
   rate = if rng.chance(0.15) { one_of(edit rng, [60, 97, 60_000]) } else { amount(edit rng, 24) }
-  Machine { id, name: "Machine {id}", kind, rate, flush: one_of(edit rng, [0, 0, 1, 100, 333, 900]) }
+  Machine {
+    id,
+    name: "Machine {id}",
+    kind,
+    rate,
+    flush: one_of(edit rng, [0, 0, 1, 100, 333, 900]),
+  }
 }
 
 type Draft { rng: Rng, plant: Plant, jobs: List<Job> = [] }
@@ -99,9 +122,15 @@ fn Draft.add_stray(edit self) {
   start = if @rng.chance(0.3) { @rng.below(1500) } else { near + @gap() }
   (silo, tank) = (@tank(:raw), @tank(:pasteurized))
   machine = @machine(Kind.all[@rng.below(4)])
-  liters = if @rng.chance(0.15) { 1 + @rng.below(200) } else { min(amount(edit @rng, 30), 24 * machine.rate) }
+  liters = if @rng.chance(0.15) {
+    1 + @rng.below(200)
+  } else {
+    min(amount(edit @rng, 30), 24 * machine.rate)
+  }
+
   match machine.kind {
-    :delivery => _ = @add(machine, start, :delivery(liters, silo, one_of(edit @rng, [0, 3, 23, 40])))
+    :delivery =>
+      _ = @add(machine, start, :delivery(liters, silo, one_of(edit @rng, [0, 3, 23, 40])))
     :pasteurizing => _ = @add(machine, start, :pasteurizing(liters, silo, tank))
     :bottling => _ = @add(machine, start, :bottling(liters, tank))
     :wash => @add_wash(start, one_of(edit @rng, [silo, tank]))
