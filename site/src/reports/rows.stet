@@ -39,17 +39,25 @@ pub fn run_rows(day: Day) -> List<RunRow> {
   day.plan.bookings().filter(booking => booking.job.kind() == :bottling).map(booking => {
     run = day.bottled_by(booking.job.id)
     milk = run?.milk else Milk.empty()
+    has_raw_age = milk.portions.any(it => came_in_raw(day, it.origin.source))
     RunRow {
       id: booking.job.id,
       name: booking.job.name,
       time: words.times(booking.span()),
       bottled: milk.liters,
-      // The plan doesn't say how old yesterday's milk was when it was pasteurized.
-      raw_age: if milk.age_when_pasteurized > 0 { milk.age_when_pasteurized } else { none },
+      raw_age: if has_raw_age { milk.age_when_pasteurized } else { none },
       hold: run?.longest_hold,
       sources: milk.portions.map(it => words.source_name(day.plan, it.origin.source)).join(", "),
     }
   })
+}
+
+// The plan doesn't say how old yesterday's milk was when it was pasteurized.
+fn came_in_raw(day: Day, source: Source) -> Bool {
+  match source {
+    :stock(tank) => day.plan.plant.tank(tank)?.grade == :raw
+    :delivery(_) => true
+  }
 }
 
 // A row's id is its position among the portions that the plant has received.
