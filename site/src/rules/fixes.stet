@@ -20,23 +20,23 @@ const most_suspects = 6
 const most_drained_percent = 2
 
 pub fn find_fix(day: Day, problem: Problem) -> Fix? {
-  before = problems_in(day)
-  for fix in candidates(day, problem, before) {
+  known = problems_in(day)
+  for fix in candidates(day, problem, known) {
     plan = day.plan.with_job(fix.job) catch _ { continue }
     after = Day(plan)
-    if is_cured(problem, before, problems_in(after)) and wastes_nothing(fix, day, after) {
-      return fix
-    }
+    if is_cured(problem, known, day, after) and wastes_nothing(fix, day, after) { return fix }
   }
 
   none
 }
 
 // The problem has to be gone, and no other may be new or worse.
-fn is_cured(problem: Problem, before: [Problem], after: [Problem]) -> Bool {
-  after.all(left => {
+fn is_cured(problem: Problem, known: [Problem], before: Day, after: Day) -> Bool {
+  problems_in(after).all(left => {
     not left.is_same_as(problem)
-      and before.any(known => known.is_same_as(left) and left.extent() <= known.extent())
+      and known.any(
+        was => was.is_same_as(left) and left.extent(after).is_within(was.extent(before))
+      )
   })
 }
 

@@ -1,7 +1,7 @@
 import ./fixtures {
   bottling, delivery, north, pasteurizing, plan_of, side_bay, small_plant, south, wash,
 }
-import ./plant { Plant }
+import ./plant { Plant, Stock }
 
 fn first_fix(jobs: [Job], plant: Plant = small_plant) -> Fix? {
   day = Day(plan_of(jobs, plant: plant))
@@ -31,4 +31,32 @@ test "a silo that's refilled unwashed gets a wash" {
 test "a run that there's never enough milk for is cut short" {
   fix = first_fix([pasteurizing(0, 2000), bottling(100, 3000)])
   expect fix?.change == :shortened and fix?.job.liters() == 2000
+}
+
+test "no fix sends a tanker into a silo that's already too old" {
+  var plant = small_plant
+  plant.tanks[1].stock = Stock { liters: 1000, age: 50 }
+  day = Day(plan_of([delivery(60, 5000)], plant: plant))
+  problems = problems_in(day)
+  expect problems.map(problem => problem.trouble)
+    == [:too_old(south), :hitch(:overflow, 1, north, 1000)]
+  expect find_fix(day, problems[1]) is none
+}
+
+test "no fix makes a flagged run's milk older still" {
+  // The buffer is too old all day. Starting the second run later would end the clash too.
+  var plant = small_plant
+  plant.tanks[2].stock = Stock { liters: 5000, age: 30 }
+  day = Day(plan_of([bottling(300, 500), bottling(305, 500)], plant: plant))
+  clash =
+    problems_in(day).first_where(problem => problem.trouble == :clash(1, 2)) else panic("no clash")
+  expect find_fix(day, clash)?.job.start == 290
+}
+
+test "a fix drains 2% of a tank, and not a liter more" {
+  var plant = small_plant
+  plant.tanks[0].stock = Stock { liters: 200, age: 1 }
+  expect first_fix([wash(60, north)], plant: plant)?.change == :drained
+  plant.tanks[0].stock = Stock { liters: 201, age: 1 }
+  expect first_fix([wash(60, north)], plant: plant) is none
 }

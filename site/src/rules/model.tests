@@ -57,8 +57,18 @@ fn milk_from(source: Source, liters: Int) -> Blend {
   Blend { liters, shares: Map.of([source], only => (only, F64(liters))) }
 }
 
-// A tank is wet if it has held any milk during this minute.
-pub data ModelTank { tank: Tank, milk: Blend = Blend {}, shut_until: Int = 0, is_wet: Bool = false }
+pub data ModelTank {
+  tank: Tank,
+  milk: Blend = Blend {},
+  shut_until: Int = 0,
+  // Whether it has held any milk during this minute.
+  is_wet: Bool = false,
+  // The liters that have been in it while it was too old, those that haven't yet, and its worst
+  // age.
+  spoiled: Int = 0,
+  unspoiled: Int = 0,
+  worst_age: Int = 0,
+}
 
 fn opening(tank: Tank) -> ModelTank {
   stock = tank.stock else return ModelTank { tank }
@@ -68,7 +78,7 @@ fn opening(tank: Tank) -> ModelTank {
     :pasteurized => milk.pasteurized_at = -60 * stock.age
   }
 
-  ModelTank { tank, milk }
+  ModelTank { tank, milk, unspoiled: stock.liters }
 }
 
 fn ModelTank.room(self, now: Int) -> Int {
@@ -77,6 +87,7 @@ fn ModelTank.room(self, now: Int) -> Int {
 
 fn ModelTank.pour(edit self, milk: Blend) {
   @milk.add(milk)
+  @unspoiled += milk.liters
   if @milk.liters > 0 { @is_wet = true }
 }
 
@@ -121,7 +132,7 @@ pub fn Model.new(plan: Plan) -> Model {
   Model { plant: plan.plant, tanks: plan.plant.tanks.map(opening), tasks }
 }
 
-fn Model.at(self, tank: Int) -> Size {
+pub fn Model.at(self, tank: Int) -> Size {
   @tanks.find_where(held => held.tank.id == tank) else panic("no such tank")
 }
 
@@ -229,11 +240,15 @@ fn Model.note_short_run(edit self, task: Task, now: Int) {
 }
 
 fn Model.note_old_tanks(edit self, now: Int) {
-  for held in @tanks {
+  for edit held in @tanks {
     hours = if held.tank.grade == :raw { @plant.raw_limit } else { @plant.pasteurized_limit }
     if held.is_wet and (held.age(now) else panic("milk has an age")) / 60 >= hours {
       @minutes_too_old.get_or_insert(held.tank.id, []).push(now)
+      held.spoiled += replace(edit held.unspoiled, 0)
+      held.worst_age = max(held.worst_age, held.age(now) else 0)
     }
+
+    held.unspoiled = min(held.unspoiled, held.milk.liters)
   }
 }
 

@@ -38,9 +38,48 @@ pub fn Problem.is_same_as(self, other: Problem) -> Bool {
   }
 }
 
-// Returns its liters, or its minutes if it has none.
-pub fn Problem.extent(self) -> Int {
-  if @trouble is :hitch(_, _, _, liters) { liters } else { @spans.sum(span => span.minutes()) }
+// How bad a problem is. The ages are of milk that's past its limit.
+pub data Extent { liters: Int = 0, minutes: Int = 0, age: Int = 0, hold: Int = 0 }
+
+pub fn Extent.is_within(self, other: Extent) -> Bool {
+  @liters <= other.liters
+    and @minutes <= other.minutes
+    and @age <= other.age
+    and @hold <= other.hold
+}
+
+// `day` is the one that has this problem.
+pub fn Problem.extent(self, day: Day) -> Extent {
+  minutes = @spans.sum(span => span.minutes())
+  match @trouble {
+    :hitch(_, _, _, liters) => Extent { liters }
+    :too_old(tank) => Extent { ..old_milk_in(day, day.closing.position(tank), @spans), minutes }
+    :bottled_too_old(job) => Extent { ..old_milk_bottled(day, job), minutes }
+    :clash(_, _) => Extent { minutes }
+  }
+}
+
+// Counts all the milk that's in a tank, or passes through it, during these spans.
+fn old_milk_in(day: Day, position: Size, spans: [Span]) -> Extent {
+  var extent = Extent {}
+  for span in spans {
+    first = day.tanks_at[span.from][position]
+    last = day.tanks_at[span.to][position]
+    extent.liters += first.milk.liters + last.liters_taken_in - first.liters_taken_in
+    extent.age = max(extent.age, last.age(span.to) else panic("a clean tank can't be too old"))
+  }
+
+  extent
+}
+
+fn old_milk_bottled(day: Day, job: Int) -> Extent {
+  run = day.bottled_by(job) else panic("an empty run can't be too old")
+  (age, hold) = (run.milk.age_when_pasteurized, run.longest_hold)
+  Extent {
+    liters: run.milk.liters,
+    age: if day.plan.plant.is_too_old(:raw, age) { age } else { 0 },
+    hold: if day.plan.plant.is_too_old(:pasteurized, hold) { hold } else { 0 },
+  }
 }
 
 // Returns them in the order that they begin.
