@@ -21,6 +21,8 @@ pub type Milk {
 }
   claim every portion in @portions { portion.liters >= 0 }
   claim @liters == total(@portions) and @liters >= 0
+  // Even a trace is raw, or has a time when it was pasteurized.
+  claim @portions.is_empty() == (not @has_raw and @pasteurized_at is none)
 
 spec fn total(portions: [Portion]) -> Int { portions.sum(portion => portion.liters) }
 
@@ -36,11 +38,28 @@ pub spec fn Milk.has(self, origin: Origin) -> Bool { lists(@portions, origin) }
 
 pub spec fn Milk.share(self, source: Source) -> Int { share(@portions, source) }
 
+pub spec fn Milk.lists_all_of(self, other: Milk) -> Bool {
+  every origin: Origin {
+    if other.has(origin) { @has(origin) }
+  }
+}
+
+// Whether it lists all that `other` does, and counts as no younger by any measure.
+pub spec fn Milk.carries(self, other: Milk) -> Bool {
+  @lists_all_of(other)
+    and @age_when_pasteurized >= other.age_when_pasteurized
+    and if other.pasteurized_at is some(theirs) { @pasteurized_at is some(own) and own <= theirs }
+}
+
 pub fn Milk.empty() -> Milk { Milk {} }
 
 pub fn Milk.raw(origin: Origin, liters: Int) -> Milk {
   require liters >= 0
   claim result.has_raw and result.liters == liters and result.oldest() == origin
+  claim every listed: Origin { result.has(listed) == (listed == origin) }
+  claim every source: Source {
+    result.share(source) == if source == origin.source { liters } else { 0 }
+  }
 
   Milk { portions: [Portion { origin, liters }], liters, has_raw: true }
 }
@@ -65,6 +84,7 @@ pub fn Milk.mix(edit self, other: Milk) {
   claim @has_raw == (old @has_raw or other.has_raw)
   claim every source: Source { @share(source) == old @share(source) + other.share(source) }
   claim every origin: Origin { @has(origin) == (old @has(origin) or other.has(origin)) }
+  claim @carries(old self) and @carries(other)
 
   add_all(edit @portions, other.portions)
   @liters += other.liters
@@ -105,6 +125,7 @@ pub fn Milk.draw(edit self, liters: Int, minute: Int) -> Milk {
   claim every source: Source { @share(source) + result.share(source) == old @share(source) }
   claim every origin: Origin { @has(origin) == old @has(origin) }
   claim every origin: Origin { result.has(origin) == (liters > 0 and old @has(origin)) }
+  claim @carries(old self) and if liters > 0 { result.carries(old self) }
 
   if liters == 0 { return Milk {} }
   (drawn, left) = split(@portions, liters, @liters, rounding_offset(@liters, minute))
@@ -167,6 +188,11 @@ fn rounding_offset(whole: Int, minute: Int) -> Int {
 
 pub fn Milk.pasteurize(edit self, minute: Int) {
   claim not @has_raw and identical(@portions, old @portions) and @liters == old @liters
+  claim every origin: Origin {
+    if @has(origin) {
+      @pasteurized_at == minute and @age_when_pasteurized >= minute - origin.milked_at
+    }
+  }
 
   if @oldest() is some(oldest) {
     @age_when_pasteurized = minute - oldest.milked_at

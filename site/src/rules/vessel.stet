@@ -1,4 +1,5 @@
 // A tank at one moment. Only the functions here can change what it holds.
+import ./job { Minute }
 import ./milk { Milk, Origin, Source }
 import ./plant { Grade, Tank }
 
@@ -15,6 +16,13 @@ pub type Vessel {
   claim not (@grade == :pasteurized and @milk.has_raw)
   // A tank is empty from the start of a wash to its end.
   claim if @wash_minutes_left > 0 { @milk.liters == 0 and @milk.portions.is_empty() }
+  claim every method { @is_same_tank(old self) }
+  // Only a wash drops a delivery from a tank's list, or makes its milk count as younger.
+  claim every method except [start_wash] { @milk.carries(old @milk) }
+
+pub spec fn Vessel.is_same_tank(self, other: Vessel) -> Bool {
+  @id == other.id and @grade == other.grade and @capacity == other.capacity
+}
 
 // Returns the tank as the day begins.
 pub fn Vessel.new(tank: Tank) -> Vessel {
@@ -51,7 +59,24 @@ fn Vessel.aging_since(self) -> Int? {
 }
 
 // Returns the age of the oldest milk in minutes, or none if the tank is clean.
-pub fn Vessel.age(self, minute: Int) -> Int? { minute - (try @aging_since()) }
+pub fn Vessel.age(self, minute: Int) -> Int? {
+  claim (result is none) == @is_clean()
+  claim if result is some(age) {
+    match @grade {
+      :raw => (every portion in @milk.portions { age >= minute - portion.origin.milked_at })
+        and any portion in @milk.portions { age == minute - portion.origin.milked_at }
+      :pasteurized => @milk.pasteurized_at is some(first) and age == minute - first
+    }
+  }
+
+  minute - (try @aging_since())
+}
+
+// While a tank carries its earlier milk, the age that it shows grows at least as fast as the clock.
+pub proof fn carried_milk_ages(before: Vessel, then: Minute, after: Vessel, now: Minute) {
+  require after.is_same_tank(before), after.milk.carries(before.milk)
+  claim if before.age(then) is some(was) { after.age(now) is some(age) and age >= was + now - then }
+}
 
 pub fn Vessel.fill(edit self, added: Milk) {
   proved require added.liters <= @room(added.has_raw)
@@ -67,6 +92,13 @@ pub fn Vessel.fill(edit self, added: Milk) {
     @milk.oldest() is some(oldest) and oldest.milked_at <= poured.milked_at
   }
 
+  claim if added.liters > 0 { @milk.carries(added) }
+  claim every origin: Origin {
+    @milk.has(origin) == (old @milk.has(origin) or (added.liters > 0 and added.has(origin)))
+  }
+
+  claim @wash_minutes_left == old @wash_minutes_left
+
   if added.liters > 0 { @milk.mix(added) }
   @liters_taken_in += added.liters
 }
@@ -80,6 +112,13 @@ pub fn Vessel.draw(edit self, liters: Int, minute: Int) -> Milk {
 
   // Even emptying a tank leaves a film of its oldest milk.
   claim @aging_since() == old @aging_since()
+  claim if liters > 0 { result.carries(old @milk) }
+  claim every origin: Origin {
+    @milk.has(origin) == old @milk.has(origin)
+      and result.has(origin) == (liters > 0 and old @milk.has(origin))
+  }
+
+  claim @wash_minutes_left == old @wash_minutes_left
 
   @milk.draw(liters, minute)
 }
@@ -88,6 +127,7 @@ pub fn Vessel.draw(edit self, liters: Int, minute: Int) -> Milk {
 pub fn Vessel.start_wash(edit self, minutes: Int) -> Bool {
   claim result == (old @milk.liters == 0)
   claim if result { @is_clean() } else { identical(self, old self) }
+  claim if result { @wash_minutes_left == max(old @wash_minutes_left, minutes) }
   claim @milk.liters == old @milk.liters
   claim every source: Source { @milk.share(source) == old @milk.share(source) }
 
