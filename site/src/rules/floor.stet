@@ -30,6 +30,40 @@ pub type Floor {
   claim every source: Source {
     @received.share(source) == share_in(@vessels, source) + share_out(@exits, source)
   }
+  // A run has one record, so that none of its milk is listed anywhere else.
+  claim @exits.all_distinct(exit => exit.outlet)
+  claim every vessel in @vessels { @received.lists_all_of(vessel.milk) }
+  claim every pub method {
+    are_same_tanks(@vessels, old @vessels) and keeps_exits(@exits, old @exits)
+  }
+  // Only a wash drops a delivery from a tank's list, or makes its milk count as younger.
+  claim every pub method except [start_wash] { keeps_milk(@vessels, old @vessels) }
+
+pub spec fn are_same_tanks(after: [Vessel], before: [Vessel]) -> Bool {
+  after.size == before.size and every i, vessel in before { after[i].is_same_tank(vessel) }
+}
+
+pub spec fn keeps_milk(after: [Vessel], before: [Vessel]) -> Bool {
+  after.size == before.size and every i, vessel in before { after[i].milk.carries(vessel.milk) }
+}
+
+// Nothing is ever dropped from a run's list, and its ages never fall.
+pub spec fn keeps_exits(after: [Exit], before: [Exit]) -> Bool {
+  after.size >= before.size and every i, exit in before {
+    after[i].outlet == exit.outlet
+      and after[i].milk.carries(exit.milk)
+      and after[i].longest_hold >= exit.longest_hold
+  }
+}
+
+// Whether this outlet's record carries all of `milk`'s deliveries and ages.
+pub spec fn records(exits: [Exit], outlet: Outlet, milk: Milk) -> Bool {
+  any exit in exits { exit.outlet == outlet and exit.milk.carries(milk) }
+}
+
+pub spec fn liters_by(exits: [Exit], outlet: Outlet) -> Int {
+  exits.sum(exit => if exit.outlet == outlet { exit.milk.liters } else { 0 })
+}
 
 pub spec fn liters_in(vessels: [Vessel]) -> Int { vessels.sum(vessel => vessel.milk.liters) }
 
@@ -65,6 +99,12 @@ fn record(edit exits: List<Exit>, outlet: Outlet, milk: Milk, minute: Int) {
     share_out(exits, source) == share_out(old exits, source) + milk.share(source)
   }
 
+  claim if (old exits).all_distinct(exit => exit.outlet) { exits.all_distinct(exit => exit.outlet) }
+  claim keeps_exits(exits, old exits) and if milk.liters > 0 { records(exits, outlet, milk) }
+  claim every way: Outlet {
+    liters_by(exits, way) == liters_by(old exits, way) + if way == outlet { milk.liters } else { 0 }
+  }
+
   if milk.liters == 0 { return }
   hold = minute - (milk.pasteurized_at else minute)
   match exits.find_where(exit => exit.outlet == outlet) {
@@ -90,6 +130,13 @@ pub fn Floor.unload(
   claim result == min(liters, old @vessels[silo].room(true))
   claim @vessels[silo].milk.liters == old @vessels[silo].milk.liters + result
   claim if old @vessels[silo].grade == :pasteurized { result == 0 }
+  claim every origin: Origin {
+    @vessels[silo].milk.has(origin)
+      == (old @vessels[silo].milk.has(origin)
+        or (result > 0 and origin == Origin { source: :delivery(job), milked_at }))
+  }
+
+  claim every i, vessel in old @vessels { i == silo or identical(@vessels[i], vessel) }
 
   var load = Milk.raw(Origin { source: :delivery(job), milked_at }, liters)
   @received.mix(load)
@@ -105,6 +152,23 @@ pub fn Floor.pasteurize(edit self, silo: Size, tank: Size, wanted: Size, minute:
   claim identical(@received, old @received) and identical(@exits, old @exits)
   claim result == min(wanted, min(old @vessels[silo].milk.liters, old @vessels[tank].room(false)))
 
+  // A single liter brings the silo's whole list with it, traces and all.
+  claim every origin: Origin {
+    @vessels[tank].milk.has(origin)
+      == (old @vessels[tank].milk.has(origin)
+        or (result > 0 and old @vessels[silo].milk.has(origin)))
+  }
+
+  claim every origin: Origin {
+    if result > 0 and old @vessels[silo].milk.has(origin) {
+      @vessels[tank].milk.age_when_pasteurized >= minute - origin.milked_at
+        and @vessels[tank].milk.pasteurized_at is some(first)
+        and first <= minute
+    }
+  }
+
+  claim every i, vessel in old @vessels { i == silo or i == tank or identical(@vessels[i], vessel) }
+
   liters = min(wanted, min(@vessels[silo].milk.liters, @vessels[tank].room(false)))
   var batch = @vessels[silo].draw(liters, minute)
   batch.pasteurize(minute)
@@ -116,6 +180,13 @@ pub fn Floor.pasteurize(edit self, silo: Size, tank: Size, wanted: Size, minute:
 pub fn Floor.send_out(edit self, tank: Size, outlet: Outlet, wanted: Size, minute: Int) -> Int {
   claim identical(@received, old @received)
   claim result == min(wanted, old @vessels[tank].milk.liters)
+  claim every way: Outlet {
+    liters_by(@exits, way) == liters_by(old @exits, way) + if way == outlet { result } else { 0 }
+  }
+
+  // A single liter brings the tank's whole list with it, traces and all.
+  claim if result > 0 { records(@exits, outlet, old @vessels[tank].milk) }
+  claim every i, vessel in old @vessels { i == tank or identical(@vessels[i], vessel) }
 
   liters = min(wanted, @vessels[tank].milk.liters)
   drawn = @vessels[tank].draw(liters, minute)
@@ -125,23 +196,32 @@ pub fn Floor.send_out(edit self, tank: Size, outlet: Outlet, wanted: Size, minut
 
 // Returns false if there's milk in the tank.
 pub fn Floor.start_wash(edit self, tank: Size, minutes: Int) -> Bool {
-  claim identical(@received, old @received)
+  claim identical(@received, old @received) and identical(@exits, old @exits)
   claim result == (old @vessels[tank].milk.liters == 0)
+  claim every i, vessel in old @vessels {
+    if result and i == tank { @vessels[i].is_clean() } else { identical(@vessels[i], vessel) }
+  }
 
   @vessels[tank].start_wash(minutes)
 }
 
 pub fn Floor.pass_minute(edit self) {
-  claim identical(@received, old @received)
+  claim identical(@received, old @received) and identical(@exits, old @exits)
 
   for edit vessel in @vessels { vessel.pass_minute() }
 }
 
 pub fn Floor.position(self, id: Int) -> Size {
+  claim result < @vessels.size and @vessels[result].id == id
+
   @vessels.find_where(vessel => vessel.id == id) else panic("no tank has this id")
 }
 
 pub fn Floor.exit(self, outlet: Outlet) -> read Exit? {
+  claim every exit in @exits {
+    if exit.outlet == outlet { result == exit }
+  }
+
   @exits.first_where(exit => exit.outlet == outlet)
 }
 
