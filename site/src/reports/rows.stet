@@ -67,19 +67,18 @@ pub fn source_at(day: Day, id: Size) -> Source? {
 
 pub fn source_rows(day: Day) -> List<SourceRow> {
   floor = day.closing
-  losses = floor.exits.filter(exit => exit.outlet.fate is :lost(_))
   var rows = List<SourceRow>()
   for id, portion in floor.received.portions {
     source = portion.origin.source
-    runs = runs_with(day, source)
+    account = floor.account(source)
     rows.push(SourceRow {
       id,
       name: words.source_name(day.plan, source),
-      received: portion.liters,
-      bottled: runs.sum(run => run.liters),
-      in_tanks: floor.vessels.sum(vessel => vessel.milk.liters_from(source)),
-      lost: losses.sum(exit => exit.milk.liters_from(source)),
-      runs: runs.map(run => run.name).join(", "),
+      received: account.received,
+      bottled: account.bottled,
+      in_tanks: account.in_tanks,
+      lost: account.lost,
+      runs: runs_with(day, source).map(run => run.name).join(", "),
     })
   }
 

@@ -1,7 +1,8 @@
 // A plan, played out from midnight to midnight.
-import ./floor { Exit, Floor, Outlet, liters_out }
-import ./job { day_minutes }
-import ./minute { Shortfall, delivered_by, play }
+import ./floor { Exit, Floor, Outlet, liters_out, stocked_from }
+import ./job { Job, brought_from, day_minutes }
+import ./milk { Source }
+import ./minute { Shortfall, delivered_by, delivered_from, play }
 import ./plan { Plan }
 import ./vessel { Vessel }
 
@@ -21,19 +22,47 @@ pub fn Day.new(plan: Plan) -> Day {
   claim books.opening + books.delivered == books.in_tanks + books.bottled + books.lost
   claim identical(result.plan, plan)
 
+  // That holds under each delivery's own name, and each opening stock's.
+  claim every job in plan.jobs {
+    result.closing.account(:delivery(job.id)).adds_up_to(job.liters_brought())
+  }
+
+  claim every source: Source {
+    planned = stocked_from(plan.plant.tanks, source) + brought_from(plan.jobs, source)
+    result.closing.account(source).adds_up_to(planned)
+  }
+
   bookings = plan.bookings()
   var floor = Floor(plan.plant.tanks), shortfalls = List<Shortfall>()
   var tanks_at: List<List<Vessel>> = [floor.vessels]
   for now in 0..day_minutes {
     invariant floor.received.liters == opening_liters(plan) + delivered_by(bookings, now)
+    invariant every source: Source {
+      floor.received.share(source)
+        == stocked_from(plan.plant.tanks, source) + delivered_from(bookings, source, now)
+    }
 
     shortfalls += play(edit floor, bookings, now)
     tanks_at.push(floor.vessels)
   }
 
   prove delivered_by(bookings, day_minutes) == bookings.sum(booking => booking.job.liters_brought())
+  prove every source: Source {
+    delivered_from(bookings, source, day_minutes)
+      == bookings.sum(booking => booking.job.share(source))
+  }
+
+  proof deliveries_stay_apart(plan.jobs)
+  prove every job: Int { stocked_from(plan.plant.tanks, :delivery(job)) == 0 }
   prove liters_out(floor.exits) == liters_bottled(floor.exits) + liters_lost(floor.exits)
   Day { plan, tanks_at, closing: floor, shortfalls }
+}
+
+proof fn deliveries_stay_apart(jobs: [Job]) {
+  require jobs.all_distinct(job => job.id)
+  claim every job in jobs {
+    brought_from(jobs, :delivery(job.id)) == job.liters_brought()
+  }
 }
 
 fn opening_liters(plan: Plan) -> Int { plan.plant.tanks.sum(tank => tank.opening_liters()) }

@@ -1,7 +1,7 @@
 // The whole plant at one moment: what it has received, what's in its tanks, and what has left.
 import ./milk { Milk, Origin, Source }
 import ./plant { Tank }
-import ./vessel { Vessel }
+import ./vessel { Vessel, opening_share }
 
 pub table Loss | label: Str {
   overflow     | "Silo overflowed"
@@ -77,9 +77,14 @@ spec fn share_out(exits: [Exit], source: Source) -> Int {
   exits.sum(exit => exit.milk.share(source))
 }
 
+pub spec fn stocked_from(tanks: [Tank], source: Source) -> Int {
+  tanks.sum(tank => opening_share(tank, source))
+}
+
 // The methods below name a tank by its position in `tanks`.
 pub fn Floor.new(tanks: [Tank]) -> Floor {
   claim result.received.liters == tanks.sum(tank => tank.opening_liters())
+  claim every source: Source { result.received.share(source) == stocked_from(tanks, source) }
 
   var floor = Floor { received: Milk.empty(), vessels: [], exits: [] }
   for tank in tanks { floor.install(Vessel(tank)) }
@@ -88,6 +93,9 @@ pub fn Floor.new(tanks: [Tank]) -> Floor {
 
 fn Floor.install(edit self, vessel: Vessel) {
   claim @received.liters == old @received.liters + vessel.milk.liters
+  claim every source: Source {
+    @received.share(source) == old @received.share(source) + vessel.milk.share(source)
+  }
 
   @received.mix(vessel.milk)
   @vessels.push(vessel)
@@ -127,6 +135,11 @@ pub fn Floor.unload(
   minute: Int,
 ) -> Int {
   claim @received.liters == old @received.liters + liters
+  claim every source: Source {
+    @received.share(source)
+      == old @received.share(source) + if source == :delivery(job) { liters } else { 0 }
+  }
+
   claim result == min(liters, old @vessels[silo].room(true))
   claim @vessels[silo].milk.liters == old @vessels[silo].milk.liters + result
   claim if old @vessels[silo].grade == :pasteurized { result == 0 }
@@ -226,3 +239,29 @@ pub fn Floor.exit(self, outlet: Outlet) -> read Exit? {
 }
 
 pub fn Floor.liters_through(self, outlet: Outlet) -> Int { @exit(outlet)?.milk.liters else 0 }
+
+// Where one source's liters have gone.
+pub data Account { received: Int, in_tanks: Int, bottled: Int, lost: Int }
+
+pub spec fn Account.adds_up_to(self, liters: Int) -> Bool {
+  @received == liters and @in_tanks + @bottled + @lost == liters
+}
+
+pub fn Floor.account(self, source: Source) -> Account {
+  claim result.adds_up_to(@received.share(source))
+
+  Account {
+    received: @received.liters_from(source),
+    in_tanks: @vessels.sum(vessel => vessel.milk.liters_from(source)),
+    bottled: @exits.sum(exit => if exit.outlet.fate == :bottled {
+      exit.milk.liters_from(source)
+    } else {
+      0
+    }),
+    lost: @exits.sum(exit => if exit.outlet.fate is :lost(_) {
+      exit.milk.liters_from(source)
+    } else {
+      0
+    }),
+  }
+}

@@ -1,5 +1,6 @@
 // The things that a scheduler places along the day.
 import json { Json }
+import ./milk { Source }
 import ./plant { Hours, Kind, Liters, Machine, Name, Tank, max_liters }
 import ./spans { Span }
 
@@ -39,6 +40,12 @@ pub fn Job.liters(self) -> Liters {
 
 pub fn Job.liters_brought(self) -> Int {
   if @kind() == :delivery { @liters() } else { 0 }
+}
+
+pub spec fn brought_from(jobs: [Job], source: Source) -> Int { jobs.sum(job => job.share(source)) }
+
+pub spec fn Job.share(self, source: Source) -> Int {
+  if source == :delivery(@id) { @liters_brought() } else { 0 }
 }
 
 // Returns the ids of the tanks that it uses, in the order that milk passes through them.

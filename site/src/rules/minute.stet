@@ -1,6 +1,7 @@
 // What happens on the floor in one minute.
 import ./floor { Floor, Outlet }
 import ./job { Booking, Minute, day_minutes }
+import ./milk { Source }
 import ./plant { Kind }
 
 pub type Hitch = overflow | shut_out | dry | held_back | wash_refused
@@ -14,6 +15,17 @@ pub spec fn delivered_by(bookings: [Booking], minute: Minute) -> Int {
   bookings.sum(booking => if booking.job.kind() == :delivery { booking.due_by(minute) } else { 0 })
 }
 
+// The part of that which goes under one name.
+pub spec fn delivered_from(bookings: [Booking], source: Source, minute: Minute) -> Int {
+  bookings.sum(booking => {
+    if booking.job.kind() == :delivery and source == :delivery(booking.job.id) {
+      booking.due_by(minute)
+    } else {
+      0
+    }
+  })
+}
+
 // All the flows really happen at once. So machines get a turn before the tankers, which makes room
 // in a full tank, and another after them, which passes milk through an empty one. Among jobs of a
 // kind, the one that's earlier in `bookings` goes first.
@@ -21,6 +33,10 @@ pub fn play(edit floor: Floor, bookings: [Booking], minute: Minute) -> List<Shor
   require minute < day_minutes
   claim floor.received.liters - old floor.received.liters
     == delivered_by(bookings, minute + 1) - delivered_by(bookings, minute)
+  claim every source: Source {
+    floor.received.share(source) - old floor.received.share(source)
+      == delivered_from(bookings, source, minute + 1) - delivered_from(bookings, source, minute)
+  }
 
   var turns = turns_in(bookings, minute)
   var shortfalls = start_washes(edit floor, turns, minute)
@@ -70,6 +86,10 @@ fn unload_tankers(edit floor: Floor, bookings: [Booking], minute: Minute) -> Lis
   require minute < day_minutes
   claim floor.received.liters - old floor.received.liters
     == delivered_by(bookings, minute + 1) - delivered_by(bookings, minute)
+  claim every source: Source {
+    floor.received.share(source) - old floor.received.share(source)
+      == delivered_from(bookings, source, minute + 1) - delivered_from(bookings, source, minute)
+  }
 
   var spills = List<Shortfall>()
   for booking in bookings {

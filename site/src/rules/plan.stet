@@ -1,7 +1,8 @@
 // A plant and its jobs for one day. A plan may overflow a silo, since that's what the scheduler is
 // here to see, but it can't ask for something that the pipes don't allow.
 import json { Json }
-import ./job { Booking, Job, day_minutes }
+import ./job { Booking, Job, brought_from, day_minutes }
+import ./milk { Source }
 import ./plant { Grade, Plant }
 
 pub table Refusal      | message: Str {
@@ -99,6 +100,9 @@ pub fn Plan.bookings(self) -> List<Booking> {
   claim every booking in result { booking.end() <= day_minutes }
   claim result.sum(booking => booking.job.liters_brought())
     == @jobs.sum(job => job.liters_brought())
+  claim every source: Source {
+    result.sum(booking => booking.job.share(source)) == brought_from(@jobs, source)
+  }
 
   @jobs.map(job => @booking(job)).sorted_by(booking => booking.job.start)
 }

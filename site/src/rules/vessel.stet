@@ -24,11 +24,16 @@ pub spec fn Vessel.is_same_tank(self, other: Vessel) -> Bool {
   @id == other.id and @grade == other.grade and @capacity == other.capacity
 }
 
+pub spec fn opening_share(tank: Tank, source: Source) -> Int {
+  if source == :stock(tank.id) { tank.opening_liters() } else { 0 }
+}
+
 // Returns the tank as the day begins.
 pub fn Vessel.new(tank: Tank) -> Vessel {
   require tank.opening_liters() <= tank.capacity
   claim result.milk.liters == tank.opening_liters()
   claim result.id == tank.id and result.grade == tank.grade and result.capacity == tank.capacity
+  claim every source: Source { result.milk.share(source) == opening_share(tank, source) }
 
   var held = Milk.empty()
   if tank.stock is some(stock) {
