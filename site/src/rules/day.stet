@@ -1,8 +1,8 @@
 // A plan, played out from midnight to midnight.
-import ./floor { Exit, Floor, Outlet, liters_out, stocked_from }
+import ./floor { Exit, Floor, Outlet, are_built_from, are_same_tanks, liters_out, stocked_from }
 import ./job { Job, brought_from, day_minutes }
 import ./milk { Source }
-import ./minute { Shortfall, delivered_by, delivered_from, play }
+import ./minute { Shortfall, delivered_by, delivered_from, play, washes }
 import ./plan { Plan }
 import ./vessel { Vessel }
 
@@ -15,6 +15,14 @@ pub data Day {
 }
 
 pub data Balance { opening: Int, delivered: Int, in_tanks: Int, bottled: Int, lost: Int }
+
+// Over this minute each tank keeps its list of deliveries and its ages, unless a wash in the plan
+// finds it empty. `carried_milk_ages` says what that means for the age that's shown.
+spec fn only_washes_reset(plan: Plan, before: [Vessel], after: [Vessel], now: Int) -> Bool {
+  are_same_tanks(after, before) and every i, vessel in before {
+    after[i].milk.carries(vessel.milk) or any job in plan.jobs { washes(job, vessel, now) }
+  }
+}
 
 pub fn Day.new(plan: Plan) -> Day {
   // Every liter that the plan starts with or brings in is in a tank, bottled or recorded as lost.
@@ -32,6 +40,13 @@ pub fn Day.new(plan: Plan) -> Day {
     result.closing.account(source).adds_up_to(planned)
   }
 
+  // At every minute, the tanks are the plant's own, and only a wash has reset any.
+  claim result.tanks_at.size == day_minutes + 1
+  claim every tanks in result.tanks_at { are_built_from(tanks, plan.plant.tanks) }
+  claim every now in 0..day_minutes {
+    only_washes_reset(plan, result.tanks_at[now], result.tanks_at[now + 1], now)
+  }
+
   bookings = plan.bookings()
   var floor = Floor(plan.plant.tanks), shortfalls = List<Shortfall>()
   var tanks_at: List<List<Vessel>> = [floor.vessels]
@@ -40,6 +55,12 @@ pub fn Day.new(plan: Plan) -> Day {
     invariant every source: Source {
       floor.received.share(source)
         == stocked_from(plan.plant.tanks, source) + delivered_from(bookings, source, now)
+    }
+
+    invariant tanks_at.size == now + 1 and identical(tanks_at[now], floor.vessels)
+    invariant every tanks in tanks_at { are_built_from(tanks, plan.plant.tanks) }
+    invariant every then in 0..now {
+      only_washes_reset(plan, tanks_at[then], tanks_at[then + 1], then)
     }
 
     shortfalls += play(edit floor, bookings, now)

@@ -81,10 +81,19 @@ pub spec fn stocked_from(tanks: [Tank], source: Source) -> Int {
   tanks.sum(tank => opening_share(tank, source))
 }
 
+pub spec fn are_built_from(vessels: [Vessel], tanks: [Tank]) -> Bool {
+  vessels.size == tanks.size and every i, tank in tanks {
+    vessels[i].id == tank.id
+      and vessels[i].grade == tank.grade
+      and vessels[i].capacity == tank.capacity
+  }
+}
+
 // The methods below name a tank by its position in `tanks`.
 pub fn Floor.new(tanks: [Tank]) -> Floor {
   claim result.received.liters == tanks.sum(tank => tank.opening_liters())
   claim every source: Source { result.received.share(source) == stocked_from(tanks, source) }
+  claim are_built_from(result.vessels, tanks)
 
   var floor = Floor { received: Milk.empty(), vessels: [], exits: [] }
   for tank in tanks { floor.install(Vessel(tank)) }
@@ -92,6 +101,7 @@ pub fn Floor.new(tanks: [Tank]) -> Floor {
 }
 
 fn Floor.install(edit self, vessel: Vessel) {
+  claim identical(@vessels, old @vessels + [vessel])
   claim @received.liters == old @received.liters + vessel.milk.liters
   claim every source: Source {
     @received.share(source) == old @received.share(source) + vessel.milk.share(source)

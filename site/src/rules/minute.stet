@@ -1,8 +1,9 @@
 // What happens on the floor in one minute.
-import ./floor { Floor, Outlet }
-import ./job { Booking, Minute, day_minutes }
+import ./floor { Floor, Outlet, are_same_tanks, keeps_exits, keeps_milk }
+import ./job { Booking, Job, Minute, day_minutes }
 import ./milk { Source }
 import ./plant { Kind }
+import ./vessel { Vessel }
 
 pub type Hitch = overflow | shut_out | dry | held_back | wash_refused
 
@@ -26,6 +27,21 @@ pub spec fn delivered_from(bookings: [Booking], source: Source, minute: Minute) 
   })
 }
 
+// Whether the job starts a wash of this tank in this minute, and finds it empty or drains it first.
+pub spec fn washes(job: Job, vessel: Vessel, minute: Int) -> Bool {
+  job.start == minute
+    and job.work is :wash(_, tank, drains)
+    and tank == vessel.id
+    and (vessel.milk.liters == 0 or drains)
+}
+
+// No tank or run has dropped a delivery from its list, or counts as younger.
+spec fn only_moves_milk(after: Floor, before: Floor) -> Bool {
+  are_same_tanks(after.vessels, before.vessels)
+    and keeps_milk(after.vessels, before.vessels)
+    and keeps_exits(after.exits, before.exits)
+}
+
 // All the flows really happen at once. So machines get a turn before the tankers, which makes room
 // in a full tank, and another after them, which passes milk through an empty one. Among jobs of a
 // kind, the one that's earlier in `bookings` goes first.
@@ -36,6 +52,13 @@ pub fn play(edit floor: Floor, bookings: [Booking], minute: Minute) -> List<Shor
   claim every source: Source {
     floor.received.share(source) - old floor.received.share(source)
       == delivered_from(bookings, source, minute + 1) - delivered_from(bookings, source, minute)
+  }
+
+  claim are_same_tanks(floor.vessels, old floor.vessels)
+    and keeps_exits(floor.exits, old floor.exits)
+  claim every i, vessel in old floor.vessels {
+    floor.vessels[i].milk.carries(vessel.milk)
+      or any booking in bookings { washes(booking.job, vessel, minute) }
   }
 
   var turns = turns_in(bookings, minute)
@@ -52,6 +75,10 @@ pub fn play(edit floor: Floor, bookings: [Booking], minute: Minute) -> List<Shor
 type Turn { booking: read Booking, owed: Size }
 
 fn turns_in(bookings: [Booking], minute: Minute) -> List<Turn> {
+  claim every turn in result {
+    any booking in bookings { booking == turn.booking }
+  }
+
   var turns = List<Turn>()
   for booking in bookings {
     if booking.is_running(minute) { turns.push(Turn { booking, owed: booking.due_in(minute) }) }
@@ -62,6 +89,12 @@ fn turns_in(bookings: [Booking], minute: Minute) -> List<Turn> {
 
 fn start_washes(edit floor: Floor, turns: [Turn], minute: Minute) -> List<Shortfall> {
   claim identical(floor.received, old floor.received)
+  claim are_same_tanks(floor.vessels, old floor.vessels)
+    and keeps_exits(floor.exits, old floor.exits)
+  claim every i, vessel in old floor.vessels {
+    identical(floor.vessels[i], vessel)
+      or any turn in turns { washes(turn.booking.job, vessel, minute) }
+  }
 
   var refused = List<Shortfall>()
   for turn in turns {
@@ -91,6 +124,8 @@ fn unload_tankers(edit floor: Floor, bookings: [Booking], minute: Minute) -> Lis
       == delivered_from(bookings, source, minute + 1) - delivered_from(bookings, source, minute)
   }
 
+  claim only_moves_milk(floor, old floor)
+
   var spills = List<Shortfall>()
   for booking in bookings {
     job = booking.job
@@ -110,6 +145,7 @@ fn unload_tankers(edit floor: Floor, bookings: [Booking], minute: Minute) -> Lis
 
 fn run_machines(edit floor: Floor, edit turns: List<Turn>, order: [Kind], minute: Minute) {
   claim identical(floor.received, old floor.received)
+  claim only_moves_milk(floor, old floor)
 
   for kind in order {
     for edit turn in turns {
@@ -120,6 +156,7 @@ fn run_machines(edit floor: Floor, edit turns: List<Turn>, order: [Kind], minute
 
 fn Turn.run(edit self, edit floor: Floor, minute: Minute) {
   claim identical(floor.received, old floor.received)
+  claim only_moves_milk(floor, old floor)
 
   id = @booking.job.id
   source = floor.position(@booking.job.tanks()[0])

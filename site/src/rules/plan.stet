@@ -98,6 +98,10 @@ pub fn Plan.booking(self, job: Job) -> Booking {
 // Returns the jobs in the order that they start.
 pub fn Plan.bookings(self) -> List<Booking> {
   claim every booking in result { booking.end() <= day_minutes }
+  claim every booking in result {
+    any job in @jobs { job == booking.job }
+  }
+
   claim result.sum(booking => booking.job.liters_brought())
     == @jobs.sum(job => job.liters_brought())
   claim every source: Source {
