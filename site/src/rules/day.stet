@@ -1,10 +1,10 @@
 // A plan, played out from midnight to midnight.
 import ./floor { Exit, Floor, Outlet, are_built_from, are_same_tanks, liters_out, stocked_from }
 import ./job { Job, brought_from, day_minutes }
-import ./milk { Source }
+import ./milk { Origin, Source }
 import ./minute { Shortfall, delivered_by, delivered_from, play, washes }
 import ./plan { Plan }
-import ./vessel { Vessel }
+import ./vessel { Vessel, opens_with }
 
 pub data Day {
   plan: Plan,
@@ -21,6 +21,20 @@ pub data Balance { opening: Int, delivered: Int, in_tanks: Int, bottled: Int, lo
 spec fn only_washes_reset(plan: Plan, before: [Vessel], after: [Vessel], now: Int) -> Bool {
   are_same_tanks(after, before) and every i, vessel in before {
     after[i].milk.carries(vessel.milk) or any job in plan.jobs { washes(job, vessel, now) }
+  }
+}
+
+// Whether the plan has this delivery or opening stock, and gives it this age.
+spec fn is_planned(plan: Plan, origin: Origin) -> Bool {
+  (any job in plan.jobs { job.brings(origin) })
+    or any tank in plan.plant.tanks { opens_with(tank, origin) }
+}
+
+spec fn ages_are_true(plan: Plan, tanks: [Vessel]) -> Bool {
+  every vessel in tanks {
+    every origin: Origin {
+      if vessel.milk.has(origin) { is_planned(plan, origin) }
+    }
   }
 }
 
@@ -47,6 +61,9 @@ pub fn Day.new(plan: Plan) -> Day {
     only_washes_reset(plan, result.tanks_at[now], result.tanks_at[now + 1], now)
   }
 
+  // No milk is ever passed off as fresher than the plan says it is.
+  claim every tanks in result.tanks_at { ages_are_true(plan, tanks) }
+
   bookings = plan.bookings()
   var floor = Floor(plan.plant.tanks), shortfalls = List<Shortfall>()
   var tanks_at: List<List<Vessel>> = [floor.vessels]
@@ -62,6 +79,12 @@ pub fn Day.new(plan: Plan) -> Day {
     invariant every then in 0..now {
       only_washes_reset(plan, tanks_at[then], tanks_at[then + 1], then)
     }
+
+    invariant every origin: Origin {
+      if floor.received.has(origin) { is_planned(plan, origin) }
+    }
+
+    invariant every tanks in tanks_at { ages_are_true(plan, tanks) }
 
     shortfalls += play(edit floor, bookings, now)
     tanks_at.push(floor.vessels)
@@ -122,6 +145,15 @@ pub fn Day.has_milk(self, position: Size, now: Int) -> Bool {
 
 // The film in an empty tank is only a problem once fresh milk touches it.
 pub fn Day.is_too_old(self, position: Size, now: Int) -> Bool {
+  // Milk that stands in a tank, or has just come in, never reaches its limit unflagged.
+  claim if 0 <= now < @tanks_at.size - 1
+      and @tanks_at[now].get(position) is some(before)
+      and @tanks_at[now + 1].get(position) is some(after) {
+    is_wet = before.milk.liters > 0 or after.liters_taken_in > before.liters_taken_in
+    hours = if after.grade == :raw { @plan.plant.raw_limit } else { @plan.plant.pasteurized_limit }
+    result == (is_wet and after.age(now) is some(minutes) and minutes >= 60 * hours)
+  }
+
   vessel = @tanks_at[now + 1][position]
   @has_milk(position, now)
     and vessel.age(now) is some(age)

@@ -1,7 +1,7 @@
 // The whole plant at one moment: what it has received, what's in its tanks, and what has left.
 import ./milk { Milk, Origin, Source }
 import ./plant { Tank }
-import ./vessel { Vessel, opening_share }
+import ./vessel { Vessel, opening_share, opens_with }
 
 pub table Loss | label: Str {
   overflow     | "Silo overflowed"
@@ -94,6 +94,11 @@ pub fn Floor.new(tanks: [Tank]) -> Floor {
   claim result.received.liters == tanks.sum(tank => tank.opening_liters())
   claim every source: Source { result.received.share(source) == stocked_from(tanks, source) }
   claim are_built_from(result.vessels, tanks)
+  claim every origin: Origin {
+    if result.received.has(origin) {
+      any tank in tanks { opens_with(tank, origin) }
+    }
+  }
 
   var floor = Floor { received: Milk.empty(), vessels: [], exits: [] }
   for tank in tanks { floor.install(Vessel(tank)) }
@@ -102,6 +107,10 @@ pub fn Floor.new(tanks: [Tank]) -> Floor {
 
 fn Floor.install(edit self, vessel: Vessel) {
   claim identical(@vessels, old @vessels + [vessel])
+  claim every origin: Origin {
+    @received.has(origin) == (old @received.has(origin) or vessel.milk.has(origin))
+  }
+
   claim @received.liters == old @received.liters + vessel.milk.liters
   claim every source: Source {
     @received.share(source) == old @received.share(source) + vessel.milk.share(source)
@@ -144,7 +153,12 @@ pub fn Floor.unload(
   liters: Size,
   minute: Int,
 ) -> Int {
+  spec tanker = Origin { source: :delivery(job), milked_at }
   claim @received.liters == old @received.liters + liters
+  claim every origin: Origin {
+    @received.has(origin) == (old @received.has(origin) or origin == tanker)
+  }
+
   claim every source: Source {
     @received.share(source)
       == old @received.share(source) + if source == :delivery(job) { liters } else { 0 }
@@ -155,8 +169,7 @@ pub fn Floor.unload(
   claim if old @vessels[silo].grade == :pasteurized { result == 0 }
   claim every origin: Origin {
     @vessels[silo].milk.has(origin)
-      == (old @vessels[silo].milk.has(origin)
-        or (result > 0 and origin == Origin { source: :delivery(job), milked_at }))
+      == (old @vessels[silo].milk.has(origin) or (result > 0 and origin == tanker))
   }
 
   claim every i, vessel in old @vessels { i == silo or identical(@vessels[i], vessel) }

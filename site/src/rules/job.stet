@@ -1,6 +1,6 @@
 // The things that a scheduler places along the day.
 import json { Json }
-import ./milk { Source }
+import ./milk { Origin, Source }
 import ./plant { Hours, Kind, Liters, Machine, Name, Tank, max_liters }
 import ./spans { Span }
 
@@ -46,6 +46,12 @@ pub spec fn brought_from(jobs: [Job], source: Source) -> Int { jobs.sum(job => j
 
 pub spec fn Job.share(self, source: Source) -> Int {
   if source == :delivery(@id) { @liters_brought() } else { 0 }
+}
+
+pub spec fn Job.brings(self, origin: Origin) -> Bool {
+  origin.source == :delivery(@id)
+    and @work is :delivery(_, _, age)
+    and origin.milked_at + 60 * age == @start
 }
 
 // Returns the ids of the tanks that it uses, in the order that milk passes through them.

@@ -1,7 +1,7 @@
 // What happens on the floor in one minute.
 import ./floor { Floor, Outlet, are_same_tanks, keeps_exits, keeps_milk }
 import ./job { Booking, Job, Minute, day_minutes }
-import ./milk { Source }
+import ./milk { Origin, Source }
 import ./plant { Kind }
 import ./vessel { Vessel }
 
@@ -59,6 +59,12 @@ pub fn play(edit floor: Floor, bookings: [Booking], minute: Minute) -> List<Shor
   claim every i, vessel in old floor.vessels {
     floor.vessels[i].milk.carries(vessel.milk)
       or any booking in bookings { washes(booking.job, vessel, minute) }
+  }
+
+  claim every origin: Origin {
+    if floor.received.has(origin) {
+      old floor.received.has(origin) or any booking in bookings { booking.job.brings(origin) }
+    }
   }
 
   var turns = turns_in(bookings, minute)
@@ -125,6 +131,11 @@ fn unload_tankers(edit floor: Floor, bookings: [Booking], minute: Minute) -> Lis
   }
 
   claim only_moves_milk(floor, old floor)
+  claim every origin: Origin {
+    if floor.received.has(origin) {
+      old floor.received.has(origin) or any booking in bookings { booking.job.brings(origin) }
+    }
+  }
 
   var spills = List<Shortfall>()
   for booking in bookings {

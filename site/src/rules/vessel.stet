@@ -28,12 +28,20 @@ pub spec fn opening_share(tank: Tank, source: Source) -> Int {
   if source == :stock(tank.id) { tank.opening_liters() } else { 0 }
 }
 
+pub spec fn opens_with(tank: Tank, origin: Origin) -> Bool {
+  origin.source == :stock(tank.id)
+    and tank.stock is some(stock)
+    and origin.milked_at + 60 * stock.age == 0
+}
+
 // Returns the tank as the day begins.
 pub fn Vessel.new(tank: Tank) -> Vessel {
   require tank.opening_liters() <= tank.capacity
   claim result.milk.liters == tank.opening_liters()
   claim result.id == tank.id and result.grade == tank.grade and result.capacity == tank.capacity
   claim every source: Source { result.milk.share(source) == opening_share(tank, source) }
+  claim every origin: Origin { result.milk.has(origin) == opens_with(tank, origin) }
+  claim if tank.stock is some(stock) { result.age(0) is some(age) and age == 60 * stock.age }
 
   var held = Milk.empty()
   if tank.stock is some(stock) {
@@ -86,6 +94,7 @@ pub proof fn carried_milk_ages(before: Vessel, then: Minute, after: Vessel, now:
 pub fn Vessel.fill(edit self, added: Milk) {
   proved require added.liters <= @room(added.has_raw)
   claim @milk.liters == old @milk.liters + added.liters
+  claim @liters_taken_in == old @liters_taken_in + added.liters
   claim every source: Source {
     @milk.share(source) == old @milk.share(source) + added.share(source)
   }
