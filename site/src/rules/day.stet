@@ -1,8 +1,11 @@
 // A plan, played out from midnight to midnight.
-import ./floor { Exit, Floor, Outlet, are_built_from, are_same_tanks, liters_out, stocked_from }
+import ./floor {
+  Exit, Floor, Outlet, are_built_from, are_same_tanks, has_bottled, keeps_exits, liters_out,
+  stocked_from,
+}
 import ./job { Job, brought_from, day_minutes }
 import ./milk { Origin, Source }
-import ./minute { Shortfall, delivered_by, delivered_from, play, washes }
+import ./minute { Shortfall, delivered_by, delivered_from, lists_its_tank, play, washes }
 import ./plan { Plan }
 import ./vessel { Vessel, opens_with }
 
@@ -10,6 +13,8 @@ pub data Day {
   plan: Plan,
   // The tanks as each minute begins, and then at the closing midnight, in the plant's order.
   tanks_at: List<List<Vessel>>,
+  // What had left the plant at each of those times.
+  exits_at: ProofOnly<List<List<Exit>>>,
   closing: Floor,
   shortfalls: List<Shortfall>,
 }
@@ -34,6 +39,15 @@ spec fn ages_are_true(plan: Plan, tanks: [Vessel]) -> Bool {
   every vessel in tanks {
     every origin: Origin {
       if vessel.milk.has(origin) { is_planned(plan, origin) }
+    }
+  }
+}
+
+// Each run that bottles anything between `before` and `after` lists all that its tank did.
+spec fn runs_are_traced(plan: Plan, tanks: [Vessel], before: [Exit], after: [Exit]) -> Bool {
+  every id: Int {
+    if has_bottled(id, after, before) {
+      any job in plan.jobs { job.id == id and lists_its_tank(job, tanks, after) }
     }
   }
 }
@@ -64,9 +78,19 @@ pub fn Day.new(plan: Plan) -> Day {
   // No milk is ever passed off as fresher than the plan says it is.
   claim every tanks in result.tanks_at { ages_are_true(plan, tanks) }
 
+  // A run takes its tank's list in every minute that it bottles, and still has it at midnight.
+  claim result.exits_at.size == day_minutes + 1
+  claim result.exits_at[0].is_empty() and result.exits_at[day_minutes] == result.closing.exits
+  claim every now in 0..day_minutes {
+    runs_are_traced(plan, result.tanks_at[now], result.exits_at[now], result.exits_at[now + 1])
+  }
+
+  claim every exits in result.exits_at { keeps_exits(result.closing.exits, exits) }
+
   bookings = plan.bookings()
   var floor = Floor(plan.plant.tanks), shortfalls = List<Shortfall>()
   var tanks_at: List<List<Vessel>> = [floor.vessels]
+  spec var exits_at: List<List<Exit>> = [floor.exits]
   for now in 0..day_minutes {
     invariant floor.received.liters == opening_liters(plan) + delivered_by(bookings, now)
     invariant every source: Source {
@@ -85,9 +109,18 @@ pub fn Day.new(plan: Plan) -> Day {
     }
 
     invariant every tanks in tanks_at { ages_are_true(plan, tanks) }
+    invariant exits_at.size == now + 1
+      and exits_at[0].is_empty()
+      and identical(exits_at[now], floor.exits)
+    invariant every then in 0..now {
+      runs_are_traced(plan, tanks_at[then], exits_at[then], exits_at[then + 1])
+    }
+
+    invariant every exits in exits_at { keeps_exits(floor.exits, exits) }
 
     shortfalls += play(edit floor, bookings, now)
     tanks_at.push(floor.vessels)
+    spec exits_at += [floor.exits]
   }
 
   prove delivered_by(bookings, day_minutes) == bookings.sum(booking => booking.job.liters_brought())
@@ -99,7 +132,7 @@ pub fn Day.new(plan: Plan) -> Day {
   proof deliveries_stay_apart(plan.jobs)
   prove every job: Int { stocked_from(plan.plant.tanks, :delivery(job)) == 0 }
   prove liters_out(floor.exits) == liters_bottled(floor.exits) + liters_lost(floor.exits)
-  Day { plan, tanks_at, closing: floor, shortfalls }
+  Day { plan, tanks_at, exits_at: proof_only(exits_at), closing: floor, shortfalls }
 }
 
 proof fn deliveries_stay_apart(jobs: [Job]) {

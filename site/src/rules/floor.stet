@@ -38,6 +38,8 @@ pub type Floor {
   }
   // Only a wash drops a delivery from a tank's list, or makes its milk count as younger.
   claim every pub method except [start_wash] { keeps_milk(@vessels, old @vessels) }
+  claim every pub method except [start_wash, pass_minute] { keeps_washes(@vessels, old @vessels) }
+  claim every pub method except [send_out] { bottles_nothing(@exits, old @exits) }
 
 pub spec fn are_same_tanks(after: [Vessel], before: [Vessel]) -> Bool {
   after.size == before.size and every i, vessel in before { after[i].is_same_tank(vessel) }
@@ -45,6 +47,11 @@ pub spec fn are_same_tanks(after: [Vessel], before: [Vessel]) -> Bool {
 
 pub spec fn keeps_milk(after: [Vessel], before: [Vessel]) -> Bool {
   after.size == before.size and every i, vessel in before { after[i].milk.carries(vessel.milk) }
+}
+
+pub spec fn keeps_washes(after: [Vessel], before: [Vessel]) -> Bool {
+  after.size == before.size
+    and every i, vessel in before { after[i].is_washing() == vessel.is_washing() }
 }
 
 // Nothing is ever dropped from a run's list, and its ages never fall.
@@ -61,8 +68,17 @@ pub spec fn records(exits: [Exit], outlet: Outlet, milk: Milk) -> Bool {
   any exit in exits { exit.outlet == outlet and exit.milk.carries(milk) }
 }
 
-pub spec fn liters_by(exits: [Exit], outlet: Outlet) -> Int {
+spec fn liters_by(exits: [Exit], outlet: Outlet) -> Int {
   exits.sum(exit => if exit.outlet == outlet { exit.milk.liters } else { 0 })
+}
+
+pub spec fn has_bottled(job: Int, after: [Exit], before: [Exit]) -> Bool {
+  run = Outlet { job, fate: :bottled }
+  liters_by(after, run) != liters_by(before, run)
+}
+
+pub spec fn bottles_nothing(after: [Exit], before: [Exit]) -> Bool {
+  every job: Int { not has_bottled(job, after, before) }
 }
 
 pub spec fn liters_in(vessels: [Vessel]) -> Int { vessels.sum(vessel => vessel.milk.liters) }
@@ -93,7 +109,7 @@ pub spec fn are_built_from(vessels: [Vessel], tanks: [Tank]) -> Bool {
 pub fn Floor.new(tanks: [Tank]) -> Floor {
   claim result.received.liters == tanks.sum(tank => tank.opening_liters())
   claim every source: Source { result.received.share(source) == stocked_from(tanks, source) }
-  claim are_built_from(result.vessels, tanks)
+  claim are_built_from(result.vessels, tanks) and result.exits.is_empty()
   claim every origin: Origin {
     if result.received.has(origin) {
       any tank in tanks { opens_with(tank, origin) }
@@ -188,6 +204,11 @@ pub fn Floor.pasteurize(edit self, silo: Size, tank: Size, wanted: Size, minute:
   claim identical(@received, old @received) and identical(@exits, old @exits)
   claim result == min(wanted, min(old @vessels[silo].milk.liters, old @vessels[tank].room(false)))
 
+  claim if silo != tank {
+    @vessels[silo].milk.liters == old @vessels[silo].milk.liters - result
+      and @vessels[tank].milk.liters == old @vessels[tank].milk.liters + result
+  }
+
   // A single liter brings the silo's whole list with it, traces and all.
   claim every origin: Origin {
     @vessels[tank].milk.has(origin)
@@ -234,6 +255,7 @@ pub fn Floor.send_out(edit self, tank: Size, outlet: Outlet, wanted: Size, minut
 pub fn Floor.start_wash(edit self, tank: Size, minutes: Int) -> Bool {
   claim identical(@received, old @received) and identical(@exits, old @exits)
   claim result == (old @vessels[tank].milk.liters == 0)
+  claim if result and minutes > 0 { @vessels[tank].is_washing() }
   claim every i, vessel in old @vessels {
     if result and i == tank { @vessels[i].is_clean() } else { identical(@vessels[i], vessel) }
   }

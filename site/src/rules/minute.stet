@@ -1,5 +1,8 @@
 // What happens on the floor in one minute.
-import ./floor { Floor, Outlet, are_same_tanks, keeps_exits, keeps_milk }
+import ./floor {
+  Exit, Floor, Outlet, are_same_tanks, bottles_nothing, has_bottled, keeps_exits, keeps_milk,
+  keeps_washes, records,
+}
 import ./job { Booking, Job, Minute, day_minutes }
 import ./milk { Origin, Source }
 import ./plant { Kind }
@@ -39,7 +42,18 @@ pub spec fn washes(job: Job, vessel: Vessel, minute: Int) -> Bool {
 spec fn only_moves_milk(after: Floor, before: Floor) -> Bool {
   are_same_tanks(after.vessels, before.vessels)
     and keeps_milk(after.vessels, before.vessels)
+    and keeps_washes(after.vessels, before.vessels)
     and keeps_exits(after.exits, before.exits)
+}
+
+// Whether this is a bottling run whose record carries all that its tank lists in `tanks`.
+pub spec fn lists_its_tank(job: Job, tanks: [Vessel], exits: [Exit]) -> Bool {
+  opaque
+  job.work is :bottling(_, tank) and any vessel in tanks {
+    vessel.id == tank
+      and not vessel.is_washing()
+      and records(exits, Outlet { job: job.id, fate: :bottled }, vessel.milk)
+  }
 }
 
 // All the flows really happen at once. So machines get a turn before the tankers, which makes room
@@ -67,11 +81,28 @@ pub fn play(edit floor: Floor, bookings: [Booking], minute: Minute) -> List<Shor
     }
   }
 
+  claim every id: Int {
+    if has_bottled(id, floor.exits, old floor.exits) {
+      any booking in bookings {
+        booking.job.id == id and lists_its_tank(booking.job, old floor.vessels, floor.exits)
+      }
+    }
+  }
+
   var turns = turns_in(bookings, minute)
   var shortfalls = start_washes(edit floor, turns, minute)
+  spec washed = floor
   run_machines(edit floor, edit turns, [:bottling, :pasteurizing], minute)
   shortfalls += unload_tankers(edit floor, bookings, minute)
+  spec unloaded = floor
   run_machines(edit floor, edit turns, [:pasteurizing, :bottling], minute)
+  proof lists_join(washed, unloaded, floor)
+  prove every job: Job {
+    if lists_its_tank(job, washed.vessels, floor.exits) {
+      lists_its_tank(job, old floor.vessels, floor.exits)
+    }
+  }
+
   shortfalls += turns.filter_map(turn => turn.shortfall(floor, minute))
   floor.pass_minute()
   shortfalls
@@ -99,8 +130,11 @@ fn start_washes(edit floor: Floor, turns: [Turn], minute: Minute) -> List<Shortf
     and keeps_exits(floor.exits, old floor.exits)
   claim every i, vessel in old floor.vessels {
     identical(floor.vessels[i], vessel)
-      or any turn in turns { washes(turn.booking.job, vessel, minute) }
+      or (floor.vessels[i].is_washing()
+        and any turn in turns { washes(turn.booking.job, vessel, minute) })
   }
+
+  claim bottles_nothing(floor.exits, old floor.exits)
 
   var refused = List<Shortfall>()
   for turn in turns {
@@ -130,7 +164,7 @@ fn unload_tankers(edit floor: Floor, bookings: [Booking], minute: Minute) -> Lis
       == delivered_from(bookings, source, minute + 1) - delivered_from(bookings, source, minute)
   }
 
-  claim only_moves_milk(floor, old floor)
+  claim only_moves_milk(floor, old floor) and bottles_nothing(floor.exits, old floor.exits)
   claim every origin: Origin {
     if floor.received.has(origin) {
       old floor.received.has(origin) or any booking in bookings { booking.job.brings(origin) }
@@ -154,20 +188,75 @@ fn unload_tankers(edit floor: Floor, bookings: [Booking], minute: Minute) -> Lis
   spills
 }
 
+// Whatever has been bottled between these floors came from one of these turns, with its tank's
+// list.
+spec fn traces_runs(turns: [Turn], after: Floor, before: Floor) -> Bool {
+  every id: Int {
+    if has_bottled(id, after.exits, before.exits) {
+      any turn in turns {
+        turn.booking.job.id == id and lists_its_tank(turn.booking.job, before.vessels, after.exits)
+      }
+    }
+  }
+}
+
+// A run that lists its tank over either half of a stretch does so over all of it.
+proof fn lists_join(first: Floor, middle: Floor, last: Floor) {
+  require only_moves_milk(middle, first), keeps_exits(last.exits, middle.exits)
+  claim every job: Job {
+    if lists_its_tank(job, first.vessels, middle.exits)
+        or lists_its_tank(job, middle.vessels, last.exits) {
+      lists_its_tank(job, first.vessels, last.exits)
+    }
+  }
+}
+
+spec fn are_same_jobs(after: [Turn], before: [Turn]) -> Bool {
+  after.size == before.size and every i, turn in before { after[i].booking == turn.booking }
+}
+
 fn run_machines(edit floor: Floor, edit turns: List<Turn>, order: [Kind], minute: Minute) {
+  proved require every kind in order { kind is :pasteurizing | :bottling }
   claim identical(floor.received, old floor.received)
-  claim only_moves_milk(floor, old floor)
+  claim only_moves_milk(floor, old floor) and are_same_jobs(turns, old turns)
+  claim traces_runs(old turns, floor, old floor)
 
   for kind in order {
+    invariant only_moves_milk(floor, old floor) and are_same_jobs(turns, old turns)
+    invariant traces_runs(old turns, floor, old floor)
+
     for edit turn in turns {
+      invariant only_moves_milk(floor, old floor) and are_same_jobs(turns, old turns)
+      invariant traces_runs(old turns, floor, old floor)
+
+      spec before = floor
       if turn.booking.job.kind() == kind and turn.owed > 0 { turn.run(edit floor, minute) }
+      proof lists_join(old floor, before, floor)
     }
   }
 }
 
 fn Turn.run(edit self, edit floor: Floor, minute: Minute) {
+  proved require @booking.job.kind() is :pasteurizing | :bottling
   claim identical(floor.received, old floor.received)
   claim only_moves_milk(floor, old floor)
+  claim @booking == old @booking
+  claim every job: Int {
+    if has_bottled(job, floor.exits, old floor.exits) {
+      job == @booking.job.id and lists_its_tank(@booking.job, old floor.vessels, floor.exits)
+    }
+  }
+
+  // A tank that gains milk is this job's own, and gains the whole list of this job's silo.
+  claim every i, vessel in old floor.vessels {
+    if floor.vessels[i].milk.liters > vessel.milk.liters {
+      @booking.job.work is :pasteurizing(_, silo, tank)
+        and tank == vessel.id
+        and any from in old floor.vessels {
+          from.id == silo and floor.vessels[i].milk.lists_all_of(from.milk)
+        }
+    }
+  }
 
   id = @booking.job.id
   source = floor.position(@booking.job.tanks()[0])
