@@ -85,12 +85,9 @@ pub fn source_rows(day: Day) -> List<SourceRow> {
   rows
 }
 
-// Returns every run that a recall of this milk would reach.
 pub fn runs_with(day: Day, source: Source) -> List<Part> {
-  day.closing.exits.filter(exit => exit.outlet.fate == :bottled).filter_map(exit => {
-    portion = try exit.milk.portions.first_where(it => it.origin.source == source)
-    some(Part { name: words.job_name(day.plan, exit.outlet.job), liters: portion.liters })
-  })
+  runs = day.closing.recall(source)
+  runs.map(run => Part { name: words.job_name(day.plan, run.job), liters: run.liters })
 }
 
 pub fn loss_rows(day: Day) -> List<LossRow> {

@@ -310,3 +310,37 @@ pub fn Floor.account(self, source: Source) -> Account {
     }),
   }
 }
+
+// A run's liters of one source. With none, it has a trace.
+pub data Reach { job: Int, liters: Int }
+
+// Returns every run that a recall of this milk would reach.
+pub fn Floor.recall(self, source: Source) -> List<Reach> {
+  claim every exit in @exits {
+    if is_recalled(exit, source) {
+      any run in result { run.job == exit.outlet.job }
+    }
+  }
+
+  claim every run in result {
+    any exit in @exits {
+      is_recalled(exit, source)
+        and run.job == exit.outlet.job
+        and run.liters == exit.milk.share(source)
+    }
+  }
+
+  var runs = List<Reach>()
+  for exit in @exits {
+    if exit.outlet.fate == :bottled and exit.milk.portions.any(it => it.origin.source == source) {
+      runs.push(Reach { job: exit.outlet.job, liters: exit.milk.liters_from(source) })
+    }
+  }
+
+  runs
+}
+
+spec fn is_recalled(exit: Exit, source: Source) -> Bool {
+  has_trace = any origin: Origin { origin.source == source and exit.milk.has(origin) }
+  exit.outlet.fate == :bottled and (has_trace or exit.milk.share(source) > 0)
+}
