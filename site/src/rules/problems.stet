@@ -84,11 +84,22 @@ fn old_milk_bottled(day: Day, job: Int) -> Extent {
 
 // Returns them in the order that they begin.
 pub fn problems_in(day: Day) -> List<Problem> {
+  // "No problems" is never said of a day on which a job fell short, or a tank was too old.
+  claim if result.is_empty() { day.shortfalls.is_empty() and stays_fresh(day) }
+
   found = hitches(day) + old_tanks(day) + old_bottles(day) + clashes(day.plan.bookings())
   found.sorted_by(problem => problem.minute())
 }
 
+spec fn stays_fresh(day: Day) -> Bool {
+  every position in 0..day.plan.plant.tanks.size {
+    every minute in 0..day_minutes { not day.is_too_old(position, minute) }
+  }
+}
+
 fn hitches(day: Day) -> List<Problem> {
+  claim result.is_empty() == day.shortfalls.is_empty()
+
   var groups = Map<(Hitch, Int, Int), List<Shortfall>>()
   for short in day.shortfalls {
     groups.get_or_insert((short.hitch, short.job, short.tank), []).push(short)
@@ -101,6 +112,8 @@ fn hitches(day: Day) -> List<Problem> {
 }
 
 fn old_tanks(day: Day) -> List<Problem> {
+  claim if result.is_empty() { stays_fresh(day) }
+
   var found = List<Problem>()
   for position, tank in day.plan.plant.tanks {
     minutes = List.filled_by(day_minutes, minute => Int(minute))

@@ -12,6 +12,8 @@ pub fn Span.overlap(self, other: Span) -> Span? {
 
 // Joins rising minutes into unbroken spans.
 pub fn spans_of(minutes: [Int]) -> List<Span> {
+  claim result.is_empty() == minutes.is_empty()
+
   var spans = List<Span>()
   for minute in minutes {
     if spans.last()?.to == minute {
