@@ -19,7 +19,26 @@ const most_suspects = 6
 // A fix never throws away more than this share of a tank.
 const most_drained_percent = 2
 
+// If `was` is a delivery, `now` brings the same milk at the same time.
+spec fn keeps_arrival(was: Job, now: Job) -> Bool {
+  if was.work is :delivery(liters, _, age) {
+    now.start == was.start
+      and now.work is :delivery(brought, _, hours)
+      and brought == liters
+      and hours == age
+  }
+}
+
+spec fn keeps_tankers(plan: Plan, fix: Fix) -> Bool {
+  opaque
+  every job in plan.jobs {
+    if job.id == fix.job.id { keeps_arrival(job, fix.job) }
+  }
+}
+
 pub fn find_fix(day: Day, problem: Problem) -> Fix? {
+  claim if result is some(fix) { keeps_tankers(day.plan, fix) }
+
   known = problems_in(day)
   for fix in candidates(day, problem, known) {
     plan = day.plan.with_job(fix.job) catch _ { continue }
@@ -52,14 +71,26 @@ fn wastes_nothing(fix: Fix, before: Day, after: Day) -> Bool {
 
 // The gentlest changes come first.
 fn candidates(day: Day, problem: Problem, all: [Problem]) -> List<Fix> {
+  claim every fix in result { keeps_tankers(day.plan, fix) }
+
   jobs = suspects(day.plan, problem)
   all.filter(other => other.tank() == problem.tank()).flat_map(other => draining(day.plan, other))
     + washes(day, problem)
-    + jobs.flat_map(job => moves(job) + reroutes(day.plan, job))
+    + jobs.flat_map(job => changes_to(day.plan, job))
     + shortening(day.plan, problem)
 }
 
+fn changes_to(plan: Plan, job: Job) -> List<Fix> {
+  claim if plan.jobs.has(job) {
+    every fix in result { keeps_tankers(plan, fix) }
+  }
+
+  moves(job) + reroutes(plan, job)
+}
+
 fn suspects(plan: Plan, problem: Problem) -> List<Job> {
+  claim every job in result { plan.jobs.has(job) }
+
   own = problem.jobs().filter_map(id => plan.job(id).map(job => copy job))
   tanks: List<Int> = if problem.tank() is some(tank) {
     [tank]
@@ -75,12 +106,16 @@ fn suspects(plan: Plan, problem: Problem) -> List<Job> {
 
 // A tanker comes when it comes, so no fix moves one.
 fn moves(job: Job) -> List<Fix> {
+  claim every fix in result { fix.job.id == job.id and keeps_arrival(job, fix.job) }
+
   if job.kind() == :delivery { return [] }
   starts = shifts.map(shift => job.start + shift).filter(start => 0 <= start < day_minutes)
   starts.map(start => Fix { change: :moved, job: Job { ..job, start } })
 }
 
 fn reroutes(plan: Plan, job: Job) -> List<Fix> {
+  claim every fix in result { fix.job.id == job.id and keeps_arrival(job, fix.job) }
+
   on_tanks = plan.plant.tanks.map(tank => job.with_tank(tank))
   on_machines = plan.plant.machines.map(machine => Job { ..job, machine: machine.id })
 
@@ -90,6 +125,8 @@ fn reroutes(plan: Plan, job: Job) -> List<Fix> {
 }
 
 fn draining(plan: Plan, problem: Problem) -> List<Fix> {
+  claim every fix in result { keeps_tankers(plan, fix) }
+
   :hitch(:wash_refused, id, _, liters) = problem.trouble else return []
   job = plan.job(id) else return []
   :wash(minutes, tank, _) = job.work else return []
@@ -100,6 +137,8 @@ fn draining(plan: Plan, problem: Problem) -> List<Fix> {
 
 // Tries a wash at each time that the tank stands empty.
 fn washes(day: Day, problem: Problem) -> List<Fix> {
+  claim every fix in result { keeps_tankers(day.plan, fix) }
+
   :too_old(tank) = problem.trouble else return []
   line = day.plan.plant.machines.first_where(machine => machine.kind == :wash) else return []
   position = day.closing.position(tank)
@@ -122,8 +161,11 @@ fn washes(day: Day, problem: Problem) -> List<Fix> {
 }
 
 fn shortening(plan: Plan, problem: Problem) -> List<Fix> {
+  claim every fix in result { keeps_tankers(plan, fix) }
+
   :hitch(:dry | :held_back, id, _, liters) = problem.trouble else return []
   job = plan.job(id) else return []
+  if job.kind() == :delivery { return [] }
   possible = Volume.of(job.liters() - liters) else return []
   [Fix { change: :shortened, job: job.with_size(possible) }]
 }

@@ -265,6 +265,11 @@ pub fn Floor.start_wash(edit self, tank: Size, minutes: Int) -> Bool {
 
 pub fn Floor.pass_minute(edit self) {
   claim identical(@received, old @received) and identical(@exits, old @exits)
+  claim every i, vessel in old @vessels {
+    if vessel.is_washing() {
+      @vessels[i].wash_minutes_left == vessel.wash_minutes_left - 1
+    }
+  }
 
   for edit vessel in @vessels { vessel.pass_minute() }
 }

@@ -59,19 +59,28 @@ pub fn Plan.new(plant: Plant, jobs: [Job]) -> Plan {
   Plan { plant, jobs }
 }
 
-// No plan sends a tanker to a pasteurized tank, or a filler to a silo.
+// No plan sends a tanker to a pasteurized tank, or a filler to a silo. Nor does it pasteurize milk
+// twice, which would start its age again.
 pub proof fn grades_stay_apart(plan: Plan) {
   claim every job in plan.jobs {
     match job.work {
       :delivery(_, silo, _) => plan.plant.tank(silo)?.grade == :raw
+      :pasteurizing(_, silo, tank) =>
+        plan.plant.tank(silo)?.grade == :raw and plan.plant.tank(tank)?.grade == :pasteurized
       :bottling(_, tank) => plan.plant.tank(tank)?.grade == :pasteurized
-      else => true
+      :wash(_, _, _) => true
     }
   }
 }
 
 // Adds the job, or replaces the one that has its id.
 pub fn Plan.with_job(self, job: Job) -> Plan {
+  claim if succeeds {
+    result.plant == @plant
+      and result.jobs.has(job)
+      and every other in @jobs { other.id == job.id or result.jobs.has(other) }
+  }
+
   var jobs = @jobs
   match jobs.find_where(other => other.id == job.id) {
     some(at) => jobs[at] = job
