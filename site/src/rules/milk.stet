@@ -100,7 +100,6 @@ fn add_all(edit portions: List<Portion>, added: [Portion]) {
   proved require every portion in added { portion.liters >= 0 }
 
   for done, next in added {
-    invariant every portion in portions { portion.liters >= 0 }
     invariant total(portions) == total(old portions) + total(added[..done])
     invariant every source: Source {
       share(portions, source) == share(old portions, source) + share(added[..done], source)

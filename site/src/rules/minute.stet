@@ -223,10 +223,8 @@ fn run_machines(edit floor: Floor, edit turns: List<Turn>, order: [Kind], minute
 
   for kind in order {
     invariant only_moves_milk(floor, old floor) and are_same_jobs(turns, old turns)
-    invariant traces_runs(old turns, floor, old floor)
 
     for edit turn in turns {
-      invariant only_moves_milk(floor, old floor) and are_same_jobs(turns, old turns)
       invariant traces_runs(old turns, floor, old floor)
 
       spec before = floor
