@@ -78,11 +78,16 @@ pub fn Day.new(plan: Plan) -> Day {
   // No milk is ever passed off as fresher than the plan says it is.
   claim every tanks in result.tanks_at { ages_are_true(plan, tanks) }
 
-  // A run takes its tank's list in every minute that it bottles, and still has it at midnight.
+  // In every minute that it bottles, a run takes its tank's list, both as the minute begins and as
+  // it ends. It still has that at midnight.
   claim result.exits_at.size == day_minutes + 1
   claim result.exits_at[0].is_empty() and result.exits_at[day_minutes] == result.closing.exits
   claim every now in 0..day_minutes {
     runs_are_traced(plan, result.tanks_at[now], result.exits_at[now], result.exits_at[now + 1])
+  }
+
+  claim every now in 0..day_minutes {
+    runs_are_traced(plan, result.tanks_at[now + 1], result.exits_at[now], result.exits_at[now + 1])
   }
 
   claim every exits in result.exits_at { keeps_exits(result.closing.exits, exits) }
