@@ -121,6 +121,10 @@ pub fn Day.new(plan: Plan) -> Day {
       runs_are_traced(plan, tanks_at[then], exits_at[then], exits_at[then + 1])
     }
 
+    invariant every then in 0..now {
+      runs_are_traced(plan, tanks_at[then + 1], exits_at[then], exits_at[then + 1])
+    }
+
     invariant every exits in exits_at { keeps_exits(floor.exits, exits) }
 
     shortfalls += play(edit floor, bookings, now)

@@ -251,6 +251,28 @@ pub fn Floor.send_out(edit self, tank: Size, outlet: Outlet, wanted: Size, minut
   liters
 }
 
+// Gives a tank a trace of all that's in the silo that is feeding it.
+pub fn Floor.pasteurize_traces(edit self, silo: Size, tank: Size, minute: Int) {
+  claim identical(@received, old @received) and identical(@exits, old @exits)
+  claim @vessels[tank].milk.lists_all_of(old @vessels[silo].milk)
+  claim every i, vessel in old @vessels { i == tank or identical(@vessels[i], vessel) }
+
+  var traces = @vessels[silo].milk.traces()
+  traces.pasteurize(minute)
+  @vessels[tank].add_traces(traces)
+}
+
+// Gives a run a trace of all that's in the tank that it is bottling.
+pub fn Floor.bottle_traces(edit self, tank: Size, job: Int) {
+  require not @vessels[tank].is_washing()
+  claim identical(@received, old @received) and identical(@vessels, old @vessels)
+  claim records(@exits, Outlet { job, fate: :bottled }, @vessels[tank].milk)
+
+  outlet = Outlet { job, fate: :bottled }
+  at = @exits.find_where(exit => exit.outlet == outlet) else panic("this run has bottled nothing")
+  @exits[at].milk.mix(@vessels[tank].milk.traces())
+}
+
 // Returns false if there's milk in the tank.
 pub fn Floor.start_wash(edit self, tank: Size, minutes: Int) -> Bool {
   claim identical(@received, old @received) and identical(@exits, old @exits)
@@ -265,6 +287,10 @@ pub fn Floor.start_wash(edit self, tank: Size, minutes: Int) -> Bool {
 
 pub fn Floor.pass_minute(edit self) {
   claim identical(@received, old @received) and identical(@exits, old @exits)
+  claim every i, vessel in old @vessels {
+    if not vessel.is_washing() { identical(@vessels[i], vessel) }
+  }
+
   claim every i, vessel in old @vessels {
     if vessel.is_washing() {
       @vessels[i].wash_minutes_left == vessel.wash_minutes_left - 1

@@ -79,6 +79,15 @@ pub fn Milk.oldest(self) -> Origin? {
   @portions.min_by(portion => portion.origin.milked_at)?.origin
 }
 
+// Returns no liters, but all of this milk's deliveries and ages.
+pub fn Milk.traces(self) -> Milk {
+  claim result.liters == 0 and result.has_raw == @has_raw and result.carries(self)
+  claim every source: Source { result.share(source) == 0 }
+  claim every origin: Origin { result.has(origin) == @has(origin) }
+
+  Milk { ..self, portions: @portions.map(portion => Portion { ..portion, liters: 0 }), liters: 0 }
+}
+
 pub fn Milk.mix(edit self, other: Milk) {
   claim @liters == old @liters + other.liters
   claim @has_raw == (old @has_raw or other.has_raw)

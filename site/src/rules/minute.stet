@@ -89,7 +89,16 @@ pub fn play(edit floor: Floor, bookings: [Booking], minute: Minute) -> List<Shor
     }
   }
 
+  claim every id: Int {
+    if has_bottled(id, floor.exits, old floor.exits) {
+      any booking in bookings {
+        booking.job.id == id and lists_its_tank(booking.job, floor.vessels, floor.exits)
+      }
+    }
+  }
+
   var turns = turns_in(bookings, minute)
+  spec first_turns = turns
   var shortfalls = start_washes(edit floor, turns, minute)
   spec washed = floor
   run_machines(edit floor, edit turns, [:bottling, :pasteurizing], minute)
@@ -97,19 +106,37 @@ pub fn play(edit floor: Floor, bookings: [Booking], minute: Minute) -> List<Shor
   spec unloaded = floor
   run_machines(edit floor, edit turns, [:pasteurizing, :bottling], minute)
   proof lists_join(washed, unloaded, floor)
+  spec moved = floor
+  prove marks_runs(turns, moved, washed)
+  prove traces_runs(first_turns, moved, washed)
+  pass_on_traces(edit floor, turns, minute)
+  proof lists_join(washed, moved, floor)
+  prove traces_runs(first_turns, floor, washed)
   prove every job: Job {
     if lists_its_tank(job, washed.vessels, floor.exits) {
       lists_its_tank(job, old floor.vessels, floor.exits)
     }
   }
 
+  prove traces_runs(first_turns, floor, old floor)
+  prove marks_runs(turns, floor, old floor)
   shortfalls += turns.filter_map(turn => turn.shortfall(floor, minute))
+  spec traced = floor
   floor.pass_minute()
+  prove every job: Job {
+    if lists_its_tank(job, traced.vessels, floor.exits) {
+      lists_its_tank(job, floor.vessels, floor.exits)
+    }
+  }
+
   shortfalls
 }
 
-// A job that's running, and the liters that it has yet to move this minute.
-type Turn { booking: read Booking, owed: Size }
+// A job that's running, and the liters that it has yet to move this minute. It has flowed if it has
+// pasteurized or bottled any of them.
+type Turn { booking: read Booking, owed: Size, has_flowed: Bool = false }
+
+spec fn Turn.has_bottled(self) -> Bool { @has_flowed and @booking.job.work is :bottling(_, _) }
 
 fn turns_in(bookings: [Booking], minute: Minute) -> List<Turn> {
   claim every turn in result {
@@ -212,7 +239,17 @@ proof fn lists_join(first: Floor, middle: Floor, last: Floor) {
 }
 
 spec fn are_same_jobs(after: [Turn], before: [Turn]) -> Bool {
-  after.size == before.size and every i, turn in before { after[i].booking == turn.booking }
+  after.size == before.size and every i, turn in before {
+    after[i].booking == turn.booking and if turn.has_flowed { after[i].has_flowed }
+  }
+}
+
+spec fn marks_runs(turns: [Turn], after: Floor, before: Floor) -> Bool {
+  every id: Int {
+    if has_bottled(id, after.exits, before.exits) {
+      any turn in turns { turn.booking.job.id == id and turn.has_bottled() }
+    }
+  }
 }
 
 fn run_machines(edit floor: Floor, edit turns: List<Turn>, order: [Kind], minute: Minute) {
@@ -220,6 +257,7 @@ fn run_machines(edit floor: Floor, edit turns: List<Turn>, order: [Kind], minute
   claim identical(floor.received, old floor.received)
   claim only_moves_milk(floor, old floor) and are_same_jobs(turns, old turns)
   claim traces_runs(old turns, floor, old floor)
+  claim marks_runs(turns, floor, old floor)
 
   for kind in order {
     invariant only_moves_milk(floor, old floor) and are_same_jobs(turns, old turns)
@@ -238,7 +276,11 @@ fn Turn.run(edit self, edit floor: Floor, minute: Minute) {
   proved require @booking.job.kind() is :pasteurizing | :bottling
   claim identical(floor.received, old floor.received)
   claim only_moves_milk(floor, old floor)
-  claim @booking == old @booking
+  claim @booking == old @booking and if old @has_flowed { @has_flowed }
+  claim every job: Int {
+    if has_bottled(job, floor.exits, old floor.exits) { @has_bottled() }
+  }
+
   claim every job: Int {
     if has_bottled(job, floor.exits, old floor.exits) {
       job == @booking.job.id and lists_its_tank(@booking.job, old floor.vessels, floor.exits)
@@ -261,10 +303,45 @@ fn Turn.run(edit self, edit floor: Floor, minute: Minute) {
   drain = Outlet { job: id, fate: :lost(:flush) }
   unflushed = @booking.machine.flush - floor.liters_through(drain)
   @owed -= floor.send_out(source, drain, min(@owed, unflushed), minute)
-  @owed -= if @booking.job.work is :pasteurizing(_, _, tank) {
+  liters = if @booking.job.work is :pasteurizing(_, _, tank) {
     floor.pasteurize(source, floor.position(tank), @owed, minute)
   } else {
     floor.send_out(source, Outlet { job: id, fate: :bottled }, @owed, minute)
+  }
+
+  @owed -= liters
+  if liters > 0 { @has_flowed = true }
+}
+
+// A machine may have had its turn before some of this minute's milk came in, and would really have
+// drawn a little of that too.
+fn pass_on_traces(edit floor: Floor, turns: [Turn], minute: Minute) {
+  claim identical(floor.received, old floor.received)
+  claim only_moves_milk(floor, old floor) and bottles_nothing(floor.exits, old floor.exits)
+  claim every turn in turns {
+    if turn.has_bottled() { lists_its_tank(turn.booking.job, floor.vessels, floor.exits) }
+  }
+
+  for turn in turns {
+    if turn.has_flowed and turn.booking.job.work is :pasteurizing(_, silo, tank) {
+      floor.pasteurize_traces(floor.position(silo), floor.position(tank), minute)
+    }
+  }
+
+  for done, turn in turns {
+    invariant every earlier in turns[..done] {
+      if earlier.has_bottled() {
+        lists_its_tank(earlier.booking.job, floor.vessels, floor.exits)
+      }
+    }
+
+    spec before = floor
+    if turn.has_flowed and turn.booking.job.work is :bottling(_, tank) {
+      floor.bottle_traces(floor.position(tank), turn.booking.job.id)
+      prove lists_its_tank(turn.booking.job, floor.vessels, floor.exits)
+    }
+
+    proof lists_join(before, before, floor)
   }
 }
 

@@ -33,6 +33,11 @@ fn Blend.add(edit self, other: Blend) {
   @liters += other.liters
   @rounding += other.rounding
   for source, share in other.shares { @shares.get_or_insert(source, 0.0) += share }
+  @touch(other)
+}
+
+fn Blend.touch(edit self, other: Blend) {
+  for source, _ in other.shares { _ = @shares.get_or_insert(source, 0.0) }
   @milked_at = least(@milked_at, other.milked_at)
   @pasteurized_at = least(@pasteurized_at, other.pasteurized_at)
   @raw_age = greatest(@raw_age, other.raw_age)
@@ -51,6 +56,10 @@ fn Blend.remove(edit self, liters: Int) -> Blend {
   @liters -= liters
   @rounding = @rounding * (1.0 - fraction) + rounded
   part
+}
+
+fn Blend.pasteurized(self, now: Int) -> Blend {
+  Blend { ..self, pasteurized_at: now, raw_age: @milked_at.map(minute => now - minute) }
 }
 
 fn milk_from(source: Source, liters: Int) -> Blend {
@@ -105,6 +114,7 @@ data Task {
   asked: Int = 0,
   owed: Int = 0,
   flushed: Int = 0,
+  last_pumped: Int? = none,
   minutes: List<Int> = [],
 }
 
@@ -151,6 +161,12 @@ pub fn Model.play(edit self, now: Int) {
     }
   }
 
+  for kind in [Kind.pasteurizing, :bottling] {
+    for task in tasks {
+      if task.machine.kind == kind and task.last_pumped == now { @touch_downstream(task.job, now) }
+    }
+  }
+
   for task in tasks { @note_short_run(task, now) }
   @tasks = tasks
   @note_old_tanks(now)
@@ -185,9 +201,8 @@ fn Model.work(edit self, edit task: Task, now: Int) {
     }
     :pasteurizing(_, silo, tank) => {
       into = @at(tank)
-      var batch = @pump(edit task, @at(silo), @tanks[into].room(now), now)
-      (batch.pasteurized_at, batch.raw_age) = (now, batch.milked_at.map(minute => now - minute))
-      @tanks[into].pour(batch)
+      batch = @pump(edit task, @at(silo), @tanks[into].room(now), now)
+      @tanks[into].pour(batch.pasteurized(now))
     }
     :bottling(liters, tank) => @leave(id, :bottled, @pump(edit task, @at(tank), liters, now), now)
     :wash(minutes, tank, drains) => {
@@ -211,7 +226,25 @@ fn Model.pump(edit self, edit task: Task, from: Size, room: Int, now: Int) -> Bl
   task.flushed += flush
   good = min(min(task.owed - flush, room), @tanks[from].milk.liters)
   task.owed -= flush + good
+  if good > 0 { task.last_pumped = now }
   @tanks[from].milk.remove(good)
+}
+
+// Whatever is in a tank during a minute touches all that's pumped from it then.
+fn Model.touch_downstream(edit self, job: Job, now: Int) {
+  match job.work {
+    :pasteurizing(_, silo, tank) => {
+      batch = @tanks[@at(silo)].milk.pasteurized(now)
+      @tanks[@at(tank)].milk.touch(batch)
+    }
+    :bottling(_, tank) => {
+      from = @at(tank)
+      edit run =
+        @exits.get(Outlet { job: job.id, fate: :bottled }) else panic("nothing was bottled")
+      run.milk.touch(@tanks[from].milk)
+    }
+    else => panic("only a run pumps")
+  }
 }
 
 fn Model.leave(edit self, job: Int, fate: Fate, milk: Blend, now: Int) {

@@ -117,6 +117,23 @@ pub fn Vessel.fill(edit self, added: Milk) {
   @liters_taken_in += added.liters
 }
 
+pub fn Vessel.add_traces(edit self, traces: Milk) {
+  require not @is_washing()
+  proved require traces.liters == 0 and not traces.has_raw
+  claim @milk.liters == old @milk.liters and @milk.carries(traces)
+  claim every source: Source {
+    @milk.share(source) == old @milk.share(source) + traces.share(source)
+  }
+
+  claim every origin: Origin {
+    @milk.has(origin) == (old @milk.has(origin) or traces.has(origin))
+  }
+
+  claim @wash_minutes_left == old @wash_minutes_left
+
+  @milk.mix(traces)
+}
+
 pub fn Vessel.draw(edit self, liters: Int, minute: Int) -> Milk {
   proved require 0 <= liters <= @milk.liters
   claim result.liters == liters and @milk.liters == old @milk.liters - liters
