@@ -51,3 +51,13 @@ test "a problem that no single change ends is left alone" {
   tab.click("Fix: North overflows")
   expect tab.has_text(css(".toast"), "No simple change") and tab.is_disabled("Undo")
 }
+
+test "a tanker that's moved in front of a wash isn't poured away unnoticed" {
+  set_time_limit(120s)
+  tab = open_tab("/")
+  tab.click("Fix: Silo 2 can't be washed")
+  for _ in 0..3 { tab.press_in(css("#job-6"), "shift+left") }
+  expect tab.texts(css(".problem > *"))[6..]
+    == ["15:00", "Silo 2 is poured away", "Its wash sends 22,400 L down the drain."]
+  expect tab.texts(css("#tank-2 .flag")) == ["Drained 15:00"]
+}
