@@ -3,6 +3,7 @@ import ./fixtures {
 }
 import ./job { Job }
 import ./plant { Plant }
+import ./random_plans { random_plan }
 
 // North's opening stock reaches this plant's limit at 04:00.
 const strict = Plant { ..small_plant, raw_limit: 24, pasteurized_limit: 6 }
@@ -50,4 +51,26 @@ test "jobs clash only while they share a machine" {
 test "an overflow is one problem, with all of its liters" {
   expect found(clearing + [delivery(600, 23_000, silo: south)])
     == [(700, :hitch(:overflow, 3, south, 3000))]
+}
+
+test "every loss is a problem, but for a flush or 2% of a tank" (seed: u32) {
+  set_time_limit(120s)
+  day = Day(random_plan(seed))
+  problems = problems_in(day)
+  for exit in day.closing.exits {
+    if exit.outlet.fate == :bottled { continue }
+    job = day.plan.job(exit.outlet.job) else panic("no job lost this")
+    usual: Int = match job.work {
+      :delivery(_, _, _) => 0
+      :pasteurizing(_, _, _) | :bottling(_, _) => day.plan.booking(job).machine.flush
+      :wash(_, tank, _) => (day.plan.plant.tank(tank)?.capacity else panic("no such tank")) / 50
+    }
+
+    listed = problems.sum(problem => match problem.trouble {
+      :hitch(_, id, _, liters) if id == job.id => liters
+      else => 0
+    })
+
+    if exit.milk.liters > usual { expect listed >= exit.milk.liters }
+  }
 }
