@@ -29,6 +29,7 @@ fn of_hitch(hitch: Hitch, job: Str, tank: Str, liters: Str) -> (Text, Text) {
     :held_back =>
       ("{job} is held back", "{tank} is full or being washed, which leaves the run {liters} short.")
     :wash_refused => ("{tank} can't be washed", "It still holds {liters}.")
+    :poured_away => ("{tank} is poured away", "Its wash sends {liters} down the drain.")
   }
 }
 
@@ -70,6 +71,7 @@ pub table flag_word(hitch: Hitch) -> Str {
   :dry          => "Dry"
   :held_back    => "No room"
   :wash_refused => "Not empty"
+  :poured_away  => "Drained"
 }
 
 // `day` is the day with the fix made.

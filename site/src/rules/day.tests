@@ -48,7 +48,8 @@ test "a wash is refused unless the tank is empty or it drains it first" {
   refused = Day(plan_of([wash(10, north)]))
   expect hitch_in(refused, :wash_refused) == (10, 6000) and refused.balance().lost == 0
   drained = Day(plan_of([wash(10, north, drains: true)]))
-  expect drained.shortfalls.is_empty() and drained.balance().lost == 6000
+  expect drained.shortfalls.size == 1 and hitch_in(drained, :poured_away) == (10, 6000)
+  expect drained.balance().lost == 6000
 }
 
 test "nothing enters a tank until its wash is over" {

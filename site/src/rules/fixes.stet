@@ -3,6 +3,7 @@ import ./day { Day }
 import ./job { Job, Volume, day_minutes }
 import ./new_jobs { free_start, unused_id, wash_minutes }
 import ./plan { Plan }
+import ./plant { is_dregs }
 import ./problems { Problem, problems_in }
 import ./spans { spans_of }
 
@@ -15,9 +16,6 @@ const shifts = [15, -15, 30, -30, 45, -45, 60, -60, 90, -90, 120, -120, 180, -18
 
 // Each try plays a whole day, so only the jobs nearest to the problem are tried.
 const most_suspects = 6
-
-// A fix never throws away more than this share of a tank.
-const most_drained_percent = 2
 
 // If `was` is a delivery, `now` brings the same milk at the same time.
 spec fn keeps_arrival(was: Job, now: Job) -> Bool {
@@ -131,7 +129,7 @@ fn draining(plan: Plan, problem: Problem) -> List<Fix> {
   job = plan.job(id) else return []
   :wash(minutes, tank, _) = job.work else return []
   capacity = plan.plant.tank(tank)?.capacity else return []
-  if 100 * liters > most_drained_percent * capacity { return [] }
+  if not is_dregs(liters, capacity) { return [] }
   [Fix { change: :drained, job: Job { ..job, work: :wash(minutes, tank, true) } }]
 }
 

@@ -5,12 +5,12 @@ import ./floor {
 }
 import ./job { Booking, Job, Minute, day_minutes }
 import ./milk { Origin, Source }
-import ./plant { Kind }
+import ./plant { Kind, is_dregs }
 import ./vessel { Vessel }
 
-pub type Hitch = overflow | shut_out | dry | held_back | wash_refused
+pub type Hitch = overflow | shut_out | dry | held_back | wash_refused | poured_away
 
-// A minute in which a job couldn't do all that was planned, because of the tank with this id. For
+// A minute in which a job didn't go as planned, because of the tank with this id. For
 // a wash, `liters` is what was in the way.
 pub data Shortfall { job: Int, hitch: Hitch, tank: Int, minute: Int, liters: Int }
 
@@ -163,7 +163,7 @@ fn start_washes(edit floor: Floor, turns: [Turn], minute: Minute) -> List<Shortf
 
   claim bottles_nothing(floor.exits, old floor.exits)
 
-  var refused = List<Shortfall>()
+  var shortfalls = List<Shortfall>()
   for turn in turns {
     job = turn.booking.job
     :wash(minutes, tank, drains) = job.work else continue
@@ -172,14 +172,17 @@ fn start_washes(edit floor: Floor, turns: [Turn], minute: Minute) -> List<Shortf
     liters = floor.vessels[at].milk.liters
     if drains {
       _ = floor.send_out(at, Outlet { job: job.id, fate: :lost(:drained) }, liters, minute)
+      if not is_dregs(liters, floor.vessels[at].capacity) {
+        shortfalls.push(Shortfall { job: job.id, hitch: :poured_away, tank, minute, liters })
+      }
     }
 
     if not floor.start_wash(at, minutes) {
-      refused.push(Shortfall { job: job.id, hitch: :wash_refused, tank, minute, liters })
+      shortfalls.push(Shortfall { job: job.id, hitch: :wash_refused, tank, minute, liters })
     }
   }
 
-  refused
+  shortfalls
 }
 
 fn unload_tankers(edit floor: Floor, bookings: [Booking], minute: Minute) -> List<Shortfall> {

@@ -212,6 +212,10 @@ fn Model.work(edit self, edit task: Task, now: Int) {
         return
       }
 
+      if @tanks[at].milk.liters > @tanks[at].tank.capacity / 50 {
+        @note(:poured_away, id, tank, @tanks[at].milk.liters, now)
+      }
+
       @tanks[at].is_wet = false
       @leave(id, :lost(:drained), replace(edit @tanks[at].milk, Blend {}), now)
       @tanks[at].shut_until = max(@tanks[at].shut_until, now + minutes)

@@ -2,6 +2,7 @@
 import json { Json }
 
 pub const max_liters = 1_000_000
+const dregs_percent = 2
 
 pub type Name = Text where not it.is_blank() and it.size <= 120, "Give it a short name."
 pub type Liters = Int where 0 <= it <= max_liters, "Enter from 0 to 1,000,000 liters."
@@ -44,6 +45,9 @@ pub data Plant {
 pub Plant is Json
 
 pub fn Tank.opening_liters(self) -> Liters { @stock?.liters else 0 }
+
+// Whether this is little enough of a tank to drain before a wash as a matter of course.
+pub fn is_dregs(liters: Int, capacity: Int) -> Bool { 100 * liters <= dregs_percent * capacity }
 
 pub fn Plant.tank(self, id: Int) -> read Tank? { @tanks.first_where(tank => tank.id == id) }
 

@@ -38,7 +38,11 @@ test "a run is flagged if its milk was too old, raw or pasteurized" {
   late = found([pasteurizing(200, 6000), bottling(200, 6000)])
   expect late == [(200, :bottled_too_old(2)), (240, :too_old(north))]
   held = found([pasteurizing(30, 1000), bottling(400, 1000), wash(60, north, drains: true)])
-  expect held == [(390, :too_old(buffer)), (400, :bottled_too_old(2))]
+  expect held == [
+    (60, :hitch(:poured_away, 3, north, 5000)),
+    (390, :too_old(buffer)),
+    (400, :bottled_too_old(2)),
+  ]
 }
 
 test "jobs clash only while they share a machine" {

@@ -92,7 +92,7 @@ test "the random days have every kind of problem, and some busy ones have none" 
     }
   }
 
-  expect seen.size == 9 and seen.all((_, count) => count >= 10)
+  expect seen.size == 10 and seen.all((_, count) => count >= 10)
 }
 
 // Returns how far the worst share in any run or loss is from its exact proportion, in liters.
