@@ -60,3 +60,13 @@ test "a fix drains 2% of a tank, and not a liter more" {
   plant.tanks[0].stock = Stock { liters: 201, age: 1 }
   expect first_fix([wash(60, north)], plant: plant) is none
 }
+
+test "no fix pasteurizes milk that's too old into a tank of good milk" {
+  var plant = small_plant
+  plant.tanks[0].stock = Stock { liters: 6000, age: 50 }
+  plant.tanks[2].stock = Stock { liters: 1000, age: 0 }
+  day = Day(plan_of([pasteurizing(600, 1000, silo: south)], plant: plant))
+  problems = problems_in(day)
+  expect problems.map(problem => problem.trouble) == [:too_old(north), :hitch(:dry, 1, south, 1000)]
+  expect find_fix(day, problems[1]) is none
+}
