@@ -5,6 +5,7 @@ import ./floor { Outlet }
 import ./job { Job }
 import ./model { Model, played }
 import ./plan { Plan }
+import ./plant { Plant, Stock }
 import ./problems { Trouble, problems_in }
 import ./random_plans { quiet_plan, random_plan }
 
@@ -74,6 +75,14 @@ fn expect_little_drained(plan: Plan, fixed: Plan, before: Model, after: Model) {
   }
 }
 
+// The pasteurized milk that has anything in it that was past the raw limit, wherever it ends up.
+fn spoiled(model: Model) -> Int {
+  blends = model.tanks.map(held => held.milk) + model.exits.map((_, exit) => exit.milk)
+  blends.sum(blend => {
+    if blend.raw_age is some(age) and age / 60 >= model.plant.raw_limit { blend.liters } else { 0 }
+  })
+}
+
 // The page tells the scheduler of one change, so nothing else about the job may differ.
 fn expect_one_change(plan: Plan, fix: Fix) {
   now = fix.job
@@ -111,6 +120,7 @@ fn try_fix(plan: Plan, number: Int) -> Change? {
   (before, after) = (played(plan), played(fixed))
   expect_cured(problem.trouble, before, after)
   expect_little_drained(plan, fixed, before, after)
+  expect spoiled(after) <= spoiled(before)
   expect_one_change(plan, fix)
   expect fixed.jobs.filter(job => job != fix.job) == plan.jobs.filter(job => job.id != fix.job.id)
   fix.change
@@ -120,6 +130,16 @@ test "a fix keeps its promises on any day" (seed: u32, number: u8) {
   set_time_limit(120s)
   _ = try_fix(random_plan(seed), number)
   _ = try_fix(quiet_plan(seed), number)
+}
+
+// Spoiled milk shows up as a problem when it's bottled, so these days leave it in the tanks.
+test "a fix keeps its promises on a day with a stale silo and no bottling" (seed: u32, number: u8) {
+  set_time_limit(120s)
+  plan = random_plan(seed)
+  var plant = Plant { ..plan.plant, raw_limit: 72, pasteurized_limit: 72 }
+  at = plant.tanks.find_where(tank => tank.grade == :raw) else panic("every plant has a silo")
+  plant.tanks[at].stock = Stock { liters: plant.tanks[at].capacity, age: 70 }
+  _ = try_fix(Plan(plant, plan.jobs.filter(job => job.kind() != :bottling)), number)
 }
 
 test "the random days call for every kind of fix" {
