@@ -1,9 +1,10 @@
 // Looks for one small change that ends a problem, by playing out the day with each in turn.
 import ./day { Day }
 import ./job { Job, Volume, day_minutes }
+import ./milk { Milk }
 import ./new_jobs { free_start, unused_id, wash_minutes }
 import ./plan { Plan }
-import ./plant { is_dregs }
+import ./plant { Plant, is_dregs }
 import ./problems { Problem, problems_in }
 import ./spans { spans_of }
 
@@ -41,7 +42,8 @@ pub fn find_fix(day: Day, problem: Problem) -> Fix? {
   for fix in candidates(day, problem, known) {
     plan = day.plan.with_job(fix.job) catch _ { continue }
     after = Day(plan)
-    if is_cured(problem, known, day, after) and wastes_nothing(fix, day, after) { return fix }
+    is_harmless = wastes_nothing(fix, day, after) and spoiled_liters(after) <= spoiled_liters(day)
+    if is_harmless and is_cured(problem, known, day, after) { return fix }
   }
 
   none
@@ -65,6 +67,18 @@ fn wastes_nothing(fix: Fix, before: Day, after: Day) -> Bool {
       or is_intended
       or exit.milk.liters <= before.closing.liters_through(exit.outlet)
   })
+}
+
+// Counts the pasteurized milk that has anything in it that was past the raw limit. That's no
+// problem of its own until it's bottled, which may be tomorrow.
+fn spoiled_liters(day: Day) -> Int {
+  day.closing.vessels.sum(vessel => spoiled_in(vessel.milk, day.plan.plant))
+    + day.closing.exits.sum(exit => spoiled_in(exit.milk, day.plan.plant))
+}
+
+fn spoiled_in(milk: Milk, plant: Plant) -> Int {
+  is_spoiled = not milk.has_raw and plant.is_too_old(:raw, milk.age_when_pasteurized)
+  if is_spoiled { milk.liters } else { 0 }
 }
 
 // The gentlest changes come first.
