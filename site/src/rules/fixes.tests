@@ -70,3 +70,8 @@ test "no fix pasteurizes milk that's too old into a tank of good milk" {
   expect problems.map(problem => problem.trouble) == [:too_old(north), :hitch(:dry, 1, south, 1000)]
   expect find_fix(day, problems[1]) is none
 }
+
+test "no fix cuts a run down to its flush" {
+  expect first_fix([pasteurizing(0, 100), bottling(600, 3000)]) is none
+  expect first_fix([pasteurizing(0, 101), bottling(600, 3000)])?.job.liters() == 101
+}
