@@ -108,7 +108,7 @@ pub fn ModelTank.age(self, now: Int) -> Int? {
 pub data ModelExit { first_minute: Int, milk: Blend = Blend {}, longest_hold: Int = 0 }
 
 // `owed` is what's left of this minute's liters.
-data Task {
+pub data Task {
   job: Job,
   machine: Machine,
   asked: Int = 0,

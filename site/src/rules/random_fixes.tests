@@ -83,6 +83,13 @@ fn spoiled(model: Model) -> Int {
   })
 }
 
+// A run that Fix has changed pasteurizes or bottles something, or is still listed as falling short.
+fn expect_run_has_a_use(job: Job, after: Model) {
+  if job.kind() is :delivery | :wash { return }
+  expect after.tasks.any(task => task.job.id == job.id and task.last_pumped is not none)
+    or after.hitches.keys().any(((_, id, _)) => id == job.id)
+}
+
 // The page tells the scheduler of one change, so nothing else about the job may differ.
 fn expect_one_change(plan: Plan, fix: Fix) {
   now = fix.job
@@ -121,6 +128,7 @@ fn try_fix(plan: Plan, number: Int) -> Change? {
   expect_cured(problem.trouble, before, after)
   expect_little_drained(plan, fixed, before, after)
   expect spoiled(after) <= spoiled(before)
+  expect_run_has_a_use(fix.job, after)
   expect_one_change(plan, fix)
   expect fixed.jobs.filter(job => job != fix.job) == plan.jobs.filter(job => job.id != fix.job.id)
   fix.change
