@@ -41,6 +41,7 @@ pub fn find_fix(day: Day, problem: Problem) -> Fix? {
   known = problems_in(day)
   for fix in candidates(day, problem, known) {
     plan = day.plan.with_job(fix.job) catch _ { continue }
+    if plan.booking(fix.job).is_all_flush() { continue }
     after = Day(plan)
     is_harmless = wastes_nothing(fix, day, after) and spoiled_liters(after) <= spoiled_liters(day)
     if is_harmless and is_cured(problem, known, day, after) { return fix }

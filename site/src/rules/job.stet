@@ -103,6 +103,10 @@ pub fn Booking.span(self) -> Span { Span { from: @job.start, to: @end() } }
 
 pub fn Booking.is_running(self, minute: Int) -> Bool { @job.start <= minute < @end() }
 
+pub fn Booking.is_all_flush(self) -> Bool {
+  @job.kind() is :pasteurizing | :bottling and @job.liters() <= @machine.flush
+}
+
 // Returns the liters that it should have moved before this minute begins.
 pub fn Booking.due_by(self, minute: Minute) -> Int {
   claim if minute <= @job.start { result == 0 }
