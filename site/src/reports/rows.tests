@@ -84,3 +84,11 @@ test "a run has no raw age only if all of it was pasteurized yesterday" {
   ]
   expect run_rows(Day(plan_of(fresh, plant: plant)))[0].raw_age == 0
 }
+
+test "two tankers from one farm can be told apart" {
+  jobs = [delivery(0, 1000), delivery(30, 3000), pasteurizing(60, 1000), bottling(100, 1000)]
+  day = Day(plan_of(jobs))
+  names: List<Text> = ["North stock", "Hill Farm (Bay at 00:00)", "Hill Farm (Bay at 00:30)"]
+  expect source_rows(day).map(row => row.name) == names
+  expect trace_csv(day).lines()[1..].map(line => "{line.split(',').list()[2]}") == names
+}
