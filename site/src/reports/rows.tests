@@ -1,6 +1,7 @@
 // The reports' rows on random days, checked against the plain model.
 import ../rules/fixtures { bottling, delivery, pasteurizing, plan_of, small_plant, south }
 import ../rules/floor { Outlet }
+import ../rules/job { Job }
 import ../rules/model { Blend, Model, played }
 import ../rules/plan { Plan }
 import ../rules/plant { Stock }
@@ -91,4 +92,32 @@ test "two tankers from one farm can be told apart" {
   names: List<Text> = ["North stock", "Hill Farm (Bay at 00:00)", "Hill Farm (Bay at 00:30)"]
   expect source_rows(day).map(row => row.name) == names
   expect trace_csv(day).lines()[1..].map(line => "{line.split(',').list()[2]}") == names
+}
+
+// Leaves out a job that starts with another on its machine, which is listed as a clash.
+fn with_one_name(plan: Plan) -> Plan {
+  by_slot = Map.of(plan.jobs, job => ((job.machine, job.start), Job { ..job, name: "Same" }))
+  Plan(plan.plant, by_slot.values())
+}
+
+test "each name in a report means one job, whatever the jobs are called" (seed: u32) {
+  set_time_limit(120s)
+  day = Day(with_one_name(random_plan(seed)))
+  sources = source_rows(day)
+  expect Set.of(sources.map(row => row.name)).size == sources.size
+
+  pairs = trace_csv(day).lines()[1..].map(line => {
+    cells = line.split(',').list()
+    ("{cells[0]}", "{cells[2]}")
+  })
+
+  expect Set.of(pairs).size == pairs.size
+  for row in sources {
+    runs = pairs.filter(pair => pair.1 == row.name).map(pair => pair.0)
+    source = source_at(day, row.id) else panic("a row has no source")
+    expect runs_with(day, source).map(run => run.name).sorted() == runs.sorted()
+  }
+
+  spills = loss_rows(day).filter(row => row.reason == "Silo overflowed")
+  expect spills.all(spill => sources.count(row => row.name == spill.job) == 1)
 }
