@@ -61,7 +61,8 @@ fn of_old_bottles(day: Day, job: Int) -> (Text, Text) {
 fn of_clash(day: Day, first: Int, second: Int) -> (Text, Text) {
   job = day.plan.job(second) else panic("a clash is between jobs of the plan")
   machine = day.plan.booking(job).machine.name
-  ("{machine} is double-booked", "{job.name} starts before {job_name(day.plan, first)} ends.")
+  (earlier, later) = (job_name(day.plan, first), job_name(day.plan, second))
+  ("{machine} is double-booked", "{later} starts before {earlier} ends.")
 }
 
 // The word on a problem's flag.

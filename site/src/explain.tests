@@ -11,8 +11,8 @@ fn told(jobs: [Job], plant: Plant = small_plant) -> List<Text> {
 }
 
 expect told([wash(0, south), delivery(55, 2000, silo: south), delivery(60, 10)]) == [
-  "South is shut for a wash. 1,000 L from Hill Farm is lost.",
-  "Bay is double-booked. Hill Farm starts before Hill Farm ends.",
+  "South is shut for a wash. 1,000 L from Hill Farm (Bay at 00:55) is lost.",
+  "Bay is double-booked. Hill Farm (Bay at 01:00) starts before Hill Farm (Bay at 00:55) ends.",
 ]
 
 expect told([pasteurizing(0, 6000), bottling(120, 5000)], plant: Plant {

@@ -51,10 +51,12 @@ test "each delivery's liters are all accounted for" {
 test "each loss is recorded with its cause" {
   tab = open_with(plan_of(jobs + [wash(700, north), delivery(710, 300)]))
   tab.click("Losses")
-  expect row(tab, 0, 5) == ["Silo overflowed", "00:20", "Hill Farm", "North", "500 L"]
+  expect row(tab, 0, 5)
+    == ["Silo overflowed", "00:20", "Hill Farm (Bay at 00:00)", "North", "500 L"]
   expect row(tab, 1, 5) == ["Start-up flush", "02:00", "Pints", "Buffer", "100 L"]
   expect row(tab, 3, 5) == ["Drained before a wash", "10:00", "Wash", "North", "5,000 L"]
-  expect row(tab, 4, 5) == ["Silo was being washed", "11:50", "Hill Farm", "North", "300 L"]
+  expect row(tab, 4, 5)
+    == ["Silo was being washed", "11:50", "Hill Farm (Bay at 11:50)", "North", "300 L"]
 }
 
 test "a search for a farm finds the runs that have its milk" {

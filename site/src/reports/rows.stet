@@ -98,7 +98,7 @@ pub fn loss_rows(day: Day) -> List<LossRow> {
     rows.push(LossRow {
       id,
       time: words.clock(exit.first_minute),
-      job: job.name,
+      job: words.job_name(day.plan, job.id),
       tank: words.tank_name(day.plan, job.tanks()[0]),
       reason: loss.label,
       liters: exit.milk.liters,
@@ -114,10 +114,11 @@ pub fn trace_csv(day: Day) -> Text {
   out.write_row(["Bottling run", "Starts", "Milk from", "Liters"])
   for booking in day.plan.bookings() {
     run = day.bottled_by(booking.job.id) else continue
+    name = words.job_name(day.plan, booking.job.id)
     for portion in run.milk.portions {
       source = words.source_name(day.plan, portion.origin.source)
       liters = if portion.liters == 0 { "trace" } else { "{portion.liters}" }
-      out.write_row([booking.job.name, words.clock(booking.job.start), source, liters])
+      out.write_row([name, words.clock(booking.job.start), source, liters])
     }
   }
 
