@@ -61,9 +61,8 @@ pub table Condition | label: Str {
 }
 
 pub fn condition_at(day: Day, position: Size, minute: Int) -> Condition {
-  before = day.tanks_at[minute][position]
+  if day.is_washing(position, minute) { return :washing }
   after = day.tanks_at[minute + 1][position]
-  if before.is_washing() or after.is_washing() { return :washing }
   age = after.age(minute) else return :clean
   if not day.has_milk(position, minute) { return :unwashed }
   if day.is_too_old(position, minute) { return :too_old }

@@ -185,6 +185,14 @@ pub fn Day.has_milk(self, position: Size, now: Int) -> Bool {
     or after.liters_taken_in > before.liters_taken_in
 }
 
+// A wash of one minute is over as that minute ends, so only the plan shows it.
+pub fn Day.is_washing(self, position: Size, now: Int) -> Bool {
+  if @tanks_at[now][position].is_washing() { return true }
+  after = @tanks_at[now + 1][position]
+  after.is_clean()
+    and @plan.jobs.any(job => job.start == now and job.work is :wash(_, tank, _) and tank == after.id)
+}
+
 // The film in an empty tank is only a problem once fresh milk touches it.
 pub fn Day.is_too_old(self, position: Size, now: Int) -> Bool {
   // Milk that stands in a tank, or has just come in, never reaches its limit unflagged.
