@@ -64,3 +64,15 @@ test "a job isn't added if no tank suits it" {
   for button in ["Plant", "Remove Buffer", "Save", "Add a job on Filler"] { tab.click(button) }
   expect tab.is_visible("The plant has no tank that this job could use.")
 }
+
+test "a draft doesn't replace another tab's plant without a warning" {
+  set_time_limit(120s)
+  (first, second) = (in_dialog(), in_dialog())
+  for button in ["Add a silo", "Save"] { second.click(button) }
+  first.type("Raw limit, hours from milking", "39")
+  first.click("Save")
+  expect second.count(css(".tank-track")) == 6
+  expect first.is_visible("Another tab has changed the plant. Save again to replace its changes.")
+  first.click("Save")
+  expect second.is_visible("Age limits: raw 39 h, pasteurized 18 h")
+}
