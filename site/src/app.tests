@@ -1,5 +1,6 @@
 // The figures here are worked out by hand from the example day.
-import test_tabs { css, open_tab }
+import test_tabs { BrowserTab, css, open_tab }
+import ./pages { summary }
 
 with test_tabs
 
@@ -17,6 +18,39 @@ test "a second tab follows the first, whose Undo can't erase its work" {
   first.press_in(css("#job-1"), "delete")
   second.press_in(css("#job-2"), "delete")
   expect first.count(css(".block")) == 20 and first.is_disabled("Undo")
+}
+
+type Edit = plant | field | drag
+
+fn begin(tab: BrowserTab, kind: Edit) {
+  match kind {
+    :plant => {
+      tab.click("Plant")
+      tab.type("Raw limit, hours from milking", "39")
+    }
+    :field => {
+      tab.click(css("#job-1"))
+      tab.type("Liters", "3000")
+    }
+    :drag => {
+      tab.point_at(css("#job-1"), 10.0, 10.0)
+      tab.pointer_down()
+      tab.point_at(css("#tracks"), 200.0, 19.0)
+    }
+  }
+}
+
+test "no edit that's under way erases what another tab saves meanwhile" {
+  set_time_limit(120s)
+  (first, second) = (open_tab("/"), open_tab("/"))
+  kind = each(Edit.plant, Edit.field, Edit.drag)
+  begin(first, kind)
+
+  second.press_in(css("#job-1"), "down")
+  for button in ["Plant", "Add a silo", "Save"] { second.click(button) }
+
+  if kind == :drag { first.pointer_up() } else { first.press("enter") }
+  expect summary(second, 1).contains("Silo 3") and second.count(css(".tank-track")) == 6
 }
 
 test "a saved plan that can't be read is reported" {
