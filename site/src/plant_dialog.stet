@@ -3,16 +3,23 @@ import icons { Icon }
 import widgets/dialog
 import ./planner
 import ./rules/new_jobs { unused_id, unused_name }
-import ./rules/plan { Plan, Refusal }
+import ./rules/plan { Plan }
 import ./rules/plant { Grade, Kind, Machine, Stock, Tank }
 
 pub view PlantDialog(on.close) {
   var draft = planner.saved.plant
-  var refusal: Refusal? = none
+  var last_seen = planner.saved.plant
+  var objection = ""
 
   fn save() {
+    if planner.saved.plant != @last_seen {
+      @last_seen = planner.saved.plant
+      @objection = "Another tab has changed the plant. Save again to replace its changes."
+      return
+    }
+
     planner.commit(Plan(@draft, planner.saved.jobs)) catch reason {
-      @refusal = reason
+      @objection = reason.message
       return
     }
 
@@ -34,7 +41,7 @@ pub view PlantDialog(on.close) {
       <Tanks tanks={edit @draft.tanks}/>
       <Machines machines={edit @draft.machines}/>
       <footer>
-        if @refusal is some(reason) { <p class="danger" role="alert">{reason.message}</p> }
+        if not @objection.is_empty() { <p class="danger" role="alert">{@objection}</p> }
         <button type="button" on.click={on.close()}>"Cancel"</button>
         <button class="primary">"Save"</button>
       </footer>
