@@ -1,4 +1,4 @@
-import test_tabs { BrowserTab, css, open_tab }
+import test_tabs { BrowserTab, css, open_blank_tab, open_tab }
 import ./pages { headlines, summary }
 
 with test_tabs
@@ -58,6 +58,30 @@ test "a half-finished entry goes to its own job when another is clicked" {
   tab.type("Liters", "3000")
   tab.click(css("#job-1"))
   expect summary(tab, 7).contains(" 3,000 L") and tab.value("Liters") == "24000"
+}
+
+fn typing_on_a_tablet() -> BrowserTab {
+  tab = open_blank_tab()
+  tab.add_touch_screen()
+  tab.resize(1280, 900)
+  tab.visit("/")
+  tab.tap(css("#job-7"))
+  tab.type("Liters", "3000")
+  tab
+}
+
+// Drags whatever is on Bay 1 at this hour to an hour later.
+fn slide(tab: BrowserTab, hour: F64) {
+  pixels = tab.bounding_box(css("#tracks")).width / 24.0
+  tab.finger_down(css("#tracks"), hour * pixels, 19.0)
+  tab.finger_move(css("#tracks"), (hour + 1.0) * pixels, 19.0)
+  tab.finger_up()
+}
+
+test "a half-finished entry is kept when a finger drags another job" {
+  tab = typing_on_a_tablet()
+  slide(tab, 2.5)
+  expect summary(tab, 7).contains(" 3,000 L") and summary(tab, 1).ends_with("03:00–04:20")
 }
 
 test "a new job takes the next free time and the silo with the most room" {
