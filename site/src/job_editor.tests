@@ -84,6 +84,28 @@ test "a half-finished entry is kept when a finger drags another job" {
   expect summary(tab, 7).contains(" 3,000 L") and summary(tab, 1).ends_with("03:00–04:20")
 }
 
+test "a half-finished entry is kept whatever a finger does next" {
+  set_time_limit(120s)
+  tab = typing_on_a_tablet()
+  if each(true, false) {
+    // These are another job's body and its end, and this job's own body.
+    slide(tab, each(2.5, 3.27, 19.2))
+  } else {
+    tab.tap(
+      css(
+        each(
+          "#job-1",
+          "li:first-child > .problem",
+          "[aria-label='Close job']",
+          "[aria-label='Add a job on Bay 2']",
+        )
+      )
+    )
+  }
+
+  expect summary(tab, 7).contains(" 3,000 L")
+}
+
 test "a new job takes the next free time and the silo with the most room" {
   tab = open_tab("/")
   for _ in 0..2 { tab.click("Add a job on Bay 1") }
