@@ -2,7 +2,7 @@
 import page
 import widgets/toasts
 import ../planner
-import ../rules/job { Booking, day_minutes }
+import ../rules/job { Job, day_minutes }
 import ../rules/plan { Plan, Refusal }
 import ./layout { rows_of }
 import ./moves
@@ -12,12 +12,13 @@ pub type Grip = body | end
 // Pixels from the top left corner of the tracks.
 pub data Point { x: F64, y: F64 }
 
-data Hold { plan: Plan, booking: Booking, grip: Grip, pointer: Int, from: Point }
+data Hold { job: Int, grip: Grip, pointer: Int, from: Point }
 
 // A press that moves less than this is a click.
 const click_pixels = 4.0
 
 var hold: Hold? = none
+var plan_before: Plan? = none
 
 // Where the pointer is, once a press has become a drag.
 pub var position: Point? = none
@@ -27,16 +28,10 @@ pub fn grab(id: Int, grip: Grip, pointer: PointerEvent) {
   if pointer.button != 0 or @hold is not none { return }
   tracks = page.rect("#tracks") else return
   from = Point { x: pointer.client_x - tracks.x, y: pointer.client_y - tracks.y }
+  @hold = Hold { job: id, grip, pointer: pointer.id, from }
 
-  // This press may just have ended an edit in a field, so the job is read afresh.
-  job = planner.saved.job(id) else return
-  @hold = Hold {
-    plan: planner.saved,
-    booking: planner.saved.booking(job),
-    grip,
-    pointer: pointer.id,
-    from,
-  }
+  // This saves a half-typed field, which a finger's press would leave unfinished.
+  Window.focus("job-{id}")
 }
 
 // The event has to be the tracks' own.
@@ -46,19 +41,22 @@ pub fn move(pointer: PointerEvent) {
   distance = max((pointer.x - held.from.x).abs(), (pointer.y - held.from.y).abs())
   if @position is none and distance < click_pixels { return }
 
+  plan = @plan_before else planner.saved
+  job = plan.job(held.job) else return
+  @plan_before = plan
   (@position, @refusal) = (Point { x: pointer.x, y: pointer.y }, none)
-  planner.select(held.booking.job.id)
-  planner.preview(held.proposal(pointer)) catch reason { @refusal = reason }
+  planner.select(held.job)
+  planner.preview(held.proposal(plan, job, pointer)) catch reason { @refusal = reason }
 }
 
-fn Hold.proposal(self, pointer: PointerEvent) -> Plan {
+fn Hold.proposal(self, plan: Plan, job: Job, pointer: PointerEvent) -> Plan {
   days = (pointer.x - @from.x) / pointer.width
   minutes = (days * F64(day_minutes)).round().to_int_clamped(-day_minutes, day_minutes)
-  row = rows_of(@plan.plant)
+  row = rows_of(plan.plant)
     .first_where(row => F64(row.top) <= pointer.y < F64(row.top + row.height))
   match @grip {
-    :body => moves.dropped(@plan, @booking.job, minutes, row?.equipment)
-    :end => moves.stretched(@plan, @booking, minutes)
+    :body => moves.dropped(plan, job, minutes, row?.equipment)
+    :end => moves.stretched(plan, plan.booking(job), minutes)
   }
 }
 
@@ -73,13 +71,13 @@ pub fn drop(pointer: PointerEvent) {
 }
 
 pub fn cancel() {
-  (@hold, @position, @refusal) = (none, none, none)
+  (@hold, @plan_before, @position, @refusal) = (none, none, none, none)
   planner.preview(none)
 }
 
 // A key or another tab can change the plan under a drag, and the drop would then undo that.
 task cancel_when_outdated {
-  run while @hold is some(held) and held.plan != planner.saved
+  run while @plan_before is some(plan) and plan != planner.saved
 
   cancel()
 }
