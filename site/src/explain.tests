@@ -29,3 +29,11 @@ expect told([pasteurizing(0, 6000), bottling(0, 6000), delivery(600, 10)], plant
   ..small_plant,
   raw_limit: 24,
 }) == ["North passes its 24 h limit. Its oldest milk is an unwashed trace from North stock."]
+
+test "a tanker's own milk isn't blamed on a missed wash" {
+  var plant = small_plant
+  plant.machines[0].rate = 6000
+  jobs = [delivery(0, 1000, silo: south, age: 50), pasteurizing(0, 1000, silo: south)]
+  expect told(jobs, plant: plant)
+    == ["South passes its 48 h limit. Its oldest milk is arriving from Hill Farm."]
+}
