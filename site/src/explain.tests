@@ -4,6 +4,7 @@ import ./rules/fixtures {
 import ./rules/job { Job }
 import ./rules/plant { Plant }
 import ./rules/problems { problems_in }
+import ./rules/random_plans { random_plan }
 
 fn told(jobs: [Job], plant: Plant = small_plant) -> List<Text> {
   day = Day(plan_of(jobs, plant: plant))
@@ -36,4 +37,18 @@ test "a tanker's own milk isn't blamed on a missed wash" {
   jobs = [delivery(0, 1000, silo: south, age: 50), pasteurizing(0, 1000, silo: south)]
   expect told(jobs, plant: plant)
     == ["South passes its 48 h limit. Its oldest milk is arriving from Hill Farm."]
+}
+
+test "a silo's oldest milk is called a trace just when none is there or coming in" (seed: u32) {
+  set_time_limit(120s)
+  day = Day(random_plan(seed))
+  for problem in problems_in(day) {
+    :too_old(tank) = problem.trouble else continue
+    (now, at) = (problem.minute(), day.closing.position(tank))
+    if day.closing.vessels[at].grade != :raw { continue }
+    source = day.tanks_at[now + 1][at].milk.oldest()?.source else panic("it's clean")
+    is_there = day.tanks_at[now..now + 2].any(tanks => tanks[at].milk.liters_from(source) > 0)
+    is_coming = day.plan.bookings().any(it => source == :delivery(it.job.id) and it.due_in(now) > 0)
+    expect explain(day, problem).detail.contains("trace") == not (is_there or is_coming)
+  }
 }
