@@ -34,7 +34,8 @@ fn of_hitch(hitch: Hitch, job: Str, tank: Str, liters: Str) -> (Text, Text) {
 }
 
 fn of_old_tank(day: Day, tank: Int, minute: Int) -> (Text, Text) {
-  vessel = day.tanks_at[minute + 1][day.closing.position(tank)]
+  position = day.closing.position(tank)
+  vessel = day.tanks_at[minute + 1][position]
   limit = day.plan.plant.age_limit(vessel.grade)
   headline = "{tank_name(day.plan, tank)} passes its {limit} h limit"
   if vessel.grade == :pasteurized {
@@ -42,9 +43,14 @@ fn of_old_tank(day: Day, tank: Int, minute: Int) -> (Text, Text) {
   }
 
   source = vessel.milk.oldest()?.source else panic("a clean silo can't be too old")
-  left = vessel.milk.liters_from(source)
-  amount = if left == 0 { "an unwashed trace" } else { words.liters(left) }
-  (headline, "Its oldest milk is {amount} from {words.source_name(day.plan, source)}.")
+  name = words.source_name(day.plan, source)
+  if day.plan.bookings().any(it => source == :delivery(it.job.id) and it.is_running(minute)) {
+    return (headline, "Its oldest milk is arriving from {name}.")
+  }
+
+  held = day.tanks_at[minute][position].milk.liters_from(source)
+  amount = if held == 0 { "an unwashed trace" } else { words.liters(held) }
+  (headline, "Its oldest milk is {amount} from {name}.")
 }
 
 fn of_old_bottles(day: Day, job: Int) -> (Text, Text) {
