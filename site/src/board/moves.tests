@@ -1,4 +1,4 @@
-import ../rules/fixtures { delivery, plan_of, wash }
+import ../rules/fixtures { bottling, delivery, plan_of, small_plant, wash }
 
 fn stretch(job: Job, minutes: Int) -> Booking {
   plan = plan_of([job])
@@ -9,4 +9,12 @@ test "a job's end stops at midnight, and five minutes after its start" {
   job = each(delivery(1003, 4000), wash(1003, 1))
   expect stretch(job, 1440).end() == 1440
   expect stretch(job, -1440).end() == 1008
+}
+
+test "a slow run or a short wash isn't resized the wrong way" {
+  var plant = small_plant
+  plant.machines[2].rate = 300
+  plan = plan_of([bottling(0, 420)], plant: plant)
+  expect stretched(plan, plan.bookings()[0], 5) == plan
+  expect stretch(wash(0, 1).with_size(2), -30).end() == 2
 }
