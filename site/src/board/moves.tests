@@ -1,4 +1,5 @@
 import ../rules/fixtures { bottling, delivery, plan_of, small_plant, wash }
+import ../rules/random_plans { random_plan }
 
 fn stretch(job: Job, minutes: Int) -> Booking {
   plan = plan_of([job])
@@ -17,4 +18,14 @@ test "a slow run or a short wash isn't resized the wrong way" {
   plan = plan_of([bottling(0, 420)], plant: plant)
   expect stretched(plan, plan.bookings()[0], 5) == plan
   expect stretch(wash(0, 1).with_size(2), -30).end() == 2
+}
+
+test "no job's end moves against the drag" (seed: u32, minutes: i8) {
+  plan = random_plan(seed)
+  for before in plan.bookings() {
+    changed = stretched(plan, before, minutes)
+    after = changed.booking(changed.job(before.job.id) else panic("the job has gone"))
+    expect (after.end() - before.end()) * minutes >= 0
+    expect (after.job.liters() - before.job.liters()) * minutes >= 0
+  }
 }
