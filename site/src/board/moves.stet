@@ -37,10 +37,13 @@ pub fn stretched(plan: Plan, booking: Booking, minutes: Int) -> Plan {
   change = snap(minutes, snap_minutes)
   if change == 0 { return plan }
   room = day_minutes - job.start
-  wanted = max(booking.minutes() + change, snap_minutes)
+  wanted = max(booking.minutes() + change, min(booking.minutes(), snap_minutes))
   if job.kind() == :wash { return plan.with_job(job.with_size(min(wanted, room))) }
   rate = booking.machine.rate
   liters = min(snap(wanted * rate / 60, snap_liters), room * rate / 60)
+
+  // On a slow machine, snapping the liters can outweigh the drag.
+  if (liters > job.liters()) != (change > 0) { return plan }
   plan.with_job(job.with_size(liters.clamp(1, max_liters)))
 }
 
