@@ -1,0 +1,1 @@
+expect unused_id([1, Int.max_value()]) == 2
