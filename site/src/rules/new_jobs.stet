@@ -54,7 +54,11 @@ pub fn free_start(plan: Plan, machine: Int, minutes: Int, from: Int) -> Minute? 
   if start + minutes <= day_minutes { start } else { none }
 }
 
-pub fn unused_id(ids: [Int]) -> Int { (ids.max() else 0) + 1 }
+pub fn unused_id(ids: [Int]) -> Int {
+  var id = (ids.max() else 0).checked_add(1) else 1
+  while ids.has(id) { id += 1 }
+  id
+}
 
 pub fn unused_name(noun: Str, names: [Text]) -> Text {
   var number = 1
