@@ -20,7 +20,10 @@ pub fn tank_name(plan: Plan, id: Int) -> Text { plan.plant.tank(id)?.name else "
 // Jobs that share a name are told apart by their machines and times. A wash goes by its tank.
 pub fn job_name(plan: Plan, id: Int) -> Text {
   job = plan.job(id) else return ""
-  if job.kind() == :wash or plan.jobs.count(other => other.name == job.name) == 1 { return job.name }
+  if job.kind() == :wash or plan.jobs.count(other => other.name == job.name) == 1 {
+    return job.name
+  }
+
   "{job.name} ({plan.booking(job).machine.name} at {clock(job.start)})"
 }
 

@@ -190,7 +190,9 @@ pub fn Day.is_washing(self, position: Size, now: Int) -> Bool {
   if @tanks_at[now][position].is_washing() { return true }
   after = @tanks_at[now + 1][position]
   after.is_clean()
-    and @plan.jobs.any(job => job.start == now and job.work is :wash(_, tank, _) and tank == after.id)
+    and @plan.jobs.any(
+      job => job.start == now and job.work is :wash(_, tank, _) and tank == after.id
+    )
 }
 
 // The film in an empty tank is only a problem once fresh milk touches it.
