@@ -18,19 +18,23 @@ const shifts = [15, -15, 30, -30, 45, -45, 60, -60, 90, -90, 120, -120, 180, -18
 // Each try plays a whole day, so only the jobs nearest to the problem are tried.
 const most_suspects = 6
 
-// If `was` is a delivery, `now` brings the same milk at the same time.
+// If `was` is a delivery, `now` brings the same milk at the same time, and otherwise it brings
+// none.
 spec fn keeps_arrival(was: Job, now: Job) -> Bool {
   if was.work is :delivery(liters, _, age) {
     now.start == was.start
       and now.work is :delivery(brought, _, hours)
       and brought == liters
       and hours == age
+  } else {
+    now.kind() != :delivery
   }
 }
 
 spec fn keeps_tankers(plan: Plan, fix: Fix) -> Bool {
   opaque
-  every job in plan.jobs {
+  is_new = every job in plan.jobs { job.id != fix.job.id }
+  (if is_new { fix.job.kind() == :wash }) and every job in plan.jobs {
     if job.id == fix.job.id { keeps_arrival(job, fix.job) }
   }
 }

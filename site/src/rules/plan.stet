@@ -81,6 +81,10 @@ pub fn Plan.with_job(self, job: Job) -> Plan {
       and every other in @jobs { other.id == job.id or result.jobs.has(other) }
   }
 
+  claim if succeeds {
+    every kept in result.jobs { kept == job or @jobs.has(kept) }
+  }
+
   var jobs = @jobs
   match jobs.find_where(other => other.id == job.id) {
     some(at) => jobs[at] = job
