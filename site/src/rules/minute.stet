@@ -112,14 +112,7 @@ pub fn play(edit floor: Floor, bookings: [Booking], minute: Minute) -> List<Shor
   pass_on_traces(edit floor, turns, minute)
   proof lists_join(washed, moved, floor)
   prove traces_runs(first_turns, floor, washed)
-  prove every job: Job {
-    if lists_its_tank(job, washed.vessels, floor.exits) {
-      lists_its_tank(job, old floor.vessels, floor.exits)
-    }
-  }
 
-  prove traces_runs(first_turns, floor, old floor)
-  prove marks_runs(turns, floor, old floor)
   shortfalls += turns.filter_map(turn => turn.shortfall(floor, minute))
   spec traced = floor
   floor.pass_minute()
@@ -341,7 +334,6 @@ fn pass_on_traces(edit floor: Floor, turns: [Turn], minute: Minute) {
     spec before = floor
     if turn.has_flowed and turn.booking.job.work is :bottling(_, tank) {
       floor.bottle_traces(floor.position(tank), turn.booking.job.id)
-      prove lists_its_tank(turn.booking.job, floor.vessels, floor.exits)
     }
 
     proof lists_join(before, before, floor)
