@@ -25,6 +25,16 @@ test "each field changes just its own part of a delivery" {
   expect tab.texts(css("#tank-3 .flag")) == ["Too old 21:07"]
 }
 
+test "holding a tanker back doesn't put off its silo's limit" {
+  tab = editing(7)
+  enter(tab, "Hours since milking", "33")
+  expect tab.texts(css("#tank-3 .flag")) == ["Too old 22:00"]
+  enter(tab, "Starts", "22:00")
+  expect tab.texts(css("#tank-3 .flag")) == ["Too old 22:00"]
+  enter(tab, "Starts", "22:30")
+  expect tab.texts(css("#tank-3 .flag")) == ["Too old 22:30"]
+}
+
 test "a pasteurizing run chooses a silo and a pasteurized tank" {
   tab = editing(12)
   expect tab.count(css(".editor option")) == 1 + 3 + 2
