@@ -15,6 +15,10 @@ pub fn snap(value: Int, step: Int) -> Int { (value + step / 2).floor_div(step) *
 
 // Dropping a job on a machine moves it there, and dropping it on a tank has it use that tank.
 pub fn dropped(plan: Plan, job: Job, minutes: Int, onto: Equipment?) -> Plan {
+  claim if succeeds {
+    result.job(job.id) is some(moved) and moved.keeps_milking_of(job)
+  }
+
   rerouted = match onto {
     some(:machine(machine)) => Job { ..job, machine: machine.id }
     some(:tank(tank, _)) => job.with_tank(tank)

@@ -42,6 +42,19 @@ pub fn Job.liters_brought(self) -> Int {
   if @kind() == :delivery { @liters() } else { 0 }
 }
 
+pub fn Job.milked_at(self) -> Int? {
+  if @work is :delivery(_, _, age) { @start - 60 * age } else { none }
+}
+
+// Whether a job that was moved has the milk that it had. A tanker can't come before its milking, so
+// putting it there is the one move that changes the milking time, and only to make it earlier.
+pub spec fn Job.keeps_milking_of(self, was: Job) -> Bool {
+  match was.milked_at() {
+    some(then) => @milked_at() is some(now) and now == if @start < then { @start } else { then }
+    none => @milked_at() is none
+  }
+}
+
 pub spec fn brought_from(jobs: [Job], source: Source) -> Int { jobs.sum(job => job.share(source)) }
 
 pub spec fn Job.share(self, source: Source) -> Int {

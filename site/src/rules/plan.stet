@@ -96,6 +96,15 @@ pub fn Plan.with_job(self, job: Job) -> Plan {
 
 // Puts the job as near to `start` as the day allows.
 pub fn Plan.with_job_at(self, job: Job, start: Int) -> Plan {
+  claim if succeeds {
+    result.job(job.id) is some(moved) and moved.keeps_milking_of(job)
+  }
+
+  // Moving a tanker never makes its milking time later.
+  claim if succeeds and job.milked_at() is some(then) {
+    result.job(job.id)?.milked_at() is some(now) and now <= then
+  }
+
   latest = max(day_minutes - @booking(job).minutes(), 0)
   @with_job(Job { ..job, start: start.clamp(0, latest) })
 }
