@@ -1,5 +1,6 @@
 // The keyboard's shortcuts.
 import widgets/shortcuts { Command }
+import widgets/toasts
 import ./board/drag
 import ./board/moves { on_next_tank, snap_minutes }
 import ./planner
@@ -37,7 +38,9 @@ pub fn run_on_job(id: Int, chosen: JobAction) {
   job = plan.job(id) else return
   planner.select(id)
   match chosen {
-    :shift(minutes) => planner.commit(plan.with_job_at(job, job.start + minutes))
+    :shift(minutes) => planner.commit(plan.with_job_at(job, job.start + minutes)) catch reason {
+      toasts.show(reason.message, kind: :warning)
+    }
     :next_tank(step) => planner.commit(on_next_tank(plan, job, step))
     :delete => planner.delete_job(id)
   }

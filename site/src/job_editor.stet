@@ -1,9 +1,10 @@
 // The selected job's fields. Each one changes the plan as soon as it's entered.
 import icons { Icon }
+import ./age_entry { AgeEntry }
 import ./clock_entry { ClockEntry }
 import ./kind_icon { KindIcon }
 import ./planner
-import ./rules/job { Booking, Job, Volume, WashMinutes, Work }
+import ./rules/job { Booking, Job, MilkingTime, Minute, Volume, WashMinutes, Work }
 import ./rules/plan { Refusal }
 import ./rules/plant { Kind, Tank }
 import ./words
@@ -43,7 +44,7 @@ pub view JobEditor(booking: Booking) {
       for i, choices in planner.plan.plant.tanks_for(@job.kind()) key i {
         <TankField job={@job} index={i} choices={choices} on.save={save(value)}/>
       }
-      <WorkFields work={@job.work} on.save={save(Job { ..@job, work: value })}/>
+      <WorkFields work={@job.work} start={@job.start} on.save={save(Job { ..@job, work: value })}/>
     </div>
     if @refusal is some(reason) { <p class="alert danger" role="alert">{reason.message}</p> }
   </section>
@@ -68,7 +69,7 @@ view CommonFields(booking: Booking, on.save: Job) {
     "Starts"
     <input
       value={ClockEntry { minute: @job.start }}
-      on.change={on.save(Job { ..@job, start: value.minute })}
+      on.change={on.save(@job.with_start(value.minute))}
     />
   </label>
   <label>"Ends" <output>{words.clock(booking.end())}</output></label>
@@ -97,14 +98,15 @@ view TankField(job: Job, index: Size, choices: [Tank], on.save: Job) {
   </label>
 }
 
-view WorkFields(work: Work, on.save: Work) {
+view WorkFields(work: Work, start: Minute, on.save: Work) {
   match work {
-    :delivery(liters, silo, age) => {
-      <LitersField liters={liters} on.save={on.save(:delivery(value, silo, age))}/>
-      <label>
-        "Hours since milking"
-        <input inputmode="numeric" value={age} on.change={on.save(:delivery(liters, silo, value))}/>
-      </label>
+    :delivery(liters, silo, milked_at) => {
+      <LitersField liters={liters} on.save={on.save(:delivery(value, silo, milked_at))}/>
+      <MilkingFields
+        milked_at={milked_at}
+        arrival={start}
+        on.save={on.save(:delivery(liters, silo, value))}
+      />
     }
     :pasteurizing(liters, silo, tank) => <LitersField
       liters={liters}
@@ -125,6 +127,21 @@ view WorkFields(work: Work, on.save: Work) {
       </label>
     }
   }
+}
+
+view MilkingFields(milked_at: MilkingTime, arrival: Minute, on.save: MilkingTime) {
+  <label>
+    "Hours since milking"
+    <input
+      inputmode="numeric"
+      value={AgeEntry { minutes: arrival - milked_at }}
+      on.change={on.save(arrival - value.minutes)}
+    />
+  </label>
+  <p class="milking">
+    <span>"Milked {words.day_and_clock(milked_at)}"</span>
+    <span>"{words.age(arrival - milked_at)} old on arrival"</span>
+  </p>
 }
 
 view LitersField(liters: Volume, on.save: Volume) {

@@ -1,5 +1,5 @@
 import test_tabs { BrowserTab, css, open_blank_tab, open_tab }
-import ./pages { headlines, summary }
+import ./pages { enter, headlines, milking, summary }
 
 with test_tabs
 
@@ -7,11 +7,6 @@ fn editing(job: Int) -> BrowserTab {
   tab = open_tab("/")
   tab.press_in(css("#job-{job}"), "enter")
   tab
-}
-
-fn enter(tab: BrowserTab, field: Str, text: Str) {
-  tab.type(field, text)
-  tab.press("enter")
 }
 
 test "each field changes just its own part of a delivery" {
@@ -33,6 +28,53 @@ test "holding a tanker back doesn't put off its silo's limit" {
   expect tab.texts(css("#tank-3 .flag")) == ["Too old 22:00"]
   enter(tab, "Starts", "22:30")
   expect tab.texts(css("#tank-3 .flag")) == ["Too old 22:30"]
+}
+
+test "a delivery keeps its milking time to the minute, until new hours are entered" {
+  set_time_limit(120s)
+  tab = editing(7)
+  enter(tab, "Hours since milking", "33")
+  enter(tab, "Starts", "20:07")
+  expect milking(tab, 7) == ["Milked 10:00 yesterday", "34 h 7 min old on arrival"]
+  enter(tab, "Name", "Glen Two")
+  enter(tab, "Liters", "9000")
+  tab.type("Bay", "Bay 2")
+  tab.reload()
+  expect milking(tab, 7) == ["Milked 10:00 yesterday", "34 h 7 min old on arrival"]
+  expect tab.texts(css("#tank-3 .flag")) == ["Too old 22:00"]
+  expect tab.value("Hours since milking") == "34:07"
+  enter(tab, "Hours since milking", "34")
+  expect milking(tab, 7) == ["Milked 10:07 yesterday", "34 h old on arrival"]
+}
+
+test "a tanker that's put before its milking is milked on arrival" {
+  tab = editing(7)
+  enter(tab, "Starts", "13:00")
+  expect milking(tab, 7) == ["Milked 13:00 today", "0 min old on arrival"]
+  for name in ["shift+right", "right"] { tab.press(name) }
+  expect milking(tab, 7) == ["Milked 13:00 today", "1 h 5 min old on arrival"]
+}
+
+test "no move makes a tanker over 240 hours old, and each says why" {
+  set_time_limit(120s)
+  tab = editing(7)
+  enter(tab, "Hours since milking", "240")
+  match each("typed", "key", "drag") {
+    "typed" => enter(tab, "Starts", "19:01")
+    "key" => tab.press_in(css("#job-7"), "right")
+    else => slide(tab, 19.2)
+  }
+
+  expect tab.is_visible("That would make its milk over 240 hours old on arrival.")
+  expect milking(tab, 7) == ["Milked 19:00, 10 days ago", "240 h old on arrival"]
+}
+
+test "a new tanker is four hours old, even if it has to start sooner to end by midnight" {
+  tab = open_tab("/")
+  bay = css("#tracks .lane:nth-child(2)")
+  tab.point_at(bay, tab.bounding_box(bay).width - 5.0, 19.0)
+  tab.double_click(bay)
+  expect milking(tab, 23) == ["Milked 18:40 today", "4 h old on arrival"]
 }
 
 test "a pasteurizing run chooses a silo and a pasteurized tank" {

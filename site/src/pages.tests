@@ -15,3 +15,14 @@ pub fn open_with(plan: Plan) -> BrowserTab {
   tab.store(:local, "plan", json.encode(plan))
   tab
 }
+
+pub fn enter(tab: BrowserTab, field: Str, text: Str) {
+  tab.type(field, text)
+  tab.press("enter")
+}
+
+// Selects a delivery, and returns what its editor says of its milking.
+pub fn milking(tab: BrowserTab, job: Int) -> List<Text> {
+  tab.press_in(css("#job-{job}"), "enter")
+  tab.texts(css(".milking span"))
+}

@@ -1,4 +1,6 @@
 import test_tabs { BrowserTab, becomes_true, css, open_tab }
+import ./pages { enter, milking }
+import ./rules/fixtures { earlier_plan }
 
 with test_tabs
 
@@ -28,9 +30,39 @@ test "a downloaded plan opens again" {
   expect tab.count(css(".block")) == 23
 }
 
+test "a downloaded plan keeps a milking time to the minute" {
+  set_time_limit(120s)
+  tab = open_tab("/")
+  tab.press_in(css("#job-7"), "enter")
+  enter(tab, "Hours since milking", "33")
+  enter(tab, "Starts", "20:07")
+  choose(tab, "Download this plan")
+  other = open_tab("/", browser: "other")
+  open_file(other, tab.downloads()[0].body)
+  expect becomes_true(5s, () => other.is_visible("The plan is open."))
+  expect milking(other, 7) == ["Milked 10:00 yesterday", "34 h 7 min old on arrival"]
+  expect other.texts(css("#tank-3 .flag")) == ["Too old 22:00"]
+}
+
+test "a plan that was saved or downloaded earlier has the same ages, and keeps them" {
+  set_time_limit(120s)
+  tab = open_tab("/")
+  if each(true, false) {
+    tab.store(:local, "plan", earlier_plan)
+  } else {
+    open_file(tab, earlier_plan)
+  }
+
+  expect becomes_true(5s, () => tab.count(css(".block")) == 4)
+  expect milking(tab, 1) == ["Milked 10:00 yesterday", "33 h old on arrival"]
+  tab.press("right")
+  tab.reload()
+  expect milking(tab, 1) == ["Milked 10:00 yesterday", "33 h 5 min old on arrival"]
+}
+
 test "a file that sends a tanker to a pasteurized tank is refused" {
   tab = open_tab("/")
-  open_file(tab, json.encode(example_plan()).replace("[24000,2,9]", "[24000,4,9]"))
+  open_file(tab, json.encode(example_plan()).replace("[24000,2,-420]", "[24000,4,-420]"))
   expect becomes_true(5s, () => tab.is_visible("That file isn't a valid plan."))
   tab.click("Cancel")
   expect tab.is_disabled("Undo")

@@ -1,10 +1,19 @@
 // How times, amounts and names are written on the page.
-import ./rules/job { Booking, Job }
+import ./rules/job { Booking, Job, day_minutes }
 import ./rules/milk { Source }
 import ./rules/plan { Plan }
 import ./rules/spans { Span }
 
 pub fn clock(minute: Int) -> Text { "{(minute / 60).zero_pad(2)}:{(minute % 60).zero_pad(2)}" }
+
+pub fn day_and_clock(minute: Int) -> Text {
+  time = clock(minute.floor_mod(day_minutes))
+  match -minute.floor_div(day_minutes) {
+    0 => "{time} today"
+    1 => "{time} yesterday"
+    days => "{time}, {days} days ago"
+  }
+}
 
 pub fn times(span: Span) -> Text { "{clock(span.from)}–{clock(span.to)}" }
 
@@ -46,3 +55,5 @@ pub fn summary(plan: Plan, booking: Booking) -> Text {
 
 expect clock(65) == "01:05" and clock(1440) == "24:00"
 expect age(59) == "59 min" and age(120) == "2 h" and age(2161) == "36 h 1 min"
+expect day_and_clock(0) == "00:00 today" and day_and_clock(-1) == "23:59 yesterday"
+expect day_and_clock(-1440) == "00:00 yesterday" and day_and_clock(-1441) == "23:59, 2 days ago"

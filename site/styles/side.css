@@ -57,6 +57,7 @@
   label { row-gap: 0.15rem; font-size: 0.75rem }
   input:not([type=checkbox]), select { width: 100%; min-width: 0 }
   output { font-size: var(--font-size); line-height: 2.25rem }
+  .milking { display: grid; align-content: end; margin: 0; font-size: 0.75rem; line-height: 1.35 }
   .whole-line { grid-column: 1 / -1; font-size: 0.82rem }
 }
 

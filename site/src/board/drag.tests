@@ -1,5 +1,5 @@
 import test_tabs { BrowserTab, css, open_blank_tab, open_tab }
-import ../pages { headlines, summary }
+import ../pages { headlines, milking, summary }
 
 with test_tabs
 
@@ -49,6 +49,33 @@ test "dropping a delivery on a silo sends it there, and on a bay moves it" {
   point(tab, 720, bay_2)
   tab.pointer_up()
   expect summary(tab, 5) == "Elm Co-op, 24,000 L, Silo 3, Bay 2, 11:30–12:50"
+}
+
+fn silo_3_at_23(tab: BrowserTab) -> List<Text> {
+  point(tab, 23 * 60, silo_3)
+  tab.texts(css("#gauge-3 small"))
+}
+
+fn drag_on_bay_1(tab: BrowserTab, from: Int, to: Int) {
+  point(tab, from, bay_1)
+  tab.pointer_down()
+  point(tab, to, bay_1)
+  tab.pointer_up()
+}
+
+test "only where a drag ends can change a tanker's milking time" {
+  set_time_limit(120s)
+  tab = holding(19 * 60 + 20, bay_1)
+  for hour in [13, 18] { point(tab, hour * 60 + 20, bay_1) }
+  tab.pointer_up()
+  expect silo_3_at_23(tab) == ["Oldest 7 h"]
+  drag_on_bay_1(tab, 18 * 60 + 20, 13 * 60 + 20)
+  expect milking(tab, 7) == ["Milked 13:00 today", "0 min old on arrival"]
+  drag_on_bay_1(tab, 13 * 60 + 20, 19 * 60 + 20)
+  expect milking(tab, 7) == ["Milked 13:00 today", "6 h old on arrival"]
+  expect silo_3_at_23(tab) == ["Oldest 10 h"]
+  for _ in 0..2 { tab.click("Undo") }
+  expect silo_3_at_23(tab) == ["Oldest 7 h"]
 }
 
 test "a delivery can't be dropped on a pasteurized tank" {

@@ -1,5 +1,5 @@
 // The day that a first visit opens with. It has three mistakes in it, for the visitor to mend.
-import ./job { Job, Minute, Work }
+import ./job { Job, MilkingTime, Minute, Work, day_minutes }
 import ./plan { Plan }
 import ./plant { Machine, Name, Plant, Stock, Tank }
 
@@ -56,14 +56,16 @@ const example_plant = Plant {
 
 fn at(hour: Int, minute: Int) -> Minute { 60 * hour + minute }
 
+fn yesterday(hour: Int, minute: Int) -> MilkingTime { at(hour, minute) - day_minutes }
+
 const schedule: List<(Name, Int, Minute, Work)> = [
-  ("Alder Farm", bay_1, at(2, 0), :delivery(24_000, silo_2, 9)),
-  ("Brook Dairy", bay_2, at(4, 30), :delivery(18_000, silo_2, 11)),
-  ("Clover Hill", bay_1, at(7, 0), :delivery(27_000, silo_1, 3)),
-  ("Dunmore", bay_2, at(9, 30), :delivery(21_000, silo_1, 5)),
-  ("Elm Co-op", bay_1, at(11, 30), :delivery(24_000, silo_1, 6)),
-  ("Foxglove", bay_2, at(16, 30), :delivery(22_000, silo_2, 2)),
-  ("Glen Farm", bay_1, at(19, 0), :delivery(21_000, silo_3, 3)),
+  ("Alder Farm", bay_1, at(2, 0), :delivery(24_000, silo_2, yesterday(17, 0))),
+  ("Brook Dairy", bay_2, at(4, 30), :delivery(18_000, silo_2, yesterday(17, 30))),
+  ("Clover Hill", bay_1, at(7, 0), :delivery(27_000, silo_1, at(4, 0))),
+  ("Dunmore", bay_2, at(9, 30), :delivery(21_000, silo_1, at(4, 30))),
+  ("Elm Co-op", bay_1, at(11, 30), :delivery(24_000, silo_1, at(5, 30))),
+  ("Foxglove", bay_2, at(16, 30), :delivery(22_000, silo_2, at(14, 30))),
+  ("Glen Farm", bay_1, at(19, 0), :delivery(21_000, silo_3, at(16, 0))),
   ("Batch 1", pasteurizer, at(1, 0), :pasteurizing(34_000, silo_1, tank_b)),
   ("Batch 2", pasteurizer, at(6, 0), :pasteurizing(30_000, silo_2, tank_a)),
   ("Batch 3", pasteurizer, at(9, 30), :pasteurizing(23_600, silo_2, tank_b)),

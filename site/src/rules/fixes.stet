@@ -21,11 +21,11 @@ const most_suspects = 6
 // If `was` is a delivery, `now` brings the same milk at the same time, and otherwise it brings
 // none.
 spec fn keeps_arrival(was: Job, now: Job) -> Bool {
-  if was.work is :delivery(liters, _, age) {
+  if was.work is :delivery(liters, _, milked_at) {
     now.start == was.start
-      and now.work is :delivery(brought, _, hours)
+      and now.work is :delivery(brought, _, milking)
       and brought == liters
-      and hours == age
+      and milking == milked_at
   } else {
     now.kind() != :delivery
   }

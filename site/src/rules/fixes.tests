@@ -9,7 +9,7 @@ fn first_fix(jobs: [Job], plant: Plant = small_plant) -> Fix? {
 }
 
 test "a tanker is sent to a silo with room, or to a free bay" {
-  expect first_fix([delivery(60, 5000)])?.job.work == :delivery(5000, south, 5)
+  expect first_fix([delivery(60, 5000)])?.job.work == :delivery(5000, south, 60 - 5 * 60)
   expect first_fix([delivery(60, 1000), delivery(62, 1000)])?.job.machine == side_bay
 }
 

@@ -42,7 +42,13 @@ pub fn plan_of(jobs: [Job], plant: Plant = small_plant) -> Plan {
 }
 
 pub fn delivery(start: Minute, liters: Volume, silo: Int = north, age: Hours = 5) -> Job {
-  Job { id: 0, name: "Hill Farm", machine: bay, start, work: :delivery(liters, silo, age) }
+  Job {
+    id: 0,
+    name: "Hill Farm",
+    machine: bay,
+    start,
+    work: :delivery(liters, silo, start - 60 * age),
+  }
 }
 
 pub fn pasteurizing(start: Minute, liters: Volume, silo: Int = north) -> Job {
@@ -62,3 +68,16 @@ pub fn bottling(start: Minute, liters: Volume, tank: Int = buffer) -> Job {
 pub fn wash(start: Minute, tank: Int, drains: Bool = false) -> Job {
   Job { id: 0, name: "Wash", machine: wash_line, start, work: :wash(60, tank, drains) }
 }
+
+// A plan as it was saved or downloaded when a delivery had only its age on arrival, here 33 hours.
+pub const earlier_plan = `{"plant":{"raw_limit":36,"pasteurized_limit":18,"tanks":[`
+  + `{"id":1,"name":"North","grade":"raw","capacity":9000},`
+  + `{"id":2,"name":"Buffer","grade":"pasteurized","capacity":9000}],"machines":[`
+  + `{"id":1,"name":"Bay","kind":"delivery","rate":6000,"flush":0},`
+  + `{"id":2,"name":"Pasteurizer","kind":"pasteurizing","rate":6000,"flush":0},`
+  + `{"id":3,"name":"Filler","kind":"bottling","rate":6000,"flush":0},`
+  + `{"id":4,"name":"Wash line","kind":"wash","rate":12000,"flush":0}]},"jobs":[`
+  + `{"id":1,"name":"Glen Farm","machine":1,"start":1140,"work":{"delivery":[3000,1,33]}},`
+  + `{"id":2,"name":"Batch","machine":2,"start":1170,"work":{"pasteurizing":[2000,1,2]}},`
+  + `{"id":3,"name":"Pints","machine":3,"start":1200,"work":{"bottling":[1900,2]}},`
+  + `{"id":4,"name":"Wash","machine":4,"start":1230,"work":{"wash":[45,2,true]}}]}`

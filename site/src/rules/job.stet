@@ -1,7 +1,7 @@
 // The things that a scheduler places along the day.
 import json { Json }
 import ./milk { Origin, Source }
-import ./plant { Hours, Kind, Liters, Machine, Name, Tank, max_liters }
+import ./plant { Hours, Kind, Liters, Machine, Name, Tank, max_hours, max_liters }
 import ./spans { Span }
 
 pub const day_minutes = 1440
@@ -10,17 +10,42 @@ pub type Minute = Int where 0 <= it <= day_minutes
 pub type Volume = Int where 1 <= it <= max_liters, "Enter from 1 to 1,000,000 liters."
 pub type WashMinutes = Int where 1 <= it <= day_minutes, "Enter from 1 to 1,440 minutes."
 
-// A delivery's age is the time from milking to its arrival. A wash that `drains` first sends
-// whatever is left in the tank down the drain.
+// Minutes since the day began, so an earlier day's are negative.
+pub type MilkingTime = Int where -60 * max_hours <= it <= day_minutes
+
+// A wash that `drains` first sends whatever is left in the tank down the drain.
 pub type Work =
-  | delivery(liters: Volume, silo: Int, age: Hours)
+  | delivery(liters: Volume, silo: Int, milked_at: MilkingTime)
   | pasteurizing(liters: Volume, silo: Int, tank: Int)
   | bottling(liters: Volume, tank: Int)
   | wash(minutes: WashMinutes, tank: Int, drains: Bool)
 
 pub data Job { key id: Int, name: Name, machine: Int, start: Minute, work: Work }
 
-pub Job is Json
+pub Job is Json {
+  version = 2
+  fn upgrade(take old: JobV1) -> Job {
+    work: Work = match old.work {
+      :delivery(liters, silo, age) => :delivery(liters, silo, old.start - 60 * age)
+      :pasteurizing(liters, silo, tank) => :pasteurizing(liters, silo, tank)
+      :bottling(liters, tank) => :bottling(liters, tank)
+      :wash(minutes, tank, drains) => :wash(minutes, tank, drains)
+    }
+
+    Job { id: old.id, name: old.name, machine: old.machine, start: old.start, work }
+  }
+}
+
+// Earlier plans gave a delivery its age on arrival.
+data JobV1 { key id: Int, name: Name, machine: Int, start: Minute, work: WorkV1 }
+
+type WorkV1 =
+  | delivery(liters: Volume, silo: Int, age: Hours)
+  | pasteurizing(liters: Volume, silo: Int, tank: Int)
+  | bottling(liters: Volume, tank: Int)
+  | wash(minutes: WashMinutes, tank: Int, drains: Bool)
+
+pub JobV1 is Json
 
 pub fn Job.kind(self) -> Kind {
   match @work {
@@ -43,7 +68,7 @@ pub fn Job.liters_brought(self) -> Int {
 }
 
 pub fn Job.milked_at(self) -> Int? {
-  if @work is :delivery(_, _, age) { @start - 60 * age } else { none }
+  if @work is :delivery(_, _, milked_at) { milked_at } else { none }
 }
 
 // Whether a job that was moved has the milk that it had. A tanker can't come before its milking, so
@@ -62,9 +87,7 @@ pub spec fn Job.share(self, source: Source) -> Int {
 }
 
 pub spec fn Job.brings(self, origin: Origin) -> Bool {
-  origin.source == :delivery(@id)
-    and @work is :delivery(_, _, age)
-    and origin.milked_at + 60 * age == @start
+  origin.source == :delivery(@id) and @milked_at() == origin.milked_at
 }
 
 // Returns the ids of the tanks that it uses, in the order that milk passes through them.
@@ -75,11 +98,18 @@ pub fn Job.tanks(self) -> List<Int> {
   }
 }
 
+pub fn Job.with_start(self, start: Minute) -> Job {
+  claim result.start == start and result.keeps_milking_of(self)
+
+  :delivery(liters, silo, milked_at) = @work else return Job { ..self, start }
+  Job { ..self, start, work: :delivery(liters, silo, min(milked_at, start)) }
+}
+
 // A pasteurizing run swaps whichever of its two tanks has the same grade. This doesn't ask whether
 // the tank suits the job, which is for the plan to decide.
 pub fn Job.with_tank(self, chosen: Tank) -> Job {
   work: Work = match @work {
-    :delivery(liters, _, age) => :delivery(liters, chosen.id, age)
+    :delivery(liters, _, milked_at) => :delivery(liters, chosen.id, milked_at)
     :pasteurizing(liters, _, tank) if chosen.grade == :raw => :pasteurizing(liters, chosen.id, tank)
     :pasteurizing(liters, silo, _) => :pasteurizing(liters, silo, chosen.id)
     :bottling(liters, _) => :bottling(liters, chosen.id)
@@ -92,7 +122,7 @@ pub fn Job.with_tank(self, chosen: Tank) -> Job {
 // A wash's size is its minutes, and any other job's is its liters.
 pub fn Job.with_size(self, size: Volume) -> Job {
   work: Work = match @work {
-    :delivery(_, silo, age) => :delivery(size, silo, age)
+    :delivery(_, silo, milked_at) => :delivery(size, silo, milked_at)
     :pasteurizing(_, silo, tank) => :pasteurizing(size, silo, tank)
     :bottling(_, tank) => :bottling(size, tank)
     :wash(_, tank, drains) => :wash(size, tank, drains)
@@ -105,7 +135,7 @@ pub fn Job.with_size(self, size: Volume) -> Job {
 pub data Booking { job: Job, machine: Machine }
 
 pub fn Job.minutes_on(self, machine: Machine) -> Int {
-  if @work is :wash(minutes, _, _) { minutes } else { (@liters() * 60).ceil_div(machine.rate) }
+  if @work is :wash(minutes, _, _) { minutes } else { machine.minutes_for(@liters()) }
 }
 
 pub fn Booking.minutes(self) -> Int { @job.minutes_on(@machine) }

@@ -197,11 +197,11 @@ fn unload_tankers(edit floor: Floor, bookings: [Booking], minute: Minute) -> Lis
   var spills = List<Shortfall>()
   for booking in bookings {
     job = booking.job
-    :delivery(_, tank, age) = job.work else continue
+    :delivery(_, tank, milked_at) = job.work else continue
     due = booking.due_in(minute)
     if due == 0 { continue }
     at = floor.position(tank)
-    liters = due - floor.unload(job.id, job.start - 60 * age, at, due, minute)
+    liters = due - floor.unload(job.id, milked_at, at, due, minute)
     hitch: Hitch = if floor.vessels[at].is_washing() { :shut_out } else { :overflow }
     if liters > 0 {
       spills.push(Shortfall { job: job.id, hitch, tank, minute, liters })

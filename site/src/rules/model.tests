@@ -190,9 +190,9 @@ fn Task.ask(edit self, now: Int) {
 fn Model.work(edit self, edit task: Task, now: Int) {
   id = task.job.id
   match task.job.work {
-    :delivery(_, silo, age) => {
+    :delivery(_, silo, milked_at) => {
       var load = milk_from(:delivery(id), replace(edit task.owed, 0))
-      load.milked_at = task.job.start - 60 * age
+      load.milked_at = milked_at
       into = @at(silo)
       @tanks[into].pour(load.remove(min(load.liters, @tanks[into].room(now))))
       is_shut = now < @tanks[into].shut_until

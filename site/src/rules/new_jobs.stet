@@ -7,12 +7,13 @@ import ./spans { Span }
 import ./vessel { Vessel }
 
 const tanker_liters = 24_000
+const tanker_hours = 4
 pub const wash_minutes = 45
 
 // Picks the tanks that suit the job best at `start`. Returns none if the plant has none that it
 // could use.
 pub fn new_job(day: Day, machine: Machine, start: Minute) -> Job? {
-  work = try usual_work(day.tanks_at[start], machine)
+  work = try usual_work(day.tanks_at[start], machine, start)
   name = if machine.kind == :wash {
     "Wash"
   } else {
@@ -22,12 +23,18 @@ pub fn new_job(day: Day, machine: Machine, start: Minute) -> Job? {
   Job { id: unused_id(day.plan.jobs.map(job => job.id)), name, machine: machine.id, start, work }
 }
 
-fn usual_work(vessels: [Vessel], machine: Machine) -> Work? {
+fn usual_work(vessels: [Vessel], machine: Machine, start: Minute) -> Work? {
   silos = vessels.filter(vessel => vessel.grade == :raw)
   tanks = vessels.filter(vessel => vessel.grade == :pasteurized)
   two_hours = 2 * machine.rate
   match machine.kind {
-    :delivery => :delivery(min(tanker_liters, two_hours), try roomiest(silos), 4)
+    :delivery => {
+      liters = min(tanker_liters, two_hours)
+
+      // One that would run past midnight is put earlier, and mustn't be any fresher for that.
+      arrival = min(start, day_minutes - machine.minutes_for(liters))
+      :delivery(liters, try roomiest(silos), arrival - 60 * tanker_hours)
+    }
     :pasteurizing => :pasteurizing(two_hours, try fullest(silos), try roomiest(tanks))
     :bottling => :bottling(two_hours, try fullest(tanks))
     :wash => {

@@ -3,7 +3,7 @@
 import json { Json }
 import ./job { Booking, Job, brought_from, day_minutes }
 import ./milk { Source }
-import ./plant { Grade, Plant }
+import ./plant { Grade, Plant, max_hours }
 
 pub table Refusal      | message: Str {
   raw_into_pasteurized | "Raw milk never enters a pasteurized tank."
@@ -13,6 +13,8 @@ pub table Refusal      | message: Str {
   no_such_machine      | "A job still uses that machine."
   wrong_machine        | "That machine can't do this kind of job."
   past_midnight        | "That would run a job past midnight."
+  kept_too_long        | "That would make its milk over 240 hours old on arrival."
+  not_yet_milked       | "A tanker can't arrive before its milking."
   overfull             | "A tank can't begin the day with more than it holds."
   repeated_id          | "Two things in this plan have the same id."
 }
@@ -21,7 +23,7 @@ pub type Plan { pub readonly plant: Plant, pub readonly jobs: List<Job> }
   claim plant_refusal(@plant) is none and are_distinct(@jobs.map(job => job.id))
   claim every job in @jobs { job_refusal(@plant, job) is none }
 
-pub Plan is Json
+pub Plan is Json { is_saved = true }
 
 fn are_distinct(ids: [Int]) -> Bool { Set.of(ids).size == ids.size }
 
@@ -41,6 +43,8 @@ fn job_refusal(plant: Plant, job: Job) -> Refusal? {
   if job.tanks().any(tank => grade_of(plant, tank) is none) { return :no_such_tank }
   match job.work {
     :delivery(_, silo, _) if grade_of(plant, silo) != :raw => :raw_into_pasteurized
+    :delivery(_, _, milked_at) if milked_at > job.start => :not_yet_milked
+    :delivery(_, _, milked_at) if job.start - milked_at > 60 * max_hours => :kept_too_long
     :pasteurizing(_, silo, _) if grade_of(plant, silo) != :raw => :not_a_silo
     :pasteurizing(_, _, tank) if grade_of(plant, tank) != :pasteurized => :not_a_silo
     :bottling(_, tank) if grade_of(plant, tank) != :pasteurized => :bottling_raw
@@ -106,7 +110,7 @@ pub fn Plan.with_job_at(self, job: Job, start: Int) -> Plan {
   }
 
   latest = max(day_minutes - @booking(job).minutes(), 0)
-  @with_job(Job { ..job, start: start.clamp(0, latest) })
+  @with_job(job.with_start(start.clamp(0, latest)))
 }
 
 pub fn Plan.without_job(self, id: Int) -> Plan { Plan(@plant, @jobs.filter(job => job.id != id)) }

@@ -1,5 +1,5 @@
 import ./fixtures {
-  bottling, buffer, delivery, filler, north, pasteurizing, plan_of, small_plant, wash,
+  bottling, buffer, delivery, earlier_plan, filler, north, pasteurizing, plan_of, small_plant, wash,
 }
 
 expect plan_of([delivery(0, 100, silo: buffer)]) fails Refusal.raw_into_pasteurized
@@ -8,6 +8,13 @@ expect plan_of([pasteurizing(0, 100, silo: buffer)]) fails Refusal.not_a_silo
 expect plan_of([wash(0, 99)]) fails Refusal.no_such_tank
 expect plan_of([Job { ..delivery(0, 100), machine: filler }]) fails Refusal.wrong_machine
 expect Plan(small_plant, [delivery(0, 1), delivery(9, 1)]) fails Refusal.repeated_id
+expect plan_of([Job { ..delivery(61, 100, age: 0), start: 60 }]) fails Refusal.not_yet_milked
+
+test "a tanker may be held until it's 240 hours old, but not a minute longer" {
+  plan = plan_of([delivery(60, 100, age: 239)])
+  expect plan.with_job_at(plan.jobs[0], 120).jobs[0].milked_at() == 120 - 240 * 60
+  expect plan.with_job_at(plan.jobs[0], 121) fails Refusal.kept_too_long
+}
 
 test "a job may end at midnight, but not a liter later" {
   expect plan_of([delivery(1430, 2000)]).bookings()[0].end() == 1440
@@ -20,4 +27,19 @@ test "a plan reads back from JSON, unless it was edited to break a rule" {
   expect json.try_decode<Plan>(text) == plan
   expect json.try_decode<Plan>(text.replace("[1234,1,", "[1234,2,")) is not none
   expect json.try_decode<Plan>(text.replace("[1234,1,", "[1234,3,")) is none
+}
+
+test "an earlier plan's jobs are read as they were" {
+  expect json.decode<Plan>(earlier_plan).jobs.map(job => (job.start, job.work)) == [
+    (1140, :delivery(3000, 1, 1140 - 33 * 60)),
+    (1170, :pasteurizing(2000, 1, 2)),
+    (1200, :bottling(1900, 2)),
+    (1230, :wash(45, 2, true)),
+  ]
+}
+
+test "an earlier plan opens with any age that it could have had" {
+  hours = each(0..241)
+  plan = json.decode<Plan>(earlier_plan.replace("[3000,1,33]", "[3000,1,{hours}]"))
+  expect plan.jobs[0].milked_at() == 1140 - 60 * hours
 }

@@ -2,11 +2,12 @@
 import json { Json }
 
 pub const max_liters = 1_000_000
+pub const max_hours = 240
 const dregs_percent = 2
 
 pub type Name = Text where not it.is_blank() and it.size <= 120, "Give it a short name."
 pub type Liters = Int where 0 <= it <= max_liters, "Enter from 0 to 1,000,000 liters."
-pub type Hours = Int where 0 <= it <= 240, "Enter from 0 to 240 hours."
+pub type Hours = Int where 0 <= it <= max_hours, "Enter from 0 to 240 hours."
 
 // The day is worked out a minute at a time, so a tank has to hold a minute's flow.
 pub type Capacity = Int where 1000 <= it <= max_liters, "Enter from 1,000 to 1,000,000 liters."
@@ -45,6 +46,8 @@ pub data Plant {
 pub Plant is Json
 
 pub fn Tank.opening_liters(self) -> Liters { @stock?.liters else 0 }
+
+pub fn Machine.minutes_for(self, liters: Liters) -> Int { (liters * 60).ceil_div(@rate) }
 
 // Whether this is little enough of a tank to drain before a wash as a matter of course.
 pub fn is_dregs(liters: Int, capacity: Int) -> Bool { 100 * liters <= dregs_percent * capacity }

@@ -108,8 +108,8 @@ fn expect_one_change(plan: Plan, fix: Fix) {
   }
 
   match was.work {
-    :delivery(liters, _, age) =>
-      expect now.start == was.start and now.work == :delivery(liters, now.tanks()[0], age)
+    :delivery(liters, _, milked_at) =>
+      expect now.start == was.start and now.work == :delivery(liters, now.tanks()[0], milked_at)
     :wash(minutes, tank, drains) =>
       expect now.work == :wash(minutes, tank, drains or fix.change == :drained)
     else => expect now.kind() == was.kind()

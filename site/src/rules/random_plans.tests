@@ -86,12 +86,17 @@ fn Draft.machine(edit self, kind: Kind) -> Machine {
   @rng.choice(@plant.machines.filter(machine => machine.kind == kind)) else panic("no machine")
 }
 
-// Returns when the job ends. One that would run past midnight is moved to end just then.
+// Returns when the job ends. One that would run past midnight is moved to end just then. In
+// `work`, a delivery's milking time counts from its arrival.
 fn Draft.add(edit self, machine: Machine, wanted_start: Int, work: Work) -> Int {
   id = @jobs.size + 1
-  job = Job { id, name: "Job {id}", machine: machine.id, start: 0, work }
+  var job = Job { id, name: "Job {id}", machine: machine.id, start: 0, work }
   minutes = job.minutes_on(machine)
   start = wanted_start.clamp(0, 1440 - minutes)
+  if work is :delivery(liters, silo, milked_at) {
+    job.work = :delivery(liters, silo, start + milked_at)
+  }
+
   @jobs.push(Job { ..job, start })
   start + minutes
 }
@@ -102,7 +107,7 @@ fn Draft.add_round(edit self) {
   (bay, pasteurizer, filler) = (@machine(:delivery), @machine(:pasteurizing), @machine(:bottling))
   liters = min(amount(edit @rng, 15), 5 * min(bay.rate, min(pasteurizer.rate, filler.rate)))
   drawn = liters - one_of(edit @rng, [0, 0, 1, 150])
-  var free = @add(bay, @rng.below(1300) - 100, :delivery(liters, silo, @rng.below(14)))
+  var free = @add(bay, @rng.below(1300) - 100, :delivery(liters, silo, -60 * @rng.below(14)))
   free = @add(pasteurizer, free + @gap(), :pasteurizing(drawn, silo, tank))
   if @rng.chance(0.4) { @add_wash(free + @gap(), silo) }
   free = @add(filler, free + @gap(), :bottling(max(drawn - pasteurizer.flush, 1), tank))
@@ -130,7 +135,7 @@ fn Draft.add_stray(edit self) {
 
   match machine.kind {
     :delivery =>
-      _ = @add(machine, start, :delivery(liters, silo, one_of(edit @rng, [0, 3, 23, 40])))
+      _ = @add(machine, start, :delivery(liters, silo, -60 * one_of(edit @rng, [0, 3, 23, 40])))
     :pasteurizing => _ = @add(machine, start, :pasteurizing(liters, silo, tank))
     :bottling => _ = @add(machine, start, :bottling(liters, tank))
     :wash => @add_wash(start, one_of(edit @rng, [silo, tank]))
