@@ -61,6 +61,17 @@ pub table Condition | label: Str {
 }
 
 pub fn condition_at(day: Day, position: Size, minute: Int) -> Condition {
+  // A tank is never shown as within its limit while it has even a trace of milk that was
+  // pasteurized today at or past the raw limit.
+  claim if 0 <= minute < day.tanks_at.size - 1
+      and day.tanks_at[minute].get(position) is some(before)
+      and day.tanks_at[minute + 1].get(position) is some(tank)
+      and tank.grade == :pasteurized
+      and tank.milk.age_when_pasteurized >= 60 * day.plan.plant.raw_limit
+      and tank.milk.portions.any(portion => portion.origin.source != :stock(tank.id)) {
+    result != :fresh and result != :aging and if before.milk.liters > 0 { result == :too_old }
+  }
+
   if day.is_washing(position, minute) { return :washing }
   after = day.tanks_at[minute + 1][position]
   age = after.age(minute) else return :clean

@@ -12,6 +12,7 @@ fn expected_condition(model: Model, held: ModelTank, now: Int) -> Condition {
   if now < held.shut_until { return :washing }
   age = held.age(now) else return :clean
   if not held.is_wet { return :unwashed }
+  if held.milk.raw_age is some(raw) and raw >= 60 * model.plant.raw_limit { return :too_old }
   hours = if held.tank.grade == :raw {
     model.plant.raw_limit
   } else {

@@ -255,6 +255,12 @@ pub fn Floor.send_out(edit self, tank: Size, outlet: Outlet, wanted: Size, minut
 pub fn Floor.pasteurize_traces(edit self, silo: Size, tank: Size, minute: Int) {
   claim identical(@received, old @received) and identical(@exits, old @exits)
   claim @vessels[tank].milk.lists_all_of(old @vessels[silo].milk)
+  claim every origin: Origin {
+    if old @vessels[silo].milk.has(origin) {
+      @vessels[tank].milk.age_when_pasteurized >= minute - origin.milked_at
+    }
+  }
+
   claim every i, vessel in old @vessels { i == tank or identical(@vessels[i], vessel) }
 
   var traces = @vessels[silo].milk.traces()
