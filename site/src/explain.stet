@@ -14,6 +14,7 @@ pub fn explain(day: Day, problem: Problem) -> Explanation {
     :hitch(hitch, job, tank, liters) =>
       of_hitch(hitch, job_name(plan, job), tank_name(plan, tank), words.liters(liters))
     :too_old(tank) => of_old_tank(day, tank, problem.minute())
+    :spoiled(tank) => of_spoiled_tank(day, tank, problem.minute())
     :bottled_too_old(job) => of_old_bottles(day, job)
     :clash(first, second) => of_clash(day, first, second)
   }
@@ -51,6 +52,15 @@ fn of_old_tank(day: Day, tank: Int, minute: Int) -> (Text, Text) {
   held = day.tanks_at[minute][position].milk.liters_from(source)
   amount = if held == 0 { "an unwashed trace" } else { words.liters(held) }
   (headline, "Its oldest milk is {amount} from {name}.")
+}
+
+fn of_spoiled_tank(day: Day, tank: Int, minute: Int) -> (Text, Text) {
+  age = day.tanks_at[minute + 1][day.closing.position(tank)].milk.age_when_pasteurized
+  headline = "{tank_name(day.plan, tank)} holds milk that was too old when raw"
+  (
+    headline,
+    "A batch gives it milk that's {words.age(age)} old, which spoils it until it's washed.",
+  )
 }
 
 fn of_old_bottles(day: Day, job: Int) -> (Text, Text) {

@@ -35,8 +35,11 @@ test "a tanker's own milk isn't blamed on a missed wash" {
   var plant = small_plant
   plant.machines[0].rate = 6000
   jobs = [delivery(0, 1000, silo: south, age: 50), pasteurizing(0, 1000, silo: south)]
-  expect told(jobs, plant: plant)
-    == ["South passes its 48 h limit. Its oldest milk is arriving from Hill Farm."]
+  expect told(jobs, plant: plant) == [
+    "South passes its 48 h limit. Its oldest milk is arriving from Hill Farm.",
+    "Buffer holds milk that was too old when raw. "
+      + "A batch gives it milk that's 50 h old, which spoils it until it's washed.",
+  ]
 }
 
 test "a silo's oldest milk is called a trace just when none is there or coming in" (seed: u32) {

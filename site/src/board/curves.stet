@@ -76,7 +76,7 @@ pub fn condition_at(day: Day, position: Size, minute: Int) -> Condition {
   after = day.tanks_at[minute + 1][position]
   age = after.age(minute) else return :clean
   if not day.has_milk(position, minute) { return :unwashed }
-  if day.is_too_old(position, minute) { return :too_old }
+  if day.is_too_old(position, minute) or day.has_spoiled_milk(position, minute) { return :too_old }
   if 4 * age >= 3 * 60 * day.plan.plant.age_limit(after.grade) { :aging } else { :fresh }
 }
 

@@ -8,12 +8,21 @@ import ../rules/problems { Problem }
 import ../rules/spans { Span }
 import ../words
 import ./cursor
-import ./curves { Stretch, condition_at, curve_of, stretches_of }
+import ./curves { Condition, Stretch, condition_at, curve_of, stretches_of }
 import ./layout { percent }
 
 pub view TankGauge(tank: Tank, position: Size) {
   vessel = planner.day.tanks_at[cursor.minute].get(position) else return
-  condition = condition_at(planner.day, position, min(cursor.minute, day_minutes - 1))
+  minute = min(cursor.minute, day_minutes - 1)
+
+  // A gauge still shows the milk that a wash drains in this minute.
+  is_spoiled = planner.day.has_spoiled_milk(position, minute)
+    or (vessel.milk.liters > 0 and vessel.is_spoiled(planner.plan.plant))
+  condition: Condition = if is_spoiled {
+    :too_old
+  } else {
+    condition_at(planner.day, position, minute)
+  }
 
   <div class="gauge is-{condition.name}" id="gauge-{tank.id}">
     <div class="vessel grade-{tank.grade.name}">
@@ -38,6 +47,7 @@ pub view TankGauge(tank: Tank, position: Size) {
       } else {
         <small>"Empty"</small>
       }
+      if is_spoiled { <small>"Too old when raw"</small> }
     </div>
   </div>
 }
@@ -94,7 +104,11 @@ pub view During(span: Span, children: view(), ...div) {
 
 // Flags take turns at three heights, so that neighbors don't cover each other.
 view Flag(problem: Problem, index: Size) {
-  word = if problem.trouble is :hitch(hitch, _, _, _) { flag_word(hitch) } else { "Too old" }
+  word = match problem.trouble {
+    :hitch(hitch, _, _, _) => flag_word(hitch)
+    :spoiled(_) => "Spoiled"
+    else => "Too old"
+  }
 
   if problem.trouble is :hitch(_, _, _, _) {
     for span in problem.spans key span.from { <During span={span} class="alarm"/> }

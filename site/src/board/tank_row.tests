@@ -21,8 +21,7 @@ test "a tank is too old from the minute that it's given milk at the raw limit" {
   set_time_limit(120s)
   tab = in_example_plant([batch(each(570, 541))])
   expect tab.count(css("#tank-5 .is-too_old")) == 1
-  expect tab.attribute(css("#tank-5 .is-too_old"), "style")
-    == "left: {percent(600)}%; width: {percent(840)}%;"
+  expect tab.attribute(css("#tank-5 .is-too_old"), "style") == "left: 41.6667%; width: 58.3333%;"
   expect tab.texts(css("#tank-5 .flag")) == ["Spoiled 10:00"]
   expect headlines(tab).has("Tank B holds milk that was too old when raw")
 }
@@ -30,4 +29,49 @@ test "a tank is too old from the minute that it's given milk at the raw limit" {
 test "a batch that ends as its silo reaches the limit spoils nothing" {
   tab = in_example_plant([batch(540)])
   expect tab.count(css("#tank-5 :is(.is-too_old, .flag)")) == 0
+}
+
+// Returns the class of Tank B's gauge, and then its readings.
+fn gauge_at(tab: BrowserTab, minute: Int) -> List<Text> {
+  tab.type("Time of day", "{minute}")
+  [tab.attribute(css("#gauge-5"), "class") else ""]
+    + tab.texts(css("#gauge-5 .readings > :not(strong)"))
+}
+
+fn wash(start: Minute, drains: Bool = false) -> Job {
+  Job { id: 0, name: "Wash", machine: 6, start, work: :wash(45, tank_b, drains) }
+}
+
+const refilling: List<Job> = [
+  batch(570),
+  Job { id: 0, name: "Jugs", machine: 4, start: 660, work: :bottling(11_800, tank_b) },
+  batch(840, liters: 6000, silo: 2),
+]
+
+test "a spoiled tank's gauge says why, for as long as it shows the milk" {
+  set_time_limit(120s)
+  tab = in_example_plant([batch(570)])
+  expect gauge_at(tab, 599) == ["gauge is-fresh", "5,600 / 25,000 L", "Oldest 28 min"]
+  expect gauge_at(tab, 600)
+    == ["gauge is-too_old", "5,800 / 25,000 L", "Oldest 29 min", "Too old when raw"]
+  expect gauge_at(tab, 1440)
+    == ["gauge is-too_old", "11,800 / 25,000 L", "Oldest 14 h 29 min", "Too old when raw"]
+  drained = in_example_plant([batch(570), wash(720, drains: true)])
+  expect gauge_at(drained, 720)
+    == ["gauge is-too_old", "11,800 / 25,000 L", "Oldest 2 h 29 min", "Too old when raw"]
+  expect gauge_at(drained, 721) == ["gauge is-washing", "0 / 25,000 L", "Washing"]
+}
+
+test "an emptied tank spoils the next batch too, and that's still one problem" {
+  tab = in_example_plant(refilling)
+  expect gauge_at(tab, 780) == ["gauge is-unwashed", "0 / 25,000 L", "Empty, unwashed"]
+  expect gauge_at(tab, 900)
+    == ["gauge is-too_old", "5,800 / 25,000 L", "Oldest 5 h 29 min", "Too old when raw"]
+  expect tab.texts(css("#tank-5 .flag")) == ["Spoiled 10:00"]
+  expect headlines(tab).count(headline => headline.starts_with("Tank B")) == 1
+}
+
+test "a wash makes a spoiled tank good again" {
+  tab = in_example_plant(refilling + [wash(780)])
+  expect gauge_at(tab, 900) == ["gauge is-fresh", "5,800 / 25,000 L", "Oldest 59 min"]
 }

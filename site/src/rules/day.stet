@@ -211,3 +211,14 @@ pub fn Day.is_too_old(self, position: Size, now: Int) -> Bool {
     and vessel.age(now) is some(age)
     and @plan.plant.is_too_old(vessel.grade, age)
 }
+
+pub fn Day.has_spoiled_milk(self, position: Size, now: Int) -> Bool {
+  claim if 0 <= now < @tanks_at.size - 1
+      and @tanks_at[now].get(position) is some(before)
+      and @tanks_at[now + 1].get(position) is some(after) {
+    is_wet = before.milk.liters > 0 or after.liters_taken_in > before.liters_taken_in
+    result == (is_wet and after.is_spoiled(@plan.plant))
+  }
+
+  @tanks_at[now + 1][position].is_spoiled(@plan.plant) and @has_milk(position, now)
+}

@@ -74,8 +74,8 @@ fn wastes_nothing(fix: Fix, before: Day, after: Day) -> Bool {
   })
 }
 
-// Counts the pasteurized milk that has anything in it that was past the raw limit. That's no
-// problem of its own until it's bottled, which may be tomorrow.
+// Counts the pasteurized milk that has anything in it that was past the raw limit, wherever it
+// ends up.
 fn spoiled_liters(day: Day) -> Int {
   day.closing.vessels.sum(vessel => spoiled_in(vessel.milk, day.plan.plant))
     + day.closing.exits.sum(exit => spoiled_in(exit.milk, day.plan.plant))

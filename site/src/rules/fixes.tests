@@ -1,7 +1,8 @@
 import ./fixtures {
-  bottling, delivery, north, pasteurizing, plan_of, side_bay, small_plant, south, wash,
+  bottling, buffer, delivery, north, pasteurizing, plan_of, side_bay, small_plant, south, wash,
 }
 import ./plant { Plant, Stock }
+import ./problems { Trouble }
 
 fn first_fix(jobs: [Job], plant: Plant = small_plant) -> Fix? {
   day = Day(plan_of(jobs, plant: plant))
@@ -69,6 +70,24 @@ test "no fix pasteurizes milk that's too old into a tank of good milk" {
   problems = problems_in(day)
   expect problems.map(problem => problem.trouble) == [:too_old(north), :hitch(:dry, 1, south, 1000)]
   expect find_fix(day, problems[1]) is none
+}
+
+// North's opening stock reaches this plant's limit at 04:00.
+const strict = Plant { ..small_plant, raw_limit: 24 }
+
+fn fix_for(trouble: Trouble, jobs: [Job]) -> Fix? {
+  day = Day(plan_of(jobs, plant: strict))
+  find_fix(day, problems_in(day).first_where(it => it.trouble == trouble) else panic("not found"))
+}
+
+test "a batch that spoils a tank is moved to before its silo's limit" {
+  expect fix_for(:spoiled(buffer), [pasteurizing(230, 3000)])?.job.start == 200
+}
+
+test "no fix leaves spoiled milk in a tank for longer" {
+  // Starting the second run later would end the clash too.
+  jobs = [pasteurizing(240, 1000), bottling(300, 500), bottling(305, 500)]
+  expect fix_for(:clash(2, 3), jobs)?.job.start == 290
 }
 
 test "no fix cuts a run down to its flush" {

@@ -66,17 +66,29 @@ fn milk_from(source: Source, liters: Int) -> Blend {
   Blend { liters, shares: Map.of([source], only => (only, F64(liters))) }
 }
 
+// The liters that have been in a tank while it had some problem, those that haven't yet, and the
+// worst age.
+pub data Toll { minutes: List<Int> = [], liters: Int = 0, uncounted: Int = 0, worst_age: Int = 0 }
+
+// `bad_age` is none unless the tank has the problem in this minute.
+fn Toll.note(edit self, now: Int, bad_age: Int?, liters_left: Int) {
+  if bad_age is some(age) {
+    @minutes.push(now)
+    @liters += replace(edit @uncounted, 0)
+    @worst_age = max(@worst_age, age)
+  }
+
+  @uncounted = min(@uncounted, liters_left)
+}
+
 pub data ModelTank {
   tank: Tank,
   milk: Blend = Blend {},
   shut_until: Int = 0,
   // Whether it has held any milk during this minute.
   is_wet: Bool = false,
-  // The liters that have been in it while it was too old, those that haven't yet, and its worst
-  // age.
-  spoiled: Int = 0,
-  unspoiled: Int = 0,
-  worst_age: Int = 0,
+  too_old: Toll = Toll {},
+  spoiled: Toll = Toll {},
 }
 
 fn opening(tank: Tank) -> ModelTank {
@@ -87,7 +99,8 @@ fn opening(tank: Tank) -> ModelTank {
     :pasteurized => milk.pasteurized_at = -60 * stock.age
   }
 
-  ModelTank { tank, milk, unspoiled: stock.liters }
+  toll = Toll { uncounted: stock.liters }
+  ModelTank { tank, milk, too_old: toll, spoiled: toll }
 }
 
 fn ModelTank.room(self, now: Int) -> Int {
@@ -96,7 +109,8 @@ fn ModelTank.room(self, now: Int) -> Int {
 
 fn ModelTank.pour(edit self, milk: Blend) {
   @milk.add(milk)
-  @unspoiled += milk.liters
+  @too_old.uncounted += milk.liters
+  @spoiled.uncounted += milk.liters
   if @milk.liters > 0 { @is_wet = true }
 }
 
@@ -127,8 +141,6 @@ pub data Model {
   exits: Map<Outlet, ModelExit> = Map(),
   // By job and tank.
   hitches: Map<(Hitch, Int, Int), Tally> = Map(),
-  // By tank.
-  minutes_too_old: Map<Int, List<Int>> = Map(),
 }
 
 pub fn Model.new(plan: Plan) -> Model {
@@ -279,13 +291,10 @@ fn Model.note_short_run(edit self, task: Task, now: Int) {
 fn Model.note_old_tanks(edit self, now: Int) {
   for edit held in @tanks {
     hours = if held.tank.grade == :raw { @plant.raw_limit } else { @plant.pasteurized_limit }
-    if held.is_wet and (held.age(now) else panic("milk has an age")) / 60 >= hours {
-      @minutes_too_old.get_or_insert(held.tank.id, []).push(now)
-      held.spoiled += replace(edit held.unspoiled, 0)
-      held.worst_age = max(held.worst_age, held.age(now) else 0)
-    }
-
-    held.unspoiled = min(held.unspoiled, held.milk.liters)
+    is_old = held.is_wet and (held.age(now) else panic("milk has an age")) / 60 >= hours
+    held.too_old.note(now, if is_old { held.age(now) } else { none }, held.milk.liters)
+    is_spoiled = held.is_wet and held.milk.raw_age is some(age) and age / 60 >= @plant.raw_limit
+    held.spoiled.note(now, if is_spoiled { held.milk.raw_age } else { none }, held.milk.liters)
   }
 }
 
@@ -302,7 +311,11 @@ pub fn Model.problems(self) -> Map<Trouble, List<Int>> {
     found[:hitch(hitch, job, tank, tally.liters)] = tally.minutes
   }
 
-  for tank, minutes in @minutes_too_old { found[:too_old(tank)] = minutes }
+  for held in @tanks {
+    if not held.too_old.minutes.is_empty() { found[:too_old(held.tank.id)] = held.too_old.minutes }
+    if not held.spoiled.minutes.is_empty() { found[:spoiled(held.tank.id)] = held.spoiled.minutes }
+  }
+
   for at, task in @tasks {
     if @exits.get(Outlet { job: task.job.id, fate: :bottled }) is some(run) {
       was_old = (run.milk.raw_age else 0) / 60 >= @plant.raw_limit

@@ -7,6 +7,7 @@ import ./spans { Span, spans_of }
 pub type Trouble =
   | hitch(Hitch, job: Int, tank: Int, liters: Int)
   | too_old(tank: Int)
+  | spoiled(tank: Int)
   | bottled_too_old(job: Int)
   | clash(first: Int, second: Int)
 
@@ -16,7 +17,7 @@ pub fn Problem.minute(self) -> Int { @spans[0].from }
 
 pub fn Problem.tank(self) -> Int? {
   match @trouble {
-    :hitch(_, _, tank, _) | :too_old(tank) => tank
+    :hitch(_, _, tank, _) | :too_old(tank) | :spoiled(tank) => tank
     :bottled_too_old(_) | :clash(_, _) => none
   }
 }
@@ -25,7 +26,7 @@ pub fn Problem.jobs(self) -> List<Int> {
   match @trouble {
     :hitch(_, job, _, _) | :bottled_too_old(job) => [job]
     :clash(first, second) => [second, first]
-    :too_old(_) => []
+    :too_old(_) | :spoiled(_) => []
   }
 }
 
@@ -54,6 +55,7 @@ pub fn Problem.extent(self, day: Day) -> Extent {
   match @trouble {
     :hitch(_, _, _, liters) => Extent { liters }
     :too_old(tank) => Extent { ..old_milk_in(day, day.closing.position(tank), @spans), minutes }
+    :spoiled(tank) => Extent { ..spoiled_milk_in(day, day.closing.position(tank), @spans), minutes }
     :bottled_too_old(job) => Extent { ..old_milk_bottled(day, job), minutes }
     :clash(_, _) => Extent { minutes }
   }
@@ -72,6 +74,11 @@ fn old_milk_in(day: Day, position: Size, spans: [Span]) -> Extent {
   extent
 }
 
+fn spoiled_milk_in(day: Day, position: Size, spans: [Span]) -> Extent {
+  ages = spans.map(span => day.tanks_at[span.to][position].milk.age_when_pasteurized)
+  Extent { ..old_milk_in(day, position, spans), age: ages.max() else panic("a problem has a span") }
+}
+
 fn old_milk_bottled(day: Day, job: Int) -> Extent {
   run = day.bottled_by(job) else panic("an empty run can't be too old")
   (age, hold) = (run.milk.age_when_pasteurized, run.longest_hold)
@@ -84,7 +91,8 @@ fn old_milk_bottled(day: Day, job: Int) -> Extent {
 
 // Returns them in the order that they begin.
 pub fn problems_in(day: Day) -> List<Problem> {
-  // "No problems" is never said of a day on which a job fell short, or a tank was too old.
+  // "No problems" is never said of a day on which a job fell short, or a tank was too old or
+  // spoiled.
   claim if result.is_empty() { day.shortfalls.is_empty() and stays_fresh(day) }
 
   found = hitches(day) + old_tanks(day) + old_bottles(day) + clashes(day.plan.bookings())
@@ -93,7 +101,10 @@ pub fn problems_in(day: Day) -> List<Problem> {
 
 spec fn stays_fresh(day: Day) -> Bool {
   every position in 0..day.plan.plant.tanks.size {
-    every minute in 0..day_minutes { not day.is_too_old(position, minute) }
+    every minute in 0..day_minutes {
+      (if day.is_too_old(position, minute) returns is_old { not is_old })
+        and if day.has_spoiled_milk(position, minute) returns is_spoiled { not is_spoiled }
+    }
   }
 }
 
@@ -119,6 +130,10 @@ fn old_tanks(day: Day) -> List<Problem> {
     minutes = List.filled_by(day_minutes, minute => Int(minute))
     spans = spans_of(minutes.filter(minute => day.is_too_old(position, minute)))
     if not spans.is_empty() { found.push(Problem { trouble: :too_old(tank.id), spans }) }
+    spoiled = spans_of(minutes.filter(minute => day.has_spoiled_milk(position, minute)))
+    if not spoiled.is_empty() {
+      found.push(Problem { trouble: :spoiled(tank.id), spans: spoiled })
+    }
   }
 
   found

@@ -2,7 +2,7 @@ import ./fixtures {
   bottling, buffer, delivery, north, pasteurizing, plan_of, side_bay, small_plant, south, wash,
 }
 import ./job { Job }
-import ./plant { Plant }
+import ./plant { Plant, Stock }
 import ./random_plans { random_plan }
 
 // North's opening stock reaches this plant's limit at 04:00.
@@ -36,13 +36,26 @@ test "milk that only passes over an old film is too old as well" {
 
 test "a run is flagged if its milk was too old, raw or pasteurized" {
   late = found([pasteurizing(200, 6000), bottling(200, 6000)])
-  expect late == [(200, :bottled_too_old(2)), (240, :too_old(north))]
+  expect late == [(200, :bottled_too_old(2)), (240, :too_old(north)), (240, :spoiled(buffer))]
   held = found([pasteurizing(30, 1000), bottling(400, 1000), wash(60, north, drains: true)])
   expect held == [
     (60, :hitch(:poured_away, 3, north, 5000)),
     (390, :too_old(buffer)),
     (400, :bottled_too_old(2)),
   ]
+}
+
+test "a trace spoils a tank, which may pass its own limit too" {
+  expect found([pasteurizing(0, 1000), delivery(9, 2000, age: 24)])
+    == [(9, :too_old(north)), (9, :spoiled(buffer)), (360, :too_old(buffer))]
+}
+
+test "only a batch spoils a tank, even at a raw limit of 0" {
+  var plant = Plant { ..small_plant, raw_limit: 0 }
+  plant.tanks[2].stock = Stock { liters: 500, age: 0 }
+  problems = problems_in(Day(plan_of([pasteurizing(60, 1000)], plant: plant)))
+  expect problems.map(problem => (problem.minute(), problem.trouble))
+    == [(0, :too_old(north)), (60, :spoiled(buffer))]
 }
 
 test "jobs clash only while they share a machine" {

@@ -84,6 +84,7 @@ test "the random days have every kind of problem, and some busy ones have none" 
       kind = match trouble {
         :hitch(hitch, _, _, _) => hitch.name
         :too_old(_) => "too_old"
+        :spoiled(_) => "spoiled"
         :bottled_too_old(_) => "bottled_too_old"
         :clash(_, _) => "clash"
       }
@@ -92,7 +93,7 @@ test "the random days have every kind of problem, and some busy ones have none" 
     }
   }
 
-  expect seen.size == 10 and seen.all((_, count) => count >= 10)
+  expect seen.size == 11 and seen.all((_, count) => count >= 10)
 }
 
 // Returns how far the worst share in any run or loss is from its exact proportion, in liters.

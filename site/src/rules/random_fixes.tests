@@ -14,6 +14,7 @@ fn name_of(trouble: Trouble) -> Text {
   match trouble {
     :hitch(hitch, job, _, _) => "job {job} {hitch.name}"
     :too_old(tank) => "tank {tank} too old"
+    :spoiled(tank) => "tank {tank} spoiled"
     :bottled_too_old(job) => "job {job} too old"
     :clash(first, second) => "jobs {min(first, second)} and {max(first, second)} clash"
   }
@@ -26,9 +27,10 @@ fn harms(model: Model) -> Map<Text, List<Int>> {
     found[name_of(trouble)] = match trouble {
       :hitch(_, _, _, liters) => [liters]
       :clash(_, _) => [minutes.size]
-      :too_old(tank) => {
+      :too_old(tank) | :spoiled(tank) => {
         held = model.tanks[model.at(tank)]
-        [minutes.size, held.spoiled, held.worst_age]
+        toll = if trouble is :spoiled(_) { held.spoiled } else { held.too_old }
+        [minutes.size, toll.liters, toll.worst_age]
       }
       :bottled_too_old(job) => {
         run = model.exits.get(Outlet { job, fate: :bottled }) else panic("nothing was bottled")

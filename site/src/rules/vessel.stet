@@ -1,7 +1,7 @@
 // A tank at one moment. Only the functions here can change what it holds.
 import ./job { Minute }
 import ./milk { Milk, Origin, Source }
-import ./plant { Grade, Tank }
+import ./plant { Grade, Plant, Tank }
 
 pub type Vessel {
   pub readonly id: Int,
@@ -56,6 +56,14 @@ pub fn Vessel.new(tank: Tank) -> Vessel {
 pub fn Vessel.is_washing(self) -> Bool { @wash_minutes_left > 0 }
 
 pub fn Vessel.is_clean(self) -> Bool { @milk.portions.is_empty() }
+
+// Whether a batch has given it milk that had reached the raw limit, since it was last washed. Its
+// own opening stock has no raw age, so that doesn't count, even at a limit of 0.
+pub fn Vessel.is_spoiled(self, plant: Plant) -> Bool {
+  @grade == :pasteurized
+    and plant.is_too_old(:raw, @milk.age_when_pasteurized)
+    and @milk.portions.any(portion => portion.origin.source != :stock(@id))
+}
 
 pub fn Vessel.room(self, is_raw: Bool) -> Int {
   is_shut = @is_washing() or (is_raw and @grade == :pasteurized)
