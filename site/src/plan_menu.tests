@@ -1,5 +1,5 @@
 import test_tabs { BrowserTab, becomes_true, css, open_tab }
-import ./pages { enter, milking }
+import ./pages { enter, milking, summary }
 import ./rules/fixtures { earlier_plan }
 
 with test_tabs
@@ -58,6 +58,20 @@ test "a plan that was saved or downloaded earlier has the same ages, and keeps t
   tab.press("right")
   tab.reload()
   expect milking(tab, 1) == ["Milked 10:00 yesterday", "33 h 5 min old on arrival"]
+}
+
+test "a saved plan or a file whose silos share a name opens with them numbered" {
+  set_time_limit(120s)
+  tab = open_tab("/")
+  text = json.encode(example_plan())
+    .replace("Silo 1", "Silo")
+    .replace("Silo 2", "Silo")
+    .replace("Silo 3", "Silo (2)")
+  if each(true, false) { tab.store(:local, "plan", text) } else { open_file(tab, text) }
+  expect becomes_true(5s, () => tab.texts(css("#gauge-1 strong")) == ["Silo"])
+  tab.reload()
+  expect tab.texts(css(".gauge strong")) == ["Silo", "Silo (3)", "Silo (2)", "Tank A", "Tank B"]
+  expect summary(tab, 9) == "Batch 2, 30,000 L, Silo (3) → Tank A, Pasteurizer, 06:00–08:30"
 }
 
 test "a file that sends a tanker to a pasteurized tank is refused" {

@@ -38,6 +38,21 @@ test "a plant that doesn't suit the day is refused, and Cancel drops the draft" 
   expect tab.value(css("#edit-tank-1 [name=capacity]")) == "60000"
 }
 
+test "two tanks, or two machines, can't be saved with one name" {
+  set_time_limit(120s)
+  (row, name, objection) = each(
+    ("tank-2", "Silo 1", "Two tanks are called “Silo 1”."),
+    ("tank-5", "silo 1 ", "Two tanks are called “Silo 1”."),
+    ("machine-5", "Bay 1", "Two machines are called “Bay 1”."),
+  )
+  tab = in_dialog()
+  tab.type(css("#edit-{row} label:first-child input"), name)
+  tab.click("Save")
+  expect tab.is_visible(objection)
+  tab.click("Cancel")
+  expect tab.is_disabled("Undo") and tab.stored(:local, "plan") is none
+}
+
 test "a silo that opens unwashed passes its age on" {
   tab = in_dialog()
   tab.type(css("#edit-tank-3 [name=age]"), "30")
