@@ -54,6 +54,8 @@ fn job_refusal(plant: Plant, job: Job) -> Refusal? {
 
 // Every change to a plan comes through here.
 pub fn Plan.new(plant: Plant, jobs: [Job]) -> Plan {
+  claim if succeeds { result.plant.has_distinct_names() }
+
   if plant_refusal(plant) is some(refusal) { fail refusal }
   if not are_distinct(jobs.map(job => job.id)) { fail Refusal.repeated_id }
   for job in jobs {

@@ -1,5 +1,6 @@
 // The plant's equipment, and its limits on the age of milk.
 import json { Json }
+import ./names { are_told_apart }
 
 pub const max_liters = 1_000_000
 pub const max_hours = 240
@@ -51,6 +52,11 @@ pub fn Machine.minutes_for(self, liters: Liters) -> Int { (liters * 60).ceil_div
 
 // Whether this is little enough of a tank to drain before a wash as a matter of course.
 pub fn is_dregs(liters: Int, capacity: Int) -> Bool { 100 * liters <= dregs_percent * capacity }
+
+pub spec fn Plant.has_distinct_names(self) -> Bool {
+  are_told_apart(@tanks.map(tank => tank.name))
+    and are_told_apart(@machines.map(machine => machine.name))
+}
 
 pub fn Plant.tank(self, id: Int) -> read Tank? { @tanks.first_where(tank => tank.id == id) }
 
