@@ -39,7 +39,7 @@ pub fn run_on_job(id: Int, chosen: JobAction) {
   planner.select(id)
   match chosen {
     :shift(minutes) => planner.commit(plan.with_job_at(job, job.start + minutes)) catch reason {
-      toasts.show(reason.message, kind: :warning)
+      toasts.show(reason.message(), kind: :warning)
     }
     :next_tank(step) => planner.commit(on_next_tank(plan, job, step))
     :delete => planner.delete_job(id)

@@ -46,7 +46,9 @@ pub view JobEditor(booking: Booking) {
       }
       <WorkFields work={@job.work} start={@job.start} on.save={save(Job { ..@job, work: value })}/>
     </div>
-    if @refusal is some(reason) { <p class="alert danger" role="alert">{reason.message}</p> }
+    if @refusal is some(reason) {
+      <p class="alert danger" role="alert">{reason.message()}</p>
+    }
   </section>
 }
 

@@ -11,7 +11,7 @@ import ./commands { commands, job_commands }
 import ./planner
 import ./reports/rows { trace_csv }
 import ./rules/examples { example_plan }
-import ./rules/plan { Plan }
+import ./rules/plan { Plan, read_plan }
 
 fn replace_plan(next: Plan, notice: Str) {
   planner.select(none)
@@ -53,7 +53,7 @@ view OpenDialog(on.close) {
     restart if running
 
     text = await Files.read_text(file)
-    match json.try_decode<Plan>(text else "") {
+    match read_plan(text else "") {
       some(opened) => {
         replace_plan(opened, "The plan is open.")
         await on.close()

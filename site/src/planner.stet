@@ -7,7 +7,7 @@ import ./rules/examples { example_plan }
 import ./rules/job { Minute }
 import ./rules/milk { Source }
 import ./rules/new_jobs { free_start, new_job }
-import ./rules/plan { Plan }
+import ./rules/plan { Plan, read_plan }
 import ./rules/plant { Machine }
 import ./rules/problems { problems_in }
 
@@ -16,7 +16,8 @@ var previewed: Plan? = none
 var selected_id: Int? = none
 
 // Undo mustn't erase what another tab has saved.
-live slot = storage.slot("plan", example_plan(), on.outside_change: @history.clear())
+live slot =
+  storage.slot("plan", example_plan(), from_text: read_plan, on.outside_change: @history.clear())
 
 pub live saved = @slot.value
 

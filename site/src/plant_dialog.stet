@@ -19,7 +19,7 @@ pub view PlantDialog(on.close) {
     }
 
     planner.commit(Plan(@draft, planner.saved.jobs)) catch reason {
-      @objection = reason.message
+      @objection = reason.message()
       return
     }
 

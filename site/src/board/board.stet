@@ -128,7 +128,7 @@ view DragHint() {
 
   <div class="drag-hint" style.left="clamp(10rem, {at.x}px, 100% - 10rem)" style.top="{top}px">
     if drag.refusal is some(refusal) {
-      {refusal.message}
+      {refusal.message()}
     } else {
       "{words.times(booking.span())} · {words.route(planner.plan, booking.job)}"
       if booking.job.kind() != :wash { " · {words.liters(booking.job.liters())}" }

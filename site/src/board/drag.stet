@@ -63,7 +63,7 @@ fn Hold.proposal(self, plan: Plan, job: Job, pointer: PointerEvent) -> Plan {
 pub fn drop(pointer: PointerEvent) {
   if @hold?.pointer != pointer.id { return }
   match @refusal {
-    some(reason) => toasts.show(reason.message, kind: :warning)
+    some(reason) => toasts.show(reason.message(), kind: :warning)
     none => planner.commit(planner.plan)
   }
 

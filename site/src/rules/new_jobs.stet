@@ -1,4 +1,5 @@
 // A sensible first guess at a job that the scheduler adds.
+import unicode { name_key }
 import ./day { Day }
 import ./job { Job, Minute, Work, day_minutes }
 import ./plan { Plan }
@@ -68,9 +69,11 @@ pub fn unused_id(ids: [Int]) -> Int {
 }
 
 pub fn unused_name(noun: Str, names: [Text]) -> Text {
+  keys = names.map(name => name_key(name))
   var number = 1
-  while names.has("{noun} {number}") { number += 1 }
+  while keys.has(name_key("{noun} {number}")) { number += 1 }
   "{noun} {number}"
 }
 
 expect unused_name("Silo", ["Silo 1", "Silo 3"]) == "Silo 2"
+expect unused_name("Silo", ["silo 1 "]) == "Silo 2"

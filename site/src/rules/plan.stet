@@ -3,20 +3,40 @@
 import json { Json }
 import ./job { Booking, Job, brought_from, day_minutes }
 import ./milk { Source }
+import ./names { shared_name }
 import ./plant { Grade, Plant, max_hours }
 
-pub table Refusal      | message: Str {
-  raw_into_pasteurized | "Raw milk never enters a pasteurized tank."
-  bottling_raw         | "A filler can't take raw milk. Choose a pasteurized tank."
-  not_a_silo           | "A pasteurizer draws from a silo, and fills a pasteurized tank."
-  no_such_tank         | "A job still uses that tank."
-  no_such_machine      | "A job still uses that machine."
-  wrong_machine        | "That machine can't do this kind of job."
-  past_midnight        | "That would run a job past midnight."
-  kept_too_long        | "That would make its milk over 240 hours old on arrival."
-  not_yet_milked       | "A tanker can't arrive before its milking."
-  overfull             | "A tank can't begin the day with more than it holds."
-  repeated_id          | "Two things in this plan have the same id."
+pub type Refusal =
+  | raw_into_pasteurized
+  | bottling_raw
+  | not_a_silo
+  | no_such_tank
+  | no_such_machine
+  | wrong_machine
+  | past_midnight
+  | kept_too_long
+  | not_yet_milked
+  | overfull
+  | repeated_id
+  | shared_tank_name(Text)
+  | shared_machine_name(Text)
+
+pub fn Refusal.message(self) -> Text {
+  match self {
+    :raw_into_pasteurized => "Raw milk never enters a pasteurized tank."
+    :bottling_raw => "A filler can't take raw milk. Choose a pasteurized tank."
+    :not_a_silo => "A pasteurizer draws from a silo, and fills a pasteurized tank."
+    :no_such_tank => "A job still uses that tank."
+    :no_such_machine => "A job still uses that machine."
+    :wrong_machine => "That machine can't do this kind of job."
+    :past_midnight => "That would run a job past midnight."
+    :kept_too_long => "That would make its milk over 240 hours old on arrival."
+    :not_yet_milked => "A tanker can't arrive before its milking."
+    :overfull => "A tank can't begin the day with more than it holds."
+    :repeated_id => "Two things in this plan have the same id."
+    :shared_tank_name(name) => "Two tanks are called “{name}”."
+    :shared_machine_name(name) => "Two machines are called “{name}”."
+  }
 }
 
 pub type Plan { pub readonly plant: Plant, pub readonly jobs: List<Job> }
@@ -62,7 +82,25 @@ pub fn Plan.new(plant: Plant, jobs: [Job]) -> Plan {
     if job_refusal(plant, job) is some(refusal) { fail refusal }
   }
 
+  if shared_name(plant.tanks.map(tank => tank.name)) is some(name) {
+    fail Refusal.shared_tank_name(name)
+  }
+
+  if shared_name(plant.machines.map(machine => machine.name)) is some(name) {
+    fail Refusal.shared_machine_name(name)
+  }
+
   Plan { plant, jobs }
+}
+
+// Reads a saved plan or a file, which may have names that `Plan.new` would refuse.
+pub fn read_plan(text: Str) -> Plan? {
+  claim if result is some(plan) { plan.plant.has_distinct_names() }
+
+  found = try json.try_decode<Plan>(text)
+  Plan(found.plant.with_distinct_names(), found.jobs) catch _ {
+    panic("renaming broke a valid plan")
+  }
 }
 
 // No plan sends a tanker to a pasteurized tank, or a filler to a silo. Nor does it pasteurize milk

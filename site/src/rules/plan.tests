@@ -43,3 +43,11 @@ test "an earlier plan opens with any age that it could have had" {
   plan = json.decode<Plan>(earlier_plan.replace("[3000,1,33]", "[3000,1,{hours}]"))
   expect plan.jobs[0].milked_at() == 1140 - 60 * hours
 }
+
+test "reading a plan numbers machines that share a name, which a tank may have too" {
+  plan = plan_of([delivery(60, 1234)])
+  var renamed = small_plant
+  (renamed.tanks[0].name, renamed.machines[4].name) = ("Bay", "bay (2)")
+  text = json.encode(plan).replace("North", "Bay").replace("Side bay", "bay")
+  expect read_plan(text) == Plan(renamed, plan.jobs)
+}

@@ -1,12 +1,12 @@
 // The plant's equipment, and its limits on the age of milk.
 import json { Json }
-import ./names { are_told_apart }
+import ./names { are_told_apart, max_name_bytes, numbered }
 
 pub const max_liters = 1_000_000
 pub const max_hours = 240
 const dregs_percent = 2
 
-pub type Name = Text where not it.is_blank() and it.size <= 120, "Give it a short name."
+pub type Name = Text where not it.is_blank() and it.size <= max_name_bytes, "Give it a short name."
 pub type Liters = Int where 0 <= it <= max_liters, "Enter from 0 to 1,000,000 liters."
 pub type Hours = Int where 0 <= it <= max_hours, "Enter from 0 to 240 hours."
 
@@ -56,6 +56,12 @@ pub fn is_dregs(liters: Int, capacity: Int) -> Bool { 100 * liters <= dregs_perc
 pub spec fn Plant.has_distinct_names(self) -> Bool {
   are_told_apart(@tanks.map(tank => tank.name))
     and are_told_apart(@machines.map(machine => machine.name))
+}
+
+pub fn Plant.with_distinct_names(take self) -> Plant {
+  for at, name in numbered(@tanks.map(tank => tank.name)) { @tanks[at].name = name }
+  for at, name in numbered(@machines.map(machine => machine.name)) { @machines[at].name = name }
+  self
 }
 
 pub fn Plant.tank(self, id: Int) -> read Tank? { @tanks.first_where(tank => tank.id == id) }
