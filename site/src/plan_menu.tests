@@ -74,6 +74,33 @@ test "a saved plan or a file whose silos share a name opens with them numbered" 
   expect summary(tab, 9) == "Batch 2, 30,000 L, Silo (3) → Tank A, Pasteurizer, 06:00–08:30"
 }
 
+// This plant's Silo 1 holds 72,000 L, and the example's holds 60,000 L.
+fn with_own_plant() -> BrowserTab {
+  tab = open_tab("/")
+  tab.click("Plant")
+  tab.type(css("#edit-tank-1 [name=capacity]"), "72000")
+  tab.click("Save")
+  tab
+}
+
+fn capacity(tab: BrowserTab) -> Text { tab.texts(css("#gauge-1 .muted"))[0].replace("/ ", "") }
+
+const question = "The plant and its jobs will be replaced."
+
+test "loading the example asks first" {
+  set_time_limit(120s)
+  tab = with_own_plant()
+  choose(tab, "Load the example")
+  expect capacity(tab) == "72,000" and tab.is_visible(question)
+  tab.click("Cancel")
+  expect capacity(tab) == "72,000"
+  choose(tab, "Load the example")
+  tab.click("Replace")
+  expect capacity(tab) == "60,000"
+  tab.click("Undo")
+  expect capacity(tab) == "72,000"
+}
+
 test "a file that sends a tanker to a pasteurized tank is refused" {
   tab = open_tab("/")
   open_file(tab, json.encode(example_plan()).replace("[24000,2,-420]", "[24000,4,-420]"))
