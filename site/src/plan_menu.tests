@@ -1,4 +1,4 @@
-import test_tabs { BrowserTab, becomes_true, css, open_tab }
+import test_tabs { BrowserTab, becomes_true, css, open_tab, role, wait }
 import ./pages { enter, milking, summary }
 import ./rules/fixtures { earlier_plan }
 
@@ -11,6 +11,10 @@ fn choose(tab: BrowserTab, item: Str) {
 
 fn open_file(tab: BrowserTab, bytes: [u8]) {
   choose(tab, "Open a plan…")
+  drop_file(tab, bytes)
+}
+
+fn drop_file(tab: BrowserTab, bytes: [u8]) {
   tab.add_file("plan.json", "application/json", bytes)
   tab.drop_files(css(".drop-zone"), ["plan.json"])
 }
@@ -99,6 +103,22 @@ test "loading the example asks first" {
   expect capacity(tab) == "60,000"
   tab.click("Undo")
   expect capacity(tab) == "72,000"
+}
+
+test "nothing in the menu loses the plant without a yes" {
+  set_time_limit(120s)
+  tab = with_own_plant()
+  tab.click("More")
+  items = tab.texts(role(:menuitem))
+  expect items.has("Open a plan…")
+  tab.reload()
+  for item in items {
+    choose(tab, item)
+    if tab.count(css(".drop-zone")) > 0 { drop_file(tab, json.encode(example_plan())) }
+    wait(1s)
+    tab.reload()
+    expect (item, capacity(tab)) == (item, "72,000")
+  }
 }
 
 test "a file that sends a tanker to a pasteurized tank is refused" {
