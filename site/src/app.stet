@@ -1,4 +1,5 @@
 // A dairy's day planner.
+import widgets/dialog
 import widgets/shortcuts
 import widgets/toasts
 import widgets/tooltips
@@ -34,6 +35,7 @@ view Page() {
       </aside>
       <Reports/>
     </main>
+    <dialog.ConfirmDialog/>
     <tooltips.Tooltips/>
     <toasts.ToastList/>
   </div>

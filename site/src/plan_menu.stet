@@ -19,18 +19,39 @@ fn replace_plan(next: Plan, notice: Str) {
   toasts.show(notice)
 }
 
+// Undo doesn't outlast a reload, so the plant could be gone for good.
+action ask_to_replace(next: Plan, question: Text, notice: Text) {
+  skip if running
+
+  if planner.saved != example_plan() {
+    detail = "The plant and its jobs will be replaced."
+    if not await dialog.confirm(question, detail: detail, accept: "Replace", is_destructive: true) {
+      return
+    }
+  }
+
+  replace_plan(next, notice)
+}
+
+fn load_example() {
+  ask_to_replace(example_plan(), "Load the example?", "This is the example plant and its day.")
+}
+
 pub view PlanMenu() {
   var is_opening = false
   var shows_keys = false
+
+  fn open(plan: Plan) {
+    @is_opening = false
+    ask_to_replace(plan, "Open this plan?", "The plan is open.")
+  }
 
   <menus.Menu class="ghost icon" aria-label="More">
     view label() { <Icon name={icons.ellipsis}/> }
     <MenuItem on.click={replace_plan(Plan(planner.saved.plant, []), "The day is clear.")}>
       "Clear all jobs"
     </MenuItem>
-    <MenuItem on.click={replace_plan(example_plan(), "This is the example plant and its day.")}>
-      "Load the example"
-    </MenuItem>
+    <MenuItem on.click={load_example()}>"Load the example"</MenuItem>
     <hr/>
     <MenuItem on.click={@is_opening = true}>"Open a plan…"</MenuItem>
     <MenuItem on.click={Files.download(File([json.encode(planner.saved)], "milk-plan.json"))}>
@@ -42,11 +63,13 @@ pub view PlanMenu() {
     <hr/>
     <MenuItem on.click={@shows_keys = true}>"Keyboard shortcuts"</MenuItem>
   </menus.Menu>
-  if @is_opening { <OpenDialog on.close={@is_opening = false}/> }
+  if @is_opening {
+    <OpenDialog on.open={open(value)} on.close={@is_opening = false}/>
+  }
   if @shows_keys { <KeysDialog on.close={@shows_keys = false}/> }
 }
 
-view OpenDialog(on.close) {
+view OpenDialog(on.open: Plan, on.close) {
   var was_refused = false
 
   action open(file: File) {
@@ -54,10 +77,7 @@ view OpenDialog(on.close) {
 
     text = await Files.read_text(file)
     match read_plan(text else "") {
-      some(opened) => {
-        replace_plan(opened, "The plan is open.")
-        await on.close()
-      }
+      some(opened) => await on.open(opened)
       none => @was_refused = true
     }
   }

@@ -27,8 +27,11 @@ test "a downloaded plan opens again" {
   choose(tab, "Clear all jobs")
   expect tab.count(css(".block")) == 0
   open_file(tab, tab.downloads()[0].body)
-  expect becomes_true(5s, () => tab.count(css(".block")) == 23)
+  expect becomes_true(5s, () => tab.is_visible(question)) and tab.count(css(".block")) == 0
+  tab.click("Replace")
+  expect tab.count(css(".block")) == 23
   choose(tab, "Load the example")
+  tab.click("Replace")
   expect tab.count(css(".block")) == 22
   tab.click("Undo")
   expect tab.count(css(".block")) == 23
@@ -119,6 +122,24 @@ test "nothing in the menu loses the plant without a yes" {
     tab.reload()
     expect (item, capacity(tab)) == (item, "72,000")
   }
+}
+
+test "declining to open a plan changes nothing" {
+  set_time_limit(120s)
+  tab = with_own_plant()
+  tab.press_in(css("#job-7"), "enter")
+  before = (tab.stored(:local, "plan"), tab.texts(css("main")))
+  open_file(tab, earlier_plan)
+  expect becomes_true(5s, () => tab.is_visible(question))
+  if each(true, false) { tab.click("Cancel") } else { tab.press("escape") }
+  expect (tab.stored(:local, "plan"), tab.texts(css("main"))) == before
+}
+
+test "there's no question about a file that isn't a plan" {
+  tab = with_own_plant()
+  open_file(tab, "milk")
+  expect becomes_true(5s, () => tab.is_visible("That file isn't a valid plan."))
+  expect not tab.is_visible(question)
 }
 
 test "a file that sends a tanker to a pasteurized tank is refused" {
