@@ -1,0 +1,39 @@
+import test_tabs { BrowserTab, css }
+import ../pages { open_with }
+import ../rules/examples { example_plan }
+import ../rules/fixtures { plan_of }
+
+with test_tabs
+
+// It's the example's plant, but Bay 1 moves 750 liters a minute, and the pasteurizer 500.
+fn on_a_laptop(jobs: [Job]) -> BrowserTab {
+  var plant = example_plan().plant
+  (plant.machines[0].rate, plant.machines[2].rate) = (45_000, 30_000)
+  tab = open_with(plan_of(jobs, plant: plant))
+  tab.resize(1440, 900)
+  tab
+}
+
+fn tanker(name: Str, start: Int, liters: Int) -> Job {
+  Job { id: 0, name, machine: 1, start, work: :delivery(liters, 1, start) }
+}
+
+fn batch(name: Str, start: Int, liters: Int) -> Job {
+  Job { id: 0, name, machine: 3, start, work: :pasteurizing(liters, 1, 5) }
+}
+
+fn expect_no_overlaps(tab: BrowserTab) {
+  boxes = tab.bounding_boxes(css(".caption"))
+  for at, box in boxes { expect boxes[..at].all(other => not other.overlaps(box)) }
+}
+
+test "a busy day's batches and tankers all show their names and tanks" {
+  set_time_limit(120s)
+  batches = List.filled_by(8, i => batch("Batch {2 * i + 1}", 130 + 120 * i, 50_000))
+  tankers = List.filled_by(14, i => tanker("Route {3 * i + 1}", 90 * i, 25_000))
+  tab = on_a_laptop(batches + tankers)
+  expect tab.texts(css(".caption b")) == (batches + tankers).map(job => job.name)
+  expect tab.texts(css(".caption small"))[..8].all(route => route == "Silo 1 → Tank B")
+  expect not tab.overflows_horizontally(css(".caption *"))
+  expect_no_overlaps(tab)
+}
