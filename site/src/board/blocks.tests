@@ -37,3 +37,21 @@ test "a busy day's batches and tankers all show their names and tanks" {
   expect not tab.overflows_horizontally(css(".caption *"))
   expect_no_overlaps(tab)
 }
+
+test "jobs that are 90 minutes apart show their numbers, however long they and their names are" {
+  set_time_limit(120s)
+  stem = each("Route ", "North Valley collection ", "Route-", "Tanker")
+  names = List.filled_by(16, i => "{stem}{3 * i + 1}")
+
+  // These last from 15 to 90 minutes.
+  batches = List.filled_by(16, i => batch(names[i], 90 * i, 500 * (15 + 5 * i)))
+  tankers = List.filled_by(16, i => tanker(names[i], 90 * i, 750 * (15 + 5 * i)))
+  tab = on_a_laptop(batches + tankers)
+  endings = css(".caption b:not(:has(*)), .caption b > :last-child")
+  shown = tab.texts(endings)
+  expect shown.size == 32
+  for i, ending in shown { expect ending.ends_with("{3 * (i % 16) + 1}") }
+  expect not tab.overflows_horizontally(endings)
+    and not tab.overflows_horizontally(css(".caption b"))
+  expect_no_overlaps(tab)
+}
