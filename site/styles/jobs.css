@@ -26,7 +26,19 @@
   &.kind-bottling .caption { padding-bottom: 3px }
 }
 
-.beside { pointer-events: none }
+.beside {
+  pointer-events: none;
+
+  .caption { padding-left: 3px }
+
+  /* Its row has room for three lines, so a name can take two if the job has one tank. */
+  &:not(.piled) { overflow: clip visible }
+  &:not(.piled) .caption:not(.has-two-tanks) b {
+    flex-wrap: wrap;
+
+    .ending:only-child { max-height: 24px; white-space: normal }
+  }
+}
 
 .caption {
   display: grid;
@@ -36,11 +48,14 @@
   line-height: 12px;
   text-align: left;
 
-  > * { overflow: hidden; text-overflow: ellipsis; white-space: nowrap }
-  small { color: inherit; font-size: 9.5px; letter-spacing: -0.02em; opacity: 0.8 }
+  b, small, small > span { display: flex; min-width: 0 }
+  :has(> .spaced), small { column-gap: 0.28em }
+  .stem, .ending { overflow: hidden; text-overflow: ellipsis; white-space: nowrap }
+  .ending { flex: none; max-width: 100% }
+  small { flex-wrap: wrap; color: inherit; font-size: 9.5px; letter-spacing: -0.02em; opacity: 0.8 }
 }
 
-.piled small, .piled .mix-bar { display: none }
+.piled .caption small, .piled .mix-bar { display: none }
 
 .mix-bar { display: flex }
 .mix-bar span { background: var(--milk) }

@@ -4,14 +4,15 @@ import ../colors { MixBar, color_class }
 import ../commands { job_commands, run_on_job }
 import ../kind_icon { KindIcon }
 import ../planner
-import ../rules/job { Booking, Job }
+import ../rules/job { Booking }
 import ../rules/spans { Span }
 import ../words
+import ./captions { Caption }
 import ./drag
 import ./layout { Block, Row, percent }
 import ./tank_row { During }
 
-// A shorter job has its name beside it.
+// A shorter job has its name beside it, if there's more room there.
 const minutes_to_hold_a_name = 115
 
 // Nothing can be read in a space that's narrower than this.
@@ -21,7 +22,7 @@ pub view JobBlock(block: Block) {
   var keys = shortcuts.Listener()
   live job = block.booking.job
   live span = block.booking.span()
-  live holds_name = @span.minutes() >= minutes_to_hold_a_name
+  live holds_name = @span.minutes() >= block.gap.clamp(legible_minutes, minutes_to_hold_a_name)
   live color: HtmlName = if @job.kind() == :delivery {
     color_class(planner.plan, :delivery(@job.id))
   } else {
@@ -59,7 +60,7 @@ pub view JobBlock(block: Block) {
     }
     <span class="grip" on.pointerdown={drag.grab(block.id, :end, event)}></span>
   </button>
-  if not @holds_name and block.gap > legible_minutes {
+  if not @holds_name and block.gap >= legible_minutes {
     <During
       span={Span { from: @span.to, to: @span.to + block.gap }}
       class="beside"
@@ -71,13 +72,6 @@ pub view JobBlock(block: Block) {
       <Caption job={@job}/>
     </During>
   }
-}
-
-view Caption(job: Job) {
-  // "Silo 1 → B" fits in a run that "Silo 1 → Tank B" wouldn't.
-  route = words.route(planner.plan, job).replace("→ Tank ", "→ ")
-
-  <span class="caption"><b>{job.name}</b><small>{route}</small></span>
 }
 
 // Marks the tanks that a job uses for as long as it runs, and joins them to it by a pipe.

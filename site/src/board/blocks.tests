@@ -2,6 +2,7 @@ import test_tabs { BrowserTab, css }
 import ../pages { open_with }
 import ../rules/examples { example_plan }
 import ../rules/fixtures { plan_of }
+import ../rules/job { Job }
 
 with test_tabs
 
@@ -22,8 +23,8 @@ fn batch(name: Str, start: Int, liters: Int) -> Job {
   Job { id: 0, name, machine: 3, start, work: :pasteurizing(liters, 1, 5) }
 }
 
-fn expect_no_overlaps(tab: BrowserTab) {
-  boxes = tab.bounding_boxes(css(".caption"))
+fn expect_no_overlaps(tab: BrowserTab, labels: Str) {
+  boxes = tab.bounding_boxes(css(labels))
   for at, box in boxes { expect boxes[..at].all(other => not other.overlaps(box)) }
 }
 
@@ -35,7 +36,7 @@ test "a busy day's batches and tankers all show their names and tanks" {
   expect tab.texts(css(".caption b")) == (batches + tankers).map(job => job.name)
   expect tab.texts(css(".caption small"))[..8].all(route => route == "Silo 1 → Tank B")
   expect not tab.overflows_horizontally(css(".caption *"))
-  expect_no_overlaps(tab)
+  expect_no_overlaps(tab, ".caption, .flag span")
 }
 
 test "jobs that are 90 minutes apart show their numbers, however long they and their names are" {
@@ -53,5 +54,5 @@ test "jobs that are 90 minutes apart show their numbers, however long they and t
   for i, ending in shown { expect ending.ends_with("{3 * (i % 16) + 1}") }
   expect not tab.overflows_horizontally(endings)
     and not tab.overflows_horizontally(css(".caption b"))
-  expect_no_overlaps(tab)
+  expect_no_overlaps(tab, ".caption")
 }

@@ -9,8 +9,8 @@ const elm_as_planned = "Elm Co-op, 24,000 L, Silo 1, Bay 1, 11:30–12:50"
 const bay_1 = 19.0
 const bay_2 = 57.0
 const silo_3 = 271.0
-const tank_a = 387.0
-const filler_1 = 523.0
+const tank_a = 395.0
+const filler_1 = 531.0
 
 fn point(tab: BrowserTab, minute: Int, y: F64) {
   tab.point_at(css("#tracks"), tab.bounding_box(css("#tracks")).width * F64(minute) / 1440.0, y)

@@ -11,6 +11,9 @@ pub data Row { equipment: Equipment, top: Int, height: Int }
 const machine_height = 38
 const tank_height = 78
 
+// A batch's caption may need a line for each of its tanks.
+const pasteurizer_height = 46
+
 pub fn rows_of(plant: Plant) -> List<Row> {
   order = machines(plant, :delivery)
     + tanks(plant, :raw)
@@ -20,7 +23,12 @@ pub fn rows_of(plant: Plant) -> List<Row> {
     + machines(plant, :wash)
   var rows = List<Row>(), top = 0
   for equipment in order {
-    height = if equipment is :machine(_) { machine_height } else { tank_height }
+    height = match equipment {
+      :machine(machine) if machine.kind == :pasteurizing => pasteurizer_height
+      :machine(_) => machine_height
+      :tank(_, _) => tank_height
+    }
+
     rows.push(Row { equipment, top, height })
     top += height
   }
