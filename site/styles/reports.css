@@ -10,6 +10,7 @@
 }
 
 .report-search { margin-bottom: 0.5rem }
+.recall-note { margin: 0.25rem 0; font-size: 0.82rem }
 
 @media (min-width: 44rem) {
   .report-search { position: absolute; inset: 0.4rem 0.85rem auto auto }

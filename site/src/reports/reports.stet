@@ -106,6 +106,9 @@ view Sources() {
     data_table.table(source_rows(planner.day), row => "{row.id}", @columns, is_paged: false)
 
   <div class="report-search"><data_table.Search table={@table}/></div>
+  <p class="recall-note muted">
+    "A recall follows tanks, and not the film in a pasteurizer or a filler."
+  </p>
   <data_table.Table
     table={@table}
     label="Where each delivery went"

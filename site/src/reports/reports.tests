@@ -41,6 +41,7 @@ test "a wash keeps one run's deliveries out of the next" {
 test "each delivery's liters are all accounted for" {
   tab = open_with(plan_of(jobs))
   tab.click("Deliveries")
+  expect tab.is_visible("A recall follows tanks, and not the film in a pasteurizer or a filler.")
   expect row(tab, 0, 6)[..5] == ["North stock", "6,000 L", "0 L", "3,060 L", "2,940 L"]
   expect row(tab, 1, 6)[..5] == ["Hill Farm", "4,500 L", "0 L", "2,540 L", "1,960 L"]
   expect row(tab, 2, 6)[..5] == ["Vale Farm", "2,000 L", "1,000 L", "100 L", "900 L"]
