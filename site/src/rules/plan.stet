@@ -117,6 +117,12 @@ pub proof fn grades_stay_apart(plan: Plan) {
   }
 }
 
+pub proof fn tankers_arrive_within_240_hours(plan: Plan) {
+  claim every job in plan.jobs {
+    if job.work is :delivery(_, _, milked_at) { milked_at <= job.start <= milked_at + 240 * 60 }
+  }
+}
+
 // Adds the job, or replaces the one that has its id.
 pub fn Plan.with_job(self, job: Job) -> Plan {
   claim if succeeds {
