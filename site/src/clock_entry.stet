@@ -1,6 +1,6 @@
 // A time as it's typed on a 24-hour clock. The browser's own time field won't do, since it reports
 // each half-typed time as a change, and would move the job there.
-import ./rules/job { Minute }
+import ./rules/calendar { Minute }
 import ./words
 
 pub data ClockEntry { minute: Minute }

@@ -4,7 +4,8 @@ import ./age_entry { AgeEntry }
 import ./clock_entry { ClockEntry }
 import ./kind_icon { KindIcon }
 import ./planner
-import ./rules/job { Booking, Job, MilkingTime, Minute, Volume, WashMinutes, Work }
+import ./rules/calendar { Minute }
+import ./rules/job { Booking, Job, MilkingTime, Volume, WashMinutes, Work }
 import ./rules/plan { Refusal }
 import ./rules/plant { Kind, Tank }
 import ./words

@@ -4,7 +4,7 @@ import extra/undo
 import widgets/toasts
 import ./rules/day { Day }
 import ./rules/examples { example_plan }
-import ./rules/job { Minute }
+import ./rules/calendar { Minute }
 import ./rules/milk { Source }
 import ./rules/new_jobs { free_start, new_job }
 import ./rules/plan { Plan, read_plan }
@@ -67,7 +67,7 @@ pub fn add_job(machine: Machine, start: Minute) {
     return
   }
 
-  commit(@saved.with_job_at(job, start))
+  commit(@saved.with_job_at(job, start, 1))
   select(job.id)
   Window.focus("job-{job.id}")
 }

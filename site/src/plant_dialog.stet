@@ -3,7 +3,6 @@ import icons { Icon }
 import widgets/dialog
 import ./planner
 import ./rules/new_jobs { unused_id, unused_name }
-import ./rules/plan { Plan }
 import ./rules/plant { Grade, Kind, Machine, Stock, Tank }
 
 pub view PlantDialog(on.close) {
@@ -18,7 +17,7 @@ pub view PlantDialog(on.close) {
       return
     }
 
-    planner.commit(Plan(@draft, planner.saved.jobs)) catch reason {
+    planner.commit(planner.saved.with_plant(@draft)) catch reason {
       @objection = reason.message()
       return
     }

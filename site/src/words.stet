@@ -1,5 +1,6 @@
 // How times, amounts and names are written on the page.
-import ./rules/job { Booking, Job, day_minutes }
+import ./rules/calendar { day_minutes }
+import ./rules/job { Booking, Job }
 import ./rules/milk { Source }
 import ./rules/plan { Plan }
 import ./rules/spans { Span }

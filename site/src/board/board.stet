@@ -2,7 +2,7 @@
 import icons { Icon }
 import ../kind_icon { KindIcon }
 import ../planner
-import ../rules/job { Minute, day_minutes }
+import ../rules/calendar { Minute, day_minutes }
 import ../rules/plant { Machine }
 import ../words
 import ./blocks { JobBlock, Route }

@@ -1,6 +1,6 @@
 // The minute that the tanks' gauges show. It follows the pointer over the board, and otherwise
 // rests where it was last pinned.
-import ../rules/job { Minute }
+import ../rules/calendar { Minute }
 
 pub var pinned: Minute = 720
 var hovered: Minute? = none

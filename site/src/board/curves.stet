@@ -1,6 +1,6 @@
 // What's drawn on a tank's row. In its pictures, x is the minute and y is the liters of headroom.
 import ../rules/day { Day }
-import ../rules/job { day_minutes }
+import ../rules/calendar { day_minutes }
 import ../rules/milk { Source }
 import ../rules/spans { Span }
 import ../rules/vessel { Vessel }

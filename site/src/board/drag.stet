@@ -2,7 +2,8 @@
 import page
 import widgets/toasts
 import ../planner
-import ../rules/job { Job, day_minutes }
+import ../rules/calendar { day_minutes }
+import ../rules/job { Job }
 import ../rules/plan { Plan, Refusal }
 import ./layout { rows_of }
 import ./moves

@@ -1,5 +1,6 @@
 // Where things go on the board. Milk runs down it, from the bays to the fillers.
-import ../rules/job { Booking, day_minutes }
+import ../rules/calendar { day_minutes }
+import ../rules/job { Booking }
 import ../rules/plant { Grade, Kind, Machine, Plant, Tank }
 
 // A tank comes with its position in the plant's list.

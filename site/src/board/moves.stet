@@ -1,6 +1,7 @@
 // What a drag or an arrow key does to a plan. Each of these fails with a Refusal if the plan can't
 // take it.
-import ../rules/job { Booking, Job, day_minutes }
+import ../rules/calendar { day_minutes }
+import ../rules/job { Booking, Job }
 import ../rules/plan { Plan }
 import ../rules/plant { max_liters }
 import ./layout { Equipment }
@@ -32,7 +33,7 @@ pub fn dropped(plan: Plan, job: Job, minutes: Int, onto: Equipment?) -> Plan {
     snap(job.start + minutes, snap_minutes)
   }
 
-  plan.with_job_at(rerouted, start)
+  plan.with_job_at(rerouted, start, 1)
 }
 
 // Moves a job's end. A machine keeps its rate, so a longer job has more liters.

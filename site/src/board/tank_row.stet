@@ -2,7 +2,7 @@
 import ../colors { color_class }
 import ../explain { flag_word }
 import ../planner
-import ../rules/job { day_minutes }
+import ../rules/calendar { day_minutes }
 import ../rules/plant { Tank }
 import ../rules/problems { Problem }
 import ../rules/spans { Span }

@@ -2,7 +2,8 @@ import test_tabs { BrowserTab, css }
 import ../pages { headlines, open_with }
 import ../rules/examples { example_plan }
 import ../rules/fixtures { plan_of }
-import ../rules/job { Job, Minute }
+import ../rules/calendar { Minute }
+import ../rules/job { Job }
 
 with test_tabs
 

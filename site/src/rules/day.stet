@@ -3,7 +3,8 @@ import ./floor {
   Exit, Floor, Outlet, are_built_from, are_same_tanks, has_bottled, keeps_exits, liters_out,
   stocked_from,
 }
-import ./job { Job, brought_from, day_minutes }
+import ./calendar { day_minutes }
+import ./job { Job, brought_from }
 import ./milk { Origin, Source }
 import ./minute { Shortfall, delivered_by, delivered_from, lists_its_tank, play, washes }
 import ./plan { Plan }

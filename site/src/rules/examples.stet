@@ -1,5 +1,6 @@
 // The day that a first visit opens with. It has three mistakes in it, for the visitor to mend.
-import ./job { Job, MilkingTime, Minute, Work, day_minutes }
+import ./calendar { Minute, day_minutes }
+import ./job { Job, MilkingTime, Work }
 import ./plan { Plan }
 import ./plant { Machine, Name, Plant, Stock, Tank }
 

@@ -1,6 +1,7 @@
 // Looks for one small change that ends a problem, by playing out the day with each in turn.
 import ./day { Day }
-import ./job { Job, Volume, day_minutes }
+import ./calendar { day_minutes }
+import ./job { Job, Volume }
 import ./milk { Milk }
 import ./new_jobs { free_start, unused_id, wash_minutes }
 import ./plan { Plan }

@@ -1,5 +1,6 @@
 // A small plant with round numbers, so that a test's answers can be worked out by hand.
-import ./job { Job, Minute, Volume }
+import ./calendar { DayNumber, Time }
+import ./job { Job, Volume }
 import ./plan { Plan }
 import ./plant { Hours, Machine, Plant, Stock, Tank }
 
@@ -37,11 +38,11 @@ pub const small_plant = Plant {
   pasteurized_limit: 24,
 }
 
-pub fn plan_of(jobs: [Job], plant: Plant = small_plant) -> Plan {
-  Plan(plant, List.filled_by(jobs.size, i => Job { ..jobs[i], id: i + 1 }))
+pub fn plan_of(jobs: [Job], plant: Plant = small_plant, days: DayNumber = 1) -> Plan {
+  Plan(plant, List.filled_by(jobs.size, i => Job { ..jobs[i], id: i + 1 }), last_day: days)
 }
 
-pub fn delivery(start: Minute, liters: Volume, silo: Int = north, age: Hours = 5) -> Job {
+pub fn delivery(start: Time, liters: Volume, silo: Int = north, age: Hours = 5) -> Job {
   Job {
     id: 0,
     name: "Hill Farm",
@@ -51,7 +52,7 @@ pub fn delivery(start: Minute, liters: Volume, silo: Int = north, age: Hours = 5
   }
 }
 
-pub fn pasteurizing(start: Minute, liters: Volume, silo: Int = north) -> Job {
+pub fn pasteurizing(start: Time, liters: Volume, silo: Int = north) -> Job {
   Job {
     id: 0,
     name: "Batch",
@@ -61,11 +62,11 @@ pub fn pasteurizing(start: Minute, liters: Volume, silo: Int = north) -> Job {
   }
 }
 
-pub fn bottling(start: Minute, liters: Volume, tank: Int = buffer) -> Job {
+pub fn bottling(start: Time, liters: Volume, tank: Int = buffer) -> Job {
   Job { id: 0, name: "Pints", machine: filler, start, work: :bottling(liters, tank) }
 }
 
-pub fn wash(start: Minute, tank: Int, drains: Bool = false) -> Job {
+pub fn wash(start: Time, tank: Int, drains: Bool = false) -> Job {
   Job { id: 0, name: "Wash", machine: wash_line, start, work: :wash(60, tank, drains) }
 }
 

@@ -1,17 +1,15 @@
-// The things that a scheduler places along the day.
+// The things that a scheduler places along the days.
 import json { Json }
+import ./calendar { DayNumber, Minute, Time, day_minutes, day_of, highest_day, start_of }
 import ./milk { Origin, Source }
 import ./plant { Hours, Kind, Liters, Machine, Name, Tank, max_hours, max_liters }
 import ./spans { Span }
 
-pub const day_minutes = 1440
-
-pub type Minute = Int where 0 <= it <= day_minutes
 pub type Volume = Int where 1 <= it <= max_liters, "Enter from 1 to 1,000,000 liters."
 pub type WashMinutes = Int where 1 <= it <= day_minutes, "Enter from 1 to 1,440 minutes."
 
-// Minutes since the day began, so an earlier day's are negative.
-pub type MilkingTime = Int where -60 * max_hours <= it <= day_minutes
+// Minutes since day 1 began, so an earlier day's are negative.
+pub type MilkingTime = Int where -60 * max_hours <= it <= highest_day * day_minutes
 
 // A wash that `drains` first sends whatever is left in the tank down the drain.
 pub type Work =
@@ -20,7 +18,7 @@ pub type Work =
   | bottling(liters: Volume, tank: Int)
   | wash(minutes: WashMinutes, tank: Int, drains: Bool)
 
-pub data Job { key id: Int, name: Name, machine: Int, start: Minute, work: Work }
+pub data Job { key id: Int, name: Name, machine: Int, start: Time, work: Work }
 
 pub Job is Json {
   version = 2
@@ -55,6 +53,9 @@ pub fn Job.kind(self) -> Kind {
     :wash(_, _, _) => :wash
   }
 }
+
+// Returns the day that it starts on.
+pub fn Job.day(self) -> DayNumber { day_of(@start) }
 
 pub fn Job.liters(self) -> Liters {
   match @work {
@@ -98,11 +99,21 @@ pub fn Job.tanks(self) -> List<Int> {
   }
 }
 
-pub fn Job.with_start(self, start: Minute) -> Job {
+pub fn Job.with_start(self, start: Time) -> Job {
   claim result.start == start and result.keeps_milking_of(self)
 
   :delivery(liters, silo, milked_at) = @work else return Job { ..self, start }
   Job { ..self, start, work: :delivery(liters, silo, min(milked_at, start)) }
+}
+
+// A tanker's copy has milk of its own, which is just as old on arrival.
+pub fn Job.copied_to_next_day(self, id: Int) -> Job {
+  var copied = Job { ..self, id, start: @start + day_minutes }
+  if @work is :delivery(liters, silo, milked_at) {
+    copied.work = :delivery(liters, silo, milked_at + day_minutes)
+  }
+
+  copied
 }
 
 // A pasteurizing run swaps whichever of its two tanks has the same grade. This doesn't ask whether
@@ -146,16 +157,18 @@ pub fn Booking.span(self) -> Span { Span { from: @job.start, to: @end() } }
 
 pub fn Booking.is_running(self, minute: Int) -> Bool { @job.start <= minute < @end() }
 
+pub fn Booking.runs_into(self, day: DayNumber) -> Bool { @job.start < start_of(day) < @end() }
+
 pub fn Booking.is_all_flush(self) -> Bool {
   @job.kind() is :pasteurizing | :bottling and @job.liters() <= @machine.flush
 }
 
 // Returns the liters that it should have moved before this minute begins.
-pub fn Booking.due_by(self, minute: Minute) -> Int {
+pub fn Booking.due_by(self, minute: Time) -> Int {
   claim if minute <= @job.start { result == 0 }
   claim if minute >= @end() { result == @job.liters() }
 
   min(max(minute - @job.start, 0) * @machine.rate / 60, @job.liters())
 }
 
-pub fn Booking.due_in(self, minute: Minute) -> Int { @due_by(minute + 1) - @due_by(minute) }
+pub fn Booking.due_in(self, minute: Time) -> Int { @due_by(minute + 1) - @due_by(minute) }

@@ -1,9 +1,9 @@
 // A body of well-stirred milk, which knows where each of its liters came from.
 
-// Milk comes from a tanker, or was in a tank when the day began.
+// Milk comes from a tanker, or was in a tank when day 1 began.
 pub type Source = stock(tank: Int) | delivery(job: Int)
 
-// Times are minutes since the day began, so yesterday's are negative.
+// Times are minutes since day 1 began, so earlier ones are negative.
 pub data Origin { source: Source, milked_at: Int }
 
 // A portion stays when its last liter has gone. It's then a trace, which still counts toward the

@@ -3,7 +3,8 @@ import ./floor {
   Exit, Floor, Outlet, are_same_tanks, bottles_nothing, has_bottled, keeps_exits, keeps_milk,
   keeps_washes, records,
 }
-import ./job { Booking, Job, Minute, day_minutes }
+import ./calendar { Minute, day_minutes }
+import ./job { Booking, Job }
 import ./milk { Origin, Source }
 import ./plant { Kind, is_dregs }
 import ./vessel { Vessel }

@@ -1,7 +1,8 @@
 // A sensible first guess at a job that the scheduler adds.
 import unicode { name_key }
 import ./day { Day }
-import ./job { Job, Minute, Work, day_minutes }
+import ./calendar { Minute, day_minutes }
+import ./job { Job, Work }
 import ./plan { Plan }
 import ./plant { Machine }
 import ./spans { Span }

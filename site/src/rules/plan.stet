@@ -1,10 +1,14 @@
-// A plant and its jobs for one day. A plan may overflow a silo, since that's what the scheduler is
-// here to see, but it can't ask for something that the pipes don't allow.
+// A plant and its jobs for up to a week. A plan may overflow a silo, since that's what the
+// scheduler is here to see, but it can't ask for something that the pipes don't allow.
 import json { Json }
-import ./job { Booking, Job, brought_from, day_minutes }
+import ./calendar { DayNumber, day_minutes, end_of, highest_day, start_of }
+import ./job { Booking, Job, brought_from }
 import ./milk { Source }
 import ./names { shared_name }
+import ./new_jobs { unused_id }
 import ./plant { Grade, Plant, max_hours }
+
+const max_days = 7
 
 pub type Refusal =
   | raw_into_pasteurized
@@ -14,6 +18,10 @@ pub type Refusal =
   | no_such_machine
   | wrong_machine
   | past_midnight
+  | over_a_day
+  | too_many_days
+  | only_day
+  | runs_into_last_day(Text)
   | kept_too_long
   | not_yet_milked
   | overfull
@@ -30,6 +38,10 @@ pub fn Refusal.message(self) -> Text {
     :no_such_machine => "A job still uses that machine."
     :wrong_machine => "That machine can't do this kind of job."
     :past_midnight => "That would run a job past midnight."
+    :over_a_day => "A job can't last over 24 hours."
+    :too_many_days => "A plan has at most seven days."
+    :only_day => "That's the plan's only day."
+    :runs_into_last_day(name) => "The last day can't be removed, since “{name}” runs into it."
     :kept_too_long => "That would make its milk over 240 hours old on arrival."
     :not_yet_milked => "A tanker can't arrive before its milking."
     :overfull => "A tank can't begin the day with more than it holds."
@@ -39,9 +51,15 @@ pub fn Refusal.message(self) -> Text {
   }
 }
 
-pub type Plan { pub readonly plant: Plant, pub readonly jobs: List<Job> }
+pub type Plan {
+  pub readonly plant: Plant,
+  pub readonly jobs: List<Job>,
+  pub readonly first_day: DayNumber = 1,
+  pub readonly last_day: DayNumber = 1,
+}
+  claim @first_day <= @last_day < @first_day + max_days
   claim plant_refusal(@plant) is none and are_distinct(@jobs.map(job => job.id))
-  claim every job in @jobs { job_refusal(@plant, job) is none }
+  claim every job in @jobs { job_refusal(@plant, @last_day, job) is none }
 
 pub Plan is Json { is_saved = true }
 
@@ -56,10 +74,11 @@ fn plant_refusal(plant: Plant) -> Refusal? {
 
 fn grade_of(plant: Plant, tank: Int) -> Grade? { plant.tank(tank)?.grade }
 
-fn job_refusal(plant: Plant, job: Job) -> Refusal? {
+fn job_refusal(plant: Plant, last_day: DayNumber, job: Job) -> Refusal? {
   machine = plant.machine(job.machine) else return :no_such_machine
   if machine.kind != job.kind() { return :wrong_machine }
-  if job.start + job.minutes_on(machine) > day_minutes { return :past_midnight }
+  if job.start + job.minutes_on(machine) > end_of(last_day) { return :past_midnight }
+  if job.minutes_on(machine) > day_minutes { return :over_a_day }
   if job.tanks().any(tank => grade_of(plant, tank) is none) { return :no_such_tank }
   match job.work {
     :delivery(_, silo, _) if grade_of(plant, silo) != :raw => :raw_into_pasteurized
@@ -73,13 +92,20 @@ fn job_refusal(plant: Plant, job: Job) -> Refusal? {
 }
 
 // Every change to a plan comes through here.
-pub fn Plan.new(plant: Plant, jobs: [Job]) -> Plan {
+pub fn Plan.new(
+  plant: Plant,
+  jobs: [Job],
+  first_day: DayNumber = 1,
+  last_day: DayNumber = 1,
+) -> Plan {
   claim if succeeds { result.plant.has_distinct_names() }
 
+  if last_day < first_day { fail Refusal.only_day }
+  if last_day >= first_day + max_days { fail Refusal.too_many_days }
   if plant_refusal(plant) is some(refusal) { fail refusal }
   if not are_distinct(jobs.map(job => job.id)) { fail Refusal.repeated_id }
   for job in jobs {
-    if job_refusal(plant, job) is some(refusal) { fail refusal }
+    if job_refusal(plant, last_day, job) is some(refusal) { fail refusal }
   }
 
   if shared_name(plant.tanks.map(tank => tank.name)) is some(name) {
@@ -90,7 +116,15 @@ pub fn Plan.new(plant: Plant, jobs: [Job]) -> Plan {
     fail Refusal.shared_machine_name(name)
   }
 
-  Plan { plant, jobs }
+  Plan { plant, jobs, first_day, last_day }
+}
+
+pub fn Plan.with_plant(self, plant: Plant) -> Plan {
+  Plan(plant, @jobs, first_day: @first_day, last_day: @last_day)
+}
+
+fn Plan.with_jobs(self, jobs: [Job], last_day: DayNumber) -> Plan {
+  Plan(@plant, jobs, first_day: @first_day, last_day: last_day)
 }
 
 // Reads a saved plan or a file, which may have names that `Plan.new` would refuse.
@@ -98,7 +132,7 @@ pub fn read_plan(text: Str) -> Plan? {
   claim if result is some(plan) { plan.plant.has_distinct_names() }
 
   found = try json.try_decode<Plan>(text)
-  Plan(found.plant.with_distinct_names(), found.jobs) catch _ {
+  found.with_plant(found.plant.with_distinct_names()) catch _ {
     panic("renaming broke a valid plan")
   }
 }
@@ -141,11 +175,12 @@ pub fn Plan.with_job(self, job: Job) -> Plan {
     none => jobs.push(job)
   }
 
-  Plan(@plant, jobs)
+  @with_jobs(jobs, @last_day)
 }
 
-// Puts the job as near to `start` as the day allows.
-pub fn Plan.with_job_at(self, job: Job, start: Int) -> Plan {
+// Puts the job as near to `start` as it can go while it stays on this day. One that runs in from
+// the night before may still start then.
+pub fn Plan.with_job_at(self, job: Job, start: Int, day: DayNumber) -> Plan {
   claim if succeeds {
     result.job(job.id) is some(moved) and moved.keeps_milking_of(job)
   }
@@ -155,11 +190,59 @@ pub fn Plan.with_job_at(self, job: Job, start: Int) -> Plan {
     result.job(job.id)?.milked_at() is some(now) and now <= then
   }
 
-  latest = max(day_minutes - @booking(job).minutes(), 0)
-  @with_job(job.with_start(start.clamp(0, latest)))
+  minutes = @booking(job).minutes()
+  lead = if job.start < start_of(day) { minutes - 1 } else { 0 }
+  earliest = max(start_of(day) - lead, start_of(@first_day))
+  @with_job(job.with_start(max(min(start, @latest_start(minutes, day)), earliest)))
 }
 
-pub fn Plan.without_job(self, id: Int) -> Plan { Plan(@plant, @jobs.filter(job => job.id != id)) }
+// A job of this length may run past the day's midnight, but not past the plan's last.
+pub fn Plan.latest_start(self, minutes: Int, day: DayNumber) -> Int {
+  min(end_of(day) - 1, end_of(@last_day) - minutes)
+}
+
+pub fn Plan.without_job(self, id: Int) -> Plan {
+  @with_jobs(@jobs.filter(job => job.id != id), @last_day)
+}
+
+pub fn Plan.without_jobs_on(self, day: DayNumber) -> Plan {
+  @with_jobs(@jobs.filter(job => job.day() != day), @last_day)
+}
+
+pub fn Plan.with_empty_day(self) -> Plan {
+  if @last_day == highest_day { fail Refusal.too_many_days }
+  @with_jobs(@jobs, @last_day + 1)
+}
+
+// Adds a day that has copies of the jobs that start on the last.
+pub fn Plan.with_copied_day(self) -> Plan {
+  longer = @with_empty_day()
+  var jobs = @jobs, ids = @job_ids()
+  for job in @jobs {
+    if job.day() != @last_day { continue }
+    id = unused_id(ids)
+    ids.push(id)
+    jobs.push(job.copied_to_next_day(id))
+  }
+
+  @with_jobs(jobs, longer.last_day)
+}
+
+pub fn Plan.without_last_day(self) -> Plan {
+  if @first_day == @last_day { fail Refusal.only_day }
+  if @jobs.first_where(job => @booking(job).runs_into(@last_day)) is some(job) {
+    fail Refusal.runs_into_last_day(job.name)
+  }
+
+  @with_jobs(@jobs.filter(job => job.day() != @last_day), @last_day - 1)
+}
+
+pub fn Plan.days(self) -> List<DayNumber> {
+  List.filled_by(@last_day + 1 - @first_day, i => @first_day + i)
+}
+
+// Returns the ids that a new job can't have.
+pub fn Plan.job_ids(self) -> List<Int> { @jobs.map(job => job.id) }
 
 pub fn Plan.job(self, id: Int) -> read Job? { @jobs.first_where(job => job.id == id) }
 
@@ -169,7 +252,7 @@ pub fn Plan.booking(self, job: Job) -> Booking {
 
 // Returns the jobs in the order that they start.
 pub fn Plan.bookings(self) -> List<Booking> {
-  claim every booking in result { booking.end() <= day_minutes }
+  claim every booking in result { booking.end() <= end_of(@last_day) }
   claim every booking in result {
     any job in @jobs { job == booking.job }
   }

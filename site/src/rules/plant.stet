@@ -27,11 +27,11 @@ pub table Kind | label: Str         | machine: Str {
   wash         | "Wash"             | "Wash line"
 }
 
-// What a tank holds as the day begins. Raw milk's age runs from milking, and pasteurized milk's
+// What a tank holds as day 1 begins. Raw milk's age runs from milking, and pasteurized milk's
 // from pasteurizing. With no liters, it's the film in a tank that hasn't been washed.
 pub data Stock { liters: Liters, age: Hours }
 
-// A tank with no stock begins the day clean.
+// A tank with no stock begins clean.
 pub data Tank { key id: Int, name: Name, grade: Grade, capacity: Capacity, stock: Stock? = none }
 
 // The first `flush` liters of each run push the water out of a machine, and go down the drain.

@@ -1,6 +1,7 @@
 // What goes wrong in a day.
 import ./day { Day }
-import ./job { Booking, day_minutes }
+import ./calendar { day_minutes }
+import ./job { Booking }
 import ./minute { Hitch, Shortfall }
 import ./spans { Span, spans_of }
 

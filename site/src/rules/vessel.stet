@@ -1,5 +1,5 @@
 // A tank at one moment. Only the functions here can change what it holds.
-import ./job { Minute }
+import ./calendar { Minute }
 import ./milk { Milk, Origin, Source }
 import ./plant { Grade, Plant, Tank }
 
