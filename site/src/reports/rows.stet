@@ -3,6 +3,7 @@ import csv
 import fields
 import ../rules/day { Day }
 import ../rules/milk { Milk, Source }
+import ../rules/runs { recall }
 import ../words
 
 // A part of something. With no liters, it's a trace.
@@ -86,7 +87,7 @@ pub fn source_rows(day: Day) -> List<SourceRow> {
 }
 
 pub fn runs_with(day: Day, source: Source) -> List<Part> {
-  runs = day.closing.recall(source)
+  runs = recall(day.runs, source)
   runs.map(run => Part { name: words.job_name(day.plan, run.job), liters: run.liters })
 }
 

@@ -20,7 +20,11 @@ pub fn start_of(day: DayNumber) -> Time { time_on(day, 0) }
 
 pub fn end_of(day: DayNumber) -> Time { time_on(day, day_minutes) }
 
-pub fn span_of(day: DayNumber) -> Span { Span { from: start_of(day), to: end_of(day) } }
+// Returns the part of a span that falls on this day, in minutes since the day began.
+pub fn part_on(day: DayNumber, span: Span) -> Span? {
+  part = try span.overlap(Span { from: start_of(day), to: end_of(day) })
+  Span { from: part.from - start_of(day), to: part.to - start_of(day) }
+}
 
 // Midnight belongs to the day that it begins.
 pub fn day_of(time: Int) -> Int { time.floor_div(day_minutes) + 1 }

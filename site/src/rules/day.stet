@@ -1,23 +1,34 @@
-// A plan, played out from midnight to midnight.
+// One day of a plan, played out from midnight to midnight.
+import ./calendar { DayNumber, Minute, Time, day_minutes, end_of, start_of, time_on }
 import ./floor {
-  Exit, Floor, Outlet, are_built_from, are_same_tanks, has_bottled, keeps_exits, liters_out,
-  stocked_from,
+  Exit, Floor, Flush, are_built_from, are_same_tanks, has_bottled, keeps_exits, liters_from,
+  liters_in, liters_out, share_in,
 }
-import ./calendar { day_minutes }
-import ./job { Job, brought_from }
+import ./job { Booking, Job }
 import ./milk { Origin, Source }
 import ./minute { Shortfall, delivered_by, delivered_from, lists_its_tank, play, washes }
 import ./plan { Plan }
+import ./runs { Run, with_bottled }
 import ./vessel { Vessel, opens_with }
 
+// The tanks at a midnight, and how far the jobs that are running have got.
+pub data Opening { vessels: List<Vessel>, flushes: List<Flush> = [], runs: List<Run> = [] }
+
+// Its methods take minutes since its own midnight. Jobs and milk keep the plan's times.
 pub data Day {
   plan: Plan,
+  number: DayNumber,
+  // The jobs that run during any of it, in the order that they start.
+  bookings: List<Booking>,
+  opening: Opening,
   // The tanks as each minute begins, and then at the closing midnight, in the plant's order.
   tanks_at: List<List<Vessel>>,
   // What had left the plant at each of those times.
   exits_at: ProofOnly<List<List<Exit>>>,
   closing: Floor,
   shortfalls: List<Shortfall>,
+  // One that goes on past the closing midnight is only whole after `finish_runs`.
+  runs: List<Run>,
 }
 
 pub data Balance { opening: Int, delivered: Int, in_tanks: Int, bottled: Int, lost: Int }
@@ -53,27 +64,58 @@ spec fn runs_are_traced(plan: Plan, tanks: [Vessel], before: [Exit], after: [Exi
   }
 }
 
+// Plays the plan's first day.
 pub fn Day.new(plan: Plan) -> Day {
-  // Every liter that the plan starts with or brings in is in a tank, bottled or recorded as lost.
+  play_day(plan, plan.first_day, Opening { vessels: plan.plant.tanks.map(tank => Vessel(tank)) })
+}
+
+pub fn Day.next(self) -> Day {
+  require @number < @plan.last_day
+
+  play_day(@plan, @number + 1, @handover())
+}
+
+// Returns what the next day opens with.
+pub fn Day.handover(self) -> Opening {
+  running = @bookings.filter(booking => booking.end() > end_of(@number)).map(it => it.job.id)
+  Opening {
+    vessels: @closing.vessels,
+    flushes: running.map(job => Flush { job, liters: @closing.liters_flushed(job) }),
+    runs: with_bottled(@opening.runs, @closing.exits).filter(run => running.has(run.job)),
+  }
+}
+
+// Adds what this day's runs go on to bottle on the next.
+pub fn Day.finish_runs(edit self, next: Day) {
+  own = next.closing.exits.filter(exit => @bookings.any(it => it.job.id == exit.outlet.job))
+  @runs = with_bottled(@runs, own)
+}
+
+pub fn play_day(plan: Plan, number: DayNumber, opening: Opening) -> Day {
+  proved require are_built_from(opening.vessels, plan.plant.tanks)
+  proved require ages_are_true(plan, opening.vessels)
+  claim identical(result.plan, plan)
+    and result.number == number
+    and identical(result.opening, opening)
+
+  // Every liter that the day opens with or brings in is in a tank, bottled or recorded as lost.
   spec books = result.balance()
   claim books.opening + books.delivered == books.in_tanks + books.bottled + books.lost
-  claim identical(result.plan, plan)
 
   // That holds under each delivery's own name, and each opening stock's.
-  claim every job in plan.jobs {
-    result.closing.account(:delivery(job.id)).adds_up_to(job.liters_brought())
-  }
-
   claim every source: Source {
-    planned = stocked_from(plan.plant.tanks, source) + brought_from(plan.jobs, source)
-    result.closing.account(source).adds_up_to(planned)
+    delivered = delivered_from(plan.bookings(), source, end_of(number))
+      - delivered_from(plan.bookings(), source, start_of(number))
+    result.closing.received.share(source) == share_in(opening.vessels, source) + delivered
   }
 
   // At every minute, the tanks are the plant's own, and only a wash has reset any.
   claim result.tanks_at.size == day_minutes + 1
+  claim identical(result.tanks_at[0], opening.vessels)
+    and identical(result.tanks_at[day_minutes], result.closing.vessels)
   claim every tanks in result.tanks_at { are_built_from(tanks, plan.plant.tanks) }
   claim every now in 0..day_minutes {
-    only_washes_reset(plan, result.tanks_at[now], result.tanks_at[now + 1], now)
+    only_washes_reset(plan, result.tanks_at[now], result.tanks_at[now + 1], start_of(number) + now)
   }
 
   // No milk is ever passed off as fresher than the plan says it is.
@@ -93,21 +135,25 @@ pub fn Day.new(plan: Plan) -> Day {
 
   claim every exits in result.exits_at { keeps_exits(result.closing.exits, exits) }
 
-  bookings = plan.bookings()
-  var floor = Floor(plan.plant.tanks), shortfalls = List<Shortfall>()
+  bookings = plan.bookings().filter(booking => booking.is_on(number))
+  start = start_of(number)
+  var floor = Floor(opening.vessels, opening.flushes), shortfalls = List<Shortfall>()
   var tanks_at: List<List<Vessel>> = [floor.vessels]
   spec var exits_at: List<List<Exit>> = [floor.exits]
   for now in 0..day_minutes {
-    invariant floor.received.liters == opening_liters(plan) + delivered_by(bookings, now)
+    invariant floor.received.liters
+      == liters_in(opening.vessels)
+        + delivered_by(bookings, start + now)
+        - delivered_by(bookings, start)
     invariant every source: Source {
-      floor.received.share(source)
-        == stocked_from(plan.plant.tanks, source) + delivered_from(bookings, source, now)
+      floor.received.share(source) - share_in(opening.vessels, source)
+        == delivered_from(bookings, source, start + now) - delivered_from(bookings, source, start)
     }
 
     invariant tanks_at.size == now + 1 and identical(tanks_at[now], floor.vessels)
     invariant every tanks in tanks_at { are_built_from(tanks, plan.plant.tanks) }
     invariant every then in 0..now {
-      only_washes_reset(plan, tanks_at[then], tanks_at[then + 1], then)
+      only_washes_reset(plan, tanks_at[then], tanks_at[then + 1], start + then)
     }
 
     invariant every origin: Origin {
@@ -128,31 +174,25 @@ pub fn Day.new(plan: Plan) -> Day {
 
     invariant every exits in exits_at { keeps_exits(floor.exits, exits) }
 
-    shortfalls += play(edit floor, bookings, now)
+    shortfalls += play(edit floor, bookings, start + now)
     tanks_at.push(floor.vessels)
     spec exits_at += [floor.exits]
   }
 
-  prove delivered_by(bookings, day_minutes) == bookings.sum(booking => booking.job.liters_brought())
-  prove every source: Source {
-    delivered_from(bookings, source, day_minutes)
-      == bookings.sum(booking => booking.job.share(source))
-  }
-
-  proof deliveries_stay_apart(plan.jobs)
-  prove every job: Int { stocked_from(plan.plant.tanks, :delivery(job)) == 0 }
   prove liters_out(floor.exits) == liters_bottled(floor.exits) + liters_lost(floor.exits)
-  Day { plan, tanks_at, exits_at: proof_only(exits_at), closing: floor, shortfalls }
-}
-
-proof fn deliveries_stay_apart(jobs: [Job]) {
-  require jobs.all_distinct(job => job.id)
-  claim every job in jobs {
-    brought_from(jobs, :delivery(job.id)) == job.liters_brought()
+  runs = with_bottled(opening.runs, floor.exits)
+  Day {
+    plan,
+    number,
+    bookings,
+    opening,
+    tanks_at,
+    exits_at: proof_only(exits_at),
+    closing: floor,
+    shortfalls,
+    runs,
   }
 }
-
-fn opening_liters(plan: Plan) -> Int { plan.plant.tanks.sum(tank => tank.opening_liters()) }
 
 fn liters_bottled(exits: [Exit]) -> Int {
   exits.sum(exit => if exit.outlet.fate == :bottled { exit.milk.liters } else { 0 })
@@ -162,21 +202,26 @@ fn liters_lost(exits: [Exit]) -> Int {
   exits.sum(exit => if exit.outlet.fate is :lost(_) { exit.milk.liters } else { 0 })
 }
 
-// The first two figures come from the plan, and the rest from playing it out.
+// The liters delivered come from the plan, and what became of them from playing it out.
 pub fn Day.balance(self) -> Balance {
   Balance {
-    opening: opening_liters(@plan),
-    delivered: @plan.jobs.sum(job => job.liters_brought()),
+    opening: @opening.vessels.sum(vessel => vessel.milk.liters),
+    delivered: @bookings.sum(booking => booking.brought_on(@number)),
     in_tanks: @closing.vessels.sum(vessel => vessel.milk.liters),
     bottled: liters_bottled(@closing.exits),
     lost: liters_lost(@closing.exits),
   }
 }
 
-// Returns none if the run bottled nothing.
-pub fn Day.bottled_by(self, job: Int) -> read Exit? {
-  @closing.exit(Outlet { job, fate: :bottled })
+// Returns the liters of one source that came in during the day.
+pub fn Day.delivered(self, source: Source) -> Int {
+  @closing.received.liters_from(source) - liters_from(@opening.vessels, source)
 }
+
+// Returns none if the run bottled nothing.
+pub fn Day.bottled_by(self, job: Int) -> read Run? { @runs.first_where(run => run.job == job) }
+
+pub fn Day.time(self, minute: Minute) -> Time { time_on(@number, minute) }
 
 // Whether any milk is in a tank during a minute, even if it only passes through.
 pub fn Day.has_milk(self, position: Size, now: Int) -> Bool {
@@ -191,8 +236,8 @@ pub fn Day.is_washing(self, position: Size, now: Int) -> Bool {
   if @tanks_at[now][position].is_washing() { return true }
   after = @tanks_at[now + 1][position]
   after.is_clean()
-    and @plan.jobs.any(
-      job => job.start == now and job.work is :wash(_, tank, _) and tank == after.id
+    and @bookings.any(
+      it => it.job.start == @time(now) and it.job.work is :wash(_, tank, _) and tank == after.id
     )
 }
 
@@ -204,12 +249,12 @@ pub fn Day.is_too_old(self, position: Size, now: Int) -> Bool {
       and @tanks_at[now + 1].get(position) is some(after) {
     is_wet = before.milk.liters > 0 or after.liters_taken_in > before.liters_taken_in
     hours = if after.grade == :raw { @plan.plant.raw_limit } else { @plan.plant.pasteurized_limit }
-    result == (is_wet and after.age(now) is some(minutes) and minutes >= 60 * hours)
+    result == (is_wet and after.age(@time(now)) is some(minutes) and minutes >= 60 * hours)
   }
 
   vessel = @tanks_at[now + 1][position]
   @has_milk(position, now)
-    and vessel.age(now) is some(age)
+    and vessel.age(@time(now)) is some(age)
     and @plan.plant.is_too_old(vessel.grade, age)
 }
 

@@ -1,5 +1,6 @@
 import ./fixtures { bottling, buffer, delivery, north, pasteurizing, plan_of, south, wash }
 import ./minute { Hitch }
+import ./runs { recall }
 
 fn levels(day: Day, now: Int) -> List<Int> { day.tanks_at[now].map(vessel => vessel.milk.liters) }
 
@@ -72,7 +73,7 @@ test "a bottling run has its share of each delivery" {
 
 test "a run has a trace of a tanker that starts in its batch's last minute" {
   day = Day(plan_of([pasteurizing(0, 1000), delivery(9, 2000, age: 50), bottling(20, 1000)]))
-  expect day.closing.recall(:delivery(2)).map(run => (run.job, run.liters)) == [(3, 0)]
+  expect recall(day.runs, :delivery(2)).map(run => (run.job, run.liters)) == [(3, 0)]
   expect day.bottled_by(3)?.milk.age_when_pasteurized == 50 * 60
 }
 
@@ -83,10 +84,10 @@ test "a run has a trace of a batch that starts in its own last minute" {
     bottling(20, 1000),
     pasteurizing(39, 1000, silo: south),
   ]))
-  expect day.closing.recall(:delivery(1)).map(run => (run.job, run.liters)) == [(3, 0)]
+  expect recall(day.runs, :delivery(1)).map(run => (run.job, run.liters)) == [(3, 0)]
 }
 
 test "a run has nothing of a tanker that starts as its batch ends" {
   day = Day(plan_of([pasteurizing(0, 1000), delivery(10, 2000), bottling(20, 1000)]))
-  expect day.closing.recall(:delivery(2)).is_empty()
+  expect recall(day.runs, :delivery(2)).is_empty()
 }

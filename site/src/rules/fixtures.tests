@@ -1,5 +1,6 @@
 // A small plant with round numbers, so that a test's answers can be worked out by hand.
 import ./calendar { DayNumber, Time }
+import ./examples { example_plan }
 import ./job { Job, Volume }
 import ./plan { Plan }
 import ./plant { Hours, Machine, Plant, Stock, Tank }
@@ -82,3 +83,38 @@ pub const earlier_plan = `{"plant":{"raw_limit":36,"pasteurized_limit":18,"tanks
   + `{"id":2,"name":"Batch","machine":2,"start":1170,"work":{"pasteurizing":[2000,1,2]}},`
   + `{"id":3,"name":"Pints","machine":3,"start":1200,"work":{"bottling":[1900,2]}},`
   + `{"id":4,"name":"Wash","machine":4,"start":1230,"work":{"wash":[45,2,true]}}]}`
+
+// The example's plant with clean, empty tanks, and two days.
+pub fn in_bare_plant(jobs: [Job], days: DayNumber = 2) -> Plan {
+  var plant = example_plan().plant
+  for edit tank in plant.tanks { tank.stock = none }
+  plan_of(jobs, plant: plant, days: days)
+}
+
+// In the bare plant, these are all running at the first midnight.
+pub const night_jobs: List<Job> = [
+  Job { id: 1, name: "Night", machine: 1, start: 1410, work: :delivery(18_000, 1, 1410 - 180) },
+  Job { id: 2, name: "Batch", machine: 3, start: 1420, work: :pasteurizing(12_000, 1, 4) },
+  Job { id: 3, name: "Pints", machine: 5, start: 1430, work: :bottling(11_800, 4) },
+]
+
+// In the bare plant, this spoils Tank B on day 1, and bottles it on day 2.
+pub const spoiling_jobs: List<Job> = [
+  Job { id: 1, name: "Stale", machine: 1, start: 720, work: :delivery(12_000, 1, 720 - 35 * 60) },
+  Job { id: 2, name: "Batch", machine: 3, start: 1200, work: :pasteurizing(12_000, 1, 5) },
+  Job { id: 3, name: "Jugs", machine: 4, start: 1560, work: :bottling(11_800, 5) },
+]
+
+// The example, with a second day that bottles Glen Farm's milk as job 24.
+pub fn example_with_pints() -> Plan {
+  example_plan()
+    .with_empty_day()
+    .with_job(Job {
+      id: 23,
+      name: "Batch 6",
+      machine: 3,
+      start: 1500,
+      work: :pasteurizing(12_000, 3, 4),
+    })
+    .with_job(Job { id: 24, name: "Pints", machine: 4, start: 1560, work: :bottling(11_800, 4) })
+}

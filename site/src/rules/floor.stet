@@ -1,7 +1,7 @@
 // The whole plant at one moment: what it has received, what's in its tanks, and what has left.
 import ./milk { Milk, Origin, Source }
-import ./plant { Tank }
-import ./vessel { Vessel, opening_share, opens_with }
+import ./plant { Liters, Tank }
+import ./vessel { Vessel, opening_share }
 
 pub table Loss | label: Str {
   overflow     | "Silo overflowed"
@@ -19,10 +19,15 @@ pub data Outlet { job: Int, fate: Fate }
 // waited since it was pasteurized.
 pub data Exit { outlet: Outlet, milk: Milk, first_minute: Int, longest_hold: Int }
 
+// The liters of its flush that a job had lost by midnight.
+pub data Flush { job: Int, liters: Liters }
+
+// It covers one day, and counts what the tanks open with as received.
 pub type Floor {
   pub readonly received: Milk,
   pub readonly vessels: List<Vessel>,
   pub readonly exits: List<Exit>,
+  earlier_flushes: List<Flush>,
 }
   // Every liter received is in a tank, bottled or recorded as lost.
   claim @received.liters == liters_in(@vessels) + liters_out(@exits)
@@ -85,7 +90,7 @@ pub spec fn liters_in(vessels: [Vessel]) -> Int { vessels.sum(vessel => vessel.m
 
 pub spec fn liters_out(exits: [Exit]) -> Int { exits.sum(exit => exit.milk.liters) }
 
-spec fn share_in(vessels: [Vessel], source: Source) -> Int {
+pub spec fn share_in(vessels: [Vessel], source: Source) -> Int {
   vessels.sum(vessel => vessel.milk.share(source))
 }
 
@@ -105,19 +110,17 @@ pub spec fn are_built_from(vessels: [Vessel], tanks: [Tank]) -> Bool {
   }
 }
 
-// The methods below name a tank by its position in `tanks`.
-pub fn Floor.new(tanks: [Tank]) -> Floor {
-  claim result.received.liters == tanks.sum(tank => tank.opening_liters())
-  claim every source: Source { result.received.share(source) == stocked_from(tanks, source) }
-  claim are_built_from(result.vessels, tanks) and result.exits.is_empty()
+// The methods below name a tank by its position in `vessels`.
+pub fn Floor.new(vessels: [Vessel], flushes: [Flush] = []) -> Floor {
+  claim identical(result.vessels, vessels) and result.exits.is_empty()
   claim every origin: Origin {
     if result.received.has(origin) {
-      any tank in tanks { opens_with(tank, origin) }
+      any vessel in vessels { vessel.milk.has(origin) }
     }
   }
 
-  var floor = Floor { received: Milk.empty(), vessels: [], exits: [] }
-  for tank in tanks { floor.install(Vessel(tank)) }
+  var floor = Floor { received: Milk.empty(), vessels: [], exits: [], earlier_flushes: flushes }
+  for vessel in vessels { floor.install(vessel) }
   floor
 }
 
@@ -322,6 +325,12 @@ pub fn Floor.exit(self, outlet: Outlet) -> read Exit? {
 
 pub fn Floor.liters_through(self, outlet: Outlet) -> Int { @exit(outlet)?.milk.liters else 0 }
 
+// A job that runs past midnight has one flush, which may fall on both days.
+pub fn Floor.liters_flushed(self, job: Int) -> Int {
+  earlier = @earlier_flushes.first_where(flush => flush.job == job)?.liters else 0
+  earlier + @liters_through(Outlet { job, fate: :lost(:flush) })
+}
+
 // Where one source's liters have gone.
 pub data Account { received: Int, in_tanks: Int, bottled: Int, lost: Int }
 
@@ -329,12 +338,16 @@ pub spec fn Account.adds_up_to(self, liters: Int) -> Bool {
   @received == liters and @in_tanks + @bottled + @lost == liters
 }
 
+pub fn liters_from(vessels: [Vessel], source: Source) -> Int {
+  vessels.sum(vessel => vessel.milk.liters_from(source))
+}
+
 pub fn Floor.account(self, source: Source) -> Account {
   claim result.adds_up_to(@received.share(source))
 
   Account {
     received: @received.liters_from(source),
-    in_tanks: @vessels.sum(vessel => vessel.milk.liters_from(source)),
+    in_tanks: liters_from(@vessels, source),
     bottled: @exits.sum(exit => if exit.outlet.fate == :bottled {
       exit.milk.liters_from(source)
     } else {
@@ -346,38 +359,4 @@ pub fn Floor.account(self, source: Source) -> Account {
       0
     }),
   }
-}
-
-// A run's liters of one source. With none, it has a trace.
-pub data Reach { job: Int, liters: Int }
-
-// Returns every run that a recall of this milk would reach.
-pub fn Floor.recall(self, source: Source) -> List<Reach> {
-  claim every exit in @exits {
-    if is_recalled(exit, source) {
-      any run in result { run.job == exit.outlet.job }
-    }
-  }
-
-  claim every run in result {
-    any exit in @exits {
-      is_recalled(exit, source)
-        and run.job == exit.outlet.job
-        and run.liters == exit.milk.share(source)
-    }
-  }
-
-  var runs = List<Reach>()
-  for exit in @exits {
-    if exit.outlet.fate == :bottled and exit.milk.portions.any(it => it.origin.source == source) {
-      runs.push(Reach { job: exit.outlet.job, liters: exit.milk.liters_from(source) })
-    }
-  }
-
-  runs
-}
-
-spec fn is_recalled(exit: Exit, source: Source) -> Bool {
-  has_trace = any origin: Origin { origin.source == source and exit.milk.has(origin) }
-  exit.outlet.fate == :bottled and (has_trace or exit.milk.share(source) > 0)
 }

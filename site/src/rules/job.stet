@@ -1,6 +1,6 @@
 // The things that a scheduler places along the days.
 import json { Json }
-import ./calendar { DayNumber, Minute, Time, day_minutes, day_of, highest_day, start_of }
+import ./calendar { DayNumber, Minute, Time, day_minutes, day_of, end_of, highest_day, start_of }
 import ./milk { Origin, Source }
 import ./plant { Hours, Kind, Liters, Machine, Name, Tank, max_hours, max_liters }
 import ./spans { Span }
@@ -157,6 +157,8 @@ pub fn Booking.span(self) -> Span { Span { from: @job.start, to: @end() } }
 
 pub fn Booking.is_running(self, minute: Int) -> Bool { @job.start <= minute < @end() }
 
+pub fn Booking.is_on(self, day: DayNumber) -> Bool { @job.start < end_of(day) and @end() > start_of(day) }
+
 pub fn Booking.runs_into(self, day: DayNumber) -> Bool { @job.start < start_of(day) < @end() }
 
 pub fn Booking.is_all_flush(self) -> Bool {
@@ -172,3 +174,7 @@ pub fn Booking.due_by(self, minute: Time) -> Int {
 }
 
 pub fn Booking.due_in(self, minute: Time) -> Int { @due_by(minute + 1) - @due_by(minute) }
+
+pub fn Booking.brought_on(self, day: DayNumber) -> Int {
+  if @job.kind() == :delivery { @due_by(end_of(day)) - @due_by(start_of(day)) } else { 0 }
+}

@@ -3,7 +3,7 @@ import ./floor {
   Exit, Floor, Outlet, are_same_tanks, bottles_nothing, has_bottled, keeps_exits, keeps_milk,
   keeps_washes, records,
 }
-import ./calendar { Minute, day_minutes }
+import ./calendar { Time, end_of, highest_day }
 import ./job { Booking, Job }
 import ./milk { Origin, Source }
 import ./plant { Kind, is_dregs }
@@ -16,12 +16,12 @@ pub type Hitch = overflow | shut_out | dry | held_back | wash_refused | poured_a
 pub data Shortfall { job: Int, hitch: Hitch, tank: Int, minute: Int, liters: Int }
 
 // The liters that tankers have brought before this minute begins.
-pub spec fn delivered_by(bookings: [Booking], minute: Minute) -> Int {
+pub spec fn delivered_by(bookings: [Booking], minute: Time) -> Int {
   bookings.sum(booking => if booking.job.kind() == :delivery { booking.due_by(minute) } else { 0 })
 }
 
 // The part of that which goes under one name.
-pub spec fn delivered_from(bookings: [Booking], source: Source, minute: Minute) -> Int {
+pub spec fn delivered_from(bookings: [Booking], source: Source, minute: Time) -> Int {
   bookings.sum(booking => {
     if booking.job.kind() == :delivery and source == :delivery(booking.job.id) {
       booking.due_by(minute)
@@ -60,8 +60,8 @@ pub spec fn lists_its_tank(job: Job, tanks: [Vessel], exits: [Exit]) -> Bool {
 // All the flows really happen at once. So machines get a turn before the tankers, which makes room
 // in a full tank, and another after them, which passes milk through an empty one. Among jobs of a
 // kind, the one that's earlier in `bookings` goes first.
-pub fn play(edit floor: Floor, bookings: [Booking], minute: Minute) -> List<Shortfall> {
-  require minute < day_minutes
+pub fn play(edit floor: Floor, bookings: [Booking], minute: Time) -> List<Shortfall> {
+  require minute < end_of(highest_day)
   claim floor.received.liters - old floor.received.liters
     == delivered_by(bookings, minute + 1) - delivered_by(bookings, minute)
   claim every source: Source {
@@ -132,7 +132,7 @@ type Turn { booking: read Booking, owed: Size, has_flowed: Bool = false }
 
 spec fn Turn.has_bottled(self) -> Bool { @has_flowed and @booking.job.work is :bottling(_, _) }
 
-fn turns_in(bookings: [Booking], minute: Minute) -> List<Turn> {
+fn turns_in(bookings: [Booking], minute: Time) -> List<Turn> {
   claim every turn in result {
     any booking in bookings { booking == turn.booking }
   }
@@ -145,7 +145,7 @@ fn turns_in(bookings: [Booking], minute: Minute) -> List<Turn> {
   turns
 }
 
-fn start_washes(edit floor: Floor, turns: [Turn], minute: Minute) -> List<Shortfall> {
+fn start_washes(edit floor: Floor, turns: [Turn], minute: Time) -> List<Shortfall> {
   claim identical(floor.received, old floor.received)
   claim are_same_tanks(floor.vessels, old floor.vessels)
     and keeps_exits(floor.exits, old floor.exits)
@@ -179,8 +179,8 @@ fn start_washes(edit floor: Floor, turns: [Turn], minute: Minute) -> List<Shortf
   shortfalls
 }
 
-fn unload_tankers(edit floor: Floor, bookings: [Booking], minute: Minute) -> List<Shortfall> {
-  require minute < day_minutes
+fn unload_tankers(edit floor: Floor, bookings: [Booking], minute: Time) -> List<Shortfall> {
+  require minute < end_of(highest_day)
   claim floor.received.liters - old floor.received.liters
     == delivered_by(bookings, minute + 1) - delivered_by(bookings, minute)
   claim every source: Source {
@@ -249,7 +249,7 @@ spec fn marks_runs(turns: [Turn], after: Floor, before: Floor) -> Bool {
   }
 }
 
-fn run_machines(edit floor: Floor, edit turns: List<Turn>, order: [Kind], minute: Minute) {
+fn run_machines(edit floor: Floor, edit turns: List<Turn>, order: [Kind], minute: Time) {
   proved require every kind in order { kind is :pasteurizing | :bottling }
   claim identical(floor.received, old floor.received)
   claim only_moves_milk(floor, old floor) and are_same_jobs(turns, old turns)
@@ -269,7 +269,7 @@ fn run_machines(edit floor: Floor, edit turns: List<Turn>, order: [Kind], minute
   }
 }
 
-fn Turn.run(edit self, edit floor: Floor, minute: Minute) {
+fn Turn.run(edit self, edit floor: Floor, minute: Time) {
   proved require @booking.job.kind() is :pasteurizing | :bottling
   claim identical(floor.received, old floor.received)
   claim only_moves_milk(floor, old floor)
@@ -298,7 +298,7 @@ fn Turn.run(edit self, edit floor: Floor, minute: Minute) {
   id = @booking.job.id
   source = floor.position(@booking.job.tanks()[0])
   drain = Outlet { job: id, fate: :lost(:flush) }
-  unflushed = @booking.machine.flush - floor.liters_through(drain)
+  unflushed = @booking.machine.flush - floor.liters_flushed(id)
   @owed -= floor.send_out(source, drain, min(@owed, unflushed), minute)
   liters = if @booking.job.work is :pasteurizing(_, _, tank) {
     floor.pasteurize(source, floor.position(tank), @owed, minute)
@@ -312,7 +312,7 @@ fn Turn.run(edit self, edit floor: Floor, minute: Minute) {
 
 // A machine may have had its turn before some of this minute's milk came in, and would really have
 // drawn a little of that too.
-fn pass_on_traces(edit floor: Floor, turns: [Turn], minute: Minute) {
+fn pass_on_traces(edit floor: Floor, turns: [Turn], minute: Time) {
   claim identical(floor.received, old floor.received)
   claim only_moves_milk(floor, old floor) and bottles_nothing(floor.exits, old floor.exits)
   claim every turn in turns {
@@ -341,7 +341,7 @@ fn pass_on_traces(edit floor: Floor, turns: [Turn], minute: Minute) {
   }
 }
 
-fn Turn.shortfall(self, floor: Floor, minute: Minute) -> Shortfall? {
+fn Turn.shortfall(self, floor: Floor, minute: Time) -> Shortfall? {
   if @owed == 0 { return none }
   (hitch, tank) = match @booking.job.work {
     :pasteurizing(_, silo, _) if floor.vessels[floor.position(silo)].milk.liters == 0 =>

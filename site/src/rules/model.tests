@@ -1,5 +1,6 @@
-// A slow, plain model of a day, written from README.md. It reads a plan's fields, and calls none of
-// the code that it checks.
+// A slow, plain model of a plan, written from README.md. It reads a plan's fields, and calls none
+// of the code that it checks. Its tanks and jobs run straight through midnight, which only starts
+// new tallies.
 import ./floor { Fate, Outlet }
 import ./job { Job }
 import ./milk { Source }
@@ -9,7 +10,7 @@ import ./plant { Kind, Machine, Plant, Tank }
 import ./problems { Trouble }
 
 // Milk, with each source's exact share of it. A share of nothing is a trace. `raw_age` is the
-// greatest age at which any of it was pasteurized today.
+// greatest age at which any of it was pasteurized in the plan.
 pub data Blend {
   liters: Int = 0,
   shares: Map<Source, F64> = Map(),
@@ -73,7 +74,7 @@ pub data Toll { minutes: List<Int> = [], liters: Int = 0, uncounted: Int = 0, wo
 // `bad_age` is none unless the tank has the problem in this minute.
 fn Toll.note(edit self, now: Int, bad_age: Int?, liters_left: Int) {
   if bad_age is some(age) {
-    @minutes.push(now)
+    @minutes.push(now % 1440)
     @liters += replace(edit @uncounted, 0)
     @worst_age = max(@worst_age, age)
   }
@@ -99,8 +100,7 @@ fn opening(tank: Tank) -> ModelTank {
     :pasteurized => milk.pasteurized_at = -60 * stock.age
   }
 
-  toll = Toll { uncounted: stock.liters }
-  ModelTank { tank, milk, too_old: toll, spoiled: toll }
+  ModelTank { tank, milk }
 }
 
 fn ModelTank.room(self, now: Int) -> Int {
@@ -121,7 +121,12 @@ pub fn ModelTank.age(self, now: Int) -> Int? {
 
 pub data ModelExit { first_minute: Int, milk: Blend = Blend {}, longest_hold: Int = 0 }
 
-// `owed` is what's left of this minute's liters.
+fn ModelExit.add(edit self, milk: Blend, now: Int) {
+  @milk.add(milk)
+  if milk.pasteurized_at is some(minute) { @longest_hold = max(@longest_hold, now - minute) }
+}
+
+// `owed` is what's left of this minute's liters, and `minutes` has those of the present day.
 pub data Task {
   job: Job,
   machine: Machine,
@@ -139,6 +144,8 @@ pub data Model {
   tanks: List<ModelTank>,
   tasks: List<Task>,
   exits: Map<Outlet, ModelExit> = Map(),
+  // Each job's bottled milk, on all days.
+  runs: Map<Int, ModelExit> = Map(),
   // By job and tank.
   hitches: Map<(Hitch, Int, Int), Tally> = Map(),
 }
@@ -158,7 +165,18 @@ pub fn Model.at(self, tank: Int) -> Size {
   @tanks.find_where(held => held.tank.id == tank) else panic("no such tank")
 }
 
+fn Model.start_tallies(edit self) {
+  @exits = Map()
+  @hitches = Map()
+  for edit task in @tasks { task.minutes = [] }
+  for edit held in @tanks {
+    held.too_old = Toll { uncounted: held.milk.liters }
+    held.spoiled = Toll { uncounted: held.milk.liters }
+  }
+}
+
 pub fn Model.play(edit self, now: Int) {
+  if now % 1440 == 0 { @start_tallies() }
   for edit held in @tanks { held.is_wet = held.milk.liters > 0 }
   var tasks = replace(edit @tasks, [])
   for edit task in tasks {
@@ -189,12 +207,12 @@ fn Task.ask(edit self, now: Int) {
   liters = match @job.work {
     :delivery(all, _, _) | :pasteurizing(all, _, _) | :bottling(all, _) => all
     :wash(minutes, _, _) => {
-      if @minutes.size < minutes { @minutes.push(now) }
+      if now < @job.start + minutes { @minutes.push(now % 1440) }
       return
     }
   }
 
-  if @asked < liters { @minutes.push(now) }
+  if @asked < liters { @minutes.push(now % 1440) }
   @owed = min((now + 1 - @job.start) * @machine.rate / 60, liters) - @asked
   @asked += @owed
 }
@@ -258,6 +276,8 @@ fn Model.touch_downstream(edit self, job: Job, now: Int) {
       edit run =
         @exits.get(Outlet { job: job.id, fate: :bottled }) else panic("nothing was bottled")
       run.milk.touch(@tanks[from].milk)
+      edit whole = @runs.get(job.id) else panic("nothing was bottled")
+      whole.milk.touch(@tanks[from].milk)
     }
     else => panic("only a run pumps")
   }
@@ -265,10 +285,9 @@ fn Model.touch_downstream(edit self, job: Job, now: Int) {
 
 fn Model.leave(edit self, job: Int, fate: Fate, milk: Blend, now: Int) {
   if milk.liters == 0 { return }
-  edit exit = @exits.get_or_insert(Outlet { job, fate }, ModelExit { first_minute: now })
-  exit.milk.add(milk)
-  if milk.pasteurized_at is some(minute) {
-    exit.longest_hold = max(exit.longest_hold, now - minute)
+  @exits.get_or_insert(Outlet { job, fate }, ModelExit { first_minute: now }).add(milk, now)
+  if fate == :bottled {
+    @runs.get_or_insert(job, ModelExit { first_minute: now }).add(milk, now)
   }
 }
 
@@ -276,7 +295,7 @@ fn Model.note(edit self, hitch: Hitch, job: Int, tank: Int, liters: Int, now: In
   if liters == 0 { return }
   edit tally = @hitches.get_or_insert((hitch, job, tank), Tally {})
   tally.liters += liters
-  tally.minutes.push(now)
+  tally.minutes.push(now % 1440)
 }
 
 fn Model.note_short_run(edit self, task: Task, now: Int) {
@@ -298,11 +317,18 @@ fn Model.note_old_tanks(edit self, now: Int) {
   }
 }
 
-pub fn played(plan: Plan) -> Model {
-  var model = Model(plan)
-  for now in 0..1440 { model.play(now) }
-  model
+// Returns the model at the end of each day, but with every run whole.
+pub fn played_days(plan: Plan) -> List<Model> {
+  var model = Model(plan), days = List<Model>()
+  for now in 0..1440 * plan.last_day {
+    model.play(now)
+    if now % 1440 == 1439 { days.push(model) }
+  }
+
+  days.map(day => Model { ..day, runs: model.runs })
 }
+
+pub fn played(plan: Plan) -> Model { played_days(plan)[0] }
 
 // Returns each problem of a day that has been played, with all of its minutes.
 pub fn Model.problems(self) -> Map<Trouble, List<Int>> {
@@ -317,7 +343,7 @@ pub fn Model.problems(self) -> Map<Trouble, List<Int>> {
   }
 
   for at, task in @tasks {
-    if @exits.get(Outlet { job: task.job.id, fate: :bottled }) is some(run) {
+    if not task.minutes.is_empty() and @runs.get(task.job.id) is some(run) {
       was_old = (run.milk.raw_age else 0) / 60 >= @plant.raw_limit
       if was_old or run.longest_hold / 60 >= @plant.pasteurized_limit {
         found[:bottled_too_old(task.job.id)] = task.minutes

@@ -1,7 +1,6 @@
 // What goes wrong in a day.
 import ./day { Day }
-import ./calendar { day_minutes }
-import ./job { Booking }
+import ./calendar { day_minutes, minute_of, part_on }
 import ./minute { Hitch, Shortfall }
 import ./spans { Span, spans_of }
 
@@ -12,6 +11,7 @@ pub type Trouble =
   | bottled_too_old(job: Int)
   | clash(first: Int, second: Int)
 
+// Its spans are in minutes since its day began.
 pub data Problem { trouble: Trouble, spans: List<Span> } where not spans.is_empty()
 
 pub fn Problem.minute(self) -> Int { @spans[0].from }
@@ -69,7 +69,8 @@ fn old_milk_in(day: Day, position: Size, spans: [Span]) -> Extent {
     first = day.tanks_at[span.from][position]
     last = day.tanks_at[span.to][position]
     extent.liters += first.milk.liters + last.liters_taken_in - first.liters_taken_in
-    extent.age = max(extent.age, last.age(span.to) else panic("a clean tank can't be too old"))
+    extent.age =
+      max(extent.age, last.age(day.time(span.to)) else panic("a clean tank can't be too old"))
   }
 
   extent
@@ -96,7 +97,7 @@ pub fn problems_in(day: Day) -> List<Problem> {
   // spoiled.
   claim if result.is_empty() { day.shortfalls.is_empty() and stays_fresh(day) }
 
-  found = hitches(day) + old_tanks(day) + old_bottles(day) + clashes(day.plan.bookings())
+  found = hitches(day) + old_tanks(day) + old_bottles(day) + clashes(day)
   found.sorted_by(problem => problem.minute())
 }
 
@@ -119,7 +120,7 @@ fn hitches(day: Day) -> List<Problem> {
 
   groups.map(((hitch, job, tank), group) => Problem {
     trouble: :hitch(hitch, job, tank, group.sum(short => short.liters)),
-    spans: spans_of(group.map(short => short.minute)),
+    spans: spans_of(group.map(short => minute_of(short.minute))),
   })
 }
 
@@ -140,22 +141,25 @@ fn old_tanks(day: Day) -> List<Problem> {
   found
 }
 
+// A run is judged whole, so one that passes midnight is listed on both days or on neither.
 fn old_bottles(day: Day) -> List<Problem> {
   plant = day.plan.plant
-  day.plan.bookings().filter_map(booking => {
+  day.bookings.filter_map(booking => {
     run = try day.bottled_by(booking.job.id)
     was_old = plant.is_too_old(:raw, run.milk.age_when_pasteurized)
     if not was_old and not plant.is_too_old(:pasteurized, run.longest_hold) { return none }
-    some(Problem { trouble: :bottled_too_old(booking.job.id), spans: [booking.span()] })
+    span = part_on(day.number, booking.span()) else panic("a day's jobs run during it")
+    some(Problem { trouble: :bottled_too_old(booking.job.id), spans: [span] })
   })
 }
 
-fn clashes(bookings: [Booking]) -> List<Problem> {
+fn clashes(day: Day) -> List<Problem> {
   var found = List<Problem>()
-  for at, second in bookings {
-    for first in bookings[..at] {
+  for at, second in day.bookings {
+    for first in day.bookings[..at] {
       if first.machine.id == second.machine.id
-          and first.span().overlap(second.span()) is some(span) {
+          and first.span().overlap(second.span()) is some(shared)
+          and part_on(day.number, shared) is some(span) {
         found.push(Problem { trouble: :clash(first.job.id, second.job.id), spans: [span] })
       }
     }

@@ -3,11 +3,13 @@ import ./day { Day }
 import ./fixtures { bottling, buffer, delivery, north, pasteurizing, plan_of, south, wash }
 import ./job { Job }
 import ./milk { Milk }
-import ./model { Blend, Model, played }
+import ./model { Blend, Model, ModelExit, played }
 import ./plan { Plan }
 import ./plant { Kind }
 import ./problems { Problem, problems_in }
-import ./random_plans { quiet_plan, random_plan }
+import ./random_plans { quiet_plan, random_plan, random_week }
+import ./runs { Run }
+import ./week { Week }
 
 const float_error = 0.000001
 
@@ -49,27 +51,80 @@ fn expect_same_problems(problems: [Problem], model: Model) {
     == expected.map((_, minutes) => minutes[0]).sorted()
 }
 
+fn expect_same_runs(runs: [Run], expected: Map<Int, ModelExit>) {
+  expect runs.map(run => run.job).sorted() == expected.keys().sorted()
+  for run in runs {
+    exact = expected.get(run.job) else panic("a run is missing")
+    expect_same_milk(run.milk, exact.milk)
+    expect run.longest_hold == exact.longest_hold
+    expect run.milk.age_when_pasteurized == (exact.milk.raw_age else 0)
+  }
+}
+
 fn expect_same_as_model(plan: Plan) {
-  day = Day(plan)
-  var model = Model(plan)
-  for now in 0..1440 {
-    model.play(now)
-    for position, expected in model.tanks {
-      vessel = day.tanks_at[now + 1][position]
-      expect_same_milk(vessel.milk, expected.milk)
-      expect vessel.age(now) == expected.age(now)
-      expect vessel.is_washing() == (now + 1 < expected.shut_until)
+  week = Week(plan)
+  var model = Model(plan), ends = List<Model>()
+  for index, day in week.days {
+    opening = model.tanks.sum(held => held.milk.liters)
+    asked = delivered(model)
+    for minute in 0..1440 {
+      now = 1440 * index + minute
+      model.play(now)
+      for position, expected in model.tanks {
+        vessel = day.tanks_at[minute + 1][position]
+        expect_same_milk(vessel.milk, expected.milk)
+        expect vessel.age(now) == expected.age(now)
+        expect vessel.is_washing() == (now + 1 < expected.shut_until)
+      }
     }
+
+    expect day.balance().opening == opening and day.balance().delivered == delivered(model) - asked
+    expect_same_exits(day, model)
+    ends.push(model)
   }
 
-  expect_same_exits(day, model)
-  expect_same_problems(problems_in(day), model)
+  expect_same_runs(week.runs, model.runs)
+  for index, day in week.days {
+    today = ends[index].tasks.filter(task => not task.minutes.is_empty()).map(task => task.job.id)
+    expect_same_runs(day.runs, model.runs.filter((job, _) => today.has(job)))
+    expect_same_problems(problems_in(day), Model { ..ends[index], runs: model.runs })
+  }
+}
+
+fn delivered(model: Model) -> Int {
+  model.tasks.sum(task => if task.machine.kind == :delivery { task.asked } else { 0 })
 }
 
 test "a day in any plant matches the model" (seed: u32) {
   set_time_limit(120s)
   expect_same_as_model(random_plan(seed))
   expect_same_as_model(quiet_plan(seed))
+}
+
+test "several days in any plant match the model" (seed: u32) {
+  set_time_limit(120s)
+  expect_same_as_model(random_week(seed))
+}
+
+test "the random weeks have every kind of job at midnight, and flushes that it splits" {
+  set_time_limit(120s)
+  var seen = Map<Text, Int>()
+  for seed in 0..60 {
+    plan = random_week(seed)
+    expect_same_as_model(plan)
+    for day in Week(plan).days {
+      for night in day.bookings.filter(booking => booking.runs_into(day.number)) {
+        seen.get_or_insert(night.job.kind().name, 0) += 1
+        if day.opening.flushes.any(
+          it => it.job == night.job.id and 0 < it.liters < night.machine.flush
+        ) {
+          seen.get_or_insert("flush", 0) += 1
+        }
+      }
+    }
+  }
+
+  expect seen.size == 5 and seen.all((_, count) => count >= 3)
 }
 
 test "the random days have every kind of problem, and some busy ones have none" {

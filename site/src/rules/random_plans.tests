@@ -26,6 +26,19 @@ pub fn quiet_plan(seed: Int) -> Plan {
   Plan(plant, draft.jobs)
 }
 
+// Two to four days, whose jobs crowd around their midnights. Half of the plants have usual limits.
+pub fn random_week(seed: Int) -> Plan {
+  var rng = random.new(seed)
+  var plant = random_plant(edit rng)
+  if rng.chance(0.5) { (plant.raw_limit, plant.pasteurized_limit) = (48, 24) }
+  days = 2 + rng.below(3)
+  var draft = Draft { rng, plant, days }
+  for _ in 0..days + draft.rng.below(days) { draft.add_round() }
+  for _ in 0..one_of(edit draft.rng, [0, 1, 4, 10]) { draft.add_stray() }
+  draft.rng.shuffle(edit draft.jobs)
+  Plan(plant, draft.jobs, last_day: days)
+}
+
 fn one_of(edit rng: Rng, choices: [Int]) -> Int { choices[rng.below(choices.size)] }
 
 // Half are round numbers, so that a tank is often exactly full or exactly empty.
@@ -76,7 +89,7 @@ fn random_machine(edit rng: Rng, id: Int, kind: Kind) -> Machine {
   }
 }
 
-type Draft { rng: Rng, plant: Plant, jobs: List<Job> = [] }
+type Draft { rng: Rng, plant: Plant, jobs: List<Job> = [], days: Int = 1 }
 
 fn Draft.tank(edit self, grade: Grade) -> Int {
   one_of(edit @rng, @plant.tanks.filter(tank => tank.grade == grade).map(tank => tank.id))
@@ -86,13 +99,13 @@ fn Draft.machine(edit self, kind: Kind) -> Machine {
   @rng.choice(@plant.machines.filter(machine => machine.kind == kind)) else panic("no machine")
 }
 
-// Returns when the job ends. One that would run past midnight is moved to end just then. In
-// `work`, a delivery's milking time counts from its arrival.
+// Returns when the job ends. One that would run past the last midnight is moved to end just then.
+// In `work`, a delivery's milking time counts from its arrival.
 fn Draft.add(edit self, machine: Machine, wanted_start: Int, work: Work) -> Int {
   id = @jobs.size + 1
   var job = Job { id, name: "Job {id}", machine: machine.id, start: 0, work }
   minutes = job.minutes_on(machine)
-  start = wanted_start.clamp(0, 1440 - minutes)
+  start = wanted_start.clamp(0, 1440 * @days - minutes)
   if work is :delivery(liters, silo, milked_at) {
     job.work = :delivery(liters, silo, start + milked_at)
   }
@@ -107,11 +120,16 @@ fn Draft.add_round(edit self) {
   (bay, pasteurizer, filler) = (@machine(:delivery), @machine(:pasteurizing), @machine(:bottling))
   liters = min(amount(edit @rng, 15), 5 * min(bay.rate, min(pasteurizer.rate, filler.rate)))
   drawn = liters - one_of(edit @rng, [0, 0, 1, 150])
-  var free = @add(bay, @rng.below(1300) - 100, :delivery(liters, silo, -60 * @rng.below(14)))
+  var free = @add(bay, @round_start(), :delivery(liters, silo, -60 * @rng.below(14)))
   free = @add(pasteurizer, free + @gap(), :pasteurizing(drawn, silo, tank))
   if @rng.chance(0.4) { @add_wash(free + @gap(), silo) }
   free = @add(filler, free + @gap(), :bottling(max(drawn - pasteurizer.flush, 1), tank))
   if @rng.chance(0.4) { @add_wash(free + @gap(), tank) }
+}
+
+fn Draft.round_start(edit self) -> Int {
+  if @days > 1 and @rng.chance(0.6) { return 1440 * (1 + @rng.below(@days - 1)) - @rng.below(240) }
+  @rng.below(1440 * @days - 140) - 100
 }
 
 fn Draft.gap(edit self) -> Int { one_of(edit @rng, [-40, -1, 0, 0, 1, 25, 130]) }
@@ -124,7 +142,7 @@ fn Draft.add_wash(edit self, start: Int, tank: Int) {
 // Adds a job with no thought for the others, and most often on top of one.
 fn Draft.add_stray(edit self) {
   near = @rng.choice(@jobs)?.start else 0
-  start = if @rng.chance(0.3) { @rng.below(1500) } else { near + @gap() }
+  start = if @rng.chance(0.3) { @rng.below(1440 * @days + 60) } else { near + @gap() }
   (silo, tank) = (@tank(:raw), @tank(:pasteurized))
   machine = @machine(Kind.all[@rng.below(4)])
   liters = if @rng.chance(0.15) {

@@ -1,5 +1,5 @@
 // A tank at one moment. Only the functions here can change what it holds.
-import ./calendar { Minute }
+import ./calendar { Time }
 import ./milk { Milk, Origin, Source }
 import ./plant { Grade, Plant, Tank }
 
@@ -34,7 +34,7 @@ pub spec fn opens_with(tank: Tank, origin: Origin) -> Bool {
     and origin.milked_at + 60 * stock.age == 0
 }
 
-// Returns the tank as the day begins.
+// Returns the tank as day 1 begins.
 pub fn Vessel.new(tank: Tank) -> Vessel {
   require tank.opening_liters() <= tank.capacity
   claim result.milk.liters == tank.opening_liters()
@@ -94,7 +94,7 @@ pub fn Vessel.age(self, minute: Int) -> Int? {
 }
 
 // While a tank carries its earlier milk, the age that it shows grows at least as fast as the clock.
-pub proof fn carried_milk_ages(before: Vessel, then: Minute, after: Vessel, now: Minute) {
+pub proof fn carried_milk_ages(before: Vessel, then: Time, after: Vessel, now: Time) {
   require after.is_same_tank(before), after.milk.carries(before.milk)
   claim if before.age(then) is some(was) { after.age(now) is some(age) and age >= was + now - then }
 }

@@ -1,0 +1,82 @@
+// Bottling runs, each with all of its milk, on whichever side of midnight that was bottled.
+import ./floor { Exit }
+import ./milk { Milk, Origin, Source }
+
+// `longest_hold` is the most minutes that any of its milk had waited since it was pasteurized.
+pub data Run { job: Int, milk: Milk, longest_hold: Int }
+
+// Whether this job's run carries all of `milk`'s deliveries and ages.
+pub spec fn has_run(runs: [Run], job: Int, milk: Milk) -> Bool {
+  any run in runs { run.job == job and run.milk.carries(milk) }
+}
+
+pub spec fn keeps_runs(after: [Run], before: [Run]) -> Bool {
+  every run in before { has_run(after, run.job, run.milk) }
+}
+
+pub spec fn has_runs_of(runs: [Run], exits: [Exit]) -> Bool {
+  every exit in exits {
+    if exit.outlet.fate == :bottled { has_run(runs, exit.outlet.job, exit.milk) }
+  }
+}
+
+pub spec fn share_of_runs(runs: [Run], source: Source) -> Int {
+  runs.sum(run => run.milk.share(source))
+}
+
+pub spec fn share_bottled(exits: [Exit], source: Source) -> Int {
+  exits.sum(exit => if exit.outlet.fate == :bottled { exit.milk.share(source) } else { 0 })
+}
+
+// Adds what was bottled among these exits to the runs so far.
+pub fn with_bottled(earlier: [Run], exits: [Exit]) -> List<Run> {
+  claim keeps_runs(result, earlier) and has_runs_of(result, exits)
+  claim every source: Source {
+    share_of_runs(result, source) == share_of_runs(earlier, source) + share_bottled(exits, source)
+  }
+
+  var runs: List<Run> = earlier
+  for exit in exits {
+    if exit.outlet.fate != :bottled { continue }
+    match runs.find_where(run => run.job == exit.outlet.job) {
+      some(at) => {
+        runs[at].milk.mix(exit.milk)
+        runs[at].longest_hold = max(runs[at].longest_hold, exit.longest_hold)
+      }
+      none => runs.push(Run { job: exit.outlet.job, milk: exit.milk, longest_hold: exit.longest_hold })
+    }
+  }
+
+  runs
+}
+
+// A run's liters of one source. With none, it has a trace.
+pub data Reach { job: Int, liters: Int }
+
+pub spec fn has_any_of(milk: Milk, source: Source) -> Bool {
+  milk.share(source) > 0 or any origin: Origin { origin.source == source and milk.has(origin) }
+}
+
+// Returns every run that a recall of this milk would reach.
+pub fn recall(runs: [Run], source: Source) -> List<Reach> {
+  claim every run in runs {
+    if has_any_of(run.milk, source) {
+      any reach in result { reach.job == run.job }
+    }
+  }
+
+  claim every reach in result {
+    any run in runs {
+      has_any_of(run.milk, source) and reach.job == run.job and reach.liters == run.milk.share(source)
+    }
+  }
+
+  var reached = List<Reach>()
+  for run in runs {
+    if run.milk.portions.any(it => it.origin.source == source) {
+      reached.push(Reach { job: run.job, liters: run.milk.liters_from(source) })
+    }
+  }
+
+  reached
+}
