@@ -75,8 +75,8 @@ pub fn add_job(machine: Machine, start: Minute) {
 // Looks for a free time from `from` on, and then from the start of the day.
 pub fn add_job_when_free(machine: Machine, from: Minute) {
   minutes = new_job(@day, machine, from)?.minutes_on(machine) else 0
-  later = free_start(@saved, machine.id, minutes, from)
-  add_job(machine, later else free_start(@saved, machine.id, minutes, 0) else from)
+  later = free_start(@day, machine.id, minutes, from)
+  add_job(machine, later else free_start(@day, machine.id, minutes, 0) else from)
 }
 
 pub fn delete_job(id: Int) {

@@ -75,6 +75,9 @@ pub fn Day.next(self) -> Day {
   play_day(@plan, @number + 1, @handover())
 }
 
+// Plays this day again, for a plan that's the same until it begins.
+pub fn Day.replayed(self, plan: Plan) -> Day { play_day(plan, @number, @opening) }
+
 // Returns what the next day opens with.
 pub fn Day.handover(self) -> Opening {
   running = @bookings.filter(booking => booking.end() > end_of(@number)).map(it => it.job.id)
@@ -91,7 +94,7 @@ pub fn Day.finish_runs(edit self, next: Day) {
   @runs = with_bottled(@runs, own)
 }
 
-pub fn play_day(plan: Plan, number: DayNumber, opening: Opening) -> Day {
+fn play_day(plan: Plan, number: DayNumber, opening: Opening) -> Day {
   proved require are_built_from(opening.vessels, plan.plant.tanks)
   proved require ages_are_true(plan, opening.vessels)
   claim identical(result.plan, plan)

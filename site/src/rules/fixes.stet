@@ -1,13 +1,14 @@
 // Looks for one small change that ends a problem, by playing out the day with each in turn.
 import ./day { Day }
-import ./calendar { day_minutes }
+import ./calendar { DayNumber, Time, end_of }
 import ./job { Job, Volume }
 import ./milk { Milk }
 import ./new_jobs { free_start, unused_id, wash_minutes }
 import ./plan { Plan }
 import ./plant { Plant, is_dregs }
-import ./problems { Problem, problems_in }
+import ./problems { Extent, Problem, problems_in }
 import ./spans { spans_of }
+import ./week { Week }
 
 pub type Change = rerouted | moved | drained | added | shortened
 
@@ -40,29 +41,62 @@ spec fn keeps_tankers(plan: Plan, fix: Fix) -> Bool {
   }
 }
 
-pub fn find_fix(day: Day, problem: Problem) -> Fix? {
-  claim if result is some(fix) { keeps_tankers(day.plan, fix) }
+spec fn stays_within(day: Day, fix: Fix) -> Bool {
+  day.plan.booking(fix.job).lies_within(day.number)
+    and if day.plan.job(fix.job.id) is some(was) { day.plan.booking(was).lies_within(day.number) }
+}
 
-  known = problems_in(day)
-  for fix in candidates(day, problem, known) {
+// `day` has to have its runs whole, as a Week's do.
+pub fn find_fix(day: Day, problem: Problem) -> Fix? {
+  claim if result is some(fix) { keeps_tankers(day.plan, fix) and stays_within(day, fix) }
+
+  known = harms_in(day)
+  for fix in candidates(day, problem, problems_in(day)) {
+    if day.plan.job(fix.job.id) is some(was) and not is_changeable(day, was) { continue }
     plan = day.plan.with_job(fix.job) catch _ { continue }
-    if plan.booking(fix.job).is_all_flush() { continue }
-    after = Day(plan)
+    if not is_changeable(day, fix.job) or plan.booking(fix.job).is_all_flush() { continue }
+    var after = day.replayed(plan)
     is_harmless = wastes_nothing(fix, day, after) and spoiled_liters(after) <= spoiled_liters(day)
-    if is_harmless and is_cured(problem, known, day, after) { return fix }
+    if not is_harmless or not is_cured(problem, known, after) { continue }
+
+    // The rest of a night run can only add to its problem, so it's played just for a likely fix.
+    if after.bookings.any(it => it.job.kind() == :bottling and it.end() > end_of(day.number)) {
+      next = after.next()
+      after.finish_runs(next)
+      if not is_cured(problem, known, after) { continue }
+    }
+
+    return fix
   }
 
   none
 }
 
+fn is_changeable(day: Day, job: Job) -> Bool { day.plan.booking(job).lies_within(day.number) }
+
+data Harm { problem: Problem, extent: Extent }
+
+fn harms_in(day: Day) -> List<Harm> {
+  problems_in(day).map(problem => Harm { problem, extent: problem.extent(day) })
+}
+
+fn Harm.is_no_worse_than(self, known: [Harm]) -> Bool {
+  known.any(was => was.problem.is_same_as(@problem) and @extent.is_within(was.extent))
+}
+
 // The problem has to be gone, and no other may be new or worse.
-fn is_cured(problem: Problem, known: [Problem], before: Day, after: Day) -> Bool {
-  problems_in(after).all(left => {
-    not left.is_same_as(problem)
-      and known.any(
-        was => was.is_same_as(left) and left.extent(after).is_within(was.extent(before))
-      )
-  })
+fn is_cured(problem: Problem, known: [Harm], after: Day) -> Bool {
+  harms_in(after).all(left => not left.problem.is_same_as(problem) and left.is_no_worse_than(known))
+}
+
+// Returns the first day on which a change has added a problem, or made one worse.
+pub fn first_day_harmed(before: Week, after: Week) -> DayNumber? {
+  for day in after.days {
+    known = harms_in(before.day(day.number))
+    if not harms_in(day).all(harm => harm.is_no_worse_than(known)) { return day.number }
+  }
+
+  none
 }
 
 // Moving a job could otherwise leave a whole tanker's milk in front of a wash that drains.
@@ -91,7 +125,7 @@ fn spoiled_in(milk: Milk, plant: Plant) -> Int {
 fn candidates(day: Day, problem: Problem, all: [Problem]) -> List<Fix> {
   claim every fix in result { keeps_tankers(day.plan, fix) }
 
-  jobs = suspects(day.plan, problem)
+  jobs = suspects(day, problem)
   all.filter(other => other.tank() == problem.tank()).flat_map(other => draining(day.plan, other))
     + washes(day, problem)
     + jobs.flat_map(job => changes_to(day.plan, job))
@@ -106,9 +140,10 @@ fn changes_to(plan: Plan, job: Job) -> List<Fix> {
   moves(job) + reroutes(plan, job)
 }
 
-fn suspects(plan: Plan, problem: Problem) -> List<Job> {
-  claim every job in result { plan.jobs.has(job) }
+fn suspects(day: Day, problem: Problem) -> List<Job> {
+  claim every job in result { day.plan.jobs.has(job) }
 
+  plan = day.plan
   own = problem.jobs().filter_map(id => plan.job(id).map(job => copy job))
   tanks: List<Int> = if problem.tank() is some(tank) {
     [tank]
@@ -117,7 +152,8 @@ fn suspects(plan: Plan, problem: Problem) -> List<Job> {
   }
 
   var near = plan.jobs.filter(job => not own.has(job) and job.tanks().any(tank => tanks.has(tank)))
-  near.sort_by(job => (job.start - problem.minute()).abs())
+  near.retain(job => is_changeable(day, job))
+  near.sort_by(job => (job.start - day.time(problem.minute())).abs())
   near.truncate(most_suspects)
   own + near
 }
@@ -127,7 +163,7 @@ fn moves(job: Job) -> List<Fix> {
   claim every fix in result { fix.job.id == job.id and keeps_arrival(job, fix.job) }
 
   if job.kind() == :delivery { return [] }
-  starts = shifts.map(shift => job.start + shift).filter(start => 0 <= start < day_minutes)
+  starts = shifts.filter_map(shift => Time.of(job.start + shift))
   starts.map(start => Fix { change: :moved, job: Job { ..job, start } })
 }
 
@@ -161,11 +197,11 @@ fn washes(day: Day, problem: Problem) -> List<Fix> {
   line = day.plan.plant.machines.first_where(machine => machine.kind == :wash) else return []
   position = day.closing.position(tank)
   earlier = List.filled_by(problem.minute(), minute => Int(minute))
-  id = unused_id(day.plan.jobs.map(job => job.id))
+  id = unused_id(day.plan.job_ids())
   spans_of(earlier.filter(minute => not day.has_milk(position, minute)))
     .reversed()
     .filter_map(span => {
-      start = try free_start(day.plan, line.id, wash_minutes, span.from)
+      start = day.time(try free_start(day, line.id, wash_minutes, span.from))
       job = Job {
         id,
         name: "Wash",

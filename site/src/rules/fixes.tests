@@ -1,3 +1,4 @@
+import ./examples { example_plan }
 import ./fixtures {
   bottling, buffer, delivery, north, pasteurizing, plan_of, side_bay, small_plant, south, wash,
 }
@@ -93,4 +94,55 @@ test "no fix leaves spoiled milk in a tank for longer" {
 test "no fix cuts a run down to its flush" {
   expect first_fix([pasteurizing(0, 100), bottling(600, 3000)]) is none
   expect first_fix([pasteurizing(0, 101), bottling(600, 3000)])?.job.liters() == 101
+}
+
+fn first_fix_on(day: DayNumber, jobs: [Job], plant: Plant = small_plant) -> Fix? {
+  week = Week(plan_of(jobs, plant: plant, days: 2))
+  find_fix(week.day(day), problems_in(week.day(day))[0])
+}
+
+// North's opening stock stays within this plant's limit.
+const lenient = Plant { ..small_plant, raw_limit: 240 }
+
+test "no fix changes a night job, on either of its days" {
+  expect first_fix_on(1, [delivery(1415, 5000)], plant: lenient)?.change == :rerouted
+  expect first_fix_on(each(1, 2), [delivery(1415, 6000)], plant: lenient) is none
+}
+
+test "no fix moves a job out of its day" {
+  // In each, a move across midnight would be the smallest that ends the clash.
+  late = [wash(1330, south), wash(1380, south)]
+  expect first_fix_on(1, late, plant: lenient)?.job.start == 1260
+  early = [pasteurizing(1440, 3000), pasteurizing(1441, 100)]
+  expect first_fix_on(2, early, plant: lenient)?.job.start == 1471
+}
+
+test "a wash that's added on a later day leaves the earlier day's jobs alone" {
+  fix = first_fix_on(
+    2,
+    [delivery(2000, 1000), pasteurizing(0, 6000), bottling(0, 6000)],
+    plant: strict,
+  )
+  expect fix?.job
+    == Job { id: 4, name: "Wash", machine: 4, start: 1440, work: :wash(45, north, false) }
+}
+
+test "no fix makes a night run too old, even after midnight" {
+  // Only a move of the first batch to 22:15 ends its clash with the night's. But the run would then
+  // end with milk that has waited over two hours.
+  jobs = [pasteurizing(1350, 3000), pasteurizing(1375, 7000), bottling(1355, 5500)]
+  var plant = Plant { ..lenient, pasteurized_limit: each(2, 3) }
+  plant.tanks[0].stock = Stock { liters: 10_000, age: 0 }
+  plant.tanks[2].capacity = 10_000
+  expected: Int? = if plant.pasteurized_limit == 3 { 1335 } else { none }
+  expect first_fix_on(1, jobs, plant: plant)?.job.start == expected
+}
+
+test "the first day that a fix harms is found" {
+  plan = example_plan().with_empty_day().with_empty_day()
+  week = Week(plan)
+  problems = problems_in(week.day(1))
+  (problem, harmed) = each((0, some(2)), (2, none))
+  fix = find_fix(week.day(1), problems[problem]) else panic("there's no fix")
+  expect first_day_harmed(week, Week(plan.with_job(fix.job))) == harmed
 }

@@ -159,6 +159,10 @@ pub fn Booking.is_running(self, minute: Int) -> Bool { @job.start <= minute < @e
 
 pub fn Booking.is_on(self, day: DayNumber) -> Bool { @job.start < end_of(day) and @end() > start_of(day) }
 
+pub fn Booking.lies_within(self, day: DayNumber) -> Bool {
+  @job.start >= start_of(day) and @end() <= end_of(day)
+}
+
 pub fn Booking.runs_into(self, day: DayNumber) -> Bool { @job.start < start_of(day) < @end() }
 
 pub fn Booking.is_all_flush(self) -> Bool {

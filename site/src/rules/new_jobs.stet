@@ -1,9 +1,8 @@
 // A sensible first guess at a job that the scheduler adds.
 import unicode { name_key }
 import ./day { Day }
-import ./calendar { Minute, day_minutes }
+import ./calendar { Minute, end_of, start_of }
 import ./job { Job, Work }
-import ./plan { Plan }
 import ./plant { Machine }
 import ./spans { Span }
 import ./vessel { Vessel }
@@ -15,17 +14,18 @@ pub const wash_minutes = 45
 // Picks the tanks that suit the job best at `start`. Returns none if the plant has none that it
 // could use.
 pub fn new_job(day: Day, machine: Machine, start: Minute) -> Job? {
-  work = try usual_work(day.tanks_at[start], machine, start)
+  work = try usual_work(day, machine, start)
   name = if machine.kind == :wash {
     "Wash"
   } else {
     unused_name(machine.kind.label, day.plan.jobs.map(job => job.name))
   }
 
-  Job { id: unused_id(day.plan.jobs.map(job => job.id)), name, machine: machine.id, start, work }
+  Job { id: unused_id(day.plan.job_ids()), name, machine: machine.id, start: day.time(start), work }
 }
 
-fn usual_work(vessels: [Vessel], machine: Machine, start: Minute) -> Work? {
+fn usual_work(day: Day, machine: Machine, start: Minute) -> Work? {
+  vessels = day.tanks_at[start]
   silos = vessels.filter(vessel => vessel.grade == :raw)
   tanks = vessels.filter(vessel => vessel.grade == :pasteurized)
   two_hours = 2 * machine.rate
@@ -33,8 +33,9 @@ fn usual_work(vessels: [Vessel], machine: Machine, start: Minute) -> Work? {
     :delivery => {
       liters = min(tanker_liters, two_hours)
 
-      // One that would run past midnight is put earlier, and mustn't be any fresher for that.
-      arrival = min(start, day_minutes - machine.minutes_for(liters))
+      // One that would run past the last midnight is put earlier, and mustn't be any fresher for
+      // that.
+      arrival = min(day.time(start), day.plan.latest_start(machine.minutes_for(liters), day.number))
       :delivery(liters, try roomiest(silos), arrival - 60 * tanker_hours)
     }
     :pasteurizing => :pasteurizing(two_hours, try fullest(silos), try roomiest(tanks))
@@ -50,17 +51,17 @@ fn roomiest(vessels: [Vessel]) -> Int? { vessels.max_by(vessel => vessel.room(fa
 
 fn fullest(vessels: [Vessel]) -> Int? { vessels.max_by(vessel => vessel.milk.liters)?.id }
 
-// Returns the first time from `from` on when a machine is free for this long.
-pub fn free_start(plan: Plan, machine: Int, minutes: Int, from: Int) -> Minute? {
-  var start = from
-  for booking in plan.bookings() {
+// Returns the first minute from `from` on when a machine is free for this long, before midnight.
+pub fn free_start(day: Day, machine: Int, minutes: Int, from: Minute) -> Minute? {
+  var start: Int = day.time(from)
+  for booking in day.bookings {
     wanted = Span { from: start, to: start + minutes }
     if booking.machine.id == machine and booking.span().overlap(wanted) is not none {
       start = booking.end()
     }
   }
 
-  if start + minutes <= day_minutes { start } else { none }
+  if start + minutes <= end_of(day.number) { start - start_of(day.number) } else { none }
 }
 
 pub fn unused_id(ids: [Int]) -> Int {

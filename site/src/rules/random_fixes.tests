@@ -1,13 +1,13 @@
 // What README.md promises of Fix, on random days. The plain model judges each day before and after.
-import ./day { Day }
-import ./fixes { Change, Fix, find_fix }
+import ./fixes { Change, Fix, find_fix, first_day_harmed }
 import ./floor { Outlet }
 import ./job { Job }
-import ./model { Model, played }
+import ./model { Model, played_days }
 import ./plan { Plan }
 import ./plant { Plant, Stock }
 import ./problems { Trouble, problems_in }
-import ./random_plans { quiet_plan, random_plan }
+import ./random_plans { quiet_plan, random_plan, random_week }
+import ./week { Week }
 
 // A job's hitch is the same problem whichever tank it's at, and a clash whichever job is first.
 fn name_of(trouble: Trouble) -> Text {
@@ -33,7 +33,7 @@ fn harms(model: Model) -> Map<Text, List<Int>> {
         [minutes.size, toll.liters, toll.worst_age]
       }
       :bottled_too_old(job) => {
-        run = model.exits.get(Outlet { job, fate: :bottled }) else panic("nothing was bottled")
+        run = model.runs.get(job) else panic("nothing was bottled")
         [
           run.milk.liters,
           max((run.milk.raw_age else 0) + 1 - 60 * model.plant.raw_limit, 0),
@@ -46,11 +46,12 @@ fn harms(model: Model) -> Map<Text, List<Int>> {
   found
 }
 
-fn expect_cured(trouble: Trouble, before: Model, after: Model) {
+// Returns each problem that's new or worse.
+fn worsened(before: Model, after: Model) -> List<Text> {
   known = harms(before)
   var worse = List<Text>()
   for name, figures in harms(after) {
-    expect name != name_of(trouble) and known.has(name)
+    if not known.has(name) { worse.push("{name} is new") }
     for i, was in known.get(name) else [] {
       if figures[i] > was {
         worse.push("{name}: figure {i} rose from {was} to {figures[i]}")
@@ -58,7 +59,16 @@ fn expect_cured(trouble: Trouble, before: Model, after: Model) {
     }
   }
 
-  expect worse == []
+  worse
+}
+
+// The job runs on this day, and on no other.
+fn expect_only_on(index: Size, job: Int, days: [Model]) {
+  for at, day in days {
+    for task in day.tasks {
+      if task.job.id == job { expect task.minutes.is_empty() == (at != index) }
+    }
+  }
 }
 
 fn drained(model: Model, job: Int) -> Int {
@@ -119,17 +129,26 @@ fn expect_one_change(plan: Plan, fix: Fix) {
 }
 
 // Tries Fix on a day's problem with this number, counting round, and returns the change it made.
-fn try_fix(plan: Plan, number: Int) -> Change? {
-  day = Day(plan)
+fn try_fix(plan: Plan, number: Int, index: Size = 0) -> Change? {
+  week = Week(plan)
+  day = week.days[index]
   problems = problems_in(day)
   if problems.is_empty() { return none }
   problem = problems[number % problems.size]
   fix = try find_fix(day, problem)
   fixed = plan.with_job(fix.job)
-  (before, after) = (played(plan), played(fixed))
-  expect_cured(problem.trouble, before, after)
-  expect_little_drained(plan, fixed, before, after)
-  expect spoiled(after) <= spoiled(before)
+  (days_before, days_after) = (played_days(plan), played_days(fixed))
+  for days in [days_before, days_after] { expect_only_on(index, fix.job.id, days) }
+  for at in 0..=index {
+    expect worsened(days_before[at], days_after[at]) == []
+    expect_little_drained(plan, fixed, days_before[at], days_after[at])
+    expect spoiled(days_after[at]) <= spoiled(days_before[at])
+  }
+
+  harmed = plan.days().first_where(it => worsened(days_before[it - 1], days_after[it - 1]) != [])
+  expect first_day_harmed(week, Week(fixed)) == harmed
+  after = days_after[index]
+  expect not harms(after).has(name_of(problem.trouble))
   expect_run_has_a_use(fix.job, after)
   expect_one_change(plan, fix)
   expect fixed.jobs.filter(job => job != fix.job) == plan.jobs.filter(job => job.id != fix.job.id)
@@ -140,6 +159,12 @@ test "a fix keeps its promises on any day" (seed: u32, number: u8) {
   set_time_limit(120s)
   _ = try_fix(random_plan(seed), number)
   _ = try_fix(quiet_plan(seed), number)
+}
+
+test "a fix keeps its promises on any of several days" (seed: u32, number: u8, day: u8) {
+  set_time_limit(120s)
+  plan = random_week(seed)
+  _ = try_fix(plan, number, index: day % plan.last_day)
 }
 
 // Spoiled milk shows up as a problem when it's bottled, so these days leave it in the tanks.
