@@ -1,10 +1,12 @@
-// A dairy's day planner.
+// A dairy's week planner.
 import widgets/dialog
 import widgets/shortcuts
+import widgets/tabs
 import widgets/toasts
 import widgets/tooltips
 import ./board/board { Board }
 import ./commands { commands, run }
+import ./day_bar { DayBar }
 import ./job_editor { JobEditor, Tips }
 import ./planner
 import ./problem_list { ProblemList }
@@ -22,19 +24,22 @@ view Page() {
         "The plan that this browser had saved couldn't be read, so this is the example day."
       </p>
     }
-    <main>
-      <Balance/>
-      <Board/>
-      <aside>
-        if planner.selected is some(booking) {
-          <JobEditor key={booking.job.id} booking={booking}/>
-        } else {
-          <Tips/>
-        }
-        <ProblemList/>
-      </aside>
-      <Reports/>
-    </main>
+    <DayBar/>
+    <tabs.Panel id="days" class="shown-day">
+      <main>
+        <Balance/>
+        <Board/>
+        <aside>
+          if planner.selected is some(booking) {
+            <JobEditor key={booking.job.id} booking={booking}/>
+          } else {
+            <Tips/>
+          }
+          <ProblemList/>
+        </aside>
+        <Reports/>
+      </main>
+    </tabs.Panel>
     <dialog.ConfirmDialog/>
     <tooltips.Tooltips/>
     <toasts.ToastList/>

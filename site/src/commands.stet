@@ -38,7 +38,9 @@ pub fn run_on_job(id: Int, chosen: JobAction) {
   job = plan.job(id) else return
   planner.select(id)
   match chosen {
-    :shift(minutes) => planner.commit(plan.with_job_at(job, job.start + minutes, 1)) catch reason {
+    :shift(minutes) => planner.commit(
+      plan.with_job_at(job, job.start + minutes, planner.shown)
+    ) catch reason {
       toasts.show(reason.message(), kind: :warning)
     }
     :next_tank(step) => planner.commit(on_next_tank(plan, job, step))

@@ -45,7 +45,7 @@ fn of_old_tank(day: Day, tank: Int, minute: Int) -> (Text, Text) {
 
   source = vessel.milk.oldest()?.source else panic("a clean silo can't be too old")
   name = words.source_name(day.plan, source)
-  if day.plan.bookings().any(it => source == :delivery(it.job.id) and it.is_running(minute)) {
+  if day.bookings.any(it => source == :delivery(it.job.id) and it.is_running(day.time(minute))) {
     return (headline, "Its oldest milk is arriving from {name}.")
   }
 
@@ -97,8 +97,8 @@ pub fn describe_fix(day: Day, fix: Fix) -> Text {
   route = words.route(day.plan, job)
   match fix.change {
     :rerouted => "{job.name} now uses {route}, on {day.plan.booking(job).machine.name}."
-    :moved => "{job.name} now starts at {words.clock(job.start)}."
-    :added => "{route} is now washed at {words.clock(job.start)}."
+    :moved => "{job.name} now starts at {words.time_of_day(job.start)}."
+    :added => "{route} is now washed at {words.time_of_day(job.start)}."
     :shortened => "{job.name} is cut to {words.liters(job.liters())}."
     :drained => {
       liters = day.closing.liters_through(Outlet { job: job.id, fate: :lost(:drained) })

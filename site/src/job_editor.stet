@@ -4,7 +4,7 @@ import ./age_entry { AgeEntry }
 import ./clock_entry { ClockEntry }
 import ./kind_icon { KindIcon }
 import ./planner
-import ./rules/calendar { Minute }
+import ./rules/calendar { Time, day_of, minute_of, start_of, time_on }
 import ./rules/job { Booking, Job, MilkingTime, Volume, WashMinutes, Work }
 import ./rules/plan { Refusal }
 import ./rules/plant { Kind, Tank }
@@ -55,6 +55,12 @@ pub view JobEditor(booking: Booking) {
 
 view CommonFields(booking: Booking, on.save: Job) {
   live job = booking.job
+  live last_day = day_of(booking.end() - 1)
+  live ends = if @last_day == @job.day() {
+    words.end_time(booking.end())
+  } else {
+    "{words.end_time(booking.end())} on day {@last_day}"
+  }
 
   <label>
     "Name"
@@ -71,11 +77,11 @@ view CommonFields(booking: Booking, on.save: Job) {
   <label>
     "Starts"
     <input
-      value={ClockEntry { minute: @job.start }}
-      on.change={on.save(@job.with_start(value.minute))}
+      value={ClockEntry { minute: minute_of(@job.start) }}
+      on.change={on.save(@job.with_start(time_on(@job.day(), value.minute)))}
     />
   </label>
-  <label>"Ends" <output>{words.clock(booking.end())}</output></label>
+  <label>"Ends" <output>{@ends}</output></label>
 }
 
 table tank_label(kind: Kind, index: Int) -> Str {
@@ -101,7 +107,7 @@ view TankField(job: Job, index: Size, choices: [Tank], on.save: Job) {
   </label>
 }
 
-view WorkFields(work: Work, start: Minute, on.save: Work) {
+view WorkFields(work: Work, start: Time, on.save: Work) {
   match work {
     :delivery(liters, silo, milked_at) => {
       <LitersField liters={liters} on.save={on.save(:delivery(value, silo, milked_at))}/>
@@ -132,7 +138,7 @@ view WorkFields(work: Work, start: Minute, on.save: Work) {
   }
 }
 
-view MilkingFields(milked_at: MilkingTime, arrival: Minute, on.save: MilkingTime) {
+view MilkingFields(milked_at: MilkingTime, arrival: Time, on.save: MilkingTime) {
   <label>
     "Hours since milking"
     <input
@@ -142,7 +148,7 @@ view MilkingFields(milked_at: MilkingTime, arrival: Minute, on.save: MilkingTime
     />
   </label>
   <p class="milking">
-    <span>"Milked {words.day_and_clock(milked_at)}"</span>
+    <span>"Milked {words.day_and_clock(milked_at - start_of(planner.shown))}"</span>
     <span>"{words.age(arrival - milked_at)} old on arrival"</span>
   </p>
 }

@@ -26,3 +26,29 @@ pub fn milking(tab: BrowserTab, job: Int) -> List<Text> {
   tab.press_in(css("#job-{job}"), "enter")
   tab.texts(css(".milking span"))
 }
+
+pub fn show_day(tab: BrowserTab, number: Int) {
+  label = day_tabs(tab).first_where(it => it.starts_with("Day {number} ")) else panic("no such day")
+  tab.click(css(".day-bar [role=tab]", text: label))
+}
+
+pub fn day_tabs(tab: BrowserTab) -> List<Text> { tab.texts(css(".day-bar [role=tab]")) }
+
+pub fn add_day(tab: BrowserTab, choice: Str = "An empty day") {
+  tab.click("Add a day")
+  tab.click(choice)
+}
+
+pub fn balance(tab: BrowserTab) -> List<Text> { tab.texts(css(".balance dd")) }
+
+pub fn choose(tab: BrowserTab, item: Str) {
+  tab.click("More")
+  tab.click(item)
+}
+
+// Returns the minutes that an element's left and right edges stand at.
+pub fn edges(tab: BrowserTab, selector: Str) -> (F64, F64) {
+  (tracks, box) = (tab.bounding_box(css("#tracks")), tab.bounding_box(css(selector)))
+  scale = 1440.0 / tracks.width
+  (((box.x - tracks.x) * scale).round(), ((box.x + box.width - tracks.x) * scale).round())
+}

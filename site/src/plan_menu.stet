@@ -31,6 +31,7 @@ action ask_to_replace(next: Plan, question: Text, notice: Text) {
   }
 
   replace_plan(next, notice)
+  planner.show_day(next.first_day)
 }
 
 fn load_example() {
@@ -48,7 +49,9 @@ pub view PlanMenu() {
 
   <menus.Menu class="ghost icon" aria-label="More">
     view label() { <Icon name={icons.ellipsis}/> }
-    <MenuItem on.click={replace_plan(Plan(planner.saved.plant, []), "The day is clear.")}>
+    <MenuItem
+      on.click={replace_plan(planner.saved.without_jobs_on(planner.shown), "The day is clear.")}
+    >
       "Clear all jobs"
     </MenuItem>
     <MenuItem on.click={load_example()}>"Load the example"</MenuItem>

@@ -1,13 +1,8 @@
 import test_tabs { BrowserTab, becomes_true, css, open_tab, role, wait }
-import ./pages { enter, milking, summary }
+import ./pages { choose, enter, milking, summary }
 import ./rules/fixtures { earlier_plan }
 
 with test_tabs
-
-fn choose(tab: BrowserTab, item: Str) {
-  tab.click("More")
-  tab.click(item)
-}
 
 fn open_file(tab: BrowserTab, bytes: [u8]) {
   choose(tab, "Open a plan…")

@@ -2,18 +2,19 @@
 import storage
 import extra/undo
 import widgets/toasts
-import ./rules/day { Day }
 import ./rules/examples { example_plan }
-import ./rules/calendar { Minute }
+import ./rules/calendar { DayNumber, Minute }
 import ./rules/milk { Source }
 import ./rules/new_jobs { free_start, new_job }
 import ./rules/plan { Plan, read_plan }
 import ./rules/plant { Machine }
 import ./rules/problems { problems_in }
+import ./rules/week { Week }
 
 var history = undo.History<Plan>.new(max_steps: 200)
 var previewed: Plan? = none
 var selected_id: Int? = none
+var chosen_day: DayNumber = 1
 
 // Undo mustn't erase what another tab has saved.
 live slot =
@@ -23,8 +24,15 @@ pub live saved = @slot.value
 
 // During a drag, the page shows the plan that a drop would give.
 pub live plan = @previewed else @saved
-pub live day = Day(@plan)
-pub live problems = problems_in(@day)
+pub live week = Week(@plan)
+pub live problems_by_day = @week.days.map(day => problems_in(day))
+
+// Undo, or another tab, can take the chosen day away.
+pub live shown: DayNumber = @chosen_day.clamp(@plan.first_day, @plan.last_day)
+pub live day = @week.day(@shown)
+pub live problems = @problems_by_day[@shown - @plan.first_day]
+
+// A job stays selected on other days, so that a delivery's milk can be followed there.
 pub live selected = @plan.bookings().first_where(booking => booking.job.id == @selected_id)
 
 // The delivery whose milk is picked out on the board.
@@ -39,6 +47,8 @@ pub live can_undo = @history.can_undo()
 pub live can_redo = @history.can_redo()
 
 pub fn select(id: Int?) { @selected_id = id }
+
+pub fn show_day(number: DayNumber) { @chosen_day = number }
 
 pub fn preview(next: Plan?) { @previewed = next }
 
@@ -67,7 +77,7 @@ pub fn add_job(machine: Machine, start: Minute) {
     return
   }
 
-  commit(@saved.with_job_at(job, start, 1))
+  commit(@saved.with_job_at(job, job.start, @shown))
   select(job.id)
   Window.focus("job-{job.id}")
 }

@@ -3,30 +3,49 @@ import widgets/toasts
 import ./board/cursor
 import ./explain { describe_fix, explain }
 import ./planner
-import ./rules/fixes { find_fix }
+import ./rules/fixes { find_fix, first_day_harmed }
 import ./rules/problems { Problem }
 import ./words
 
 pub view ProblemList() {
   count = planner.problems.size
+  is_all_clear = planner.problems_by_day.all(problems => problems.is_empty())
 
-  <section class="problems panel" class.all-clear={count == 0} aria-label="Problems">
+  <section class="problems panel" class.all-clear={is_all_clear} aria-label="Problems">
     <h2 aria-live="polite">
-      if count == 0 {
+      if is_all_clear {
         <Icon name={icons.circle_check}/>
         "No problems"
+      } else if count == 0 {
+        <Icon name={icons.triangle_alert}/>
+        {@troubled_days}
       } else {
         <Icon name={icons.triangle_alert}/>
         {count.with_noun("problem", "problems")}
       }
     </h2>
     if count == 0 {
-      <p>"Nothing overflows, runs dry or gets too old before midnight."</p>
+      until = if planner.plan.days().size == 1 {
+        "before midnight"
+      } else if is_all_clear {
+        "on any day"
+      } else {
+        "on day {planner.shown}"
+      }
+
+      <p>"Nothing overflows, runs dry or gets too old {until}."</p>
     }
     <ol tabindex="-1">
       for i, problem in planner.problems key i { <li><ProblemItem problem={problem}/></li> }
     </ol>
   </section>
+}
+
+live troubled_days = {
+  days = planner.plan.days()
+  troubled = days.filter(day => not planner.problems_by_day[day - days[0]].is_empty())
+  numbers = troubled.map(day => "{day}").join(", ")
+  if troubled.size == 1 { "Trouble on day {numbers}" } else { "Trouble on days {numbers}" }
 }
 
 view ProblemItem(problem: Problem) {
@@ -42,9 +61,15 @@ view ProblemItem(problem: Problem) {
       return
     }
 
+    before = copy planner.week
     planner.commit(planner.saved.with_job(fix.job))
     planner.select(fix.job.id)
-    toasts.show(describe_fix(planner.day, fix), kind: :success)
+    told = describe_fix(planner.day, fix)
+    match first_day_harmed(before, planner.week) {
+      some(day) =>
+        toasts.show("{told} That adds or worsens a problem on day {day}.", kind: :warning)
+      none => toasts.show(told, kind: :success)
+    }
   }
 
   explanation = explain(planner.day, problem)

@@ -2,7 +2,7 @@ html, body { background: var(--paper); color: var(--ink); font-variant-numeric: 
 
 .app { max-width: 120rem; margin-inline: auto; padding: 0 1rem 3rem; outline: none }
 
-.app > main {
+.app main {
   display: grid;
   grid-template: "balance side" auto "board side" auto "reports side" 1fr / minmax(0, 1fr) 19.5rem;
   gap: 0.75rem;
@@ -24,6 +24,19 @@ html, body { background: var(--paper); color: var(--ink); font-variant-numeric: 
   svg { flex: none; width: 2rem; height: 2rem; padding: 0.35rem; border-radius: 9px; background: #1d5c96; color: white }
 }
 
+.day-bar {
+  display: flex;
+  flex-wrap: wrap;
+  align-items: center;
+  gap: 0.25rem;
+  margin-bottom: 0.5rem;
+
+  [role=tablist] { flex: 1 1 auto; min-width: 0; max-width: 100%; overflow-x: auto }
+  [role=tab] { position: relative; flex: none; gap: 0.4rem }
+}
+
+.app > .shown-day { margin: 0; padding: 0 }
+
 .balance {
   grid-area: balance;
   display: flex;
@@ -39,7 +52,7 @@ html, body { background: var(--paper); color: var(--ink); font-variant-numeric: 
 }
 
 @media (max-width: 72rem) {
-  .app > main { grid-template: "balance" "board" "side" "reports" / minmax(0, 1fr) }
+  .app main { grid-template: "balance" "board" "side" "reports" / minmax(0, 1fr) }
 }
 
 @media (max-width: 40rem) {

@@ -4,6 +4,7 @@ import ../colors { MixBar, color_class }
 import ../commands { job_commands, run_on_job }
 import ../kind_icon { KindIcon }
 import ../planner
+import ../rules/calendar { end_of, part_on }
 import ../rules/job { Booking }
 import ../rules/spans { Span }
 import ../words
@@ -21,7 +22,7 @@ const legible_minutes = 30
 pub view JobBlock(block: Block) {
   var keys = shortcuts.Listener()
   live job = block.booking.job
-  live span = block.booking.span()
+  live span = block.span
   live holds_name = @span.minutes() >= block.gap.clamp(legible_minutes, minutes_to_hold_a_name)
   live color: HtmlName = if @job.kind() == :delivery {
     color_class(planner.plan, :delivery(@job.id))
@@ -35,6 +36,8 @@ pub view JobBlock(block: Block) {
     id="job-{block.id}"
     class="plain block {@color}"
     class.piled={block.is_piled}
+    class.from-yesterday={block.booking.runs_into(planner.shown)}
+    class.into-tomorrow={block.booking.end() > end_of(planner.shown)}
     class.troubled={planner.problems.any(problem => problem.jobs().has(block.id))}
     aria-label={@summary}
     aria-pressed={planner.selected?.job.id == block.id}
@@ -77,17 +80,13 @@ pub view JobBlock(block: Block) {
 // Marks the tanks that a job uses for as long as it runs, and joins them to it by a pipe.
 pub view Route(booking: Booking, rows: [Row]) {
   lane = rows.first_where(row => row.is_machine(booking.machine.id)) else return
+  span = part_on(planner.shown, booking.span()) else return
 
   for tank in booking.job.tanks() {
     row = rows.first_where(row => row.is_tank(tank)) else continue
     top = min(row.top + row.height, lane.top + lane.height / 2)
     bottom = max(row.top, lane.top + lane.height / 2)
-    <During span={booking.span()} class="pipe" style.top="{top}px" style.height="{bottom - top}px"/>
-    <During
-      span={booking.span()}
-      class="in-use"
-      style.top="{row.top}px"
-      style.height="{row.height}px"
-    />
+    <During span={span} class="pipe" style.top="{top}px" style.height="{bottom - top}px"/>
+    <During span={span} class="in-use" style.top="{row.top}px" style.height="{row.height}px"/>
   }
 }

@@ -115,7 +115,9 @@ view Tracks() {
       </div>
     }
     if planner.selected is some(booking) { <Route booking={booking} rows={@rows}/> }
-    for block in blocks_of(planner.plan.bookings(), @rows) { <JobBlock block={block}/> }
+    for block in blocks_of(planner.day.bookings, planner.day.number, @rows) {
+      <JobBlock block={block}/>
+    }
     <div id="cursor" style.left="{percent(cursor.minute)}%"></div>
     <DragHint/>
   </div>

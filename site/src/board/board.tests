@@ -1,5 +1,5 @@
-import test_tabs { BrowserTab, css, open_tab }
-import ../pages { open_with, summary }
+import test_tabs { css, open_tab }
+import ../pages { edges, open_with, summary }
 import ../rules/fixtures { delivery, plan_of }
 
 with test_tabs
@@ -55,13 +55,6 @@ test "selecting a delivery picks out its milk in every tank" {
   tab.click(css("#job-1"))
   expect tab.count(css("polygon:not(.faded)")) == 3
     and tab.count(css("polygon.milk-0:not(.faded)")) == 3
-}
-
-// Returns the minutes that an element's left and right edges stand at.
-fn edges(tab: BrowserTab, selector: Str) -> (F64, F64) {
-  (tracks, box) = (tab.bounding_box(css("#tracks")), tab.bounding_box(css(selector)))
-  scale = 1440.0 / tracks.width
-  (((box.x - tracks.x) * scale).round(), ((box.x + box.width - tracks.x) * scale).round())
 }
 
 test "a flag stands at its problem's first minute, and the hatching covers the rest" {

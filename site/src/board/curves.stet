@@ -62,7 +62,7 @@ pub table Condition | label: Str {
 
 pub fn condition_at(day: Day, position: Size, minute: Int) -> Condition {
   // A tank is never shown as within its limit while it has even a trace of milk that was
-  // pasteurized today at or past the raw limit.
+  // pasteurized in the plan at or past the raw limit.
   claim if 0 <= minute < day.tanks_at.size - 1
       and day.tanks_at[minute].get(position) is some(before)
       and day.tanks_at[minute + 1].get(position) is some(tank)
@@ -74,7 +74,7 @@ pub fn condition_at(day: Day, position: Size, minute: Int) -> Condition {
 
   if day.is_washing(position, minute) { return :washing }
   after = day.tanks_at[minute + 1][position]
-  age = after.age(minute) else return :clean
+  age = after.age(day.time(minute)) else return :clean
   if not day.has_milk(position, minute) { return :unwashed }
   if day.is_too_old(position, minute) or day.has_spoiled_milk(position, minute) { return :too_old }
   if 4 * age >= 3 * 60 * day.plan.plant.age_limit(after.grade) { :aging } else { :fresh }
@@ -88,7 +88,12 @@ pub fn stretches_of(day: Day, position: Size) -> List<Stretch> {
   var stretches = List<Stretch>(), from = 0
   for to in 1..=day_minutes {
     if conditions.get(to) == conditions[from] { continue }
-    last_age = if day.has_milk(position, from) { day.tanks_at[to][position].age(to) } else { none }
+    last_age = if day.has_milk(position, from) {
+      day.tanks_at[to][position].age(day.time(to))
+    } else {
+      none
+    }
+
     stretches.push(Stretch { span: Span { from, to }, condition: conditions[from], last_age })
     from = to
   }

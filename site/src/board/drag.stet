@@ -56,8 +56,8 @@ fn Hold.proposal(self, plan: Plan, job: Job, pointer: PointerEvent) -> Plan {
   row = rows_of(plan.plant)
     .first_where(row => F64(row.top) <= pointer.y < F64(row.top + row.height))
   match @grip {
-    :body => moves.dropped(plan, job, minutes, row?.equipment)
-    :end => moves.stretched(plan, plan.booking(job), minutes)
+    :body => moves.dropped(plan, job, minutes, row?.equipment, planner.shown)
+    :end => moves.stretched(plan, plan.booking(job), minutes, planner.shown)
   }
 }
 

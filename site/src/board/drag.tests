@@ -1,5 +1,5 @@
 import test_tabs { BrowserTab, css, open_blank_tab, open_tab }
-import ../pages { headlines, milking, summary }
+import ../pages { add_day, headlines, milking, show_day, summary }
 
 with test_tabs
 
@@ -141,4 +141,18 @@ test "a finger can drag a job on a phone" {
   tab.finger_move(css("#tracks"), 3.5 * hour, bay_1)
   tab.finger_up()
   expect summary(tab, 1).ends_with("03:00–04:20")
+}
+
+test "a job is dragged past midnight, and on from there on the next day" {
+  set_time_limit(120s)
+  tab = open_tab("/")
+  tab.resize(1440, 900)
+  add_day(tab)
+  show_day(tab, 1)
+  drag_on_bay_1(tab, 19 * 60 + 10, 23 * 60 + 40)
+  expect summary(tab, 7).ends_with("23:30–00:40")
+  show_day(tab, 2)
+  drag_on_bay_1(tab, 10, 130)
+  expect summary(tab, 7) == "Glen Farm, 21,000 L, Silo 3, Bay 1, 01:30–02:40"
+  expect milking(tab, 7) == ["Milked 16:00 yesterday", "9 h 30 min old on arrival"]
 }

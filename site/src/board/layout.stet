@@ -1,7 +1,8 @@
 // Where things go on the board. Milk runs down it, from the bays to the fillers.
-import ../rules/calendar { day_minutes }
+import ../rules/calendar { DayNumber, day_minutes, end_of, part_on }
 import ../rules/job { Booking }
 import ../rules/plant { Grade, Kind, Machine, Plant, Tank }
+import ../rules/spans { Span }
 
 // A tank comes with its position in the plant's list.
 pub type Equipment = machine(Machine) | tank(Tank, Size)
@@ -59,24 +60,35 @@ pub fn Row.is_machine(self, id: Int) -> Bool {
 
 pub fn Row.is_tank(self, id: Int) -> Bool { @equipment is :tank(tank, _) and tank.id == id }
 
-// A job's box. `gap` is the free minutes after it, where a short job's name can go.
-pub data Block { key id: Int, booking: Booking, top: Int, height: Int, gap: Int, is_piled: Bool }
+// A job's box, which covers the part of it that falls on one day. `gap` is the free minutes after
+// it, where a short job's name can go.
+pub data Block {
+  key id: Int,
+  booking: Booking,
+  span: Span,
+  top: Int,
+  height: Int,
+  gap: Int,
+  is_piled: Bool,
+}
 
 const block_margin = 4
 
 // Returns them in the order of their ids, so that a drag never moves an element in the page.
-pub fn blocks_of(bookings: [Booking], rows: [Row]) -> List<Block> {
+pub fn blocks_of(bookings: [Booking], day: DayNumber, rows: [Row]) -> List<Block> {
   var blocks = List<Block>()
   for row in rows {
     lane = bookings.filter(booking => row.is_machine(booking.machine.id))
     for pile in piles_of(lane) {
       height = max((row.height - 2 * block_margin) / pile.size, 1)
       for level, booking in pile {
-        next = lane.first_where(other => other.end() > booking.end())?.job.start else day_minutes
+        span = part_on(day, booking.span()) else panic("a day's jobs run during it")
+        next = lane.first_where(other => other.end() > booking.end())?.job.start else end_of(day)
         top = row.top + block_margin + level * height
         blocks.push(Block {
           id: booking.job.id,
           booking,
+          span,
           top,
           height,
           is_piled: pile.size > 1,

@@ -40,7 +40,7 @@ pub view TankGauge(tank: Tank, position: Size) {
         <span class="muted">"/ {tank.capacity.with_commas()} "</span>
         "L"
       </span>
-      if vessel.milk.liters > 0 and vessel.age(cursor.minute) is some(age) {
+      if vessel.milk.liters > 0 and vessel.age(planner.day.time(cursor.minute)) is some(age) {
         <small>"Oldest {words.age(age)}"</small>
       } else if condition is :unwashed | :washing | :clean {
         <small>{condition.label}</small>

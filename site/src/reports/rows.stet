@@ -98,7 +98,7 @@ pub fn loss_rows(day: Day) -> List<LossRow> {
     job = day.plan.job(exit.outlet.job) else panic("milk is only lost by a job")
     rows.push(LossRow {
       id,
-      time: words.clock(exit.first_minute),
+      time: words.time_of_day(exit.first_minute),
       job: words.job_name(day.plan, job.id),
       tank: words.tank_name(day.plan, job.tanks()[0]),
       reason: loss.label,

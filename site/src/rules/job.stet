@@ -157,7 +157,9 @@ pub fn Booking.span(self) -> Span { Span { from: @job.start, to: @end() } }
 
 pub fn Booking.is_running(self, minute: Int) -> Bool { @job.start <= minute < @end() }
 
-pub fn Booking.is_on(self, day: DayNumber) -> Bool { @job.start < end_of(day) and @end() > start_of(day) }
+pub fn Booking.is_on(self, day: DayNumber) -> Bool {
+  @job.start < end_of(day) and @end() > start_of(day)
+}
 
 pub fn Booking.lies_within(self, day: DayNumber) -> Bool {
   @job.start >= start_of(day) and @end() <= end_of(day)

@@ -43,7 +43,8 @@ pub fn with_bottled(earlier: [Run], exits: [Exit]) -> List<Run> {
         runs[at].milk.mix(exit.milk)
         runs[at].longest_hold = max(runs[at].longest_hold, exit.longest_hold)
       }
-      none => runs.push(Run { job: exit.outlet.job, milk: exit.milk, longest_hold: exit.longest_hold })
+      none =>
+        runs.push(Run { job: exit.outlet.job, milk: exit.milk, longest_hold: exit.longest_hold })
     }
   }
 
@@ -67,7 +68,9 @@ pub fn recall(runs: [Run], source: Source) -> List<Reach> {
 
   claim every reach in result {
     any run in runs {
-      has_any_of(run.milk, source) and reach.job == run.job and reach.liters == run.milk.share(source)
+      has_any_of(run.milk, source)
+        and reach.job == run.job
+        and reach.liters == run.milk.share(source)
     }
   }
 
