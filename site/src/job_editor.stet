@@ -4,7 +4,7 @@ import ./age_entry { AgeEntry }
 import ./clock_entry { ClockEntry }
 import ./kind_icon { KindIcon }
 import ./planner
-import ./rules/calendar { Time, day_of, minute_of, start_of, time_on }
+import ./rules/calendar { DayNumber, Time, day_of, minute_of, start_of, time_on }
 import ./rules/job { Booking, Job, MilkingTime, Volume, WashMinutes, Work }
 import ./rules/plan { Refusal }
 import ./rules/plant { Kind, Tank }
@@ -62,6 +62,13 @@ view CommonFields(booking: Booking, on.save: Job) {
     "{words.end_time(booking.end())} on day {@last_day}"
   }
 
+  // The board follows the job, unless the move was refused.
+  fn move_to(day: DayNumber) {
+    id = @job.id
+    on.save(@job.with_start(time_on(day, minute_of(@job.start))))
+    if planner.saved.job(id)?.day() == day { planner.show_day(day) }
+  }
+
   <label>
     "Name"
     <input value={@job.name} maxlength="30" on.change={on.save(Job { ..@job, name: value })}/>
@@ -74,6 +81,14 @@ view CommonFields(booking: Booking, on.save: Job) {
       }
     </select>
   </label>
+  if planner.plan.days().size > 1 {
+    <label class="whole-line day-field">
+      "Day"
+      <select value={@job.day()} on.change={move_to(value)}>
+        for day in planner.plan.days() { <option value={day}>"Day {day}"</option> }
+      </select>
+    </label>
+  }
   <label>
     "Starts"
     <input

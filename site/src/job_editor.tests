@@ -1,5 +1,6 @@
 import test_tabs { BrowserTab, css, open_blank_tab, open_tab }
-import ./pages { enter, headlines, milking, summary }
+import ./pages { enter, headlines, milking, open_with, show_day, summary }
+import ./rules/fixtures { in_bare_plant, night_jobs }
 
 with test_tabs
 
@@ -172,4 +173,60 @@ test "a double click on a machine's row adds a job there" {
   tab.resize(1440, 900)
   tab.double_click(css("#tracks .lane:nth-child(2)"))
   expect summary(tab, 23) == "Delivery 1, 24,000 L, Silo 2, Bay 2, 12:00–13:20"
+}
+
+fn editing_tanker(start: Time, age: Int, days: DayNumber = 2) -> BrowserTab {
+  tanker = Job { ..night_jobs[0], start, work: :delivery(18_000, 1, start - 60 * age) }
+  tab = open_with(in_bare_plant([tanker], days: days))
+  tab.press_in(css("#job-1"), "enter")
+  tab
+}
+
+test "a tanker that's moved to another day keeps its milking time, unless it's put before it" {
+  set_time_limit(120s)
+  tab = editing_tanker(720, 24)
+  tab.type("Day", "Day 2")
+  expect milking(tab, 1) == ["Milked 12:00, 2 days ago", "48 h old on arrival"]
+  expect tab.texts(css(".problem time")) == ["12:00"]
+  enter(tab, "Hours since milking", "3")
+  tab.type("Day", "Day 1")
+  expect milking(tab, 1) == ["Milked 12:00 today", "0 min old on arrival"]
+}
+
+test "a move to another day is refused for the usual reasons" {
+  set_time_limit(120s)
+  (start, age, reason) = each(
+    (720, 217, "That would make its milk over 240 hours old on arrival."),
+    (1410, 3, "That would run a job past midnight."),
+  )
+  tab = editing_tanker(start, age)
+  tab.type("Day", "Day 2")
+  expect tab.is_visible(reason) and tab.is_disabled("Undo")
+  expect tab.value("Day") == "1" and tab.count(css("#job-1")) == 1
+}
+
+test "a job can be started late enough to pass midnight, if there's a next day" {
+  set_time_limit(120s)
+  (days, ends) = each((1, "13:00"), (2, "00:30 on day 2"))
+  tab = editing_tanker(720, 3, days: days)
+  enter(tab, "Starts", "23:30")
+  expect tab.texts(css(".editor output")) == [ends]
+}
+
+test "a job is added to the shown day, and may run past its midnight" {
+  set_time_limit(120s)
+  tab = open_with(in_bare_plant(night_jobs, days: 3))
+  show_day(tab, 2)
+  for minute in ["0", "1440"] {
+    tab.type("Time of day", minute)
+    tab.click("Add a job on Bay 1")
+  }
+
+  expect summary(tab, 4) == "Delivery 1, 24,000 L, Silo 2, Bay 1, 00:30–01:50"
+  expect summary(tab, 5).ends_with("01:50–03:10")
+  bay = css("#tracks .lane:nth-child(2)")
+  tab.point_at(bay, tab.bounding_box(bay).width - 14.0, 19.0)
+  tab.double_click(bay)
+  expect tab.texts(css(".editor output"))[0].ends_with(" on day 3")
+  expect milking(tab, 6)[1] == "4 h old on arrival"
 }

@@ -59,6 +59,7 @@
   output { font-size: var(--font-size); line-height: 2.25rem }
   .milking { display: grid; align-content: end; margin: 0; font-size: 0.75rem; line-height: 1.35 }
   .whole-line { grid-column: 1 / -1; font-size: 0.82rem }
+  .day-field { grid-template-columns: auto 1fr; align-items: center; column-gap: 0.6rem; font-size: 0.75rem }
 }
 
 .tips {
