@@ -4,7 +4,7 @@ import ./rules/fixes { Fix }
 import ./rules/floor { Outlet }
 import ./rules/minute { Hitch }
 import ./rules/problems { Problem }
-import ./words { job_name, tank_name }
+import ./words { tank_name }
 
 pub data Explanation { headline: Text, detail: Text }
 
@@ -12,7 +12,7 @@ pub fn explain(day: Day, problem: Problem) -> Explanation {
   plan = day.plan
   (headline, detail) = match problem.trouble {
     :hitch(hitch, job, tank, liters) =>
-      of_hitch(hitch, job_name(plan, job), tank_name(plan, tank), words.liters(liters))
+      of_hitch(hitch, job_name(day, job), tank_name(plan, tank), words.liters(liters))
     :too_old(tank) => of_old_tank(day, tank, problem.minute())
     :spoiled(tank) => of_spoiled_tank(day, tank, problem.minute())
     :bottled_too_old(job) => of_old_bottles(day, job)
@@ -21,6 +21,8 @@ pub fn explain(day: Day, problem: Problem) -> Explanation {
 
   Explanation { headline, detail }
 }
+
+fn job_name(day: Day, job: Int) -> Text { words.job_name(day.plan, job, day.number) }
 
 fn of_hitch(hitch: Hitch, job: Str, tank: Str, liters: Str) -> (Text, Text) {
   match hitch {
@@ -44,7 +46,7 @@ fn of_old_tank(day: Day, tank: Int, minute: Int) -> (Text, Text) {
   }
 
   source = vessel.milk.oldest()?.source else panic("a clean silo can't be too old")
-  name = words.source_name(day.plan, source)
+  name = words.source_name(day.plan, source, day.number)
   if day.bookings.any(it => source == :delivery(it.job.id) and it.is_running(day.time(minute))) {
     return (headline, "Its oldest milk is arriving from {name}.")
   }
@@ -71,13 +73,13 @@ fn of_old_bottles(day: Day, job: Int) -> (Text, Text) {
     "Some of it waited {words.age(run.longest_hold)} after pasteurizing."
   }
 
-  ("{job_name(day.plan, job)} gets milk that's too old", detail)
+  ("{job_name(day, job)} gets milk that's too old", detail)
 }
 
 fn of_clash(day: Day, first: Int, second: Int) -> (Text, Text) {
   job = day.plan.job(second) else panic("a clash is between jobs of the plan")
   machine = day.plan.booking(job).machine.name
-  (earlier, later) = (job_name(day.plan, first), job_name(day.plan, second))
+  (earlier, later) = (job_name(day, first), job_name(day, second))
   ("{machine} is double-booked", "{later} starts before {earlier} ends.")
 }
 

@@ -60,7 +60,7 @@ pub view PlanMenu() {
     <MenuItem on.click={Files.download(File([json.encode(planner.saved)], "milk-plan.json"))}>
       "Download this plan"
     </MenuItem>
-    <MenuItem on.click={Files.download(File([trace_csv(planner.day)], "bottling-runs.csv"))}>
+    <MenuItem on.click={Files.download(File([trace_csv(planner.week)], "bottling-runs.csv"))}>
       "Download the runs as CSV"
     </MenuItem>
     <hr/>

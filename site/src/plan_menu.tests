@@ -150,6 +150,6 @@ test "the CSV has a line for each source in each run" {
   choose(tab, "Download the runs as CSV")
   lines = tab.downloads()[0].body.utf8_lossy().lines().map(line => "{line}")
   expect lines[1..3]
-    == ["School milk,00:30,Tank A stock,14900", "2 L jugs,02:00,Silo 1 stock,33700"]
+    == ["School milk,00:30,Tank A stock,14900,1,", "2 L jugs,02:00,Silo 1 stock,33700,1,"]
   expect lines.size == 1 + 1 + 1 + 3 + 6 + 3
 }

@@ -1,6 +1,6 @@
 // How times, amounts and names are written on the page.
 import ./rules/calendar { DayNumber, day_minutes, minute_of }
-import ./rules/job { Booking, Job }
+import ./rules/job { Booking, Job, Label }
 import ./rules/milk { Source }
 import ./rules/plan { Plan }
 import ./rules/spans { Span }
@@ -35,20 +35,28 @@ pub fn age(minutes: Int) -> Text {
 
 pub fn tank_name(plan: Plan, id: Int) -> Text { plan.plant.tank(id)?.name else "" }
 
-// Jobs that share a name are told apart by their machines and times. A wash goes by its tank.
-pub fn job_name(plan: Plan, id: Int) -> Text {
-  job = plan.job(id) else return ""
-  if job.kind() == :wash or plan.jobs.count(other => other.name == job.name) == 1 {
-    return job.name
-  }
-
-  "{job.name} ({plan.booking(job).machine.name} at {time_of_day(job.start)})"
+// A job is named with its day, unless that's the shown one. Jobs of one day that share a name are
+// told apart by their machines and times.
+pub fn labeled(label: Label, shown: DayNumber) -> Text {
+  var notes = List<Text>()
+  if label.day() != shown { notes.push("day {label.day()}") }
+  if label.machine is some(machine) { notes.push("{machine} at {time_of_day(label.start)}") }
+  if notes.is_empty() { label.name } else { "{label.name} ({notes.join(", ")})" }
 }
 
-pub fn source_name(plan: Plan, source: Source) -> Text {
+pub fn job_name(plan: Plan, id: Int, shown: DayNumber) -> Text {
+  labeled(plan.label(id) else return "", shown)
+}
+
+// This is for where its time is shown anyway.
+pub fn short_name(job: Job, shown: DayNumber) -> Text {
+  labeled(Label { job: job.id, name: job.name, start: job.start }, shown)
+}
+
+pub fn source_name(plan: Plan, source: Source, shown: DayNumber) -> Text {
   match source {
     :stock(tank) => "{tank_name(plan, tank)} stock"
-    :delivery(job) => job_name(plan, job)
+    :delivery(job) => job_name(plan, job, shown)
   }
 }
 
@@ -56,9 +64,10 @@ pub fn route(plan: Plan, job: Job) -> Text {
   job.tanks().map(id => tank_name(plan, id)).join(" → ")
 }
 
-pub fn summary(plan: Plan, booking: Booking) -> Text {
+pub fn summary(plan: Plan, booking: Booking, shown: DayNumber) -> Text {
   job = booking.job
-  title = if job.kind() == :wash { "{job.name}" } else { "{job.name}, {liters(job.liters())}" }
+  name = short_name(job, shown)
+  title = if job.kind() == :wash { name } else { "{name}, {liters(job.liters())}" }
   "{title}, {route(plan, job)}, {booking.machine.name}, {times(booking.span())}"
 }
 

@@ -30,7 +30,7 @@ pub view JobBlock(block: Block) {
     "kind-{@job.kind().name}"
   }
 
-  live summary = words.summary(planner.plan, block.booking)
+  live summary = words.summary(planner.plan, block.booking, planner.shown)
 
   <button
     id="job-{block.id}"

@@ -6,11 +6,11 @@ import ../words
 
 pub view Caption(job: Job) {
   plan = planner.plan
-  peers = plan.jobs.filter(other => other.kind() == job.kind()).map(other => other.name)
+  peers = planner.day.bookings.filter(it => it.job.kind() == job.kind()).map(it => it.job.name)
   tanks = plan.plant.tanks.map(tank => tank.name)
 
   <span class="caption" class.has-two-tanks={job.tanks().size == 2}>
-    <b><Parts name={job.name} among={peers}/></b>
+    <b><Parts name={words.short_name(job, planner.shown)} among={peers}/></b>
     <small>
       for i, tank in job.tanks() key i {
         <span>

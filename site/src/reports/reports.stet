@@ -6,7 +6,7 @@ import ../planner
 import ../rules/milk { Source }
 import ../rules/plant { Grade }
 import ../words
-import ./rows { loss_rows, run_rows, runs_with, source_at, source_rows }
+import ./rows { loss_rows, run_rows, runs_with, source_rows }
 
 table Report | label: Str {
   runs       | "Bottling runs"
@@ -84,7 +84,7 @@ view Ingredients(job: Int) {
 
 view SourceName(source: Source) {
   <i class="swatch {color_class(planner.plan, source)}"></i>
-  {words.source_name(planner.plan, source)}
+  {words.source_name(planner.plan, source, planner.shown)}
 }
 
 view Amount(liters: Int) {
@@ -102,12 +102,16 @@ view Sources() {
     column("bottled", "Bottled", width: 110),
     column("runs", "Bottled in", sortable: false, cell_class: "wrap parts"),
   ]
-  live table =
-    data_table.table(source_rows(planner.day), row => "{row.id}", @columns, is_paged: false)
+  live sources = planner.week.sources()
+  live rows = source_rows(planner.week, planner.shown)
+  live table = data_table.table(@rows, row => "{row.id}", @columns, is_paged: false)
 
   <div class="report-search"><data_table.Search table={@table}/></div>
   <p class="recall-note muted">
     "A recall follows tanks, and not the film in a pasteurizer or a filler."
+    if planner.plan.days().size > 1 {
+      " This table covers the whole plan, up to 24:00 on day {planner.plan.last_day}."
+    }
   </p>
   <data_table.Table
     table={@table}
@@ -115,7 +119,7 @@ view Sources() {
     empty="No milk has come in yet."
   >
     view cell(row, field) {
-      source = source_at(planner.day, row.id) else return
+      source = @sources.get(row.id) else return
       match field {
         "name" => <SourceName source={source}/>
         "received" => "{words.liters(row.received)}"
@@ -130,7 +134,7 @@ view Sources() {
 
 view RunsWith(source: Source) {
   <ul>
-    for i, run in runs_with(planner.day, source) key i {
+    for i, run in runs_with(planner.week, source, planner.shown) key i {
       <li>"{run.name} "<Amount liters={run.liters}/></li>
     }
   </ul>

@@ -1,7 +1,9 @@
 import test_tabs { BrowserTab, css, open_tab }
-import ../pages { open_with }
+import ../pages { choose, open_with, show_day }
+import ../rules/examples { example_plan }
 import ../rules/fixtures {
-  bottling, buffer, delivery, north, pasteurizing, plan_of, small_plant, south, wash,
+  bottling, buffer, delivery, example_with_pints, in_bare_plant, night_jobs, north, pasteurizing,
+  plan_of, small_plant, south, wash,
 }
 import ../rules/job { Job }
 import ../rules/plant { Plant }
@@ -79,4 +81,44 @@ test "each age is marked against its own limit" {
 
   // Quarts ends at 07:19, with a trace of milk that was pasteurized at 01:00.
   expect tab.texts(css(".reports .too-old")) == ["6 h 19 min"]
+}
+
+test "a recall follows a delivery into the next day's bottles" {
+  set_time_limit(120s)
+  tab = open_with(example_with_pints())
+  show_day(tab, 2)
+  expect row(tab, 0, 6)[..5] == ["Pints", "02:00–03:19", "11,700 L", "15 h 59 min", "9 h 17 min"]
+  expect tab.texts(css("#run-24 li")) == [
+    "Clover Hill (day 1) trace",
+    "Dunmore (day 1) trace",
+    "Elm Co-op (day 1) trace",
+    "Glen Farm (day 1) 11,700 L",
+  ]
+  show_day(tab, 1)
+  tab.click("Deliveries")
+  expect row(tab, 9, 6)
+    == ["Glen Farm", "21,000 L", "9,000 L", "300 L", "11,700 L", "Pints (day 2) 11,700 L"]
+  choose(tab, "Download the runs as CSV")
+  lines = tab.downloads()[0].body.utf8_lossy().lines().map(line => "{line}")
+  expect lines[0].ends_with("Liters,Run day,Delivery day")
+  expect lines.last() == "Pints,02:00,Glen Farm,11700,2,1"
+}
+
+test "a night run is listed whole on both days, and each loss on its own" {
+  set_time_limit(120s)
+  tab = open_with(in_bare_plant(night_jobs))
+  (day, name, losses) = each((1, "Pints", 2), (2, "Pints (day 1)", 0))
+  show_day(tab, day)
+  expect row(tab, 0, 6)[..5] == [name, "23:50–01:48", "11,700 L", "4 h 9 min", "2 h 6 min"]
+  tab.click("Losses")
+  expect tab.count(css(".reports :is(td, th)", text: "Start-up flush")) == losses
+}
+
+test "a copied tanker is told from the first" {
+  set_time_limit(120s)
+  tab = open_with(example_plan().with_copied_day())
+  show_day(tab, 2)
+  parts = tab.texts(css("#run-37 li"))
+  expect parts.count(part => part.starts_with("Alder Farm")) == 2
+  expect parts.count(part => part.starts_with("Alder Farm (day 1) ")) == 1
 }

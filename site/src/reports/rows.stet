@@ -1,9 +1,11 @@
 // The rows of the three reports, which trace milk back from the bottle and on from the tanker.
 import csv
 import fields
+import ../rules/calendar { DayNumber }
 import ../rules/day { Day }
 import ../rules/milk { Milk, Source }
-import ../rules/runs { recall }
+import ../rules/plan { Plan }
+import ../rules/week { Week }
 import ../words
 
 // A part of something. With no liters, it's a trace.
@@ -37,23 +39,25 @@ pub SourceRow is fields.Fields
 pub LossRow is fields.Fields
 
 pub fn run_rows(day: Day) -> List<RunRow> {
-  day.plan.bookings().filter(booking => booking.job.kind() == :bottling).map(booking => {
+  day.bookings.filter(booking => booking.job.kind() == :bottling).map(booking => {
     run = day.bottled_by(booking.job.id)
     milk = run?.milk else Milk.empty()
     has_raw_age = milk.portions.any(it => came_in_raw(day, it.origin.source))
     RunRow {
       id: booking.job.id,
-      name: booking.job.name,
+      name: words.short_name(booking.job, day.number),
       time: words.times(booking.span()),
       bottled: milk.liters,
       raw_age: if has_raw_age { milk.age_when_pasteurized } else { none },
       hold: run?.longest_hold,
-      sources: milk.portions.map(it => words.source_name(day.plan, it.origin.source)).join(", "),
+      sources: milk.portions
+        .map(it => words.source_name(day.plan, it.origin.source, day.number))
+        .join(", "),
     }
   })
 }
 
-// The plan doesn't say how old yesterday's milk was when it was pasteurized.
+// The plan doesn't say how old its opening stock was when it was pasteurized.
 fn came_in_raw(day: Day, source: Source) -> Bool {
   match source {
     :stock(tank) => day.plan.plant.tank(tank)?.grade == :raw
@@ -61,34 +65,28 @@ fn came_in_raw(day: Day, source: Source) -> Bool {
   }
 }
 
-// A row's id is its position among the portions that the plant has received.
-pub fn source_at(day: Day, id: Size) -> Source? {
-  day.closing.received.portions.get(id)?.origin.source
-}
-
-pub fn source_rows(day: Day) -> List<SourceRow> {
-  floor = day.closing
+// These cover the whole plan. A row's id is its position in `Week.sources`.
+pub fn source_rows(week: Week, shown: DayNumber) -> List<SourceRow> {
   var rows = List<SourceRow>()
-  for id, portion in floor.received.portions {
-    source = portion.origin.source
-    account = floor.account(source)
+  for id, source in week.sources() {
+    account = week.account(source)
     rows.push(SourceRow {
       id,
-      name: words.source_name(day.plan, source),
+      name: words.source_name(week.plan, source, shown),
       received: account.received,
       bottled: account.bottled,
       in_tanks: account.in_tanks,
       lost: account.lost,
-      runs: runs_with(day, source).map(run => run.name).join(", "),
+      runs: runs_with(week, source, shown).map(run => run.name).join(", "),
     })
   }
 
   rows
 }
 
-pub fn runs_with(day: Day, source: Source) -> List<Part> {
-  runs = recall(day.runs, source)
-  runs.map(run => Part { name: words.job_name(day.plan, run.job), liters: run.liters })
+pub fn runs_with(week: Week, source: Source, shown: DayNumber) -> List<Part> {
+  runs = week.recall(source)
+  runs.map(run => Part { name: words.job_name(week.plan, run.job, shown), liters: run.liters })
 }
 
 pub fn loss_rows(day: Day) -> List<LossRow> {
@@ -99,7 +97,7 @@ pub fn loss_rows(day: Day) -> List<LossRow> {
     rows.push(LossRow {
       id,
       time: words.time_of_day(exit.first_minute),
-      job: words.job_name(day.plan, job.id),
+      job: words.job_name(day.plan, job.id, day.number),
       tank: words.tank_name(day.plan, job.tanks()[0]),
       reason: loss.label,
       liters: exit.milk.liters,
@@ -109,19 +107,27 @@ pub fn loss_rows(day: Day) -> List<LossRow> {
   rows
 }
 
-// It has a line for each delivery in each bottling run.
-pub fn trace_csv(day: Day) -> Text {
+// It has a line for each delivery in each bottling run of the plan. The days have columns of their
+// own, so they're left out of the names.
+pub fn trace_csv(week: Week) -> Text {
+  plan = week.plan
   var out = csv.Writer.for_people(',')
-  out.write_row(["Bottling run", "Starts", "Milk from", "Liters"])
-  for booking in day.plan.bookings() {
-    run = day.bottled_by(booking.job.id) else continue
-    name = words.job_name(day.plan, booking.job.id)
+  out.write_row(["Bottling run", "Starts", "Milk from", "Liters", "Run day", "Delivery day"])
+  for job in plan.jobs.sorted_by(job => job.start) {
+    run = week.runs.first_where(run => run.job == job.id) else continue
+    (name, starts) = (words.job_name(plan, job.id, job.day()), words.time_of_day(job.start))
     for portion in run.milk.portions {
-      source = words.source_name(day.plan, portion.origin.source)
+      (source, day) = name_and_day(plan, portion.origin.source)
       liters = if portion.liters == 0 { "trace" } else { "{portion.liters}" }
-      out.write_row([name, words.clock(booking.job.start), source, liters])
+      out.write_row([name, starts, source, liters, "{job.day()}", day])
     }
   }
 
   out.take_text()
+}
+
+fn name_and_day(plan: Plan, source: Source) -> (Text, Text) {
+  :delivery(job) = source else return (words.source_name(plan, source, plan.first_day), "")
+  label = plan.label(job) else panic("a delivery has no label")
+  (words.labeled(label, label.day()), "{label.day()}")
 }

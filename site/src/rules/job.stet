@@ -142,6 +142,11 @@ pub fn Job.with_size(self, size: Volume) -> Job {
   Job { ..self, work }
 }
 
+// What a job goes by. It has a machine's name if another job that starts that day shares its own.
+pub data Label { job: Int, name: Name, start: Time, machine: Name? = none }
+
+pub fn Label.day(self) -> DayNumber { day_of(@start) }
+
 // A job with its machine, whose rate sets how long it takes.
 pub data Booking { job: Job, machine: Machine }
 

@@ -2,11 +2,11 @@
 // scheduler is here to see, but it can't ask for something that the pipes don't allow.
 import json { Json }
 import ./calendar { DayNumber, day_minutes, end_of, highest_day, start_of }
-import ./job { Booking, Job, brought_from }
+import ./job { Booking, Job, Label, brought_from }
 import ./milk { Source }
 import ./names { shared_name }
 import ./new_jobs { unused_id }
-import ./plant { Grade, Plant, max_hours }
+import ./plant { Grade, Name, Plant, max_hours }
 
 const max_days = 7
 
@@ -245,6 +245,15 @@ pub fn Plan.days(self) -> List<DayNumber> {
 pub fn Plan.job_ids(self) -> List<Int> { @jobs.map(job => job.id) }
 
 pub fn Plan.job(self, id: Int) -> read Job? { @jobs.first_where(job => job.id == id) }
+
+// A wash goes by its tank, so it needs no machine to tell it apart.
+pub fn Plan.label(self, id: Int) -> Label? {
+  job = try @job(id)
+  is_shared = job.kind() != :wash
+    and @jobs.any(other => other.name == job.name and other.id != id and other.day() == job.day())
+  machine: Name? = if is_shared { @booking(job).machine.name } else { none }
+  Label { job: id, name: job.name, start: job.start, machine }
+}
 
 pub fn Plan.booking(self, job: Job) -> Booking {
   Booking { job, machine: @plant.machine(job.machine) else panic("a job has no machine") }

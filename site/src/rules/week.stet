@@ -36,6 +36,12 @@ pub fn Week.new(plan: Plan) -> Week {
 
 pub fn Week.day(self, number: DayNumber) -> read Day { @days[number - @plan.first_day] }
 
+// Returns every delivery and opening stock, in the order that they came in.
+pub fn Week.sources(self) -> List<Source> {
+  portions = @days.flat_map(day => day.closing.received.portions)
+  Set.of(portions.map(portion => portion.origin.source)).keys()
+}
+
 // Says where one source's liters are at the plan's last midnight.
 pub fn Week.account(self, source: Source) -> Account {
   (first, last) = (@days[0], @days[@days.size - 1])
