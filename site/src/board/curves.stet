@@ -1,9 +1,8 @@
 // What's drawn on a tank's row. In its pictures, x is the minute and y is the liters of headroom.
 import ../rules/day { Day }
 import ../rules/calendar { day_minutes }
-import ../rules/milk { Source }
+import ../rules/milk { Portion, Source }
 import ../rules/spans { Span }
-import ../rules/vessel { Vessel }
 
 pub data Band { key source: Source, points: Text }
 
@@ -11,12 +10,17 @@ pub data Band { key source: Source, points: Text }
 pub data Curve { outline: Text, bands: List<Band> }
 
 pub fn curve_of(day: Day, position: Size) -> Curve {
-  samples = corners(day, position).map(minute => (minute, day.tanks_at[minute][position]))
-  var edge = samples.map(((minute, vessel)) => (minute, vessel.capacity))
+  capacity = day.closing.vessels[position].capacity
+  minutes = corners(day, position)
+  samples = minutes.map(minute => day.tanks_at[minute][position].milk.held())
+  var edge = minutes.map(minute => (minute, capacity))
   var bands = List<Band>()
   for source in sources_in(samples) {
     below = edge.reversed()
-    for i, (_, vessel) in samples { edge[i].1 -= vessel.milk.liters_from(source) }
+    for i, held in samples {
+      edge[i].1 -= held.first_where(portion => portion.origin.source == source)?.liters else 0
+    }
+
     bands.push(Band { source, points: "{points_text(edge)} {points_text(below)}" })
   }
 
@@ -43,10 +47,9 @@ fn corners(day: Day, position: Size) -> List<Int> {
   minutes
 }
 
-fn sources_in(samples: [(Int, Vessel)]) -> Set<Source> {
-  Set.of(
-    samples.flat_map(((_, vessel)) => vessel.milk.portions.map(portion => portion.origin.source))
-  )
+// A trace has no band.
+fn sources_in(samples: [List<Portion>]) -> Set<Source> {
+  Set.of(samples.flat_map(held => held.map(portion => portion.origin.source)))
 }
 
 fn points_text(points: [(Int, Int)]) -> Text { points.map(((x, y)) => "{x},{y}").join(" ") }

@@ -67,6 +67,7 @@ fn came_in_raw(day: Day, source: Source) -> Bool {
 
 // These cover the whole plan. A row's id is its position in `Week.sources`.
 pub fn source_rows(week: Week, shown: DayNumber) -> List<SourceRow> {
+  names = Map.of(week.runs, run => (run.job, words.job_name(week.plan, run.job, shown)))
   var rows = List<SourceRow>()
   for id, source in week.sources() {
     account = week.account(source)
@@ -77,7 +78,7 @@ pub fn source_rows(week: Week, shown: DayNumber) -> List<SourceRow> {
       bottled: account.bottled,
       in_tanks: account.in_tanks,
       lost: account.lost,
-      runs: runs_with(week, source, shown).map(run => run.name).join(", "),
+      runs: week.recall(source).map(run => names.get(run.job) else panic("no such run")).join(", "),
     })
   }
 

@@ -75,8 +75,22 @@ pub fn Day.next(self) -> Day {
   play_day(@plan, @number + 1, @handover())
 }
 
-// Plays this day again, for a plan that's the same until it begins.
-pub fn Day.replayed(self, plan: Plan) -> Day { play_day(plan, @number, @opening) }
+// Plays this day again, with its runs whole, for a plan that's the same until it begins.
+pub fn Day.replayed(self, plan: Plan) -> Day {
+  var day = play_day(plan, @number, @opening)
+  if day.bookings.any(it => it.job.kind() == :bottling and it.end() > end_of(@number)) {
+    next = day.next()
+    day.finish_runs(next)
+  }
+
+  day
+}
+
+// This is as quick on the seventh day as on the first, since it forgets whose milk the tanks open
+// with. Their levels and ages come out the same.
+pub fn Day.sketched(self, plan: Plan) -> Day {
+  play_day(plan, @number, Opening { ..@opening, vessels: @opening.vessels.map(it => it.blurred()) })
+}
 
 // Returns what the next day opens with.
 pub fn Day.handover(self) -> Opening {

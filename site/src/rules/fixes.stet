@@ -1,6 +1,6 @@
 // Looks for one small change that ends a problem, by playing out the day with each in turn.
 import ./day { Day }
-import ./calendar { DayNumber, Time, end_of }
+import ./calendar { DayNumber, Time }
 import ./job { Job, Volume }
 import ./milk { Milk }
 import ./new_jobs { free_start, unused_id, wash_minutes }
@@ -55,24 +55,24 @@ pub fn find_fix(day: Day, problem: Problem) -> Fix? {
     if day.plan.job(fix.job.id) is some(was) and not is_changeable(day, was) { continue }
     plan = day.plan.with_job(fix.job) catch _ { continue }
     if not is_changeable(day, fix.job) or plan.booking(fix.job).is_all_flush() { continue }
-    var after = day.replayed(plan)
-    is_harmless = wastes_nothing(fix, day, after) and spoiled_liters(after) <= spoiled_liters(day)
-    if not is_harmless or not is_cured(problem, known, after) { continue }
 
-    // The rest of a night run can only add to its problem, so it's played just for a likely fix.
-    if after.bookings.any(it => it.job.kind() == :bottling and it.end() > end_of(day.number)) {
-      next = after.next()
-      after.finish_runs(next)
-      if not is_cured(problem, known, after) { continue }
+    // Most tries fail, and a sketch is enough to show it.
+    if keeps_promises(fix, problem, known, day, day.sketched(plan))
+        and keeps_promises(fix, problem, known, day, day.replayed(plan)) {
+      return fix
     }
-
-    return fix
   }
 
   none
 }
 
 fn is_changeable(day: Day, job: Job) -> Bool { day.plan.booking(job).lies_within(day.number) }
+
+fn keeps_promises(fix: Fix, problem: Problem, known: [Harm], before: Day, after: Day) -> Bool {
+  wastes_nothing(fix, before, after)
+    and spoiled_liters(after) <= spoiled_liters(before)
+    and is_cured(problem, known, after)
+}
 
 data Harm { problem: Problem, extent: Extent }
 

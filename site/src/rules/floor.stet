@@ -353,10 +353,10 @@ pub fn Floor.account(self, source: Source) -> Account {
     } else {
       0
     }),
-    lost: @exits.sum(exit => if exit.outlet.fate is :lost(_) {
-      exit.milk.liters_from(source)
-    } else {
-      0
-    }),
+    lost: @lost_from(source),
   }
+}
+
+pub fn Floor.lost_from(self, source: Source) -> Int {
+  @exits.sum(exit => if exit.outlet.fate is :lost(_) { exit.milk.liters_from(source) } else { 0 })
 }

@@ -67,8 +67,11 @@ pub fn Milk.raw(origin: Origin, liters: Int) -> Milk {
 pub fn Milk.liters_from(self, source: Source) -> Int {
   claim result == @share(source)
 
-  @portions.sum(portion => if portion.origin.source == source { portion.liters } else { 0 })
+  @portions.sum(it => if it.liters > 0 and it.origin.source == source { it.liters } else { 0 })
 }
+
+// Leaves out the traces.
+pub fn Milk.held(self) -> List<Portion> { @portions.filter(portion => portion.liters > 0) }
 
 pub fn Milk.oldest(self) -> Origin? {
   claim (result is none) == @portions.is_empty()
@@ -85,7 +88,21 @@ pub fn Milk.traces(self) -> Milk {
   claim every source: Source { result.share(source) == 0 }
   claim every origin: Origin { result.has(origin) == @has(origin) }
 
-  Milk { ..self, portions: @portions.map(portion => Portion { ..portion, liters: 0 }), liters: 0 }
+  Milk {
+    ..self,
+    portions: @portions.map(portion => if portion.liters == 0 {
+      portion
+    } else {
+      Portion { ..portion, liters: 0 }
+    }),
+    liters: 0,
+  }
+}
+
+// Returns the same liters and ages, but all under the name of the oldest milk.
+pub fn Milk.blurred(self) -> Milk {
+  origin = @oldest() else return self
+  Milk { ..self, portions: [Portion { origin, liters: @liters }] }
 }
 
 pub fn Milk.mix(edit self, other: Milk) {
@@ -108,6 +125,7 @@ fn add_all(edit portions: List<Portion>, added: [Portion]) {
   proved require every portion in portions { portion.liters >= 0 }
   proved require every portion in added { portion.liters >= 0 }
 
+  var from: Size = 0
   for done, next in added {
     invariant total(portions) == total(old portions) + total(added[..done])
     invariant every source: Source {
@@ -118,11 +136,32 @@ fn add_all(edit portions: List<Portion>, added: [Portion]) {
       lists(portions, origin) == (lists(old portions, origin) or lists(added[..done], origin))
     }
 
-    match portions.find_where(portion => portion.origin == next.origin) {
-      some(at) => portions[at].liters += next.liters
+    match position_of(portions, next.origin, from) {
+      some(at) => {
+        // While no portion is ever changed in place, the copies of a tank can share them.
+        if next.liters > 0 {
+          portions[at] = Portion { ..next, liters: portions[at].liters + next.liters }
+        }
+
+        from = at + 1
+      }
       none => portions.push(next)
     }
   }
+}
+
+// A week without a wash gives a tank hundreds of traces. Milk passes them on in the same order, so
+// a search that starts just after the last one found is usually over at once.
+fn position_of(portions: [Portion], origin: Origin, from: Size) -> Size? {
+  claim if result is some(at) { at < portions.size and portions[at].origin == origin }
+  claim if result is none { not lists(portions, origin) }
+
+  for at in from..portions.size {
+    found = portions[at].origin
+    if found.milked_at == origin.milked_at and found.source == origin.source { return at }
+  }
+
+  portions.find_where(portion => portion.origin == origin)
 }
 
 // Takes from every portion in proportion, in whole liters.
@@ -165,6 +204,12 @@ fn split(
     invariant total(drawn) + total(left) == total(portions[..done])
     invariant every source: Source {
       share(drawn, source) + share(left, source) == share(portions[..done], source)
+    }
+
+    if portion.liters == 0 {
+      drawn.push(portion)
+      left.push(portion)
+      continue
     }
 
     due = part * portion.liters + carry

@@ -196,3 +196,20 @@ test "a crowded, careless morning matches the model" (sketches: [Sketch; 10]) {
   set_time_limit(120s)
   expect_same_as_model(plan_of(sketches.map(sketch => sketch.job())))
 }
+
+test "a sketch of a day finds no problem that isn't there, so it costs Fix nothing" (seed: u32) {
+  set_time_limit(120s)
+  week = Week(random_week(seed))
+  last = week.day(week.plan.last_day)
+  sketch = last.sketched(week.plan)
+  expect sketch.balance() == last.balance()
+
+  // A tank whose oldest milk is its own opening stock isn't seen to be spoiled until its next
+  // batch.
+  for problem in problems_in(sketch) {
+    real =
+      problems_in(last).first_where(it => it.trouble == problem.trouble) else panic("a false alarm")
+    expect problem.extent(sketch).is_within(real.extent(last))
+    expect problem == real or problem.trouble is :spoiled(_)
+  }
+}

@@ -53,6 +53,8 @@ pub fn Vessel.new(tank: Tank) -> Vessel {
   Vessel { id: tank.id, grade: tank.grade, capacity: tank.capacity, milk: held }
 }
 
+pub fn Vessel.blurred(self) -> Vessel { Vessel { ..self, milk: @milk.blurred() } }
+
 pub fn Vessel.is_washing(self) -> Bool { @wash_minutes_left > 0 }
 
 pub fn Vessel.is_clean(self) -> Bool { @milk.portions.is_empty() }

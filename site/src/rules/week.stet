@@ -49,7 +49,7 @@ pub fn Week.account(self, source: Source) -> Account {
     received: liters_from(first.opening.vessels, source) + @days.sum(day => day.delivered(source)),
     in_tanks: liters_from(last.closing.vessels, source),
     bottled: @runs.sum(run => run.milk.liters_from(source)),
-    lost: @days.sum(day => day.closing.account(source).lost),
+    lost: @days.sum(day => day.closing.lost_from(source)),
   }
 }
 
