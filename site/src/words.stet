@@ -55,7 +55,7 @@ pub fn short_name(job: Job, shown: DayNumber) -> Text {
 
 pub fn source_name(plan: Plan, source: Source, shown: DayNumber) -> Text {
   match source {
-    :stock(tank) => "{tank_name(plan, tank)} stock"
+    :stock(tank) => "{plan.stocked_tank(tank)?.name else ""} stock"
     :delivery(job) => job_name(plan, job, shown)
   }
 }

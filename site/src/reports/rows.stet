@@ -60,7 +60,7 @@ pub fn run_rows(day: Day) -> List<RunRow> {
 // The plan doesn't say how old its opening stock was when it was pasteurized.
 fn came_in_raw(day: Day, source: Source) -> Bool {
   match source {
-    :stock(tank) => day.plan.plant.tank(tank)?.grade == :raw
+    :stock(tank) => day.plan.stocked_tank(tank)?.grade == :raw
     :delivery(_) => true
   }
 }

@@ -12,7 +12,7 @@ import ./runs { Run, with_bottled }
 import ./vessel { Vessel, opens_with }
 
 // The tanks at a midnight, and how far the jobs that are running have got.
-pub data Opening { vessels: List<Vessel>, flushes: List<Flush> = [], runs: List<Run> = [] }
+pub data Opening { vessels: List<Vessel>, flushes: List<Flush>, runs: List<Run> }
 
 // Its methods take minutes since its own midnight. Jobs and milk keep the plan's times.
 pub data Day {
@@ -65,8 +65,15 @@ spec fn runs_are_traced(plan: Plan, tanks: [Vessel], before: [Exit], after: [Exi
 }
 
 // Plays the plan's first day.
-pub fn Day.new(plan: Plan) -> Day {
-  play_day(plan, plan.first_day, Opening { vessels: plan.plant.tanks.map(tank => Vessel(tank)) })
+pub fn Day.new(plan: Plan) -> Day { play_day(plan, plan.first_day, opening_of(plan)) }
+
+pub fn opening_of(plan: Plan) -> Opening {
+  vessels = plan.plant.tanks.map(tank => match plan.carry.in_tank(tank.id) {
+    some(left) => Vessel.carried(tank, left)
+    none => Vessel(tank)
+  })
+
+  Opening { vessels, flushes: plan.carry.flushes, runs: plan.carry.runs }
 }
 
 pub fn Day.next(self) -> Day {
@@ -96,7 +103,7 @@ pub fn Day.sketched(self, plan: Plan) -> Day {
 pub fn Day.handover(self) -> Opening {
   running = @bookings.filter(booking => booking.end() > end_of(@number)).map(it => it.job.id)
   Opening {
-    vessels: @closing.vessels,
+    vessels: @closing.vessels.map(vessel => vessel.on_next_day()),
     flushes: running.map(job => Flush { job, liters: @closing.liters_flushed(job) }),
     runs: with_bottled(@opening.runs, @closing.exits).filter(run => running.has(run.job)),
   }

@@ -1,4 +1,5 @@
 // A body of well-stirred milk, which knows where each of its liters came from.
+import json { Json }
 
 // Milk comes from a tanker, or was in a tank when day 1 began.
 pub type Source = stock(tank: Int) | delivery(job: Int)
@@ -23,6 +24,9 @@ pub type Milk {
   claim @liters == total(@portions) and @liters >= 0
   // Even a trace is raw, or has a time when it was pasteurized.
   claim @portions.is_empty() == (not @has_raw and @pasteurized_at is none)
+  claim if @portions.is_empty() { @age_when_pasteurized == 0 }
+
+pub Milk is Json
 
 spec fn total(portions: [Portion]) -> Int { portions.sum(portion => portion.liters) }
 

@@ -2,11 +2,12 @@
 // scheduler is here to see, but it can't ask for something that the pipes don't allow.
 import json { Json }
 import ./calendar { DayNumber, day_minutes, end_of, highest_day, start_of }
+import ./carry { Carry }
 import ./job { Booking, Job, Label, brought_from }
 import ./milk { Source }
 import ./names { shared_name }
 import ./new_jobs { unused_id }
-import ./plant { Grade, Name, Plant, max_hours }
+import ./plant { Grade, Name, Plant, Tank, max_hours }
 
 const max_days = 7
 
@@ -22,6 +23,11 @@ pub type Refusal =
   | too_many_days
   | only_day
   | runs_into_last_day(Text)
+  | under_way
+  | machine_under_way(Text)
+  | tank_has_milk
+  | too_small_for_milk(Text)
+  | impossible_carry
   | kept_too_long
   | not_yet_milked
   | overfull
@@ -42,6 +48,12 @@ pub fn Refusal.message(self) -> Text {
     :too_many_days => "A plan has at most seven days."
     :only_day => "That's the plan's only day."
     :runs_into_last_day(name) => "The last day can't be removed, since “{name}” runs into it."
+    :under_way => "That job began on a closed day, so it can't be changed."
+    :machine_under_way(name) =>
+      "“{name}” is running a job from a closed day, so its rate and flush can't be changed."
+    :tank_has_milk => "A tank with carried milk can't be removed."
+    :too_small_for_milk(name) => "“{name}” would be too small for its carried milk."
+    :impossible_carry => "That doesn't fit what the closed days carried over."
     :kept_too_long => "That would make its milk over 240 hours old on arrival."
     :not_yet_milked => "A tanker can't arrive before its milking."
     :overfull => "A tank can't begin the day with more than it holds."
@@ -56,10 +68,12 @@ pub type Plan {
   pub readonly jobs: List<Job>,
   pub readonly first_day: DayNumber = 1,
   pub readonly last_day: DayNumber = 1,
+  pub readonly carry: Carry = Carry {},
 }
   claim @first_day <= @last_day < @first_day + max_days
   claim plant_refusal(@plant) is none and are_distinct(@jobs.map(job => job.id))
-  claim every job in @jobs { job_refusal(@plant, @last_day, job) is none }
+  claim every job in @jobs { job_refusal(@plant, @first_day, @last_day, job) is none }
+  claim carry_refusal(@plant, @jobs, @first_day, @carry) is none
 
 pub Plan is Json { is_saved = true }
 
@@ -74,11 +88,27 @@ fn plant_refusal(plant: Plant) -> Refusal? {
 
 fn grade_of(plant: Plant, tank: Int) -> Grade? { plant.tank(tank)?.grade }
 
-fn job_refusal(plant: Plant, last_day: DayNumber, job: Job) -> Refusal? {
+fn carry_refusal(plant: Plant, jobs: [Job], first_day: DayNumber, carry: Carry) -> Refusal? {
+  if first_day == 1 {
+    return if carry == Carry {} { none } else { :impossible_carry }
+  }
+
+  if plant.tanks.any(tank => tank.stock is not none) { return :impossible_carry }
+  for left in carry.tanks {
+    tank = plant.tank(left.tank) else return :tank_has_milk
+    if left.milk.liters > tank.capacity { return :too_small_for_milk(tank.name) }
+    if not left.suits(tank.grade) { return :impossible_carry }
+  }
+
+  if carry.is_possible(plant, jobs, start_of(first_day)) { none } else { :impossible_carry }
+}
+
+fn job_refusal(plant: Plant, first_day: DayNumber, last_day: DayNumber, job: Job) -> Refusal? {
   machine = plant.machine(job.machine) else return :no_such_machine
   if machine.kind != job.kind() { return :wrong_machine }
   if job.start + job.minutes_on(machine) > end_of(last_day) { return :past_midnight }
   if job.minutes_on(machine) > day_minutes { return :over_a_day }
+  if job.start + job.minutes_on(machine) <= start_of(first_day) { return :under_way }
   if job.tanks().any(tank => grade_of(plant, tank) is none) { return :no_such_tank }
   match job.work {
     :delivery(_, silo, _) if grade_of(plant, silo) != :raw => :raw_into_pasteurized
@@ -97,6 +127,7 @@ pub fn Plan.new(
   jobs: [Job],
   first_day: DayNumber = 1,
   last_day: DayNumber = 1,
+  carry: Carry = Carry {},
 ) -> Plan {
   claim if succeeds { result.plant.has_distinct_names() }
 
@@ -105,8 +136,10 @@ pub fn Plan.new(
   if plant_refusal(plant) is some(refusal) { fail refusal }
   if not are_distinct(jobs.map(job => job.id)) { fail Refusal.repeated_id }
   for job in jobs {
-    if job_refusal(plant, last_day, job) is some(refusal) { fail refusal }
+    if job_refusal(plant, first_day, last_day, job) is some(refusal) { fail refusal }
   }
+
+  if carry_refusal(plant, jobs, first_day, carry) is some(refusal) { fail refusal }
 
   if shared_name(plant.tanks.map(tank => tank.name)) is some(name) {
     fail Refusal.shared_tank_name(name)
@@ -116,16 +149,25 @@ pub fn Plan.new(
     fail Refusal.shared_machine_name(name)
   }
 
-  Plan { plant, jobs, first_day, last_day }
+  Plan { plant, jobs, first_day, last_day, carry }
 }
 
 pub fn Plan.with_plant(self, plant: Plant) -> Plan {
-  Plan(plant, @jobs, first_day: @first_day, last_day: @last_day)
+  for job in @jobs.filter(job => @is_locked(job)) {
+    was = @booking(job).machine
+    now = plant.machine(was.id) else fail Refusal.no_such_machine
+    if now.rate != was.rate or now.flush != was.flush { fail Refusal.machine_under_way(now.name) }
+  }
+
+  Plan(plant, @jobs, first_day: @first_day, last_day: @last_day, carry: @carry)
 }
 
 fn Plan.with_jobs(self, jobs: [Job], last_day: DayNumber) -> Plan {
-  Plan(@plant, jobs, first_day: @first_day, last_day: last_day)
+  Plan(@plant, jobs, first_day: @first_day, last_day: last_day, carry: @carry)
 }
+
+// A job that was running when its day was closed carries on, and can't be changed.
+pub fn Plan.is_locked(self, job: Job) -> Bool { job.start < start_of(@first_day) }
 
 // Reads a saved plan or a file, which may have names that `Plan.new` would refuse.
 pub fn read_plan(text: Str) -> Plan? {
@@ -169,6 +211,7 @@ pub fn Plan.with_job(self, job: Job) -> Plan {
     every kept in result.jobs { kept == job or @jobs.has(kept) }
   }
 
+  if @is_locked(job) or (@job(job.id) is some(was) and @is_locked(was)) { fail Refusal.under_way }
   var jobs = @jobs
   match jobs.find_where(other => other.id == job.id) {
     some(at) => jobs[at] = job
@@ -202,6 +245,7 @@ pub fn Plan.latest_start(self, minutes: Int, day: DayNumber) -> Int {
 }
 
 pub fn Plan.without_job(self, id: Int) -> Plan {
+  if @job(id) is some(job) and @is_locked(job) { fail Refusal.under_way }
   @with_jobs(@jobs.filter(job => job.id != id), @last_day)
 }
 
@@ -242,12 +286,21 @@ pub fn Plan.days(self) -> List<DayNumber> {
 }
 
 // Returns the ids that a new job can't have.
-pub fn Plan.job_ids(self) -> List<Int> { @jobs.map(job => job.id) }
+pub fn Plan.job_ids(self) -> List<Int> {
+  @jobs.map(job => job.id) + @carry.labels.map(label => label.job)
+}
+
+// Returns the tank that had this opening stock, which may since have been removed.
+pub fn Plan.stocked_tank(self, id: Int) -> read Tank? {
+  if @plant.tank(id) is some(tank) { return tank }
+  @carry.stocks.first_where(tank => tank.id == id)
+}
 
 pub fn Plan.job(self, id: Int) -> read Job? { @jobs.first_where(job => job.id == id) }
 
 // A wash goes by its tank, so it needs no machine to tell it apart.
 pub fn Plan.label(self, id: Int) -> Label? {
+  if @carry.labels.first_where(label => label.job == id) is some(label) { return label }
   job = try @job(id)
   is_shared = job.kind() != :wash
     and @jobs.any(other => other.name == job.name and other.id != id and other.day() == job.day())

@@ -64,6 +64,10 @@ pub fn Plant.with_distinct_names(take self) -> Plant {
   self
 }
 
+pub fn Plant.without_stock(self) -> Plant {
+  Plant { ..self, tanks: @tanks.map(tank => Tank { ..tank, stock: none }) }
+}
+
 pub fn Plant.tank(self, id: Int) -> read Tank? { @tanks.first_where(tank => tank.id == id) }
 
 pub fn Plant.machine(self, id: Int) -> read Machine? {

@@ -1,5 +1,6 @@
 // A tank at one moment. Only the functions here can change what it holds.
-import ./calendar { Time }
+import ./calendar { Minute, Time }
+import ./carry { Leftover }
 import ./milk { Milk, Origin, Source }
 import ./plant { Grade, Plant, Tank }
 
@@ -8,7 +9,8 @@ pub type Vessel {
   pub readonly grade: Grade,
   pub readonly capacity: Int,
   pub readonly milk: Milk,
-  pub readonly wash_minutes_left: Int = 0,
+  pub readonly wash_minutes_left: Minute = 0,
+  // This counts from the start of the day.
   pub readonly liters_taken_in: Int = 0,
 }
   claim @milk.liters <= @capacity
@@ -52,6 +54,26 @@ pub fn Vessel.new(tank: Tank) -> Vessel {
 
   Vessel { id: tank.id, grade: tank.grade, capacity: tank.capacity, milk: held }
 }
+
+pub fn Vessel.carried(tank: Tank, left: Leftover) -> Vessel {
+  require left.milk.liters <= tank.capacity and left.suits(tank.grade)
+
+  Vessel {
+    id: tank.id,
+    grade: tank.grade,
+    capacity: tank.capacity,
+    milk: left.milk,
+    wash_minutes_left: left.wash_minutes_left,
+  }
+}
+
+// Returns none if there's nothing to carry over.
+pub fn Vessel.leftover(self) -> Leftover? {
+  if @is_clean() and not @is_washing() { return none }
+  Leftover { tank: @id, milk: @milk, wash_minutes_left: @wash_minutes_left }
+}
+
+pub fn Vessel.on_next_day(self) -> Vessel { Vessel { ..self, liters_taken_in: 0 } }
 
 pub fn Vessel.blurred(self) -> Vessel { Vessel { ..self, milk: @milk.blurred() } }
 
@@ -165,7 +187,7 @@ pub fn Vessel.draw(edit self, liters: Int, minute: Int) -> Milk {
 }
 
 // Returns false if there's milk in the tank.
-pub fn Vessel.start_wash(edit self, minutes: Int) -> Bool {
+pub fn Vessel.start_wash(edit self, minutes: Minute) -> Bool {
   claim result == (old @milk.liters == 0)
   claim if result { @is_clean() } else { identical(self, old self) }
   claim if result { @wash_minutes_left == max(old @wash_minutes_left, minutes) }

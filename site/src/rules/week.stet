@@ -36,17 +36,21 @@ pub fn Week.new(plan: Plan) -> Week {
 
 pub fn Week.day(self, number: DayNumber) -> read Day { @days[number - @plan.first_day] }
 
-// Returns every delivery and opening stock, in the order that they came in.
+// Returns every delivery and opening stock that the plan has any of, with the newest last.
 pub fn Week.sources(self) -> List<Source> {
-  portions = @days.flat_map(day => day.closing.received.portions)
+  portions = @plan.carry.runs.flat_map(run => run.milk.portions)
+    + @days.flat_map(day => day.closing.received.portions)
   Set.of(portions.map(portion => portion.origin.source)).keys()
 }
 
-// Says where one source's liters are at the plan's last midnight.
+// Says where one source's liters are at the plan's last midnight. What the closed days carried over
+// counts as received, whether it was in a tank or a night run had bottled it.
 pub fn Week.account(self, source: Source) -> Account {
   (first, last) = (@days[0], @days[@days.size - 1])
+  carried = liters_from(first.opening.vessels, source)
+    + first.opening.runs.sum(run => run.milk.liters_from(source))
   Account {
-    received: liters_from(first.opening.vessels, source) + @days.sum(day => day.delivered(source)),
+    received: carried + @days.sum(day => day.delivered(source)),
     in_tanks: liters_from(last.closing.vessels, source),
     bottled: @runs.sum(run => run.milk.liters_from(source)),
     lost: @days.sum(day => day.closing.lost_from(source)),
