@@ -4,6 +4,8 @@ import widgets/toasts
 import ./board/drag
 import ./board/moves { on_next_tank, snap_minutes }
 import ./planner
+import ./rules/job { Job }
+import ./rules/plan { Plan }
 
 pub type Action = undo | redo | escape
 pub type JobAction = shift(minutes: Int) | next_tank(step: Int) | delete
@@ -37,13 +39,13 @@ pub fn run_on_job(id: Int, chosen: JobAction) {
   plan = planner.saved
   job = plan.job(id) else return
   planner.select(id)
+  change_job(plan, job, chosen) catch reason { toasts.show(reason.message(), kind: :warning) }
+}
+
+fn change_job(plan: Plan, job: Job, chosen: JobAction) {
   match chosen {
-    :shift(minutes) => planner.commit(
-      plan.with_job_at(job, job.start + minutes, planner.shown)
-    ) catch reason {
-      toasts.show(reason.message(), kind: :warning)
-    }
+    :shift(minutes) => planner.commit(plan.with_job_at(job, job.start + minutes, planner.shown))
     :next_tank(step) => planner.commit(on_next_tank(plan, job, step))
-    :delete => planner.delete_job(id)
+    :delete => planner.delete_job(job.id)
   }
 }

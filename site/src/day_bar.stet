@@ -1,10 +1,13 @@
-// The plan's days: which one the page shows, and adding or removing one.
+// The plan's days: which one the page shows, and adding, removing or closing one.
 import icons { Icon }
+import widgets/dialog
 import widgets/menus { MenuItem }
 import widgets/tabs
 import widgets/toasts
+import ./plan_menu { download_csv }
 import ./planner
 import ./rules/calendar { DayNumber }
+import ./rules/closing { close_first_day }
 
 fn append_day(is_copy: Bool) {
   plan = planner.saved
@@ -28,8 +31,16 @@ fn remove_day() {
 }
 
 pub view DayBar() {
+  var day_to_close: DayNumber? = none
   live days = planner.plan.days()
   live last = planner.plan.last_day
+
+  // Undo, or another tab, can change the days while the question is open.
+  task drop_stale_question {
+    run while @day_to_close is some(day) and (day != planner.saved.first_day or @days.size == 1)
+
+    @day_to_close = none
+  }
 
   <div class="day-bar">
     <tabs.Tabs
@@ -49,7 +60,40 @@ pub view DayBar() {
     <button class="ghost small" disabled={@days.size == 1} on.click={remove_day()}>
       "Remove day {@last}"
     </button>
+    <button
+      class="ghost small"
+      disabled={@days.size == 1}
+      on.click={@day_to_close = planner.saved.first_day}
+    >
+      "Close day {planner.plan.first_day}…"
+    </button>
   </div>
+  if @day_to_close is some(day) { <CloseDialog day={day} on.close={@day_to_close = none}/> }
+}
+
+view CloseDialog(day: DayNumber, on.close) {
+  fn agree() {
+    planner.commit(close_first_day(planner.saved))
+    toasts.show("Day {day} is closed.")
+    on.close()
+  }
+
+  <dialog.AlertDialog aria-label="Close day {day}?" on.close={on.close()}>
+    <h2>"Close day {day}?"</h2>
+    <p>
+      "It will leave the plan, and a recall will leave out its runs, so download them first. "
+      "Its milk is carried over. A job that's running at its midnight carries on, and can't be changed."
+    </p>
+    <p>
+      <button on.click={download_csv()}>
+        <Icon name={icons.download}/>"Download the runs as CSV"
+      </button>
+    </p>
+    <footer>
+      <button on.click={on.close()}>"Cancel"</button>
+      <button class="danger" on.click={agree()}>"Close the day"</button>
+    </footer>
+  </dialog.AlertDialog>
 }
 
 view DayLabel(number: DayNumber) {

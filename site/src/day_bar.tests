@@ -1,6 +1,7 @@
-import test_tabs { BrowserTab, css, open_tab }
+import test_tabs { BrowserTab, becomes_true, css, open_tab }
 import ./pages {
-  add_day, balance, choose, day_tabs, edges, enter, milking, open_with, show_day, summary,
+  add_day, balance, choose, close_day, day_tabs, edges, enter, milking, open_with, show_day,
+  summary,
 }
 import ./rules/fixtures { in_bare_plant, night_jobs }
 import ./rules/job { Job }
@@ -111,4 +112,84 @@ test "an eighth day is refused" {
   tab = open_with(in_bare_plant([], days: 7))
   add_day(tab, choice: each("An empty day", "A copy of day 7"))
   expect tab.is_visible("A plan has at most seven days.") and day_tabs(tab).size == 7
+}
+
+test "closing a day asks first, and offers the CSV" {
+  set_time_limit(120s)
+  tab = open_with(in_bare_plant(night_jobs))
+  before = tab.stored(:local, "plan")
+  tab.click("Close day 1…")
+  tab.click("Download the runs as CSV")
+  expect tab.downloads()[0].body.utf8_lossy().lines()[1] == "Pints,23:50,Night,11700,1,1"
+  if each(true, false) { tab.click("Cancel") } else { tab.press("escape") }
+  expect not tab.is_visible("Close day 1?") and tab.stored(:local, "plan") == before
+}
+
+fn all_of_the_day(tab: BrowserTab) -> List<Text> {
+  tab.type("Time of day", "0")
+  tab.texts(css(".balance, .board, .problems, .reports tbody"))
+}
+
+test "closing a day leaves the next as it was, and Undo brings it back" {
+  set_time_limit(120s)
+  tab = open_with(in_bare_plant(night_jobs))
+  show_day(tab, 2)
+  before = all_of_the_day(tab)
+  close_day(tab, 1)
+  expect day_tabs(tab) == ["Day 2 0 problems"]
+  expect tab.is_disabled("Close day 2…") and tab.is_disabled("Remove day 2")
+  expect all_of_the_day(tab).map(it => it.replace("before midnight", "on any day")) == before
+  expect tab.texts(css("#gauge-1 .readings > *"))
+    == ["Silo 1", "5,000 / 60,000 L", "Oldest 3 h 30 min"]
+  expect tab.is_visible("A recall leaves out day 1, which is closed.")
+  tab.click("Undo")
+  expect day_tabs(tab).size == 2 and not tab.screen().contains("A recall leaves out")
+}
+
+test "a plan with a closed day is the same after a reload, or in a file" {
+  set_time_limit(120s)
+  tab = open_with(in_bare_plant(night_jobs))
+  close_day(tab, 1)
+  before = all_of_the_day(tab)
+  choose(tab, "Download this plan")
+  tab.reload()
+  expect all_of_the_day(tab) == before
+  other = open_tab("/", browser: "other")
+  choose(other, "Open a plan…")
+  other.add_file("plan.json", "application/json", tab.downloads()[0].body)
+  other.drop_files(css(".drop-zone"), ["plan.json"])
+  expect becomes_true(5s, () => other.is_visible("The plan is open."))
+  expect all_of_the_day(other) == before
+}
+
+test "a job that was running on a closed day can't be changed or deleted" {
+  set_time_limit(120s)
+  tab = open_with(close_first_day(in_bare_plant(night_jobs)))
+  tab.resize(1440, 900)
+  before = tab.stored(:local, "plan")
+  for name in ["right", "down", "delete"] { tab.press_in(css("#job-2"), name) }
+  expect tab.has_text(css(".toast:last-child"), "That job began on a closed day")
+  expect tab.is_disabled("Liters") and tab.is_disabled("Delete job")
+  tab.drag(css("#job-3"), css("#tank-5"))
+  choose(tab, "Clear all jobs")
+  expect tab.stored(:local, "plan") == before and tab.count(css(".block")) == 3
+}
+
+test "closed days are counted, and make room for more" {
+  set_time_limit(120s)
+  tab = open_with(in_bare_plant([], days: 7))
+  for day in 1..=3 { close_day(tab, day) }
+  add_day(tab)
+  expect day_tabs(tab).map(label => label.first_bytes(5))
+    == ["Day 4", "Day 5", "Day 6", "Day 7", "Day 8"]
+  expect tab.is_visible("A recall leaves out days 1 to 3, which are closed.")
+}
+
+test "a question about closing goes if another tab closes that day" {
+  set_time_limit(120s)
+  (first, second) = (open_with(in_bare_plant([], days: 3)), open_tab("/"))
+  first.click("Close day 1…")
+  expect first.is_visible("Close day 1?")
+  close_day(second, 1)
+  expect not first.is_visible("Close the day") and day_tabs(first).size == 2
 }

@@ -13,6 +13,7 @@ import ./words
 pub view JobEditor(booking: Booking) {
   var refusal: Refusal? = none
   live job = booking.job
+  live is_locked = planner.plan.is_locked(@job)
 
   task forget_refusal {
     restart on @job
@@ -32,6 +33,7 @@ pub view JobEditor(booking: Booking) {
         class="ghost icon small"
         aria-label="Delete job"
         data-tip="Delete"
+        disabled={@is_locked}
         on.click={planner.delete_job(@job.id)}
       >
         <Icon name={icons.trash_2}/>
@@ -40,13 +42,14 @@ pub view JobEditor(booking: Booking) {
         <Icon name={icons.x}/>
       </button>
     </header>
-    <div class="fields">
+    <fieldset class="fields" disabled={@is_locked}>
       <CommonFields booking={booking} on.save={save(value)}/>
       for i, choices in planner.plan.plant.tanks_for(@job.kind()) key i {
         <TankField job={@job} index={i} choices={choices} on.save={save(value)}/>
       }
       <WorkFields work={@job.work} start={@job.start} on.save={save(Job { ..@job, work: value })}/>
-    </div>
+    </fieldset>
+    if @is_locked { <p class="alert">{Refusal.under_way.message()}</p> }
     if @refusal is some(reason) {
       <p class="alert danger" role="alert">{reason.message()}</p>
     }
@@ -81,7 +84,9 @@ view CommonFields(booking: Booking, on.save: Job) {
       }
     </select>
   </label>
-  if planner.plan.days().size > 1 {
+  if planner.plan.is_locked(@job) {
+    <label class="whole-line day-field">"Day" <output>"Day {@job.day()}"</output></label>
+  } else if planner.plan.days().size > 1 {
     <label class="whole-line day-field">
       "Day"
       <select value={@job.day()} on.change={move_to(value)}>

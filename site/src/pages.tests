@@ -52,3 +52,8 @@ pub fn edges(tab: BrowserTab, selector: Str) -> (F64, F64) {
   scale = 1440.0 / tracks.width
   (((box.x - tracks.x) * scale).round(), ((box.x + box.width - tracks.x) * scale).round())
 }
+
+pub fn close_day(tab: BrowserTab, number: Int) {
+  tab.click("Close day {number}…")
+  tab.click("Close the day")
+}

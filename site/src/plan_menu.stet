@@ -38,6 +38,10 @@ fn load_example() {
   ask_to_replace(example_plan(), "Load the example?", "This is the example plant and its day.")
 }
 
+pub fn download_csv() {
+  Files.download(File([trace_csv(planner.week)], "bottling-runs.csv"))
+}
+
 pub view PlanMenu() {
   var is_opening = false
   var shows_keys = false
@@ -60,9 +64,7 @@ pub view PlanMenu() {
     <MenuItem on.click={Files.download(File([json.encode(planner.saved)], "milk-plan.json"))}>
       "Download this plan"
     </MenuItem>
-    <MenuItem on.click={Files.download(File([trace_csv(planner.week)], "bottling-runs.csv"))}>
-      "Download the runs as CSV"
-    </MenuItem>
+    <MenuItem on.click={download_csv()}>"Download the runs as CSV"</MenuItem>
     <hr/>
     <MenuItem on.click={@shows_keys = true}>"Keyboard shortcuts"</MenuItem>
   </menus.Menu>

@@ -4,6 +4,11 @@ import widgets/dialog
 import ./planner
 import ./rules/new_jobs { unused_id, unused_name }
 import ./rules/plant { Grade, Kind, Machine, Stock, Tank }
+import ./rules/vessel { Vessel }
+import ./words
+
+// Whether carried milk has replaced the opening stock.
+live is_carried = planner.saved.first_day > 1
 
 pub view PlantDialog(on.close) {
   var draft = planner.saved.plant
@@ -17,7 +22,9 @@ pub view PlantDialog(on.close) {
       return
     }
 
-    planner.commit(planner.saved.with_plant(@draft)) catch reason {
+    // The draft still has opening stock if another tab has closed day 1 meanwhile.
+    plant = if @is_carried { @draft.without_stock() } else { @draft }
+    planner.commit(planner.saved.with_plant(plant)) catch reason {
       @objection = reason.message()
       return
     }
@@ -51,17 +58,27 @@ pub view PlantDialog(on.close) {
 view Tanks(edit tanks: List<Tank>) {
   fn add(grade: Grade) {
     name = unused_name(grade.noun, @tanks.map(tank => tank.name))
-    @tanks.push(Tank { id: unused_id(@tanks.map(tank => tank.id)), name, grade, capacity: 30_000 })
+    id = unused_id((@tanks + planner.saved.carry.stocks).map(tank => tank.id))
+    @tanks.push(Tank { id, name, grade, capacity: 30_000 })
   }
 
   <h3>"Silos and tanks"</h3>
-  <p class="muted">"One that opens with no liters but an age is empty and unwashed."</p>
+  <p class="muted">
+    if @is_carried {
+      "Each opens day {planner.saved.first_day} with the milk that was carried over, which can't be edited."
+    } else {
+      "One that opens with no liters but an age is empty and unwashed."
+    }
+  </p>
   for i, tank in @tanks {
     <div class="equipment" id="edit-tank-{tank.id}" role="group" aria-label={tank.name}>
       <TankFields tank={edit @tanks[i]}/>
       <RemoveButton
         name={tank.name}
-        is_used={planner.saved.jobs.any(job => job.tanks().has(tank.id))}
+        is_used={
+          planner.saved.jobs.any(job => job.tanks().has(tank.id))
+            or planner.saved.carry.in_tank(tank.id) is not none
+        }
         on.remove={@tanks.retain(other => other.id != tank.id)}
       />
     </div>
@@ -87,14 +104,31 @@ view TankFields(edit tank: Tank) {
   <label>
     "Capacity, L" <input name="capacity" inputmode="numeric" value={edit @tank.capacity}/>
   </label>
-  <label>
-    "Opens with, L"
-    <input name="liters" inputmode="numeric" value={edit @stock.liters} on.input={keep_stock()}/>
-  </label>
-  <label>
-    "Its age, hours"
-    <input name="age" inputmode="numeric" value={edit @stock.age} on.input={keep_stock()}/>
-  </label>
+  if @is_carried {
+    <CarriedMilk tank={@tank.id}/>
+  } else {
+    <label>
+      "Opens with, L"
+      <input name="liters" inputmode="numeric" value={edit @stock.liters} on.input={keep_stock()}/>
+    </label>
+    <label>
+      "Its age, hours"
+      <input name="age" inputmode="numeric" value={edit @stock.age} on.input={keep_stock()}/>
+    </label>
+  }
+}
+
+// A tank that has just been added is clean.
+view CarriedMilk(tank: Int) {
+  first = planner.week.days[0]
+  vessel: read Vessel? = first.opening.vessels.first_where(vessel => vessel.id == tank)
+  age = match vessel?.age(first.time(0)) {
+    some(minutes) => words.age(minutes)
+    none => if vessel?.is_washing() == true { "Washing" } else { "Clean" }
+  }
+
+  <label>"Carried over" <output>{words.liters(vessel?.milk.liters else 0)}</output></label>
+  <label>"Its age" <output>{age}</output></label>
 }
 
 view Machines(edit machines: List<Machine>) {
@@ -104,7 +138,12 @@ view Machines(edit machines: List<Machine>) {
   }
 
   <h3>"Machines"</h3>
-  <p class="muted">"The flush is the milk that's lost as each run starts up."</p>
+  <p class="muted">
+    "The flush is the milk that's lost as each run starts up."
+    if planner.saved.jobs.any(job => planner.saved.is_locked(job)) {
+      " A machine that's running a job from a closed day keeps its rate and flush."
+    }
+  </p>
   for i, machine in @machines {
     <div class="equipment" id="edit-machine-{machine.id}" role="group" aria-label={machine.name}>
       <MachineFields machine={edit @machines[i]}/>
@@ -121,14 +160,21 @@ view Machines(edit machines: List<Machine>) {
 }
 
 view MachineFields(edit machine: Machine) {
+  plan = planner.saved
+  is_locked = plan.jobs.any(job => job.machine == @machine.id and plan.is_locked(job))
+
   <label>{@machine.kind.machine} <input maxlength="30" value={edit @machine.name}/></label>
   if @machine.kind != :wash {
     <label>
-      "Liters an hour" <input name="rate" inputmode="numeric" value={edit @machine.rate}/>
+      "Liters an hour"
+      <input name="rate" inputmode="numeric" disabled={is_locked} value={edit @machine.rate}/>
     </label>
   }
   if @machine.kind is :pasteurizing | :bottling {
-    <label>"Flush, L" <input name="flush" inputmode="numeric" value={edit @machine.flush}/></label>
+    <label>
+      "Flush, L"
+      <input name="flush" inputmode="numeric" disabled={is_locked} value={edit @machine.flush}/>
+    </label>
   }
 }
 

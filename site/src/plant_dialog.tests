@@ -1,6 +1,7 @@
 import test_tabs { BrowserTab, css, open_tab }
-import ./pages { headlines, open_with, summary }
-import ./rules/fixtures { plan_of }
+import ./pages { add_day, close_day, headlines, open_with, summary }
+import ./rules/closing { close_first_day }
+import ./rules/fixtures { in_bare_plant, night_jobs, plan_of }
 
 with test_tabs
 
@@ -90,4 +91,39 @@ test "a draft doesn't replace another tab's plant without a warning" {
   expect first.is_visible("Another tab has changed the plant. Save again to replace its changes.")
   first.click("Save")
   expect second.is_visible("Age limits: raw 39 h, pasteurized 18 h")
+}
+
+test "carried milk is shown in place of the opening stock, and has to fit" {
+  set_time_limit(120s)
+  tab = open_with(close_first_day(in_bare_plant(night_jobs)))
+  tab.click("Plant")
+  expect tab.count(css("[name=liters], [name=age]")) == 0
+  expect tab.texts(css("#edit-tank-1 output")) == ["5,000 L", "3 h 30 min"]
+  expect tab.texts(css("#edit-tank-2 output")) == ["0 L", "Clean"]
+  expect tab.count(css(".plant input:disabled")) == 5
+  tab.type(css("#edit-tank-1 [name=capacity]"), "4000")
+  tab.click("Save")
+  expect tab.is_visible("“Silo 1” would be too small for its carried milk.")
+}
+
+test "a tank with carried milk can't be removed, and a new one opens clean" {
+  set_time_limit(120s)
+  tab = open_tab("/")
+  add_day(tab)
+  close_day(tab, 1)
+  for button in ["Plant", "Add a silo"] { tab.click(button) }
+  expect tab.count(css("[id^=edit-tank] button.remove")) == 1
+  tab.click("Save")
+  expect tab.texts(css("#gauge-6 .readings > *")) == ["Silo 4", "0 / 30,000 L", "Clean"]
+}
+
+test "a draft from before another tab closed a day doesn't bring back the opening stock" {
+  set_time_limit(120s)
+  (first, second) = (in_dialog(), open_tab("/"))
+  first.type("Raw limit, hours from milking", "39")
+  add_day(second)
+  close_day(second, 1)
+  for _ in 0..2 { first.click("Save") }
+  expect second.is_visible("Age limits: raw 39 h, pasteurized 18 h")
+  expect second.texts(css(".balance dd"))[0] == "63,650 L"
 }

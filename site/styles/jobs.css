@@ -21,6 +21,7 @@
   > svg { flex: none; width: 0.95rem }
   &.from-yesterday { border-left-style: dashed; border-start-start-radius: 0; border-end-start-radius: 0 }
   &.into-tomorrow { border-right-style: dashed; border-start-end-radius: 0; border-end-end-radius: 0 }
+  &.locked, &.locked .grip { cursor: not-allowed }
   &.troubled { border-color: var(--alarm); box-shadow: 0 0 0 1.5px var(--alarm) }
   &[aria-pressed=true], &:focus-visible { z-index: 2; outline: 2px solid var(--primary-text); outline-offset: 1px }
   .caption { width: 100% }

@@ -53,6 +53,10 @@
   display: grid;
   grid-template-columns: repeat(2, minmax(0, 1fr));
   gap: 0.5rem 0.6rem;
+  min-width: 0;
+  margin: 0;
+  padding: 0;
+  border: 0;
 
   label { row-gap: 0.15rem; font-size: 0.75rem }
   input:not([type=checkbox]), select { width: 100%; min-width: 0 }

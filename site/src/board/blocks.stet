@@ -38,6 +38,7 @@ pub view JobBlock(block: Block) {
     class.piled={block.is_piled}
     class.from-yesterday={block.booking.runs_into(planner.shown)}
     class.into-tomorrow={block.booking.end() > end_of(planner.shown)}
+    class.locked={planner.plan.is_locked(@job)}
     class.troubled={planner.problems.any(problem => problem.jobs().has(block.id))}
     aria-label={@summary}
     aria-pressed={planner.selected?.job.id == block.id}

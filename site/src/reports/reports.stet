@@ -28,6 +28,7 @@ pub view Reports() {
       view label(report) { {report.label} }
     </tabs.Tabs>
     <tabs.Panel id="reports">
+      <ClosedDays/>
       match @shown {
         :runs => <Runs/>
         :sources => <Sources/>
@@ -35,6 +36,17 @@ pub view Reports() {
       }
     </tabs.Panel>
   </section>
+}
+
+view ClosedDays() {
+  closed = match planner.plan.first_day - 1 {
+    0 => return
+    1 => "day 1, which is"
+    2 => "days 1 and 2, which are"
+    last => "days 1 to {last}, which are"
+  }
+
+  <p class="recall-note muted">"A recall leaves out {closed} closed."</p>
 }
 
 view Runs() {
