@@ -85,9 +85,9 @@ view CommonFields(booking: Booking, on.save: Job) {
     </select>
   </label>
   if planner.plan.is_locked(@job) {
-    <label class="whole-line day-field">"Day" <output>"Day {@job.day()}"</output></label>
+    <label class="whole-line">"Day" <output>"Day {@job.day()}"</output></label>
   } else if planner.plan.days().size > 1 {
-    <label class="whole-line day-field">
+    <label class="whole-line">
       "Day"
       <select value={@job.day()} on.change={move_to(value)}>
         for day in planner.plan.days() { <option value={day}>"Day {day}"</option> }

@@ -1,5 +1,6 @@
 import test_tabs { css, open_tab }
 import ./pages { open_with }
+import ./rules/examples { example_plan }
 import ./rules/fixtures { delivery, plan_of }
 
 with test_tabs
@@ -60,4 +61,13 @@ test "a tanker that's moved in front of a wash isn't poured away unnoticed" {
   expect tab.texts(css(".problem > *"))[6..]
     == ["15:00", "Silo 2 is poured away", "Its wash sends 22,400 L down the drain."]
   expect tab.texts(css("#tank-2 .flag")) == ["Drained 15:00"]
+}
+
+test "selecting a job doesn't move the problems, with one day or several" {
+  set_time_limit(120s)
+  tab = open_with(each(example_plan(), example_plan().with_empty_day()))
+  tab.resize(1440, 900)
+  top = tab.bounding_box(css(".problems")).y
+  tab.click(css("li:first-child > .problem"))
+  expect tab.is_visible("Delete job") and tab.bounding_box(css(".problems")).y == top
 }

@@ -29,7 +29,7 @@ dialog.plant {
   label { gap: 0.1rem; font-size: 0.75rem }
   &:not([role=group]) label { grid-column: span 2 }
   input { width: 100%; min-width: 0 }
-  output { font-size: var(--font-size); line-height: 2.25rem }
+  output { font-size: var(--font-size); line-height: 2rem }
   .remove { grid-column: 5; font-size: 0.75rem; line-height: 2rem }
 }
 
