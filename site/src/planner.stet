@@ -33,7 +33,8 @@ pub live day = @week.day(@shown)
 pub live problems = @problems_by_day[@shown - @plan.first_day]
 
 // A job stays selected on other days, so that a delivery's milk can be followed there.
-pub live selected = @plan.bookings().first_where(booking => booking.job.id == @selected_id)
+pub live selected =
+  @plan.jobs.first_where(job => job.id == @selected_id).map(job => @plan.booking(job))
 
 // The delivery whose milk is picked out on the board.
 pub live traced: Source? = if @selected is some(booking) and booking.job.kind() == :delivery {

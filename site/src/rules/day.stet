@@ -4,12 +4,12 @@ import ./floor {
   Exit, Floor, Flush, are_built_from, are_same_tanks, has_bottled, keeps_exits, liters_from,
   liters_in, liters_out, share_in,
 }
-import ./job { Booking, Job }
+import ./job { Booking, delivered_on }
 import ./milk { Origin, Source }
 import ./minute { Shortfall, delivered_by, delivered_from, lists_its_tank, play, washes }
 import ./plan { Plan }
 import ./runs { Run, with_bottled }
-import ./vessel { Vessel, opens_with }
+import ./vessel { Vessel, opening_share, opens_with }
 
 // The tanks at a midnight, and how far the jobs that are running have got.
 pub data Opening { vessels: List<Vessel>, flushes: List<Flush>, runs: List<Run> }
@@ -41,10 +41,11 @@ spec fn only_washes_reset(plan: Plan, before: [Vessel], after: [Vessel], now: In
   }
 }
 
-// Whether the plan has this delivery or opening stock, and gives it this age.
+// Whether the plan has this delivery, opening stock or carried milk, and gives it this age.
 spec fn is_planned(plan: Plan, origin: Origin) -> Bool {
   (any job in plan.jobs { job.brings(origin) })
-    or any tank in plan.plant.tanks { opens_with(tank, origin) }
+    or (any tank in plan.plant.tanks { opens_with(tank, origin) })
+    or any left in plan.carry.tanks { left.milk.has(origin) }
 }
 
 spec fn ages_are_true(plan: Plan, tanks: [Vessel]) -> Bool {
@@ -64,10 +65,61 @@ spec fn runs_are_traced(plan: Plan, tanks: [Vessel], before: [Exit], after: [Exi
   }
 }
 
+// At every minute the tanks are the plant's own, and no milk is fresher than the plan says. The day
+// receives what it opens with and what the plan's tankers bring.
+pub spec fn Day.is_true_to(self, plan: Plan) -> Bool {
+  identical(@plan, plan)
+    and @tanks_at.size == day_minutes + 1
+    and identical(@tanks_at[0], @opening.vessels)
+    and identical(@tanks_at[day_minutes], @closing.vessels)
+    and (every tanks in @tanks_at { are_true_to(plan, tanks) })
+    and every source: Source {
+      @closing.received.share(source)
+        == share_in(@opening.vessels, source) + due_on(plan, source, @number)
+    }
+}
+
+spec fn are_true_to(plan: Plan, tanks: [Vessel]) -> Bool {
+  are_built_from(tanks, plan.plant.tanks) and ages_are_true(plan, tanks)
+}
+
+spec fn due_on(plan: Plan, source: Source, day: DayNumber) -> Int {
+  delivered_from(plan.bookings(), source, end_of(day))
+    - delivered_from(plan.bookings(), source, start_of(day))
+}
+
+// The liters of one source in the plan's opening stock, or in the milk that has replaced it.
+pub spec fn opened_with(plan: Plan, source: Source) -> Int {
+  plan.plant.tanks.sum(tank => match plan.carry.in_tank(tank.id) {
+    some(left) => left.milk.share(source)
+    none => opening_share(tank, source)
+  })
+}
+
 // Plays the plan's first day.
-pub fn Day.new(plan: Plan) -> Day { play_day(plan, plan.first_day, opening_of(plan)) }
+pub fn Day.new(plan: Plan) -> Day {
+  claim result.number == plan.first_day and result.is_true_to(plan)
+  claim every source: Source {
+    share_in(result.opening.vessels, source) == opened_with(plan, source)
+  }
+
+  claim if plan.first_day == 1 {
+    liters_in(result.opening.vessels) == plan.plant.tanks.sum(tank => tank.opening_liters())
+  }
+
+  play_day(plan, plan.first_day, opening_of(plan))
+}
 
 pub fn opening_of(plan: Plan) -> Opening {
+  claim are_true_to(plan, result.vessels)
+  claim every source: Source {
+    share_in(result.vessels, source) == opened_with(plan, source)
+  }
+
+  claim if plan.first_day == 1 {
+    liters_in(result.vessels) == plan.plant.tanks.sum(tank => tank.opening_liters())
+  }
+
   vessels = plan.plant.tanks.map(tank => match plan.carry.in_tank(tank.id) {
     some(left) => Vessel.carried(tank, left)
     none => Vessel(tank)
@@ -78,6 +130,8 @@ pub fn opening_of(plan: Plan) -> Opening {
 
 pub fn Day.next(self) -> Day {
   require @number < @plan.last_day
+  claim result.number == @number + 1 and are_unchanged(result.opening.vessels, @closing.vessels)
+  claim if @is_true_to(@plan) { result.is_true_to(@plan) }
 
   play_day(@plan, @number + 1, @handover())
 }
@@ -99,8 +153,19 @@ pub fn Day.sketched(self, plan: Plan) -> Day {
   play_day(plan, @number, Opening { ..@opening, vessels: @opening.vessels.map(it => it.blurred()) })
 }
 
+// Whether each tank has the very same liters, deliveries, traces and ages, and the same wash.
+pub spec fn are_unchanged(after: [Vessel], before: [Vessel]) -> Bool {
+  after.size == before.size and every i, vessel in before {
+    after[i].is_same_tank(vessel)
+      and identical(after[i].milk, vessel.milk)
+      and after[i].wash_minutes_left == vessel.wash_minutes_left
+  }
+}
+
 // Returns what the next day opens with.
 pub fn Day.handover(self) -> Opening {
+  claim are_unchanged(result.vessels, @closing.vessels)
+
   running = @bookings.filter(booking => booking.end() > end_of(@number)).map(it => it.job.id)
   Opening {
     vessels: @closing.vessels.map(vessel => vessel.on_next_day()),
@@ -111,13 +176,13 @@ pub fn Day.handover(self) -> Opening {
 
 // Adds what this day's runs go on to bottle on the next.
 pub fn Day.finish_runs(edit self, next: Day) {
+  claim identical(self, Day { ..old self, runs: @runs })
+
   own = next.closing.exits.filter(exit => @bookings.any(it => it.job.id == exit.outlet.job))
   @runs = with_bottled(@runs, own)
 }
 
 fn play_day(plan: Plan, number: DayNumber, opening: Opening) -> Day {
-  proved require are_built_from(opening.vessels, plan.plant.tanks)
-  proved require ages_are_true(plan, opening.vessels)
   claim identical(result.plan, plan)
     and result.number == number
     and identical(result.opening, opening)
@@ -128,22 +193,23 @@ fn play_day(plan: Plan, number: DayNumber, opening: Opening) -> Day {
 
   // That holds under each delivery's own name, and each opening stock's.
   claim every source: Source {
-    delivered = delivered_from(plan.bookings(), source, end_of(number))
-      - delivered_from(plan.bookings(), source, start_of(number))
-    result.closing.received.share(source) == share_in(opening.vessels, source) + delivered
+    result.closing.received.share(source)
+      == share_in(opening.vessels, source) + due_on(plan, source, number)
   }
 
-  // At every minute, the tanks are the plant's own, and only a wash has reset any.
+  // At every minute, the tanks are those that it opened with, and only a wash has reset any.
   claim result.tanks_at.size == day_minutes + 1
   claim identical(result.tanks_at[0], opening.vessels)
     and identical(result.tanks_at[day_minutes], result.closing.vessels)
-  claim every tanks in result.tanks_at { are_built_from(tanks, plan.plant.tanks) }
+  claim every tanks in result.tanks_at { are_same_tanks(tanks, opening.vessels) }
   claim every now in 0..day_minutes {
     only_washes_reset(plan, result.tanks_at[now], result.tanks_at[now + 1], start_of(number) + now)
   }
 
   // No milk is ever passed off as fresher than the plan says it is.
-  claim every tanks in result.tanks_at { ages_are_true(plan, tanks) }
+  claim if ages_are_true(plan, opening.vessels) {
+    every tanks in result.tanks_at { ages_are_true(plan, tanks) }
+  }
 
   // In every minute that it bottles, a run takes its tank's list, both as the minute begins and as
   // it ends. It still has that at midnight.
@@ -159,7 +225,7 @@ fn play_day(plan: Plan, number: DayNumber, opening: Opening) -> Day {
 
   claim every exits in result.exits_at { keeps_exits(result.closing.exits, exits) }
 
-  bookings = plan.bookings().filter(booking => booking.is_on(number))
+  bookings = plan.bookings_on(number)
   start = start_of(number)
   var floor = Floor(opening.vessels, opening.flushes), shortfalls = List<Shortfall>()
   var tanks_at: List<List<Vessel>> = [floor.vessels]
@@ -175,16 +241,22 @@ fn play_day(plan: Plan, number: DayNumber, opening: Opening) -> Day {
     }
 
     invariant tanks_at.size == now + 1 and identical(tanks_at[now], floor.vessels)
-    invariant every tanks in tanks_at { are_built_from(tanks, plan.plant.tanks) }
+    invariant every tanks in tanks_at { are_same_tanks(tanks, opening.vessels) }
+    invariant identical(tanks_at[0], opening.vessels)
     invariant every then in 0..now {
       only_washes_reset(plan, tanks_at[then], tanks_at[then + 1], start + then)
     }
 
     invariant every origin: Origin {
-      if floor.received.has(origin) { is_planned(plan, origin) }
+      if ages_are_true(plan, opening.vessels) and floor.received.has(origin) {
+        is_planned(plan, origin)
+      }
     }
 
-    invariant every tanks in tanks_at { ages_are_true(plan, tanks) }
+    invariant if ages_are_true(plan, opening.vessels) {
+      every tanks in tanks_at { ages_are_true(plan, tanks) }
+    }
+
     invariant exits_at.size == now + 1
       and exits_at[0].is_empty()
       and identical(exits_at[now], floor.exits)
@@ -203,6 +275,16 @@ fn play_day(plan: Plan, number: DayNumber, opening: Opening) -> Day {
     spec exits_at += [floor.exits]
   }
 
+  prove every source: Source {
+    delivered_from(bookings, source, end_of(number)) - delivered_from(bookings, source, start)
+      == due_on(plan, source, number)
+  } by {
+    brought_between(bookings, source, number)
+    brought_between(plan.bookings(), source, number)
+  }
+
+  prove delivered_by(bookings, end_of(number)) - delivered_by(bookings, start)
+    == bookings.sum(booking => booking.brought_on(number))
   prove liters_out(floor.exits) == liters_bottled(floor.exits) + liters_lost(floor.exits)
   runs = with_bottled(opening.runs, floor.exits)
   Day {
@@ -216,6 +298,12 @@ fn play_day(plan: Plan, number: DayNumber, opening: Opening) -> Day {
     shortfalls,
     runs,
   }
+}
+
+proof fn brought_between(bookings: [Booking], source: Source, day: DayNumber) {
+  claim delivered_on(bookings, source, day)
+    == delivered_from(bookings, source, end_of(day))
+      - delivered_from(bookings, source, start_of(day))
 }
 
 fn liters_bottled(exits: [Exit]) -> Int {
@@ -235,11 +323,6 @@ pub fn Day.balance(self) -> Balance {
     bottled: liters_bottled(@closing.exits),
     lost: liters_lost(@closing.exits),
   }
-}
-
-// Returns the liters of one source that came in during the day.
-pub fn Day.delivered(self, source: Source) -> Int {
-  @closing.received.liters_from(source) - liters_from(@opening.vessels, source)
 }
 
 // Returns none if the run bottled nothing.
@@ -266,9 +349,9 @@ pub fn Day.is_washing(self, position: Size, now: Int) -> Bool {
 }
 
 // The film in an empty tank is only a problem once fresh milk touches it.
-pub fn Day.is_too_old(self, position: Size, now: Int) -> Bool {
+pub fn Day.is_too_old(self, position: Size, now: Minute) -> Bool {
   // Milk that stands in a tank, or has just come in, never reaches its limit unflagged.
-  claim if 0 <= now < @tanks_at.size - 1
+  claim if now < @tanks_at.size - 1
       and @tanks_at[now].get(position) is some(before)
       and @tanks_at[now + 1].get(position) is some(after) {
     is_wet = before.milk.liters > 0 or after.liters_taken_in > before.liters_taken_in

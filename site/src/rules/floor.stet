@@ -98,6 +98,10 @@ spec fn share_out(exits: [Exit], source: Source) -> Int {
   exits.sum(exit => exit.milk.share(source))
 }
 
+pub spec fn share_bottled(exits: [Exit], source: Source) -> Int {
+  exits.sum(exit => if exit.outlet.fate == :bottled { exit.milk.share(source) } else { 0 })
+}
+
 pub spec fn stocked_from(tanks: [Tank], source: Source) -> Int {
   tanks.sum(tank => opening_share(tank, source))
 }
@@ -339,24 +343,14 @@ pub spec fn Account.adds_up_to(self, liters: Int) -> Bool {
 }
 
 pub fn liters_from(vessels: [Vessel], source: Source) -> Int {
+  claim result == share_in(vessels, source)
+
   vessels.sum(vessel => vessel.milk.liters_from(source))
 }
 
-pub fn Floor.account(self, source: Source) -> Account {
-  claim result.adds_up_to(@received.share(source))
-
-  Account {
-    received: @received.liters_from(source),
-    in_tanks: liters_from(@vessels, source),
-    bottled: @exits.sum(exit => if exit.outlet.fate == :bottled {
-      exit.milk.liters_from(source)
-    } else {
-      0
-    }),
-    lost: @lost_from(source),
-  }
-}
-
 pub fn Floor.lost_from(self, source: Source) -> Int {
+  claim @received.share(source)
+    == share_in(@vessels, source) + share_bottled(@exits, source) + result
+
   @exits.sum(exit => if exit.outlet.fate is :lost(_) { exit.milk.liters_from(source) } else { 0 })
 }

@@ -189,3 +189,15 @@ pub fn Booking.due_in(self, minute: Time) -> Int { @due_by(minute + 1) - @due_by
 pub fn Booking.brought_on(self, day: DayNumber) -> Int {
   if @job.kind() == :delivery { @due_by(end_of(day)) - @due_by(start_of(day)) } else { 0 }
 }
+
+pub spec fn delivered_on(bookings: [Booking], source: Source, day: DayNumber) -> Int {
+  bookings.sum(booking => if source == :delivery(booking.job.id) {
+    booking.brought_on(day)
+  } else {
+    0
+  })
+}
+
+pub fn running_on(bookings: [Booking], day: DayNumber) -> List<Booking> {
+  bookings.filter(booking => booking.is_on(day))
+}

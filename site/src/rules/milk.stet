@@ -55,6 +55,12 @@ pub spec fn Milk.carries(self, other: Milk) -> Bool {
     and if other.pasteurized_at is some(theirs) { @pasteurized_at is some(own) and own <= theirs }
 }
 
+pub proof fn liters_are_listed(milk: Milk, source: Source) {
+  claim if milk.share(source) > 0 {
+    any portion in milk.portions { portion.origin.source == source and milk.has(portion.origin) }
+  }
+}
+
 pub fn Milk.empty() -> Milk { Milk {} }
 
 pub fn Milk.raw(origin: Origin, liters: Int) -> Milk {

@@ -3,7 +3,7 @@
 import json { Json }
 import ./calendar { DayNumber, day_minutes, end_of, highest_day, start_of }
 import ./carry { Carry }
-import ./job { Booking, Job, Label, brought_from }
+import ./job { Booking, Job, Label, brought_from, delivered_on, running_on }
 import ./milk { Source }
 import ./names { shared_name }
 import ./new_jobs { unused_id }
@@ -130,6 +130,13 @@ pub fn Plan.new(
   carry: Carry = Carry {},
 ) -> Plan {
   claim if succeeds { result.plant.has_distinct_names() }
+  claim if succeeds {
+    identical(result.plant, plant)
+      and identical(result.jobs, jobs)
+      and identical(result.carry, carry)
+      and result.first_day == first_day
+      and result.last_day == last_day
+  }
 
   if last_day < first_day { fail Refusal.only_day }
   if last_day >= first_day + max_days { fail Refusal.too_many_days }
@@ -168,6 +175,10 @@ fn Plan.with_jobs(self, jobs: [Job], last_day: DayNumber) -> Plan {
 
 // A job that was running when its day was closed carries on, and can't be changed.
 pub fn Plan.is_locked(self, job: Job) -> Bool { job.start < start_of(@first_day) }
+
+spec fn Plan.keeps_locked_jobs_of(self, was: Plan) -> Bool {
+  every job in was.jobs { not was.is_locked(job) or @jobs.has(job) }
+}
 
 // Reads a saved plan or a file, which may have names that `Plan.new` would refuse.
 pub fn read_plan(text: Str) -> Plan? {
@@ -211,6 +222,8 @@ pub fn Plan.with_job(self, job: Job) -> Plan {
     every kept in result.jobs { kept == job or @jobs.has(kept) }
   }
 
+  claim if succeeds { result.keeps_locked_jobs_of(self) }
+
   if @is_locked(job) or (@job(job.id) is some(was) and @is_locked(was)) { fail Refusal.under_way }
   var jobs = @jobs
   match jobs.find_where(other => other.id == job.id) {
@@ -245,6 +258,8 @@ pub fn Plan.latest_start(self, minutes: Int, day: DayNumber) -> Int {
 }
 
 pub fn Plan.without_job(self, id: Int) -> Plan {
+  claim if succeeds { result.keeps_locked_jobs_of(self) }
+
   if @job(id) is some(job) and @is_locked(job) { fail Refusal.under_way }
   @with_jobs(@jobs.filter(job => job.id != id), @last_day)
 }
@@ -312,18 +327,29 @@ pub fn Plan.booking(self, job: Job) -> Booking {
   Booking { job, machine: @plant.machine(job.machine) else panic("a job has no machine") }
 }
 
-// Returns the jobs in the order that they start.
 pub fn Plan.bookings(self) -> List<Booking> {
-  claim every booking in result { booking.end() <= end_of(@last_day) }
-  claim every booking in result {
-    any job in @jobs { job == booking.job }
+  claim result.size == @jobs.size
+  claim every i, job in @jobs {
+    result[i].job == job and @plant.machine(job.machine) == result[i].machine
   }
 
-  claim result.sum(booking => booking.job.liters_brought())
-    == @jobs.sum(job => job.liters_brought())
+  claim every booking in result { booking.end() <= end_of(@last_day) }
   claim every source: Source {
     result.sum(booking => booking.job.share(source)) == brought_from(@jobs, source)
   }
 
-  @jobs.map(job => @booking(job)).sorted_by(booking => booking.job.start)
+  @jobs.map(job => @booking(job))
+}
+
+// Returns the jobs that run during any of this day, in the order that they start.
+pub fn Plan.bookings_on(self, day: DayNumber) -> List<Booking> {
+  claim every booking in result {
+    any job in @jobs { job == booking.job }
+  }
+
+  claim every source: Source {
+    delivered_on(result, source, day) == delivered_on(@bookings(), source, day)
+  }
+
+  running_on(@bookings(), day).sorted_by(booking => booking.job.start)
 }

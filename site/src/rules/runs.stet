@@ -1,6 +1,6 @@
 // Bottling runs, each with all of its milk, on whichever side of midnight that was bottled.
-import ./floor { Exit }
-import ./milk { Milk, Origin, Source }
+import ./floor { Exit, Outlet, share_bottled }
+import ./milk { Milk, Origin, Source, liters_are_listed }
 
 // `longest_hold` is the most minutes that any of its milk had waited since it was pasteurized.
 pub data Run { job: Int, milk: Milk, longest_hold: Int }
@@ -20,12 +20,18 @@ pub spec fn has_runs_of(runs: [Run], exits: [Exit]) -> Bool {
   }
 }
 
-pub spec fn share_of_runs(runs: [Run], source: Source) -> Int {
-  runs.sum(run => run.milk.share(source))
+pub spec fn is_in_run(runs: [Run], job: Int, origin: Origin) -> Bool {
+  any run in runs { run.job == job and run.milk.has(origin) }
 }
 
-pub spec fn share_bottled(exits: [Exit], source: Source) -> Int {
-  exits.sum(exit => if exit.outlet.fate == :bottled { exit.milk.share(source) } else { 0 })
+pub spec fn is_bottled(exits: [Exit], job: Int, origin: Origin) -> Bool {
+  any exit in exits {
+    exit.outlet == Outlet { job, fate: :bottled } and exit.milk.has(origin)
+  }
+}
+
+pub spec fn share_of_runs(runs: [Run], source: Source) -> Int {
+  runs.sum(run => run.milk.share(source))
 }
 
 // Adds what was bottled among these exits to the runs so far.
@@ -33,6 +39,14 @@ pub fn with_bottled(earlier: [Run], exits: [Exit]) -> List<Run> {
   claim keeps_runs(result, earlier) and has_runs_of(result, exits)
   claim every source: Source {
     share_of_runs(result, source) == share_of_runs(earlier, source) + share_bottled(exits, source)
+  }
+
+  claim every run in result {
+    every origin: Origin {
+      if run.milk.has(origin) {
+        is_in_run(earlier, run.job, origin) or is_bottled(exits, run.job, origin)
+      }
+    }
   }
 
   var runs: List<Run> = earlier
@@ -56,6 +70,13 @@ pub data Reach { job: Int, liters: Int }
 
 pub spec fn has_any_of(milk: Milk, source: Source) -> Bool {
   milk.share(source) > 0 or any origin: Origin { origin.source == source and milk.has(origin) }
+}
+
+pub proof fn runs_have_it(runs: [Run], job: Int, milk: Milk, source: Source) {
+  require has_run(runs, job, milk), has_any_of(milk, source)
+  claim any run in runs { run.job == job and has_any_of(run.milk, source) }
+
+  liters_are_listed(milk, source)
 }
 
 // Returns every run that a recall of this milk would reach.

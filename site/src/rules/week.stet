@@ -1,37 +1,101 @@
 // All of a plan's days, each played from where the one before left off.
-import ./calendar { DayNumber }
-import ./day { Day }
-import ./floor { Account, liters_from, stocked_from }
-import ./job { brought_from }
-import ./milk { Source }
+import ./calendar { DayNumber, day_minutes, end_of, start_of }
+import ./day { Day, are_unchanged, opened_with }
+import ./floor { Account, liters_from, share_bottled, share_in, stocked_from }
+import ./job { Job, brought_from }
+import ./milk { Milk, Origin, Source }
+import ./minute { delivered_from }
 import ./plan { Plan }
-import ./runs { Reach, Run, with_bottled }
+import ./runs {
+  Reach, Run, has_any_of, has_run, has_runs_of, is_bottled, is_in_run, keeps_runs, runs_have_it,
+  share_of_runs, with_bottled,
+}
+import ./vessel { Vessel }
 
-// `runs` has those of every day, in the order that they first bottle anything.
-pub data Week { plan: Plan, days: List<Day>, runs: List<Run> }
+pub type Week {
+  pub readonly plan: Plan,
+  pub readonly days: List<Day>,
+  // Those of every day, in the order that they first bottle anything.
+  pub readonly runs: List<Run>,
+}
+  claim @days.size == @plan.last_day + 1 - @plan.first_day and follow_on(@days, @plan)
+  // The runs have all that was bottled on any day, and what night runs brought from a closed one.
+  claim every day in @days { has_runs_of(@runs, day.closing.exits) }
+  claim keeps_runs(@runs, @plan.carry.runs) and list_nothing_else(@runs, @plan.carry.runs, @days)
+  claim every source: Source {
+    share_of_runs(@runs, source)
+      == share_of_runs(@plan.carry.runs, source) + bottled_on(@days, source)
+  }
+
+// Midnight never adds or loses a liter, makes milk younger, or drops a delivery from a tank's list.
+spec fn follow_on(days: [Day], plan: Plan) -> Bool {
+  days.size > 0
+    and (every i, day in days { day.number == plan.first_day + i and day.is_true_to(plan) })
+    and (every source: Source {
+      share_in(days[0].opening.vessels, source) == opened_with(plan, source)
+    })
+    and every i in 1..days.size {
+      are_unchanged(days[i].opening.vessels, days[i - 1].closing.vessels)
+    }
+}
+
+spec fn list_nothing_else(runs: [Run], carried: [Run], days: [Day]) -> Bool {
+  every job: Int {
+    every origin: Origin {
+      if is_in_run(runs, job, origin) {
+        is_in_run(carried, job, origin)
+          or any day in days { is_bottled(day.closing.exits, job, origin) }
+      }
+    }
+  }
+}
+
+spec fn bottled_on(days: [Day], source: Source) -> Int {
+  days.sum(day => share_bottled(day.closing.exits, source))
+}
 
 pub fn Week.new(plan: Plan) -> Week {
-  // Every liter that the plan starts with or brings in is in a tank, bottled or recorded as lost,
-  // under its own delivery's name, or its opening stock's.
-  claim every job in plan.jobs {
-    result.account(:delivery(job.id)).adds_up_to(job.liters_brought())
-  }
+  claim identical(result.plan, plan)
 
-  claim every source: Source {
-    planned = stocked_from(plan.plant.tanks, source) + brought_from(plan.jobs, source)
-    result.account(source).adds_up_to(planned)
-  }
+  days = days_of(plan)
+  Week { plan, days, runs: runs_of(plan.carry.runs, days) }
+}
+
+fn days_of(plan: Plan) -> List<Day> {
+  claim result.size == plan.last_day + 1 - plan.first_day and follow_on(result, plan)
 
   var days: List<Day> = [Day(plan)]
   for at in 0..plan.last_day - plan.first_day {
+    invariant days.size == at + 1 and follow_on(days, plan)
+
     next = days[at].next()
     days[at].finish_runs(next)
     days.push(next)
   }
 
-  var runs = days[0].opening.runs
-  for day in days { runs = with_bottled(runs, day.closing.exits) }
-  Week { plan, days, runs }
+  days
+}
+
+fn runs_of(carried: [Run], days: [Day]) -> List<Run> {
+  claim list_nothing_else(result, carried, days)
+  claim keeps_runs(result, carried) and every day in days { has_runs_of(result, day.closing.exits) }
+  claim every source: Source {
+    share_of_runs(result, source) == share_of_runs(carried, source) + bottled_on(days, source)
+  }
+
+  var runs: List<Run> = carried
+  for done, day in days {
+    invariant keeps_runs(runs, carried) and list_nothing_else(runs, carried, days)
+    invariant every earlier in days[..done] { has_runs_of(runs, earlier.closing.exits) }
+    invariant every source: Source {
+      share_of_runs(runs, source)
+        == share_of_runs(carried, source) + bottled_on(days[..done], source)
+    }
+
+    runs = with_bottled(runs, day.closing.exits)
+  }
+
+  runs
 }
 
 pub fn Week.day(self, number: DayNumber) -> read Day { @days[number - @plan.first_day] }
@@ -43,19 +107,104 @@ pub fn Week.sources(self) -> List<Source> {
   Set.of(portions.map(portion => portion.origin.source)).keys()
 }
 
+// What the plan opens with, in its tanks and its night runs, and what tankers have yet to unload.
+spec fn planned(plan: Plan, source: Source) -> Int {
+  opened_with(plan, source)
+    + share_of_runs(plan.carry.runs, source)
+    + brought_from(plan.jobs, source)
+    - delivered_from(plan.bookings(), source, start_of(plan.first_day))
+}
+
 // Says where one source's liters are at the plan's last midnight. What the closed days carried over
 // counts as received, whether it was in a tank or a night run had bottled it.
 pub fn Week.account(self, source: Source) -> Account {
-  (first, last) = (@days[0], @days[@days.size - 1])
-  carried = liters_from(first.opening.vessels, source)
-    + first.opening.runs.sum(run => run.milk.liters_from(source))
-  Account {
-    received: carried + @days.sum(day => day.delivered(source)),
-    in_tanks: liters_from(last.closing.vessels, source),
-    bottled: @runs.sum(run => run.milk.liters_from(source)),
-    lost: @days.sum(day => day.closing.lost_from(source)),
+  // Every liter that the plan starts with or brings in is in a tank, bottled or recorded as lost,
+  // under its own delivery's name, or its opening stock's.
+  claim result.adds_up_to(planned(@plan, source))
+
+  var in_tanks = liters_from(@days[0].opening.vessels, source), lost = 0
+  var received = in_tanks + @plan.carry.runs.sum(run => run.milk.liters_from(source))
+  spec bookings = @plan.bookings()
+  spec first = received - delivered_from(bookings, source, start_of(@plan.first_day))
+  for done, day in @days {
+    invariant received
+      == first + delivered_from(bookings, source, (@plan.first_day - 1 + done) * day_minutes)
+    invariant in_tanks == share_in(
+      if done == 0 { @days[0].opening.vessels } else { @days[done - 1].closing.vessels },
+      source,
+    )
+    invariant received
+      == in_tanks
+        + share_of_runs(@plan.carry.runs, source)
+        + bottled_on(@days[..done], source)
+        + lost
+
+    prove share_in(day.opening.vessels, source) == in_tanks by {
+      if done > 0 {
+        same_shares(day.opening.vessels, @days[done - 1].closing.vessels, source)
+      }
+    }
+
+    received += day.closing.received.liters_from(source) - in_tanks
+    in_tanks = liters_from(day.closing.vessels, source)
+    lost += day.closing.lost_from(source)
+  }
+
+  prove delivered_from(bookings, source, end_of(@plan.last_day))
+    == bookings.sum(booking => booking.job.share(source))
+  Account { received, in_tanks, bottled: @runs.sum(run => run.milk.liters_from(source)), lost }
+}
+
+proof fn same_shares(after: [Vessel], before: [Vessel], source: Source) {
+  require are_unchanged(after, before)
+  claim share_in(after, source) == share_in(before, source)
+}
+
+// Until a day is closed, that's just what the plan gives each opening stock and each delivery.
+pub proof fn all_is_planned(plan: Plan, source: Source) {
+  require plan.first_day == 1
+  claim planned(plan, source)
+    == stocked_from(plan.plant.tanks, source) + brought_from(plan.jobs, source)
+  claim every job in plan.jobs {
+    if source == :delivery(job.id) { planned(plan, source) == job.liters_brought() }
+  }
+
+  deliveries_stay_apart(plan.jobs)
+  prove every job: Int { stocked_from(plan.plant.tanks, :delivery(job)) == 0 }
+}
+
+proof fn deliveries_stay_apart(jobs: [Job]) {
+  require jobs.all_distinct(job => job.id)
+  claim every job in jobs {
+    brought_from(jobs, :delivery(job.id)) == job.liters_brought()
   }
 }
 
-// Returns every run that a recall of this milk would reach.
-pub fn Week.recall(self, source: Source) -> List<Reach> { runs.recall(@runs, source) }
+pub fn Week.recall(self, source: Source) -> List<Reach> {
+  // A recall finds every run, on any day of the plan, that has a liter or a trace of this milk.
+  claim every day in @days {
+    every exit in day.closing.exits {
+      if exit.outlet.fate == :bottled and has_any_of(exit.milk, source) {
+        any reach in result { reach.job == exit.outlet.job }
+      }
+    }
+  }
+
+  claim every run in @plan.carry.runs {
+    if has_any_of(run.milk, source) {
+      any reach in result { reach.job == run.job }
+    }
+  }
+
+  prove every job: Int {
+    every milk: Milk {
+      if has_run(@runs, job, milk) and has_any_of(milk, source) {
+        any run in @runs { run.job == job and has_any_of(run.milk, source) }
+      }
+    }
+  } by {
+    runs_have_it(@runs, job, milk, source)
+  }
+
+  runs.recall(@runs, source)
+}
