@@ -3,7 +3,8 @@ import ./pages {
   add_day, balance, choose, close_day, day_tabs, edges, enter, milking, open_with, show_day,
   summary,
 }
-import ./rules/fixtures { in_bare_plant, night_jobs }
+import ./rules/examples { example_plan }
+import ./rules/fixtures { in_bare_plant, night_jobs, spoiling_jobs }
 import ./rules/job { Job }
 
 with test_tabs
@@ -192,4 +193,32 @@ test "a question about closing goes if another tab closes that day" {
   expect first.is_visible("Close day 1?")
   close_day(second, 1)
   expect not first.is_visible("Close the day") and day_tabs(first).size == 2
+}
+
+test "a closed day's deliveries keep colors of their own" {
+  set_time_limit(120s)
+  tab = open_with(close_first_day(example_plan().with_copied_day()))
+  tab.type("Time of day", "0")
+  colors =
+    List.filled_by(3, i => tab.attribute(css("#gauge-1 .vessel :nth-child({i + 1})"), "class"))
+  expect Set.of(colors + [tab.attribute(css("#gauge-3 .vessel > *"), "class")]).size == 4
+}
+
+test "a tank that was spoiled on a closed day is a problem until the limit is raised" {
+  set_time_limit(120s)
+  tab = open_with(in_bare_plant(spoiling_jobs))
+  expect tab.texts(css("#tank-5 .flag")) == ["Spoiled 20:01"]
+  close_day(tab, 1)
+  expect tab.texts(css(".problem > *")) == [
+    "00:00",
+    "Tank B holds milk that was too old when raw",
+    "An earlier day's batch gave it milk that was 43 h 59 min old, which spoils it until it's washed.",
+    "02:00",
+    "Jugs gets milk that's too old",
+    "Some of it was 43 h 59 min old when it was pasteurized.",
+  ]
+  tab.click("Plant")
+  tab.type("Raw limit, hours from milking", "48")
+  tab.click("Save")
+  expect tab.is_visible("No problems")
 }

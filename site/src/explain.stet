@@ -57,12 +57,16 @@ fn of_old_tank(day: Day, tank: Int, minute: Int) -> (Text, Text) {
 }
 
 fn of_spoiled_tank(day: Day, tank: Int, minute: Int) -> (Text, Text) {
-  age = day.tanks_at[minute + 1][day.closing.position(tank)].milk.age_when_pasteurized
+  position = day.closing.position(tank)
+  age = words.age(day.tanks_at[minute + 1][position].milk.age_when_pasteurized)
+  cause = if day.tanks_at[minute][position].is_spoiled(day.plan.plant) {
+    "An earlier day's batch gave it milk that was {age} old"
+  } else {
+    "A batch gives it milk that's {age} old"
+  }
+
   headline = "{tank_name(day.plan, tank)} holds milk that was too old when raw"
-  (
-    headline,
-    "A batch gives it milk that's {words.age(age)} old, which spoils it until it's washed.",
-  )
+  (headline, "{cause}, which spoils it until it's washed.")
 }
 
 fn of_old_bottles(day: Day, job: Int) -> (Text, Text) {
