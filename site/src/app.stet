@@ -29,7 +29,7 @@ view Page() {
       <main>
         <Balance/>
         <Board/>
-        <aside>
+        <aside class.has-days={planner.plan.days().size > 1}>
           if planner.selected is some(booking) {
             <JobEditor key={booking.job.id} booking={booking}/>
           } else {

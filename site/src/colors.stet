@@ -19,7 +19,7 @@ pub fn color_class(plan: Plan, source: Source) -> HtmlName {
 // A bar that's divided as this milk is.
 pub view MixBar(plan: Plan, milk: Milk) {
   <span class="mix-bar">
-    for portion in milk.held() key portion.origin.source {
+    for portion in milk.portions key portion.origin.source {
       <span
         class={color_class(plan, portion.origin.source)}
         style.flex-grow={portion.liters}

@@ -150,7 +150,7 @@ view WorkFields(work: Work, start: Time, on.save: Work) {
         "Minutes"
         <input inputmode="numeric" value={minutes} on.change={on.save(:wash(value, tank, drains))}/>
       </label>
-      <label class="whole-line">
+      <label class="whole-line check">
         <input type="checkbox" checked={drains} on.change={on.save(:wash(minutes, tank, checked))}/>
         "Drain what's left first, as a loss"
       </label>

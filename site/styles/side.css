@@ -16,7 +16,7 @@
 
   /* These two are as tall as each other, so that selecting a job doesn't move the problems. */
   .editor, .tips { min-height: 18.25rem }
-  .app:has(.day-bar [role=tab] ~ [role=tab]) :is(.editor, .tips) { min-height: 22rem }
+  .has-days > :is(.editor, .tips) { min-height: 22rem }
 }
 
 .problems {
@@ -64,7 +64,7 @@
   output { font-size: var(--font-size); line-height: 2.25rem }
   .milking { display: grid; align-content: end; margin: 0; font-size: 0.75rem; line-height: 1.35 }
   .whole-line { grid-column: 1 / -1 }
-  label:has([type=checkbox]) { font-size: 0.82rem }
+  .check { font-size: 0.82rem }
 }
 
 .tips {

@@ -26,7 +26,7 @@ pub view TankGauge(tank: Tank, position: Size) {
 
   <div class="gauge is-{condition.name}" id="gauge-{tank.id}">
     <div class="vessel grade-{tank.grade.name}">
-      for portion in vessel.milk.held() key portion.origin.source {
+      for portion in vessel.milk.portions key portion.origin.source {
         <div
           class={color_class(planner.plan, portion.origin.source)}
           style.height="{F64(portion.liters) * 100.0 / F64(tank.capacity)}%"
