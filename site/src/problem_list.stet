@@ -65,7 +65,7 @@ view ProblemItem(problem: Problem) {
     planner.commit(planner.saved.with_job(fix.job))
     planner.select(fix.job.id)
     told = describe_fix(planner.day, fix)
-    match first_day_harmed(before, planner.week) {
+    match first_day_harmed(before, planner.week, planner.shown) {
       some(day) =>
         toasts.show("{told} That adds or worsens a problem on day {day}.", kind: :warning)
       none => toasts.show(told, kind: :success)

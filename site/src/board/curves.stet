@@ -1,7 +1,7 @@
 // What's drawn on a tank's row. In its pictures, x is the minute and y is the liters of headroom.
 import ../rules/day { Day }
 import ../rules/calendar { day_minutes }
-import ../rules/milk { Portion, Source }
+import ../rules/milk { Source }
 import ../rules/spans { Span }
 
 pub data Band { key source: Source, points: Text }
@@ -12,15 +12,11 @@ pub data Curve { outline: Text, bands: List<Band> }
 pub fn curve_of(day: Day, position: Size) -> Curve {
   capacity = day.closing.vessels[position].capacity
   minutes = corners(day, position)
-  samples = minutes.map(minute => day.tanks_at[minute][position].milk.held())
   var edge = minutes.map(minute => (minute, capacity))
   var bands = List<Band>()
-  for source in sources_in(samples) {
+  for source, shares in shares_at(day, position, minutes) {
     below = edge.reversed()
-    for i, held in samples {
-      edge[i].1 -= held.first_where(portion => portion.origin.source == source)?.liters else 0
-    }
-
+    for i, liters in shares { edge[i].1 -= liters }
     bands.push(Band { source, points: "{points_text(edge)} {points_text(below)}" })
   }
 
@@ -47,9 +43,19 @@ fn corners(day: Day, position: Size) -> List<Int> {
   minutes
 }
 
-// A trace has no band.
-fn sources_in(samples: [List<Portion>]) -> Set<Source> {
-  Set.of(samples.flat_map(held => held.map(portion => portion.origin.source)))
+// Returns each source's liters at these minutes. One that's never more than a trace is left out.
+fn shares_at(day: Day, position: Size, minutes: [Int]) -> Map<Source, List<Int>> {
+  var shares = Map<Source, List<Int>>()
+  for i, minute in minutes {
+    for portion in day.tanks_at[minute][position].milk.portions {
+      if portion.liters == 0 { continue }
+      edit liters = shares.get_or_insert(portion.origin.source, [])
+      if liters.is_empty() { liters.grow_by(minutes.size, 0) }
+      liters[i] += portion.liters
+    }
+  }
+
+  shares
 }
 
 fn points_text(points: [(Int, Int)]) -> Text { points.map(((x, y)) => "{x},{y}").join(" ") }

@@ -94,9 +94,19 @@ view Ingredients(job: Int) {
   </ul>
 }
 
+data Tag { name: Text, color: HtmlName }
+
+// A week's runs can list thousands of sources, and most changes leave all of these as they were.
+live tags = Map.of(planner.week.sources(), source => {
+  name = words.source_name(planner.plan, source, planner.shown)
+  (source, Tag { name, color: color_class(planner.plan, source) })
+})
+
 view SourceName(source: Source) {
-  <i class="swatch {color_class(planner.plan, source)}"></i>
-  {words.source_name(planner.plan, source, planner.shown)}
+  tag = @tags.get(source) else return
+
+  <i class="swatch {tag.color}"></i>
+  {tag.name}
 }
 
 view Amount(liters: Int) {

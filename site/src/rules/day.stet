@@ -22,7 +22,7 @@ pub data Day {
   bookings: List<Booking>,
   opening: Opening,
   // The tanks as each minute begins, and then at the closing midnight, in the plant's order.
-  tanks_at: List<List<Vessel>>,
+  tanks_at: Frozen<List<List<Vessel>>>,
   // What had left the plant at each of those times.
   exits_at: ProofOnly<List<List<Exit>>>,
   closing: Floor,
@@ -292,7 +292,7 @@ fn play_day(plan: Plan, number: DayNumber, opening: Opening) -> Day {
     number,
     bookings,
     opening,
-    tanks_at,
+    tanks_at: Frozen.of(tanks_at),
     exits_at: proof_only(exits_at),
     closing: floor,
     shortfalls,

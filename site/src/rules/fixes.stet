@@ -51,16 +51,17 @@ pub fn find_fix(day: Day, problem: Problem) -> Fix? {
   claim if result is some(fix) { keeps_tankers(day.plan, fix) and stays_within(day, fix) }
 
   known = harms_in(day)
-  for fix in candidates(day, problem, problems_in(day)) {
+  for fix in candidates(day, problem, known.map(harm => harm.problem)) {
     if day.plan.job(fix.job.id) is some(was) and not is_changeable(day, was) { continue }
     plan = day.plan.with_job(fix.job) catch _ { continue }
     if not is_changeable(day, fix.job) or plan.booking(fix.job).is_all_flush() { continue }
 
-    // Most tries fail, and a sketch is enough to show it.
-    if keeps_promises(fix, problem, known, day, day.sketched(plan))
-        and keeps_promises(fix, problem, known, day, day.replayed(plan)) {
-      return fix
+    // Most tries fail, and a sketch is enough to show it. A lone day 1 is as quick as its sketch.
+    if day.plan.last_day > 1 and not keeps_promises(fix, problem, known, day, day.sketched(plan)) {
+      continue
     }
+
+    if keeps_promises(fix, problem, known, day, day.replayed(plan)) { return fix }
   }
 
   none
@@ -89,9 +90,10 @@ fn is_cured(problem: Problem, known: [Harm], after: Day) -> Bool {
   harms_in(after).all(left => not left.problem.is_same_as(problem) and left.is_no_worse_than(known))
 }
 
-// Returns the first day on which a change has added a problem, or made one worse.
-pub fn first_day_harmed(before: Week, after: Week) -> DayNumber? {
+// Returns the first day after a fix's own on which it has added a problem, or made one worse.
+pub fn first_day_harmed(before: Week, after: Week, fixed: DayNumber) -> DayNumber? {
   for day in after.days {
+    if day.number <= fixed { continue }
     known = harms_in(before.day(day.number))
     if not harms_in(day).all(harm => harm.is_no_worse_than(known)) { return day.number }
   }

@@ -144,5 +144,5 @@ test "the first day that a fix harms is found" {
   problems = problems_in(week.day(1))
   (problem, harmed) = each((0, some(2)), (2, none))
   fix = find_fix(week.day(1), problems[problem]) else panic("there's no fix")
-  expect first_day_harmed(week, Week(plan.with_job(fix.job))) == harmed
+  expect first_day_harmed(week, Week(plan.with_job(fix.job)), 1) == harmed
 }

@@ -77,11 +77,13 @@ pub fn Milk.raw(origin: Origin, liters: Int) -> Milk {
 pub fn Milk.liters_from(self, source: Source) -> Int {
   claim result == @share(source)
 
-  @portions.sum(it => if it.liters > 0 and it.origin.source == source { it.liters } else { 0 })
-}
+  var liters = 0
+  for portion in @portions {
+    if portion.liters > 0 and portion.origin.source == source { liters += portion.liters }
+  }
 
-// Leaves out the traces.
-pub fn Milk.held(self) -> List<Portion> { @portions.filter(portion => portion.liters > 0) }
+  liters
+}
 
 pub fn Milk.oldest(self) -> Origin? {
   claim (result is none) == @portions.is_empty()

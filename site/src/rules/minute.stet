@@ -199,6 +199,7 @@ fn unload_tankers(edit floor: Floor, bookings: [Booking], minute: Time) -> List<
   for booking in bookings {
     job = booking.job
     :delivery(_, tank, milked_at) = job.work else continue
+    if not booking.is_running(minute) { continue }
     due = booking.due_in(minute)
     if due == 0 { continue }
     at = floor.position(tank)

@@ -146,7 +146,7 @@ fn try_fix(plan: Plan, number: Int, index: Size = 0) -> Change? {
   }
 
   harmed = plan.days().first_where(it => worsened(days_before[it - 1], days_after[it - 1]) != [])
-  expect first_day_harmed(week, Week(fixed)) == harmed
+  expect first_day_harmed(week, Week(fixed), day.number) == harmed
   after = days_after[index]
   expect not harms(after).has(name_of(problem.trouble))
   expect_run_has_a_use(fix.job, after)
