@@ -1,6 +1,8 @@
 // The figures here are worked out by hand from the example day.
 import test_tabs { BrowserTab, css, open_tab }
-import ./pages { summary }
+import ./pages { open_with, summary }
+import ./rules/closing { close_first_day }
+import ./rules/fixtures { in_bare_plant, night_jobs }
 
 with test_tabs
 
@@ -65,7 +67,7 @@ test "a saved plan that can't be read is reported" {
 
 test "nothing sticks out sideways, on a phone or a laptop" {
   set_time_limit(120s)
-  tab = open_tab("/")
+  tab = if each(true, false) { open_tab("/") } else { open_with(in_bare_plant([], days: 7)) }
   tab.resize(each(360, 1280), 800)
   expect not tab.overflows_horizontally(css("html"))
     and not tab.overflows_horizontally(css("aside"))
@@ -74,4 +76,10 @@ test "nothing sticks out sideways, on a phone or a laptop" {
 test "clicking and typing at random breaks nothing" {
   set_time_limit(120s)
   open_tab("/").run_random_steps(60)
+}
+
+test "nor does it with night jobs and a closed day" {
+  set_time_limit(120s)
+  open_with(close_first_day(in_bare_plant(night_jobs).with_copied_day().with_empty_day()))
+    .run_random_steps(80)
 }

@@ -136,15 +136,17 @@ pub fn Day.next(self) -> Day {
   play_day(@plan, @number + 1, @handover())
 }
 
-// Plays this day again, with its runs whole, for a plan that's the same until it begins.
-pub fn Day.replayed(self, plan: Plan) -> Day {
-  var day = play_day(plan, @number, @opening)
-  if day.bookings.any(it => it.job.kind() == :bottling and it.end() > end_of(@number)) {
-    next = day.next()
-    day.finish_runs(next)
+// Plays this day again, for a plan that's the same until it begins.
+pub fn Day.replayed(self, plan: Plan) -> Day { play_day(plan, @number, @opening) }
+
+// Plays the next day too, if that's needed to make this one's runs whole.
+pub fn Day.with_whole_runs(take self) -> Day {
+  if @bookings.any(it => it.job.kind() == :bottling and it.end() > end_of(@number)) {
+    next = @next()
+    @finish_runs(next)
   }
 
-  day
+  self
 }
 
 // This is as quick on the seventh day as on the first, since it forgets whose milk the tanks open

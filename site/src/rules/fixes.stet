@@ -57,11 +57,13 @@ pub fn find_fix(day: Day, problem: Problem) -> Fix? {
     if not is_changeable(day, fix.job) or plan.booking(fix.job).is_all_flush() { continue }
 
     // Most tries fail, and a sketch is enough to show it. A lone day 1 is as quick as its sketch.
-    if day.plan.last_day > 1 and not keeps_promises(fix, problem, known, day, day.sketched(plan)) {
-      continue
+    if day.plan.last_day > 1 {
+      sketch = day.sketched(plan)
+      if not keeps_promises(fix, problem, known, day, sketch) { continue }
+      if not keeps_promises(fix, problem, known, day, sketch.with_whole_runs()) { continue }
     }
 
-    if keeps_promises(fix, problem, known, day, day.replayed(plan)) { return fix }
+    if keeps_promises(fix, problem, known, day, day.replayed(plan).with_whole_runs()) { return fix }
   }
 
   none

@@ -118,3 +118,38 @@ pub fn example_with_pints() -> Plan {
     })
     .with_job(Job { id: 24, name: "Pints", machine: 4, start: 1560, work: :bottling(11_800, 4) })
 }
+
+// Seven days of 80 jobs in the example's plant. Nothing is washed, so the traces pile up.
+pub fn busy_week() -> Plan {
+  var jobs = List<Job>()
+  for i in 0..40 {
+    jobs.push(Job {
+      ..delivery(34 * i, 7000, silo: 1 + i % 3),
+      name: "Route {i}",
+      machine: 1 + i % 2,
+    })
+  }
+
+  for i in 0..20 {
+    (start, tank) = (69 * i, 4 + i % 2)
+    jobs.push(Job {
+      id: 0,
+      name: "Batch {i}",
+      machine: 3,
+      start,
+      work: :pasteurizing(13_250, 1 + i % 3, tank),
+    })
+
+    jobs.push(Job {
+      id: 0,
+      name: "Run {i}",
+      machine: 4 + i % 2,
+      start,
+      work: :bottling(12_500, tank),
+    })
+  }
+
+  var plan = plan_of(jobs, plant: example_plan().plant)
+  for _ in 0..6 { plan = plan.with_copied_day() }
+  plan
+}

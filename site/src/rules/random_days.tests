@@ -1,6 +1,8 @@
 // Random days, checked against the plain model from midnight to midnight.
 import ./day { Day }
-import ./fixtures { bottling, buffer, delivery, north, pasteurizing, plan_of, south, wash }
+import ./fixtures {
+  bottling, buffer, busy_week, delivery, north, pasteurizing, plan_of, south, wash,
+}
 import ./job { Job }
 import ./milk { Milk }
 import ./model { Blend, Model, ModelExit, played }
@@ -104,6 +106,11 @@ test "a day in any plant matches the model" (seed: u32) {
 test "several days in any plant match the model" (seed: u32) {
   set_time_limit(120s)
   expect_same_as_model(random_week(seed))
+}
+
+test "seven days of 80 jobs match the model" {
+  set_time_limit(120s)
+  expect_same_as_model(busy_week())
 }
 
 test "the random weeks have every kind of job at midnight, and flushes that it splits" {
