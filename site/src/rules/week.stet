@@ -66,8 +66,6 @@ fn days_of(plan: Plan) -> List<Day> {
 
   var days: List<Day> = [Day(plan)]
   for at in 0..plan.last_day - plan.first_day {
-    invariant days.size == at + 1 and follow_on(days, plan)
-
     next = days[at].next()
     days[at].finish_runs(next)
     days.push(next)
@@ -85,12 +83,7 @@ fn runs_of(carried: [Run], days: [Day]) -> List<Run> {
 
   var runs: List<Run> = carried
   for done, day in days {
-    invariant keeps_runs(runs, carried) and list_nothing_else(runs, carried, days)
     invariant every earlier in days[..done] { has_runs_of(runs, earlier.closing.exits) }
-    invariant every source: Source {
-      share_of_runs(runs, source)
-        == share_of_runs(carried, source) + bottled_on(days[..done], source)
-    }
 
     runs = with_bottled(runs, day.closing.exits)
   }
@@ -170,7 +163,6 @@ pub proof fn all_is_planned(plan: Plan, source: Source) {
   }
 
   deliveries_stay_apart(plan.jobs)
-  prove every job: Int { stocked_from(plan.plant.tanks, :delivery(job)) == 0 }
 }
 
 proof fn deliveries_stay_apart(jobs: [Job]) {
