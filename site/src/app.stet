@@ -1,4 +1,4 @@
-// A dairy's week planner.
+// A dairy's planner, for up to a week.
 import widgets/dialog
 import widgets/shortcuts
 import widgets/tabs
