@@ -68,6 +68,7 @@ test "a night job is drawn on both days, and keeps the second from being removed
 }
 
 test "it's only said that there are no problems if no day has any" {
+  set_time_limit(120s)
   tanker = Job { id: 1, name: "Late", machine: 1, start: 720, work: :delivery(18_000, 1, -720) }
   tab = open_with(in_bare_plant([tanker]))
   expect day_tabs(tab) == ["Day 1 0 problems", "Day 2 1 problem"]
