@@ -38,6 +38,7 @@
 .stock-0 { --milk: #b4bfb2 }
 .stock-1 { --milk: #d3c9b0 }
 .stock-2 { --milk: #aeb8c4 }
+.surplus { --milk: #8a8f94 }
 
 .is-fresh { --condition: light-dark(#cfe8d2, #2b4b35) }
 .is-aging { --condition: light-dark(#fadd94, #6b5216) }

@@ -8,6 +8,7 @@ const stock_colors = 3
 pub fn color_class(plan: Plan, source: Source) -> HtmlName {
   match source {
     :stock(tank) => "stock-{tank.floor_mod(stock_colors)}"
+    :surplus(_, _) => "surplus"
     :delivery(id) => {
       earlier = plan.carry.labels.count(label => label.job < id) + plan.jobs.count(
         job => job.kind() == :delivery and job.id < id and not plan.is_locked(job)

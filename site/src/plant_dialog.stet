@@ -2,9 +2,10 @@
 import icons { Icon }
 import widgets/dialog
 import ./planner
+import ./rules/calendar { start_of }
+import ./rules/dips { before_dip }
 import ./rules/new_jobs { unused_id, unused_name }
 import ./rules/plant { Grade, Kind, Machine, Stock, Tank }
-import ./rules/vessel { Vessel }
 import ./words
 
 // Whether carried milk has replaced the opening stock.
@@ -120,9 +121,9 @@ view TankFields(edit tank: Tank) {
 
 // A tank that has just been added is clean.
 view CarriedMilk(tank: Int) {
-  first = planner.week.days[0]
-  vessel: read Vessel? = first.opening.vessels.first_where(vessel => vessel.id == tank)
-  age = match vessel?.age(first.time(0)) {
+  plan = planner.saved
+  vessel = plan.plant.tank(tank).map(saved => before_dip(plan, saved))
+  age = match vessel?.age(start_of(plan.first_day)) {
     some(minutes) => words.age(minutes)
     none => if vessel?.is_washing() == true { "Washing" } else { "Clean" }
   }

@@ -57,6 +57,10 @@ pub fn source_name(plan: Plan, source: Source, shown: DayNumber) -> Text {
   match source {
     :stock(tank) => "{plan.stocked_tank(tank)?.name else ""} stock"
     :delivery(job) => job_name(plan, job, shown)
+    :surplus(tank, day) => {
+      name = "{plan.stocked_tank(tank)?.name else ""} surplus"
+      if day == shown { name } else { "{name} (day {day})" }
+    }
   }
 }
 

@@ -77,7 +77,7 @@ pub fn condition_at(day: Day, position: Size, minute: Int) -> Condition {
       and day.tanks_at[minute + 1].get(position) is some(tank)
       and tank.grade == :pasteurized
       and tank.milk.age_when_pasteurized >= 60 * day.plan.plant.raw_limit
-      and tank.milk.portions.any(portion => portion.origin.source != :stock(tank.id)) {
+      and tank.milk.portions.any(portion => portion.origin.source.tank() != tank.id) {
     result != :fresh and result != :aging and if before.milk.liters > 0 { result == :too_old }
   }
 

@@ -57,10 +57,10 @@ pub fn run_rows(day: Day) -> List<RunRow> {
   })
 }
 
-// The plan doesn't say how old its opening stock was when it was pasteurized.
+// The plan doesn't say how old its opening stock or a surplus was when it was pasteurized.
 fn came_in_raw(day: Day, source: Source) -> Bool {
   match source {
-    :stock(tank) => day.plan.stocked_tank(tank)?.grade == :raw
+    :stock(tank) | :surplus(tank, _) => day.plan.stocked_tank(tank)?.grade == :raw
     :delivery(_) => true
   }
 }
@@ -92,11 +92,22 @@ pub fn runs_with(week: Week, source: Source, shown: DayNumber) -> List<Part> {
 
 pub fn loss_rows(day: Day) -> List<LossRow> {
   var rows = List<LossRow>()
-  for id, exit in day.closing.exits {
+  for shortage in day.opening.shortages {
+    rows.push(LossRow {
+      id: rows.size,
+      time: words.clock(0),
+      job: "",
+      tank: words.tank_name(day.plan, shortage.tank),
+      reason: "Measured short",
+      liters: shortage.milk.liters,
+    })
+  }
+
+  for exit in day.closing.exits {
     :lost(loss) = exit.outlet.fate else continue
     job = day.plan.job(exit.outlet.job) else panic("milk is only lost by a job")
     rows.push(LossRow {
-      id,
+      id: rows.size,
       time: words.time_of_day(exit.first_minute),
       job: words.job_name(day.plan, job.id, day.number),
       tank: words.tank_name(day.plan, job.tanks()[0]),
@@ -128,7 +139,12 @@ pub fn trace_csv(week: Week) -> Text {
 }
 
 fn name_and_day(plan: Plan, source: Source) -> (Text, Text) {
-  :delivery(job) = source else return (words.source_name(plan, source, plan.first_day), "")
-  label = plan.label(job) else panic("a delivery has no label")
-  (words.labeled(label, label.day()), "{label.day()}")
+  match source {
+    :stock(_) => (words.source_name(plan, source, plan.first_day), "")
+    :surplus(_, day) => (words.source_name(plan, source, day), "{day}")
+    :delivery(job) => {
+      label = plan.label(job) else panic("a delivery has no label")
+      (words.labeled(label, label.day()), "{label.day()}")
+    }
+  }
 }

@@ -17,6 +17,7 @@ fn name_of(plan: Plan, source: Source, shown: Int) -> Text {
   match source {
     :stock(tank) => "Tank {tank} stock"
     :delivery(job) => job_name(plan, job, shown)
+    :surplus(_, _) => panic("these plans have no readings")
   }
 }
 
@@ -40,6 +41,7 @@ fn expect_same_csv(week: Week, model: Model) {
       from = match source {
         :stock(tank) => "Tank {tank} stock, day "
         :delivery(job) => "Job {job}, day {day_of(week.plan, job)}"
+        :surplus(_, _) => panic("these plans have no readings")
       }
 
       traced.push("Job {task.job.id}, day {day_of(week.plan, task.job.id)}, has {from}")

@@ -1,5 +1,5 @@
 // What the closed days have left to the rest of a plan.
-import ./calendar { Minute, Time }
+import ./calendar { Minute, Time, start_of }
 import ./floor { Flush }
 import ./job { Job, Label }
 import ./milk { Milk, Origin }
@@ -16,7 +16,7 @@ pub data Carry {
   runs: List<Run> = [],
   // The names of those jobs, and of the deliveries in all this milk.
   labels: List<Label> = [],
-  // The tanks whose opening stock is in it, though they may have been removed since.
+  // The tanks whose opening stock or surplus is in it, though they may have been removed since.
   stocks: List<Tank> = [],
 }
 
@@ -78,7 +78,8 @@ fn is_possible_flush(flush: Flush, plant: Plant, running: [Job]) -> Bool {
   plant.machine(job.machine) is some(machine) and flush.liters <= machine.flush
 }
 
-// Each source has a name and one milking time, and isn't mistaken for a job that's yet to start.
+// Each source has a name and one milking time, and isn't mistaken for a job that's yet to start or
+// for this midnight's surplus.
 fn Carry.names_its_milk(self, jobs: [Job], now: Time) -> Bool {
   origins = @origins()
   labeled = Set.of(@labels.map(label => label.job))
@@ -87,6 +88,7 @@ fn Carry.names_its_milk(self, jobs: [Job], now: Time) -> Bool {
     and jobs.all(job => labeled.has(job.id) == (job.start < now))
     and origins.all(origin => match origin.source {
       :stock(id) => @stocks.any(tank => tank.id == id)
+      :surplus(id, day) => @stocks.any(tank => tank.id == id) and start_of(day) < now
       :delivery(id) =>
         labeled.has(id) and jobs.all(job => job.id != id or job.milked_at() == origin.milked_at)
     })

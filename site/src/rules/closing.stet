@@ -5,6 +5,7 @@ import ./day { Day, Opening, are_unchanged, opening_of }
 import ./floor { are_built_from }
 import ./job { Booking, Job, running_on }
 import ./plan { Plan, Refusal }
+import ./plant { Tank }
 
 pub fn close_first_day(plan: Plan) -> Plan {
   // The next day opens just as it did, and each day that remains has the same jobs and limits.
@@ -72,7 +73,7 @@ fn after_midnight(plan: Plan, opening: Opening) -> Plan {
   midnight = end_of(plan.first_day)
   jobs = ending_after(plan.bookings(), midnight).map(booking => booking.job)
   closed = Plan(
-    plan.plant.without_stock(),
+    plan.plant.without_stock().without_readings(),
     jobs,
     first_day: plan.first_day + 1,
     last_day: plan.last_day,
@@ -104,12 +105,17 @@ fn carry_of(plan: Plan, opening: Opening, running: [Job]) -> Carry {
     runs: opening.runs,
   }
 
-  var named = Set.of(running.map(job => job.id))
+  var named = Set.of(running.map(job => job.id)), stocked = Set<Int>()
   for origin in carry.origins() {
     match origin.source {
-      :stock(tank) => carry.stocks.push(plan.stocked_tank(tank) else panic("a stock has no tank"))
+      :stock(tank) | :surplus(tank, _) => _ = stocked.add(tank)
       :delivery(job) => _ = named.add(job)
     }
+  }
+
+  for id in stocked {
+    tank = plan.stocked_tank(id) else panic("a stock has no tank")
+    carry.stocks.push(Tank { ..tank, reading: none })
   }
 
   carry.labels = named.keys().map(job => plan.label(job) else panic("a job has no label"))

@@ -1,5 +1,6 @@
 // One day of a plan, played out from midnight to midnight.
 import ./calendar { DayNumber, Minute, Time, day_minutes, end_of, start_of, time_on }
+import ./dips { Shortage, after_dip }
 import ./floor {
   Exit, Floor, Flush, are_built_from, are_same_tanks, has_bottled, keeps_exits, liters_from,
   liters_in, liters_out, share_in,
@@ -12,7 +13,13 @@ import ./runs { Run, with_bottled }
 import ./vessel { Vessel, opening_share, opens_with }
 
 // The tanks at a midnight, and how far the jobs that are running have got.
-pub data Opening { vessels: List<Vessel>, flushes: List<Flush>, runs: List<Run> }
+pub data Opening {
+  vessels: List<Vessel>,
+  flushes: List<Flush>,
+  runs: List<Run>,
+  // Only the plan's first day has any. They're no longer in `vessels`.
+  shortages: List<Shortage> = [],
+}
 
 // Its methods take minutes since its own midnight. Jobs and milk keep the plan's times.
 pub data Day {
@@ -120,12 +127,13 @@ pub fn opening_of(plan: Plan) -> Opening {
     liters_in(result.vessels) == plan.plant.tanks.sum(tank => tank.opening_liters())
   }
 
-  vessels = plan.plant.tanks.map(tank => match plan.carry.in_tank(tank.id) {
-    some(left) => Vessel.carried(tank, left)
-    none => Vessel(tank)
-  })
-
-  Opening { vessels, flushes: plan.carry.flushes, runs: plan.carry.runs }
+  dipped = plan.plant.tanks.map(tank => after_dip(plan, tank))
+  Opening {
+    vessels: dipped.map(it => it.0),
+    flushes: plan.carry.flushes,
+    runs: plan.carry.runs,
+    shortages: dipped.map(it => it.1).filter(shortage => shortage.milk.liters > 0),
+  }
 }
 
 pub fn Day.next(self) -> Day {
@@ -316,14 +324,16 @@ fn liters_lost(exits: [Exit]) -> Int {
   exits.sum(exit => if exit.outlet.fate is :lost(_) { exit.milk.liters } else { 0 })
 }
 
-// The liters delivered come from the plan, and what became of them from playing it out.
+// The liters delivered come from the plan, and what became of them from playing it out. Those that
+// a dip found missing are in the opening stock, and are lost.
 pub fn Day.balance(self) -> Balance {
+  missing = @opening.shortages.sum(shortage => shortage.milk.liters)
   Balance {
-    opening: @opening.vessels.sum(vessel => vessel.milk.liters),
+    opening: @opening.vessels.sum(vessel => vessel.milk.liters) + missing,
     delivered: @bookings.sum(booking => booking.brought_on(@number)),
     in_tanks: @closing.vessels.sum(vessel => vessel.milk.liters),
     bottled: liters_bottled(@closing.exits),
-    lost: liters_lost(@closing.exits),
+    lost: liters_lost(@closing.exits) + missing,
   }
 }
 

@@ -1,8 +1,18 @@
 // A body of well-stirred milk, which knows where each of its liters came from.
 import json { Json }
+import ./calendar { DayNumber }
 
-// Milk comes from a tanker, or was in a tank when day 1 began.
-pub type Source = stock(tank: Int) | delivery(job: Int)
+// Milk comes from a tanker, or was in a tank when day 1 began. A surplus is what a dip found in a
+// tank as a later day began, beyond what was carried over.
+pub type Source = stock(tank: Int) | delivery(job: Int) | surplus(tank: Int, day: DayNumber)
+
+// Returns the tank that this milk was first known in, unless a tanker brought it.
+pub fn Source.tank(self) -> Int? {
+  match self {
+    :stock(tank) | :surplus(tank, _) => tank
+    :delivery(_) => none
+  }
+}
 
 // Times are minutes since day 1 began, so earlier ones are negative.
 pub data Origin { source: Source, milked_at: Int }

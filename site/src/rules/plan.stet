@@ -28,6 +28,8 @@ pub type Refusal =
   | tank_has_milk
   | too_small_for_milk(Text)
   | impossible_carry
+  | measured_over_capacity(Text)
+  | measured_during_wash(Text)
   | kept_too_long
   | not_yet_milked
   | overfull
@@ -54,6 +56,9 @@ pub fn Refusal.message(self) -> Text {
     :tank_has_milk => "A tank with carried milk can't be removed."
     :too_small_for_milk(name) => "“{name}” would be too small for its carried milk."
     :impossible_carry => "That doesn't fit what the closed days carried over."
+    :measured_over_capacity(name) => "“{name}” can't be measured at more than its capacity."
+    :measured_during_wash(name) =>
+      "“{name}” is being washed at midnight, so it can only be measured at 0 L."
     :kept_too_long => "That would make its milk over 240 hours old on arrival."
     :not_yet_milked => "A tanker can't arrive before its milking."
     :overfull => "A tank can't begin the day with more than it holds."
@@ -74,6 +79,7 @@ pub type Plan {
   claim plant_refusal(@plant) is none and are_distinct(@jobs.map(job => job.id))
   claim every job in @jobs { job_refusal(@plant, @first_day, @last_day, job) is none }
   claim carry_refusal(@plant, @jobs, @first_day, @carry) is none
+  claim every tank in @plant.tanks { reading_refusal(tank, @first_day, @carry) is none }
 
 pub Plan is Json { is_saved = true }
 
@@ -101,6 +107,14 @@ fn carry_refusal(plant: Plant, jobs: [Job], first_day: DayNumber, carry: Carry) 
   }
 
   if carry.is_possible(plant, jobs, start_of(first_day)) { none } else { :impossible_carry }
+}
+
+fn reading_refusal(tank: Tank, first_day: DayNumber, carry: Carry) -> Refusal? {
+  liters = tank.reading else return none
+  if first_day == 1 { return :impossible_carry }
+  if liters > tank.capacity { return :measured_over_capacity(tank.name) }
+  is_washing = carry.in_tank(tank.id) is some(left) and left.wash_minutes_left > 0
+  if is_washing and liters > 0 { :measured_during_wash(tank.name) } else { none }
 }
 
 fn job_refusal(plant: Plant, first_day: DayNumber, last_day: DayNumber, job: Job) -> Refusal? {
@@ -147,6 +161,9 @@ pub fn Plan.new(
   }
 
   if carry_refusal(plant, jobs, first_day, carry) is some(refusal) { fail refusal }
+  for tank in plant.tanks {
+    if reading_refusal(tank, first_day, carry) is some(refusal) { fail refusal }
+  }
 
   if shared_name(plant.tanks.map(tank => tank.name)) is some(name) {
     fail Refusal.shared_tank_name(name)
@@ -305,7 +322,7 @@ pub fn Plan.job_ids(self) -> List<Int> {
   @jobs.map(job => job.id) + @carry.labels.map(label => label.job)
 }
 
-// Returns the tank that had this opening stock, which may since have been removed.
+// Returns the tank that had this opening stock or surplus, which may since have been removed.
 pub fn Plan.stocked_tank(self, id: Int) -> read Tank? {
   if @plant.tank(id) is some(tank) { return tank }
   @carry.stocks.first_where(tank => tank.id == id)

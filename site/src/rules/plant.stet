@@ -31,8 +31,16 @@ pub table Kind | label: Str         | machine: Str {
 // from pasteurizing. With no liters, it's the film in a tank that hasn't been washed.
 pub data Stock { liters: Liters, age: Hours }
 
-// A tank with no stock begins clean.
-pub data Tank { key id: Int, name: Name, grade: Grade, capacity: Capacity, stock: Stock? = none }
+// A tank with no stock begins clean. Once a day has been closed, its `reading` is what it was
+// measured at as the plan's first day began.
+pub data Tank {
+  key id: Int,
+  name: Name,
+  grade: Grade,
+  capacity: Capacity,
+  stock: Stock? = none,
+  reading: Liters? = none,
+}
 
 // The first `flush` liters of each run push the water out of a machine, and go down the drain.
 pub data Machine { key id: Int, name: Name, kind: Kind, rate: Rate = 12_000, flush: Liters = 0 }
@@ -66,6 +74,10 @@ pub fn Plant.with_distinct_names(take self) -> Plant {
 
 pub fn Plant.without_stock(self) -> Plant {
   Plant { ..self, tanks: @tanks.map(tank => Tank { ..tank, stock: none }) }
+}
+
+pub fn Plant.without_readings(self) -> Plant {
+  Plant { ..self, tanks: @tanks.map(tank => Tank { ..tank, reading: none }) }
 }
 
 pub fn Plant.tank(self, id: Int) -> read Tank? { @tanks.first_where(tank => tank.id == id) }

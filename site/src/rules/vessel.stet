@@ -1,8 +1,8 @@
 // A tank at one moment. Only the functions here can change what it holds.
-import ./calendar { Minute, Time }
+import ./calendar { DayNumber, Minute, Time, start_of }
 import ./carry { Leftover }
 import ./milk { Milk, Origin, Source }
-import ./plant { Grade, Plant, Tank }
+import ./plant { Grade, Liters, Plant, Tank, max_hours }
 
 pub type Vessel {
   pub readonly id: Int,
@@ -82,11 +82,11 @@ pub fn Vessel.is_washing(self) -> Bool { @wash_minutes_left > 0 }
 pub fn Vessel.is_clean(self) -> Bool { @milk.portions.is_empty() }
 
 // Whether a batch has given it milk that had reached the raw limit, since it was last washed. Its
-// own opening stock has no raw age, so that doesn't count, even at a limit of 0.
+// own opening stock or surplus has no raw age, so that doesn't count, even at a limit of 0.
 pub fn Vessel.is_spoiled(self, plant: Plant) -> Bool {
   @grade == :pasteurized
     and plant.is_too_old(:raw, @milk.age_when_pasteurized)
-    and @milk.portions.any(portion => portion.origin.source != :stock(@id))
+    and @milk.portions.any(portion => portion.origin.source.tank() != @id)
 }
 
 pub fn Vessel.room(self, is_raw: Bool) -> Int {
@@ -184,6 +184,21 @@ pub fn Vessel.draw(edit self, liters: Int, minute: Int) -> Milk {
   claim @wash_minutes_left == old @wash_minutes_left
 
   @milk.draw(liters, minute)
+}
+
+// Leaves the tank with just the liters that it was measured at as this day began, and returns the
+// milk that was missing. A surplus is as old as the tank's oldest milk. In a clean tank nothing
+// says how old it is, so it counts as the oldest that a plan takes.
+pub fn Vessel.correct_to(edit self, liters: Liters, day: DayNumber) -> Milk {
+  require liters <= @capacity and (liters == 0 or not @is_washing())
+
+  if liters <= @milk.liters { return @milk.draw(@milk.liters - liters, start_of(day)) }
+  since = @aging_since() else (start_of(day) - 60 * max_hours)
+  origin = Origin { source: :surplus(@id, day), milked_at: since }
+  var surplus = Milk.raw(origin, liters - @milk.liters)
+  if @grade == :pasteurized { surplus.pasteurize(since) }
+  @milk.mix(surplus)
+  Milk.empty()
 }
 
 // Returns false if there's milk in the tank.

@@ -93,7 +93,7 @@ fn runs_of(carried: [Run], days: [Day]) -> List<Run> {
 
 pub fn Week.day(self, number: DayNumber) -> read Day { @days[number - @plan.first_day] }
 
-// Returns every delivery and opening stock that the plan has any of, with the newest last.
+// Returns every delivery, opening stock and surplus that the plan has any of, with the newest last.
 pub fn Week.sources(self) -> List<Source> {
   portions = @plan.carry.runs.flat_map(run => run.milk.portions)
     + @days.flat_map(day => day.closing.received.portions)
@@ -115,8 +115,9 @@ pub fn Week.account(self, source: Source) -> Account {
   // under its own delivery's name, or its opening stock's.
   claim result.adds_up_to(planned(@plan, source))
 
-  var in_tanks = liters_from(@days[0].opening.vessels, source), lost = 0
-  var received = in_tanks + @plan.carry.runs.sum(run => run.milk.liters_from(source))
+  var in_tanks = liters_from(@days[0].opening.vessels, source)
+  var lost = @days[0].opening.shortages.sum(shortage => shortage.milk.liters_from(source))
+  var received = in_tanks + lost + @plan.carry.runs.sum(run => run.milk.liters_from(source))
   spec bookings = @plan.bookings()
   spec first = received - delivered_from(bookings, source, start_of(@plan.first_day))
   for done, day in @days {
