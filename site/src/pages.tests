@@ -46,6 +46,16 @@ pub fn choose(tab: BrowserTab, item: Str) {
   tab.click(item)
 }
 
+pub fn open_file(tab: BrowserTab, bytes: [u8]) {
+  choose(tab, "Open a plan…")
+  drop_file(tab, bytes)
+}
+
+pub fn drop_file(tab: BrowserTab, bytes: [u8]) {
+  tab.add_file("plan.json", "application/json", bytes)
+  tab.drop_files(css(".drop-zone"), ["plan.json"])
+}
+
 // Returns the minutes that an element's left and right edges stand at.
 pub fn edges(tab: BrowserTab, selector: Str) -> (F64, F64) {
   (tracks, box) = (tab.bounding_box(css("#tracks")), tab.bounding_box(css(selector)))

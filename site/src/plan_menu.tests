@@ -1,18 +1,8 @@
 import test_tabs { BrowserTab, becomes_true, css, open_tab, role, wait }
-import ./pages { choose, enter, milking, summary }
+import ./pages { choose, drop_file, enter, milking, open_file, summary }
 import ./rules/fixtures { earlier_plan }
 
 with test_tabs
-
-fn open_file(tab: BrowserTab, bytes: [u8]) {
-  choose(tab, "Open a plan…")
-  drop_file(tab, bytes)
-}
-
-fn drop_file(tab: BrowserTab, bytes: [u8]) {
-  tab.add_file("plan.json", "application/json", bytes)
-  tab.drop_files(css(".drop-zone"), ["plan.json"])
-}
 
 test "a downloaded plan opens again" {
   set_time_limit(120s)

@@ -2,10 +2,11 @@
 import icons { Icon }
 import widgets/dialog
 import ./planner
+import ./reading_entry { TypedReadings }
 import ./rules/calendar { start_of }
 import ./rules/dips { before_dip }
 import ./rules/new_jobs { unused_id, unused_name }
-import ./rules/plant { Grade, Kind, Machine, Stock, Tank }
+import ./rules/plant { Grade, Kind, Machine, Stock, Tank, max_hours }
 import ./words
 
 // Whether carried milk has replaced the opening stock.
@@ -14,7 +15,15 @@ live is_carried = planner.saved.first_day > 1
 pub view PlantDialog(on.close) {
   var draft = planner.saved.plant
   var last_seen = planner.saved.plant
+  var readings = TypedReadings(planner.saved.plant)
   var objection = ""
+
+  // What was typed for one midnight mustn't be saved for the next, if another tab closes a day.
+  task follow_first_day {
+    restart on planner.saved.first_day
+
+    @readings = TypedReadings(planner.saved.plant)
+  }
 
   fn save() {
     if planner.saved.plant != @last_seen {
@@ -23,8 +32,13 @@ pub view PlantDialog(on.close) {
       return
     }
 
+    measured = @readings.applied_to(@draft) catch misread {
+      @objection = misread.message()
+      return
+    }
+
     // The draft still has opening stock if another tab has closed day 1 meanwhile.
-    plant = if @is_carried { @draft.without_stock() } else { @draft }
+    plant = if @is_carried { measured.without_stock() } else { measured }
     planner.commit(planner.saved.with_plant(plant)) catch reason {
       @objection = reason.message()
       return
@@ -45,7 +59,7 @@ pub view PlantDialog(on.close) {
           <input inputmode="numeric" value={edit @draft.pasteurized_limit}/>
         </label>
       </div>
-      <Tanks tanks={edit @draft.tanks}/>
+      <Tanks tanks={edit @draft.tanks} readings={edit @readings}/>
       <Machines machines={edit @draft.machines}/>
       <footer>
         if not @objection.is_empty() { <p class="danger" role="alert">{@objection}</p> }
@@ -56,31 +70,54 @@ pub view PlantDialog(on.close) {
   </dialog.AlertDialog>
 }
 
-view Tanks(edit tanks: List<Tank>) {
+view Tanks(edit tanks: List<Tank>, edit readings: TypedReadings) {
   fn add(grade: Grade) {
     name = unused_name(grade.noun, @tanks.map(tank => tank.name))
     id = unused_id((@tanks + planner.saved.carry.stocks).map(tank => tank.id))
     @tanks.push(Tank { id, name, grade, capacity: 30_000 })
   }
 
+  fn remove(id: Int) {
+    @tanks.retain(other => other.id != id)
+    _ = @readings.texts.swap_remove(id)
+  }
+
   <h3>"Silos and tanks"</h3>
   <p class="muted">
     if @is_carried {
-      "Each opens day {planner.saved.first_day} with the milk that was carried over, which can't be edited."
+      "Each opens day {planner.saved.first_day} with the milk that was carried over, or with what it was measured at. "
+      "Extra liters count as old as its oldest milk, or as {max_hours} hours old if it was clean."
     } else {
       "One that opens with no liters but an age is empty and unwashed."
     }
   </p>
   for i, tank in @tanks {
-    <div class="equipment" id="edit-tank-{tank.id}" role="group" aria-label={tank.name}>
+    <div
+      class="equipment"
+      class.carried={@is_carried}
+      id="edit-tank-{tank.id}"
+      role="group"
+      aria-label={tank.name}
+    >
       <TankFields tank={edit @tanks[i]}/>
+      if @is_carried {
+        <label>
+          "Measured, L"
+          <input
+            name="reading"
+            inputmode="numeric"
+            value={@readings.of_tank(tank.id)}
+            on.input={@readings.texts[tank.id] = value}
+          />
+        </label>
+      }
       <RemoveButton
         name={tank.name}
         is_used={
           planner.saved.jobs.any(job => job.tanks().has(tank.id))
             or planner.saved.carry.in_tank(tank.id) is not none
         }
-        on.remove={@tanks.retain(other => other.id != tank.id)}
+        on.remove={remove(tank.id)}
       />
     </div>
   }

@@ -30,16 +30,21 @@ dialog.plant {
   &:not([role=group]) label { grid-column: span 2 }
   input { width: 100%; min-width: 0 }
   output { font-size: var(--font-size); line-height: 2rem }
-  .remove { grid-column: 5; font-size: 0.75rem; line-height: 2rem }
+  .remove { grid-column: -2; font-size: 0.75rem; line-height: 2rem }
+  &.carried { grid-template-columns: minmax(0, 4fr) repeat(4, minmax(0, 3fr)) 2.5rem }
 }
 
 @media (max-width: 40rem) {
+  dialog.plant footer { flex-wrap: wrap }
+  dialog.plant footer p { flex-basis: 100% }
+
   .equipment[role=group] {
     grid-template-columns: repeat(3, minmax(0, 1fr)) 2.5rem;
     margin-bottom: 0.5rem;
 
     label:first-child { grid-column: 1 / 4 }
     label:nth-child(2) { grid-column: 1 }
+    label:nth-child(5) { grid-column: 2 }
     .remove { grid-area: 1 / 4 }
   }
 }
