@@ -4,6 +4,7 @@ import ../reports/rows { loss_rows, run_rows, source_rows, trace_csv }
 import ./closing { close_first_day }
 import ./day { Day }
 import ./examples { example_plan }
+import ./fixes { find_fix }
 import ./fixtures {
   closed_example, earlier_closed_plan, in_bare_plant, measured, night_jobs, spoiling_jobs,
 }
@@ -69,6 +70,14 @@ test "the runs that follow a short tank run dry" {
   expect hitches(plan)
     == [(162, :hitch(:dry, 23, silo_3, 500)), (315, :hitch(:dry, 24, tank_a, 500))]
   expect figures(Day(plan)) == [63_650, 0, 42_650, 20_200, 800]
+}
+
+test "Fix mends a run to suit a reading, and leaves the reading" {
+  plan = measured(with_early_pints(), silo_3, 20_500)
+  day = Week(plan).day(2)
+  dry = problems_in(day).first_where(it => it.minute() == 315) else panic("Pints isn't dry")
+  fixed = plan.with_job(find_fix(day, dry)?.job else panic("no fix"))
+  expect hitches(fixed) == [(162, :hitch(:dry, 23, silo_3, 500))] and fixed.plant == plan.plant
 }
 
 test "a short silo has more room" {

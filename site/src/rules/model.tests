@@ -165,6 +165,32 @@ pub fn Model.at(self, tank: Int) -> Size {
   @tanks.find_where(held => held.tank.id == tank) else panic("no such tank")
 }
 
+// Corrects the tanks to this plan's readings, as its first day begins, and returns the milk that
+// each was missing.
+pub fn Model.dip(edit self, plan: Plan) -> Map<Int, Blend> {
+  var missing = Map<Int, Blend>()
+  for tank in plan.plant.tanks {
+    reading = tank.reading else continue
+    edit held = @tanks[@at(tank.id)]
+    if reading < held.milk.liters {
+      missing[tank.id] = held.milk.remove(held.milk.liters - reading)
+    }
+
+    var surplus = milk_from(:surplus(tank.id, plan.first_day), reading - held.milk.liters)
+    if held.milk.shares.is_empty() {
+      long_ago = 1440 * (plan.first_day - 1) - 240 * 60
+      match tank.grade {
+        :raw => surplus.milked_at = long_ago
+        :pasteurized => surplus.pasteurized_at = long_ago
+      }
+    }
+
+    held.milk.add(surplus)
+  }
+
+  missing
+}
+
 fn Model.start_tallies(edit self) {
   @exits = Map()
   @hitches = Map()

@@ -1,4 +1,6 @@
 // Random days, checked against the plain model from midnight to midnight.
+import json
+import ./closing { close_first_day }
 import ./day { Day }
 import ./fixtures {
   bottling, buffer, busy_week, delivery, north, pasteurizing, plan_of, south, wash,
@@ -6,10 +8,10 @@ import ./fixtures {
 import ./job { Job }
 import ./milk { Milk }
 import ./model { Blend, Model, ModelExit, played }
-import ./plan { Plan }
-import ./plant { Kind }
+import ./plan { Plan, read_plan }
+import ./plant { Grade, Kind }
 import ./problems { Problem, problems_in }
-import ./random_plans { quiet_plan, random_plan, random_week }
+import ./random_plans { quiet_plan, random_plan, random_week, with_random_readings }
 import ./runs { Run }
 import ./week { Week }
 
@@ -23,9 +25,15 @@ fn expect_same_milk(milk: Milk, exact: Blend) {
   }
 }
 
-fn expect_same_exits(day: Day, model: Model) {
-  expect day.closing.exits.map(exit => exit.outlet) == model.exits.keys()
+fn expect_same_exits(day: Day, model: Model, missing: Map<Int, Blend>) {
+  expect day.opening.shortages.map(shortage => shortage.tank) == missing.keys()
   var bottled = 0, lost = 0
+  for i, expected in missing.values() {
+    expect_same_milk(day.opening.shortages[i].milk, expected)
+    lost += expected.liters
+  }
+
+  expect day.closing.exits.map(exit => exit.outlet) == model.exits.keys()
   for outlet, expected in model.exits {
     exit = day.closing.exit(outlet) else panic("an exit is missing")
     expect_same_milk(exit.milk, expected.milk)
@@ -63,14 +71,18 @@ fn expect_same_runs(runs: [Run], expected: Map<Int, ModelExit>) {
   }
 }
 
-fn expect_same_as_model(plan: Plan) {
+fn expect_same_as_model(plan: Plan) { _ = expect_same_from(Model(plan), plan) }
+
+// `start` has played the plan's closed days. Returns it as it is after the first that's open.
+fn expect_same_from(start: Model, plan: Plan) -> Model {
   week = Week(plan)
-  var model = Model(plan), ends = List<Model>()
+  var model = start, ends = List<Model>()
   for index, day in week.days {
-    opening = model.tanks.sum(held => held.milk.liters)
+    missing = if index == 0 { model.dip(plan) } else { Map<Int, Blend>() }
+    opening = model.tanks.sum(held => held.milk.liters) + missing.values().sum(it => it.liters)
     asked = delivered(model)
     for minute in 0..1440 {
-      now = 1440 * index + minute
+      now = 1440 * (plan.first_day - 1 + index) + minute
       model.play(now)
       for position, expected in model.tanks {
         vessel = day.tanks_at[minute + 1][position]
@@ -81,16 +93,18 @@ fn expect_same_as_model(plan: Plan) {
     }
 
     expect day.balance().opening == opening and day.balance().delivered == delivered(model) - asked
-    expect_same_exits(day, model)
+    expect_same_exits(day, model, missing)
     ends.push(model)
   }
 
-  expect_same_runs(week.runs, model.runs)
+  expect_same_runs(week.runs, model.runs.filter((job, _) => plan.job(job) is not none))
   for index, day in week.days {
     today = ends[index].tasks.filter(task => not task.minutes.is_empty()).map(task => task.job.id)
     expect_same_runs(day.runs, model.runs.filter((job, _) => today.has(job)))
     expect_same_problems(problems_in(day), Model { ..ends[index], runs: model.runs })
   }
+
+  ends[0]
 }
 
 fn delivered(model: Model) -> Int {
@@ -106,6 +120,50 @@ test "a day in any plant matches the model" (seed: u32) {
 test "several days in any plant match the model" (seed: u32) {
   set_time_limit(120s)
   expect_same_as_model(random_week(seed))
+}
+
+// Closes each day in turn, and measures the tanks. Returns each plan that this gives.
+fn expect_dips_match_model(whole: Plan, seed: Int) -> List<Plan> {
+  var plan = whole, model = expect_same_from(Model(whole), whole), plans = List<Plan>()
+  while plan.first_day < plan.last_day {
+    closed = close_first_day(plan)
+    expect Day(closed).tanks_at == Week(plan).days[1].tanks_at
+    plan = with_random_readings(closed, seed + closed.first_day)
+    expect read_plan(json.encode(plan)) == plan
+    expect plan.with_plant(plan.plant.without_readings()) == closed
+    model = expect_same_from(model, plan)
+    plans.push(plan)
+  }
+
+  plans
+}
+
+test "days that are closed and measured match the model" (seed: u32) {
+  set_time_limit(120s)
+  _ = expect_dips_match_model(random_week(seed), seed)
+}
+
+test "the random readings are short and over, in full, filmed and clean tanks" {
+  set_time_limit(120s)
+  var seen = Map<(Grade, Text), Int>()
+  for seed in 0..40 {
+    for plan in expect_dips_match_model(random_week(seed), seed) {
+      for tank in plan.plant.tanks {
+        reading = tank.reading else continue
+        left = plan.carry.in_tank(tank.id)?.milk.liters
+        if reading == (left else 0) { continue }
+        kind = match left {
+          none => "clean"
+          some(0) => "film"
+          some(liters) => if reading < liters { "short" } else { "over" }
+        }
+
+        seen.get_or_insert((tank.grade, kind), 0) += 1
+      }
+    }
+  }
+
+  expect seen.size == 8 and seen.all((_, count) => count >= 3)
 }
 
 test "seven days of 80 jobs match the model" {

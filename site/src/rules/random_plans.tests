@@ -39,6 +39,20 @@ pub fn random_week(seed: Int) -> Plan {
   Plan(plant, draft.jobs, last_day: days)
 }
 
+// Measures most of the tanks of a plan that has a closed day.
+pub fn with_random_readings(plan: Plan, seed: Int) -> Plan {
+  var rng = random.new(seed), plant = copy plan.plant
+  for edit tank in plant.tanks {
+    if rng.chance(0.3) { continue }
+    left = plan.carry.in_tank(tank.id)
+    most = if (left?.wash_minutes_left else 0) > 0 { 0 } else { tank.capacity }
+    near = (left?.milk.liters else 0) + one_of(edit rng, [-300, -1, 0, 1, 300])
+    tank.reading = one_of(edit rng, [0, near, near, rng.below(most + 1), most]).clamp(0, most)
+  }
+
+  plan.with_plant(plant)
+}
+
 fn one_of(edit rng: Rng, choices: [Int]) -> Int { choices[rng.below(choices.size)] }
 
 // Half are round numbers, so that a tank is often exactly full or exactly empty.
