@@ -14,6 +14,9 @@ pub fn close_first_day(plan: Plan) -> Plan {
   }
 
   claim if succeeds { keeps_later_days(result, plan) }
+  claim if succeeds {
+    every tank in result.plant.tanks { tank.reading is none }
+  }
 
   if plan.first_day == plan.last_day { fail Refusal.only_day }
   opening = Day(plan).handover()
@@ -26,6 +29,7 @@ spec fn is_same_opening(after: Opening, before: Opening) -> Bool {
   are_unchanged(after.vessels, before.vessels)
     and identical(after.flushes, before.flushes)
     and identical(after.runs, before.runs)
+    and identical(after.shortages, before.shortages)
 }
 
 spec fn keeps_later_days(after: Plan, before: Plan) -> Bool {
@@ -42,8 +46,11 @@ spec fn carries(plan: Plan, opening: Opening) -> Bool {
   are_built_from(opening.vessels, plan.plant.tanks)
     and identical(plan.carry.flushes, opening.flushes)
     and identical(plan.carry.runs, opening.runs)
+    and opening.shortages.is_empty()
     and every i, tank in plan.plant.tanks {
-      tank.stock is none and identical(plan.carry.in_tank(tank.id), opening.vessels[i].leftover())
+      tank.stock is none
+        and tank.reading is none
+        and identical(plan.carry.in_tank(tank.id), opening.vessels[i].leftover())
     }
 }
 
@@ -66,7 +73,7 @@ fn ending_after(bookings: [Booking], midnight: Int) -> List<Booking> {
 }
 
 fn after_midnight(plan: Plan, opening: Opening) -> Plan {
-  proved require are_built_from(opening.vessels, plan.plant.tanks)
+  proved require are_built_from(opening.vessels, plan.plant.tanks) and opening.shortages.is_empty()
   claim if succeeds { carries(result, opening) }
   claim if succeeds { keeps_later_days(result, plan) }
 

@@ -1,6 +1,9 @@
 // One day of a plan, played out from midnight to midnight.
 import ./calendar { DayNumber, Minute, Time, day_minutes, end_of, start_of, time_on }
-import ./dips { Shortage, after_dip }
+import ./dips {
+  Shortage, after_dip, are_shortages_of, is_surplus, opening_stock, opens_as_measured,
+  share_missing,
+}
 import ./floor {
   Exit, Floor, Flush, are_built_from, are_same_tanks, has_bottled, keeps_exits, liters_from,
   liters_in, liters_out, share_in,
@@ -10,7 +13,7 @@ import ./milk { Origin, Source }
 import ./minute { Shortfall, delivered_by, delivered_from, lists_its_tank, play, washes }
 import ./plan { Plan }
 import ./runs { Run, with_bottled }
-import ./vessel { Vessel, opening_share, opens_with }
+import ./vessel { Vessel, opens_with }
 
 // The tanks at a midnight, and how far the jobs that are running have got.
 pub data Opening {
@@ -48,10 +51,11 @@ spec fn only_washes_reset(plan: Plan, before: [Vessel], after: [Vessel], now: In
   }
 }
 
-// Whether the plan has this delivery, opening stock or carried milk, and gives it this age.
+// Whether the plan has this delivery, opening stock, carried milk or surplus, and gives it
+// this age.
 spec fn is_planned(plan: Plan, origin: Origin) -> Bool {
   (any job in plan.jobs { job.brings(origin) })
-    or (any tank in plan.plant.tanks { opens_with(tank, origin) })
+    or (any tank in plan.plant.tanks { opens_with(tank, origin) or is_surplus(plan, tank, origin) })
     or any left in plan.carry.tanks { left.milk.has(origin) }
 }
 
@@ -95,21 +99,27 @@ spec fn due_on(plan: Plan, source: Source, day: DayNumber) -> Int {
     - delivered_from(plan.bookings(), source, start_of(day))
 }
 
-// The liters of one source in the plan's opening stock, or in the milk that has replaced it.
+// The liters of one source in the plan's opening stock, or in the milk that has replaced it, with
+// any surplus.
 pub spec fn opened_with(plan: Plan, source: Source) -> Int {
-  plan.plant.tanks.sum(tank => match plan.carry.in_tank(tank.id) {
-    some(left) => left.milk.share(source)
-    none => opening_share(tank, source)
-  })
+  plan.plant.tanks.sum(tank => opening_stock(plan, tank, source))
+}
+
+// Each liter of that is in a tank or is missing. Each tank opens at its reading, if it has one, and
+// the shortages are just what the readings leave out.
+pub spec fn Opening.begins(self, plan: Plan) -> Bool {
+  @vessels.size == plan.plant.tanks.size
+    and (every i, tank in plan.plant.tanks { opens_as_measured(plan, tank, @vessels[i]) })
+    and (every source: Source {
+      share_in(@vessels, source) + share_missing(@shortages, source) == opened_with(plan, source)
+    })
+    and are_shortages_of(plan, plan.plant.tanks, @shortages)
 }
 
 // Plays the plan's first day.
 pub fn Day.new(plan: Plan) -> Day {
   claim result.number == plan.first_day and result.is_true_to(plan)
-  claim every source: Source {
-    share_in(result.opening.vessels, source) == opened_with(plan, source)
-  }
-
+  claim result.opening.begins(plan)
   claim if plan.first_day == 1 {
     liters_in(result.opening.vessels) == plan.plant.tanks.sum(tank => tank.opening_liters())
   }
@@ -118,27 +128,40 @@ pub fn Day.new(plan: Plan) -> Day {
 }
 
 pub fn opening_of(plan: Plan) -> Opening {
-  claim are_true_to(plan, result.vessels)
-  claim every source: Source {
-    share_in(result.vessels, source) == opened_with(plan, source)
-  }
-
+  claim are_true_to(plan, result.vessels) and result.begins(plan)
+  claim identical(result.flushes, plan.carry.flushes) and identical(result.runs, plan.carry.runs)
   claim if plan.first_day == 1 {
     liters_in(result.vessels) == plan.plant.tanks.sum(tank => tank.opening_liters())
   }
 
-  dipped = plan.plant.tanks.map(tank => after_dip(plan, tank))
-  Opening {
-    vessels: dipped.map(it => it.0),
-    flushes: plan.carry.flushes,
-    runs: plan.carry.runs,
-    shortages: dipped.map(it => it.1).filter(shortage => shortage.milk.liters > 0),
+  tanks = plan.plant.tanks
+  var vessels = List<Vessel>(), shortages = List<Shortage>()
+  for done, tank in tanks {
+    invariant vessels.size == done
+    invariant every i in 0..done { opens_as_measured(plan, tanks[i], vessels[i]) }
+    invariant are_built_from(vessels, tanks[..done]) and ages_are_true(plan, vessels)
+    invariant every source: Source {
+      share_in(vessels, source) + share_missing(shortages, source)
+        == tanks[..done].sum(it => opening_stock(plan, it, source))
+    }
+
+    invariant are_shortages_of(plan, tanks[..done], shortages)
+    invariant if plan.first_day == 1 {
+      liters_in(vessels) == tanks[..done].sum(it => it.opening_liters())
+    }
+
+    (vessel, shortage) = after_dip(plan, tank)
+    vessels.push(vessel)
+    if shortage.milk.liters > 0 { shortages.push(shortage) }
   }
+
+  Opening { vessels, flushes: plan.carry.flushes, runs: plan.carry.runs, shortages }
 }
 
 pub fn Day.next(self) -> Day {
   require @number < @plan.last_day
   claim result.number == @number + 1 and are_unchanged(result.opening.vessels, @closing.vessels)
+  claim result.opening.shortages.is_empty()
   claim if @is_true_to(@plan) { result.is_true_to(@plan) }
 
   play_day(@plan, @number + 1, @handover())
@@ -174,7 +197,7 @@ pub spec fn are_unchanged(after: [Vessel], before: [Vessel]) -> Bool {
 
 // Returns what the next day opens with.
 pub fn Day.handover(self) -> Opening {
-  claim are_unchanged(result.vessels, @closing.vessels)
+  claim are_unchanged(result.vessels, @closing.vessels) and result.shortages.is_empty()
 
   running = @bookings.filter(booking => booking.end() > end_of(@number)).map(it => it.job.id)
   Opening {

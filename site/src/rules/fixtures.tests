@@ -102,28 +102,28 @@ pub const night_jobs: List<Job> = [
 // Those jobs with day 1 closed, as that was saved or downloaded before tanks had readings.
 pub const earlier_closed_plan =
   `{"plant":{"tanks":[{"id":1,"name":"Silo 1","grade":"raw","capacity":60000},{"id":2,`
-  + `"name":"Silo 2","grade":"raw","capacity":60000},{"id":3,"name":"Silo 3","grade":"raw",`
-  + `"capacity":50000},{"id":4,"name":"Tank A","grade":"pasteurized","capacity":30000},{"id":5,`
-  + `"name":"Tank B","grade":"pasteurized","capacity":25000}],"machines":[{"id":1,"name":"Bay 1",`
-  + `"kind":"delivery","rate":18000,"flush":0},{"id":2,"name":"Bay 2","kind":"delivery",`
-  + `"rate":18000,"flush":0},{"id":3,"name":"Pasteurizer","kind":"pasteurizing","rate":12000,`
-  + `"flush":200},{"id":4,"name":"Filler 1","kind":"bottling","rate":9000,"flush":100},{"id":5,`
-  + `"name":"Filler 2","kind":"bottling","rate":6000,"flush":100},{"id":6,"name":"Wash line",`
-  + `"kind":"wash","rate":12000,"flush":0}],"raw_limit":36,"pasteurized_limit":18},`
-  + `"jobs":[{"stet_version":2,"id":1,"name":"Night","machine":1,"start":1410,`
-  + `"work":{"delivery":[18000,1,1230]}},{"stet_version":2,"id":2,"name":"Batch","machine":3,`
-  + `"start":1420,"work":{"pasteurizing":[12000,1,4]}},{"stet_version":2,"id":3,"name":"Pints",`
-  + `"machine":5,"start":1430,"work":{"bottling":[11800,4]}}],"first_day":2,"last_day":2,`
-  + `"carry":{"tanks":[{"tank":1,"milk":{"portions":[{"origin":{"source":{"delivery":1},`
-  + `"milked_at":1230},"liters":5000}],"liters":5000,"has_raw":true,"age_when_pasteurized":0},`
-  + `"wash_minutes_left":0},{"tank":4,"milk":{"portions":[{"origin":{"source":{"delivery":1},`
-  + `"milked_at":1230},"liters":2800}],"liters":2800,"has_raw":false,"pasteurized_at":1421,`
-  + `"age_when_pasteurized":209},"wash_minutes_left":0}],"flushes":[{"job":1,"liters":0},`
-  + `{"job":2,"liters":200},{"job":3,"liters":100}],"runs":[{"job":3,`
-  + `"milk":{"portions":[{"origin":{"source":{"delivery":1},"milked_at":1230},"liters":900}],`
-  + `"liters":900,"has_raw":false,"pasteurized_at":1421,"age_when_pasteurized":209},`
-  + `"longest_hold":18}],"labels":[{"job":1,"name":"Night","start":1410},{"job":2,"name":"Batch",`
-  + `"start":1420},{"job":3,"name":"Pints","start":1430}],"stocks":[]}}`
+    + `"name":"Silo 2","grade":"raw","capacity":60000},{"id":3,"name":"Silo 3","grade":"raw",`
+    + `"capacity":50000},{"id":4,"name":"Tank A","grade":"pasteurized","capacity":30000},{"id":5,`
+    + `"name":"Tank B","grade":"pasteurized","capacity":25000}],"machines":[{"id":1,"name":"Bay 1",`
+    + `"kind":"delivery","rate":18000,"flush":0},{"id":2,"name":"Bay 2","kind":"delivery",`
+    + `"rate":18000,"flush":0},{"id":3,"name":"Pasteurizer","kind":"pasteurizing","rate":12000,`
+    + `"flush":200},{"id":4,"name":"Filler 1","kind":"bottling","rate":9000,"flush":100},{"id":5,`
+    + `"name":"Filler 2","kind":"bottling","rate":6000,"flush":100},{"id":6,"name":"Wash line",`
+    + `"kind":"wash","rate":12000,"flush":0}],"raw_limit":36,"pasteurized_limit":18},`
+    + `"jobs":[{"stet_version":2,"id":1,"name":"Night","machine":1,"start":1410,`
+    + `"work":{"delivery":[18000,1,1230]}},{"stet_version":2,"id":2,"name":"Batch","machine":3,`
+    + `"start":1420,"work":{"pasteurizing":[12000,1,4]}},{"stet_version":2,"id":3,"name":"Pints",`
+    + `"machine":5,"start":1430,"work":{"bottling":[11800,4]}}],"first_day":2,"last_day":2,`
+    + `"carry":{"tanks":[{"tank":1,"milk":{"portions":[{"origin":{"source":{"delivery":1},`
+    + `"milked_at":1230},"liters":5000}],"liters":5000,"has_raw":true,"age_when_pasteurized":0},`
+    + `"wash_minutes_left":0},{"tank":4,"milk":{"portions":[{"origin":{"source":{"delivery":1},`
+    + `"milked_at":1230},"liters":2800}],"liters":2800,"has_raw":false,"pasteurized_at":1421,`
+    + `"age_when_pasteurized":209},"wash_minutes_left":0}],"flushes":[{"job":1,"liters":0},`
+    + `{"job":2,"liters":200},{"job":3,"liters":100}],"runs":[{"job":3,`
+    + `"milk":{"portions":[{"origin":{"source":{"delivery":1},"milked_at":1230},"liters":900}],`
+    + `"liters":900,"has_raw":false,"pasteurized_at":1421,"age_when_pasteurized":209},`
+    + `"longest_hold":18}],"labels":[{"job":1,"name":"Night","start":1410},{"job":2,"name":"Batch",`
+    + `"start":1420},{"job":3,"name":"Pints","start":1430}],"stocks":[]}}`
 
 // In the bare plant, this spoils Tank B on day 1, and bottles it on day 2.
 pub const spoiling_jobs: List<Job> = [

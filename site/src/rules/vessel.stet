@@ -186,11 +186,34 @@ pub fn Vessel.draw(edit self, liters: Int, minute: Int) -> Milk {
   @milk.draw(liters, minute)
 }
 
+// Whether a surplus that's found with this milk, as this day begins, is as old as the oldest of it.
+// In a clean tank nothing says how old it is, so it counts as the oldest that a plan takes.
+pub spec fn is_dated_by(surplus: Origin, held: Milk, grade: Grade, day: DayNumber) -> Bool {
+  if held.portions.is_empty() { return surplus.milked_at == start_of(day) - 60 * max_hours }
+  match grade {
+    :raw => held.oldest()?.milked_at == surplus.milked_at
+    :pasteurized => held.pasteurized_at == surplus.milked_at
+  }
+}
+
 // Leaves the tank with just the liters that it was measured at as this day began, and returns the
-// milk that was missing. A surplus is as old as the tank's oldest milk. In a clean tank nothing
-// says how old it is, so it counts as the oldest that a plan takes.
+// milk that was missing.
 pub fn Vessel.correct_to(edit self, liters: Liters, day: DayNumber) -> Milk {
-  require liters <= @capacity and (liters == 0 or not @is_washing())
+  proved require liters <= @capacity and (liters == 0 or not @is_washing())
+  spec extra = max(liters - old @milk.liters, 0)
+  claim @milk.liters == liters and result.liters == max(old @milk.liters - liters, 0)
+  claim every source: Source {
+    @milk.share(source) + result.share(source)
+      == old @milk.share(source) + if source == :surplus(@id, day) { extra } else { 0 }
+  }
+
+  claim every origin: Origin {
+    is_surplus = origin.source == :surplus(@id, day) and is_dated_by(origin, old @milk, @grade, day)
+    @milk.has(origin) == (old @milk.has(origin) or (extra > 0 and is_surplus))
+  }
+
+  claim if old @aging_since() is some(since) { @aging_since() == since }
+  claim @wash_minutes_left == old @wash_minutes_left
 
   if liters <= @milk.liters { return @milk.draw(@milk.liters - liters, start_of(day)) }
   since = @aging_since() else (start_of(day) - 60 * max_hours)

@@ -1,6 +1,7 @@
 // All of a plan's days, each played from where the one before left off.
 import ./calendar { DayNumber, day_minutes, end_of, start_of }
 import ./day { Day, are_unchanged, opened_with }
+import ./dips { share_missing }
 import ./floor { Account, liters_from, share_bottled, share_in, stocked_from }
 import ./job { Job, brought_from }
 import ./milk { Milk, Origin, Source }
@@ -28,14 +29,14 @@ pub type Week {
   }
 
 // Midnight never adds or loses a liter, makes milk younger, or drops a delivery from a tank's list.
+// Only the first day's readings correct a level.
 spec fn follow_on(days: [Day], plan: Plan) -> Bool {
   days.size > 0
     and (every i, day in days { day.number == plan.first_day + i and day.is_true_to(plan) })
-    and (every source: Source {
-      share_in(days[0].opening.vessels, source) == opened_with(plan, source)
-    })
+    and days[0].opening.begins(plan)
     and every i in 1..days.size {
       are_unchanged(days[i].opening.vessels, days[i - 1].closing.vessels)
+        and days[i].opening.shortages.is_empty()
     }
 }
 
@@ -66,6 +67,8 @@ fn days_of(plan: Plan) -> List<Day> {
 
   var days: List<Day> = [Day(plan)]
   for at in 0..plan.last_day - plan.first_day {
+    invariant days.size == at + 1 and follow_on(days, plan)
+
     next = days[at].next()
     days[at].finish_runs(next)
     days.push(next)
@@ -112,12 +115,14 @@ spec fn planned(plan: Plan, source: Source) -> Int {
 // counts as received, whether it was in a tank or a night run had bottled it.
 pub fn Week.account(self, source: Source) -> Account {
   // Every liter that the plan starts with or brings in is in a tank, bottled or recorded as lost,
-  // under its own delivery's name, or its opening stock's.
+  // under its own delivery's name, or its opening stock's or its surplus's.
   claim result.adds_up_to(planned(@plan, source))
 
   var in_tanks = liters_from(@days[0].opening.vessels, source)
   var lost = @days[0].opening.shortages.sum(shortage => shortage.milk.liters_from(source))
   var received = in_tanks + lost + @plan.carry.runs.sum(run => run.milk.liters_from(source))
+  prove lost == share_missing(@days[0].opening.shortages, source)
+  prove in_tanks + lost == opened_with(@plan, source)
   spec bookings = @plan.bookings()
   spec first = received - delivered_from(bookings, source, start_of(@plan.first_day))
   for done, day in @days {
