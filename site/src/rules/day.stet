@@ -12,7 +12,7 @@ import ./job { Booking, delivered_on }
 import ./milk { Origin, Source }
 import ./minute { Shortfall, delivered_by, delivered_from, lists_its_tank, play, washes }
 import ./plan { Plan }
-import ./runs { Run, with_bottled }
+import ./runs { Run, share_bottled_by, share_of_run, with_bottled }
 import ./vessel { Vessel, opens_with }
 
 // The tanks at a midnight, and how far the jobs that are running have got.
@@ -198,6 +198,18 @@ pub spec fn are_unchanged(after: [Vessel], before: [Vessel]) -> Bool {
 // Returns what the next day opens with.
 pub fn Day.handover(self) -> Opening {
   claim are_unchanged(result.vessels, @closing.vessels) and result.shortages.is_empty()
+
+  // A night run takes along just the liters of each delivery that it has bottled so far.
+  claim every booking in @bookings {
+    every source: Source {
+      job = booking.job.id
+      if booking.end() > end_of(@number) {
+        share_of_run(result.runs, job, source)
+          == share_of_run(@opening.runs, job, source)
+            + share_bottled_by(@closing.exits, job, source)
+      }
+    }
+  }
 
   running = @bookings.filter(booking => booking.end() > end_of(@number)).map(it => it.job.id)
   Opening {

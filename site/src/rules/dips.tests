@@ -91,6 +91,7 @@ test "a night run carries on from the reading" {
   plan = measured(close_first_day(in_bare_plant(night_jobs)), tank_a, 2500)
   expect troubles(plan) == [(105, :hitch(:dry, 3, tank_a, 300))]
   expect run_rows(Day(plan))[0].bottled == 11_400
+  expect Week(plan).recall(:delivery(1)).map(run => (run.job, run.liters)) == [(3, 11_400)]
   expect figures(Day(plan)) == [7800, 9000, 6000, 10_500, 300]
 }
 

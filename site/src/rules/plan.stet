@@ -80,6 +80,8 @@ pub type Plan {
   claim every job in @jobs { job_refusal(@plant, @first_day, @last_day, job) is none }
   claim carry_refusal(@plant, @jobs, @first_day, @carry) is none
   claim every tank in @plant.tanks { reading_refusal(tank, @first_day, @carry) is none }
+  // `carry_refusal` checks this too, but a proof can't take it from there.
+  claim @carry.runs.all_distinct(run => run.job)
 
 pub Plan is Json { is_saved = true }
 

@@ -34,11 +34,32 @@ pub spec fn share_of_runs(runs: [Run], source: Source) -> Int {
   runs.sum(run => run.milk.share(source))
 }
 
+// The liters of one source in this job's run.
+pub spec fn share_of_run(runs: [Run], job: Int, source: Source) -> Int {
+  runs.sum(run => if run.job == job { run.milk.share(source) } else { 0 })
+}
+
+// The liters of one source that this job bottled, among these exits.
+pub spec fn share_bottled_by(exits: [Exit], job: Int, source: Source) -> Int {
+  bottled = Outlet { job, fate: :bottled }
+  exits.sum(exit => if exit.outlet == bottled { exit.milk.share(source) } else { 0 })
+}
+
+pub spec fn has_one_run_each(runs: [Run]) -> Bool { runs.all_distinct(run => run.job) }
+
 // Adds what was bottled among these exits to the runs so far.
 pub fn with_bottled(earlier: [Run], exits: [Exit]) -> List<Run> {
   claim keeps_runs(result, earlier) and has_runs_of(result, exits)
   claim every source: Source {
     share_of_runs(result, source) == share_of_runs(earlier, source) + share_bottled(exits, source)
+  }
+
+  claim if has_one_run_each(earlier) { has_one_run_each(result) }
+  claim every job: Int {
+    every source: Source {
+      share_of_run(result, job, source)
+        == share_of_run(earlier, job, source) + share_bottled_by(exits, job, source)
+    }
   }
 
   claim every run in result {
@@ -93,6 +114,11 @@ pub fn recall(runs: [Run], source: Source) -> List<Reach> {
         and reach.job == run.job
         and reach.liters == run.milk.share(source)
     }
+  }
+
+  claim if has_one_run_each(runs) {
+    result.all_distinct(reach => reach.job)
+      and every reach in result { reach.liters == share_of_run(runs, reach.job, source) }
   }
 
   var reached = List<Reach>()

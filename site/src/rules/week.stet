@@ -8,8 +8,8 @@ import ./milk { Milk, Origin, Source }
 import ./minute { delivered_from }
 import ./plan { Plan }
 import ./runs {
-  Reach, Run, has_any_of, has_run, has_runs_of, is_bottled, is_in_run, keeps_runs, runs_have_it,
-  share_of_runs, with_bottled,
+  Reach, Run, has_any_of, has_one_run_each, has_run, has_runs_of, is_bottled, is_in_run, keeps_runs,
+  runs_have_it, share_bottled_by, share_of_run, share_of_runs, with_bottled,
 }
 import ./vessel { Vessel }
 
@@ -27,6 +27,7 @@ pub type Week {
     share_of_runs(@runs, source)
       == share_of_runs(@plan.carry.runs, source) + bottled_on(@days, source)
   }
+  claim has_one_run_each(@runs) and are_whole(@runs, @plan.carry.runs, @days)
 
 // Midnight never adds or loses a liter, makes milk younger, or drops a delivery from a tank's list.
 // Only the first day's readings correct a level.
@@ -55,6 +56,20 @@ spec fn bottled_on(days: [Day], source: Source) -> Int {
   days.sum(day => share_bottled(day.closing.exits, source))
 }
 
+// The liters of one source that a job bottled, on these days and on a closed one before them.
+spec fn bottled_in_all(carried: [Run], days: [Day], job: Int, source: Source) -> Int {
+  share_of_run(carried, job, source)
+    + days.sum(day => share_bottled_by(day.closing.exits, job, source))
+}
+
+spec fn are_whole(runs: [Run], carried: [Run], days: [Day]) -> Bool {
+  every job: Int {
+    every source: Source {
+      share_of_run(runs, job, source) == bottled_in_all(carried, days, job, source)
+    }
+  }
+}
+
 pub fn Week.new(plan: Plan) -> Week {
   claim identical(result.plan, plan)
 
@@ -78,6 +93,8 @@ fn days_of(plan: Plan) -> List<Day> {
 }
 
 fn runs_of(carried: [Run], days: [Day]) -> List<Run> {
+  proved require has_one_run_each(carried)
+  claim has_one_run_each(result) and are_whole(result, carried, days)
   claim list_nothing_else(result, carried, days)
   claim keeps_runs(result, carried) and every day in days { has_runs_of(result, day.closing.exits) }
   claim every source: Source {
@@ -192,6 +209,13 @@ pub fn Week.recall(self, source: Source) -> List<Reach> {
     if has_any_of(run.milk, source) {
       any reach in result { reach.job == run.job }
     }
+  }
+
+  // It lists each run once, with the liters of this milk which that run bottled, on both sides of
+  // midnight.
+  claim result.all_distinct(reach => reach.job)
+  claim every reach in result {
+    reach.liters == bottled_in_all(@plan.carry.runs, @days, reach.job, source)
   }
 
   prove every job: Int {
