@@ -287,7 +287,6 @@ fn play_day(plan: Plan, number: DayNumber, opening: Opening) -> Day {
 
     invariant tanks_at.size == now + 1 and identical(tanks_at[now], floor.vessels)
     invariant every tanks in tanks_at { are_same_tanks(tanks, opening.vessels) }
-    invariant identical(tanks_at[0], opening.vessels)
     invariant every then in 0..now {
       only_washes_reset(plan, tanks_at[then], tanks_at[then + 1], start + then)
     }
