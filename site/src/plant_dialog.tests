@@ -286,3 +286,54 @@ test "a removed tank's reading doesn't pass to the next one that's added" {
   for button in ["Remove Silo 4", "Add a tank", "Save"] { tab.click(button) }
   expect tab.count(css(".gauge")) == 6 and balance(tab)[0] == "63,650 L"
 }
+
+const unexplained = "Silo 3 holds unexplained milk"
+
+test "milk that turns up in another silo is a problem, which Fix can't end" {
+  set_time_limit(120s)
+  tab = open_with(closed_example())
+  measure(tab, 2, "0")
+  measure(tab, 3, "43400")
+  before = tab.stored(:local, "plan")
+  expect tab.texts(css(".problem > :not(span)")) == [
+    "00:00", unexplained,
+    "03:31", "Tank B passes its 18 h limit",
+    "16:00", "Silo 1 passes its 36 h limit",
+  ]
+  expect tab.texts(css(".problem span"))[0]
+    == "Its dip found 22,400 L more than was carried over. Their true age and deliveries aren't known."
+  expect tab.texts(css("#tank-3 .flag")) == ["Unexplained 00:00"]
+  expect balance(tab) == ["86,050 L", "0 L", "63,650 L", "0 L", "22,400 L"]
+  tab.type("Time of day", "0")
+  expect tab.texts(css("#gauge-3 small")) == ["Oldest 8 h"]
+  tab.click("Fix: {unexplained}")
+  tab.reload()
+  expect tab.stored(:local, "plan") == before and headlines(tab)[0] == unexplained
+}
+
+test "unexplained milk is a problem only on its reading's day" {
+  set_time_limit(120s)
+  tab = open_with(measured(measured(closed_example(), 2, 0), 3, 43_400))
+  expect headlines(tab).has(unexplained)
+  add_day(tab)
+  later = headlines(tab)
+  close_day(tab, 2)
+  expect headlines(tab) == later and later.size == 3 and not later.has(unexplained)
+}
+
+test "a surplus of up to 2% of its tank is taken on trust, and so is any shortage" {
+  set_time_limit(120s)
+  tab = open_with(closed_example())
+  limits = headlines(tab)
+  expect limits.size == 3
+  for text in ["22000", "0"] {
+    measure(tab, 3, text)
+    expect headlines(tab) == limits
+  }
+
+  measure(tab, 3, "22001")
+  expect headlines(tab).filter(it => it != unexplained) == limits and headlines(tab).size == 4
+  expect tab.has_text(css(".problems"), "Its dip found 1,001 L more")
+  measure(tab, 3, "")
+  expect headlines(tab) == limits
+}
