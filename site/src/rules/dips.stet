@@ -16,7 +16,7 @@ spec fn carried_milk(plan: Plan, tank: Tank) -> Milk {
 }
 
 // How far a tank's reading is above what was carried over. It's negative if the tank is short.
-spec fn excess(plan: Plan, tank: Tank) -> Int {
+pub spec fn excess(plan: Plan, tank: Tank) -> Int {
   if tank.reading is some(liters) { liters - carried_milk(plan, tank).liters } else { 0 }
 }
 

@@ -1,6 +1,7 @@
 // What goes wrong in a day.
 import ./day { Day }
 import ./calendar { day_minutes, minute_of, part_on }
+import ./dips { excess }
 import ./minute { Hitch, Shortfall }
 import ./spans { Span, spans_of }
 
@@ -96,6 +97,13 @@ pub fn problems_in(day: Day) -> List<Problem> {
   // "No problems" is never said of a day on which a job fell short, or a tank was too old or
   // spoiled.
   claim if result.is_empty() { day.shortfalls.is_empty() and stays_fresh(day) }
+
+  // A day that opens with a surplus of more than 2% of a tank has a problem on that tank at 00:00.
+  claim every tank in day.plan.plant.tanks {
+    if day.number == day.plan.first_day and 50 * excess(day.plan, tank) > tank.capacity {
+      any problem in result { problem.tank() == tank.id and problem.minute() == 0 }
+    }
+  }
 
   found = hitches(day) + old_tanks(day) + old_bottles(day) + clashes(day)
   found.sorted_by(problem => problem.minute())
