@@ -15,6 +15,7 @@ pub fn explain(day: Day, problem: Problem) -> Explanation {
       of_hitch(hitch, job_name(day, job), tank_name(plan, tank), words.liters(liters))
     :too_old(tank) => of_old_tank(day, tank, problem.minute())
     :spoiled(tank) => of_spoiled_tank(day, tank, problem.minute())
+    :unexplained(tank, liters) => of_surplus(tank_name(plan, tank), words.liters(liters))
     :bottled_too_old(job) => of_old_bottles(day, job)
     :clash(first, second) => of_clash(day, first, second)
   }
@@ -67,6 +68,11 @@ fn of_spoiled_tank(day: Day, tank: Int, minute: Int) -> (Text, Text) {
 
   headline = "{tank_name(day.plan, tank)} holds milk that was too old when raw"
   (headline, "{cause}, which spoils it until it's washed.")
+}
+
+fn of_surplus(tank: Str, liters: Str) -> (Text, Text) {
+  found = "Its dip found {liters} more than was carried over."
+  ("{tank} holds unexplained milk", "{found} Their true age and deliveries aren't known.")
 }
 
 fn of_old_bottles(day: Day, job: Int) -> (Text, Text) {

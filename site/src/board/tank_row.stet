@@ -107,6 +107,7 @@ view Flag(problem: Problem, index: Size) {
   word = match problem.trouble {
     :hitch(hitch, _, _, _) => flag_word(hitch)
     :spoiled(_) => "Spoiled"
+    :unexplained(_, _) => "Unexplained"
     else => "Too old"
   }
 

@@ -80,6 +80,16 @@ test "Fix mends a run to suit a reading, and leaves the reading" {
   expect hitches(fixed) == [(162, :hitch(:dry, 23, silo_3, 500))] and fixed.plant == plan.plant
 }
 
+test "Fix can't end unexplained milk, and still mends the day's other problems" {
+  plan = measured(measured(with_early_pints(), silo_3, 20_500), silo_1, 20_000)
+  day = Week(plan).day(2)
+  problems = problems_in(day)
+  expect problems[0].trouble == :unexplained(silo_1, 8000) and find_fix(day, problems[0]) is none
+  dry = problems.first_where(it => it.minute() == 315) else panic("Pints isn't dry")
+  fixed = plan.with_job(find_fix(day, dry)?.job else panic("no fix"))
+  expect troubles(fixed)[0] == (0, :unexplained(silo_1, 8000))
+}
+
 test "a short silo has more room" {
   tanker = Job { id: 23, name: "Big", machine: 1, start: 1560, work: :delivery(30_000, 3, 1400) }
   plan = closed_example().with_job(tanker)

@@ -90,6 +90,9 @@ pub data ModelTank {
   is_wet: Bool = false,
   too_old: Toll = Toll {},
   spoiled: Toll = Toll {},
+  // What a dip found beyond the carried milk, and at which midnight.
+  surplus: Int = 0,
+  dipped_at: Int = 0,
 }
 
 fn opening(tank: Tank) -> ModelTank {
@@ -186,23 +189,25 @@ pub fn Model.dip(edit self, plan: Plan) -> Map<Int, Blend> {
     }
 
     held.milk.add(surplus)
+    (held.surplus, held.dipped_at) = (surplus.liters, 1440 * (plan.first_day - 1))
   }
 
   missing
 }
 
-fn Model.start_tallies(edit self) {
+fn Model.start_tallies(edit self, now: Int) {
   @exits = Map()
   @hitches = Map()
   for edit task in @tasks { task.minutes = [] }
   for edit held in @tanks {
     held.too_old = Toll { uncounted: held.milk.liters }
     held.spoiled = Toll { uncounted: held.milk.liters }
+    if held.dipped_at != now { held.surplus = 0 }
   }
 }
 
 pub fn Model.play(edit self, now: Int) {
-  if now % 1440 == 0 { @start_tallies() }
+  if now % 1440 == 0 { @start_tallies(now) }
   for edit held in @tanks { held.is_wet = held.milk.liters > 0 }
   var tasks = replace(edit @tasks, [])
   for edit task in tasks {
@@ -366,6 +371,9 @@ pub fn Model.problems(self) -> Map<Trouble, List<Int>> {
   for held in @tanks {
     if not held.too_old.minutes.is_empty() { found[:too_old(held.tank.id)] = held.too_old.minutes }
     if not held.spoiled.minutes.is_empty() { found[:spoiled(held.tank.id)] = held.spoiled.minutes }
+    if held.surplus > held.tank.capacity / 50 {
+      found[:unexplained(held.tank.id, held.surplus)] = [0]
+    }
   }
 
   for at, task in @tasks {

@@ -1,14 +1,19 @@
 // What goes wrong in a day.
 import ./day { Day }
 import ./calendar { day_minutes, minute_of, part_on }
-import ./dips { excess }
+import ./dips { before_dip, excess }
 import ./minute { Hitch, Shortfall }
+import ./plant { Tank }
 import ./spans { Span, spans_of }
+
+// A surplus of up to this much of its tank's capacity is taken on trust.
+const trusted_percent = 2
 
 pub type Trouble =
   | hitch(Hitch, job: Int, tank: Int, liters: Int)
   | too_old(tank: Int)
   | spoiled(tank: Int)
+  | unexplained(tank: Int, liters: Int)
   | bottled_too_old(job: Int)
   | clash(first: Int, second: Int)
 
@@ -19,7 +24,7 @@ pub fn Problem.minute(self) -> Int { @spans[0].from }
 
 pub fn Problem.tank(self) -> Int? {
   match @trouble {
-    :hitch(_, _, tank, _) | :too_old(tank) | :spoiled(tank) => tank
+    :hitch(_, _, tank, _) | :too_old(tank) | :spoiled(tank) | :unexplained(tank, _) => tank
     :bottled_too_old(_) | :clash(_, _) => none
   }
 }
@@ -28,7 +33,7 @@ pub fn Problem.jobs(self) -> List<Int> {
   match @trouble {
     :hitch(_, job, _, _) | :bottled_too_old(job) => [job]
     :clash(first, second) => [second, first]
-    :too_old(_) | :spoiled(_) => []
+    :too_old(_) | :spoiled(_) | :unexplained(_, _) => []
   }
 }
 
@@ -55,7 +60,7 @@ pub fn Extent.is_within(self, other: Extent) -> Bool {
 pub fn Problem.extent(self, day: Day) -> Extent {
   minutes = @spans.sum(span => span.minutes())
   match @trouble {
-    :hitch(_, _, _, liters) => Extent { liters }
+    :hitch(_, _, _, liters) | :unexplained(_, liters) => Extent { liters }
     :too_old(tank) => Extent { ..old_milk_in(day, day.closing.position(tank), @spans), minutes }
     :spoiled(tank) => Extent { ..spoiled_milk_in(day, day.closing.position(tank), @spans), minutes }
     :bottled_too_old(job) => Extent { ..old_milk_bottled(day, job), minutes }
@@ -98,14 +103,11 @@ pub fn problems_in(day: Day) -> List<Problem> {
   // spoiled.
   claim if result.is_empty() { day.shortfalls.is_empty() and stays_fresh(day) }
 
-  // A day that opens with a surplus of more than 2% of a tank has a problem on that tank at 00:00.
-  claim every tank in day.plan.plant.tanks {
-    if day.number == day.plan.first_day and 50 * excess(day.plan, tank) > tank.capacity {
-      any problem in result { problem.tank() == tank.id and problem.minute() == 0 }
-    }
-  }
+  // A day that opens with a surplus of more than 2% of a tank has a problem on that tank at 00:00,
+  // which gives the liters.
+  claim every tank in day.plan.plant.tanks { reports_surplus(day, tank, result) }
 
-  found = hitches(day) + old_tanks(day) + old_bottles(day) + clashes(day)
+  found = surpluses(day) + hitches(day) + old_tanks(day) + old_bottles(day) + clashes(day)
   found.sorted_by(problem => problem.minute())
 }
 
@@ -116,6 +118,41 @@ spec fn stays_fresh(day: Day) -> Bool {
         and if day.has_spoiled_milk(position, minute) returns is_spoiled { not is_spoiled }
     }
   }
+}
+
+spec fn reports_surplus(day: Day, tank: Tank, problems: [Problem]) -> Bool {
+  if day.number == day.plan.first_day and 50 * excess(day.plan, tank) > tank.capacity {
+    any problem in problems { is_surplus_of(tank, excess(day.plan, tank), problem) }
+  }
+}
+
+spec fn is_surplus_of(tank: Tank, liters: Int, problem: Problem) -> Bool {
+  problem.trouble is :unexplained(id, found)
+    and id == tank.id
+    and found == liters
+    and problem.minute() == 0
+}
+
+// This goes by the readings, since a sketch of the day forgets whose milk a tank opens with.
+fn surpluses(day: Day) -> List<Problem> {
+  claim every tank in day.plan.plant.tanks { reports_surplus(day, tank, result) }
+
+  if day.number != day.plan.first_day { return [] }
+  var found = List<Problem>()
+  for done, tank in day.plan.plant.tanks {
+    invariant every earlier in day.plan.plant.tanks[..done] { reports_surplus(day, earlier, found) }
+
+    reading = tank.reading else continue
+    liters = reading - before_dip(day.plan, tank).milk.liters
+    if 100 * liters > trusted_percent * tank.capacity {
+      found.push(Problem {
+        trouble: :unexplained(tank.id, liters),
+        spans: [Span { from: 0, to: 1 }],
+      })
+    }
+  }
+
+  found
 }
 
 fn hitches(day: Day) -> List<Problem> {

@@ -205,6 +205,7 @@ test "the random days have every kind of problem, and some busy ones have none" 
         :hitch(hitch, _, _, _) => hitch.name
         :too_old(_) => "too_old"
         :spoiled(_) => "spoiled"
+        :unexplained(_, _) => panic("these plans have no readings")
         :bottled_too_old(_) => "bottled_too_old"
         :clash(_, _) => "clash"
       }

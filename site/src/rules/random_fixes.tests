@@ -15,6 +15,7 @@ fn name_of(trouble: Trouble) -> Text {
     :hitch(hitch, job, _, _) => "job {job} {hitch.name}"
     :too_old(tank) => "tank {tank} too old"
     :spoiled(tank) => "tank {tank} spoiled"
+    :unexplained(tank, _) => "tank {tank} unexplained"
     :bottled_too_old(job) => "job {job} too old"
     :clash(first, second) => "jobs {min(first, second)} and {max(first, second)} clash"
   }
@@ -25,7 +26,7 @@ fn harms(model: Model) -> Map<Text, List<Int>> {
   var found = Map<Text, List<Int>>()
   for trouble, minutes in model.problems() {
     found[name_of(trouble)] = match trouble {
-      :hitch(_, _, _, liters) => [liters]
+      :hitch(_, _, _, liters) | :unexplained(_, liters) => [liters]
       :clash(_, _) => [minutes.size]
       :too_old(tank) | :spoiled(tank) => {
         held = model.tanks[model.at(tank)]

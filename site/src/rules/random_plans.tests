@@ -46,7 +46,9 @@ pub fn with_random_readings(plan: Plan, seed: Int) -> Plan {
     if rng.chance(0.3) { continue }
     left = plan.carry.in_tank(tank.id)
     most = if (left?.wash_minutes_left else 0) > 0 { 0 } else { tank.capacity }
-    near = (left?.milk.liters else 0) + one_of(edit rng, [-300, -1, 0, 1, 300])
+    trusted = tank.capacity / 50
+    near =
+      (left?.milk.liters else 0) + one_of(edit rng, [-300, -1, 0, 1, 300, trusted, trusted + 1])
     tank.reading = one_of(edit rng, [0, near, near, rng.below(most + 1), most]).clamp(0, most)
   }
 
