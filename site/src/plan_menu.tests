@@ -1,6 +1,7 @@
 import test_tabs { BrowserTab, becomes_true, css, open_tab, role, wait }
-import ./pages { choose, drop_file, enter, milking, open_file, summary }
+import ./pages { add_day, choose, drop_file, enter, milking, open_file, summary }
 import ./rules/fixtures { earlier_plan }
+import ./rules/week { Week }
 
 with test_tabs
 
@@ -142,4 +143,24 @@ test "the CSV has a line for each source in each run" {
   expect lines[1..3]
     == ["School milk,00:30,Tank A stock,14900,1,", "2 L jugs,02:00,Silo 1 stock,33700,1,"]
   expect lines.size == 1 + 1 + 1 + 3 + 6 + 3
+}
+
+const utf8_mark: [u8] = [0xef, 0xbb, 0xbf]
+
+test "the CSV is marked as UTF-8, from the menu and from the dialog that closes a day" {
+  set_time_limit(120s)
+  tab = open_tab("/")
+  tab.press_in(css("#job-4"), "enter")
+  enter(tab, "Name", "Müller’s")
+  add_day(tab)
+  choose(tab, "Download the runs as CSV")
+  for button in ["Close day 1…", "Download the runs as CSV"] { tab.click(button) }
+  expect tab.downloads().size == 2
+  plan = read_plan(tab.stored(:local, "plan") else "") else panic("nothing is saved")
+  for file in tab.downloads() {
+    expect file.body[..3] == utf8_mark
+    text = file.body[3..].utf8_lossy()
+    expect text.starts_with("Bottling run,") and text.contains("4 L jugs,10:30,Müller’s,")
+    expect text == trace_csv(Week(plan))
+  }
 }
