@@ -164,3 +164,21 @@ test "the CSV is marked as UTF-8, from the menu and from the dialog that closes 
     expect text == trace_csv(Week(plan))
   }
 }
+
+test "each CSV that the menu gives has one byte-order mark, and no other file has any" {
+  set_time_limit(120s)
+  tab = open_tab("/")
+  tab.click("More")
+  items = tab.texts(role(:menuitem))
+  for item in items {
+    tab.reload()
+    choose(tab, item)
+  }
+
+  expect tab.downloads().size >= 2
+  for file in tab.downloads() {
+    is_marked = file.body.starts_with(utf8_mark)
+    expect (file.name, is_marked) == (file.name, file.name.ends_with(".csv"))
+    expect not file.body[1..].contains(utf8_mark)
+  }
+}
