@@ -38,8 +38,9 @@ fn load_example() {
   ask_to_replace(example_plan(), "Load the example?", "This is the example plant and its day.")
 }
 
+// Without a byte-order mark, a spreadsheet doesn't read the file as UTF-8.
 pub fn download_csv() {
-  Files.download(File([trace_csv(planner.week)], "bottling-runs.csv"))
+  Files.download(File(["\u{feff}" + trace_csv(planner.week)], "bottling-runs.csv"))
 }
 
 pub view PlanMenu() {
