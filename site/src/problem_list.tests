@@ -1,5 +1,5 @@
 import test_tabs { css, open_tab }
-import ./pages { open_with }
+import ./pages { balance, open_with, summary }
 import ./rules/examples { example_plan }
 import ./rules/fixtures { delivery, plan_of }
 
@@ -70,4 +70,25 @@ test "selecting a job doesn't move the problems, with one day or several" {
   top = tab.bounding_box(css(".problems")).y
   tab.click(css("li:first-child > .problem"))
   expect tab.is_visible("Delete job") and tab.bounding_box(css(".problems")).y == top
+}
+
+test "Fix leaves the other problems alone if an unfinished entry ends its own" {
+  set_time_limit(120s)
+  tab = open_tab("/")
+  tab.resize(1440, 900)
+  tab.click(css("#job-5"))
+  tab.type("Liters", "12000")
+  tab.click("Fix: Silo 1 overflows")
+  expect summary(tab, 16).ends_with("10:30–15:45") and tab.is_visible("3 problems")
+  expect balance(tab) == ["61,000 L", "145,000 L", "63,650 L", "140,850 L", "1,500 L"]
+}
+
+test "Fix still mends a problem that outlasts an unfinished entry" {
+  set_time_limit(120s)
+  tab = open_tab("/")
+  tab.resize(1440, 900)
+  tab.click(css("#job-5"))
+  tab.type("Liters", "20000")
+  tab.click("Fix: Silo 1 overflows")
+  expect summary(tab, 5).starts_with("Elm Co-op, 20,000 L, Silo 3,")
 }
