@@ -1,7 +1,8 @@
 // Helpers for the page tests.
 import json
 import test_tabs { BrowserTab, css, open_tab }
-import ./rules/plan { Plan }
+import ./rules/examples { example_plan }
+import ./rules/plan { Plan, read_plan }
 
 // Returns a job's label, which has its liters, its tanks, its machine and its times.
 pub fn summary(tab: BrowserTab, job: Int) -> Text {
@@ -66,4 +67,8 @@ pub fn edges(tab: BrowserTab, selector: Str) -> (F64, F64) {
 pub fn close_day(tab: BrowserTab, number: Int) {
   tab.click("Close day {number}…")
   tab.click("Close the day")
+}
+
+pub fn saved_plan(tab: BrowserTab) -> Plan {
+  read_plan(tab.stored(:local, "plan") else return example_plan()) else panic("it can't be read")
 }

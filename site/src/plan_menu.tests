@@ -1,5 +1,5 @@
 import test_tabs { BrowserTab, becomes_true, css, open_tab, role, wait }
-import ./pages { add_day, choose, drop_file, enter, milking, open_file, summary }
+import ./pages { add_day, choose, drop_file, enter, milking, open_file, saved_plan, summary }
 import ./rules/fixtures { earlier_plan }
 import ./rules/week { Week }
 
@@ -156,12 +156,11 @@ test "the CSV is marked as UTF-8, from the menu and from the dialog that closes 
   choose(tab, "Download the runs as CSV")
   for button in ["Close day 1…", "Download the runs as CSV"] { tab.click(button) }
   expect tab.downloads().size == 2
-  plan = read_plan(tab.stored(:local, "plan") else "") else panic("nothing is saved")
   for file in tab.downloads() {
     expect file.body[..3] == utf8_mark
     text = file.body[3..].utf8_lossy()
     expect text.starts_with("Bottling run,") and text.contains("4 L jugs,10:30,Müller’s,")
-    expect text == trace_csv(Week(plan))
+    expect text == trace_csv(Week(saved_plan(tab)))
   }
 }
 

@@ -1,7 +1,11 @@
-import test_tabs { css, open_tab }
-import ./pages { balance, open_with, summary }
+import json
+import test_tabs { css, open_blank_tab, open_tab }
+import ./pages { balance, enter, open_with, saved_plan, summary }
 import ./rules/examples { example_plan }
 import ./rules/fixtures { delivery, plan_of }
+import ./rules/plan { Plan }
+import ./rules/problems { problems_in }
+import ./rules/week { Week }
 
 with test_tabs
 
@@ -91,4 +95,34 @@ test "Fix still mends a problem that outlasts an unfinished entry" {
   tab.type("Liters", "20000")
   tab.click("Fix: Silo 1 overflows")
   expect summary(tab, 5).starts_with("Elm Co-op, 20,000 L, Silo 3,")
+}
+
+// Returns the plan with the fix for this problem, if it has that problem and there's a fix.
+fn mended(plan: Plan, aimed: Problem) -> Plan {
+  day = Week(plan).day(1)
+  problem = problems_in(day).first_where(it => it.is_same_as(aimed)) else return plan
+  plan.with_job(find_fix(day, problem)?.job else return plan)
+}
+
+// These entries take a problem out of the list, put one in above the rest, and swap two.
+test "whatever an entry does to the list, Fix acts on the problem beside it or on none" {
+  set_time_limit(120s)
+  (job, field, text) = each((5, "Liters", "12000"), (1, "Liters", "60000"), (16, "Starts", "9:30"))
+  is_finger = each(false, true)
+  tab = open_blank_tab()
+  if is_finger { tab.add_touch_screen() }
+  tab.resize(1440, 900)
+  tab.visit("/")
+  tab.press_in(css("#job-{job}"), "enter")
+  enter(tab, field, text)
+  entered = saved_plan(tab)
+  for row, aimed in problems_in(Week(example_plan()).day(1)) {
+    tab.store(:local, "plan", json.encode(example_plan()))
+    tab.press_in(css("#job-{job}"), "enter")
+    tab.type(field, text)
+    button = css(".problems li:nth-child({row + 1}) > .small")
+    if is_finger { tab.tap(button) } else { tab.click(button) }
+    is_as_aimed = [entered, mended(entered, aimed)].has(saved_plan(tab))
+    expect (aimed.trouble, is_as_aimed) == (aimed.trouble, true)
+  }
 }
