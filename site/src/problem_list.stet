@@ -36,7 +36,11 @@ pub view ProblemList() {
       <p>"Nothing overflows, runs dry or gets too old {until}."</p>
     }
     <ol tabindex="-1">
-      for i, problem in planner.problems key i { <li><ProblemItem problem={problem}/></li> }
+      // A press saves an unfinished entry, which can change the list before the click ends. So each
+      // row's buttons stay with their problem.
+      for problem in planner.problems key problem.identity() {
+        <li><ProblemItem problem={problem}/></li>
+      }
     </ol>
   </section>
 }
@@ -84,7 +88,7 @@ view ProblemItem(problem: Problem) {
     aria-label="Fix: {explanation.headline}"
     data-tip="Try one small change"
     on.click={
-      // A double click's second half would land on the next problem, which has moved up to here.
+      // A double click's second half would only repeat a search that found nothing.
       if event.click_count < 2 { mend() }
     }
   >

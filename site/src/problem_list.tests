@@ -1,5 +1,5 @@
 import json
-import test_tabs { css, open_blank_tab, open_tab }
+import test_tabs { BrowserTab, css, open_blank_tab, open_tab }
 import ./pages { balance, enter, open_with, saved_plan, summary }
 import ./rules/examples { example_plan }
 import ./rules/fixtures { delivery, plan_of }
@@ -104,6 +104,18 @@ fn mended(plan: Plan, aimed: Problem) -> Plan {
   plan.with_job(find_fix(day, problem)?.job else return plan)
 }
 
+// `click` and `tap` would fail the test if the button moved from under the press, as it may here.
+fn press(tab: BrowserTab, button: Str, is_finger: Bool) {
+  if is_finger {
+    tab.finger_down(button, 15.0, 12.0)
+    tab.finger_up()
+  } else {
+    tab.hover(button)
+    tab.pointer_down()
+    tab.pointer_up()
+  }
+}
+
 // These entries take a problem out of the list, put one in above the rest, and swap two.
 test "whatever an entry does to the list, Fix acts on the problem beside it or on none" {
   set_time_limit(120s)
@@ -121,7 +133,7 @@ test "whatever an entry does to the list, Fix acts on the problem beside it or o
     tab.press_in(css("#job-{job}"), "enter")
     tab.type(field, text)
     button = css(".problems li:nth-child({row + 1}) > .small")
-    if is_finger { tab.tap(button) } else { tab.click(button) }
+    press(tab, button, is_finger)
     is_as_aimed = [entered, mended(entered, aimed)].has(saved_plan(tab))
     expect (aimed.trouble, is_as_aimed) == (aimed.trouble, true)
   }

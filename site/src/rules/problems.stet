@@ -37,14 +37,13 @@ pub fn Problem.jobs(self) -> List<Int> {
   }
 }
 
-// Whether these are one problem in two versions of a plan, though its size may differ.
-pub fn Problem.is_same_as(self, other: Problem) -> Bool {
-  match (@trouble, other.trouble) {
-    (:hitch(hitch, job, _, _), :hitch(other_hitch, other_job, _, _)) =>
-      hitch == other_hitch and job == other_job
-    else => @trouble == other.trouble
-  }
+// What tells a problem from the rest of its day's. A job's hitch keeps it at any tank and any size.
+pub fn Problem.identity(self) -> Trouble {
+  if @trouble is :hitch(hitch, job, _, _) { :hitch(hitch, job, 0, 0) } else { @trouble }
 }
+
+// Whether these are one problem in two versions of a plan, though its size may differ.
+pub fn Problem.is_same_as(self, other: Problem) -> Bool { @identity() == other.identity() }
 
 // How bad a problem is. The ages are of milk that's past its limit.
 pub data Extent { liters: Int = 0, minutes: Int = 0, age: Int = 0, hold: Int = 0 }

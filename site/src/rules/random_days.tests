@@ -56,6 +56,7 @@ fn minutes_of(problem: Problem) -> List<Int> {
 
 fn expect_same_problems(problems: [Problem], model: Model) {
   expected = model.problems()
+  expect Set.of(problems.map(problem => problem.identity())).size == problems.size
   expect Map.of(problems, problem => (problem.trouble, minutes_of(problem))) == expected
   expect problems.map(problem => problem.minute())
     == expected.map((_, minutes) => minutes[0]).sorted()
