@@ -230,3 +230,32 @@ test "a job is added to the shown day, and may run past its midnight" {
   expect tab.texts(css(".editor output"))[0].ends_with(" on day 3")
   expect milking(tab, 6)[1] == "4 h old on arrival"
 }
+
+// Whether one message names both.
+fn is_told(tab: BrowserTab, job: Str, field: Str) -> Bool {
+  tab.texts(css(".toast")).any(text => text.contains(job) and text.contains(field))
+}
+
+test "an entry that isn't taken is reported once its editor has gone" {
+  set_time_limit(120s)
+  (field, text, next) = each(
+    ("Hours since milking", "33.5", "#job-5"),
+    ("Liters", "45 000", "#job-5"),
+    ("Starts", "23:30", "[aria-label='Close job']"),
+  )
+  tab = open_tab("/")
+  tab.resize(1440, 900)
+  tab.click(css("#job-7"))
+  tab.type(field, text)
+  tab.click(css(next))
+  expect is_told(tab, "Glen Farm", field) and tab.is_disabled("Undo")
+  expect milking(tab, 7)[1] == "3 h old on arrival"
+}
+
+test "an entry that's taken gets no message" {
+  set_time_limit(120s)
+  tab = editing(7)
+  tab.type("Hours since milking", "33")
+  tab.click(css("#job-5"))
+  expect tab.count(css(".toast")) == 0 and headlines(tab).has("Silo 3 passes its 36 h limit")
+}
