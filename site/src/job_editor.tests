@@ -259,3 +259,59 @@ test "an entry that's taken gets no message" {
   tab.click(css("#job-5"))
   expect tab.count(css(".toast")) == 0 and headlines(tab).has("Silo 3 passes its 36 h limit")
 }
+
+test "each typed field of each kind of job reports a blank" {
+  set_time_limit(120s)
+  (job, name) = each((7, "Glen Farm"), (12, "Batch 5"), (16, "4 L jugs"), (22, "Wash"))
+  tab = editing(job)
+  fields = tab.texts(css(".editor label:has(input:not([type=checkbox]))"))
+  expect fields.size >= 3
+  for field in fields {
+    tab.press_in(css("#job-{job}"), "enter")
+    tab.type(field, "")
+    tab.press_in(css("#job-1"), "enter")
+    expect (field, is_told(tab, name, field)) == (field, true)
+  }
+
+  expect tab.is_disabled("Undo")
+}
+
+type Move = click(Text) | keys(List<Text>) | choose(Text, Text) | drag
+
+const next_moves: List<Move> = [
+  :click("#job-5"),
+  :click("#job-7"),
+  :click("[aria-label='Close job']"),
+  :click("[aria-label='Add a job on Bay 2']"),
+  :click("[aria-label=More]"),
+  :click("#tank-1"),
+  :click("h1"),
+  :keys(["escape"]),
+  :keys(["tab"]),
+  :keys(["enter", "escape"]),
+  :choose("Into silo", "Silo 2"),
+  :drag,
+]
+
+fn make(tab: BrowserTab, move: Move) {
+  match move {
+    :click(selector) => tab.click(css(selector))
+    :keys(names) => for name in names { tab.press(name) }
+    :choose(field, option) => tab.type(field, option)
+    :drag => tab.drag(css("#job-7"), css("#tank-2"))
+  }
+}
+
+// These entries are invalid, refused and good.
+test "whatever comes next, an entry is either in the plan or reported" {
+  set_time_limit(120s)
+  (field, text) = each(("Liters", "45 000"), ("Starts", "23:30"), ("Liters", "3,000"))
+  move = next_moves[each(0..next_moves.size)]
+  tab = editing(7)
+  tab.resize(1440, 900)
+  tab.type(field, text)
+  make(tab, move)
+  is_in_plan = summary(tab, 7).contains(text)
+  expect is_told(tab, "Glen Farm", field) == not is_in_plan
+  expect is_in_plan == (text == "3,000" and move != :keys(["escape"]))
+}
