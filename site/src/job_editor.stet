@@ -2,6 +2,7 @@
 import icons { Icon }
 import ./age_entry { AgeEntry }
 import ./clock_entry { ClockEntry }
+import ./entries { Field }
 import ./kind_icon { KindIcon }
 import ./planner
 import ./rules/calendar { DayNumber, Time, day_of, minute_of, start_of, time_on }
@@ -18,12 +19,28 @@ pub view JobEditor(booking: Booking) {
   task forget_refusal {
     restart on @job
 
+    clear_refusal()
+  }
+
+  task report_on_closing {
+    on_exit(() => entries.close_editor())
+    await until false
+  }
+
+  fn clear_refusal() {
     @refusal = none
+    entries.forget_refusal()
   }
 
   fn save(changed: Job) {
-    @refusal = none
-    planner.commit(planner.saved.with_job(changed)) catch reason { @refusal = reason }
+    clear_refusal()
+    planner.commit(planner.saved.with_job(changed)) catch reason {
+      @refusal = reason
+      entries.refuse(reason)
+      return
+    }
+
+    entries.accept()
   }
 
   <section class="editor panel" aria-label="Selected job">
@@ -72,35 +89,31 @@ view CommonFields(booking: Booking, on.save: Job) {
     if planner.saved.job(id)?.day() == day { planner.show_day(day) }
   }
 
-  <label>
-    "Name"
+  <Field name="Name">
     <input value={@job.name} maxlength="30" on.change={on.save(Job { ..@job, name: value })}/>
-  </label>
-  <label>
-    {@job.kind().machine}
+  </Field>
+  <Field name={@job.kind().machine}>
     <select value={@job.machine} on.change={on.save(Job { ..@job, machine: value })}>
       for machine in planner.plan.plant.machines if machine.kind == @job.kind() {
         <option value={machine.id}>{machine.name}</option>
       }
     </select>
-  </label>
+  </Field>
   if planner.plan.is_locked(@job) {
     <label class="whole-line">"Day" <output>"Day {@job.day()}"</output></label>
   } else if planner.plan.days().size > 1 {
-    <label class="whole-line">
-      "Day"
+    <Field name="Day" class="whole-line">
       <select value={@job.day()} on.change={move_to(value)}>
         for day in planner.plan.days() { <option value={day}>"Day {day}"</option> }
       </select>
-    </label>
+    </Field>
   }
-  <label>
-    "Starts"
+  <Field name="Starts">
     <input
       value={ClockEntry { minute: minute_of(@job.start) }}
       on.change={on.save(@job.with_start(time_on(@job.day(), value.minute)))}
     />
-  </label>
+  </Field>
   <label>"Ends" <output>{@ends}</output></label>
 }
 
@@ -119,12 +132,11 @@ view TankField(job: Job, index: Size, choices: [Tank], on.save: Job) {
 
   current = job.tanks().get(index) else return
 
-  <label>
-    {tank_label(job.kind(), index)}
+  <Field name={tank_label(job.kind(), index)}>
     <select value={current} on.change={choose(value)}>
       for tank in choices { <option value={tank.id}>{tank.name}</option> }
     </select>
-  </label>
+  </Field>
 }
 
 view WorkFields(work: Work, start: Time, on.save: Work) {
@@ -146,10 +158,9 @@ view WorkFields(work: Work, start: Time, on.save: Work) {
       on.save={on.save(:bottling(value, tank))}
     />
     :wash(minutes, tank, drains) => {
-      <label>
-        "Minutes"
+      <Field name="Minutes">
         <input inputmode="numeric" value={minutes} on.change={on.save(:wash(value, tank, drains))}/>
-      </label>
+      </Field>
       <label class="whole-line check">
         <input type="checkbox" checked={drains} on.change={on.save(:wash(minutes, tank, checked))}/>
         "Drain what's left first, as a loss"
@@ -159,14 +170,13 @@ view WorkFields(work: Work, start: Time, on.save: Work) {
 }
 
 view MilkingFields(milked_at: MilkingTime, arrival: Time, on.save: MilkingTime) {
-  <label>
-    "Hours since milking"
+  <Field name="Hours since milking">
     <input
       inputmode="numeric"
       value={AgeEntry { minutes: arrival - milked_at }}
       on.change={on.save(arrival - value.minutes)}
     />
-  </label>
+  </Field>
   <p class="milking">
     <span>"Milked {words.day_and_clock(milked_at - start_of(planner.shown))}"</span>
     <span>"{words.age(arrival - milked_at)} old on arrival"</span>
@@ -174,7 +184,9 @@ view MilkingFields(milked_at: MilkingTime, arrival: Time, on.save: MilkingTime) 
 }
 
 view LitersField(liters: Volume, on.save: Volume) {
-  <label>"Liters" <input inputmode="numeric" value={liters} on.change={on.save(value)}/></label>
+  <Field name="Liters">
+    <input inputmode="numeric" value={liters} on.change={on.save(value)}/>
+  </Field>
 }
 
 pub view Tips() {

@@ -1,4 +1,4 @@
-import test_tabs { BrowserTab, css, open_blank_tab, open_tab }
+import test_tabs { BrowserTab, css, open_blank_tab, open_tab, wait }
 import ./pages { enter, headlines, milking, open_with, show_day, summary }
 import ./rules/fixtures { in_bare_plant, night_jobs }
 
@@ -262,7 +262,7 @@ test "an entry that's taken gets no message" {
 
 test "each typed field of each kind of job reports a blank" {
   set_time_limit(120s)
-  (job, name) = each((7, "Glen Farm"), (12, "Batch 5"), (16, "4 L jugs"), (22, "Wash"))
+  (job, name) = each((7, "Glen Farm"), (12, "Batch 5"), (16, "4 L jugs"), (22, "Wash (Silo 2)"))
   tab = editing(job)
   fields = tab.texts(css(".editor label:has(input:not([type=checkbox]))"))
   expect fields.size >= 3
@@ -274,6 +274,33 @@ test "each typed field of each kind of job reports a blank" {
   }
 
   expect tab.is_disabled("Undo")
+}
+
+test "a field that's typed back to what it was gets no message" {
+  set_time_limit(120s)
+  tab = editing(7)
+  tab.type("Liters", "21000")
+  tab.click("Close job")
+  expect tab.count(css(".toast")) == 0
+}
+
+test "a choice that's refused is reported once its editor has gone" {
+  set_time_limit(120s)
+  tab = editing_tanker(1410, 3)
+  tab.type("Day", "Day 2")
+  tab.click("Close job")
+  expect tab.is_visible("Night: “Day” wasn't changed. That would run a job past midnight.")
+}
+
+test "on a phone, the field's own notice doesn't cover the message that names the job" {
+  set_time_limit(120s)
+  tab = editing(7)
+  tab.resize(390, 800)
+  tab.type("Liters", "45 000")
+  tab.click("Close job")
+  wait(1s)
+  toast = tab.bounding_box(css(".toast"))
+  expect toast.y + toast.height <= tab.bounding_box(css("#notices")).y
 }
 
 type Move = click(Text) | keys(List<Text>) | choose(Text, Text) | drag
@@ -295,7 +322,12 @@ const next_moves: List<Move> = [
 
 fn make(tab: BrowserTab, move: Move) {
   match move {
-    :click(selector) => tab.click(css(selector))
+    // `click` would fail the test if the entry shortened the job from under the pointer.
+    :click(selector) => {
+      tab.hover(css(selector))
+      tab.pointer_down()
+      tab.pointer_up()
+    }
     :keys(names) => for name in names { tab.press(name) }
     :choose(field, option) => tab.type(field, option)
     :drag => tab.drag(css("#job-7"), css("#tank-2"))

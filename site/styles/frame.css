@@ -69,3 +69,6 @@ html, body { background: var(--paper); color: var(--ink); font-variant-numeric: 
     dd { font-size: 0.9rem }
   }
 }
+
+/* Stet's own notice about a field is at the foot of the window too. */
+body:has(#notices button) .toasts { --toasts-inset: auto 1rem 5.5rem auto }
