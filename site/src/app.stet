@@ -7,6 +7,7 @@ import widgets/tooltips
 import ./board/board { Board }
 import ./commands { commands, run }
 import ./day_bar { DayBar }
+import ./double_clicks
 import ./job_editor { JobEditor, Tips }
 import ./planner
 import ./problem_list { ProblemList }
@@ -17,7 +18,11 @@ import ./words
 view Page() {
   var keys = shortcuts.Listener()
 
-  <div class="app" on.keydown={if @keys.press(event, commands) is some(chosen) { run(chosen) }}>
+  <div
+    class="app"
+    on.mount={double_clicks.guard()}
+    on.keydown={if @keys.press(event, commands) is some(chosen) { run(chosen) }}
+  >
     <TopBar/>
     if planner.is_unreadable {
       <p class="alert warning" role="alert">
