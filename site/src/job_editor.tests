@@ -299,8 +299,8 @@ test "on a phone, the field's own notice doesn't cover the message that names th
   tab.type("Liters", "45 000")
   tab.click("Close job")
   wait(1s)
-  toast = tab.bounding_box(css(".toast"))
-  expect toast.y + toast.height <= tab.bounding_box(css("#notices")).y
+  notice = tab.bounding_box(css("#notices"))
+  expect notice.y + notice.height <= tab.bounding_box(css(".toast")).y
 }
 
 type Move = click(Text) | keys(List<Text>) | choose(Text, Text) | drag

@@ -53,6 +53,9 @@ html, body { background: var(--paper); color: var(--ink); font-variant-numeric: 
 
 @media (max-width: 72rem) {
   .app main { grid-template: "balance" "board" "side" "reports" / minmax(0, 1fr) }
+
+  /* At the foot of a narrow window, Stet's own notice about a field would cover the toasts. */
+  #notices { inset-block: 0.5rem auto }
 }
 
 @media (max-width: 40rem) {
@@ -69,6 +72,3 @@ html, body { background: var(--paper); color: var(--ink); font-variant-numeric: 
     dd { font-size: 0.9rem }
   }
 }
-
-/* Stet's own notice about a field is at the foot of the window too. */
-body:has(#notices button) .toasts { --toasts-inset: auto 1rem 5.5rem auto }
