@@ -156,3 +156,21 @@ test "a job is dragged past midnight, and on from there on the next day" {
   expect summary(tab, 7) == "Glen Farm, 21,000 L, Silo 3, Bay 1, 01:30–02:40"
   expect milking(tab, 7) == ["Milked 16:00 yesterday", "9 h 30 min old on arrival"]
 }
+
+// Clicks near a job's top left corner, with a pointer that slips by one pixel.
+fn click_unsteadily(tab: BrowserTab, job: Int) {
+  (app, block) = (tab.bounding_box(css(".app")), tab.bounding_box(css("#job-{job}")))
+  (x, y) = (block.x - app.x + 4.0, block.y - app.y + 4.0)
+  tab.point_at(css(".app"), x, y)
+  tab.pointer_down()
+  tab.point_at(css(".app"), x + 1.0, y)
+  tab.pointer_up()
+}
+
+test "a click on a job that the board's edge cuts off selects it, and doesn't move it" {
+  set_time_limit(120s)
+  tab = open_tab("/")
+  tab.resize(390, 800)
+  click_unsteadily(tab, 3)
+  expect summary(tab, 3).ends_with("07:00–08:30") and tab.value("Name") == "Clover Hill"
+}
