@@ -174,3 +174,18 @@ test "a click on a job that the board's edge cuts off selects it, and doesn't mo
   click_unsteadily(tab, 3)
   expect summary(tab, 3).ends_with("07:00–08:30") and tab.value("Name") == "Clover Hill"
 }
+
+test "wherever a job is in the window, a click on it leaves the board and the plan alone" {
+  set_time_limit(120s)
+  (width, height) = each((360, 660), (560, 540), (1280, 735))
+  tab = open_tab("/")
+  tab.resize(width, height)
+  (tracks, board) = (tab.bounding_box(css("#tracks")), tab.bounding_box(css(".board-scroller")))
+  for job in 1..=22 {
+    block = tab.bounding_box(css("#job-{job}"))
+    if block.x + 6.0 > board.x + board.width or block.y + 6.0 > F64(height) { continue }
+    click_unsteadily(tab, job)
+    expect (job, tab.bounding_box(css("#tracks"))) == (job, tracks) and tab.is_disabled("Undo")
+    tab.press("escape")
+  }
+}
