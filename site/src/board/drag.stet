@@ -1,4 +1,5 @@
 // A drag that's under way. Nothing is saved until the drop.
+import browser
 import page
 import widgets/toasts
 import ../planner
@@ -31,8 +32,9 @@ pub fn grab(id: Int, grip: Grip, pointer: PointerEvent) {
   from = Point { x: pointer.client_x - tracks.x, y: pointer.client_y - tracks.y }
   @hold = Hold { job: id, grip, pointer: pointer.id, from }
 
-  // This saves a half-typed field, which a finger's press would leave unfinished.
-  Window.focus("job-{id}")
+  // This saves a half-typed field, which a finger's press would leave unfinished. Scrolling to the
+  // job would move the board under the pointer, and turn a click into a drag.
+  if document.get_element_by_id("job-{id}") is some(block) { block.focus(prevent_scroll: true) }
 }
 
 // The event has to be the tracks' own.
