@@ -223,3 +223,19 @@ test "a tank that was spoiled on a closed day is a problem until the limit is ra
   tab.click("Save")
   expect tab.is_visible("No problems")
 }
+
+test "several troubled days are named together, and so are two closed ones" {
+  set_time_limit(120s)
+  tab = open_tab("/")
+  choose(tab, "Clear all jobs")
+  tab.click("Plant")
+  tab.type("Raw limit, hours from milking", "50")
+  tab.type("Pasteurized limit, hours held", "240")
+  tab.click("Save")
+  for _ in 0..2 { add_day(tab) }
+  expect day_tabs(tab) == ["Day 1 0 problems", "Day 2 2 problems", "Day 3 2 problems"]
+  show_day(tab, 1)
+  expect tab.texts(css(".problems h2")) == ["Trouble on days 2, 3"]
+  for day in 1..=2 { close_day(tab, day) }
+  expect tab.is_visible("A recall leaves out days 1 and 2, which are closed.")
+}

@@ -1,5 +1,5 @@
 import test_tabs { BrowserTab, css, open_blank_tab, open_tab, wait }
-import ./pages { enter, headlines, milking, open_with, show_day, summary }
+import ./pages { add_day, enter, headlines, milking, open_with, show_day, summary }
 import ./rules/fixtures { in_bare_plant, night_jobs }
 
 with test_tabs
@@ -213,6 +213,18 @@ test "a job can be started late enough to pass midnight, if there's a next day" 
   expect tab.texts(css(".editor output")) == [ends]
 }
 
+test "a job may last 24 hours, and not a liter longer" {
+  set_time_limit(120s)
+  tab = open_tab("/")
+  add_day(tab)
+  show_day(tab, 1)
+  tab.press_in(css("#job-13"), "enter")
+  enter(tab, "Liters", "144,000")
+  expect tab.texts(css(".editor output")) == ["00:30 on day 2"]
+  enter(tab, "Liters", "144,001")
+  expect tab.texts(css(".editor [role=alert]")) == ["A job can't last over 24 hours."]
+}
+
 test "a job is added to the shown day, and may run past its midnight" {
   set_time_limit(120s)
   tab = open_with(in_bare_plant(night_jobs, days: 3))
@@ -290,6 +302,28 @@ test "a choice that's refused is reported once its editor has gone" {
   tab.type("Day", "Day 2")
   tab.click("Close job")
   expect tab.is_visible("Night: “Day” wasn't changed. That would run a job past midnight.")
+}
+
+test "an entry that Escape leaves unfinished is reported" {
+  set_time_limit(120s)
+  tab = editing(7)
+  tab.type("Liters", "9000")
+  tab.press("escape")
+  expect summary(tab, 7).contains(" 21,000 L")
+  expect tab.is_visible(
+    "Glen Farm: “Liters” wasn't changed. The editor closed before that entry was finished."
+  )
+}
+
+test "a refusal goes with the next entry that's taken, and isn't reported later" {
+  set_time_limit(120s)
+  tab = editing(7)
+  enter(tab, "Starts", "23:30")
+  expect tab.texts(css(".editor [role=alert]")) == ["That would run a job past midnight."]
+  enter(tab, "Starts", "20:00")
+  expect tab.count(css(".editor [role=alert]")) == 0
+  tab.click("Close job")
+  expect tab.count(css(".toast")) == 0
 }
 
 test "on a phone, the field's own notice doesn't cover the message that names the job" {

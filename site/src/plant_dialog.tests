@@ -1,6 +1,8 @@
 import json
 import test_tabs { BrowserTab, becomes_true, css, open_tab }
-import ./pages { add_day, balance, choose, close_day, headlines, open_file, open_with, summary }
+import ./pages {
+  add_day, balance, choose, close_day, enter, headlines, open_file, open_with, show_day, summary,
+}
 import ./rules/closing { close_first_day }
 import ./rules/fixtures {
   closed_example, earlier_closed_plan, in_bare_plant, measured, night_jobs, plan_of,
@@ -120,6 +122,18 @@ test "a tank with carried milk can't be removed, and a new one opens clean" {
   expect tab.count(css("[id^=edit-tank] button.remove")) == 1
   tab.click("Save")
   expect tab.texts(css("#gauge-6 .readings > *")) == ["Silo 4", "0 / 30,000 L", "Clean"]
+}
+
+test "a tank that's being washed at midnight carries over its wash, and can't be removed" {
+  set_time_limit(120s)
+  tab = open_tab("/")
+  add_day(tab)
+  show_day(tab, 1)
+  tab.press_in(css("#job-21"), "enter")
+  enter(tab, "Starts", "23:30")
+  close_day(tab, 1)
+  tab.click("Plant")
+  expect tab.texts(css("#edit-tank-4 :is(output, .remove)")) == ["0 L", "Washing", "In use"]
 }
 
 test "a draft from before another tab closed a day doesn't bring back the opening stock" {
@@ -336,4 +350,22 @@ test "a surplus of up to 2% of its tank is taken on trust, and so is any shortag
   expect tab.has_text(css(".problems"), "Its dip found 1,001 L more")
   measure(tab, 3, "")
   expect headlines(tab) == limits
+}
+
+test "a surplus over a film is judged against its tank's present capacity" {
+  set_time_limit(120s)
+  tab = open_with(closed_example())
+  measure(tab, 4, "600")
+  trusted = headlines(tab)
+  expect trusted.size == 4
+  expect tab.texts(css(".problem > :not(span)"))[4..6] == ["12:01", "Tank A passes its 18 h limit"]
+  measure(tab, 4, "601")
+  doubted = headlines(tab)
+  expect doubted == ["Tank A holds unexplained milk"] + trusted
+  for (capacity, expected) in [("30049", doubted), ("30050", trusted)] {
+    tab.click("Plant")
+    tab.type(css("#edit-tank-4 [name=capacity]"), capacity)
+    tab.click("Save")
+    expect headlines(tab) == expected
+  }
 }

@@ -51,6 +51,32 @@ test "three fixes clear the example day, and each says what it did" {
   expect tab.texts(css(".balance dd"))[2..] == ["67,000 L", "149,100 L", "1,900 L"]
 }
 
+test "Fix cuts a run to the milk that there is, and says so" {
+  set_time_limit(120s)
+  tab = open_tab("/")
+  usual = tab.texts(css(".problem > *"))
+  tab.press_in(css("#job-17"), "enter")
+  enter(tab, "Liters", "30000")
+  expect tab.texts(css(".problem > *"))
+    == usual
+      + ["22:43", "Glass bottles runs dry", "Tank A is empty, which leaves the run 6,200 L short."]
+  tab.click("Fix: Glass bottles runs dry")
+  expect tab.is_visible("Glass bottles is cut to 23,800 L.")
+  expect tab.texts(css(".problem > *")) == usual
+}
+
+test "Fix adds a wash that's missing, and says so" {
+  set_time_limit(120s)
+  tab = open_tab("/")
+  usual = tab.texts(css(".problem > *"))
+  tab.press_in(css("#job-19"), "delete")
+  expect tab.is_visible("9 problems")
+  expect tab.texts(css(".problem > *"))[..2] == ["10:00", "Silo 1 passes its 36 h limit"]
+  tab.click("Fix: Silo 1 passes its 36 h limit")
+  expect tab.is_visible("Silo 1 is now washed at 04:00.")
+  expect tab.texts(css(".problem > *")) == usual
+}
+
 test "a problem that no single change ends is left alone" {
   tab = open_with(plan_of([delivery(60, 21_000)]))
   tab.click("Fix: North overflows")

@@ -8,6 +8,7 @@ const elm_as_planned = "Elm Co-op, 24,000 L, Silo 1, Bay 1, 11:30–12:50"
 // The middles of some rows, in pixels.
 const bay_1 = 19.0
 const bay_2 = 57.0
+const silo_1 = 110.0
 const silo_3 = 271.0
 const tank_a = 395.0
 const filler_1 = 531.0
@@ -86,6 +87,18 @@ test "a delivery can't be dropped on a pasteurized tank" {
   tab.pointer_up()
   expect tab.has_text(css(".toast"), "Raw milk never enters")
   expect summary(tab, 5) == elm_as_planned and tab.is_disabled("Undo")
+}
+
+test "a bottling run can't be dropped on a silo or a bay" {
+  set_time_limit(120s)
+  (row, reason) = each(
+    (silo_1, "A filler can't take raw milk. Choose a pasteurized tank."),
+    (bay_1, "That machine can't do this kind of job."),
+  )
+  tab = holding(700, filler_1)
+  point(tab, 700, row)
+  tab.pointer_up()
+  expect tab.is_visible(reason) and tab.is_disabled("Undo")
 }
 
 test "Escape cancels a drag for good" {

@@ -1,5 +1,5 @@
-import test_tabs { BrowserTab, css }
-import ../pages { headlines, open_with }
+import test_tabs { BrowserTab, css, open_tab }
+import ../pages { enter, headlines, open_with }
 import ../rules/examples { example_plan }
 import ../rules/fixtures { plan_of }
 import ../rules/calendar { Minute }
@@ -75,4 +75,25 @@ test "an emptied tank spoils the next batch too, and that's still one problem" {
 test "a wash makes a spoiled tank good again" {
   tab = in_example_plant(refilling + [wash(780)])
   expect gauge_at(tab, 900) == ["gauge is-fresh", "5,800 / 25,000 L", "Oldest 59 min"]
+}
+
+test "a tanker that comes during a wash is flagged as shut out" {
+  set_time_limit(120s)
+  tab = open_tab("/")
+  tab.press_in(css("#job-3"), "enter")
+  enter(tab, "Starts", "06:00")
+  expect tab.texts(css("#tank-1 .flag")) == ["Shut 06:00", "Overflow 12:40"]
+  expect tab.texts(css(".problem span"))[..2]
+    == ["9,000 L from Clover Hill is lost.", "3,000 L from Elm Co-op is lost."]
+}
+
+test "a tank that holds a batch back is flagged as having no room" {
+  set_time_limit(120s)
+  tab = open_tab("/")
+  tab.press_in(css("#job-14"), "delete")
+  expect tab.texts(css("#tank-5 .flag"))[0] == "No room 03:06"
+  expect tab.texts(css(".problem > *"))[1..3] == [
+    "Batch 1 is held back",
+    "Tank B is full or being washed, which leaves the run 8,800 L short.",
+  ]
 }
