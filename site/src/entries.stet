@@ -1,32 +1,43 @@
-// Follows each entry in the job's editor, and says so if it doesn't reach the plan. The message is
-// a toast, since the press that ends an entry may also take the editor away.
+// What becomes of an entry in the job's editor, from its first key to the plan. It ends in one of
+// these ways:
+// - The plan takes it.
+// - The plan refuses it, and the editor gives the reason.
+// - Its text doesn't read as a value.
+// - The editor closes before it's finished.
+// - It's typed back to what it was, so there's nothing to do.
+// One that's lost is reported by a toast, since the press that ends it may also close the editor.
 import page
 import widgets/toasts
 import ./planner
+import ./rules/job { Job }
 import ./rules/plan { Refusal }
 import ./words
 
 data Entry { job: Text, field: Text }
 
-// What's being typed, until the plan takes it or the page objects.
-var open: Entry? = none
+// `unreported` is the entry, if only the editor has said that it was refused.
+data Refused { reason: Refusal, unreported: Entry? = none }
 
-// A refusal that came while its field had the focus, as after Enter. The editor's own message is
-// enough for that, unless the editor goes.
-var shown_in_editor: (Entry, Refusal)? = none
+var unfinished: Entry? = none
+var refused: Refused? = none
 
-// The label of one control, whose own `on.change` has to lead to `accept` or `refuse`. That runs
-// before the label's, but not for text that doesn't read as a value. A field that's left with no
-// change has the text that it had before.
-pub view Field(name: Str, children: view(), ...label) {
+// The editor shows this.
+pub live refusal = @refused?.reason
+
+// Each of the editor's controls goes in one of these, and calls `save` from its own `on.change`.
+// Stet skips that handler if the text doesn't read as a value, but the change still bubbles up to
+// the label. So an entry that's still unfinished after a change wasn't valid, and one that's left
+// with no change has the text that it had before.
+pub view Field(name: Str, is_checkbox: Bool = false, children: view(), ...label) {
   <label
     on.input={begin(name)}
     on.change={give_up("That entry isn't valid.")}
-    on.focusout={@open = none}
+    on.focusout={@unfinished = none}
     ...
   >
-    {name}
+    if not is_checkbox { {name} }
     children()
+    if is_checkbox { {name} }
   </label>
 }
 
@@ -34,33 +45,46 @@ fn begin(field: Str) {
   job = planner.selected?.job else return
   name = words.job_name(planner.plan, job.id, planner.shown)
   tank = if job.kind() == :wash { " ({words.route(planner.plan, job)})" } else { "" }
-  @open = Entry { job: name + tank, field }
+  @unfinished = Entry { job: name + tank, field }
 }
 
-pub fn accept() { @open = none }
+// Finishes the entry, which has given this job.
+pub fn save(changed: Job) {
+  entry = @unfinished.take()
+  @refused = none
+  planner.commit(planner.saved.with_job(changed)) catch reason { refuse(entry, reason) }
+}
 
-pub fn refuse(refusal: Refusal) {
-  entry = @open.take() else return
+// After Enter or a choice the scheduler is still in the editor, so its own message is enough.
+fn refuse(entry: Entry?, reason: Refusal) {
   if page.exists(".editor :focus") {
-    @shown_in_editor = (entry, refusal)
+    @refused = Refused { reason, unreported: entry }
   } else {
-    report(entry, refusal.message())
+    @refused = Refused { reason }
+    report(entry, reason.message())
   }
 }
 
-pub fn forget_refusal() { @shown_in_editor = none }
+// A refusal lasts until the job changes, another is selected, or the editor closes. Only the last
+// of those repeats it in a toast.
+task end_refusal {
+  restart on planner.selected?.job
 
-// A field that's removed, as by Escape, gets no event.
-pub fn close_editor() {
-  if @shown_in_editor.take() is some((entry, refusal)) { report(entry, refusal.message()) }
+  ended = @refused.take() else return
+  if planner.selected is none { report(ended.unreported, ended.reason.message()) }
+}
+
+// A field that goes with its editor, as after Escape, gets no event of its own.
+task end_unfinished_entry {
+  restart on planner.selected?.job.id
+
   give_up("The editor closed before that entry was finished.")
 }
 
-fn give_up(reason: Str) {
-  if @open.take() is some(entry) { report(entry, reason) }
-}
+fn give_up(reason: Str) { report(@unfinished.take(), reason) }
 
-fn report(entry: Entry, reason: Str) {
+fn report(lost: Entry?, reason: Str) {
+  entry = lost else return
   message = "{entry.job}: “{entry.field}” wasn't changed. {reason}"
   toasts.show(message, kind: :warning, duration: 10s)
 }

@@ -1,8 +1,8 @@
-// The selected job's fields. Each one changes the plan as soon as it's entered.
+// The selected job's fields. entries.stet says what becomes of whatever is entered in them.
 import icons { Icon }
 import ./age_entry { AgeEntry }
 import ./clock_entry { ClockEntry }
-import ./entries { Field }
+import ./entries { Field, save }
 import ./kind_icon { KindIcon }
 import ./planner
 import ./rules/calendar { DayNumber, Time, day_of, minute_of, start_of, time_on }
@@ -12,36 +12,8 @@ import ./rules/plant { Kind, Tank }
 import ./words
 
 pub view JobEditor(booking: Booking) {
-  var refusal: Refusal? = none
   live job = booking.job
   live is_locked = planner.plan.is_locked(@job)
-
-  task forget_refusal {
-    restart on @job
-
-    clear_refusal()
-  }
-
-  task report_on_closing {
-    on_exit(() => entries.close_editor())
-    await until false
-  }
-
-  fn clear_refusal() {
-    @refusal = none
-    entries.forget_refusal()
-  }
-
-  fn save(changed: Job) {
-    clear_refusal()
-    planner.commit(planner.saved.with_job(changed)) catch reason {
-      @refusal = reason
-      entries.refuse(reason)
-      return
-    }
-
-    entries.accept()
-  }
 
   <section class="editor panel" aria-label="Selected job">
     <header>
@@ -67,7 +39,7 @@ pub view JobEditor(booking: Booking) {
       <WorkFields work={@job.work} start={@job.start} on.save={save(Job { ..@job, work: value })}/>
     </fieldset>
     if @is_locked { <p class="alert">{Refusal.under_way.message()}</p> }
-    if @refusal is some(reason) {
+    if entries.refusal is some(reason) {
       <p class="alert danger" role="alert">{reason.message()}</p>
     }
   </section>
@@ -161,10 +133,9 @@ view WorkFields(work: Work, start: Time, on.save: Work) {
       <Field name="Minutes">
         <input inputmode="numeric" value={minutes} on.change={on.save(:wash(value, tank, drains))}/>
       </Field>
-      <label class="whole-line check">
+      <Field name="Drain what's left first, as a loss" is_checkbox={true} class="whole-line check">
         <input type="checkbox" checked={drains} on.change={on.save(:wash(minutes, tank, checked))}/>
-        "Drain what's left first, as a loss"
-      </label>
+      </Field>
     }
   }
 }

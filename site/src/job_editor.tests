@@ -90,7 +90,7 @@ test "draining a silo lets it be washed, and the drained milk is lost" {
   tab = editing(22)
   tab.click("Drain what's left first, as a loss")
   expect headlines(tab) == ["Silo 1 overflows", "4 L jugs runs dry"]
-  expect tab.texts(css(".balance dd")).last() == "13,900 L"
+  expect tab.texts(css(".balance dd")).last() == "13,900 L" and tab.count(css(".toast")) == 0
 }
 
 test "an entry that can't be used changes nothing" {
@@ -324,6 +324,27 @@ test "a refusal goes with the next entry that's taken, and isn't reported later"
   expect tab.count(css(".editor [role=alert]")) == 0
   tab.click("Close job")
   expect tab.count(css(".toast")) == 0
+}
+
+test "a refusal stays while another job changes, and goes quietly when another is selected" {
+  set_time_limit(120s)
+  (tab, other) = (editing(7), open_tab("/"))
+  enter(tab, "Starts", "23:30")
+  other.press_in(css("#job-1"), "delete")
+  expect tab.count(css("#job-1")) == 0 and tab.is_visible("That would run a job past midnight.")
+  tab.press_in(css("#job-5"), "enter")
+  expect tab.count(css(".editor [role=alert], .toast")) == 0
+  tab.click("Close job")
+  expect tab.count(css(".toast")) == 0
+}
+
+test "Escape reports both a refusal and the entry that was begun after it" {
+  set_time_limit(120s)
+  tab = editing(7)
+  enter(tab, "Starts", "23:30")
+  tab.type("Liters", "9000")
+  tab.press("escape")
+  expect is_told(tab, "Glen Farm", "Starts") and is_told(tab, "Glen Farm", "Liters")
 }
 
 test "on a phone, the field's own notice doesn't cover the message that names the job" {
