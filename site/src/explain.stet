@@ -1,14 +1,17 @@
 // Problems, in the scheduler's words.
+import ./rules/calendar { DayNumber }
 import ./rules/day { Day }
 import ./rules/fixes { Fix }
 import ./rules/floor { Outlet }
 import ./rules/minute { Hitch }
 import ./rules/problems { Problem }
+import ./rules/week { Week }
 import ./words { tank_name }
 
 pub data Explanation { headline: Text, detail: Text }
 
-pub fn explain(day: Day, problem: Problem) -> Explanation {
+pub fn explain(week: Week, number: DayNumber, problem: Problem) -> Explanation {
+  day = week.day(number)
   plan = day.plan
   (headline, detail) = match problem.trouble {
     :hitch(hitch, job, tank, liters) =>
@@ -16,7 +19,7 @@ pub fn explain(day: Day, problem: Problem) -> Explanation {
     :too_old(tank) => of_old_tank(day, tank, problem.minute())
     :spoiled(tank) => of_spoiled_tank(day, tank, problem.minute())
     :unexplained(tank, liters) => of_surplus(tank_name(plan, tank), words.liters(liters))
-    :bottled_too_old(job) => of_old_bottles(day, job)
+    :bottled_too_old(job) => of_old_bottles(week, day, job)
     :clash(first, second) => of_clash(day, first, second)
   }
 
@@ -75,8 +78,8 @@ fn of_surplus(tank: Str, liters: Str) -> (Text, Text) {
   ("{tank} holds unexplained milk", "{found} Their true age and deliveries aren't known.")
 }
 
-fn of_old_bottles(day: Day, job: Int) -> (Text, Text) {
-  run = day.bottled_by(job) else panic("an empty run can't be too old")
+fn of_old_bottles(week: Week, day: Day, job: Int) -> (Text, Text) {
+  run = week.bottled_by(job) else panic("an empty run can't be too old")
   detail = if day.plan.plant.is_too_old(:raw, run.milk.age_when_pasteurized) {
     "Some of it was {words.age(run.milk.age_when_pasteurized)} old when it was pasteurized."
   } else {

@@ -3,12 +3,13 @@ import ./rules/fixtures {
 }
 import ./rules/job { Job }
 import ./rules/plant { Plant }
-import ./rules/problems { problems_in }
+import ./rules/problems { problems_on }
 import ./rules/random_plans { random_plan }
 
 fn told(jobs: [Job], plant: Plant = small_plant) -> List<Text> {
-  day = Day(plan_of(jobs, plant: plant))
-  problems_in(day).map(problem => explain(day, problem)).map(it => "{it.headline}. {it.detail}")
+  week = Week(plan_of(jobs, plant: plant))
+  explanations = problems_on(week, 1).map(problem => explain(week, 1, problem))
+  explanations.map(it => "{it.headline}. {it.detail}")
 }
 
 expect told([wash(0, south), delivery(55, 2000, silo: south), delivery(60, 10)]) == [
@@ -44,14 +45,15 @@ test "a tanker's own milk isn't blamed on a missed wash" {
 
 test "a silo's oldest milk is called a trace just when none is there or coming in" (seed: u32) {
   set_time_limit(120s)
-  day = Day(random_plan(seed))
-  for problem in problems_in(day) {
+  week = Week(random_plan(seed))
+  day = week.day(1)
+  for problem in problems_on(week, 1) {
     :too_old(tank) = problem.trouble else continue
     (now, at) = (problem.minute(), day.closing.position(tank))
     if day.closing.vessels[at].grade != :raw { continue }
     source = day.tanks_at[now + 1][at].milk.oldest()?.source else panic("it's clean")
     is_there = day.tanks_at[now..now + 2].any(tanks => tanks[at].milk.liters_from(source) > 0)
     is_coming = day.plan.bookings().any(it => source == :delivery(it.job.id) and it.due_in(now) > 0)
-    expect explain(day, problem).detail.contains("trace") == not (is_there or is_coming)
+    expect explain(week, 1, problem).detail.contains("trace") == not (is_there or is_coming)
   }
 }

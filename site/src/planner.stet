@@ -8,7 +8,7 @@ import ./rules/milk { Source }
 import ./rules/new_jobs { free_start, new_job }
 import ./rules/plan { Plan, read_plan }
 import ./rules/plant { Machine }
-import ./rules/problems { problems_in }
+import ./rules/problems { problems_on }
 import ./rules/week { Week }
 
 var history = undo.History<Plan>.new(max_steps: 200)
@@ -25,7 +25,7 @@ pub live saved = @slot.value
 // During a drag, the page shows the plan that a drop would give.
 pub live plan = @previewed else @saved
 pub live week = Week(@plan)
-pub live problems_by_day = @week.days.map(day => problems_in(day))
+pub live problems_by_day = @plan.days().map(number => problems_on(@week, number))
 
 // Undo, or another tab, can take the chosen day away.
 pub live shown: DayNumber = @chosen_day.clamp(@plan.first_day, @plan.last_day)

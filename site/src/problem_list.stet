@@ -60,7 +60,7 @@ view ProblemItem(problem: Problem) {
   }
 
   fn mend() {
-    fix = find_fix(planner.day, problem) else {
+    fix = find_fix(planner.week, planner.shown, problem) else {
       toasts.show("No simple change that was tried ends this without causing more trouble.")
       return
     }
@@ -76,7 +76,7 @@ view ProblemItem(problem: Problem) {
     }
   }
 
-  explanation = explain(planner.day, problem)
+  explanation = explain(planner.week, planner.shown, problem)
 
   <button class="plain problem" on.click={show()}>
     <time>{words.clock(problem.minute())}</time>

@@ -4,7 +4,7 @@ import ./pages { balance, enter, open_with, saved_plan, summary }
 import ./rules/examples { example_plan }
 import ./rules/fixtures { delivery, plan_of }
 import ./rules/plan { Plan }
-import ./rules/problems { problems_in }
+import ./rules/problems { problems_on }
 import ./rules/week { Week }
 
 with test_tabs
@@ -125,9 +125,9 @@ test "Fix still mends a problem that outlasts an unfinished entry" {
 
 // Returns the plan with the fix for this problem, if it has that problem and there's a fix.
 fn mended(plan: Plan, aimed: Problem) -> Plan {
-  day = Week(plan).day(1)
-  problem = problems_in(day).first_where(it => it.is_same_as(aimed)) else return plan
-  plan.with_job(find_fix(day, problem)?.job else return plan)
+  week = Week(plan)
+  problem = problems_on(week, 1).first_where(it => it.is_same_as(aimed)) else return plan
+  plan.with_job(find_fix(week, 1, problem)?.job else return plan)
 }
 
 // `click` and `tap` would fail the test if the button moved from under the press, as it may here.
@@ -154,7 +154,7 @@ test "whatever an entry does to the list, Fix acts on the problem beside it or o
   tab.press_in(css("#job-{job}"), "enter")
   enter(tab, field, text)
   entered = saved_plan(tab)
-  for row, aimed in problems_in(Week(example_plan()).day(1)) {
+  for row, aimed in problems_on(Week(example_plan()), 1) {
     tab.store(:local, "plan", json.encode(example_plan()))
     tab.press_in(css("#job-{job}"), "enter")
     tab.type(field, text)

@@ -59,7 +59,7 @@ pub view JobBlock(block: Block) {
     } else if @span.minutes() >= legible_minutes {
       <KindIcon kind={@job.kind()}/>
     }
-    if planner.day.bottled_by(block.id) is some(run) {
+    if planner.week.bottled_by(block.id) is some(run) {
       <MixBar plan={planner.plan} milk={run.milk}/>
     }
     <span class="grip" on.pointerdown={drag.grab(block.id, :end, event)}></span>

@@ -58,7 +58,8 @@ view Runs() {
     column("hold", "Longest hold", width: 130, searchable: false),
     column("sources", "Made from", sortable: false, cell_class: "wrap parts"),
   ]
-  live table = data_table.table(run_rows(planner.day), row => "{row.id}", @columns, is_paged: false)
+  live rows = run_rows(planner.week, planner.shown)
+  live table = data_table.table(@rows, row => "{row.id}", @columns, is_paged: false)
 
   <div class="report-search"><data_table.Search table={@table}/></div>
   <data_table.Table table={@table} label="What's in each run" empty="Nothing is being bottled yet.">
@@ -84,7 +85,7 @@ view Age(minutes: Int?, grade: Grade) {
 }
 
 view Ingredients(job: Int) {
-  run = planner.day.bottled_by(job) else return
+  run = planner.week.bottled_by(job) else return
 
   <MixBar plan={planner.plan} milk={run.milk}/>
   <ul id="run-{job}">

@@ -38,9 +38,10 @@ pub RunRow is fields.Fields
 pub SourceRow is fields.Fields
 pub LossRow is fields.Fields
 
-pub fn run_rows(day: Day) -> List<RunRow> {
+pub fn run_rows(week: Week, shown: DayNumber) -> List<RunRow> {
+  day = week.day(shown)
   day.bookings.filter(booking => booking.job.kind() == :bottling).map(booking => {
-    run = day.bottled_by(booking.job.id)
+    run = week.bottled_by(booking.job.id)
     milk = run?.milk else Milk.empty()
     has_raw_age = milk.portions.any(it => came_in_raw(day, it.origin.source))
     RunRow {
@@ -126,7 +127,7 @@ pub fn trace_csv(week: Week) -> Text {
   var out = csv.Writer.for_people(',')
   out.write_row(["Bottling run", "Starts", "Milk from", "Liters", "Run day", "Delivery day"])
   for job in plan.jobs.sorted_by(job => job.start) {
-    run = week.runs.first_where(run => run.job == job.id) else continue
+    run = week.bottled_by(job.id) else continue
     (name, starts) = (words.job_name(plan, job.id, job.day()), words.time_of_day(job.start))
     for portion in run.milk.portions {
       (source, day) = name_and_day(plan, portion.origin.source)

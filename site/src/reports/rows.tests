@@ -21,8 +21,8 @@ fn name_of(plan: Plan, source: Source, shown: Int) -> Text {
   }
 }
 
-fn expect_same_runs(day: Day, model: Model) {
-  rows = run_rows(day)
+fn expect_same_runs(week: Week, day: Day, model: Model) {
+  rows = run_rows(week, day.number)
   runs = model.tasks.filter(it => it.machine.kind == :bottling and not it.minutes.is_empty())
   expect rows.map(row => row.name) == runs.map(it => job_name(day.plan, it.job.id, day.number))
   for row in rows {
@@ -88,7 +88,7 @@ test "the reports match the model" (seed: u32) {
     week = Week(plan)
     for index, model in played_days(plan) {
       day = week.days[index]
-      expect_same_runs(day, model)
+      expect_same_runs(week, day, model)
       expect_same_csv(week, model)
       expect_same_sources(week, day.number, model)
       losses = model.exits.filter((outlet, _) => outlet.fate != :bottled)
@@ -101,13 +101,13 @@ test "the reports match the model" (seed: u32) {
 test "a run has no raw age only if all of it was pasteurized yesterday" {
   var plant = small_plant
   plant.tanks[2].stock = Stock { liters: 500, age: 3 }
-  expect run_rows(Day(plan_of([bottling(60, 500)], plant: plant)))[0].raw_age is none
+  expect run_rows(Week(plan_of([bottling(60, 500)], plant: plant)), 1)[0].raw_age is none
   fresh = [
     delivery(0, 100, silo: south, age: 0),
     pasteurizing(0, 100, silo: south),
     bottling(60, 600),
   ]
-  expect run_rows(Day(plan_of(fresh, plant: plant)))[0].raw_age == 0
+  expect run_rows(Week(plan_of(fresh, plant: plant)), 1)[0].raw_age == 0
 }
 
 test "two tankers from one farm can be told apart" {

@@ -1,21 +1,30 @@
 import json
 import ../explain { explain }
 import ../reports/rows { loss_rows, run_rows, source_rows, trace_csv }
+import ./answers { troubles }
 import ./examples { example_plan }
 import ./fixtures { in_bare_plant, night_jobs, spoiling_jobs }
 import ./floor { Account }
 import ./new_jobs { new_job }
 import ./plan { read_plan }
 import ./plant { Plant }
-import ./problems { problems_in }
+import ./problems { problems_on }
 import ./random_plans { random_week }
 import ./week { Week }
 
-fn expect_same_day(day: Day, was: Day) {
+fn expect_same_day(week: Week, whole: Week, number: DayNumber) {
+  (day, was) = (week.day(number), whole.day(number))
   expect day.tanks_at == was.tanks_at and day.balance() == was.balance()
-  expect day.runs == was.runs and problems_in(day) == problems_in(was)
-  expect run_rows(day) == run_rows(was) and loss_rows(day) == loss_rows(was)
-  for problem in problems_in(day) { expect explain(day, problem) == explain(was, problem) }
+  for booking in was.bookings {
+    expect week.bottled_by(booking.job.id) == whole.bottled_by(booking.job.id)
+  }
+
+  expect run_rows(week, number) == run_rows(whole, number) and loss_rows(day) == loss_rows(was)
+  problems = problems_on(week, number)
+  expect problems == problems_on(whole, number)
+  for problem in problems {
+    expect explain(week, number, problem) == explain(whole, number, problem)
+  }
 }
 
 // A closed day's delivery keeps its row just if a tank or a remaining run has any of it.
@@ -55,7 +64,7 @@ test "closing days changes nothing on the rest, even after saving" (seed: u32) {
     plan = read_plan(json.encode(closed)) else panic("it can't be read back")
     expect plan == closed
     week = Week(plan)
-    for day in week.days { expect_same_day(day, whole.day(day.number)) }
+    for number in plan.days() { expect_same_day(week, whole, number) }
     expect_same_recall(week, whole)
   }
 
@@ -110,15 +119,14 @@ test "a removed silo's stock keeps its name" {
     Job { id: 3, name: "Jugs", machine: 4, start: 2900, work: :bottling(1000, 5) },
   ]
   plan = without_tank(close_first_day(Plan(example_plan().plant, jobs, last_day: 3)), 2)
-  rows = run_rows(Day(close_first_day(plan)))
+  rows = run_rows(Week(close_first_day(plan)), 3)
   expect rows.map(row => (row.sources, row.raw_age)) == [("Silo 2 stock", 15 * 60 + 59)]
 }
 
 test "a closed day's milk is judged by the present limits" {
   plan = close_first_day(in_bare_plant(spoiling_jobs))
-  expect problems_in(Day(plan)).map(problem => (problem.minute(), problem.trouble))
-    == [(0, :spoiled(5)), (120, :bottled_too_old(3))]
-  expect problems_in(Day(plan.with_plant(Plant { ..plan.plant, raw_limit: 48 }))).is_empty()
+  expect troubles(plan) == [(0, :spoiled(5)), (120, :bottled_too_old(3))]
+  expect troubles(plan.with_plant(Plant { ..plan.plant, raw_limit: 48 })).is_empty()
 }
 
 test "a new job isn't taken for a closed day's delivery" {
@@ -160,7 +168,7 @@ test "no number in a file makes the page panic" {
     end = text.bytes.skip(at, ascii_set("0123456789"))
     plan = read_plan("{text[..at]}{number}{text[end..]}") else continue
     week = Week(plan)
-    for problem in problems_in(week.days[0]) { _ = explain(week.days[0], problem) }
+    for problem in problems_on(week, plan.first_day) { _ = explain(week, plan.first_day, problem) }
     expect not trace_csv(week).is_empty() and not source_rows(week, plan.first_day).is_empty()
   }
 }

@@ -24,7 +24,8 @@ pub data Opening {
   shortages: List<Shortage> = [],
 }
 
-// Its methods take minutes since its own midnight. Jobs and milk keep the plan's times.
+// It holds nothing from after its closing midnight, so a night run is whole only in a Week's
+// `runs`. Its methods take minutes since its own midnight. Jobs and milk keep the plan's times.
 pub data Day {
   plan: Plan,
   number: DayNumber,
@@ -37,8 +38,6 @@ pub data Day {
   exits_at: ProofOnly<List<List<Exit>>>,
   closing: Floor,
   shortfalls: List<Shortfall>,
-  // One that goes on past the closing midnight is only whole after `finish_runs`.
-  runs: List<Run>,
 }
 
 pub data Balance { opening: Int, delivered: Int, in_tanks: Int, bottled: Int, lost: Int }
@@ -167,25 +166,6 @@ pub fn Day.next(self) -> Day {
   play_day(@plan, @number + 1, @handover())
 }
 
-// Plays this day again, for a plan that's the same until it begins.
-pub fn Day.replayed(self, plan: Plan) -> Day { play_day(plan, @number, @opening) }
-
-// Plays the next day too, if that's needed to make this one's runs whole.
-pub fn Day.with_whole_runs(take self) -> Day {
-  if @bookings.any(it => it.job.kind() == :bottling and it.end() > end_of(@number)) {
-    next = @next()
-    @finish_runs(next)
-  }
-
-  self
-}
-
-// This is as quick on the seventh day as on the first, since it forgets whose milk the tanks open
-// with. Their levels and ages come out the same.
-pub fn Day.sketched(self, plan: Plan) -> Day {
-  play_day(plan, @number, Opening { ..@opening, vessels: @opening.vessels.map(it => it.blurred()) })
-}
-
 // Whether each tank has the very same liters, deliveries, traces and ages, and the same wash.
 pub spec fn are_unchanged(after: [Vessel], before: [Vessel]) -> Bool {
   after.size == before.size and every i, vessel in before {
@@ -215,19 +195,11 @@ pub fn Day.handover(self) -> Opening {
   Opening {
     vessels: @closing.vessels.map(vessel => vessel.on_next_day()),
     flushes: running.map(job => Flush { job, liters: @closing.liters_flushed(job) }),
-    runs: with_bottled(@opening.runs, @closing.exits).filter(run => running.has(run.job)),
+    runs: @runs_by_midnight().filter(run => running.has(run.job)),
   }
 }
 
-// Adds what this day's runs go on to bottle on the next.
-pub fn Day.finish_runs(edit self, next: Day) {
-  claim identical(self, Day { ..old self, runs: @runs })
-
-  own = next.closing.exits.filter(exit => @bookings.any(it => it.job.id == exit.outlet.job))
-  @runs = with_bottled(@runs, own)
-}
-
-fn play_day(plan: Plan, number: DayNumber, opening: Opening) -> Day {
+pub fn play_day(plan: Plan, number: DayNumber, opening: Opening) -> Day {
   claim identical(result.plan, plan)
     and result.number == number
     and identical(result.opening, opening)
@@ -330,7 +302,6 @@ fn play_day(plan: Plan, number: DayNumber, opening: Opening) -> Day {
   prove delivered_by(bookings, end_of(number)) - delivered_by(bookings, start)
     == bookings.sum(booking => booking.brought_on(number))
   prove liters_out(floor.exits) == liters_bottled(floor.exits) + liters_lost(floor.exits)
-  runs = with_bottled(opening.runs, floor.exits)
   Day {
     plan,
     number,
@@ -340,7 +311,6 @@ fn play_day(plan: Plan, number: DayNumber, opening: Opening) -> Day {
     exits_at: proof_only(exits_at),
     closing: floor,
     shortfalls,
-    runs,
   }
 }
 
@@ -371,8 +341,7 @@ pub fn Day.balance(self) -> Balance {
   }
 }
 
-// Returns none if the run bottled nothing.
-pub fn Day.bottled_by(self, job: Int) -> read Run? { @runs.first_where(run => run.job == job) }
+pub fn Day.runs_by_midnight(self) -> List<Run> { with_bottled(@opening.runs, @closing.exits) }
 
 pub fn Day.time(self, minute: Minute) -> Time { time_on(@number, minute) }
 

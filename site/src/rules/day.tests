@@ -1,6 +1,6 @@
 import ./fixtures { bottling, buffer, delivery, north, pasteurizing, plan_of, south, wash }
 import ./minute { Hitch }
-import ./runs { recall }
+import ./week { Week }
 
 fn levels(day: Day, now: Int) -> List<Int> { day.tanks_at[now].map(vessel => vessel.milk.liters) }
 
@@ -65,29 +65,29 @@ test "nothing enters a tank until its wash is over" {
 }
 
 test "a bottling run has its share of each delivery" {
-  day = Day(plan_of([delivery(0, 4000), pasteurizing(60, 5000), bottling(120, 5000)]))
-  run = day.bottled_by(3) else panic("nothing was bottled")
+  week = Week(plan_of([delivery(0, 4000), pasteurizing(60, 5000), bottling(120, 5000)]))
+  run = week.bottled_by(3) else panic("nothing was bottled")
   expect run.milk.liters_from(:stock(north)) == 2940 and run.milk.liters_from(:delivery(1)) == 1960
   expect run.milk.age_when_pasteurized == 20 * 60 + 109 and run.longest_hold == 219 - 60
 }
 
 test "a run has a trace of a tanker that starts in its batch's last minute" {
-  day = Day(plan_of([pasteurizing(0, 1000), delivery(9, 2000, age: 50), bottling(20, 1000)]))
-  expect recall(day.runs, :delivery(2)).map(run => (run.job, run.liters)) == [(3, 0)]
-  expect day.bottled_by(3)?.milk.age_when_pasteurized == 50 * 60
+  week = Week(plan_of([pasteurizing(0, 1000), delivery(9, 2000, age: 50), bottling(20, 1000)]))
+  expect week.recall(:delivery(2)).map(run => (run.job, run.liters)) == [(3, 0)]
+  expect week.bottled_by(3)?.milk.age_when_pasteurized == 50 * 60
 }
 
 test "a run has a trace of a batch that starts in its own last minute" {
-  day = Day(plan_of([
+  week = Week(plan_of([
     delivery(0, 1000, silo: south),
     pasteurizing(0, 2000),
     bottling(20, 1000),
     pasteurizing(39, 1000, silo: south),
   ]))
-  expect recall(day.runs, :delivery(1)).map(run => (run.job, run.liters)) == [(3, 0)]
+  expect week.recall(:delivery(1)).map(run => (run.job, run.liters)) == [(3, 0)]
 }
 
 test "a run has nothing of a tanker that starts as its batch ends" {
-  day = Day(plan_of([pasteurizing(0, 1000), delivery(10, 2000), bottling(20, 1000)]))
-  expect recall(day.runs, :delivery(2)).is_empty()
+  week = Week(plan_of([pasteurizing(0, 1000), delivery(10, 2000), bottling(20, 1000)]))
+  expect week.recall(:delivery(2)).is_empty()
 }

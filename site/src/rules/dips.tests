@@ -1,6 +1,7 @@
 // The figures here were worked out by hand.
 import json
 import ../reports/rows { loss_rows, run_rows, source_rows, trace_csv }
+import ./answers { figures, troubles }
 import ./closing { close_first_day }
 import ./day { Day }
 import ./examples { example_plan }
@@ -13,7 +14,7 @@ import ./job { Job, Work }
 import ./milk { Source }
 import ./plan { Refusal, read_plan }
 import ./plant { Plant }
-import ./problems { Trouble, problems_in }
+import ./problems { Trouble, problems_on }
 import ./week { Week }
 
 const silo_1 = 1
@@ -21,15 +22,6 @@ const silo_2 = 2
 const silo_3 = 3
 const tank_a = 4
 const tank_b = 5
-
-fn figures(day: Day) -> List<Int> {
-  books = day.balance()
-  [books.opening, books.delivered, books.in_tanks, books.bottled, books.lost]
-}
-
-fn troubles(plan: Plan) -> List<(Int, Trouble)> {
-  problems_in(Day(plan)).map(problem => (problem.minute(), problem.trouble))
-}
 
 fn hitches(plan: Plan) -> List<(Int, Trouble)> {
   troubles(plan).filter(it => it.1 is :hitch(_, _, _, _))
@@ -74,19 +66,20 @@ test "the runs that follow a short tank run dry" {
 
 test "Fix mends a run to suit a reading, and leaves the reading" {
   plan = measured(with_early_pints(), silo_3, 20_500)
-  day = Week(plan).day(2)
-  dry = problems_in(day).first_where(it => it.minute() == 315) else panic("Pints isn't dry")
-  fixed = plan.with_job(find_fix(day, dry)?.job else panic("no fix"))
+  week = Week(plan)
+  dry = problems_on(week, 2).first_where(it => it.minute() == 315) else panic("Pints isn't dry")
+  fixed = plan.with_job(find_fix(week, 2, dry)?.job else panic("no fix"))
   expect hitches(fixed) == [(162, :hitch(:dry, 23, silo_3, 500))] and fixed.plant == plan.plant
 }
 
 test "Fix can't end unexplained milk, and still mends the day's other problems" {
   plan = measured(measured(with_early_pints(), silo_3, 20_500), silo_1, 20_000)
-  day = Week(plan).day(2)
-  problems = problems_in(day)
-  expect problems[0].trouble == :unexplained(silo_1, 8000) and find_fix(day, problems[0]) is none
+  week = Week(plan)
+  problems = problems_on(week, 2)
+  expect problems[0].trouble == :unexplained(silo_1, 8000)
+    and find_fix(week, 2, problems[0]) is none
   dry = problems.first_where(it => it.minute() == 315) else panic("Pints isn't dry")
-  fixed = plan.with_job(find_fix(day, dry)?.job else panic("no fix"))
+  fixed = plan.with_job(find_fix(week, 2, dry)?.job else panic("no fix"))
   expect troubles(fixed)[0] == (0, :unexplained(silo_1, 8000))
 }
 
@@ -100,7 +93,7 @@ test "a short silo has more room" {
 test "a night run carries on from the reading" {
   plan = measured(close_first_day(in_bare_plant(night_jobs)), tank_a, 2500)
   expect troubles(plan) == [(105, :hitch(:dry, 3, tank_a, 300))]
-  expect run_rows(Day(plan))[0].bottled == 11_400
+  expect run_rows(Week(plan), 2)[0].bottled == 11_400
   expect Week(plan).recall(:delivery(1)).map(run => (run.job, run.liters)) == [(3, 11_400)]
   expect figures(Day(plan)) == [7800, 9000, 6000, 10_500, 300]
 }

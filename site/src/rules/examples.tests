@@ -1,8 +1,7 @@
-import ./day { Day }
-import ./problems { problems_in }
+import ./answers { troubles }
 
 test "the example goes wrong only where it's meant to" {
-  expect problems_in(Day(example_plan())).map(problem => (problem.minute(), problem.trouble)) == [
+  expect troubles(example_plan()) == [
     (at(12, 10), :hitch(:overflow, 5, silo_1, 12_000)),
     (at(13, 6), :hitch(:dry, 16, tank_b, 8250)),
     (at(15, 0), :hitch(:wash_refused, 22, silo_2, 400)),

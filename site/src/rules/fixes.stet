@@ -1,13 +1,15 @@
 // Looks for one small change that ends a problem, by playing out the day with each in turn.
-import ./day { Day }
+import ./day { Day, play_day }
 import ./calendar { DayNumber, Time }
 import ./job { Job, Volume }
 import ./milk { Milk }
 import ./new_jobs { free_start, unused_id, wash_minutes }
 import ./plan { Plan }
 import ./plant { Plant, is_dregs }
-import ./problems { Extent, Problem, problems_in }
+import ./problems { Extent, Problem, old_bottles, problems_in, problems_on }
+import ./runs { Run }
 import ./spans { spans_of }
+import ./trials { trial_openings, whole_runs }
 import ./week { Week }
 
 pub type Change = rerouted | moved | drained | added | shortened
@@ -41,29 +43,28 @@ spec fn keeps_tankers(plan: Plan, fix: Fix) -> Bool {
   }
 }
 
-spec fn stays_within(day: Day, fix: Fix) -> Bool {
-  day.plan.booking(fix.job).lies_within(day.number)
-    and if day.plan.job(fix.job.id) is some(was) { day.plan.booking(was).lies_within(day.number) }
+spec fn stays_within(plan: Plan, day: DayNumber, fix: Fix) -> Bool {
+  plan.booking(fix.job).lies_within(day)
+    and if plan.job(fix.job.id) is some(was) { plan.booking(was).lies_within(day) }
 }
 
-// `day` has to have its runs whole, as a Week's do.
-pub fn find_fix(day: Day, problem: Problem) -> Fix? {
-  claim if result is some(fix) { keeps_tankers(day.plan, fix) and stays_within(day, fix) }
+pub fn find_fix(week: Week, number: DayNumber, problem: Problem) -> Fix? {
+  claim if result is some(fix) {
+    keeps_tankers(week.plan, fix) and stays_within(week.plan, number, fix)
+  }
 
-  known = harms_in(day)
+  day = week.day(number)
+  known = harms_on(week, number)
+  openings = trial_openings(day)
   for fix in candidates(day, problem, known.map(harm => harm.problem)) {
     if day.plan.job(fix.job.id) is some(was) and not is_changeable(day, was) { continue }
     plan = day.plan.with_job(fix.job) catch _ { continue }
     if not is_changeable(day, fix.job) or plan.booking(fix.job).is_all_flush() { continue }
+    is_good = openings.all(opening => {
+      keeps_promises(fix, problem, known, day, play_day(plan, number, opening))
+    })
 
-    // Most tries fail, and a sketch is enough to show it. A lone day 1 is as quick as its sketch.
-    if day.plan.last_day > 1 {
-      sketch = day.sketched(plan)
-      if not keeps_promises(fix, problem, known, day, sketch) { continue }
-      if not keeps_promises(fix, problem, known, day, sketch.with_whole_runs()) { continue }
-    }
-
-    if keeps_promises(fix, problem, known, day, day.replayed(plan).with_whole_runs()) { return fix }
+    if is_good { return fix }
   }
 
   none
@@ -71,16 +72,33 @@ pub fn find_fix(day: Day, problem: Problem) -> Fix? {
 
 fn is_changeable(day: Day, job: Job) -> Bool { day.plan.booking(job).lies_within(day.number) }
 
+// A run that's too old by midnight only gets worse after it. So whole runs, which may take another
+// day to play, are judged last.
 fn keeps_promises(fix: Fix, problem: Problem, known: [Harm], before: Day, after: Day) -> Bool {
   wastes_nothing(fix, before, after)
     and spoiled_liters(after) <= spoiled_liters(before)
-    and is_cured(problem, known, after)
+    and is_cured(problem, known, harms_by_midnight(after))
+    and is_cured(problem, known, harms_to_whole_runs(after))
 }
 
 data Harm { problem: Problem, extent: Extent }
 
-fn harms_in(day: Day) -> List<Harm> {
-  problems_in(day).map(problem => Harm { problem, extent: problem.extent(day) })
+fn harms_of(problems: [Problem], day: Day, runs: [Run]) -> List<Harm> {
+  problems.map(problem => Harm { problem, extent: problem.extent(day, runs) })
+}
+
+fn harms_on(week: Week, number: DayNumber) -> List<Harm> {
+  harms_of(problems_on(week, number), week.day(number), week.runs)
+}
+
+fn harms_by_midnight(day: Day) -> List<Harm> {
+  runs = day.runs_by_midnight()
+  harms_of(problems_in(day, runs), day, runs)
+}
+
+fn harms_to_whole_runs(day: Day) -> List<Harm> {
+  runs = whole_runs(day)
+  harms_of(old_bottles(day, runs), day, runs)
 }
 
 fn Harm.is_no_worse_than(self, known: [Harm]) -> Bool {
@@ -88,16 +106,16 @@ fn Harm.is_no_worse_than(self, known: [Harm]) -> Bool {
 }
 
 // The problem has to be gone, and no other may be new or worse.
-fn is_cured(problem: Problem, known: [Harm], after: Day) -> Bool {
-  harms_in(after).all(left => not left.problem.is_same_as(problem) and left.is_no_worse_than(known))
+fn is_cured(problem: Problem, known: [Harm], left: [Harm]) -> Bool {
+  left.all(harm => not harm.problem.is_same_as(problem) and harm.is_no_worse_than(known))
 }
 
 // Returns the first day after a fix's own on which it has added a problem, or made one worse.
 pub fn first_day_harmed(before: Week, after: Week, fixed: DayNumber) -> DayNumber? {
-  for day in after.days {
-    if day.number <= fixed { continue }
-    known = harms_in(before.day(day.number))
-    if not harms_in(day).all(harm => harm.is_no_worse_than(known)) { return day.number }
+  for number in after.plan.days() {
+    if number <= fixed { continue }
+    known = harms_on(before, number)
+    if not harms_on(after, number).all(harm => harm.is_no_worse_than(known)) { return number }
   }
 
   none

@@ -121,8 +121,8 @@ pub fn Milk.traces(self) -> Milk {
   }
 }
 
-// Returns the same liters and ages, but all under the name of the oldest milk.
-pub fn Milk.blurred(self) -> Milk {
+// For Fix's sketch of a day: the same liters and ages, but all under the oldest milk's name.
+pub fn Milk.sketched(self) -> Milk {
   origin = @oldest() else return self
   Milk { ..self, portions: [Portion { origin, liters: @liters }] }
 }

@@ -5,6 +5,7 @@ import ./milk { Milk }
 import ./plan { Plan }
 import ./plant { Stock }
 import ./random_plans { random_plan }
+import ./week { Week }
 
 // Returns the minutes in which a run passed on any milk, after its flush.
 fn flowing_minutes(day: Day, run: Booking) -> List<Int> {
@@ -29,7 +30,8 @@ fn unlisted(upstream: Milk, downstream: Milk) -> List<Origin> {
 }
 
 fn expect_all_passed_on(plan: Plan) {
-  day = Day(plan)
+  week = Week(plan)
+  day = week.day(1)
   for run in plan.bookings() {
     if run.job.kind() is :delivery | :wash { continue }
     for now in flowing_minutes(day, run) {
@@ -39,7 +41,7 @@ fn expect_all_passed_on(plan: Plan) {
         expect unlisted(upstream, batch) == []
         expect upstream.portions.all(it => batch.age_when_pasteurized >= now - it.origin.milked_at)
       } else {
-        bottles = day.bottled_by(run.job.id)?.milk else panic("nothing was bottled")
+        bottles = week.bottled_by(run.job.id)?.milk else panic("nothing was bottled")
         expect unlisted(upstream, bottles) == []
         expect bottles.age_when_pasteurized >= upstream.age_when_pasteurized
       }

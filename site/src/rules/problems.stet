@@ -1,10 +1,12 @@
 // What goes wrong in a day.
 import ./day { Day }
-import ./calendar { day_minutes, minute_of, part_on }
+import ./calendar { DayNumber, day_minutes, minute_of, part_on }
 import ./dips { before_dip, excess }
 import ./minute { Hitch, Shortfall }
 import ./plant { Tank }
+import ./runs { Run, find_run }
 import ./spans { Span, spans_of }
+import ./week { Week }
 
 // A surplus of up to this much of its tank's capacity is taken on trust.
 const trusted_percent = 2
@@ -55,14 +57,14 @@ pub fn Extent.is_within(self, other: Extent) -> Bool {
     and @hold <= other.hold
 }
 
-// `day` is the one that has this problem.
-pub fn Problem.extent(self, day: Day) -> Extent {
+// `day` and `runs` are those that this problem was found in.
+pub fn Problem.extent(self, day: Day, runs: [Run]) -> Extent {
   minutes = @spans.sum(span => span.minutes())
   match @trouble {
     :hitch(_, _, _, liters) | :unexplained(_, liters) => Extent { liters }
     :too_old(tank) => Extent { ..old_milk_in(day, day.closing.position(tank), @spans), minutes }
     :spoiled(tank) => Extent { ..spoiled_milk_in(day, day.closing.position(tank), @spans), minutes }
-    :bottled_too_old(job) => Extent { ..old_milk_bottled(day, job), minutes }
+    :bottled_too_old(job) => Extent { ..old_milk_bottled(day, runs, job), minutes }
     :clash(_, _) => Extent { minutes }
   }
 }
@@ -86,8 +88,8 @@ fn spoiled_milk_in(day: Day, position: Size, spans: [Span]) -> Extent {
   Extent { ..old_milk_in(day, position, spans), age: ages.max() else panic("a problem has a span") }
 }
 
-fn old_milk_bottled(day: Day, job: Int) -> Extent {
-  run = day.bottled_by(job) else panic("an empty run can't be too old")
+fn old_milk_bottled(day: Day, runs: [Run], job: Int) -> Extent {
+  run = find_run(runs, job) else panic("an empty run can't be too old")
   (age, hold) = (run.milk.age_when_pasteurized, run.longest_hold)
   Extent {
     liters: run.milk.liters,
@@ -97,7 +99,12 @@ fn old_milk_bottled(day: Day, job: Int) -> Extent {
 }
 
 // Returns them in the order that they begin.
-pub fn problems_in(day: Day) -> List<Problem> {
+pub fn problems_on(week: Week, number: DayNumber) -> List<Problem> {
+  problems_in(week.day(number), week.runs)
+}
+
+// The day's bottling jobs are judged by the milk that they have in `runs`.
+pub fn problems_in(day: Day, runs: [Run]) -> List<Problem> {
   // "No problems" is never said of a day on which a job fell short, or a tank was too old or
   // spoiled.
   claim if result.is_empty() { day.shortfalls.is_empty() and stays_fresh(day) }
@@ -106,7 +113,7 @@ pub fn problems_in(day: Day) -> List<Problem> {
   // which gives the liters.
   claim every tank in day.plan.plant.tanks { reports_surplus(day, tank, result) }
 
-  found = surpluses(day) + hitches(day) + old_tanks(day) + old_bottles(day) + clashes(day)
+  found = surpluses(day) + hitches(day) + old_tanks(day) + old_bottles(day, runs) + clashes(day)
   found.sorted_by(problem => problem.minute())
 }
 
@@ -186,10 +193,10 @@ fn old_tanks(day: Day) -> List<Problem> {
 }
 
 // A run is judged whole, so one that passes midnight is listed on both days or on neither.
-fn old_bottles(day: Day) -> List<Problem> {
+pub fn old_bottles(day: Day, runs: [Run]) -> List<Problem> {
   plant = day.plan.plant
   day.bookings.filter_map(booking => {
-    run = try day.bottled_by(booking.job.id)
+    run = try find_run(runs, booking.job.id)
     was_old = plant.is_too_old(:raw, run.milk.age_when_pasteurized)
     if not was_old and not plant.is_too_old(:pasteurized, run.longest_hold) { return none }
     span = part_on(day.number, booking.span()) else panic("a day's jobs run during it")

@@ -10,9 +10,10 @@ import ./milk { Milk }
 import ./model { Blend, Model, ModelExit, played }
 import ./plan { Plan, read_plan }
 import ./plant { Grade, Kind }
-import ./problems { Problem, problems_in }
+import ./problems { Problem, problems_on }
 import ./random_plans { quiet_plan, random_plan, random_week, with_random_readings }
 import ./runs { Run }
+import ./trials { whole_runs }
 import ./week { Week }
 
 const float_error = 0.000001
@@ -101,8 +102,8 @@ fn expect_same_from(start: Model, plan: Plan) -> Model {
   expect_same_runs(week.runs, model.runs.filter((job, _) => plan.job(job) is not none))
   for index, day in week.days {
     today = ends[index].tasks.filter(task => not task.minutes.is_empty()).map(task => task.job.id)
-    expect_same_runs(day.runs, model.runs.filter((job, _) => today.has(job)))
-    expect_same_problems(problems_in(day), Model { ..ends[index], runs: model.runs })
+    expect_same_runs(whole_runs(day), model.runs.filter((job, _) => today.has(job)))
+    expect_same_problems(problems_on(week, day.number), Model { ..ends[index], runs: model.runs })
   }
 
   ends[0]
@@ -262,21 +263,4 @@ fn Sketch.job(self) -> Job {
 test "a crowded, careless morning matches the model" (sketches: [Sketch; 10]) {
   set_time_limit(120s)
   expect_same_as_model(plan_of(sketches.map(sketch => sketch.job())))
-}
-
-test "a sketch of a day finds no problem that isn't there, so it costs Fix nothing" (seed: u32) {
-  set_time_limit(120s)
-  week = Week(random_week(seed))
-  last = week.day(week.plan.last_day)
-  sketch = last.sketched(week.plan)
-  expect sketch.balance() == last.balance()
-
-  // A tank whose oldest milk is its own opening stock isn't seen to be spoiled until its next
-  // batch.
-  for problem in problems_in(sketch) {
-    real =
-      problems_in(last).first_where(it => it.trouble == problem.trouble) else panic("a false alarm")
-    expect problem.extent(sketch).is_within(real.extent(last))
-    expect problem == real or problem.trouble is :spoiled(_)
-  }
 }

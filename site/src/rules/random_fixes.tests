@@ -5,7 +5,7 @@ import ./job { Job }
 import ./model { Model, played_days }
 import ./plan { Plan }
 import ./plant { Plant, Stock }
-import ./problems { Trouble, problems_in }
+import ./problems { Trouble, problems_on }
 import ./random_plans { quiet_plan, random_plan, random_week }
 import ./week { Week }
 
@@ -133,10 +133,10 @@ fn expect_one_change(plan: Plan, fix: Fix) {
 fn try_fix(plan: Plan, number: Int, index: Size = 0) -> Change? {
   week = Week(plan)
   day = week.days[index]
-  problems = problems_in(day)
+  problems = problems_on(week, day.number)
   if problems.is_empty() { return none }
   problem = problems[number % problems.size]
-  fix = try find_fix(day, problem)
+  fix = try find_fix(week, day.number, problem)
   fixed = plan.with_job(fix.job)
   (days_before, days_after) = (played_days(plan), played_days(fixed))
   for days in [days_before, days_after] { expect_only_on(index, fix.job.id, days) }

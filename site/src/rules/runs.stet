@@ -5,6 +5,9 @@ import ./milk { Milk, Origin, Source, liters_are_listed }
 // `longest_hold` is the most minutes that any of its milk had waited since it was pasteurized.
 pub data Run { job: Int, milk: Milk, longest_hold: Int }
 
+// Returns none if the job bottled nothing.
+pub fn find_run(runs: [Run], job: Int) -> read Run? { runs.first_where(run => run.job == job) }
+
 // Whether this job's run carries all of `milk`'s deliveries and ages.
 pub spec fn has_run(runs: [Run], job: Int, milk: Milk) -> Bool {
   any run in runs { run.job == job and run.milk.carries(milk) }

@@ -75,8 +75,6 @@ pub fn Vessel.leftover(self) -> Leftover? {
 
 pub fn Vessel.on_next_day(self) -> Vessel { Vessel { ..self, liters_taken_in: 0 } }
 
-pub fn Vessel.blurred(self) -> Vessel { Vessel { ..self, milk: @milk.blurred() } }
-
 pub fn Vessel.is_washing(self) -> Bool { @wash_minutes_left > 0 }
 
 pub fn Vessel.is_clean(self) -> Bool { @milk.portions.is_empty() }

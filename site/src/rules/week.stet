@@ -8,15 +8,15 @@ import ./milk { Milk, Origin, Source }
 import ./minute { delivered_from }
 import ./plan { Plan }
 import ./runs {
-  Reach, Run, has_any_of, has_one_run_each, has_run, has_runs_of, is_bottled, is_in_run, keeps_runs,
-  runs_have_it, share_bottled_by, share_of_run, share_of_runs, with_bottled,
+  Reach, Run, find_run, has_any_of, has_one_run_each, has_run, has_runs_of, is_bottled, is_in_run,
+  keeps_runs, runs_have_it, share_bottled_by, share_of_run, share_of_runs, with_bottled,
 }
 import ./vessel { Vessel }
 
 pub type Week {
   pub readonly plan: Plan,
   pub readonly days: List<Day>,
-  // Those of every day, in the order that they first bottle anything.
+  // Those of every day, each one whole, in the order that they first bottle anything.
   pub readonly runs: List<Run>,
 }
   claim @days.size == @plan.last_day + 1 - @plan.first_day and follow_on(@days, @plan)
@@ -84,9 +84,7 @@ fn days_of(plan: Plan) -> List<Day> {
   for at in 0..plan.last_day - plan.first_day {
     invariant days.size == at + 1 and follow_on(days, plan)
 
-    next = days[at].next()
-    days[at].finish_runs(next)
-    days.push(next)
+    days.push(days[at].next())
   }
 
   days
@@ -112,6 +110,9 @@ fn runs_of(carried: [Run], days: [Day]) -> List<Run> {
 }
 
 pub fn Week.day(self, number: DayNumber) -> read Day { @days[number - @plan.first_day] }
+
+// Returns none if the job bottled nothing.
+pub fn Week.bottled_by(self, job: Int) -> read Run? { find_run(@runs, job) }
 
 // Returns every delivery, opening stock and surplus that the plan has any of, with the newest last.
 pub fn Week.sources(self) -> List<Source> {
