@@ -1,6 +1,4 @@
-import ./rules/fixtures {
-  bottling, delivery, north, pasteurizing, plan_of, small_plant, south, wash,
-}
+import ./rules/fixtures { bottling, delivery, pasteurizing, plan_of, small_plant, south, wash }
 import ./rules/job { Job }
 import ./rules/plant { Plant }
 import ./rules/problems { problems_on }

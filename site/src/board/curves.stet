@@ -3,6 +3,7 @@ import ../rules/day { Day }
 import ../rules/calendar { day_minutes }
 import ../rules/milk { Source }
 import ../rules/spans { Span }
+import ../rules/tank_minutes { has_milk, has_spoiled_milk, is_too_old, is_washing }
 
 pub data Band { key source: Source, points: Text }
 
@@ -81,11 +82,14 @@ pub fn condition_at(day: Day, position: Size, minute: Int) -> Condition {
     result != :fresh and result != :aging and if before.milk.liters > 0 { result == :too_old }
   }
 
-  if day.is_washing(position, minute) { return :washing }
+  if is_washing(day, position, minute) { return :washing }
   after = day.tanks_at[minute + 1][position]
   age = after.age(day.time(minute)) else return :clean
-  if not day.has_milk(position, minute) { return :unwashed }
-  if day.is_too_old(position, minute) or day.has_spoiled_milk(position, minute) { return :too_old }
+  if not has_milk(day, position, minute) { return :unwashed }
+  if is_too_old(day, position, minute) or has_spoiled_milk(day, position, minute) {
+    return :too_old
+  }
+
   if 4 * age >= 3 * 60 * day.plan.plant.age_limit(after.grade) { :aging } else { :fresh }
 }
 
@@ -97,7 +101,7 @@ pub fn stretches_of(day: Day, position: Size) -> List<Stretch> {
   var stretches = List<Stretch>(), from = 0
   for to in 1..=day_minutes {
     if conditions.get(to) == conditions[from] { continue }
-    last_age = if day.has_milk(position, from) {
+    last_age = if has_milk(day, position, from) {
       day.tanks_at[to][position].age(day.time(to))
     } else {
       none

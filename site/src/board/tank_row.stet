@@ -6,6 +6,7 @@ import ../rules/calendar { day_minutes }
 import ../rules/plant { Tank }
 import ../rules/problems { Problem }
 import ../rules/spans { Span }
+import ../rules/tank_minutes { has_spoiled_milk }
 import ../words
 import ./cursor
 import ./curves { Condition, Stretch, condition_at, curve_of, stretches_of }
@@ -16,7 +17,7 @@ pub view TankGauge(tank: Tank, position: Size) {
   minute = min(cursor.minute, day_minutes - 1)
 
   // A gauge still shows the milk that a wash drains in this minute.
-  is_spoiled = planner.day.has_spoiled_milk(position, minute)
+  is_spoiled = has_spoiled_milk(planner.day, position, minute)
     or (vessel.milk.liters > 0 and vessel.is_spoiled(planner.plan.plant))
   condition: Condition = if is_spoiled {
     :too_old

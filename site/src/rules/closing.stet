@@ -1,16 +1,18 @@
 // Closing a plan's first day, which leaves only what the later days need of it.
 import ./calendar { DayNumber, end_of, start_of }
 import ./carry { Carry }
-import ./day { Day, Opening, are_unchanged, opening_of }
+import ./day { Day }
 import ./floor { are_built_from }
 import ./job { Booking, Job, running_on }
+import ./midnight { are_unchanged, handover }
+import ./opening { Opening, opening_of }
 import ./plan { Plan, Refusal }
 import ./plant { Tank }
 
 pub fn close_first_day(plan: Plan) -> Plan {
   // The next day opens just as it did, and each day that remains has the same jobs and limits.
   claim if succeeds and opening_of(result) returns opening {
-    is_same_opening(opening, Day(plan).handover())
+    is_same_opening(opening, handover(Day(plan)))
   }
 
   claim if succeeds { keeps_later_days(result, plan) }
@@ -19,7 +21,7 @@ pub fn close_first_day(plan: Plan) -> Plan {
   }
 
   if plan.first_day == plan.last_day { fail Refusal.only_day }
-  opening = Day(plan).handover()
+  opening = handover(Day(plan))
   closed = after_midnight(plan, opening)
   proof carried_opening_is_same(closed, opening)
   closed

@@ -1,31 +1,18 @@
 // One day of a plan, played out from midnight to midnight.
 import ./calendar { DayNumber, Minute, Time, day_minutes, end_of, start_of, time_on }
-import ./dips {
-  Shortage, after_dip, are_shortages_of, is_surplus, opening_stock, opens_as_measured,
-  share_missing,
-}
 import ./floor {
-  Exit, Floor, Flush, are_built_from, are_same_tanks, has_bottled, keeps_exits, liters_from,
-  liters_in, liters_out, share_in,
+  Exit, Floor, are_same_tanks, has_bottled, keeps_exits, liters_in, liters_out, share_in,
 }
 import ./job { Booking, delivered_on }
 import ./milk { Origin, Source }
 import ./minute { Shortfall, delivered_by, delivered_from, lists_its_tank, play, washes }
+import ./opening { Opening, ages_are_true, are_true_to, is_planned, opening_of }
 import ./plan { Plan }
-import ./runs { Run, share_bottled_by, share_of_run, with_bottled }
-import ./vessel { Vessel, opens_with }
+import ./runs { Run, with_bottled }
+import ./vessel { Vessel }
 
-// The tanks at a midnight, and how far the jobs that are running have got.
-pub data Opening {
-  vessels: List<Vessel>,
-  flushes: List<Flush>,
-  runs: List<Run>,
-  // Only the plan's first day has any. They're no longer in `vessels`.
-  shortages: List<Shortage> = [],
-}
-
-// It holds nothing from after its closing midnight, so a night run is whole only in a Week's
-// `runs`. Its methods take minutes since its own midnight. Jobs and milk keep the plan's times.
+// It holds nothing from after its closing midnight, so whole runs are in a Week. Its minutes count
+// from its own midnight, while jobs and milk keep the plan's times.
 pub data Day {
   plan: Plan,
   number: DayNumber,
@@ -47,22 +34,6 @@ pub data Balance { opening: Int, delivered: Int, in_tanks: Int, bottled: Int, lo
 spec fn only_washes_reset(plan: Plan, before: [Vessel], after: [Vessel], now: Int) -> Bool {
   are_same_tanks(after, before) and every i, vessel in before {
     after[i].milk.carries(vessel.milk) or any job in plan.jobs { washes(job, vessel, now) }
-  }
-}
-
-// Whether the plan has this delivery, opening stock, carried milk or surplus, and gives it
-// this age.
-spec fn is_planned(plan: Plan, origin: Origin) -> Bool {
-  (any job in plan.jobs { job.brings(origin) })
-    or (any tank in plan.plant.tanks { opens_with(tank, origin) or is_surplus(plan, tank, origin) })
-    or any left in plan.carry.tanks { left.milk.has(origin) }
-}
-
-spec fn ages_are_true(plan: Plan, tanks: [Vessel]) -> Bool {
-  every vessel in tanks {
-    every origin: Origin {
-      if vessel.milk.has(origin) { is_planned(plan, origin) }
-    }
   }
 }
 
@@ -89,30 +60,9 @@ pub spec fn Day.is_true_to(self, plan: Plan) -> Bool {
     }
 }
 
-spec fn are_true_to(plan: Plan, tanks: [Vessel]) -> Bool {
-  are_built_from(tanks, plan.plant.tanks) and ages_are_true(plan, tanks)
-}
-
 spec fn due_on(plan: Plan, source: Source, day: DayNumber) -> Int {
   delivered_from(plan.bookings(), source, end_of(day))
     - delivered_from(plan.bookings(), source, start_of(day))
-}
-
-// The liters of one source in the plan's opening stock, or in the milk that has replaced it, with
-// any surplus.
-pub spec fn opened_with(plan: Plan, source: Source) -> Int {
-  plan.plant.tanks.sum(tank => opening_stock(plan, tank, source))
-}
-
-// Each liter of that is in a tank or is missing. Each tank opens at its reading, if it has one, and
-// the shortages are just what the readings leave out.
-pub spec fn Opening.begins(self, plan: Plan) -> Bool {
-  @vessels.size == plan.plant.tanks.size
-    and (every i, tank in plan.plant.tanks { opens_as_measured(plan, tank, @vessels[i]) })
-    and (every source: Source {
-      share_in(@vessels, source) + share_missing(@shortages, source) == opened_with(plan, source)
-    })
-    and are_shortages_of(plan, plan.plant.tanks, @shortages)
 }
 
 // Plays the plan's first day.
@@ -124,79 +74,6 @@ pub fn Day.new(plan: Plan) -> Day {
   }
 
   play_day(plan, plan.first_day, opening_of(plan))
-}
-
-pub fn opening_of(plan: Plan) -> Opening {
-  claim are_true_to(plan, result.vessels) and result.begins(plan)
-  claim identical(result.flushes, plan.carry.flushes) and identical(result.runs, plan.carry.runs)
-  claim if plan.first_day == 1 {
-    liters_in(result.vessels) == plan.plant.tanks.sum(tank => tank.opening_liters())
-  }
-
-  tanks = plan.plant.tanks
-  var vessels = List<Vessel>(), shortages = List<Shortage>()
-  for done, tank in tanks {
-    invariant vessels.size == done
-    invariant every i in 0..done { opens_as_measured(plan, tanks[i], vessels[i]) }
-    invariant are_built_from(vessels, tanks[..done]) and ages_are_true(plan, vessels)
-    invariant every source: Source {
-      share_in(vessels, source) + share_missing(shortages, source)
-        == tanks[..done].sum(it => opening_stock(plan, it, source))
-    }
-
-    invariant are_shortages_of(plan, tanks[..done], shortages)
-    invariant if plan.first_day == 1 {
-      liters_in(vessels) == tanks[..done].sum(it => it.opening_liters())
-    }
-
-    (vessel, shortage) = after_dip(plan, tank)
-    vessels.push(vessel)
-    if shortage.milk.liters > 0 { shortages.push(shortage) }
-  }
-
-  Opening { vessels, flushes: plan.carry.flushes, runs: plan.carry.runs, shortages }
-}
-
-pub fn Day.next(self) -> Day {
-  require @number < @plan.last_day
-  claim result.number == @number + 1 and are_unchanged(result.opening.vessels, @closing.vessels)
-  claim result.opening.shortages.is_empty()
-  claim if @is_true_to(@plan) { result.is_true_to(@plan) }
-
-  play_day(@plan, @number + 1, @handover())
-}
-
-// Whether each tank has the very same liters, deliveries, traces and ages, and the same wash.
-pub spec fn are_unchanged(after: [Vessel], before: [Vessel]) -> Bool {
-  after.size == before.size and every i, vessel in before {
-    after[i].is_same_tank(vessel)
-      and identical(after[i].milk, vessel.milk)
-      and after[i].wash_minutes_left == vessel.wash_minutes_left
-  }
-}
-
-// Returns what the next day opens with.
-pub fn Day.handover(self) -> Opening {
-  claim are_unchanged(result.vessels, @closing.vessels) and result.shortages.is_empty()
-
-  // A night run takes along just the liters of each delivery that it has bottled so far.
-  claim every booking in @bookings {
-    every source: Source {
-      job = booking.job.id
-      if booking.end() > end_of(@number) {
-        share_of_run(result.runs, job, source)
-          == share_of_run(@opening.runs, job, source)
-            + share_bottled_by(@closing.exits, job, source)
-      }
-    }
-  }
-
-  running = @bookings.filter(booking => booking.end() > end_of(@number)).map(it => it.job.id)
-  Opening {
-    vessels: @closing.vessels.map(vessel => vessel.on_next_day()),
-    flushes: running.map(job => Flush { job, liters: @closing.liters_flushed(job) }),
-    runs: @runs_by_midnight().filter(run => running.has(run.job)),
-  }
 }
 
 pub fn play_day(plan: Plan, number: DayNumber, opening: Opening) -> Day {
@@ -344,49 +221,3 @@ pub fn Day.balance(self) -> Balance {
 pub fn Day.runs_by_midnight(self) -> List<Run> { with_bottled(@opening.runs, @closing.exits) }
 
 pub fn Day.time(self, minute: Minute) -> Time { time_on(@number, minute) }
-
-// Whether any milk is in a tank during a minute, even if it only passes through.
-pub fn Day.has_milk(self, position: Size, now: Int) -> Bool {
-  before = @tanks_at[now][position]
-  after = @tanks_at[now + 1][position]
-  (before.milk.liters > 0 and not after.is_clean())
-    or after.liters_taken_in > before.liters_taken_in
-}
-
-// A wash of one minute is over as that minute ends, so only the plan shows it.
-pub fn Day.is_washing(self, position: Size, now: Int) -> Bool {
-  if @tanks_at[now][position].is_washing() { return true }
-  after = @tanks_at[now + 1][position]
-  after.is_clean()
-    and @bookings.any(
-      it => it.job.start == @time(now) and it.job.work is :wash(_, tank, _) and tank == after.id
-    )
-}
-
-// The film in an empty tank is only a problem once fresh milk touches it.
-pub fn Day.is_too_old(self, position: Size, now: Minute) -> Bool {
-  // Milk that stands in a tank, or has just come in, never reaches its limit unflagged.
-  claim if now < @tanks_at.size - 1
-      and @tanks_at[now].get(position) is some(before)
-      and @tanks_at[now + 1].get(position) is some(after) {
-    is_wet = before.milk.liters > 0 or after.liters_taken_in > before.liters_taken_in
-    hours = if after.grade == :raw { @plan.plant.raw_limit } else { @plan.plant.pasteurized_limit }
-    result == (is_wet and after.age(@time(now)) is some(minutes) and minutes >= 60 * hours)
-  }
-
-  vessel = @tanks_at[now + 1][position]
-  @has_milk(position, now)
-    and vessel.age(@time(now)) is some(age)
-    and @plan.plant.is_too_old(vessel.grade, age)
-}
-
-pub fn Day.has_spoiled_milk(self, position: Size, now: Int) -> Bool {
-  claim if 0 <= now < @tanks_at.size - 1
-      and @tanks_at[now].get(position) is some(before)
-      and @tanks_at[now + 1].get(position) is some(after) {
-    is_wet = before.milk.liters > 0 or after.liters_taken_in > before.liters_taken_in
-    result == (is_wet and after.is_spoiled(@plan.plant))
-  }
-
-  @tanks_at[now + 1][position].is_spoiled(@plan.plant) and @has_milk(position, now)
-}

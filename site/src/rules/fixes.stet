@@ -9,6 +9,7 @@ import ./plant { Plant, is_dregs }
 import ./problems { Extent, Problem, old_bottles, problems_in, problems_on }
 import ./runs { Run }
 import ./spans { spans_of }
+import ./tank_minutes { has_milk }
 import ./trials { trial_openings, whole_runs }
 import ./week { Week }
 
@@ -220,7 +221,7 @@ fn washes(day: Day, problem: Problem) -> List<Fix> {
   position = day.closing.position(tank)
   earlier = List.filled_by(problem.minute(), minute => Int(minute))
   id = unused_id(day.plan.job_ids())
-  spans_of(earlier.filter(minute => not day.has_milk(position, minute)))
+  spans_of(earlier.filter(minute => not has_milk(day, position, minute)))
     .reversed()
     .filter_map(span => {
       start = day.time(try free_start(day, line.id, wash_minutes, span.from))

@@ -6,6 +6,7 @@ import ./minute { Hitch, Shortfall }
 import ./plant { Tank }
 import ./runs { Run, find_run }
 import ./spans { Span, spans_of }
+import ./tank_minutes { has_spoiled_milk, is_too_old }
 import ./week { Week }
 
 // A surplus of up to this much of its tank's capacity is taken on trust.
@@ -120,8 +121,8 @@ pub fn problems_in(day: Day, runs: [Run]) -> List<Problem> {
 spec fn stays_fresh(day: Day) -> Bool {
   every position in 0..day.plan.plant.tanks.size {
     every minute in 0..day_minutes {
-      (if day.is_too_old(position, minute) returns is_old { not is_old })
-        and if day.has_spoiled_milk(position, minute) returns is_spoiled { not is_spoiled }
+      (if is_too_old(day, position, minute) returns is_old { not is_old })
+        and if has_spoiled_milk(day, position, minute) returns is_spoiled { not is_spoiled }
     }
   }
 }
@@ -181,9 +182,9 @@ fn old_tanks(day: Day) -> List<Problem> {
   var found = List<Problem>()
   for position, tank in day.plan.plant.tanks {
     minutes = List.filled_by(day_minutes, minute => Int(minute))
-    spans = spans_of(minutes.filter(minute => day.is_too_old(position, minute)))
+    spans = spans_of(minutes.filter(minute => is_too_old(day, position, minute)))
     if not spans.is_empty() { found.push(Problem { trouble: :too_old(tank.id), spans }) }
-    spoiled = spans_of(minutes.filter(minute => day.has_spoiled_milk(position, minute)))
+    spoiled = spans_of(minutes.filter(minute => has_spoiled_milk(day, position, minute)))
     if not spoiled.is_empty() {
       found.push(Problem { trouble: :spoiled(tank.id), spans: spoiled })
     }

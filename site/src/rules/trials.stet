@@ -1,7 +1,9 @@
 // The shortcuts that let Fix try many changes on one day, without playing the whole plan for each.
 import ./calendar { end_of }
 import ./carry { Leftover }
-import ./day { Day, Opening }
+import ./day { Day }
+import ./midnight { day_after }
+import ./opening { Opening }
 import ./plant { Tank }
 import ./runs { Run, with_bottled }
 import ./vessel { Vessel }
@@ -31,6 +33,6 @@ pub fn whole_runs(day: Day) -> List<Run> {
   so_far = day.runs_by_midnight()
   night = day.bookings.filter(it => it.job.kind() == :bottling and it.end() > end_of(day.number))
   if night.is_empty() { return so_far }
-  later = day.next().closing.exits.filter(exit => night.any(it => it.job.id == exit.outlet.job))
+  later = day_after(day).closing.exits.filter(exit => night.any(it => it.job.id == exit.outlet.job))
   with_bottled(so_far, later)
 }

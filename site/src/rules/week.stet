@@ -1,11 +1,13 @@
 // All of a plan's days, each played from where the one before left off.
 import ./calendar { DayNumber, day_minutes, end_of, start_of }
-import ./day { Day, are_unchanged, opened_with }
+import ./day { Day }
 import ./dips { share_missing }
 import ./floor { Account, liters_from, share_bottled, share_in, stocked_from }
 import ./job { Job, brought_from }
+import ./midnight { are_unchanged, day_after }
 import ./milk { Milk, Origin, Source }
 import ./minute { delivered_from }
+import ./opening { opened_with }
 import ./plan { Plan }
 import ./runs {
   Reach, Run, find_run, has_any_of, has_one_run_each, has_run, has_runs_of, is_bottled, is_in_run,
@@ -84,7 +86,7 @@ fn days_of(plan: Plan) -> List<Day> {
   for at in 0..plan.last_day - plan.first_day {
     invariant days.size == at + 1 and follow_on(days, plan)
 
-    days.push(days[at].next())
+    days.push(day_after(days[at]))
   }
 
   days
