@@ -4,7 +4,9 @@ import ./rules/day { Day }
 import ./rules/fixes { Fix }
 import ./rules/floor { Outlet }
 import ./rules/minute { Hitch }
-import ./rules/problems { Problem }
+import ./rules/old_milk { OldRun, is_spoiled, old_run }
+import ./rules/problems { Problem, Trouble }
+import ./rules/runs { Run }
 import ./rules/week { Week }
 import ./words { tank_name }
 
@@ -19,7 +21,7 @@ pub fn explain(week: Week, number: DayNumber, problem: Problem) -> Explanation {
     :too_old(tank) => of_old_tank(day, tank, problem.minute())
     :spoiled(tank) => of_spoiled_tank(day, tank, problem.minute())
     :unexplained(tank, liters) => of_surplus(tank_name(plan, tank), words.liters(liters))
-    :bottled_too_old(job) => of_old_bottles(week, day, job)
+    :bottled_too_old(job) => of_old_bottles(day, week.runs, job)
     :clash(first, second) => of_clash(day, first, second)
   }
 
@@ -63,7 +65,7 @@ fn of_old_tank(day: Day, tank: Int, minute: Int) -> (Text, Text) {
 fn of_spoiled_tank(day: Day, tank: Int, minute: Int) -> (Text, Text) {
   position = day.closing.position(tank)
   age = words.age(day.tanks_at[minute + 1][position].milk.age_when_pasteurized)
-  cause = if day.tanks_at[minute][position].is_spoiled(day.plan.plant) {
+  cause = if is_spoiled(day.tanks_at[minute][position], day.plan.plant) {
     "An earlier day's batch gave it milk that was {age} old"
   } else {
     "A batch gives it milk that's {age} old"
@@ -78,12 +80,13 @@ fn of_surplus(tank: Str, liters: Str) -> (Text, Text) {
   ("{tank} holds unexplained milk", "{found} Their true age and deliveries aren't known.")
 }
 
-fn of_old_bottles(week: Week, day: Day, job: Int) -> (Text, Text) {
-  run = week.bottled_by(job) else panic("an empty run can't be too old")
-  detail = if day.plan.plant.is_too_old(:raw, run.milk.age_when_pasteurized) {
-    "Some of it was {words.age(run.milk.age_when_pasteurized)} old when it was pasteurized."
-  } else {
-    "Some of it waited {words.age(run.longest_hold)} after pasteurizing."
+fn of_old_bottles(day: Day, runs: [Run], job: Int) -> (Text, Text) {
+  detail = match old_run(runs, job, day.plan.plant) {
+    some(OldRun { raw_age: some(age), .. }) =>
+      "Some of it was {words.age(age)} old when it was pasteurized."
+    some(OldRun { hold: some(hold), .. }) =>
+      "Some of it waited {words.age(hold)} after pasteurizing."
+    else => panic("this run isn't too old")
   }
 
   ("{job_name(day, job)} gets milk that's too old", detail)
@@ -96,14 +99,18 @@ fn of_clash(day: Day, first: Int, second: Int) -> (Text, Text) {
   ("{machine} is double-booked", "{later} starts before {earlier} ends.")
 }
 
-// The word on a problem's flag.
-pub table flag_word(hitch: Hitch) -> Str {
-  :overflow     => "Overflow"
-  :shut_out     => "Shut"
-  :dry          => "Dry"
-  :held_back    => "No room"
-  :wash_refused => "Not empty"
-  :poured_away  => "Drained"
+// The word on a problem's flag. One that's on no tank has no flag.
+pub table flag_word(trouble: Trouble) -> Str? {
+  :hitch(:overflow, _, _, _)          => "Overflow"
+  :hitch(:shut_out, _, _, _)          => "Shut"
+  :hitch(:dry, _, _, _)               => "Dry"
+  :hitch(:held_back, _, _, _)         => "No room"
+  :hitch(:wash_refused, _, _, _)      => "Not empty"
+  :hitch(:poured_away, _, _, _)       => "Drained"
+  :too_old(_)                         => "Too old"
+  :spoiled(_)                         => "Spoiled"
+  :unexplained(_, _)                  => "Unexplained"
+  :bottled_too_old(_) or :clash(_, _) => none
 }
 
 // `day` is the day with the fix made.

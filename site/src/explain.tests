@@ -30,6 +30,12 @@ expect told([pasteurizing(0, 6000), bottling(0, 6000), delivery(600, 10)], plant
   raw_limit: 24,
 }) == ["North passes its 24 h limit. Its oldest milk is an unwashed trace from North stock."]
 
+test "a run that's too old both ways is explained by its raw age" {
+  plant = Plant { ..small_plant, raw_limit: 20, pasteurized_limit: 1 }
+  expect told([pasteurizing(0, 1000), bottling(120, 1000)], plant: plant).last()
+    == "Pints gets milk that's too old. Some of it was 20 h 9 min old when it was pasteurized."
+}
+
 test "a tanker's own milk isn't blamed on a missed wash" {
   var plant = small_plant
   plant.machines[0].rate = 6000

@@ -1,9 +1,10 @@
 // What's drawn on a tank's row. In its pictures, x is the minute and y is the liters of headroom.
 import ../rules/day { Day }
-import ../rules/calendar { day_minutes }
+import ../rules/calendar { Minute, day_minutes }
 import ../rules/milk { Source }
+import ../rules/old_milk { has_spoiled_milk, is_spoiled, is_too_old }
 import ../rules/spans { Span }
-import ../rules/tank_minutes { has_milk, has_spoiled_milk, is_too_old, is_washing }
+import ../rules/tank_minutes { has_milk, is_washing }
 
 pub data Band { key source: Source, points: Text }
 
@@ -82,14 +83,35 @@ pub fn condition_at(day: Day, position: Size, minute: Int) -> Condition {
     result != :fresh and result != :aging and if before.milk.liters > 0 { result == :too_old }
   }
 
+  condition_of(day, position, minute, has_spoiled_milk(day, position, minute))
+}
+
+pub data Gauge { condition: Condition, shows_spoiled_milk: Bool }
+
+// A gauge shows the milk that a tank has as a minute begins, even if a wash is about to drain it.
+// At 24:00 it goes by the day's last minute.
+pub fn gauge_of(day: Day, position: Size, now: Minute) -> Gauge {
+  claim if day.tanks_at.get(now)?.get(position) is some(tank)
+      and tank.milk.liters > 0
+      and is_spoiled(tank, day.plan.plant) {
+    result.condition == :too_old and result.shows_spoiled_milk
+  }
+
+  shown = day.tanks_at[now][position]
+  minute = min(now, day_minutes - 1)
+  shows_spoiled_milk = (shown.milk.liters > 0 and is_spoiled(shown, day.plan.plant))
+    or has_spoiled_milk(day, position, minute)
+  Gauge { condition: condition_of(day, position, minute, shows_spoiled_milk), shows_spoiled_milk }
+}
+
+// Spoiled milk outranks all else.
+fn condition_of(day: Day, position: Size, minute: Int, shows_spoiled_milk: Bool) -> Condition {
+  if shows_spoiled_milk { return :too_old }
   if is_washing(day, position, minute) { return :washing }
   after = day.tanks_at[minute + 1][position]
   age = after.age(day.time(minute)) else return :clean
   if not has_milk(day, position, minute) { return :unwashed }
-  if is_too_old(day, position, minute) or has_spoiled_milk(day, position, minute) {
-    return :too_old
-  }
-
+  if is_too_old(day, position, minute) { return :too_old }
   if 4 * age >= 3 * 60 * day.plan.plant.age_limit(after.grade) { :aging } else { :fresh }
 }
 

@@ -6,24 +6,14 @@ import ../rules/calendar { day_minutes }
 import ../rules/plant { Tank }
 import ../rules/problems { Problem }
 import ../rules/spans { Span }
-import ../rules/tank_minutes { has_spoiled_milk }
 import ../words
 import ./cursor
-import ./curves { Condition, Stretch, condition_at, curve_of, stretches_of }
+import ./curves { Gauge, Stretch, curve_of, gauge_of, stretches_of }
 import ./layout { percent }
 
 pub view TankGauge(tank: Tank, position: Size) {
   vessel = planner.day.tanks_at[cursor.minute].get(position) else return
-  minute = min(cursor.minute, day_minutes - 1)
-
-  // A gauge still shows the milk that a wash drains in this minute.
-  is_spoiled = has_spoiled_milk(planner.day, position, minute)
-    or (vessel.milk.liters > 0 and vessel.is_spoiled(planner.plan.plant))
-  condition: Condition = if is_spoiled {
-    :too_old
-  } else {
-    condition_at(planner.day, position, minute)
-  }
+  Gauge { condition, shows_spoiled_milk } = gauge_of(planner.day, position, cursor.minute)
 
   <div class="gauge is-{condition.name}" id="gauge-{tank.id}">
     <div class="vessel grade-{tank.grade.name}">
@@ -48,7 +38,7 @@ pub view TankGauge(tank: Tank, position: Size) {
       } else {
         <small>"Empty"</small>
       }
-      if is_spoiled { <small>"Too old when raw"</small> }
+      if shows_spoiled_milk { <small>"Too old when raw"</small> }
     </div>
   </div>
 }
@@ -105,12 +95,7 @@ pub view During(span: Span, children: view(), ...div) {
 
 // Flags take turns at three heights, so that neighbors don't cover each other.
 view Flag(problem: Problem, index: Size) {
-  word = match problem.trouble {
-    :hitch(hitch, _, _, _) => flag_word(hitch)
-    :spoiled(_) => "Spoiled"
-    :unexplained(_, _) => "Unexplained"
-    else => "Too old"
-  }
+  word = flag_word(problem.trouble) else return
 
   if problem.trouble is :hitch(_, _, _, _) {
     for span in problem.spans key span.from { <During span={span} class="alarm"/> }

@@ -2,10 +2,10 @@
 import ./day { Day, play_day }
 import ./calendar { DayNumber, Time }
 import ./job { Job, Volume }
-import ./milk { Milk }
 import ./new_jobs { free_start, unused_id, wash_minutes }
+import ./old_milk { was_too_old_raw }
 import ./plan { Plan }
-import ./plant { Plant, is_dregs }
+import ./plant { is_dregs }
 import ./problems { Extent, Problem, old_bottles, problems_in, problems_on }
 import ./runs { Run }
 import ./spans { spans_of }
@@ -77,7 +77,7 @@ fn is_changeable(day: Day, job: Job) -> Bool { day.plan.booking(job).lies_within
 // day to play, are judged last.
 fn keeps_promises(fix: Fix, problem: Problem, known: [Harm], before: Day, after: Day) -> Bool {
   wastes_nothing(fix, before, after)
-    and spoiled_liters(after) <= spoiled_liters(before)
+    and liters_too_old_raw(after) <= liters_too_old_raw(before)
     and is_cured(problem, known, harms_by_midnight(after))
     and is_cured(problem, known, harms_to_whole_runs(after))
 }
@@ -134,14 +134,10 @@ fn wastes_nothing(fix: Fix, before: Day, after: Day) -> Bool {
 
 // Counts the pasteurized milk that has anything in it that was past the raw limit, wherever it
 // ends up.
-fn spoiled_liters(day: Day) -> Int {
-  day.closing.vessels.sum(vessel => spoiled_in(vessel.milk, day.plan.plant))
-    + day.closing.exits.sum(exit => spoiled_in(exit.milk, day.plan.plant))
-}
-
-fn spoiled_in(milk: Milk, plant: Plant) -> Int {
-  is_spoiled = not milk.has_raw and plant.is_too_old(:raw, milk.age_when_pasteurized)
-  if is_spoiled { milk.liters } else { 0 }
+fn liters_too_old_raw(day: Day) -> Int {
+  plant = day.plan.plant
+  day.closing.vessels.sum(it => if was_too_old_raw(it.milk, plant) { it.milk.liters } else { 0 })
+    + day.closing.exits.sum(it => if was_too_old_raw(it.milk, plant) { it.milk.liters } else { 0 })
 }
 
 // The gentlest changes come first.

@@ -3,10 +3,10 @@ import ./day { Day }
 import ./calendar { DayNumber, day_minutes, minute_of, part_on }
 import ./dips { before_dip, excess }
 import ./minute { Hitch, Shortfall }
+import ./old_milk { has_spoiled_milk, is_too_old, old_run }
 import ./plant { Tank }
-import ./runs { Run, find_run }
+import ./runs { Run }
 import ./spans { Span, spans_of }
-import ./tank_minutes { has_spoiled_milk, is_too_old }
 import ./week { Week }
 
 // A surplus of up to this much of its tank's capacity is taken on trust.
@@ -90,13 +90,8 @@ fn spoiled_milk_in(day: Day, position: Size, spans: [Span]) -> Extent {
 }
 
 fn old_milk_bottled(day: Day, runs: [Run], job: Int) -> Extent {
-  run = find_run(runs, job) else panic("an empty run can't be too old")
-  (age, hold) = (run.milk.age_when_pasteurized, run.longest_hold)
-  Extent {
-    liters: run.milk.liters,
-    age: if day.plan.plant.is_too_old(:raw, age) { age } else { 0 },
-    hold: if day.plan.plant.is_too_old(:pasteurized, hold) { hold } else { 0 },
-  }
+  run = old_run(runs, job, day.plan.plant) else panic("this run isn't too old")
+  Extent { liters: run.liters, age: run.raw_age else 0, hold: run.hold else 0 }
 }
 
 // Returns them in the order that they begin.
@@ -114,7 +109,11 @@ pub fn problems_in(day: Day, runs: [Run]) -> List<Problem> {
   // which gives the liters.
   claim every tank in day.plan.plant.tanks { reports_surplus(day, tank, result) }
 
-  found = surpluses(day) + hitches(day) + old_tanks(day) + old_bottles(day, runs) + clashes(day)
+  found = surpluses(day)
+    + hitches(day)
+    + old_or_spoiled_tanks(day)
+    + old_bottles(day, runs)
+    + clashes(day)
   found.sorted_by(problem => problem.minute())
 }
 
@@ -176,7 +175,8 @@ fn hitches(day: Day) -> List<Problem> {
   })
 }
 
-fn old_tanks(day: Day) -> List<Problem> {
+// These are found tank by tank, so that those which begin together are listed in the plant's order.
+fn old_or_spoiled_tanks(day: Day) -> List<Problem> {
   claim if result.is_empty() { stays_fresh(day) }
 
   var found = List<Problem>()
@@ -195,11 +195,8 @@ fn old_tanks(day: Day) -> List<Problem> {
 
 // A run is judged whole, so one that passes midnight is listed on both days or on neither.
 pub fn old_bottles(day: Day, runs: [Run]) -> List<Problem> {
-  plant = day.plan.plant
   day.bookings.filter_map(booking => {
-    run = try find_run(runs, booking.job.id)
-    was_old = plant.is_too_old(:raw, run.milk.age_when_pasteurized)
-    if not was_old and not plant.is_too_old(:pasteurized, run.longest_hold) { return none }
+    if old_run(runs, booking.job.id, day.plan.plant) is none { return none }
     span = part_on(day.number, booking.span()) else panic("a day's jobs run during it")
     some(Problem { trouble: :bottled_too_old(booking.job.id), spans: [span] })
   })

@@ -61,6 +61,13 @@ test "only a batch spoils a tank, even at a raw limit of 0" {
     == [(0, :too_old(north)), (60, :spoiled(buffer))]
 }
 
+test "tanks' problems that begin together are in the plant's order" {
+  var plant = strict
+  plant.tanks.swap(0, 2)
+  expect troubles(plan_of([pasteurizing(230, 3000)], plant: plant))[..2]
+    == [(240, :spoiled(buffer)), (240, :too_old(north))]
+}
+
 test "jobs clash only while they share a machine" {
   first = delivery(600, 2000, silo: south)
   expect troubles(strict_day(clearing + [first, Job { ..first, start: 609 }]))

@@ -2,7 +2,7 @@
 import ./calendar { DayNumber, Minute, Time, start_of }
 import ./carry { Leftover }
 import ./milk { Milk, Origin, Source }
-import ./plant { Grade, Liters, Plant, Tank, max_hours }
+import ./plant { Grade, Liters, Tank, max_hours }
 
 pub type Vessel {
   pub readonly id: Int,
@@ -78,14 +78,6 @@ pub fn Vessel.on_next_day(self) -> Vessel { Vessel { ..self, liters_taken_in: 0 
 pub fn Vessel.is_washing(self) -> Bool { @wash_minutes_left > 0 }
 
 pub fn Vessel.is_clean(self) -> Bool { @milk.portions.is_empty() }
-
-// Whether a batch has given it milk that had reached the raw limit, since it was last washed. Its
-// own opening stock or surplus has no raw age, so that doesn't count, even at a limit of 0.
-pub fn Vessel.is_spoiled(self, plant: Plant) -> Bool {
-  @grade == :pasteurized
-    and plant.is_too_old(:raw, @milk.age_when_pasteurized)
-    and @milk.portions.any(portion => portion.origin.source.tank() != @id)
-}
 
 pub fn Vessel.room(self, is_raw: Bool) -> Int {
   is_shut = @is_washing() or (is_raw and @grade == :pasteurized)
