@@ -10,7 +10,7 @@ import page
 import widgets/toasts
 import ./planner
 import ./rules/job { Job }
-import ./rules/plan { Refusal }
+import ./rules/refusal { Refusal }
 import ./words
 
 data Entry { job: Text, field: Text }

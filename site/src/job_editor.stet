@@ -7,8 +7,8 @@ import ./kind_icon { KindIcon }
 import ./planner
 import ./rules/calendar { DayNumber, Time, day_of, minute_of, start_of, time_on }
 import ./rules/job { Booking, Job, MilkingTime, Volume, Work }
-import ./rules/plan { Refusal }
 import ./rules/plant { Kind, Tank }
+import ./rules/refusal { Refusal }
 import ./words
 
 pub view JobEditor(booking: Booking) {

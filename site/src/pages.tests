@@ -2,7 +2,8 @@
 import json
 import test_tabs { BrowserTab, css, open_tab }
 import ./rules/examples { example_plan }
-import ./rules/plan { Plan, read_plan }
+import ./rules/plan { Plan }
+import ./rules/plan_file { read_plan }
 
 // Returns a job's label, which has its liters, its tanks, its machine and its times.
 pub fn summary(tab: BrowserTab, job: Int) -> Text {

@@ -11,7 +11,8 @@ import ./commands { commands, job_commands }
 import ./planner
 import ./reports/rows { trace_csv }
 import ./rules/examples { example_plan }
-import ./rules/plan { Plan, read_plan }
+import ./rules/plan { Plan }
+import ./rules/plan_file { read_plan }
 
 fn replace_plan(next: Plan, notice: Str) {
   planner.select(none)

@@ -6,7 +6,8 @@ import ./rules/examples { example_plan }
 import ./rules/calendar { DayNumber, Minute }
 import ./rules/milk { Source }
 import ./rules/new_jobs { free_start, new_job }
-import ./rules/plan { Plan, read_plan }
+import ./rules/plan { Plan }
+import ./rules/plan_file { read_plan }
 import ./rules/plant { Machine }
 import ./rules/problems { problems_on }
 import ./rules/week { Week }

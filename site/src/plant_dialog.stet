@@ -5,7 +5,8 @@ import ./planner
 import ./reading_entry { TypedReadings }
 import ./rules/calendar { start_of }
 import ./rules/dips { before_dip }
-import ./rules/new_jobs { unused_id, unused_name }
+import ./rules/ids { unused_id }
+import ./rules/names { unused_name }
 import ./rules/plant { Grade, Kind, Machine, Stock, Tank, max_hours }
 import ./words
 

@@ -1,6 +1,7 @@
 // How times, amounts and names are written on the page.
 import ./rules/calendar { DayNumber, day_minutes, minute_of }
 import ./rules/job { Booking, Job, Label }
+import ./rules/labels { label_of }
 import ./rules/milk { Source }
 import ./rules/plan { Plan }
 import ./rules/spans { Span }
@@ -45,7 +46,7 @@ pub fn labeled(label: Label, shown: DayNumber) -> Text {
 }
 
 pub fn job_name(plan: Plan, id: Int, shown: DayNumber) -> Text {
-  labeled(plan.label(id) else return "", shown)
+  labeled(label_of(plan, id) else return "", shown)
 }
 
 // This is for where its time is shown anyway.

@@ -5,7 +5,8 @@ import widgets/toasts
 import ../planner
 import ../rules/calendar { day_minutes }
 import ../rules/job { Job }
-import ../rules/plan { Plan, Refusal }
+import ../rules/plan { Plan }
+import ../rules/refusal { Refusal }
 import ./layout { rows_of }
 import ./moves
 

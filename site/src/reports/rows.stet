@@ -3,6 +3,7 @@ import csv
 import fields
 import ../rules/calendar { DayNumber }
 import ../rules/day { Day }
+import ../rules/labels { label_of }
 import ../rules/milk { Milk, Source }
 import ../rules/plan { Plan }
 import ../rules/week { Week }
@@ -144,7 +145,7 @@ fn name_and_day(plan: Plan, source: Source) -> (Text, Text) {
     :stock(_) => (words.source_name(plan, source, plan.first_day), "")
     :surplus(_, day) => (words.source_name(plan, source, day), "{day}")
     :delivery(job) => {
-      label = plan.label(job) else panic("a delivery has no label")
+      label = label_of(plan, job) else panic("a delivery has no label")
       (words.labeled(label, label.day()), "{label.day()}")
     }
   }

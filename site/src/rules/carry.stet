@@ -1,6 +1,7 @@
 // What the closed days have left to the rest of a plan.
 import ./calendar { Minute, Time, start_of }
 import ./floor { Flush }
+import ./ids { are_distinct }
 import ./job { Job, Label }
 import ./milk { Milk, Origin }
 import ./plant { Grade, Plant, Tank, max_hours }
@@ -51,8 +52,6 @@ pub fn Carry.is_possible(self, plant: Plant, jobs: [Job], now: Time) -> Bool {
     and @flushes.all(flush => is_possible_flush(flush, plant, running))
     and @names_its_milk(jobs, now)
 }
-
-fn are_distinct<T: Key + Copy + Owned>(items: [T]) -> Bool { Set.of(items).size == items.size }
 
 fn is_past(time: Int, now: Time) -> Bool { -60 * max_hours <= time <= now }
 

@@ -4,10 +4,12 @@ import ./carry { Carry }
 import ./day { Day }
 import ./floor { are_built_from }
 import ./job { Booking, Job, running_on }
+import ./labels { label_of }
 import ./midnight { are_unchanged, handover }
 import ./opening { Opening, opening_of }
-import ./plan { Plan, Refusal }
+import ./plan { Plan }
 import ./plant { Tank }
+import ./refusal { Refusal }
 
 pub fn close_first_day(plan: Plan) -> Plan {
   // The next day opens just as it did, and each day that remains has the same jobs and limits.
@@ -127,6 +129,6 @@ fn carry_of(plan: Plan, opening: Opening, running: [Job]) -> Carry {
     carry.stocks.push(Tank { ..tank, reading: none })
   }
 
-  carry.labels = named.keys().map(job => plan.label(job) else panic("a job has no label"))
+  carry.labels = named.keys().map(job => label_of(plan, job) else panic("a job has no label"))
   carry
 }

@@ -6,7 +6,7 @@ import ./examples { example_plan }
 import ./fixtures { in_bare_plant, night_jobs, spoiling_jobs }
 import ./floor { Account }
 import ./new_jobs { new_job }
-import ./plan { read_plan }
+import ./plan_file { read_plan }
 import ./plant { Plant }
 import ./problems { problems_on }
 import ./random_plans { random_week }

@@ -28,8 +28,8 @@ pub spec fn are_shortages_of(plan: Plan, tanks: [Tank], shortages: [Shortage]) -
   }
 }
 
-// The liters of one source in a tank's opening stock or its carried milk, or in its surplus.
-pub spec fn opening_stock(plan: Plan, tank: Tank, source: Source) -> Int {
+// The liters of one source in a tank's stock, carried milk and surplus, before any shortage.
+pub spec fn tank_opened_with(plan: Plan, tank: Tank, source: Source) -> Int {
   held = match plan.carry.in_tank(tank.id) {
     some(left) => left.milk.share(source)
     none => opening_share(tank, source)
@@ -73,7 +73,7 @@ pub fn after_dip(plan: Plan, tank: Tank) -> (Vessel, Shortage) {
   claim if plan.first_day == 1 { opened.milk.liters == tank.opening_liters() }
   claim shortage.tank == tank.id and shortage.milk.liters == max(-excess(plan, tank), 0)
   claim every source: Source {
-    opened.milk.share(source) + shortage.milk.share(source) == opening_stock(plan, tank, source)
+    opened.milk.share(source) + shortage.milk.share(source) == tank_opened_with(plan, tank, source)
   }
 
   claim every origin: Origin {

@@ -12,9 +12,10 @@ import ./fixtures {
 import ./floor { Account }
 import ./job { Job, Work }
 import ./milk { Source }
-import ./plan { Refusal, read_plan }
+import ./plan_file { read_plan }
 import ./plant { Plant }
 import ./problems { Trouble, problems_on }
+import ./refusal { Refusal }
 import ./week { Week }
 
 const silo_1 = 1
@@ -177,6 +178,10 @@ test "a tank that's being washed can only be measured at 0" {
   expect measured(plan, tank_a, 1) fails Refusal.measured_during_wash("Tank A")
   expect Day(measured(plan, tank_a, 0)).tanks_at == Day(plan).tanks_at
   expect measured(close_first_day(in_bare_plant([wash.with_size(30)])), tank_a, 1) succeeds
+}
+
+test "no tank can be measured until a day has been closed" {
+  expect measured(example_plan(), silo_1, 0) fails Refusal.measured_before_closing
 }
 
 test "a file is refused if a reading can't be used, or no day has been closed" {

@@ -1,8 +1,9 @@
 // Looks for one small change that ends a problem, by playing out the day with each in turn.
 import ./day { Day, play_day }
 import ./calendar { DayNumber, Time }
+import ./ids { unused_id }
 import ./job { Job, Volume }
-import ./new_jobs { free_start, unused_id, wash_minutes }
+import ./new_jobs { free_start, wash_minutes }
 import ./old_milk { was_too_old_raw }
 import ./plan { Plan }
 import ./plant { is_dregs }

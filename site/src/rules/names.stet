@@ -1,4 +1,4 @@
-// The names of tanks and machines. Capitals and outer spaces don't make two names differ.
+// Telling names apart, and making up new ones. Capitals and outer spaces make no difference.
 import unicode { name_key, trim }
 
 pub const max_name_bytes = 120
@@ -40,4 +40,11 @@ fn with_free_number(name: Str, edit taken: Set<Text>) -> Text {
     if taken.add(name_key(tried)) { return tried }
     number += 1
   }
+}
+
+pub fn unused_name(noun: Str, names: [Text]) -> Text {
+  keys = names.map(name => name_key(name))
+  var number = 1
+  while keys.has(name_key("{noun} {number}")) { number += 1 }
+  "{noun} {number}"
 }

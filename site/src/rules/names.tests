@@ -5,6 +5,9 @@ expect shared_name(["Étable", "Silo", " éTABLE\u{a0}"]) == "Étable"
 expect numbered(["Silo", "silo ", "SILO (2)", "Silo"])
   == ["Silo", "silo (3)", "SILO (2)", "Silo (4)"]
 
+expect unused_name("Silo", ["Silo 1", "Silo 3"]) == "Silo 2"
+expect unused_name("Silo", ["silo 1 "]) == "Silo 2"
+
 const spellings: List<Text> = [
   "a",
   " A ",

@@ -1,8 +1,9 @@
 // A sensible first guess at a job that the scheduler adds.
-import unicode { name_key }
 import ./day { Day }
 import ./calendar { Minute, end_of, start_of }
+import ./ids { unused_id }
 import ./job { Job, Work }
+import ./names { unused_name }
 import ./plant { Machine }
 import ./spans { Span }
 import ./vessel { Vessel }
@@ -63,19 +64,3 @@ pub fn free_start(day: Day, machine: Int, minutes: Int, from: Minute) -> Minute?
 
   if start + minutes <= end_of(day.number) { start - start_of(day.number) } else { none }
 }
-
-pub fn unused_id(ids: [Int]) -> Int {
-  var id = (ids.max() else 0).checked_add(1) else 1
-  while ids.has(id) { id += 1 }
-  id
-}
-
-pub fn unused_name(noun: Str, names: [Text]) -> Text {
-  keys = names.map(name => name_key(name))
-  var number = 1
-  while keys.has(name_key("{noun} {number}")) { number += 1 }
-  "{noun} {number}"
-}
-
-expect unused_name("Silo", ["Silo 1", "Silo 3"]) == "Silo 2"
-expect unused_name("Silo", ["silo 1 "]) == "Silo 2"

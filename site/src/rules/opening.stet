@@ -1,6 +1,6 @@
 // What a day opens with. The first day's comes from the plan, and the others' from midnight.stet.
 import ./dips {
-  Shortage, after_dip, are_shortages_of, is_surplus, opening_stock, opens_as_measured,
+  Shortage, after_dip, are_shortages_of, is_surplus, tank_opened_with, opens_as_measured,
   share_missing,
 }
 import ./floor { Flush, are_built_from, liters_in, share_in }
@@ -41,7 +41,7 @@ pub spec fn are_true_to(plan: Plan, tanks: [Vessel]) -> Bool {
 // The liters of one source in the plan's opening stock, or in the milk that has replaced it, with
 // any surplus.
 pub spec fn opened_with(plan: Plan, source: Source) -> Int {
-  plan.plant.tanks.sum(tank => opening_stock(plan, tank, source))
+  plan.plant.tanks.sum(tank => tank_opened_with(plan, tank, source))
 }
 
 // Each liter of that is in a tank or is missing. Each tank opens at its reading, if it has one, and
@@ -70,7 +70,7 @@ pub fn opening_of(plan: Plan) -> Opening {
     invariant are_built_from(vessels, tanks[..done]) and ages_are_true(plan, vessels)
     invariant every source: Source {
       share_in(vessels, source) + share_missing(shortages, source)
-        == tanks[..done].sum(it => opening_stock(plan, it, source))
+        == tanks[..done].sum(it => tank_opened_with(plan, it, source))
     }
 
     invariant are_shortages_of(plan, tanks[..done], shortages)

@@ -1,6 +1,7 @@
 import ./fixtures {
   bottling, buffer, delivery, earlier_plan, filler, north, pasteurizing, plan_of, small_plant, wash,
 }
+import ./plan_file { read_plan }
 
 expect plan_of([delivery(0, 100, silo: buffer)]) fails Refusal.raw_into_pasteurized
 expect plan_of([bottling(0, 100, tank: north)]) fails Refusal.bottling_raw
@@ -18,13 +19,13 @@ test "a tanker may be held until it's 240 hours old, but not a minute longer" {
 
 test "a job may end at midnight, but not a liter later" {
   expect plan_of([delivery(1430, 2000)]).bookings()[0].end() == 1440
-  expect plan_of([delivery(1430, 2001)]) fails Refusal.past_midnight
+  expect plan_of([delivery(1430, 2001)]) fails Refusal.past_last_midnight
 }
 
 test "a job of up to 24 hours may run past midnight, if the plan has the next day" {
   expect plan_of([bottling(1430, 72_000)], days: 2).bookings()[0].end() == 2870
   expect plan_of([bottling(1430, 72_001)], days: 2) fails Refusal.over_a_day
-  expect plan_of([delivery(2870, 2001)], days: 2) fails Refusal.past_midnight
+  expect plan_of([delivery(2870, 2001)], days: 2) fails Refusal.past_last_midnight
 }
 
 test "a job that's slid along a day stays on it" {

@@ -8,7 +8,8 @@ import ./fixtures {
 import ./job { Job }
 import ./milk { Milk }
 import ./model { Blend, Model, ModelExit, played }
-import ./plan { Plan, read_plan }
+import ./plan { Plan }
+import ./plan_file { read_plan }
 import ./plant { Grade, Kind }
 import ./problems { Problem, problems_on }
 import ./random_plans { quiet_plan, random_plan, random_week, with_random_readings }
