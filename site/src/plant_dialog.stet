@@ -1,17 +1,14 @@
 // A form for the plant's limits and equipment. It edits a draft, and changes nothing until Save.
 import icons { Icon }
 import widgets/dialog
+import ./dip_fields { DipFields, DipNote }
 import ./planner
 import ./reading_entry { TypedReadings }
-import ./rules/calendar { start_of }
-import ./rules/dips { before_dip }
 import ./rules/ids { unused_id }
 import ./rules/names { unused_name }
-import ./rules/plant { Grade, Kind, Machine, Stock, Tank, max_hours }
+import ./rules/plant { Grade, Kind, Machine, Tank }
+import ./stock_fields { StockFields, StockNote }
 import ./words
-
-// Whether carried milk has replaced the opening stock.
-live is_carried = planner.saved.first_day > 1
 
 pub view PlantDialog(on.close) {
   var draft = planner.saved.plant
@@ -38,9 +35,7 @@ pub view PlantDialog(on.close) {
       return
     }
 
-    // The draft still has opening stock if another tab has closed day 1 meanwhile.
-    plant = if @is_carried { measured.without_stock() } else { measured }
-    planner.commit(planner.saved.with_plant(plant)) catch reason {
+    planner.commit(planner.saved.with_drafted_plant(measured)) catch reason {
       @objection = reason.message()
       return
     }
@@ -74,8 +69,7 @@ pub view PlantDialog(on.close) {
 view Tanks(edit tanks: List<Tank>, edit readings: TypedReadings) {
   fn add(grade: Grade) {
     name = unused_name(grade.noun, @tanks.map(tank => tank.name))
-    id = unused_id((@tanks + planner.saved.carry.stocks).map(tank => tank.id))
-    @tanks.push(Tank { id, name, grade, capacity: 30_000 })
+    @tanks.push(Tank { id: planner.saved.new_tank_id(@tanks), name, grade, capacity: 30_000 })
   }
 
   fn remove(id: Int) {
@@ -83,41 +77,21 @@ view Tanks(edit tanks: List<Tank>, edit readings: TypedReadings) {
     _ = @readings.texts.swap_remove(id)
   }
 
+  has_closed_day = planner.saved.has_closed_day()
+
   <h3>"Silos and tanks"</h3>
-  <p class="muted">
-    if @is_carried {
-      "Each opens day {planner.saved.first_day} with the milk that was carried over, or with what it was measured at. "
-      "Extra liters count as old as its oldest milk, or as {max_hours} hours old if it was clean."
-    } else {
-      "One that opens with no liters but an age is empty and unwashed."
-    }
-  </p>
+  if has_closed_day { <DipNote/> } else { <StockNote/> }
   for i, tank in @tanks {
-    <div
-      class="equipment"
-      class.carried={@is_carried}
-      id="edit-tank-{tank.id}"
-      role="group"
-      aria-label={tank.name}
-    >
+    <div class="equipment" id="edit-tank-{tank.id}" role="group" aria-label={tank.name}>
       <TankFields tank={edit @tanks[i]}/>
-      if @is_carried {
-        <label>
-          "Measured, L"
-          <input
-            name="reading"
-            inputmode="numeric"
-            value={@readings.of_tank(tank.id)}
-            on.input={@readings.texts[tank.id] = value}
-          />
-        </label>
+      if has_closed_day {
+        <DipFields tank={tank.id} readings={edit @readings}/>
+      } else {
+        <StockFields stock={edit @tanks[i].stock}/>
       }
       <RemoveButton
         name={tank.name}
-        is_used={
-          planner.saved.jobs.any(job => job.tanks().has(tank.id))
-            or planner.saved.carry.in_tank(tank.id) is not none
-        }
+        is_used={planner.saved.needs_tank(tank.id)}
         on.remove={remove(tank.id)}
       />
     </div>
@@ -127,15 +101,7 @@ view Tanks(edit tanks: List<Tank>, edit readings: TypedReadings) {
   </div>
 }
 
-const no_stock = Stock { liters: 0, age: 0 }
-
 view TankFields(edit tank: Tank) {
-  var stock = @tank.stock else no_stock
-
-  fn keep_stock() {
-    @tank.stock = if @stock == no_stock { none } else { @stock }
-  }
-
   <label>
     if @tank.grade == :raw { "Raw silo" } else { "Pasteurized tank" }
     <input maxlength="30" value={edit @tank.name}/>
@@ -143,31 +109,6 @@ view TankFields(edit tank: Tank) {
   <label>
     "Capacity, L" <input name="capacity" inputmode="numeric" value={edit @tank.capacity}/>
   </label>
-  if @is_carried {
-    <CarriedMilk tank={@tank.id}/>
-  } else {
-    <label>
-      "Opens with, L"
-      <input name="liters" inputmode="numeric" value={edit @stock.liters} on.input={keep_stock()}/>
-    </label>
-    <label>
-      "Its age, hours"
-      <input name="age" inputmode="numeric" value={edit @stock.age} on.input={keep_stock()}/>
-    </label>
-  }
-}
-
-// A tank that has just been added is clean.
-view CarriedMilk(tank: Int) {
-  plan = planner.saved
-  vessel = plan.plant.tank(tank).map(saved => before_dip(plan, saved))
-  age = match vessel?.age(start_of(plan.first_day)) {
-    some(minutes) => words.age(minutes)
-    none => if vessel?.is_washing() == true { "Washing" } else { "Clean" }
-  }
-
-  <label>"Carried over" <output>{words.liters(vessel?.milk.liters else 0)}</output></label>
-  <label>"Its age" <output>{age}</output></label>
 }
 
 view Machines(edit machines: List<Machine>) {
@@ -176,19 +117,21 @@ view Machines(edit machines: List<Machine>) {
     @machines.push(Machine { id: unused_id(@machines.map(machine => machine.id)), name, kind })
   }
 
+  locked = planner.saved.locked_machines().map(machine => machine.id)
+
   <h3>"Machines"</h3>
   <p class="muted">
     "The flush is the milk that's lost as each run starts up."
-    if planner.saved.jobs.any(job => planner.saved.is_locked(job)) {
+    if not locked.is_empty() {
       " A machine that's running a job from a closed day keeps its rate and flush."
     }
   </p>
   for i, machine in @machines {
     <div class="equipment" id="edit-machine-{machine.id}" role="group" aria-label={machine.name}>
-      <MachineFields machine={edit @machines[i]}/>
+      <MachineFields machine={edit @machines[i]} is_locked={locked.has(machine.id)}/>
       <RemoveButton
         name={machine.name}
-        is_used={planner.saved.jobs.any(job => job.machine == machine.id)}
+        is_used={planner.saved.needs_machine(machine.id)}
         on.remove={@machines.retain(other => other.id != machine.id)}
       />
     </div>
@@ -198,10 +141,7 @@ view Machines(edit machines: List<Machine>) {
   </div>
 }
 
-view MachineFields(edit machine: Machine) {
-  plan = planner.saved
-  is_locked = plan.jobs.any(job => job.machine == @machine.id and plan.is_locked(job))
-
+view MachineFields(edit machine: Machine, is_locked: Bool) {
   <label>{@machine.kind.machine} <input maxlength="30" value={edit @machine.name}/></label>
   if @machine.kind != :wash {
     <label>

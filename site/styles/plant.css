@@ -31,7 +31,7 @@ dialog.plant {
   input { width: 100%; min-width: 0 }
   output { font-size: var(--font-size); line-height: 2rem }
   .remove { grid-column: -2; font-size: 0.75rem; line-height: 2rem }
-  &.carried { grid-template-columns: minmax(0, 4fr) repeat(4, minmax(0, 3fr)) 2.5rem }
+  &:has([name=reading]) { grid-template-columns: minmax(0, 4fr) repeat(4, minmax(0, 3fr)) 2.5rem }
 }
 
 @media (max-width: 40rem) {

@@ -112,6 +112,30 @@ test "a tank with carried milk can't be removed, even if that's a film" {
   expect without_tank(plan, each(1, 4)) fails Refusal.tank_has_milk
 }
 
+fn without_machine(plan: Plan, id: Int) -> Plan {
+  plan.with_plant(Plant { ..plan.plant, machines: plan.plant.machines.filter(it => it.id != id) })
+}
+
+test "a plan needs just the tanks and machines that it refuses to lose" (seed: u32) {
+  set_time_limit(120s)
+  plan = if each(true, false) { random_week(seed) } else { close_first_day(random_week(seed)) }
+  for tank in plan.plant.tanks {
+    if plan.needs_tank(tank.id) {
+      expect without_tank(plan, tank.id) fails _
+    } else {
+      expect without_tank(plan, tank.id) succeeds
+    }
+  }
+
+  for machine in plan.plant.machines {
+    if plan.needs_machine(machine.id) {
+      expect without_machine(plan, machine.id) fails Refusal.no_such_machine
+    } else {
+      expect without_machine(plan, machine.id) succeeds
+    }
+  }
+}
+
 test "a removed silo's stock keeps its name" {
   jobs = [
     Job { id: 1, name: "Batch", machine: 3, start: 0, work: :pasteurizing(12_000, 2, 5) },

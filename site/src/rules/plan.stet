@@ -8,7 +8,7 @@ import ./ids { are_distinct, unused_id }
 import ./job { Booking, Job, brought_from, delivered_on, running_on }
 import ./milk { Source }
 import ./names { shared_name }
-import ./plant { Plant, Tank }
+import ./plant { Machine, Plant, Tank }
 import ./refusal { Refusal }
 
 part plan_edits
@@ -76,6 +76,21 @@ pub fn Plan.new(
 // A job that was running when its day was closed carries on, and can't be changed.
 pub fn Plan.is_locked(self, job: Job) -> Bool { job.start < start_of(@first_day) }
 
+// Returns the machines that are running such a job, whose rates and flushes can't be changed.
+pub fn Plan.locked_machines(self) -> List<Machine> {
+  @jobs.filter(job => @is_locked(job)).map(job => @booking(job).machine)
+}
+
+// The plan refuses to lose a tank that a job uses, or that has carried milk or a carried wash.
+pub fn Plan.needs_tank(self, id: Int) -> Bool {
+  @jobs.any(job => job.tanks().has(id)) or @carry.in_tank(id) is not none
+}
+
+pub fn Plan.needs_machine(self, id: Int) -> Bool { @jobs.any(job => job.machine == id) }
+
+// Once it has, carried milk and readings take the place of opening stock.
+pub fn Plan.has_closed_day(self) -> Bool { @first_day > 1 }
+
 // No plan sends a tanker to a pasteurized tank, or a filler to a silo. Nor does it pasteurize milk
 // twice, which would start its age again.
 pub proof fn grades_stay_apart(plan: Plan) {
@@ -103,6 +118,11 @@ pub fn Plan.days(self) -> List<DayNumber> {
 // Returns the ids that a new job can't have.
 pub fn Plan.job_ids(self) -> List<Int> {
   @jobs.map(job => job.id) + @carry.labels.map(label => label.job)
+}
+
+// Returns an id for a tank that's added to these. A removed tank's stock may still go by its id.
+pub fn Plan.new_tank_id(self, tanks: [Tank]) -> Int {
+  unused_id((tanks + @carry.stocks).map(tank => tank.id))
 }
 
 // Returns the tank that had this opening stock or surplus, which may since have been removed.

@@ -2,13 +2,17 @@
 part of plan
 
 pub fn Plan.with_plant(self, plant: Plant) -> Plan {
-  for job in @jobs.filter(job => @is_locked(job)) {
-    was = @booking(job).machine
+  for was in @locked_machines() {
     now = plant.machine(was.id) else fail Refusal.no_such_machine
     if now.rate != was.rate or now.flush != was.flush { fail Refusal.machine_under_way(now.name) }
   }
 
   Plan(plant, @jobs, first_day: @first_day, last_day: @last_day, carry: @carry)
+}
+
+// A draft that was begun before day 1 was closed, as in another tab, still has opening stock.
+pub fn Plan.with_drafted_plant(self, draft: Plant) -> Plan {
+  @with_plant(if @has_closed_day() { draft.without_stock() } else { draft })
 }
 
 fn Plan.with_jobs(self, jobs: [Job], last_day: DayNumber) -> Plan {
