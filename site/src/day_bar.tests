@@ -3,9 +3,8 @@ import ./pages {
   add_day, balance, choose, close_day, day_tabs, edges, enter, milking, open_with, show_day,
   summary,
 }
-import ./rules/examples { example_plan }
-import ./rules/fixtures { in_bare_plant, night_jobs, spoiling_jobs }
-import ./rules/job { Job }
+import ./rules/examples { example_plan, silo_1 }
+import ./rules/fixtures { closed_night, delivery, in_bare_plant, night_jobs, spoiling_jobs }
 
 with test_tabs
 
@@ -69,7 +68,7 @@ test "a night job is drawn on both days, and keeps the second from being removed
 
 test "it's only said that there are no problems if no day has any" {
   set_time_limit(120s)
-  tanker = Job { id: 1, name: "Late", machine: 1, start: 720, work: :delivery(18_000, 1, -720) }
+  tanker = delivery(720, 18_000, silo: silo_1, age: 24)
   tab = open_with(in_bare_plant([tanker]))
   expect day_tabs(tab) == ["Day 1 0 problems", "Day 2 1 problem"]
   expect tab.texts(css(".problems h2")) == ["Trouble on day 2"]
@@ -166,7 +165,7 @@ test "a plan with a closed day is the same after a reload, or in a file" {
 
 test "a job that was running on a closed day can't be changed or deleted" {
   set_time_limit(120s)
-  tab = open_with(close_first_day(in_bare_plant(night_jobs)))
+  tab = open_with(closed_night())
   tab.resize(1440, 900)
   before = tab.stored(:local, "plan")
   for name in ["right", "down", "delete"] { tab.press_in(css("#job-2"), name) }

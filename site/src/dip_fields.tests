@@ -2,8 +2,8 @@ import json
 import test_tabs { BrowserTab, becomes_true, css, open_tab }
 import ./pages { add_day, balance, choose, close_day, headlines, open_file, open_with }
 import ./rules/closing { close_first_day }
-import ./rules/fixtures { closed_example, earlier_closed_plan, in_bare_plant, measured }
-import ./rules/job { Job }
+import ./rules/examples { silo_1, silo_2, silo_3, tank_a }
+import ./rules/fixtures { closed_example, earlier_closed_plan, in_bare_plant, measured, wash }
 import ./rules/plan { Plan }
 
 with test_tabs
@@ -28,7 +28,7 @@ fn report(tab: BrowserTab, name: Str) -> List<Text> {
   tab.texts(css(".reports tbody :is(td, th)")).filter(cell => not cell.is_empty())
 }
 
-fn short_silo() -> Plan { measured(closed_example(), 1, 11_400) }
+fn short_silo() -> Plan { measured(closed_example(), silo_1, 11_400) }
 
 fn expect_short_silo(tab: BrowserTab) {
   tab.type("Time of day", "0")
@@ -53,7 +53,7 @@ fn expect_short_silo(tab: BrowserTab) {
 test "a tank opens at its reading, after a reload too, or in a file" {
   set_time_limit(120s)
   tab = open_with(closed_example())
-  measure(tab, 1, "11400")
+  measure(tab, silo_1, "11400")
   choose(tab, "Download this plan")
   expect_short_silo(tab)
   tab.reload()
@@ -67,17 +67,17 @@ test "a tank opens at its reading, after a reload too, or in a file" {
 test "a reading can be changed, undone or cleared, and Cancel leaves it" {
   set_time_limit(120s)
   tab = open_with(short_silo())
-  measure(tab, 1, "11,000")
+  measure(tab, silo_1, "11,000")
   expect report(tab, "Losses") == ["Measured short", "00:00", "Silo 1", "1,000 L"]
   tab.click("Undo")
   expect report(tab, "Losses")[3] == "600 L"
   tab.click("Plant")
-  type_reading(tab, 1, "5")
+  type_reading(tab, silo_1, "5")
   tab.click("Cancel")
   expect tab.stored(:local, "plan") == json.encode(short_silo())
-  measure(tab, 1, "12000")
+  measure(tab, silo_1, "12000")
   expect tab.is_visible("Not a liter is lost.")
-  measure(tab, 1, "")
+  measure(tab, silo_1, "")
   expect tab.is_visible("Not a liter is lost.")
   expect tab.stored(:local, "plan") == json.encode(closed_example())
 }
@@ -101,7 +101,7 @@ test "a reading that can't be used is refused with the reason, and isn't taken f
   misread = "“Silo 1” has to be measured in whole liters, from 0 to 60,000 L."
   too_much = "“Silo 1” can't be measured at more than its capacity."
   for text in ["-1", "60001", "11400.5", "60,001", "low"] {
-    type_reading(tab, 1, text)
+    type_reading(tab, silo_1, text)
     for button in ["Add a silo", "Save"] { tab.click(button) }
     expect tab.texts(css(".plant [role=alert]"))
       == [if text.starts_with("60") { too_much } else { misread }]
@@ -115,16 +115,15 @@ test "a reading that can't be used is refused with the reason, and isn't taken f
 
 test "a tank that's being washed can't be measured as having milk" {
   set_time_limit(120s)
-  wash = Job { id: 1, name: "Wash", machine: 6, start: 1410, work: :wash(45, 4, false) }
-  tab = open_with(close_first_day(in_bare_plant([wash])))
-  measure(tab, 4, "300")
+  tab = open_with(close_first_day(in_bare_plant([wash(1410, tank_a, minutes: 45)])))
+  measure(tab, tank_a, "300")
   expect tab.is_visible("“Tank A” is being washed at midnight, so it can only be measured at 0 L.")
 }
 
 test "a surplus is in the opening stock, and has a row of its own" {
   set_time_limit(120s)
   tab = open_with(close_first_day(in_bare_plant([])))
-  measure(tab, 2, "500")
+  measure(tab, silo_2, "500")
   expect balance(tab) == ["500 L", "0 L", "500 L", "0 L", "0 L"]
   expect report(tab, "Deliveries") == ["Silo 2 surplus", "500 L", "500 L", "0 L", "0 L"]
   expect tab.texts(css(".problem > *"))
@@ -147,7 +146,7 @@ test "a reading isn't saved for the next day if another tab closes its own" {
   set_time_limit(120s)
   (first, second) = (open_with(closed_example().with_empty_day()), open_tab("/"))
   first.click("Plant")
-  type_reading(first, 1, "11400")
+  type_reading(first, silo_1, "11400")
   close_day(second, 2)
   expect readings(first)[0] == ""
   first.click("Save")
@@ -168,8 +167,8 @@ const unexplained = "Silo 3 holds unexplained milk"
 test "milk that turns up in another silo is a problem, which Fix can't end" {
   set_time_limit(120s)
   tab = open_with(closed_example())
-  measure(tab, 2, "0")
-  measure(tab, 3, "43400")
+  measure(tab, silo_2, "0")
+  measure(tab, silo_3, "43400")
   before = tab.stored(:local, "plan")
   expect tab.texts(css(".problem > :not(span)")) == [
     "00:00", unexplained,
@@ -189,7 +188,7 @@ test "milk that turns up in another silo is a problem, which Fix can't end" {
 
 test "unexplained milk is a problem only on its reading's day" {
   set_time_limit(120s)
-  tab = open_with(measured(measured(closed_example(), 2, 0), 3, 43_400))
+  tab = open_with(measured(measured(closed_example(), silo_2, 0), silo_3, 43_400))
   expect headlines(tab).has(unexplained)
   add_day(tab)
   later = headlines(tab)
@@ -203,25 +202,25 @@ test "a surplus of up to 2% of its tank is taken on trust, and so is any shortag
   limits = headlines(tab)
   expect limits.size == 3
   for text in ["22000", "0"] {
-    measure(tab, 3, text)
+    measure(tab, silo_3, text)
     expect headlines(tab) == limits
   }
 
-  measure(tab, 3, "22001")
+  measure(tab, silo_3, "22001")
   expect headlines(tab).filter(it => it != unexplained) == limits and headlines(tab).size == 4
   expect tab.has_text(css(".problems"), "Its dip found 1,001 L more")
-  measure(tab, 3, "")
+  measure(tab, silo_3, "")
   expect headlines(tab) == limits
 }
 
 test "a surplus over a film is judged against its tank's present capacity" {
   set_time_limit(120s)
   tab = open_with(closed_example())
-  measure(tab, 4, "600")
+  measure(tab, tank_a, "600")
   trusted = headlines(tab)
   expect trusted.size == 4
   expect tab.texts(css(".problem > :not(span)"))[4..6] == ["12:01", "Tank A passes its 18 h limit"]
-  measure(tab, 4, "601")
+  measure(tab, tank_a, "601")
   doubted = headlines(tab)
   expect doubted == ["Tank A holds unexplained milk"] + trusted
   for (capacity, expected) in [("30049", doubted), ("30050", trusted)] {

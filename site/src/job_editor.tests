@@ -1,6 +1,7 @@
 import test_tabs { BrowserTab, css, open_blank_tab, open_tab, wait }
 import ./pages { add_day, enter, headlines, milking, open_with, show_day, summary }
-import ./rules/fixtures { in_bare_plant, night_jobs }
+import ./rules/examples { silo_1 }
+import ./rules/fixtures { delivery, in_bare_plant, night_jobs }
 
 with test_tabs
 
@@ -176,7 +177,7 @@ test "a double click on a machine's row adds a job there" {
 }
 
 fn editing_tanker(start: Time, age: Int, days: DayNumber = 2) -> BrowserTab {
-  tanker = Job { ..night_jobs[0], start, work: :delivery(18_000, 1, start - 60 * age) }
+  tanker = delivery(start, 18_000, silo: silo_1, age: age, name: "Night")
   tab = open_with(in_bare_plant([tanker], days: days))
   tab.press_in(css("#job-1"), "enter")
   tab

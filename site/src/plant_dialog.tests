@@ -1,7 +1,6 @@
 import test_tabs { BrowserTab, css, open_tab }
 import ./pages { add_day, close_day, enter, headlines, open_with, show_day, summary }
-import ./rules/closing { close_first_day }
-import ./rules/fixtures { in_bare_plant, night_jobs, plan_of }
+import ./rules/fixtures { closed_night, plan_of }
 
 with test_tabs
 
@@ -95,7 +94,7 @@ test "a draft doesn't replace another tab's plant without a warning" {
 
 test "carried milk is shown in place of the opening stock, and has to fit" {
   set_time_limit(120s)
-  tab = open_with(close_first_day(in_bare_plant(night_jobs)))
+  tab = open_with(closed_night())
   tab.click("Plant")
   expect tab.count(css("[name=liters], [name=age]")) == 0
   expect tab.texts(css("#edit-tank-1 output")) == ["5,000 L", "3 h 30 min"]

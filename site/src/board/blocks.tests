@@ -1,7 +1,7 @@
 import test_tabs { BrowserTab, css }
 import ../pages { open_with }
-import ../rules/examples { example_plan }
-import ../rules/fixtures { plan_of }
+import ../rules/examples { example_plan, silo_1, tank_b }
+import ../rules/fixtures { delivery, pasteurizing, plan_of }
 import ../rules/job { Job }
 
 with test_tabs
@@ -15,14 +15,6 @@ fn on_a_laptop(jobs: [Job]) -> BrowserTab {
   tab
 }
 
-fn tanker(name: Str, start: Int, liters: Int) -> Job {
-  Job { id: 0, name, machine: 1, start, work: :delivery(liters, 1, start) }
-}
-
-fn batch(name: Str, start: Int, liters: Int) -> Job {
-  Job { id: 0, name, machine: 3, start, work: :pasteurizing(liters, 1, 5) }
-}
-
 fn expect_no_overlaps(tab: BrowserTab, labels: Str) {
   boxes = tab.bounding_boxes(css(labels))
   for at, box in boxes { expect boxes[..at].all(other => not other.overlaps(box)) }
@@ -30,8 +22,14 @@ fn expect_no_overlaps(tab: BrowserTab, labels: Str) {
 
 test "a busy day's batches and tankers all show their names and tanks" {
   set_time_limit(120s)
-  batches = List.filled_by(8, i => batch("Batch {2 * i + 1}", 130 + 120 * i, 50_000))
-  tankers = List.filled_by(14, i => tanker("Route {3 * i + 1}", 90 * i, 25_000))
+  batches = List.filled_by(8, i => {
+    pasteurizing(130 + 120 * i, 50_000, silo: silo_1, tank: tank_b, name: "Batch {2 * i + 1}")
+  })
+
+  tankers = List.filled_by(14, i => {
+    delivery(90 * i, 25_000, silo: silo_1, age: 0, name: "Route {3 * i + 1}")
+  })
+
   tab = on_a_laptop(batches + tankers)
   expect tab.texts(css(".caption b")) == (batches + tankers).map(job => job.name)
   expect tab.texts(css(".caption small"))[..8].all(route => route == "Silo 1 → Tank B")
@@ -45,8 +43,14 @@ test "jobs that are 90 minutes apart show their numbers, however long they and t
   names = List.filled_by(16, i => "{stem}{3 * i + 1}")
 
   // These last from 15 to 90 minutes.
-  batches = List.filled_by(16, i => batch(names[i], 90 * i, 500 * (15 + 5 * i)))
-  tankers = List.filled_by(16, i => tanker(names[i], 90 * i, 750 * (15 + 5 * i)))
+  batches = List.filled_by(16, i => {
+    pasteurizing(90 * i, 500 * (15 + 5 * i), silo: silo_1, tank: tank_b, name: names[i])
+  })
+
+  tankers = List.filled_by(16, i => {
+    delivery(90 * i, 750 * (15 + 5 * i), silo: silo_1, age: 0, name: names[i])
+  })
+
   tab = on_a_laptop(batches + tankers)
   endings = css(".caption b:not(:has(*)), .caption b > :last-child")
   shown = tab.texts(endings)

@@ -1,8 +1,7 @@
 import test_tabs { BrowserTab, css, open_tab }
 import ../pages { enter, headlines, open_with }
-import ../rules/examples { example_plan }
-import ../rules/fixtures { plan_of }
-import ../rules/calendar { Minute }
+import ../rules/examples { example_plan, silo_1, silo_2, tank_b }
+import ../rules/fixtures { bottling, pasteurizing, plan_of, wash }
 import ../rules/job { Job }
 
 with test_tabs
@@ -12,15 +11,12 @@ fn in_example_plant(jobs: [Job]) -> BrowserTab {
   open_with(plan_of(jobs, plant: example_plan().plant))
 }
 
-const tank_b = 5
-
-fn batch(start: Minute, liters: Int = 12_000, silo: Int = 1) -> Job {
-  Job { id: 0, name: "Batch", machine: 3, start, work: :pasteurizing(liters, silo, tank_b) }
-}
+// It takes an hour, so its last half hour's milk is too old.
+const stale_batch = pasteurizing(570, 12_000, silo: silo_1, tank: tank_b)
 
 test "a tank is too old from the minute that it's given milk at the raw limit" {
   set_time_limit(120s)
-  tab = in_example_plant([batch(each(570, 541))])
+  tab = in_example_plant([stale_batch.with_start(each(570, 541))])
   expect tab.count(css("#tank-5 .is-too_old")) == 1
   expect tab.attribute(css("#tank-5 .is-too_old"), "style") == "left: 41.6667%; width: 58.3333%;"
   expect tab.texts(css("#tank-5 .flag")) == ["Spoiled 10:00"]
@@ -28,7 +24,7 @@ test "a tank is too old from the minute that it's given milk at the raw limit" {
 }
 
 test "a batch that ends as its silo reaches the limit spoils nothing" {
-  tab = in_example_plant([batch(540)])
+  tab = in_example_plant([stale_batch.with_start(540)])
   expect tab.count(css("#tank-5 :is(.is-too_old, .flag)")) == 0
 }
 
@@ -39,25 +35,21 @@ fn gauge_at(tab: BrowserTab, minute: Int) -> List<Text> {
     + tab.texts(css("#gauge-5 .readings > :not(strong)"))
 }
 
-fn wash(start: Minute, drains: Bool = false) -> Job {
-  Job { id: 0, name: "Wash", machine: 6, start, work: :wash(45, tank_b, drains) }
-}
-
 const refilling: List<Job> = [
-  batch(570),
-  Job { id: 0, name: "Jugs", machine: 4, start: 660, work: :bottling(11_800, tank_b) },
-  batch(840, liters: 6000, silo: 2),
+  stale_batch,
+  bottling(660, 11_800, tank: tank_b, name: "Jugs"),
+  pasteurizing(840, 6000, silo: silo_2, tank: tank_b),
 ]
 
 test "a spoiled tank's gauge says why, for as long as it shows the milk" {
   set_time_limit(120s)
-  tab = in_example_plant([batch(570)])
+  tab = in_example_plant([stale_batch])
   expect gauge_at(tab, 599) == ["gauge is-fresh", "5,600 / 25,000 L", "Oldest 28 min"]
   expect gauge_at(tab, 600)
     == ["gauge is-too_old", "5,800 / 25,000 L", "Oldest 29 min", "Too old when raw"]
   expect gauge_at(tab, 1440)
     == ["gauge is-too_old", "11,800 / 25,000 L", "Oldest 14 h 29 min", "Too old when raw"]
-  drained = in_example_plant([batch(570), wash(720, drains: true)])
+  drained = in_example_plant([stale_batch, wash(720, tank_b, drains: true, minutes: 45)])
   expect gauge_at(drained, 720)
     == ["gauge is-too_old", "11,800 / 25,000 L", "Oldest 2 h 29 min", "Too old when raw"]
   expect gauge_at(drained, 721) == ["gauge is-washing", "0 / 25,000 L", "Washing"]
@@ -73,7 +65,7 @@ test "an emptied tank spoils the next batch too, and that's still one problem" {
 }
 
 test "a wash makes a spoiled tank good again" {
-  tab = in_example_plant(refilling + [wash(780)])
+  tab = in_example_plant(refilling + [wash(780, tank_b, minutes: 45)])
   expect gauge_at(tab, 900) == ["gauge is-fresh", "5,800 / 25,000 L", "Oldest 59 min"]
 }
 

@@ -16,9 +16,9 @@ const jobs: List<Job> = [
   delivery(0, 4500),
   pasteurizing(60, 5000),
   bottling(120, 5000),
-  Job { ..delivery(300, 2000, silo: south), name: "Vale Farm" },
+  delivery(300, 2000, silo: south, name: "Vale Farm"),
   pasteurizing(360, 1000, silo: south),
-  Job { ..bottling(420, 1000), name: "Quarts" },
+  bottling(420, 1000, name: "Quarts"),
   wash(600, north, drains: true),
 ]
 

@@ -2,8 +2,10 @@ import json
 import ../explain { explain }
 import ../reports/rows { loss_rows, run_rows, source_rows, trace_csv }
 import ./answers { troubles }
-import ./examples { example_plan }
-import ./fixtures { in_bare_plant, night_jobs, spoiling_jobs }
+import ./examples { example_plan, silo_1, silo_2, tank_a, tank_b }
+import ./fixtures {
+  bottling, closed_example, closed_night, in_bare_plant, pasteurizing, plan_of, spoiling_jobs, wash,
+}
 import ./floor { Account }
 import ./new_jobs { new_job }
 import ./plan_file { read_plan }
@@ -71,8 +73,6 @@ test "closing days changes nothing on the rest, even after saving" (seed: u32) {
   expect close_first_day(plan) fails Refusal.only_day
 }
 
-fn closed_night() -> Plan { close_first_day(in_bare_plant(night_jobs)) }
-
 test "a closed day's delivery counts what was carried over as received" {
   // That's 7,800 liters in tanks, 900 in the night run and 9,000 on the tanker.
   expect Week(closed_night()).account(:delivery(1))
@@ -108,8 +108,8 @@ fn without_tank(plan: Plan, id: Int) -> Plan {
 }
 
 test "a tank with carried milk can't be removed, even if that's a film" {
-  plan = close_first_day(example_plan().with_empty_day())
-  expect without_tank(plan, each(1, 4)) fails Refusal.tank_has_milk
+  plan = closed_example()
+  expect without_tank(plan, each(silo_1, tank_a)) fails Refusal.tank_has_milk
 }
 
 fn without_machine(plan: Plan, id: Int) -> Plan {
@@ -138,11 +138,12 @@ test "a plan needs just the tanks and machines that it refuses to lose" (seed: u
 
 test "a removed silo's stock keeps its name" {
   jobs = [
-    Job { id: 1, name: "Batch", machine: 3, start: 0, work: :pasteurizing(12_000, 2, 5) },
-    Job { id: 2, name: "Wash", machine: 6, start: 100, work: :wash(45, 2, false) },
-    Job { id: 3, name: "Jugs", machine: 4, start: 2900, work: :bottling(1000, 5) },
+    pasteurizing(0, 12_000, silo: silo_2, tank: tank_b),
+    wash(100, silo_2, minutes: 45),
+    bottling(2900, 1000, tank: tank_b),
   ]
-  plan = without_tank(close_first_day(Plan(example_plan().plant, jobs, last_day: 3)), 2)
+  closed = close_first_day(plan_of(jobs, plant: example_plan().plant, days: 3))
+  plan = without_tank(closed, silo_2)
   rows = run_rows(Week(close_first_day(plan)), 3)
   expect rows.map(row => (row.sources, row.raw_age)) == [("Silo 2 stock", 15 * 60 + 59)]
 }
@@ -154,7 +155,7 @@ test "a closed day's milk is judged by the present limits" {
 }
 
 test "a new job isn't taken for a closed day's delivery" {
-  plan = close_first_day(example_plan().with_empty_day())
+  plan = closed_example()
   job = new_job(Day(plan), plan.plant.machines[0], 60) else panic("no job")
   rows = source_rows(Week(plan.with_job(job)), 2).map(row => (row.name, row.received))
   expect rows.has(("Delivery 1", 24_000)) and rows.has(("Glen Farm (day 1)", 21_000))

@@ -4,25 +4,20 @@ import ../reports/rows { loss_rows, run_rows, source_rows, trace_csv }
 import ./answers { figures, troubles }
 import ./closing { close_first_day }
 import ./day { Day }
-import ./examples { example_plan }
+import ./examples { example_plan, silo_1, silo_2, silo_3, tank_a, tank_b }
 import ./fixes { find_fix }
 import ./fixtures {
-  closed_example, earlier_closed_plan, in_bare_plant, measured, night_jobs, spoiling_jobs,
+  bottling, closed_example, closed_night, delivery, earlier_closed_plan, in_bare_plant, measured,
+  pasteurizing, spoiling_jobs, wash,
 }
 import ./floor { Account }
-import ./job { Job, Work }
+import ./job { Job }
 import ./milk { Source }
 import ./plan_file { read_plan }
 import ./plant { Plant }
 import ./problems { Trouble, problems_on }
 import ./refusal { Refusal }
 import ./week { Week }
-
-const silo_1 = 1
-const silo_2 = 2
-const silo_3 = 3
-const tank_a = 4
-const tank_b = 5
 
 fn hitches(plan: Plan) -> List<(Int, Trouble)> {
   troubles(plan).filter(it => it.1 is :hitch(_, _, _, _))
@@ -51,10 +46,10 @@ test "missing liters come out of a tank's deliveries in proportion, and are one 
 
 // Job 23 pasteurizes all that Silo 3 carried over, and job 24 bottles it.
 fn with_early_pints() -> Plan {
-  work: Work = :pasteurizing(21_000, silo_3, tank_a)
+  batch = pasteurizing(1500, 21_000, silo: silo_3, tank: tank_a, name: "Early")
   closed_example()
-    .with_job(Job { id: 23, name: "Early", machine: 3, start: 1500, work })
-    .with_job(Job { id: 24, name: "Pints", machine: 4, start: 1620, work: :bottling(20_800, 4) })
+    .with_job(Job { ..batch, id: 23 })
+    .with_job(Job { ..bottling(1620, 20_800, tank: tank_a), id: 24 })
 }
 
 test "the runs that follow a short tank run dry" {
@@ -85,14 +80,14 @@ test "Fix can't end unexplained milk, and still mends the day's other problems" 
 }
 
 test "a short silo has more room" {
-  tanker = Job { id: 23, name: "Big", machine: 1, start: 1560, work: :delivery(30_000, 3, 1400) }
+  tanker = Job { ..delivery(1560, 30_000, silo: silo_3), id: 23 }
   plan = closed_example().with_job(tanker)
   expect hitches(plan) == [(216, :hitch(:overflow, 23, silo_3, 1000))]
   expect hitches(measured(plan, silo_3, 20_000)) == []
 }
 
 test "a night run carries on from the reading" {
-  plan = measured(close_first_day(in_bare_plant(night_jobs)), tank_a, 2500)
+  plan = measured(closed_night(), tank_a, 2500)
   expect troubles(plan) == [(105, :hitch(:dry, 3, tank_a, 300))]
   expect run_rows(Week(plan), 2)[0].bottled == 11_400
   expect Week(plan).recall(:delivery(1)).map(run => (run.job, run.liters)) == [(3, 11_400)]
@@ -147,10 +142,7 @@ test "milk in a clean tank is too old at any limit, but has no raw age if it's p
 }
 
 test "each day's surplus keeps its own name, even once its silo is removed" {
-  jobs = [
-    Job { id: 1, name: "Batch", machine: 3, start: 2900, work: :pasteurizing(900, silo_2, tank_a) },
-    Job { id: 2, name: "Wash", machine: 6, start: 3000, work: :wash(45, silo_2, false) },
-  ]
+  jobs = [pasteurizing(2900, 900, silo: silo_2, tank: tank_a), wash(3000, silo_2, minutes: 45)]
   var plan = close_first_day(in_bare_plant(jobs, days: 5))
   for liters in [600, 900] { plan = close_first_day(measured(plan, silo_2, liters)) }
   tanks = plan.plant.tanks.filter(tank => tank.id != silo_2)
@@ -173,11 +165,11 @@ test "a reading has to fit its tank, and so does the carried milk" {
 }
 
 test "a tank that's being washed can only be measured at 0" {
-  wash = Job { id: 1, name: "Wash", machine: 6, start: 1410, work: :wash(31, tank_a, false) }
-  plan = close_first_day(in_bare_plant([wash]))
+  plan = close_first_day(in_bare_plant([wash(1410, tank_a, minutes: 31)]))
   expect measured(plan, tank_a, 1) fails Refusal.measured_during_wash("Tank A")
   expect Day(measured(plan, tank_a, 0)).tanks_at == Day(plan).tanks_at
-  expect measured(close_first_day(in_bare_plant([wash.with_size(30)])), tank_a, 1) succeeds
+  washed = close_first_day(in_bare_plant([wash(1410, tank_a, minutes: 30)]))
+  expect measured(washed, tank_a, 1) succeeds
 }
 
 test "no tank can be measured until a day has been closed" {
@@ -195,7 +187,7 @@ test "a file is refused if a reading can't be used, or no day has been closed" {
 
 test "an earlier plan with a closed day opens as it did, with no readings" {
   plan = read_plan(earlier_closed_plan) else panic("it can't be read")
-  expect plan == close_first_day(in_bare_plant(night_jobs))
+  expect plan == closed_night()
   expect figures(Day(plan)) == [7800, 9000, 6000, 10_800, 0]
   expect plan.plant.tanks.all(tank => tank.reading is none)
 }

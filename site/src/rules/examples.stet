@@ -4,18 +4,18 @@ import ./job { Job, MilkingTime, Work }
 import ./plan { Plan }
 import ./plant { Machine, Name, Plant, Stock, Tank }
 
-const silo_1 = 1
-const silo_2 = 2
-const silo_3 = 3
-const tank_a = 4
-const tank_b = 5
+pub const silo_1 = 1
+pub const silo_2 = 2
+pub const silo_3 = 3
+pub const tank_a = 4
+pub const tank_b = 5
 
-const bay_1 = 1
-const bay_2 = 2
-const pasteurizer = 3
-const filler_1 = 4
-const filler_2 = 5
-const wash_line = 6
+pub const bay_1 = 1
+pub const bay_2 = 2
+pub const pasteurizer = 3
+pub const filler_1 = 4
+pub const filler_2 = 5
+pub const wash_line = 6
 
 const example_plant = Plant {
   tanks: [

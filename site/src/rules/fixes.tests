@@ -1,7 +1,7 @@
 import ./answers { troubles }
-import ./examples { example_plan }
+import ./examples { bay_2, example_plan }
 import ./fixtures {
-  bottling, buffer, delivery, north, pasteurizing, plan_of, side_bay, small_plant, south, wash,
+  bottling, buffer, delivery, north, pasteurizing, plan_of, small_plant, south, wash,
 }
 import ./plant { Plant, Stock }
 import ./problems { Trouble }
@@ -15,7 +15,7 @@ fn fix_in(plan: Plan, day: DayNumber = 1, trouble: Trouble? = none) -> Fix? {
 
 test "a tanker is sent to a silo with room, or to a free bay" {
   expect fix_in(plan_of([delivery(60, 5000)]))?.job.work == :delivery(5000, south, 60 - 5 * 60)
-  expect fix_in(plan_of([delivery(60, 1000), delivery(62, 1000)]))?.job.machine == side_bay
+  expect fix_in(plan_of([delivery(60, 1000), delivery(62, 1000)]))?.job.machine == bay_2
 }
 
 test "there's no fix if it would only move the problem" {
@@ -111,8 +111,7 @@ test "no fix moves a job out of its day" {
 test "a wash that's added on a later day leaves the earlier day's jobs alone" {
   jobs = [delivery(2000, 1000), pasteurizing(0, 6000), bottling(0, 6000)]
   fix = fix_in(plan_of(jobs, plant: strict, days: 2), day: 2)
-  expect fix?.job
-    == Job { id: 4, name: "Wash", machine: 4, start: 1440, work: :wash(45, north, false) }
+  expect fix?.job == Job { ..wash(1440, north, minutes: 45), id: 4 }
 }
 
 test "no fix makes a night run too old, even after midnight" {

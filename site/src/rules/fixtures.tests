@@ -1,8 +1,11 @@
 // A small plant with round numbers, so that a test's answers can be worked out by hand.
 import ./calendar { DayNumber, Time }
 import ./closing { close_first_day }
-import ./examples { example_plan }
-import ./job { Job, Volume }
+import ./examples {
+  bay_1, bay_2, example_plan, filler_1, filler_2, pasteurizer, silo_1, silo_2, silo_3, tank_a,
+  tank_b, wash_line,
+}
+import ./job { Job, Volume, WashMinutes }
 import ./plan { Plan }
 import ./plant { Hours, Liters, Machine, Plant, Stock, Tank }
 
@@ -10,13 +13,8 @@ pub const north = 1
 pub const south = 2
 pub const buffer = 3
 
-pub const bay = 1
-pub const pasteurizer = 2
-pub const filler = 3
-pub const wash_line = 4
-pub const side_bay = 5
-
-// The bays move 200 liters a minute, the pasteurizer 100 and the filler 50.
+// The bays move 200 liters a minute, the pasteurizer 100 and the filler 50. They have the ids of
+// the example's machines, so that the jobs below suit either plant.
 pub const small_plant = Plant {
   tanks: [
     Tank {
@@ -30,11 +28,11 @@ pub const small_plant = Plant {
     Tank { id: buffer, name: "Buffer", grade: :pasteurized, capacity: 5000 },
   ],
   machines: [
-    Machine { id: bay, name: "Bay", kind: :delivery, rate: 12_000 },
+    Machine { id: bay_1, name: "Bay", kind: :delivery, rate: 12_000 },
     Machine { id: pasteurizer, name: "Pasteurizer", kind: :pasteurizing, rate: 6000 },
-    Machine { id: filler, name: "Filler", kind: :bottling, rate: 3000, flush: 100 },
+    Machine { id: filler_1, name: "Filler", kind: :bottling, rate: 3000, flush: 100 },
     Machine { id: wash_line, name: "Wash line", kind: :wash },
-    Machine { id: side_bay, name: "Side bay", kind: :delivery, rate: 12_000 },
+    Machine { id: bay_2, name: "Side bay", kind: :delivery, rate: 12_000 },
   ],
   raw_limit: 48,
   pasteurized_limit: 24,
@@ -44,32 +42,32 @@ pub fn plan_of(jobs: [Job], plant: Plant = small_plant, days: DayNumber = 1) -> 
   Plan(plant, List.filled_by(jobs.size, i => Job { ..jobs[i], id: i + 1 }), last_day: days)
 }
 
-pub fn delivery(start: Time, liters: Volume, silo: Int = north, age: Hours = 5) -> Job {
-  Job {
-    id: 0,
-    name: "Hill Farm",
-    machine: bay,
-    start,
-    work: :delivery(liters, silo, start - 60 * age),
-  }
+pub fn delivery(
+  start: Time,
+  liters: Volume,
+  silo: Int = north,
+  age: Hours = 5,
+  name: Str = "Hill Farm",
+) -> Job {
+  Job { id: 0, name, machine: bay_1, start, work: :delivery(liters, silo, start - 60 * age) }
 }
 
-pub fn pasteurizing(start: Time, liters: Volume, silo: Int = north) -> Job {
-  Job {
-    id: 0,
-    name: "Batch",
-    machine: pasteurizer,
-    start,
-    work: :pasteurizing(liters, silo, buffer),
-  }
+pub fn pasteurizing(
+  start: Time,
+  liters: Volume,
+  silo: Int = north,
+  tank: Int = buffer,
+  name: Str = "Batch",
+) -> Job {
+  Job { id: 0, name, machine: pasteurizer, start, work: :pasteurizing(liters, silo, tank) }
 }
 
-pub fn bottling(start: Time, liters: Volume, tank: Int = buffer) -> Job {
-  Job { id: 0, name: "Pints", machine: filler, start, work: :bottling(liters, tank) }
+pub fn bottling(start: Time, liters: Volume, tank: Int = buffer, name: Str = "Pints") -> Job {
+  Job { id: 0, name, machine: filler_1, start, work: :bottling(liters, tank) }
 }
 
-pub fn wash(start: Time, tank: Int, drains: Bool = false) -> Job {
-  Job { id: 0, name: "Wash", machine: wash_line, start, work: :wash(60, tank, drains) }
+pub fn wash(start: Time, tank: Int, drains: Bool = false, minutes: WashMinutes = 60) -> Job {
+  Job { id: 0, name: "Wash", machine: wash_line, start, work: :wash(minutes, tank, drains) }
 }
 
 // A plan as it was saved or downloaded when a delivery had only its age on arrival, here 33 hours.
@@ -94,12 +92,14 @@ pub fn in_bare_plant(jobs: [Job], days: DayNumber = 2) -> Plan {
 
 // In the bare plant, these are all running at the first midnight.
 pub const night_jobs: List<Job> = [
-  Job { id: 1, name: "Night", machine: 1, start: 1410, work: :delivery(18_000, 1, 1410 - 180) },
-  Job { id: 2, name: "Batch", machine: 3, start: 1420, work: :pasteurizing(12_000, 1, 4) },
-  Job { id: 3, name: "Pints", machine: 5, start: 1430, work: :bottling(11_800, 4) },
+  delivery(1410, 18_000, silo: silo_1, age: 3, name: "Night"),
+  pasteurizing(1420, 12_000, silo: silo_1, tank: tank_a),
+  Job { ..bottling(1430, 11_800, tank: tank_a), machine: filler_2 },
 ]
 
-// Those jobs with day 1 closed, as that was saved or downloaded before tanks had readings.
+pub fn closed_night() -> Plan { close_first_day(in_bare_plant(night_jobs)) }
+
+// That plan as it was saved or downloaded before tanks had readings.
 pub const earlier_closed_plan =
   `{"plant":{"tanks":[{"id":1,"name":"Silo 1","grade":"raw","capacity":60000},{"id":2,`
     + `"name":"Silo 2","grade":"raw","capacity":60000},{"id":3,"name":"Silo 3","grade":"raw",`
@@ -127,23 +127,18 @@ pub const earlier_closed_plan =
 
 // In the bare plant, this spoils Tank B on day 1, and bottles it on day 2.
 pub const spoiling_jobs: List<Job> = [
-  Job { id: 1, name: "Stale", machine: 1, start: 720, work: :delivery(12_000, 1, 720 - 35 * 60) },
-  Job { id: 2, name: "Batch", machine: 3, start: 1200, work: :pasteurizing(12_000, 1, 5) },
-  Job { id: 3, name: "Jugs", machine: 4, start: 1560, work: :bottling(11_800, 5) },
+  delivery(720, 12_000, silo: silo_1, age: 35, name: "Stale"),
+  pasteurizing(1200, 12_000, silo: silo_1, tank: tank_b),
+  bottling(1560, 11_800, tank: tank_b, name: "Jugs"),
 ]
 
 // The example, with a second day that bottles Glen Farm's milk as job 24.
 pub fn example_with_pints() -> Plan {
+  batch = pasteurizing(1500, 12_000, silo: silo_3, tank: tank_a, name: "Batch 6")
   example_plan()
     .with_empty_day()
-    .with_job(Job {
-      id: 23,
-      name: "Batch 6",
-      machine: 3,
-      start: 1500,
-      work: :pasteurizing(12_000, 3, 4),
-    })
-    .with_job(Job { id: 24, name: "Pints", machine: 4, start: 1560, work: :bottling(11_800, 4) })
+    .with_job(Job { ..batch, id: 23 })
+    .with_job(Job { ..bottling(1560, 11_800, tank: tank_a), id: 24 })
 }
 
 // It carries over 12,000 liters in Silo 1, 21,000 in Silo 3 and a film in Tank A.
@@ -160,32 +155,19 @@ pub fn measured(plan: Plan, tank: Int, reading: Liters?) -> Plan {
 
 // Seven days of 80 jobs in the example's plant. Nothing is washed, so the traces pile up.
 pub fn busy_week() -> Plan {
+  (silos, tanks) = ([silo_1, silo_2, silo_3], [tank_a, tank_b])
+  (bays, fillers) = ([bay_1, bay_2], [filler_1, filler_2])
   var jobs = List<Job>()
   for i in 0..40 {
-    jobs.push(Job {
-      ..delivery(34 * i, 7000, silo: 1 + i % 3),
-      name: "Route {i}",
-      machine: 1 + i % 2,
-    })
+    tanker = delivery(34 * i, 7000, silo: silos[i % 3], name: "Route {i}")
+    jobs.push(Job { ..tanker, machine: bays[i % 2] })
   }
 
   for i in 0..20 {
-    (start, tank) = (69 * i, 4 + i % 2)
-    jobs.push(Job {
-      id: 0,
-      name: "Batch {i}",
-      machine: 3,
-      start,
-      work: :pasteurizing(13_250, 1 + i % 3, tank),
-    })
-
-    jobs.push(Job {
-      id: 0,
-      name: "Run {i}",
-      machine: 4 + i % 2,
-      start,
-      work: :bottling(12_500, tank),
-    })
+    (start, tank) = (69 * i, tanks[i % 2])
+    jobs.push(pasteurizing(start, 13_250, silo: silos[i % 3], tank: tank, name: "Batch {i}"))
+    run = bottling(start, 12_500, tank: tank, name: "Run {i}")
+    jobs.push(Job { ..run, machine: fillers[i % 2] })
   }
 
   var plan = plan_of(jobs, plant: example_plan().plant)

@@ -1,5 +1,6 @@
+import ./examples { filler_1 }
 import ./fixtures {
-  bottling, buffer, delivery, earlier_plan, filler, north, pasteurizing, plan_of, small_plant, wash,
+  bottling, buffer, delivery, earlier_plan, north, pasteurizing, plan_of, small_plant, wash,
 }
 import ./plan_file { read_plan }
 
@@ -7,7 +8,7 @@ expect plan_of([delivery(0, 100, silo: buffer)]) fails Refusal.raw_into_pasteuri
 expect plan_of([bottling(0, 100, tank: north)]) fails Refusal.bottling_raw
 expect plan_of([pasteurizing(0, 100, silo: buffer)]) fails Refusal.not_a_silo
 expect plan_of([wash(0, 99)]) fails Refusal.no_such_tank
-expect plan_of([Job { ..delivery(0, 100), machine: filler }]) fails Refusal.wrong_machine
+expect plan_of([Job { ..delivery(0, 100), machine: filler_1 }]) fails Refusal.wrong_machine
 expect Plan(small_plant, [delivery(0, 1), delivery(9, 1)]) fails Refusal.repeated_id
 expect plan_of([Job { ..delivery(61, 100, age: 0), start: 60 }]) fails Refusal.not_yet_milked
 

@@ -1,6 +1,7 @@
 import ./answers { troubles }
+import ./examples { bay_2 }
 import ./fixtures {
-  bottling, buffer, delivery, north, pasteurizing, plan_of, side_bay, small_plant, south, wash,
+  bottling, buffer, delivery, north, pasteurizing, plan_of, small_plant, south, wash,
 }
 import ./job { Job }
 import ./plant { Plant, Stock }
@@ -73,7 +74,7 @@ test "jobs clash only while they share a machine" {
   expect troubles(strict_day(clearing + [first, Job { ..first, start: 609 }]))
     == [(609, :clash(3, 4))]
   expect troubles(strict_day(clearing + [first, Job { ..first, start: 610 }])).is_empty()
-  expect troubles(strict_day(clearing + [first, Job { ..first, machine: side_bay }])).is_empty()
+  expect troubles(strict_day(clearing + [first, Job { ..first, machine: bay_2 }])).is_empty()
 }
 
 test "an overflow is one problem, with all of its liters" {

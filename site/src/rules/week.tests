@@ -1,7 +1,7 @@
 // The figures here were worked out by hand.
 import ./answers { figures, troubles }
-import ./examples { example_plan }
-import ./fixtures { example_with_pints, in_bare_plant, night_jobs, spoiling_jobs }
+import ./examples { bay_2, example_plan, silo_1, tank_a }
+import ./fixtures { example_with_pints, in_bare_plant, night_jobs, spoiling_jobs, wash }
 import ./job { Job }
 import ./trials { whole_runs }
 
@@ -28,11 +28,11 @@ test "a run has yesterday's milk and traces, and a night wash takes the traces a
     expect week.recall(:delivery(farm)).last() == Reach { job: 24, liters: 0 }
   }
 
-  wash = Job { id: 25, name: "Wash", machine: 6, start: 1410, work: :wash(45, 4, false) }
-  washed = Week(plan.with_job(wash))
+  night_wash = Job { ..wash(1410, tank_a, minutes: 45), id: 25 }
+  washed = Week(plan.with_job(night_wash))
   expect run_of(washed, 24) == (11_700, 9 * 60 + 59, 2 * 60 + 17)
   expect washed.bottled_by(24)?.milk.portions.size == 1
-  expect troubles(plan.with_job(wash.with_size(120)), day: 2)
+  expect troubles(plan.with_job(night_wash.with_size(120)), day: 2)
     .has((61, :hitch(:held_back, 23, 4, 5800)))
 }
 
@@ -70,7 +70,7 @@ test "a tank stays spoiled overnight" {
 }
 
 test "a night run whose milk gets too old after midnight is a problem on both days" {
-  stale = Job { ..night_jobs[0], machine: 2, start: 1445, work: :delivery(100, 1, -1000) }
+  stale = Job { ..night_jobs[0], machine: bay_2, start: 1445, work: :delivery(100, silo_1, -1000) }
   plan = in_bare_plant(night_jobs + [stale])
   expect troubles(plan, day: 1) == [(1430, :bottled_too_old(3))]
   expect troubles(plan, day: 2).has((0, :bottled_too_old(3)))
