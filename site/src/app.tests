@@ -1,6 +1,6 @@
 // The figures here are worked out by hand from the example day.
 import test_tabs { BrowserTab, css, open_tab }
-import ./pages { open_with, summary }
+import ./pages { balance, open_with, summary }
 import ./rules/closing { close_first_day }
 import ./rules/fixtures { in_bare_plant, night_jobs }
 
@@ -10,8 +10,7 @@ test "the balance adds up" {
   tab = open_tab("/")
 
   // The losses are an overflow of 12,000 liters, five flushes of 200 and five of 100.
-  expect tab.texts(css(".balance dd"))
-    == ["61,000 L", "157,000 L", "63,650 L", "140,850 L", "13,500 L"]
+  expect balance(tab) == ["61,000 L", "157,000 L", "63,650 L", "140,850 L", "13,500 L"]
 }
 
 test "a second tab follows the first, whose Undo can't erase its work" {
@@ -78,7 +77,7 @@ test "clicking and typing at random breaks nothing" {
   open_tab("/").run_random_steps(60)
 }
 
-test "nor does it with night jobs and a closed day" {
+test "clicking and typing at random breaks nothing, with night jobs and a closed day" {
   set_time_limit(120s)
   open_with(close_first_day(in_bare_plant(night_jobs).with_copied_day().with_empty_day()))
     .run_random_steps(80)

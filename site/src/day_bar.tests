@@ -1,7 +1,7 @@
 import test_tabs { BrowserTab, becomes_true, css, open_tab }
 import ./pages {
-  add_day, balance, choose, close_day, day_tabs, edges, enter, milking, open_with, show_day,
-  summary,
+  add_day, balance, choose, close_day, day_tabs, edges, edit_job, enter, milking, open_file,
+  open_with, show_day, summary,
 }
 import ./rules/examples { example_plan, silo_1 }
 import ./rules/fixtures { closed_night, delivery, in_bare_plant, night_jobs, spoiling_jobs }
@@ -29,7 +29,7 @@ test "an empty day opens as the one before closed, and follows its changes" {
   expect tab.texts(css("#tank-1 .stretch")) == ["27 h", "36 h", "44 h"]
   expect balance(tab)[0] == "63,650 L" and tab.count(css(".block")) == 0
   show_day(tab, 1)
-  tab.press_in(css("#job-7"), "enter")
+  edit_job(tab, 7)
   enter(tab, "Liters", "9000")
   show_day(tab, 2)
   expect balance(tab)[0] == "51,650 L"
@@ -156,9 +156,7 @@ test "a plan with a closed day is the same after a reload, or in a file" {
   tab.reload()
   expect all_of_the_day(tab) == before
   other = open_tab("/", browser: "other")
-  choose(other, "Open a plan…")
-  other.add_file("plan.json", "application/json", tab.downloads()[0].body)
-  other.drop_files(css(".drop-zone"), ["plan.json"])
+  open_file(other, tab.downloads()[0].body)
   expect becomes_true(5s, () => other.is_visible("The plan is open."))
   expect all_of_the_day(other) == before
 }

@@ -1,19 +1,13 @@
 import json
-import test_tabs { BrowserTab, css, open_blank_tab, open_tab }
-import ./pages { add_day, balance, day_tabs, headlines }
+import test_tabs { css, open_blank_tab }
+import ./pages { add_day, balance, day_tabs, headlines, open_sized }
 import ./rules/examples { example_plan }
 
 with test_tabs
 
-fn sized(width: Int, height: Int) -> BrowserTab {
-  tab = open_tab("/")
-  tab.resize(width, height)
-  tab
-}
-
 test "a double click on Close the day adds no job behind the dialog" {
   set_time_limit(120s)
-  tab = sized(1440, 900)
+  tab = open_sized(1440, 900)
   add_day(tab)
   tab.click("Close day 1…")
   tab.double_click("Close the day")
@@ -21,9 +15,9 @@ test "a double click on Close the day adds no job behind the dialog" {
   expect day_tabs(tab) == ["Day 2 3 problems"] and balance(tab)[4] == "0 L"
 }
 
-test "nor does one on the plant's Save or Cancel" {
+test "a double click on the plant's Save or Cancel adds no job behind the dialog" {
   set_time_limit(120s)
-  tab = sized(1366, 768)
+  tab = open_sized(1366, 768)
   tab.click("Plant")
   tab.double_click(each("Save", "Cancel"))
   expect tab.count(css(".block")) == 22 and tab.count(css("dialog")) == 0
@@ -32,7 +26,7 @@ test "nor does one on the plant's Save or Cancel" {
 
 test "a double click removes one day, but undoes twice" {
   set_time_limit(120s)
-  tab = sized(1440, 900)
+  tab = open_sized(1440, 900)
   for day in 1..=3 { add_day(tab, choice: "A copy of day {day}") }
   tab.double_click("Remove day 4")
   expect day_tabs(tab).size == 3
@@ -94,12 +88,12 @@ test "a double click does just what one click does, with the editor beside the b
   expect_as_one_click(routes()[each(0..routes().size)], (1366, 768))
 }
 
-test "and with the editor over the board" {
+test "a double click does just what one click does, with the editor over the board" {
   set_time_limit(120s)
   expect_as_one_click(routes()[each(0..routes().size)], (1000, 800))
 }
 
-test "and on a phone" {
+test "a double click does just what one click does, on a phone" {
   set_time_limit(120s)
   expect_as_one_click(routes()[each(0..routes().size)], (390, 800))
 }

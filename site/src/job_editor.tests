@@ -1,5 +1,7 @@
-import test_tabs { BrowserTab, css, open_blank_tab, open_tab, wait }
-import ./pages { add_day, enter, headlines, milking, open_with, show_day, summary }
+import test_tabs { BrowserTab, css, open_tab, wait }
+import ./pages {
+  add_day, balance, edit_job, enter, headlines, milking, open_sized, open_with, show_day, summary,
+}
 import ./rules/examples { silo_1 }
 import ./rules/fixtures { delivery, in_bare_plant, night_jobs }
 
@@ -7,7 +9,7 @@ with test_tabs
 
 fn editing(job: Int) -> BrowserTab {
   tab = open_tab("/")
-  tab.press_in(css("#job-{job}"), "enter")
+  edit_job(tab, job)
   tab
 }
 
@@ -91,7 +93,7 @@ test "draining a silo lets it be washed, and the drained milk is lost" {
   tab = editing(22)
   tab.click("Drain what's left first, as a loss")
   expect headlines(tab) == ["Silo 1 overflows", "4 L jugs runs dry"]
-  expect tab.texts(css(".balance dd")).last() == "13,900 L" and tab.count(css(".toast")) == 0
+  expect balance(tab).last() == "13,900 L" and tab.count(css(".toast")) == 0
 }
 
 test "an entry that can't be used changes nothing" {
@@ -115,10 +117,7 @@ test "a half-finished entry goes to its own job when another is clicked" {
 }
 
 fn typing_on_a_tablet() -> BrowserTab {
-  tab = open_blank_tab()
-  tab.add_touch_screen()
-  tab.resize(1280, 900)
-  tab.visit("/")
+  tab = open_sized(1280, 900, has_touch: true)
   tab.tap(css("#job-7"))
   tab.type("Liters", "3000")
   tab
@@ -170,8 +169,7 @@ test "a new job takes the next free time and the silo with the most room" {
 }
 
 test "a double click on a machine's row adds a job there" {
-  tab = open_tab("/")
-  tab.resize(1440, 900)
+  tab = open_sized(1440, 900)
   tab.double_click(css("#tracks .lane:nth-child(2)"))
   expect summary(tab, 23) == "Delivery 1, 24,000 L, Silo 2, Bay 2, 12:00–13:20"
 }
@@ -179,7 +177,7 @@ test "a double click on a machine's row adds a job there" {
 fn editing_tanker(start: Time, age: Int, days: DayNumber = 2) -> BrowserTab {
   tanker = delivery(start, 18_000, silo: silo_1, age: age, name: "Night")
   tab = open_with(in_bare_plant([tanker], days: days))
-  tab.press_in(css("#job-1"), "enter")
+  edit_job(tab, 1)
   tab
 }
 
@@ -219,7 +217,7 @@ test "a job may last 24 hours, and not a liter longer" {
   tab = open_tab("/")
   add_day(tab)
   show_day(tab, 1)
-  tab.press_in(css("#job-13"), "enter")
+  edit_job(tab, 13)
   enter(tab, "Liters", "144,000")
   expect tab.texts(css(".editor output")) == ["00:30 on day 2"]
   enter(tab, "Liters", "144,001")
@@ -256,8 +254,7 @@ test "an entry that isn't taken is reported once its editor has gone" {
     ("Liters", "45 000", "#job-5"),
     ("Starts", "23:30", "[aria-label='Close job']"),
   )
-  tab = open_tab("/")
-  tab.resize(1440, 900)
+  tab = open_sized(1440, 900)
   tab.click(css("#job-7"))
   tab.type(field, text)
   tab.click(css(next))
@@ -280,9 +277,9 @@ test "each typed field of each kind of job reports a blank" {
   fields = tab.texts(css(".editor label:has(input:not([type=checkbox]))"))
   expect fields.size >= 3
   for field in fields {
-    tab.press_in(css("#job-{job}"), "enter")
+    edit_job(tab, job)
     tab.type(field, "")
-    tab.press_in(css("#job-1"), "enter")
+    edit_job(tab, 1)
     expect (field, is_told(tab, name, field)) == (field, true)
   }
 
@@ -333,7 +330,7 @@ test "a refusal stays while another job changes, and goes quietly when another i
   enter(tab, "Starts", "23:30")
   other.press_in(css("#job-1"), "delete")
   expect tab.count(css("#job-1")) == 0 and tab.is_visible("That would run a job past midnight.")
-  tab.press_in(css("#job-5"), "enter")
+  edit_job(tab, 5)
   expect tab.count(css(".editor [role=alert], .toast")) == 0
   tab.click("Close job")
   expect tab.count(css(".toast")) == 0

@@ -1,6 +1,6 @@
 // Helpers for the page tests.
 import json
-import test_tabs { BrowserTab, css, open_tab }
+import test_tabs { BrowserTab, css, open_blank_tab, open_tab }
 import ./rules/examples { example_plan }
 import ./rules/plan { Plan }
 import ./rules/plan_file { read_plan }
@@ -18,6 +18,19 @@ pub fn open_with(plan: Plan) -> BrowserTab {
   tab
 }
 
+pub fn open_sized(width: Int, height: Int, has_touch: Bool = false) -> BrowserTab {
+  tab = open_blank_tab()
+
+  // A touch screen has to be there before the page loads.
+  if has_touch { tab.add_touch_screen() }
+  tab.resize(width, height)
+  tab.visit("/")
+  tab
+}
+
+// Selects a job by the keyboard, which opens its editor wherever the job is on the board.
+pub fn edit_job(tab: BrowserTab, job: Int) { tab.press_in(css("#job-{job}"), "enter") }
+
 pub fn enter(tab: BrowserTab, field: Str, text: Str) {
   tab.type(field, text)
   tab.press("enter")
@@ -25,7 +38,7 @@ pub fn enter(tab: BrowserTab, field: Str, text: Str) {
 
 // Selects a delivery, and returns what its editor says of its milking.
 pub fn milking(tab: BrowserTab, job: Int) -> List<Text> {
-  tab.press_in(css("#job-{job}"), "enter")
+  edit_job(tab, job)
   tab.texts(css(".milking span"))
 }
 

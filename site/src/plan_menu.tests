@@ -1,5 +1,7 @@
 import test_tabs { BrowserTab, becomes_true, css, open_tab, role, wait }
-import ./pages { add_day, choose, drop_file, enter, milking, open_file, saved_plan, summary }
+import ./pages {
+  add_day, choose, drop_file, edit_job, enter, milking, open_file, saved_plan, summary,
+}
 import ./rules/fixtures { earlier_plan }
 import ./rules/week { Week }
 
@@ -26,7 +28,7 @@ test "a downloaded plan opens again" {
 test "a downloaded plan keeps a milking time to the minute" {
   set_time_limit(120s)
   tab = open_tab("/")
-  tab.press_in(css("#job-7"), "enter")
+  edit_job(tab, 7)
   enter(tab, "Hours since milking", "33")
   enter(tab, "Starts", "20:07")
   choose(tab, "Download this plan")
@@ -113,7 +115,7 @@ test "nothing in the menu loses the plant without a yes" {
 test "declining to open a plan changes nothing" {
   set_time_limit(120s)
   tab = with_own_plant()
-  tab.press_in(css("#job-7"), "enter")
+  edit_job(tab, 7)
   before = (tab.stored(:local, "plan"), tab.texts(css("main")))
   open_file(tab, earlier_plan)
   expect becomes_true(5s, () => tab.is_visible(question))
@@ -150,7 +152,7 @@ const utf8_mark: [u8] = [0xef, 0xbb, 0xbf]
 test "the CSV is marked as UTF-8, from the menu and from the dialog that closes a day" {
   set_time_limit(120s)
   tab = open_tab("/")
-  tab.press_in(css("#job-4"), "enter")
+  edit_job(tab, 4)
   enter(tab, "Name", "Müller’s")
   add_day(tab)
   choose(tab, "Download the runs as CSV")

@@ -1,5 +1,7 @@
 import test_tabs { BrowserTab, css, open_tab }
-import ./pages { add_day, close_day, enter, headlines, open_with, show_day, summary }
+import ./pages {
+  add_day, balance, close_day, edit_job, enter, headlines, open_with, show_day, summary,
+}
 import ./rules/fixtures { closed_night, plan_of }
 
 with test_tabs
@@ -121,7 +123,7 @@ test "a tank that's being washed at midnight carries over its wash, and can't be
   tab = open_tab("/")
   add_day(tab)
   show_day(tab, 1)
-  tab.press_in(css("#job-21"), "enter")
+  edit_job(tab, 21)
   enter(tab, "Starts", "23:30")
   close_day(tab, 1)
   tab.click("Plant")
@@ -136,5 +138,5 @@ test "a draft from before another tab closed a day doesn't bring back the openin
   close_day(second, 1)
   for _ in 0..2 { first.click("Save") }
   expect second.is_visible("Age limits: raw 39 h, pasteurized 18 h")
-  expect second.texts(css(".balance dd"))[0] == "63,650 L"
+  expect balance(second)[0] == "63,650 L"
 }

@@ -1,6 +1,6 @@
 import json
-import test_tabs { BrowserTab, css, open_blank_tab, open_tab }
-import ./pages { balance, enter, open_with, saved_plan, summary }
+import test_tabs { BrowserTab, css, open_tab }
+import ./pages { balance, edit_job, enter, open_sized, open_with, saved_plan, summary }
 import ./rules/examples { example_plan }
 import ./rules/fixtures { delivery, plan_of }
 import ./rules/plan { Plan }
@@ -48,14 +48,14 @@ test "three fixes clear the example day, and each says what it did" {
   expect tab.is_visible("4 L jugs now starts at 11:30.")
   expect tab.is_visible("The wash of Silo 2 now drains 400 L first.")
   expect tab.is_visible("No problems") and tab.count(css(".flag, .troubled")) == 0
-  expect tab.texts(css(".balance dd"))[2..] == ["67,000 L", "149,100 L", "1,900 L"]
+  expect balance(tab)[2..] == ["67,000 L", "149,100 L", "1,900 L"]
 }
 
 test "Fix cuts a run to the milk that there is, and says so" {
   set_time_limit(120s)
   tab = open_tab("/")
   usual = tab.texts(css(".problem > *"))
-  tab.press_in(css("#job-17"), "enter")
+  edit_job(tab, 17)
   enter(tab, "Liters", "30000")
   expect tab.texts(css(".problem > *"))
     == usual
@@ -104,8 +104,7 @@ test "selecting a job doesn't move the problems, with one day or several" {
 
 test "Fix leaves the other problems alone if an unfinished entry ends its own" {
   set_time_limit(120s)
-  tab = open_tab("/")
-  tab.resize(1440, 900)
+  tab = open_sized(1440, 900)
   tab.click(css("#job-5"))
   tab.type("Liters", "12000")
   tab.click("Fix: Silo 1 overflows")
@@ -115,8 +114,7 @@ test "Fix leaves the other problems alone if an unfinished entry ends its own" {
 
 test "Fix still mends a problem that outlasts an unfinished entry" {
   set_time_limit(120s)
-  tab = open_tab("/")
-  tab.resize(1440, 900)
+  tab = open_sized(1440, 900)
   tab.click(css("#job-5"))
   tab.type("Liters", "20000")
   tab.click("Fix: Silo 1 overflows")
@@ -147,16 +145,13 @@ test "whatever an entry does to the list, Fix acts on the problem beside it or o
   set_time_limit(120s)
   (job, field, text) = each((5, "Liters", "12000"), (1, "Liters", "60000"), (16, "Starts", "9:30"))
   is_finger = each(false, true)
-  tab = open_blank_tab()
-  if is_finger { tab.add_touch_screen() }
-  tab.resize(1440, 900)
-  tab.visit("/")
-  tab.press_in(css("#job-{job}"), "enter")
+  tab = open_sized(1440, 900, has_touch: is_finger)
+  edit_job(tab, job)
   enter(tab, field, text)
   entered = saved_plan(tab)
   for row, aimed in problems_on(Week(example_plan()), 1) {
     tab.store(:local, "plan", json.encode(example_plan()))
-    tab.press_in(css("#job-{job}"), "enter")
+    edit_job(tab, job)
     tab.type(field, text)
     button = css(".problems li:nth-child({row + 1}) > .small")
     press(tab, button, is_finger)

@@ -1,5 +1,5 @@
-import test_tabs { BrowserTab, css, open_blank_tab, open_tab }
-import ../pages { add_day, headlines, milking, show_day, summary }
+import test_tabs { BrowserTab, css, open_tab }
+import ../pages { add_day, headlines, milking, open_sized, show_day, summary }
 
 with test_tabs
 
@@ -18,8 +18,7 @@ fn point(tab: BrowserTab, minute: Int, y: F64) {
 }
 
 fn holding(minute: Int, y: F64) -> BrowserTab {
-  tab = open_tab("/")
-  tab.resize(1440, 900)
+  tab = open_sized(1440, 900)
   point(tab, minute, y)
   tab.pointer_down()
   tab
@@ -145,10 +144,7 @@ test "the keys move a job, and skip the tanks that it can't use" {
 }
 
 test "a finger can drag a job on a phone" {
-  tab = open_blank_tab()
-  tab.add_touch_screen()
-  tab.resize(390, 800)
-  tab.visit("/")
+  tab = open_sized(390, 800, has_touch: true)
   hour = tab.bounding_box(css("#tracks")).width / 24.0
   tab.finger_down(css("#tracks"), 2.5 * hour, bay_1)
   tab.finger_move(css("#tracks"), 3.5 * hour, bay_1)
@@ -158,8 +154,7 @@ test "a finger can drag a job on a phone" {
 
 test "a job is dragged past midnight, and on from there on the next day" {
   set_time_limit(120s)
-  tab = open_tab("/")
-  tab.resize(1440, 900)
+  tab = open_sized(1440, 900)
   add_day(tab)
   show_day(tab, 1)
   drag_on_bay_1(tab, 19 * 60 + 10, 23 * 60 + 40)
@@ -182,8 +177,7 @@ fn click_unsteadily(tab: BrowserTab, job: Int) {
 
 test "a click on a job that the board's edge cuts off selects it, and doesn't move it" {
   set_time_limit(120s)
-  tab = open_tab("/")
-  tab.resize(390, 800)
+  tab = open_sized(390, 800)
   click_unsteadily(tab, 3)
   expect summary(tab, 3).ends_with("07:00–08:30") and tab.value("Name") == "Clover Hill"
 }
@@ -191,8 +185,7 @@ test "a click on a job that the board's edge cuts off selects it, and doesn't mo
 test "wherever a job is in the window, a click on it leaves the board and the plan alone" {
   set_time_limit(120s)
   (width, height) = each((360, 660), (560, 540), (1280, 735))
-  tab = open_tab("/")
-  tab.resize(width, height)
+  tab = open_sized(width, height)
   (tracks, board) = (tab.bounding_box(css("#tracks")), tab.bounding_box(css(".board-scroller")))
   for job in 1..=22 {
     block = tab.bounding_box(css("#job-{job}"))

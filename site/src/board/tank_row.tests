@@ -1,5 +1,5 @@
 import test_tabs { BrowserTab, css, open_tab }
-import ../pages { enter, headlines, open_with }
+import ../pages { edit_job, enter, headlines, open_with }
 import ../rules/examples { example_plan, silo_1, silo_2, tank_b }
 import ../rules/fixtures { bottling, pasteurizing, plan_of, wash }
 import ../rules/job { Job }
@@ -72,7 +72,7 @@ test "a wash makes a spoiled tank good again" {
 test "a tanker that comes during a wash is flagged as shut out" {
   set_time_limit(120s)
   tab = open_tab("/")
-  tab.press_in(css("#job-3"), "enter")
+  edit_job(tab, 3)
   enter(tab, "Starts", "06:00")
   expect tab.texts(css("#tank-1 .flag")) == ["Shut 06:00", "Overflow 12:40"]
   expect tab.texts(css(".problem span"))[..2]
