@@ -13,6 +13,34 @@ test "the balance adds up" {
   expect balance(tab) == ["61,000 L", "157,000 L", "63,650 L", "140,850 L", "13,500 L"]
 }
 
+test "the worked example in README.md runs as shown" {
+  set_time_limit(120s)
+  tab = open_tab("/")
+  for (problem, told) in [
+    ("Silo 1 overflows", "Elm Co-op now uses Silo 3, on Bay 1."),
+    ("4 L jugs runs dry", "4 L jugs now starts at 11:30."),
+    ("Silo 2 can't be washed", "The wash of Silo 2 now drains 400 L first."),
+  ] {
+    tab.click("Fix: {problem}")
+    expect tab.is_visible(told)
+  }
+
+  expect tab.is_visible("No problems") and balance(tab)[3..] == ["149,100 L", "1,900 L"]
+  tab.click(css("#job-4"))
+  picked_out = List.filled_by(5, i => tab.count(css("#tank-{i + 1} polygon:not(.faded)")))
+  expect picked_out == [1, 0, 0, 1, 1]
+  tab.click("Deliveries")
+  tab.type(css(".report-search input"), "dunmore")
+  expect tab.texts(css(".reports tbody :is(td, th):not(:empty)")) == [
+    "Dunmore",
+    "21,000 L",
+    "0 L",
+    "220 L",
+    "20,780 L",
+    "4 L jugs 10,412 L Glass bottles 10,368 L",
+  ]
+}
+
 test "a second tab follows the first, whose Undo can't erase its work" {
   set_time_limit(120s)
   (first, second) = (open_tab("/"), open_tab("/"))

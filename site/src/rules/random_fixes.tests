@@ -112,7 +112,7 @@ fn expect_one_change(plan: Plan, fix: Fix) {
   }
 
   expect now.name == was.name
-  expect (now.start != was.start) == (fix.change == :moved)
+  expect (now.start != was.start) == (fix.change == :moved) and (now.start - was.start).abs() <= 180
   expect (now.machine != was.machine or now.tanks() != was.tanks()) == (fix.change == :rerouted)
   expect if fix.change == :shortened {
     now.liters() < was.liters()
