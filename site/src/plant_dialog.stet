@@ -8,7 +8,6 @@ import ./rules/ids { unused_id }
 import ./rules/names { unused_name }
 import ./rules/plant { Grade, Kind, Machine, Tank }
 import ./stock_fields { StockFields, StockNote }
-import ./words
 
 pub view PlantDialog(on.close) {
   var draft = planner.saved.plant

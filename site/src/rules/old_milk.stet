@@ -30,7 +30,7 @@ pub fn is_too_old(day: Day, position: Size, now: Minute) -> Bool {
 // Its own opening stock or surplus has no raw age, so that doesn't count, even at a limit of 0.
 pub fn is_spoiled(vessel: Vessel, plant: Plant) -> Bool {
   vessel.grade == :pasteurized
-    and was_too_old_raw(vessel.milk, plant)
+    and plant.is_too_old(:raw, vessel.milk.age_when_pasteurized)
     and vessel.milk.portions.any(portion => portion.origin.source.tank() != vessel.id)
 }
 
